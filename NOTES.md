@@ -1,0 +1,29 @@
+# Notes
+
+## Open questions
+- **Is a find from the very day that a family last had their item "before"?** We only know days, not hours, so it's taken as not before, and is suggested.
+- **May an approval be taken back?** We say yes, until the find is handed over, since rangers make mistakes. The find is never promised to two families at once, and a handover is final.
+- **Does a ranger belong to one campground?** We say no. Every ranger works on every campground's finds.
+- **What stops one family from opening several accounts to guess again?** Only that each needs its own confirmed email address, and that rangers see all the claims on a find side by side.
+
+## Rules that always hold
+Who may see and do what:
+- A **visitor** can only join or sign in. Whoever joins is a family.
+- A **family** reports what it lost, sees its own reports, short lists and claims, and claims finds from those lists. It sees nothing of another family's.
+- A **ranger** posts finds, sees withheld details, open reports and claims, and decides. A ranger knows the answers, so can't report a loss or claim a find.
+- A **head ranger** is a ranger who also keeps the list of campgrounds and gives out roles.
+
+From the brief:
+1. An item found before a family last had theirs is never suggested to them.
+2. Withheld details are never shown to families. Nor is which ones were noted, or how well an answer agreed.
+3. Withheld details never affect what's suggested to a family, or in what order.
+4. Each find goes to at most one claimant, even when two rangers decide at once.
+
+So that those mean something:
+
+5. A family gets one try at each find, and nobody can change its answers afterward.
+6. A find is only promised to a family whose claim is open, and no ranger approves their own claim.
+7. A find is only handed over to the family that it was promised to, and that's final.
+8. Only rangers change finds and withheld details, and only a family changes its own reports.
+
+## Other rules that a user would notice
