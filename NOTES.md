@@ -27,3 +27,6 @@ So that those mean something:
 8. Only rangers change finds and withheld details, and only a family changes its own reports.
 
 ## Other rules that a user would notice
+- A find needs at least one withheld detail, and is refused if its public text spells out the whole of one.
+- A find can only be edited while it's on the shelf. Finds and campgrounds are never deleted.
+- A day is refused as "not yet come" only if it hasn't begun anywhere on Earth.

@@ -2,8 +2,12 @@ import server/access_test { Customer }
 import server/scenarios { anonymous }
 import server/two_worlds
 import ./account { joined, signed_in }
+import ./campground { Campground }
 import ./main { play }
+import ./park { toy_at }
 import ./people { invited }
+import ./campgrounds
+import ./finds
 
 // This fails if a user can see or change what's another's, or use what's only for staff. It finds
 // each export by itself. What's meant to be shared is listed here.
@@ -44,10 +48,17 @@ fn set_up_users(name: Str) -> Customer {
   expect signed_out.post("/_calls/sign_out", "").status() == 204
   ((clerk, _), (leaver, leaver_id)) =
     (invited("clerk-{name}", :ranger), invited("left-{name}", :ranger))
+  camp =
+    admin.send(Server.campgrounds.add(Campground { name: "Camp {name.size}", pickup: "Kiosk" }))
+  _ = clerk.send(Server.finds.post(toy_at(camp)))
   Customer {
     people: [user],
     staff: [copy admin, copy clerk],  // They may see every user's data.
-    staff_only: ["/_calls/people/*", "/_calls/campgrounds/* except /_calls/campgrounds/list"],
+    staff_only: [
+      "/_calls/finds/*",
+      "/_calls/people/*",
+      "/_calls/campgrounds/* except /_calls/campgrounds/list",
+    ],
     refused: [(signed_out, "/_calls/account/me"), (clerk, only_for_admins)],
     leavers: [(leaver, admin.new_call(Server.people.set_disabled(leaver_id, true)))],
   }

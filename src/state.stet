@@ -1,22 +1,32 @@
 // What the server saves, and the rules that it follows. Rows are held in memory, and each change is
 // synced to a log on disk before the reply is sent.
 import server/members
+import server/private_rows { Private }
 import server/saved_state
 import server/store
+import ../share/details { Details }
 import ./campground { Campground }
+import ./find { Find }
 import ./roles { Role }
 
 // A form shows the message that follows each `where`.
 pub type UserName = Text
   where not it.is_blank() and it.char_count() <= 100, "Enter a name of up to 100 characters."
 
+pub data Withheld { noted: Details }
+
 pub type State {
   // By user id. Show these to others, and not email addresses.
   pub names: store.Table<Text, UserName> = store.Table(),
-  pub campgrounds: store.Table<Text, Campground> = store.Table(),  // by id
+  pub campgrounds: store.Table<Text, Campground> = store.Table(),      // by id
+  pub finds: store.Table<Text, Find> = store.Table(),                  // by id
+  pub withheld: store.Table<Text, Private<Withheld>> = store.Table(),  // by find
 }
 
 pub State is store.Tables
+
+// Withheld details belong to the rangers as a group. Only `access.withheld` can read them back.
+pub fn for_rangers(noted: Details) -> Private<Withheld> { Private("rangers", Withheld { noted }) }
 
 pub const database = saved_state.Database<State>.new()
 
@@ -39,7 +49,7 @@ pub State is saved_state.Stored {
   // nothing is saved. `stet prove` shows that no change can break one.
   fn rules(before: State, after: State, edit tx: saved_state.Tx) {
     // A new table won't compile until it's listed here.
-    State { names, campgrounds } = after
+    State { names, campgrounds, finds, withheld } = after
 
     only_own_name = names.all_changes(before.names, (member_id, _, _) => member_id == tx.user_id)
     tx.guard_rule(
@@ -54,5 +64,11 @@ pub State is saved_state.Stored {
     kept_campgrounds =
       tx.keeps_rule("only a head ranger changes campgrounds, and none is removed", campgrounds_stay)
     proved require kept_campgrounds
+
+    is_ranger = roles.is_ranger(tx.role)
+    only_rangers = finds.all_changes(before.finds, (_, _, _) => is_ranger)
+      and withheld.all_changes(before.withheld, (_, _, _) => is_ranger)
+    kept_rangers = tx.keeps_rule("only rangers change finds and withheld details", only_rangers)
+    proved require kept_rangers
   }
 }

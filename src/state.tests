@@ -1,6 +1,8 @@
 // These tests break each rule in `State.rules` on purpose. The mutations never do, so nothing else
 // would notice if a rule were weakened or removed.
 
+import ./park { rabbit_details, toy_at }
+
 const pine_flat = Campground { name: "Pine Flat", pickup: "The kiosk" }
 
 // Returns whether the rules let `user_id` make this edit.
@@ -24,4 +26,12 @@ test "only a head ranger changes campgrounds, and none is removed" {
   expect is_allowed("hal", head, current => current.campgrounds.put("lake", pine_flat))
   expect not is_allowed("rita", each(0, 1), current => current.campgrounds.put("lake", pine_flat))
   expect not is_allowed("hal", head, current => current.campgrounds.remove("pine"))
+}
+
+test "only rangers change finds and withheld details" {
+  role = each(0, 1)
+  toy = Find { notice: toy_at("pine").notice }
+  expect is_allowed("bo", role, current => current.finds.put("new", toy)) == (role == 1)
+  expect is_allowed("bo", role, current => current.withheld.put("new", for_rangers(rabbit_details)))
+    == (role == 1)
 }

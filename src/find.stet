@@ -1,0 +1,23 @@
+// Something that a ranger has found. Its withheld details are saved apart from it, so no code that
+// is given a Find can depend on them.
+import time
+import ../share/kinds { Kind }
+
+pub type Description = Text
+  where not it.is_blank() and it.char_count() <= 100, "Describe it in up to 100 characters."
+
+pub type Place = Text where it.char_count() <= 60, "Keep it to 60 characters."
+
+// The part of a find that families may be shown.
+pub data Notice {
+  kind: Kind,
+  description: Description,
+  campground_id: Text,
+  place: Place = "",
+  found_on: time.Date,
+}
+
+// A retired find has been donated or thrown away, or was posted by mistake.
+pub type Status = held | promised(family_id: Text) | returned(family_id: Text) | retired
+
+pub data Find { notice: Notice, status: Status = :held }

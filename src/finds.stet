@@ -1,0 +1,100 @@
+// How rangers post finds, correct them and look through them.
+import calls { Edit }
+import fields
+import time
+import server/backend { Now, Staff, Tx }
+import ../share/details { Details }
+import ../share/kinds { Kind }
+import ./access
+import ./dates
+import ./find { Find, Notice }
+import ./state { State }
+
+// All that a ranger enters about a find.
+pub data Posting { notice: Notice, withheld: Details }
+
+pub type Stage = unclaimed | promised | returned | retired
+
+pub data ListedFind {
+  key id: Text,
+  description: Text,
+  kind: Kind,
+  campground: Text,
+  place: Text,
+  found_on: time.Date,
+  stage: Stage,
+}
+
+pub ListedFind is fields.Fields
+
+export query list(_staff: Staff, db: State) -> List<ListedFind> {
+  db.finds.all().reversed().map(row => listed(db, row.key(), row.value()))
+}
+
+pub fn listed(db: State, id: Str, saved: Find) -> ListedFind {
+  Notice { description, kind, campground_id, place, found_on } = saved.notice
+  stage: Stage = match saved.status {
+    :held => :unclaimed
+    :promised(_) => :promised
+    :returned(_) => :returned
+    :retired => :retired
+  }
+
+  campground = access.known_campground(db, campground_id).name
+  ListedFind { id, description, kind, campground, place, found_on, stage }
+}
+
+export query posting(staff: Staff, db: State, id: Text) -> Posting { posting_of(db, staff, id) }
+
+fn posting_of(db: State, staff: Staff, id: Str) -> Posting {
+  Posting { notice: access.find(db, staff, id).notice, withheld: access.withheld(db, staff, id) }
+}
+
+export mutation post(
+  _staff: Staff,
+  now: Now,
+  edit db: State,
+  edit tx: Tx,
+  posted: Posting,
+) -> Text {
+  check_posting(db, posted, now)
+  id = tx.new_id()
+  db.finds.insert(id, Find { notice: posted.notice })
+  db.withheld.insert(id, state.for_rangers(posted.withheld))
+  id
+}
+
+export mutation update(
+  staff: Staff,
+  now: Now,
+  edit db: State,
+  id: Text,
+  change: Edit<Posting>,
+) -> Posting {
+  saved = access.find(db, staff, id)
+  if saved.status is not :held {
+    fail calls.invalid("This find is no longer on the shelf, so it can't be edited.")
+  }
+
+  edited = change.over(posting_of(db, staff, id))
+  check_posting(db, edited, now)
+  db.finds.put(id, Find { ..saved, notice: edited.notice })
+  db.withheld.put(id, state.for_rangers(edited.withheld))
+  edited
+}
+
+fn check_posting(db: State, posted: Posting, now: Moment) {
+  Posting { notice, withheld } = posted
+  _ = access.campground(db, notice.campground_id)
+  dates.check_has_come(notice.found_on, now, "notice.found_on")
+  if withheld.is_blank() {
+    fail calls.invalid("Note at least one detail to withhold, so that claims can be tested.")
+  }
+
+  if withheld.given_away_by(notice.description, notice.place) is some(topic) {
+    fail calls.invalid(
+      "What families will see gives away the {topic.label.lower_ascii()}. Leave that out.",
+      field: "notice.description",
+    )
+  }
+}

@@ -1,0 +1,62 @@
+import server/scenarios { kill, start }
+import ./account { joined }
+import ./main { play }
+import ./park { march, open_park, toy_at }
+
+with scenarios
+
+test "a find is posted once, even if it's sent again after the server is killed" {
+  play(() => {
+    park = open_park()
+    same_call = park.rita.with_header("idempotency-key", "k1")
+    id = same_call.send(Server.finds.post(toy_at(park.pine)))
+    kill()
+    start([])
+    expect same_call.send(Server.finds.post(toy_at(park.pine))) == id
+    expect park.rita.send(Server.finds.list()).size == 1
+    expect park.rita.send(Server.finds.posting(id)) == toy_at(park.pine)
+  })
+}
+
+test "a mistake is refused with its reason, in a new find or an edit" {
+  play(() => {
+    park = open_park()
+    good = toy_at(park.pine)
+    id = park.post(good)
+    mistakes: List<(Posting, Text)> = [
+      (toy_at("nowhere"), "don't know that campground"),
+      (toy_at(park.pine, description: "Lavender rabbit"), "gives away the color"),
+      (Posting { ..good, withheld: Details { color: " " } }, "at least one detail"),
+      (Posting { ..good, notice: Notice { ..good.notice, found_on: march(2) } }, "hasn't come"),
+    ]
+    for (bad, reason) in mistakes {
+      expect park.post(bad) fails e and e.message.contains(reason)
+      expect park.rita.send(Server.finds.update(id, Edit.of(good, bad))) fails e
+        and e.message.contains(reason)
+    }
+  })
+}
+
+test "one ranger's edit doesn't undo another's" {
+  play(() => {
+    park = open_park()
+    first = toy_at(park.pine)
+    id = park.post(first)
+    _ = park.head.send(Server.finds.update(id, Edit.of(first, toy_at(park.lake))))
+    late = Edit.of(first, toy_at(park.pine, day: 27))
+    expect park.rita.send(Server.finds.update(id, late)) fails e and e.code == "changed_elsewhere"
+    expect park.rita.send(Server.finds.posting(id)) == toy_at(park.lake)
+  })
+}
+
+test "a family can't list, open, post or edit finds" {
+  play(() => {
+    (park, ann) = (open_park(), joined("ann"))
+    toy = toy_at(park.pine)
+    id = park.post(toy)
+    expect ann.send(Server.finds.list()) fails e and e.kind is :forbidden
+    expect ann.send(Server.finds.posting(id)) fails e and e.kind is :forbidden
+    expect ann.send(Server.finds.post(toy)) fails e and e.kind is :forbidden
+    expect ann.send(Server.finds.update(id, Edit.of(toy, toy))) fails e and e.kind is :forbidden
+  })
+}

@@ -1,0 +1,46 @@
+// The park that scenes are set in. They start on Monday, March 1, 2027.
+import time
+import server/scenarios { TestClient }
+import ../share/details { Details }
+import ./account { signed_in }
+import ./campground { Campground }
+import ./campgrounds
+import ./find { Description, Notice, Place }
+import ./finds { Posting }
+import ./people { invited }
+
+// Rita is a ranger, and `pine` and `lake` are the ids of the two campgrounds.
+pub data Park { head: TestClient, rita: TestClient, pine: Text, lake: Text }
+
+pub fn open_park() -> Park {
+  head = signed_in("admin")
+  pine = Campground { name: "Pine Flat", pickup: "Entrance kiosk, 8 am to 5 pm" }
+  lake = Campground { name: "Mirror Lake", pickup: "Boathouse office, weekends" }
+  Park {
+    rita: invited("rita", :ranger).0,
+    pine: head.send(Server.campgrounds.add(pine)),
+    lake: head.send(Server.campgrounds.add(lake)),
+    head,
+  }
+}
+
+pub fn feb(day: Int) -> time.Date { time.Date.of(2027, 2, day) else panic("not in February") }
+pub fn march(day: Int) -> time.Date { time.Date.of(2027, 3, day) else panic("not in March") }
+
+pub const rabbit_details = Details {
+  color: "Lavender",
+  brand: "Jellycat",
+  marking: "Mia on the tag",
+}
+
+pub fn toy_at(
+  campground_id: Str,
+  description: Description = "Stuffed rabbit",
+  day: Int = 28,
+  place: Place = "Site 14",
+) -> Posting {
+  notice = Notice { kind: :toy, description, campground_id, place, found_on: feb(day) }
+  Posting { notice, withheld: rabbit_details }
+}
+
+pub fn Park.post(self, posted: Posting) -> Text { @rita.send(Server.finds.post(posted)) }
