@@ -13,7 +13,7 @@ fieldset[name=code] { display: contents }
 
 :root { --font-heading: "Iowan Old Style", Charter, Georgia, serif; --radius: 0.7rem }
 
-.reading-width { max-width: 46rem }
+main:has(> .reading-width) { max-width: 50rem }
 
 /* An icon on a tinted square, which begins a row or a card. */
 .tile {
@@ -27,3 +27,33 @@ fieldset[name=code] { display: contents }
   color: var(--primary-text);
 }
 .tile svg { width: 55%; height: 55% }
+
+h2:has(> svg) { display: flex; align-items: center; gap: 0.5rem }
+form .columns { --column-width: 9.5rem; --gap: 1rem }
+
+/* Whatever is withheld from families is on a manila card, like a sealed envelope. */
+.withheld {
+  border: 1px dashed light-dark(#c9a95e, #6f5c2e);
+  background: light-dark(#fdf6e3, #292417);
+}
+
+/* Each kind is a tile, with its radio button stretched invisibly over it. */
+.kinds { display: grid; grid-template-columns: repeat(auto-fill, minmax(5.6rem, 1fr)); gap: 0.4rem }
+.kinds label {
+  position: relative;
+  display: flex;
+  flex-direction: column;
+  align-items: center;
+  gap: 0.3rem;
+  padding: 0.7rem 0.3rem;
+  border: 1px solid var(--border);
+  border-radius: var(--radius);
+  font-size: 0.8rem;
+  line-height: 1.2;
+  text-align: center;
+}
+.kinds svg { width: 1.4rem; height: 1.4rem }
+.kinds input { position: absolute; inset: 0; width: 100%; height: 100%; margin: 0; opacity: 0; cursor: pointer }
+.kinds label:hover { border-color: var(--primary) }
+.kinds label:has(:checked) { background: var(--primary); color: var(--primary-foreground) }
+.kinds label:has(:focus-visible) { outline: 2px solid var(--ring); outline-offset: 2px }

@@ -1,3 +1,4 @@
+import test_tabs { css }
 import server/scenarios { kill, start }
 import ./account { joined }
 import ./main { play }
@@ -58,5 +59,30 @@ test "a family can't list, open, post or edit finds" {
     expect ann.send(Server.finds.posting(id)) fails e and e.kind is :forbidden
     expect ann.send(Server.finds.post(toy)) fails e and e.kind is :forbidden
     expect ann.send(Server.finds.update(id, Edit.of(toy, toy))) fails e and e.kind is :forbidden
+  })
+}
+
+test "a ranger posts a find, is stopped from giving it away, and corrects it" with test_tabs {
+  play(() => {
+    tab = open_park().rita.open_tab("/finds")
+    expect tab.is_visible("Nothing has been posted yet.")
+    tab.click("Post a find")
+    tab.click("Clothing")
+    tab.type("Public description", "Yellow rain jacket")
+    tab.type("Campground", "Pine Flat")
+    tab.type("Site or spot", "Showers")
+    tab.type("What color is it?", "yellow")
+    tab.click("Post this find")
+    expect tab.is_visible("What families will see gives away the color. Leave that out.")
+    tab.type("Public description", "Rain jacket")
+    tab.click("Post this find")
+
+    tab.click("Rain jacket")
+    expect tab.value("Found on") == "2027-03-01" and tab.value("What color is it?") == "yellow"
+    tab.type("Found on", "2027-02-27")
+    tab.click("Save")
+    tab.visit("/finds")
+    expect tab.texts(css("tbody tr > *"))
+      == ["Rain jacket", "Clothing", "Pine Flat", "Showers", "Feb 27, 2027", "On the shelf"]
   })
 }

@@ -4,6 +4,8 @@ import calls { CallError }
 import site
 import ./account_screen
 import ./campgrounds_screen
+import ./find_forms
+import ./finds_screen
 import ./home_screen
 import ./layout { Layout }
 import ./people_screen

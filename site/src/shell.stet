@@ -19,6 +19,7 @@ pub view Shell(children: view()) in Layout {
       <a class="brand" href="/"><Icon name={icons.tent_tree}/>"Lost & Found"</a>
       <nav>
         if @me.role is not :family {
+          <NavLink section="finds" icon={icons.archive}>"Finds"</NavLink>
           <NavLink section="campgrounds" icon={icons.trees}>"Campgrounds"</NavLink>
           <NavLink section="people" icon={icons.users}>"People"</NavLink>
         }

@@ -1,0 +1,34 @@
+// Small pieces that several screens draw.
+import icons { Icon }
+import locale
+import time
+import ../../share/kinds { Kind }
+
+pub table kind_icon(kind: Kind) -> icons.Drawing {
+  :clothing    => icons.shirt
+  :footwear    => icons.footprints
+  :toy         => icons.toy_brick
+  :electronics => icons.smartphone
+  :keys        => icons.key_round
+  :wallet      => icons.wallet
+  :bag         => icons.backpack
+  :glasses     => icons.glasses
+  :jewelry     => icons.gem
+  :kitchen     => icons.cooking_pot
+  :camping     => icons.tent
+  :sports      => icons.bike
+  :other       => icons.shapes
+}
+
+pub view KindTile(kind: Kind) {
+  <span class="tile"><Icon name={kind_icon(kind)}/></span>
+}
+
+// As in "Sun, Feb 28, 2027". People remember a trip by the days of the week.
+pub fn day_text(day: time.Date) -> Text {
+  "{locale.weekday_name(day.weekday(), short: true)}, {locale.date(day)}"
+}
+
+pub fn place_text(campground: Str, place: Str) -> Text {
+  if place.is_blank() { campground } else { "{campground}, {place}" }
+}
