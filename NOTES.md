@@ -30,3 +30,5 @@ So that those mean something:
 - A find needs at least one withheld detail, and is refused if its public text spells out the whole of one.
 - A find can only be edited while it's on the shelf. Finds and campgrounds are never deleted.
 - A day is refused as "not yet come" only if it hasn't begun anywhere on Earth.
+- A report lists 1 to 12 stays. A stay may still be going on, but must have begun, and at least one must end on or after the day the item was last had.
+- A family can be looking for at most 20 things at once.

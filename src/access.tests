@@ -4,10 +4,11 @@ import server/two_worlds
 import ./account { joined, signed_in }
 import ./campground { Campground }
 import ./main { play }
-import ./park { toy_at }
+import ./park { lost_toy, toy_at }
 import ./people { invited }
 import ./campgrounds
 import ./finds
+import ./reports
 
 // This fails if a user can see or change what's another's, or use what's only for staff. It finds
 // each export by itself. What's meant to be shared is listed here.
@@ -17,6 +18,7 @@ test "each route keeps users apart" with scenarios {
     :shared("/_calls/account/join"),
     :shared("/_calls/reset/*"),
     :shared("/_calls/campgrounds/list"),
+    :shared_input("/_calls/reports/*", "campground_id"),
   ])
 }
 
@@ -51,6 +53,7 @@ fn set_up_users(name: Str) -> Customer {
   camp =
     admin.send(Server.campgrounds.add(Campground { name: "Camp {name.size}", pickup: "Kiosk" }))
   _ = clerk.send(Server.finds.post(toy_at(camp)))
+  _ = user.send(Server.reports.add(report.Loss { ..lost_toy(camp), title: "Toy of {name}" }))
   Customer {
     people: [user],
     staff: [copy admin, copy clerk],  // They may see every user's data.

@@ -8,6 +8,7 @@ import ./campgrounds
 import ./find { Description, Notice, Place }
 import ./finds { Posting }
 import ./people { invited }
+import ./report { Loss, Stay }
 
 // Rita is a ranger, and `pine` and `lake` are the ids of the two campgrounds.
 pub data Park { head: TestClient, rita: TestClient, pine: Text, lake: Text }
@@ -44,3 +45,13 @@ pub fn toy_at(
 }
 
 pub fn Park.post(self, posted: Posting) -> Text { @rita.send(Server.finds.post(posted)) }
+
+pub fn stay_at(campground_id: Str, arrived: Int, left: Int, site: Place = "") -> Stay {
+  Stay { id: arrived, campground_id, site, arrived: feb(arrived), left: feb(left) }
+}
+
+// The family had site 14 from Friday the 26th to Sunday the 28th, and last had the toy on Saturday.
+pub fn lost_toy(campground_id: Str) -> Loss {
+  stays: List<Stay> = [stay_at(campground_id, 26, 28, site: "14")]
+  Loss { kind: :toy, title: "Toy rabbit", last_had: feb(27), stays }
+}

@@ -7,6 +7,7 @@ import server/store
 import ../share/details { Details }
 import ./campground { Campground }
 import ./find { Find }
+import ./report { Report, ReportIndexes }
 import ./roles { Role }
 
 // A form shows the message that follows each `where`.
@@ -18,9 +19,10 @@ pub data Withheld { noted: Details }
 pub type State {
   // By user id. Show these to others, and not email addresses.
   pub names: store.Table<Text, UserName> = store.Table(),
-  pub campgrounds: store.Table<Text, Campground> = store.Table(),      // by id
-  pub finds: store.Table<Text, Find> = store.Table(),                  // by id
-  pub withheld: store.Table<Text, Private<Withheld>> = store.Table(),  // by find
+  pub campgrounds: store.Table<Text, Campground> = store.Table(),                         // by id
+  pub finds: store.Table<Text, Find> = store.Table(),                                     // by id
+  pub withheld: store.Table<Text, Private<Withheld>> = store.Table(),                     // by find
+  pub reports: store.Table<Text, Report, store.InMemory, ReportIndexes> = store.Table(),  // by id
 }
 
 pub State is store.Tables
@@ -49,7 +51,7 @@ pub State is saved_state.Stored {
   // nothing is saved. `stet prove` shows that no change can break one.
   fn rules(before: State, after: State, edit tx: saved_state.Tx) {
     // A new table won't compile until it's listed here.
-    State { names, campgrounds, finds, withheld } = after
+    State { names, campgrounds, finds, withheld, reports } = after
 
     only_own_name = names.all_changes(before.names, (member_id, _, _) => member_id == tx.user_id)
     tx.guard_rule(
@@ -70,5 +72,10 @@ pub State is saved_state.Stored {
       and withheld.all_changes(before.withheld, (_, _, _) => is_ranger)
     kept_rangers = tx.keeps_rule("only rangers change finds and withheld details", only_rangers)
     proved require kept_rangers
+
+    only_own_reports = reports.all_old_rows(before.reports, row => row.family_id == tx.user_id)
+      and reports.all_new_values(before.reports, row => row.family_id, id => id == tx.user_id)
+    kept_reports = tx.keeps_rule("only a family changes its own reports", only_own_reports)
+    proved require kept_reports
   }
 }

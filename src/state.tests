@@ -1,14 +1,17 @@
 // These tests break each rule in `State.rules` on purpose. The mutations never do, so nothing else
 // would notice if a rule were weakened or removed.
 
-import ./park { rabbit_details, toy_at }
+import ./park { lost_toy, rabbit_details, toy_at }
 
 const pine_flat = Campground { name: "Pine Flat", pickup: "The kiosk" }
+
+fn report_by(family_id: Str) -> Report { Report { family_id, loss: lost_toy("pine") } }
 
 // Returns whether the rules let `user_id` make this edit.
 fn is_allowed(user_id: Str, role: Int = 0, make_edit: fn(edit State)) -> Bool {
   var before = State {}
   before.campgrounds.insert("pine", pine_flat)
+  before.reports.insert("anns", report_by("ann"))
   var after = copy before, tx = saved_state.fake_tx(user_id, Moment.epoch(), role)
   make_edit(edit after)
   saved_state.run_rules(before, after, edit tx)
@@ -34,4 +37,11 @@ test "only rangers change finds and withheld details" {
   expect is_allowed("bo", role, current => current.finds.put("new", toy)) == (role == 1)
   expect is_allowed("bo", role, current => current.withheld.put("new", for_rangers(rabbit_details)))
     == (role == 1)
+}
+
+test "only a family changes its own reports" {
+  expect is_allowed("bo", current => current.reports.put("new", report_by("bo")))
+  expect not is_allowed("bo", current => current.reports.put("new", report_by("ann")))
+  expect not is_allowed("bo", current => current.reports.put("anns", report_by("bo")))
+  expect not is_allowed("bo", each(0, 5), current => current.reports.remove("anns"))
 }
