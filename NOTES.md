@@ -32,3 +32,5 @@ So that those mean something:
 - A day is refused as "not yet come" only if it hasn't begun anywhere on Earth.
 - A report lists 1 to 12 stays. A stay may still be going on, but must have begun, and at least one must end on or after the day the item was last had.
 - A family can be looking for at most 20 things at once.
+- A find could be a family's if it's the same kind, and was found on or after the day they last had it, at a campground that they had reached by then and hadn't left before they last had it. There's no limit on how much later it was found.
+- A short list has at most five finds. Each word that the family's title shares with the public description is a point, their own site is two, and ties go to the find made soonest after they left.

@@ -1,0 +1,90 @@
+// Which finds a family's trip could have left behind, and which of those are likeliest. It's given
+// only what's public about each find.
+import time
+import ../share/words
+import ./find { Notice }
+import ./report { Loss, Stay }
+
+const short_list_size = 5
+
+pub data Candidate { find_id: Text, notice: Notice }
+
+// Why a find may be theirs. `days_after_leaving` is 0 or less if it was found during their stay.
+pub data Clues { is_at_their_site: Bool, shared_words: Int, days_after_leaving: Int }
+
+// Returns the likeliest few of the candidates that could be theirs, best first.
+pub fn short_list(loss: Loss, candidates: [Candidate]) -> List<Candidate> {
+  claim every listed in result { listed.notice.found_on >= loss.last_had }
+  claim every listed in result { candidates.has(listed) and listed.notice.kind == loss.kind }
+
+  // Nobody is sent after something at a campground that they hadn't been to when it was found.
+  claim every listed in result {
+    any stay in loss.stays {
+      stay.campground_id == listed.notice.campground_id and stay.arrived <= listed.notice.found_on
+    }
+  }
+
+  // A find that could be theirs is left out only if the list is full.
+  claim result.size == min(5, candidates.count(it => could_be_theirs(loss, it.notice)))
+
+  var possible = candidates.filter(it => could_be_theirs(loss, it.notice))
+  possible.sort_by(it => clues(loss, it.notice).rank())
+  possible.truncate(short_list_size)
+  possible
+}
+
+pub fn could_be_theirs(loss: Loss, notice: Notice) -> Bool {
+  notice.kind == loss.kind
+    and notice.found_on >= loss.last_had
+    and loss.stays.any(stay => could_leave(stay, loss.last_had, notice))
+}
+
+// They can't have left it at a campground if they still had it after leaving there.
+fn could_leave(stay: Stay, last_had: time.Date, notice: Notice) -> Bool {
+  stay.campground_id == notice.campground_id
+    and stay.arrived <= notice.found_on
+    and last_had <= stay.left
+}
+
+// The worst mistake would be to hide a family's own item from them. So if they dropped it on any
+// day of any stay, and it was found there then or later, it counts as one that could be theirs.
+pub proof fn true_owner_is_never_ruled_out(
+  loss: Loss,
+  stay: Stay,
+  dropped: time.Date,
+  notice: Notice,
+) {
+  require loss.stays.has(stay) and stay.arrived <= dropped <= stay.left
+  require loss.last_had <= dropped <= notice.found_on
+  require notice.kind == loss.kind and notice.campground_id == stay.campground_id
+  claim could_be_theirs(loss, notice)
+}
+
+pub fn clues(loss: Loss, notice: Notice) -> Clues {
+  stays = loss.stays.filter(stay => could_leave(stay, loss.last_had, notice))
+  last_left = stays.map(stay => stay.left).max() else loss.last_had
+  described = words.key_words(notice.description)
+  Clues {
+    is_at_their_site: stays.any(stay => is_same_site(stay.site, notice.place)),
+    shared_words: words.key_words(loss.title).count(word => described.has(word)),
+    days_after_leaving: Int(notice.found_on.day_number()) - last_left.day_number(),
+  }
+}
+
+// The lowest comes first. Being at their site counts for as much as two words.
+fn Clues.rank(self) -> (Int, Int) {
+  points = @shared_words + if @is_at_their_site { 2 } else { 0 }
+  (-points, max(0, @days_after_leaving))
+}
+
+// People write the same site as "14", "#14" and "Site 14, under the table".
+fn is_same_site(site: Str, place: Str) -> Bool {
+  theirs = site_words(site)
+  found_at = site_words(place)
+  not theirs.is_empty() and theirs.all(word => found_at.has(word))
+}
+
+// Hyphens are dropped so that A-14 is the same site as A14.
+fn site_words(text: Str) -> List<Text> {
+  words.key_words(text.replace("-", "")).filter(word => word != "site" and word != "campsite")
+}
