@@ -5,7 +5,8 @@ import server/backend { Staff, User }
 import server/private_rows
 import ../share/details { Details }
 import ./campground { Campground }
-import ./find { Find }
+import ./find { Find, Notice }
+import ./matching { Candidate }
 import ./report { Report }
 import ./roles
 import ./state { State }
@@ -40,6 +41,31 @@ pub fn own_report(db: State, user: User, id: Str) -> Report {
 // Gives each with its id, newest first.
 pub fn own_reports(db: State, user: User) -> List<(Text, Report)> {
   db.reports.all_with_key(it => it.family, user.id).reversed().to_list()
+}
+
+// The finds that a report's short list is chosen from.
+pub fn candidates(db: State, saved: Report) -> List<Candidate> {
+  if saved.is_closed { return [] }
+  shelf = db.finds.all_with_key(it => it.shelf, saved.loss.kind.name).to_list()
+  shelf
+    .filter(((id, _)) => not saved.dismissed.has(id))
+    .map(((id, found)) => Candidate { find_id: id, notice: found.notice })
+}
+
+// This doesn't ask that the find is in the top five, since a new one may have pushed it out while
+// the family was answering the questions.
+pub fn suggested_notice(db: State, saved: Report, find_id: Str) -> Notice {
+  claim if succeeds { result.found_on >= saved.loss.last_had }
+
+  if saved.is_closed {
+    fail calls.invalid("You've closed this report. Reopen it first.")
+  }
+
+  no_fit = calls.not_found("That find doesn't fit your report.")
+  found = db.finds.get(find_id) else fail no_fit
+  if not matching.could_be_theirs(saved.loss, found.notice) { fail no_fit }
+  if found.status is not :held { fail calls.invalid("That find is no longer available.") }
+  found.notice
 }
 
 // ## What rangers see

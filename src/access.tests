@@ -19,6 +19,7 @@ test "each route keeps users apart" with scenarios {
     :shared("/_calls/reset/*"),
     :shared("/_calls/campgrounds/list"),
     :shared_input("/_calls/reports/*", "campground_id"),
+    :shared_input("/_calls/suggestions/*", "find_id"),
   ])
 }
 

@@ -1,6 +1,7 @@
 // Something that a ranger has found. Its withheld details are saved apart from it, so no code that
 // is given a Find can depend on them.
 import time
+import server/store
 import ../share/kinds { Kind }
 
 pub type Description = Text
@@ -21,3 +22,12 @@ pub data Notice {
 pub type Status = held | promised(family_id: Text) | returned(family_id: Text) | retired
 
 pub data Find { notice: Notice, status: Status = :held }
+
+// `shelf` has the finds that are still held, by the name of their kind.
+pub data FindIndexes { shelf: store.Index<Text> }
+
+pub FindIndexes is store.Indexes<Text, Find> {
+  fn add_keys(edit self, _id: Text, find: Find) {
+    if find.status is :held { @shelf.add(find.notice.kind.name) }
+  }
+}

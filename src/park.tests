@@ -2,13 +2,15 @@
 import time
 import server/scenarios { TestClient }
 import ../share/details { Details }
-import ./account { signed_in }
+import ./account { joined, signed_in }
 import ./campground { Campground }
 import ./campgrounds
 import ./find { Description, Notice, Place }
 import ./finds { Posting }
 import ./people { invited }
 import ./report { Loss, Stay }
+import ./reports
+import ./searches { Search }
 
 // Rita is a ranger, and `pine` and `lake` are the ids of the two campgrounds.
 pub data Park { head: TestClient, rita: TestClient, pine: Text, lake: Text }
@@ -54,4 +56,18 @@ pub fn stay_at(campground_id: Str, arrived: Int, left: Int, site: Place = "") ->
 pub fn lost_toy(campground_id: Str) -> Loss {
   stays: List<Stay> = [stay_at(campground_id, 26, 28, site: "14")]
   Loss { kind: :toy, title: "Toy rabbit", last_had: feb(27), stays }
+}
+
+pub data Family { client: TestClient, report_id: Text }
+
+// Has a family join, and report a toy that it lost at Pine Flat.
+pub fn Park.family(self, name: Str) -> Family {
+  client = joined(name)
+  Family { report_id: client.send(Server.reports.add(lost_toy(@pine))), client }
+}
+
+pub fn Family.search(self) -> Search { @client.send(Server.searches.one(@report_id)) }
+
+pub fn Family.suggested(self) -> List<Text> {
+  @search().suggested.map(it => Text(it.notice.description))
 }

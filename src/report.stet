@@ -18,7 +18,8 @@ pub data Stay {
 
 pub data Loss { kind: Kind, title: Title, last_had: time.Date, stays: List<Stay> }
 
-pub data Report { family_id: Text, loss: Loss, is_closed: Bool = false }
+// `dismissed` has the ids of the finds that the family has said aren't theirs.
+pub data Report { family_id: Text, loss: Loss, dismissed: List<Text> = [], is_closed: Bool = false }
 
 pub data ReportIndexes { family: store.Index<Text> }
 

@@ -8,7 +8,9 @@ import ./finds
 import ./people
 import ./reports
 import ./reset
+import ./searches
 import ./state { database }
+import ./suggestions
 
 // To keep one user from filling the server, add `calls_per_tenant` (`stet doc OVERLOAD`).
 pub fn config() -> http.Config {
@@ -25,6 +27,8 @@ pub fn add(edit router: backend.Router) {
   people.add_routes(edit router)
   reports.add_routes(edit router)
   reset.add_routes(edit router)
+  searches.add_routes(edit router)
+  suggestions.add_routes(edit router)
   backend.add_sign_out(edit router, database)
   router.background(() => account_mail.send_codes(database))
   router.background(() => account_mail.send_links(database))

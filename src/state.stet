@@ -6,7 +6,7 @@ import server/saved_state
 import server/store
 import ../share/details { Details }
 import ./campground { Campground }
-import ./find { Find }
+import ./find { Find, FindIndexes }
 import ./report { Report, ReportIndexes }
 import ./roles { Role }
 
@@ -20,7 +20,7 @@ pub type State {
   // By user id. Show these to others, and not email addresses.
   pub names: store.Table<Text, UserName> = store.Table(),
   pub campgrounds: store.Table<Text, Campground> = store.Table(),                         // by id
-  pub finds: store.Table<Text, Find> = store.Table(),                                     // by id
+  pub finds: store.Table<Text, Find, store.InMemory, FindIndexes> = store.Table(),        // by id
   pub withheld: store.Table<Text, Private<Withheld>> = store.Table(),                     // by find
   pub reports: store.Table<Text, Report, store.InMemory, ReportIndexes> = store.Table(),  // by id
 }

@@ -1,0 +1,44 @@
+// What a family's screens show: each report, with how the search for it is going.
+import server/backend { User }
+import ./access
+import ./report { Report }
+import ./state { State }
+import ./suggestions { Suggestion }
+import ./trip { Trip }
+
+pub data Search {
+  key id: Text,
+  trip: Trip,
+  is_closed: Bool,
+  suggested: List<Suggestion>,
+  dismissed_count: Int,
+}
+
+export query mine(user: User, db: State) -> List<Search> {
+  claim succeeds and every search in result {
+    every shown in search.suggested { shown.notice.found_on >= search.trip.last_had }
+  }
+
+  access.own_reports(db, user).map(((id, saved)) => search_for(db, id, saved))
+}
+
+export query one(user: User, db: State, id: Text) -> Search {
+  claim if succeeds {
+    db.reports.row(id) is some(saved)
+      and every shown in result.suggested { shown.notice.found_on >= saved.loss.last_had }
+  }
+
+  search_for(db, id, access.own_report(db, user, id))
+}
+
+fn search_for(db: State, id: Str, saved: Report) -> Search {
+  claim result.trip.last_had == saved.loss.last_had
+
+  Search {
+    id,
+    trip: trip.of(db, saved.loss),
+    is_closed: saved.is_closed,
+    suggested: suggestions.for_report(db, saved),
+    dismissed_count: saved.dismissed.size,
+  }
+}

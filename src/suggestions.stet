@@ -1,0 +1,39 @@
+// The short list of finds for one of a family's reports.
+import server/backend { User }
+import ./access
+import ./find { Notice }
+import ./matching { Clues }
+import ./report { Loss, Report }
+import ./state { State }
+
+pub data Suggestion { key find_id: Text, notice: Notice, campground: Text, clues: Clues }
+
+pub fn for_report(db: State, saved: Report) -> List<Suggestion> {
+  claim every shown in result { shown.notice.found_on >= saved.loss.last_had }
+
+  best = matching.short_list(saved.loss, access.candidates(db, saved))
+  best.map(it => described(db, saved.loss, it.find_id, it.notice))
+}
+
+fn described(db: State, loss: Loss, find_id: Str, notice: Notice) -> Suggestion {
+  campground = access.known_campground(db, notice.campground_id).name
+  Suggestion { find_id, notice, campground, clues: matching.clues(loss, notice) }
+}
+
+export query one(user: User, db: State, report_id: Text, find_id: Text) -> Suggestion {
+  saved = access.own_report(db, user, report_id)
+  described(db, saved.loss, find_id, access.suggested_notice(db, saved, find_id))
+}
+
+// The family says that a find isn't theirs, which makes room for the next likeliest.
+export mutation dismiss(user: User, edit db: State, report_id: Text, find_id: Text) {
+  var saved = access.own_report(db, user, report_id)
+  if saved.dismissed.has(find_id) { return }
+  _ = access.suggested_notice(db, saved, find_id)
+  saved.dismissed.push(find_id)
+  db.reports.put(report_id, saved)
+}
+
+export mutation restore_dismissed(user: User, edit db: State, report_id: Text) {
+  db.reports.put(report_id, Report { ..access.own_report(db, user, report_id), dismissed: [] })
+}
