@@ -57,3 +57,39 @@ form .columns { --column-width: 9.5rem; --gap: 1rem }
 .kinds label:hover { border-color: var(--primary) }
 .kinds label:has(:checked) { background: var(--primary); color: var(--primary-foreground) }
 .kinds label:has(:focus-visible) { outline: 2px solid var(--ring); outline-offset: 2px }
+
+/* A tile, with a heading and a line of small print beside it. */
+.lead { display: flex; align-items: center; gap: 0.85rem }
+.lead > div { flex: 1; min-width: 0; overflow-wrap: anywhere }
+.lead h3 { margin: 0; font-size: 1.05rem }
+
+.with-aside { display: grid; grid-template-columns: minmax(0, 1fr); gap: 1.75rem; align-items: start }
+@media (width >= 56rem) {
+  .with-aside { grid-template-columns: minmax(0, 1fr) 20rem }
+}
+
+.stay { display: flex; align-items: end; gap: 0.4rem }
+.stay + .stay { padding-top: 1rem; border-top: 1px solid var(--border) }
+.stay .columns { flex: 1; --column-width: 8rem }
+
+/* Stops along a dotted line, as on a trail map. */
+.trail { margin: 0; padding: 0; list-style: none }
+.trail li { position: relative; display: grid; margin: 0; padding: 0 0 1rem 1.5rem }
+.trail li:last-child { padding-bottom: 0 }
+.trail li::before {
+  content: "";
+  position: absolute;
+  inset: 0.3rem auto auto 0;
+  width: 12px;
+  height: 12px;
+  border-radius: 50%;
+  background: var(--primary);
+}
+.trail li:not(:last-child)::after {
+  content: "";
+  position: absolute;
+  inset: 1.3rem auto 0 5px;
+  border-left: 2px dotted var(--muted-foreground);
+}
+.trail small, .trail .faded { color: var(--muted-foreground) }
+.trail .faded::before { background: var(--border) }

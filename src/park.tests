@@ -1,4 +1,5 @@
 // The park that scenes are set in. They start on Monday, March 1, 2027.
+import test_tabs { BrowserTab }
 import time
 import server/scenarios { TestClient }
 import ../share/details { Details }
@@ -71,3 +72,5 @@ pub fn Family.search(self) -> Search { @client.send(Server.searches.one(@report_
 pub fn Family.suggested(self) -> List<Text> {
   @search().suggested.map(it => Text(it.notice.description))
 }
+
+pub fn Family.open_report(self) -> BrowserTab { @client.open_tab("/reports/{@report_id}") }

@@ -9,6 +9,8 @@ import ./finds_screen
 import ./home_screen
 import ./layout { Layout }
 import ./people_screen
+import ./report_forms
+import ./report_screen
 import ./reset_screens
 import ./sign_in { SignInForm }
 

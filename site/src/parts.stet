@@ -30,5 +30,6 @@ pub fn day_text(day: time.Date) -> Text {
 }
 
 pub fn place_text(campground: Str, place: Str) -> Text {
-  if place.is_blank() { campground } else { "{campground}, {place}" }
+  if place.is_blank() { return campground }
+  if place.to_int() is none { "{campground}, {place}" } else { "{campground}, site {place}" }
 }
