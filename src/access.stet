@@ -5,6 +5,7 @@ import server/backend { Staff, User }
 import server/private_rows
 import ../share/details { Details }
 import ./campground { Campground }
+import ./family_claim { Claim, ClaimKey, Outcome, Statement }
 import ./find { Find, Notice }
 import ./matching { Candidate }
 import ./report { Report }
@@ -48,7 +49,7 @@ pub fn candidates(db: State, saved: Report) -> List<Candidate> {
   if saved.is_closed { return [] }
   shelf = db.finds.all_with_key(it => it.shelf, saved.loss.kind.name).to_list()
   shelf
-    .filter(((id, _)) => not saved.dismissed.has(id))
+    .filter(((id, _)) => not saved.dismissed.has(id) and not db.claims.has((id, saved.family_id)))
     .map(((id, found)) => Candidate { find_id: id, notice: found.notice })
 }
 
@@ -66,6 +67,36 @@ pub fn suggested_notice(db: State, saved: Report, find_id: Str) -> Notice {
   if not matching.could_be_theirs(saved.loss, found.notice) { fail no_fit }
   if found.status is not :held { fail calls.invalid("That find is no longer available.") }
   found.notice
+}
+
+pub fn own_claim(db: State, user: User, find_id: Str) -> Claim {
+  db.claims.get((find_id, user.id)) else fail calls.not_found("You haven't claimed that find.")
+}
+
+// ## What a claim's family and the rangers both see
+
+// The caller has to have been given the report already.
+pub fn claims_for_report(db: State, report_id: Str) -> List<(ClaimKey, Claim)> {
+  db.claims.all_with_key(it => it.report, report_id).to_list()
+}
+
+pub fn claimed_find(db: State, key: ClaimKey) -> Find {
+  db.finds.get(key.0) else panic("a find is never removed")
+}
+
+pub fn outcome_of(db: State, key: ClaimKey, saved: Claim) -> Outcome {
+  family_claim.outcome(claimed_find(db, key).status, key.1, saved.standing)
+}
+
+// A true owner's answers are as good as the withheld details, so no other family may read them.
+pub fn statement(db: State, user: User, key: ClaimKey) -> Statement? {
+  claim if result is not none {
+    user.role > roles.Role.family.rank() or db.statements.row(key)?.owner == user.id
+  }
+
+  stored = try db.statements.get(key)
+  reader_id = if roles.is_ranger(user.role) { stored.owner } else { user.id }
+  stored.read(private_rows.read_as(reader_id))
 }
 
 // ## What rangers see

@@ -1,6 +1,7 @@
 import server/access_test { Customer }
 import server/scenarios { anonymous }
 import server/two_worlds
+import ../share/details { Details }
 import ./account { joined, signed_in }
 import ./campground { Campground }
 import ./main { play }
@@ -9,6 +10,7 @@ import ./people { invited }
 import ./campgrounds
 import ./finds
 import ./reports
+import ./claims
 
 // This fails if a user can see or change what's another's, or use what's only for staff. It finds
 // each export by itself. What's meant to be shared is listed here.
@@ -19,7 +21,7 @@ test "each route keeps users apart" with scenarios {
     :shared("/_calls/reset/*"),
     :shared("/_calls/campgrounds/list"),
     :shared_input("/_calls/reports/*", "campground_id"),
-    :shared_input("/_calls/suggestions/*", "find_id"),
+    :shared_input("/_calls/suggestions/* /_calls/claims/*", "find_id"),
   ])
 }
 
@@ -54,7 +56,10 @@ fn set_up_users(name: Str) -> Customer {
   camp =
     admin.send(Server.campgrounds.add(Campground { name: "Camp {name.size}", pickup: "Kiosk" }))
   _ = clerk.send(Server.finds.post(toy_at(camp)))
-  _ = user.send(Server.reports.add(report.Loss { ..lost_toy(camp), title: "Toy of {name}" }))
+  claimed = clerk.send(Server.finds.post(toy_at(camp)))
+  report_id =
+    user.send(Server.reports.add(report.Loss { ..lost_toy(camp), title: "Toy of {name}" }))
+  user.send(Server.claims.send(report_id, claimed, Details { marking: "Says {name}" }))
   Customer {
     people: [user],
     staff: [copy admin, copy clerk],  // They may see every user's data.

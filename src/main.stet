@@ -17,8 +17,8 @@ import ./people
 import ./routes
 import ./state { database }
 
-// Only this can look inside a private row, and it has a claim about whom it reads for.
-claim never uses private_rows.read_as except [access.withheld]
+// Only these can look inside a private row, and each has a claim about whom it reads for.
+claim never uses private_rows.read_as except [access.statement, access.withheld]
 
 fn main() {
   system.private_file_modes()  // so that this machine's other users can't read what it saves

@@ -6,6 +6,8 @@ import ../share/details { Details }
 import ./account { joined, signed_in }
 import ./campground { Campground }
 import ./campgrounds
+import ./claims
+import ./family_claim { Outcome }
 import ./find { Description, Notice, Place }
 import ./finds { Posting }
 import ./people { invited }
@@ -74,3 +76,9 @@ pub fn Family.suggested(self) -> List<Text> {
 }
 
 pub fn Family.open_report(self) -> BrowserTab { @client.open_tab("/reports/{@report_id}") }
+
+pub fn Family.send_claim(self, find_id: Str, answers: Details = rabbit_details) {
+  @client.send(Server.claims.send(@report_id, find_id, answers))
+}
+
+pub fn Family.outcomes(self) -> List<Outcome> { @search().claimed.map(it => it.outcome) }

@@ -2,6 +2,7 @@
 import calls { Edit }
 import server/backend { Now, Tx, User }
 import ./access
+import ./claims
 import ./dates
 import ./report { Loss, Report }
 import ./state { State }
@@ -32,6 +33,7 @@ export mutation update(user: User, now: Now, edit db: State, id: Text, change: E
 
 export mutation close(user: User, edit db: State, id: Text) {
   db.reports.put(id, Report { ..access.own_report(db, user, id), is_closed: true })
+  claims.withdraw_undecided(edit db, user, id)
 }
 
 export mutation reopen(user: User, edit db: State, id: Text) {

@@ -1,6 +1,7 @@
 // What a family's screens show: each report, with how the search for it is going.
 import server/backend { User }
 import ./access
+import ./claims { OwnClaim }
 import ./report { Report }
 import ./state { State }
 import ./suggestions { Suggestion }
@@ -12,6 +13,7 @@ pub data Search {
   is_closed: Bool,
   suggested: List<Suggestion>,
   dismissed_count: Int,
+  claimed: List<OwnClaim>,
 }
 
 export query mine(user: User, db: State) -> List<Search> {
@@ -19,7 +21,7 @@ export query mine(user: User, db: State) -> List<Search> {
     every shown in search.suggested { shown.notice.found_on >= search.trip.last_had }
   }
 
-  access.own_reports(db, user).map(((id, saved)) => search_for(db, id, saved))
+  access.own_reports(db, user).map(((id, saved)) => search_for(db, user, id, saved))
 }
 
 export query one(user: User, db: State, id: Text) -> Search {
@@ -28,10 +30,10 @@ export query one(user: User, db: State, id: Text) -> Search {
       and every shown in result.suggested { shown.notice.found_on >= saved.loss.last_had }
   }
 
-  search_for(db, id, access.own_report(db, user, id))
+  search_for(db, user, id, access.own_report(db, user, id))
 }
 
-fn search_for(db: State, id: Str, saved: Report) -> Search {
+fn search_for(db: State, user: User, id: Str, saved: Report) -> Search {
   claim result.trip.last_had == saved.loss.last_had
 
   Search {
@@ -40,5 +42,6 @@ fn search_for(db: State, id: Str, saved: Report) -> Search {
     is_closed: saved.is_closed,
     suggested: suggestions.for_report(db, saved),
     dismissed_count: saved.dismissed.size,
+    claimed: claims.for_report(db, user, id),
   }
 }

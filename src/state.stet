@@ -6,6 +6,7 @@ import server/saved_state
 import server/store
 import ../share/details { Details }
 import ./campground { Campground }
+import ./family_claim { Claim, ClaimIndexes, ClaimKey, Statement }
 import ./find { Find, FindIndexes }
 import ./report { Report, ReportIndexes }
 import ./roles { Role }
@@ -23,6 +24,8 @@ pub type State {
   pub finds: store.Table<Text, Find, store.InMemory, FindIndexes> = store.Table(),        // by id
   pub withheld: store.Table<Text, Private<Withheld>> = store.Table(),                     // by find
   pub reports: store.Table<Text, Report, store.InMemory, ReportIndexes> = store.Table(),  // by id
+  pub claims: store.Table<ClaimKey, Claim, store.InMemory, ClaimIndexes> = store.Table(),
+  pub statements: store.Table<ClaimKey, Private<Statement>> = store.Table(),
 }
 
 pub State is store.Tables
@@ -51,7 +54,7 @@ pub State is saved_state.Stored {
   // nothing is saved. `stet prove` shows that no change can break one.
   fn rules(before: State, after: State, edit tx: saved_state.Tx) {
     // A new table won't compile until it's listed here.
-    State { names, campgrounds, finds, withheld, reports } = after
+    State { names, campgrounds, finds, withheld, reports, claims, statements } = after
 
     only_own_name = names.all_changes(before.names, (member_id, _, _) => member_id == tx.user_id)
     tx.guard_rule(
@@ -77,5 +80,24 @@ pub State is saved_state.Stored {
       and reports.all_new_values(before.reports, row => row.family_id, id => id == tx.user_id)
     kept_reports = tx.keeps_rule("only a family changes its own reports", only_own_reports)
     proved require kept_reports
+
+    only_own_claims = claims.all_changes(before.claims, (key, old_claim, new_claim) => {
+      is_own = key.1 == tx.user_id
+      match (old_claim?.standing, new_claim?.standing) {
+        (_, none) => false
+        (some(:declined), _) | (_, some(:declined)) => is_ranger
+        else => is_own
+      }
+    })
+
+    kept_claims = tx.keeps_rule(
+      "only its family sends or withdraws a claim, and only a ranger declines one",
+      only_own_claims,
+    )
+    proved require kept_claims
+
+    answers_are_fixed = statements.all_old_rows(before.statements, _ => false)
+    kept_answers = tx.keeps_rule("nobody changes a claim's answers", answers_are_fixed)
+    proved require kept_answers
   }
 }

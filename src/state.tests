@@ -7,11 +7,23 @@ const pine_flat = Campground { name: "Pine Flat", pickup: "The kiosk" }
 
 fn report_by(family_id: Str) -> Report { Report { family_id, loss: lost_toy("pine") } }
 
+fn set_claim(edit current: State, family_id: Str, standing: family_claim.Standing) {
+  current.claims.put(("toy", family_id), Claim { report_id: "", sent_at: Moment.epoch(), standing })
+}
+
+fn anns_answers(answers: Details) -> Private<Statement> {
+  Private("ann", Statement { answers, loss: lost_toy("pine") })
+}
+
 // Returns whether the rules let `user_id` make this edit.
 fn is_allowed(user_id: Str, role: Int = 0, make_edit: fn(edit State)) -> Bool {
   var before = State {}
   before.campgrounds.insert("pine", pine_flat)
   before.reports.insert("anns", report_by("ann"))
+  before.finds.insert("toy", Find { notice: toy_at("pine").notice })
+  set_claim(edit before, "ann", :open)
+  set_claim(edit before, "cy", :declined)
+  before.statements.insert(("toy", "ann"), anns_answers(rabbit_details))
   var after = copy before, tx = saved_state.fake_tx(user_id, Moment.epoch(), role)
   make_edit(edit after)
   saved_state.run_rules(before, after, edit tx)
@@ -44,4 +56,27 @@ test "only a family changes its own reports" {
   expect not is_allowed("bo", current => current.reports.put("new", report_by("ann")))
   expect not is_allowed("bo", current => current.reports.put("anns", report_by("bo")))
   expect not is_allowed("bo", each(0, 5), current => current.reports.remove("anns"))
+}
+
+test "only its family sends or withdraws a claim, and only a ranger declines one" {
+  expect is_allowed("di", current => set_claim(edit current, "di", :open))
+  expect not is_allowed("rita", 1, current => set_claim(edit current, "di", :open))
+  expect is_allowed("ann", current => set_claim(edit current, "ann", :withdrawn))
+  expect not is_allowed(
+    "di",
+    current => set_claim(edit current, "ann", each(:withdrawn, :declined)),
+  )
+  expect is_allowed("rita", 1, current => set_claim(edit current, "ann", :declined))
+  expect not is_allowed("cy", current => set_claim(edit current, "cy", :open))
+  expect not is_allowed("ann", current => current.claims.remove(("toy", "ann")))
+}
+
+test "nobody changes a claim's answers" {
+  second_guess = anns_answers(Details { color: "Pink" })
+  expect not is_allowed(
+    "ann",
+    each(0, 5),
+    current => current.statements.put(("toy", "ann"), second_guess),
+  )
+  expect not is_allowed("ann", current => current.statements.remove(("toy", "ann")))
 }

@@ -1,0 +1,94 @@
+// How a family claims a find, and takes the claim back.
+import calls
+import server/backend { Now, User }
+import server/private_rows { Private }
+import ../share/details { Details }
+import ./access
+import ./family_claim { Claim, Outcome, Statement }
+import ./find { Notice }
+import ./state { State }
+
+// A claim as its own family sees it, which says nothing of how well the answers agreed.
+pub data OwnClaim {
+  key find_id: Text,
+  notice: Notice,
+  campground: Text,
+  pickup: Text,
+  answers: Details,
+  outcome: Outcome,
+}
+
+pub fn for_report(db: State, user: User, report_id: Str) -> List<OwnClaim> {
+  access.claims_for_report(db, report_id).map(((key, saved)) => {
+    found = access.claimed_find(db, key)
+    campground = access.known_campground(db, found.notice.campground_id)
+    OwnClaim {
+      find_id: key.0,
+      notice: found.notice,
+      campground: campground.name,
+      pickup: campground.pickup,
+      answers: access.statement(db, user, key)?.answers
+        else panic("a report's claims are its family's"),
+      outcome: family_claim.outcome(found.status, key.1, saved.standing),
+    }
+  })
+}
+
+export mutation send(
+  user: User,
+  now: Now,
+  edit db: State,
+  report_id: Text,
+  find_id: Text,
+  answers: Details,
+) {
+  access.check_family(user)
+  saved = access.own_report(db, user, report_id)
+  _ = access.suggested_notice(db, saved, find_id)
+  if db.claims.has((find_id, user.id)) {
+    fail calls.invalid("You've already claimed this find, and each family gets one try.")
+  }
+
+  if answers.is_blank() {
+    fail calls.invalid("Answer at least one question, so that rangers can tell it's yours.")
+  }
+
+  db.claims.insert((find_id, user.id), Claim { report_id, sent_at: now })
+  db.statements.insert((find_id, user.id), Private(user.id, Statement {
+    answers,
+    loss: saved.loss,
+  }))
+}
+
+export mutation withdraw(user: User, edit db: State, find_id: Text) {
+  saved = access.own_claim(db, user, find_id)
+  match access.outcome_of(db, (find_id, user.id), saved) {
+    :approved | :collected => fail calls.invalid(
+      "A ranger has already approved this claim. If it isn't yours, tell the campground."
+    )
+    :declined => fail calls.invalid("A ranger has already declined this claim.")
+    else => db.claims.put((find_id, user.id), Claim { ..saved, standing: :withdrawn })
+  }
+}
+
+// Puts a withdrawn claim back, with the answers that it had.
+export mutation renew(user: User, edit db: State, find_id: Text) {
+  access.check_family(user)
+  saved = access.own_claim(db, user, find_id)
+  if saved.standing is :declined {
+    fail calls.invalid("A ranger has already declined this claim.")
+  }
+
+  _ = access.suggested_notice(db, access.own_report(db, user, saved.report_id), find_id)
+  db.claims.put((find_id, user.id), Claim { ..saved, standing: :open })
+}
+
+// Withdraws each of a report's claims that a ranger could still approve.
+pub fn withdraw_undecided(edit db: State, user: User, report_id: Str) {
+  for (key, _) in access.claims_for_report(db, report_id) {
+    saved = access.own_claim(db, user, key.0)
+    if access.outcome_of(db, (key.0, user.id), saved) is :waiting | :unavailable {
+      db.claims.put((key.0, user.id), Claim { ..saved, standing: :withdrawn })
+    }
+  }
+}

@@ -1,0 +1,58 @@
+import server/scenarios
+import ./main { play }
+import ./park { lost_toy, open_park, toy_at }
+import ./reports
+
+with scenarios
+
+test "a claimed find leaves that family's short list, but not another's" {
+  play(() => {
+    park = open_park()
+    (ann, bo, id) = (park.family("ann"), park.family("bo"), park.post(toy_at(park.pine)))
+    ann.send_claim(id)
+    expect ann.outcomes() == [:waiting] and ann.suggested() == []
+    expect bo.outcomes() == [] and bo.suggested() == ["Stuffed rabbit"]
+    expect bo.client.send(Server.claims.withdraw(id)) fails e and e.kind is :not_found
+  })
+}
+
+test "a family gets one try, even if it withdraws or makes another report" {
+  play(() => {
+    park = open_park()
+    (ann, id) = (park.family("ann"), park.post(toy_at(park.pine)))
+    ann.send_claim(id, answers: Details { color: "Brown" })
+    ann.client.send(Server.claims.withdraw(id))
+    expect ann.send_claim(id) fails e and e.message.contains("one try")
+    second = ann.client.send(Server.reports.add(lost_toy(park.pine)))
+    expect ann.client.send(Server.claims.send(second, id, Details { color: "Pink" })) fails e
+      and e.message.contains("one try")
+    ann.client.send(Server.claims.renew(id))
+    expect ann.outcomes() == [:waiting] and ann.search().claimed[0].answers.color == "Brown"
+  })
+}
+
+test "a claim needs an answer, a find that fits, and a report of one's own" {
+  play(() => {
+    park = open_park()
+    (ann, bo, id) = (park.family("ann"), park.family("bo"), park.post(toy_at(park.pine)))
+    expect ann.send_claim(id, answers: Details {}) fails e and e.message.contains("at least one")
+    for misfit in [toy_at(park.pine, day: 26), toy_at(park.lake)] {
+      expect ann.send_claim(park.post(misfit)) fails e and e.kind is :not_found
+    }
+
+    expect bo.client.send(Server.claims.send(ann.report_id, id, Details { color: "Pink" })) fails e
+      and e.kind is :not_found
+  })
+}
+
+test "closing a report withdraws its claims" {
+  play(() => {
+    park = open_park()
+    (ann, id) = (park.family("ann"), park.post(toy_at(park.pine)))
+    ann.send_claim(id)
+    ann.client.send(Server.reports.close(ann.report_id))
+    expect ann.outcomes() == [:withdrawn]
+    expect ann.client.send(Server.claims.renew(id)) fails e
+      and e.message.contains("Reopen it first")
+  })
+}

@@ -1,0 +1,51 @@
+// A family's claim to a find. Whether it's approved isn't saved here, but in the find's status,
+// which has room for only one family.
+import server/store
+import ../share/details { Details }
+import ./find { Status }
+import ./report { Loss }
+
+// The key is the find's id and the family's, so a family can't have two claims on one find.
+pub type ClaimKey = (Text, Text)
+
+pub type Standing = open | declined | withdrawn
+
+pub data Claim { report_id: Text, sent_at: Moment, standing: Standing = :open }
+
+// What the family said when it claimed. Editing the report later doesn't change this.
+pub data Statement { answers: Details, loss: Loss }
+
+pub data ClaimIndexes { report: store.Index<Text>, family: store.Index<Text> }
+
+pub ClaimIndexes is store.Indexes<ClaimKey, Claim> {
+  fn add_keys(edit self, key: ClaimKey, saved: Claim) {
+    @report.add(saved.report_id)
+    @family.add(key.1)
+  }
+}
+
+pub type Outcome = waiting | approved | collected | declined | withdrawn | unavailable
+
+pub fn outcome(status: Status, family_id: Str, standing: Standing) -> Outcome {
+  claim (result is :waiting) == (status is :held and standing is :open)
+
+  match (status, standing) {
+    (:promised(to), _) if to == family_id => :approved
+    (:returned(to), _) if to == family_id => :collected
+    (_, :declined) => :declined
+    (_, :withdrawn) => :withdrawn
+    (:held, :open) => :waiting
+    else => :unavailable
+  }
+}
+
+// Two families are never both told that a find is theirs.
+pub proof fn only_one_is_told_yes(
+  status: Status,
+  first: (Text, Standing),
+  second: (Text, Standing),
+) {
+  require outcome(status, first.0, first.1) is :approved | :collected
+  require outcome(status, second.0, second.1) is :approved | :collected
+  claim first.0 == second.0
+}
