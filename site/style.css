@@ -61,7 +61,7 @@ form .columns { --column-width: 9.5rem; --gap: 1rem }
 /* A tile, with a heading and a line of small print beside it. */
 .lead { display: flex; align-items: center; gap: 0.85rem }
 .lead > div { flex: 1; min-width: 0; overflow-wrap: anywhere }
-.lead h3 { margin: 0; font-size: 1.05rem }
+.lead :is(h2, h3) { margin: 0; font-size: 1.05rem }
 
 .with-aside { display: grid; grid-template-columns: minmax(0, 1fr); gap: 1.75rem; align-items: start }
 @media (width >= 56rem) {
@@ -93,3 +93,18 @@ form .columns { --column-width: 9.5rem; --gap: 1rem }
 }
 .trail small, .trail .faded { color: var(--muted-foreground) }
 .trail .faded::before { background: var(--border) }
+
+/* Two things at the ends of a line. The second drops below if there's no room. */
+.spread { display: flex; flex-wrap: wrap; align-items: start; gap: 0.6rem }
+.spread > :first-child { flex: 1 1 14rem }
+
+.cards { display: grid; grid-template-columns: repeat(auto-fill, minmax(min(19rem, 100%), 1fr)); gap: 1rem }
+a.card { color: inherit; text-decoration: none }
+a.card:hover { border-color: var(--primary) }
+.steps { padding: 0; list-style: none }
+.steps li { align-items: start; margin: 0 }
+
+.facts { display: block; margin: 0 }
+.facts dt { color: var(--muted-foreground); font-size: 0.85rem }
+.facts dd { margin: 0; overflow-wrap: anywhere }
+.facts dd + dt { margin-top: 0.6rem }

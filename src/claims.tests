@@ -1,6 +1,8 @@
+import test_tabs { css }
 import server/scenarios
 import ./main { play }
 import ./park { lost_toy, open_park, toy_at }
+import ./report { Loss }
 import ./reports
 
 with scenarios
@@ -54,5 +56,45 @@ test "closing a report withdraws its claims" {
     expect ann.outcomes() == [:withdrawn]
     expect ann.client.send(Server.claims.renew(id)) fails e
       and e.message.contains("Reopen it first")
+  })
+}
+
+test "a family claims a find once, even if the reply is lost" with test_tabs {
+  play(() => {
+    park = open_park()
+    _ = park.post(toy_at(park.pine))
+    tab = park.family("ann").open_report()
+    tab.click("Claim: Stuffed rabbit")
+    tab.click("Send our claim")
+    expect tab.is_visible("Answer at least one question, so that rangers can tell it's yours.")
+    tab.type("What color is it?", "Purple")
+    tab.type("What is it wearing, or what goes with it?", "A scarf")
+    tab.set_network(each(:ok, :lost_reply(1)))
+    tab.click("Send our claim")
+    scenarios.wait(45s)
+    expect tab.texts(css(".outcome")) == ["Awaiting a ranger"]
+    tab.click("Your answers")
+    expect tab.texts(css(".facts > *"))
+      == ["What color is it?", "Purple", "What is it wearing, or what goes with it?", "A scarf"]
+    tab.click("Withdraw: Stuffed rabbit")
+    expect tab.texts(css(".outcome")) == ["Withdrawn"]
+    tab.click("Send again: Stuffed rabbit")
+    expect tab.texts(css(".outcome")) == ["Awaiting a ranger"]
+  })
+}
+
+test "the first screen says how each search is going, with closed ones last" with test_tabs {
+  play(() => {
+    park = open_park()
+    ann = park.family("ann")
+    for _ in 1..=2 { _ = park.post(toy_at(park.pine)) }
+    ann.send_claim(park.post(toy_at(park.pine)))
+    _ = ann.client.send(Server.reports.add(Loss { ..lost_toy(park.lake), title: "Kite" }))
+    ball = ann.client.send(Server.reports.add(Loss { ..lost_toy(park.pine), title: "Ball" }))
+    ann.client.send(Server.reports.close(ball))
+    tab = ann.client.open_tab("/")
+    expect tab.texts(css(".card h2")) == ["Kite", "Toy rabbit", "Ball"]
+    expect tab.texts(css(".card .badge"))
+      == ["Still looking", "Awaiting a ranger", "2 possible finds", "Closed"]
   })
 }

@@ -4,6 +4,7 @@ import calls { CallError }
 import site
 import ./account_screen
 import ./campgrounds_screen
+import ./claim_screen
 import ./find_forms
 import ./finds_screen
 import ./home_screen

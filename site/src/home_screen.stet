@@ -1,4 +1,58 @@
-// The first screen.
+// The first screen, which lists a family's reports.
+import icons { Icon }
+import ../../src/family_claim { Outcome }
+import ../../src/searches { Search }
+import ./own_claim { OutcomeBadge }
+import ./parts { KindTile }
 import ./shell { Shell }
+import ./welcome { HowItWorks }
 
-view Home() at "/" in Shell { <h1>"Campground Lost and Found"</h1> }
+view Home() at "/" in Shell {
+  live mine = await Server.searches.mine()
+
+  <FamilyHome mine={@mine}/>
+}
+
+view FamilyHome(mine: List<Search>) {
+  <header>
+    <h1>
+      if mine.is_empty() { "Left something behind?" } else { "Your lost items" }
+    </h1>
+    <a class="button primary" href="/reports/new"><Icon name={icons.plus}/>"Report a lost item"</a>
+  </header>
+  if mine.is_empty() { <HowItWorks/> }
+  <div class="cards">
+    for search in mine.sorted_by(it => it.is_closed) { <SearchCard search={search}/> }
+  </div>
+}
+
+view SearchCard(search: Search) {
+  <a class="card stack" href="/reports/{search.id}">
+    <div class="lead">
+      <KindTile kind={search.trip.kind}/>
+      <div>
+        <h2>{search.trip.title}</h2>
+        <small class="muted">"Last had {parts.day_text(search.trip.last_had)}"</small>
+      </div>
+    </div>
+    <p class="muted">{search.trip.stops.map(stop => stop.campground).join(" → ")}</p>
+    <div class="row"><Progress search={search}/></div>
+  </a>
+}
+
+const best_news_first: List<Outcome> = [:approved, :collected, :waiting]
+
+view Progress(search: Search) {
+  news = best_news_first.first_where(outcome => search.claimed.any(it => it.outcome == outcome))
+
+  if news is some(outcome) { <OutcomeBadge outcome={outcome}/> }
+  if not search.suggested.is_empty() {
+    <span class="badge primary">
+      {search.suggested.size.with_noun("possible find", "possible finds")}
+    </span>
+  } else if news is none {
+    <span class="badge">
+      if search.is_closed { "Closed" } else { "Still looking" }
+    </span>
+  }
+}

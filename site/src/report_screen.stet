@@ -2,6 +2,7 @@
 import widgets/dialog
 import ../../src/reports
 import ../../src/searches { Search }
+import ./own_claim { OwnClaimCard }
 import ./parts
 import ./shell { Shell }
 import ./short_list { ShortList }
@@ -17,6 +18,10 @@ view ReportScreen(id: Text) at "/reports/{id}" in Shell {
   </hgroup>
   <div class="with-aside">
     <div class="stack">
+      if not @search.claimed.is_empty() { <h2>"Your claims"</h2> }
+      for own in @search.claimed {
+        <OwnClaimCard own={own} may_renew={not @search.is_closed}/>
+      }
       if @search.is_closed {
         <p class="alert">"You've closed this report, so we're no longer looking."</p>
       } else {
@@ -37,7 +42,7 @@ view ReportButtons(search: Search) {
 
     if await dialog.confirm(
       "Stop looking for it?",
-      detail: "You can reopen the report later.",
+      detail: "Any undecided claims will be withdrawn. You can reopen the report later.",
       accept: "Close the report",
     ) {
       await Server.reports.close(search.id)

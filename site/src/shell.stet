@@ -18,7 +18,9 @@ pub view Shell(children: view()) in Layout {
     <header>
       <a class="brand" href="/"><Icon name={icons.tent_tree}/>"Lost & Found"</a>
       <nav>
-        if @me.role is not :family {
+        if @me.role is :family {
+          <NavLink section="" icon={icons.backpack}>"Our items"</NavLink>
+        } else {
           <NavLink section="finds" icon={icons.archive}>"Finds"</NavLink>
           <NavLink section="campgrounds" icon={icons.trees}>"Campgrounds"</NavLink>
           <NavLink section="people" icon={icons.users}>"People"</NavLink>

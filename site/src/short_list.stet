@@ -42,6 +42,13 @@ view SuggestionCard(report_id: Text, suggestion: Suggestion) {
         >
           "Not ours"
         </button>
+        <a
+          class="button primary"
+          aria-label="Claim: {@description}"
+          href="/reports/{report_id}/claim/{suggestion.find_id}"
+        >
+          "Claim"
+        </a>
       </div>
     </div>
   </article>

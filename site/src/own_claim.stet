@@ -1,0 +1,65 @@
+// A claim, as the family that sent it sees it.
+import ../../share/details { Topic }
+import ../../src/claims { OwnClaim }
+import ../../src/family_claim { Outcome }
+import ./short_list { NoticeHeading }
+
+// Gives a badge's words and its tone.
+pub table outcome_look(outcome: Outcome) -> (Str, Literal) {
+  :waiting     => ("Awaiting a ranger", "warning")
+  :approved    => ("Ready to collect", "success")
+  :collected   => ("Back home", "success")
+  :declined    => ("Declined", "danger")
+  :withdrawn   => ("Withdrawn", "")
+  :unavailable => ("No longer available", "")
+}
+
+pub view OutcomeBadge(outcome: Outcome) {
+  (words, tone) = outcome_look(outcome)
+
+  <span class="badge outcome {tone}">{words}</span>
+}
+
+pub view OwnClaimCard(own: OwnClaim, may_renew: Bool) {
+  <article class="card stack own-claim">
+    <div class="spread">
+      <NoticeHeading notice={own.notice} campground={own.campground}/>
+      <OutcomeBadge outcome={own.outcome}/>
+    </div>
+    if own.outcome is :approved {
+      <p class="alert success">"It's yours! Collect it at {own.campground}: {own.pickup}"</p>
+    }
+    <div class="spread">
+      <Answers own={own}/>
+      if own.outcome is :waiting {
+        <button
+          class="ghost small"
+          aria-label="Withdraw: {own.notice.description}"
+          on.click={await Server.claims.withdraw(own.find_id)}
+        >
+          "Withdraw"
+        </button>
+      } else if own.outcome is :withdrawn and may_renew {
+        <button
+          class="small"
+          aria-label="Send again: {own.notice.description}"
+          on.click={await Server.claims.renew(own.find_id)}
+        >
+          "Send again"
+        </button>
+      }
+    </div>
+  </article>
+}
+
+view Answers(own: OwnClaim) {
+  <details>
+    <summary>"Your answers"</summary>
+    <dl class="facts">
+      for topic in Topic.all if not own.answers.about(topic).is_blank() {
+        <dt>{topic.question(own.notice.kind)}</dt>
+        <dd>{own.answers.about(topic)}</dd>
+      }
+    </dl>
+  </details>
+}
