@@ -36,3 +36,4 @@ So that those mean something:
 - A short list has at most five finds. Each word that the family's title shares with the public description is a point, their own site is two, and ties go to the find made soonest after they left.
 - Every claimant is asked the same five questions for a kind of item, and has to answer at least one. Any find that fits the report can be claimed, even if it has just dropped out of the top five.
 - A claim keeps the trip as it was when it was sent. It can be withdrawn until a ranger decides it, and sent again only with the same answers. Closing a report withdraws its undecided claims.
+- Agreement is a guide, and decides nothing. Each noted detail has an equal share of 100%, and a close answer earns half of its share. A neighboring shade, a partial answer or a list of guesses is only close. Words from the public description earn nothing.

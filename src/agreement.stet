@@ -1,0 +1,67 @@
+// How well a family's answers agree with a find's withheld details. This only compares words, so
+// rangers are shown both texts beside it, and the decision is theirs.
+import unicode
+import ../share/details { Details, Topic }
+import ../share/words
+import ./likeness
+
+pub type Verdict = agrees | close | differs | unanswered | not_noted
+
+pub data Comparison { key topic: Topic, noted: Text, answer: Text, verdict: Verdict }
+
+// `lines` leaves out the topics that neither side said anything about.
+pub data Agreement { percent: Int, lines: List<Comparison> }
+
+pub fn between(withheld: Details, answers: Details, description: Str) -> Agreement {
+  var lines = List<Comparison>()
+  for topic in Topic.all {
+    (noted, answer) = (withheld.about(topic), answers.about(topic))
+    if noted.is_blank() and answer.is_blank() { continue }
+    lines.push(Comparison { topic, verdict: compare(noted, answer, description), noted, answer })
+  }
+
+  Agreement { percent: percent(lines.map(line => line.verdict)), lines }
+}
+
+// Each detail that was noted has an equal share, and a close answer earns half of it.
+fn percent(verdicts: [Verdict]) -> Int {
+  noted = verdicts.count(it => it is not :not_noted)
+  if noted == 0 { return 0 }
+  (100 * verdicts.count(it => it is :agrees) + 50 * verdicts.count(it => it is :close)) / noted
+}
+
+fn compare(noted: Str, answer: Str, description: Str) -> Verdict {
+  // Nobody earns anything by leaving a question blank.
+  claim if answer.is_blank() { result is :unanswered | :not_noted }
+
+  if noted.is_blank() { return :not_noted }
+  if answer.is_blank() { return :unanswered }
+  if unicode.name_key(noted) == unicode.name_key(answer) { return :agrees }
+
+  // Anyone could have copied the words of the public description.
+  public = words.key_words(description)
+  compare_words(
+    words.key_words(noted).filter(word => not public.has(word)),
+    words.key_words(answer).filter(word => not public.has(word)),
+  )
+}
+
+fn compare_words(noted: [Text], said: [Text]) -> Verdict {
+  hits = noted.count(word => said.any(other => likeness.is_same_word(word, other)))
+  extra = said.filter(word => not noted.any(other => likeness.is_same_word(word, other)))
+  if hits == 0 {
+    return if likeness.share_a_color(noted, said) { :close } else { :differs }
+  }
+
+  // Someone who lists every color, size or brand is sure to include the right one.
+  is_hedging =
+    extra.size > hits or extra.any(word => likeness.is_color(word) or word.to_int() is not none)
+  covers_most = 3 * hits > 2 * noted.size
+  if covers_most and not is_hedging and is_denial(noted) == is_denial(said) {
+    :agrees
+  } else {
+    :close
+  }
+}
+
+fn is_denial(said: [Text]) -> Bool { said.any(word => word is "no" | "not" | "none" | "without") }

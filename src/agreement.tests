@@ -1,0 +1,41 @@
+test "another way of saying the same thing agrees" {
+  expect compare("Blue", "It's dark blue", "") is :agrees
+  expect compare("Gray", "grey", "") is :agrees
+  expect compare("Mia on the tag", "the tag says MIA", "") is :agrees
+  expect compare("Jellycat", "Jelycat", "") is :agrees
+  expect compare("A", "a", "") is :agrees
+}
+
+test "a neighboring shade, or part of the detail, is close" {
+  expect compare("Navy", "blue", "") is :close
+  expect compare("Left ear torn", "right ear torn", "") is :close
+  expect compare("Navy", "red", "") is :differs
+}
+
+test "hedging or denying never agrees" {
+  expect compare("Blue", "red or blue", "") is :close
+  expect compare("Size 8", "size 7 or 8", "") is :close
+  expect compare("Keen", "Nike Adidas Keen Teva", "") is :close
+  expect compare("Stickers", "no stickers", "") is :close
+}
+
+test "words that are copied from the public description earn nothing" {
+  expect compare("Moose on the bottle", "bottle", "Water bottle") is :differs
+}
+
+test "only the details that were noted count toward the percentage" {
+  withheld = Details { color: "Navy", brand: "Keen", wear: "Torn strap", special: "8" }
+  answers = Details { color: "Blue", brand: "keen", marking: "Stars", wear: "Like new" }
+  found = between(withheld, answers, "Sandals")
+  expect found.lines.map(line => line.verdict)
+    == [:close, :agrees, :not_noted, :differs, :unanswered]
+  expect found.percent == 37
+}
+
+test "the very same answers score 100, and no others score more" (
+  withheld: Details,
+  answers: Details,
+) {
+  expect 0 <= between(withheld, answers, "").percent <= 100
+  expect between(withheld, withheld, "").percent == if withheld.is_blank() { 0 } else { 100 }
+}

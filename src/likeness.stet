@@ -1,0 +1,52 @@
+// When two words mean the same, or nearly. They're expected in lower case.
+
+// A long word may have one letter wrong, added or left out. Short ones and numbers have to be
+// exact, since Mia isn't Mya.
+pub fn is_same_word(first: Str, second: Str) -> Bool {
+  if first == second { return true }
+  if (first, second) is ("gray", "grey") | ("grey", "gray") { return true }
+  if min(first.size, second.size) < 6 or first.bytes.any(byte => byte.is_digit()) { return false }
+  is_one_slip_apart(first.bytes, second.bytes)
+}
+
+fn is_one_slip_apart(first: [u8], second: [u8]) -> Bool {
+  for at in 0..min(first.size, second.size) {
+    if first[at] == second[at] { continue }
+    return first[at + 1..] == second[at + 1..]
+      or first[at..] == second[at + 1..]
+      or first[at + 1..] == second[at..]
+  }
+
+  (first.size - second.size).abs() <= 1
+}
+
+pub fn is_color(word: Str) -> Bool { basic_color(word) is not none }
+
+pub fn share_a_color(first: [Text], second: [Text]) -> Bool {
+  first.any(word => is_color(word) and second.any(other => basic_color(other) == basic_color(word)))
+}
+
+type Color = red | pink | orange | yellow | green | blue | purple | brown | black | gray | white
+
+table basic_color(word: Str) -> Color? {
+  "red" or "maroon" or "burgundy" or "crimson" => :red
+  "pink" or "magenta" or "fuchsia"             => :pink
+  "orange" or "coral" or "peach"               => :orange
+  "yellow" or "gold" or "mustard"              => :yellow
+  "green" or "olive" or "lime" or "mint" or "sage" => :green
+  "blue" or "navy" or "teal" or "turquoise" or "aqua" => :blue
+  "purple" or "violet" or "lavender" or "lilac" => :purple
+  "brown" or "tan" or "beige" or "khaki"       => :brown
+  "black"                                      => :black
+  "gray" or "grey" or "silver" or "charcoal"   => :gray
+  "white" or "cream" or "ivory"                => :white
+  else                                         => none
+}
+
+expect is_same_word(
+  "patagonia",
+  each("patagonia", "pategonia", "patagona", "pattagonia", "patagoni"),
+)
+
+expect not is_same_word("patagonia", each("petegonia", "patagon"))
+expect not is_same_word("mia", "mya") and not is_same_word("5551234", "5551235")
