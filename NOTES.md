@@ -37,3 +37,4 @@ So that those mean something:
 - Every claimant is asked the same five questions for a kind of item, and has to answer at least one. Any find that fits the report can be claimed, even if it has just dropped out of the top five.
 - A claim keeps the trip as it was when it was sent. It can be withdrawn until a ranger decides it, and sent again only with the same answers. Closing a report withdraws its undecided claims.
 - Agreement is a guide, and decides nothing. Each noted detail has an equal share of 100%, and a close answer earns half of its share. A neighboring shade, a partial answer or a list of guesses is only close. Words from the public description earn nothing.
+- A find's kind can't change once it has a claim. Rangers see each claimant's name and email address.

@@ -105,6 +105,10 @@ pub fn find(db: State, _staff: Staff, id: Str) -> Find {
   db.finds.get(id) else fail calls.not_found("There's no such find.")
 }
 
+pub fn claims_on(db: State, _staff: Staff, find_id: Str) -> List<(ClaimKey, Claim)> {
+  db.claims.all().under(find_id).to_list()
+}
+
 pub fn withheld(db: State, staff: Staff, find_id: Str) -> Details {
   claim if succeeds { staff.role > roles.Role.family.rank() }
 

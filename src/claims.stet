@@ -1,6 +1,6 @@
 // How a family claims a find, and takes the claim back.
 import calls
-import server/backend { Now, User }
+import server/backend { Tx, User }
 import server/private_rows { Private }
 import ../share/details { Details }
 import ./access
@@ -36,8 +36,8 @@ pub fn for_report(db: State, user: User, report_id: Str) -> List<OwnClaim> {
 
 export mutation send(
   user: User,
-  now: Now,
   edit db: State,
+  edit tx: Tx,
   report_id: Text,
   find_id: Text,
   answers: Details,
@@ -53,10 +53,12 @@ export mutation send(
     fail calls.invalid("Answer at least one question, so that rangers can tell it's yours.")
   }
 
-  db.claims.insert((find_id, user.id), Claim { report_id, sent_at: now })
+  email = tx.members.get(user.id)?.name else panic("the caller has an account")
+  db.claims.insert((find_id, user.id), Claim { report_id, sent_at: tx.now })
   db.statements.insert((find_id, user.id), Private(user.id, Statement {
     answers,
     loss: saved.loss,
+    email,
   }))
 }
 

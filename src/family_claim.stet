@@ -13,15 +13,12 @@ pub type Standing = open | declined | withdrawn
 pub data Claim { report_id: Text, sent_at: Moment, standing: Standing = :open }
 
 // What the family said when it claimed. Editing the report later doesn't change this.
-pub data Statement { answers: Details, loss: Loss }
+pub data Statement { answers: Details, loss: Loss, email: Text }
 
-pub data ClaimIndexes { report: store.Index<Text>, family: store.Index<Text> }
+pub data ClaimIndexes { report: store.Index<Text> }
 
 pub ClaimIndexes is store.Indexes<ClaimKey, Claim> {
-  fn add_keys(edit self, key: ClaimKey, saved: Claim) {
-    @report.add(saved.report_id)
-    @family.add(key.1)
-  }
+  fn add_keys(edit self, _key: ClaimKey, saved: Claim) { @report.add(saved.report_id) }
 }
 
 pub type Outcome = waiting | approved | collected | declined | withdrawn | unavailable

@@ -8,12 +8,13 @@ import ../share/kinds { Kind }
 import ./access
 import ./dates
 import ./find { Find, Notice }
+import ./history
 import ./state { State }
 
 // All that a ranger enters about a find.
 pub data Posting { notice: Notice, withheld: Details }
 
-pub type Stage = unclaimed | promised | returned | retired
+pub type Stage = unclaimed | claimed | promised | returned | retired
 
 pub data ListedFind {
   key id: Text,
@@ -27,13 +28,14 @@ pub data ListedFind {
 
 pub ListedFind is fields.Fields
 
-export query list(_staff: Staff, db: State) -> List<ListedFind> {
-  db.finds.all().reversed().map(row => listed(db, row.key(), row.value()))
+export query list(staff: Staff, db: State) -> List<ListedFind> {
+  db.finds.all().reversed().map(row => listed(db, staff, row.key(), row.value()))
 }
 
-pub fn listed(db: State, id: Str, saved: Find) -> ListedFind {
+pub fn listed(db: State, staff: Staff, id: Str, saved: Find) -> ListedFind {
   Notice { description, kind, campground_id, place, found_on } = saved.notice
   stage: Stage = match saved.status {
+    :held if access.claims_on(db, staff, id).any(((_, it)) => it.standing is :open) => :claimed
     :held => :unclaimed
     :promised(_) => :promised
     :returned(_) => :returned
@@ -61,6 +63,7 @@ export mutation post(
   id = tx.new_id()
   db.finds.insert(id, Find { notice: posted.notice })
   db.withheld.insert(id, state.for_rangers(posted.withheld))
+  history.record(edit db, edit tx, id, :posted)
   id
 }
 
@@ -68,6 +71,7 @@ export mutation update(
   staff: Staff,
   now: Now,
   edit db: State,
+  edit tx: Tx,
   id: Text,
   change: Edit<Posting>,
 ) -> Posting {
@@ -78,8 +82,15 @@ export mutation update(
 
   edited = change.over(posting_of(db, staff, id))
   check_posting(db, edited, now)
+  if edited.notice.kind != saved.notice.kind and db.claims.count_under(id) > 0 {
+    fail calls.invalid(
+      "Families have answered this kind's questions, so the kind can't change. Retire the find and post it again."
+    )
+  }
+
   db.finds.put(id, Find { ..saved, notice: edited.notice })
   db.withheld.put(id, state.for_rangers(edited.withheld))
+  history.record(edit db, edit tx, id, :edited)
   edited
 }
 

@@ -6,6 +6,7 @@ import ../share/details { Details }
 import ./account { joined, signed_in }
 import ./campground { Campground }
 import ./campgrounds
+import ./cases { Case }
 import ./claims
 import ./family_claim { Outcome }
 import ./find { Description, Notice, Place }
@@ -50,6 +51,8 @@ pub fn toy_at(
 }
 
 pub fn Park.post(self, posted: Posting) -> Text { @rita.send(Server.finds.post(posted)) }
+
+pub fn Park.case(self, find_id: Str) -> Case { @rita.send(Server.cases.one(find_id)) }
 
 pub fn stay_at(campground_id: Str, arrived: Int, left: Int, site: Place = "") -> Stay {
   Stay { id: arrived, campground_id, site, arrived: feb(arrived), left: feb(left) }

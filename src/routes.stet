@@ -4,6 +4,7 @@ import server/http
 import ./account
 import ./account_mail
 import ./campgrounds
+import ./cases
 import ./claims
 import ./finds
 import ./people
@@ -24,6 +25,7 @@ pub fn config() -> http.Config {
 pub fn add(edit router: backend.Router) {
   account.add_routes(edit router)
   campgrounds.add_routes(edit router)
+  cases.add_routes(edit router)
   claims.add_routes(edit router)
   finds.add_routes(edit router)
   people.add_routes(edit router)

@@ -6,6 +6,7 @@ import server/saved_state
 import server/store
 import ../share/details { Details }
 import ./campground { Campground }
+import ./event { Event }
 import ./family_claim { Claim, ClaimIndexes, ClaimKey, Statement }
 import ./find { Find, FindIndexes }
 import ./report { Report, ReportIndexes }
@@ -26,6 +27,7 @@ pub type State {
   pub reports: store.Table<Text, Report, store.InMemory, ReportIndexes> = store.Table(),  // by id
   pub claims: store.Table<ClaimKey, Claim, store.InMemory, ClaimIndexes> = store.Table(),
   pub statements: store.Table<ClaimKey, Private<Statement>> = store.Table(),
+  pub events: store.Table<(Text, Text), Event> = store.Table(),  // by find and id
 }
 
 pub State is store.Tables
@@ -54,7 +56,7 @@ pub State is saved_state.Stored {
   // nothing is saved. `stet prove` shows that no change can break one.
   fn rules(before: State, after: State, edit tx: saved_state.Tx) {
     // A new table won't compile until it's listed here.
-    State { names, campgrounds, finds, withheld, reports, claims, statements } = after
+    State { names, campgrounds, finds, withheld, reports, claims, statements, events } = after
 
     only_own_name = names.all_changes(before.names, (member_id, _, _) => member_id == tx.user_id)
     tx.guard_rule(
@@ -99,5 +101,11 @@ pub State is saved_state.Stored {
     answers_are_fixed = statements.all_old_rows(before.statements, _ => false)
     kept_answers = tx.keeps_rule("nobody changes a claim's answers", answers_are_fixed)
     proved require kept_answers
+
+    history_is_true = events.all_old_rows(before.events, _ => false)
+      and events.all_new_values(before.events, row => row.ranger_id, id => id == tx.user_id)
+    kept_history =
+      tx.keeps_rule("a find's history is only added to, in one's own name", history_is_true)
+    proved require kept_history
   }
 }

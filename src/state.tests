@@ -4,6 +4,7 @@
 import ./park { lost_toy, rabbit_details, toy_at }
 
 const pine_flat = Campground { name: "Pine Flat", pickup: "The kiosk" }
+const ritas_post = Event { at: Moment.epoch(), ranger_id: "rita", happening: :posted }
 
 fn report_by(family_id: Str) -> Report { Report { family_id, loss: lost_toy("pine") } }
 
@@ -12,7 +13,7 @@ fn set_claim(edit current: State, family_id: Str, standing: family_claim.Standin
 }
 
 fn anns_answers(answers: Details) -> Private<Statement> {
-  Private("ann", Statement { answers, loss: lost_toy("pine") })
+  Private("ann", Statement { answers, loss: lost_toy("pine"), email: "ann@example.com" })
 }
 
 // Returns whether the rules let `user_id` make this edit.
@@ -24,6 +25,7 @@ fn is_allowed(user_id: Str, role: Int = 0, make_edit: fn(edit State)) -> Bool {
   set_claim(edit before, "ann", :open)
   set_claim(edit before, "cy", :declined)
   before.statements.insert(("toy", "ann"), anns_answers(rabbit_details))
+  before.events.insert(("toy", "1"), ritas_post)
   var after = copy before, tx = saved_state.fake_tx(user_id, Moment.epoch(), role)
   make_edit(edit after)
   saved_state.run_rules(before, after, edit tx)
@@ -79,4 +81,10 @@ test "nobody changes a claim's answers" {
     current => current.statements.put(("toy", "ann"), second_guess),
   )
   expect not is_allowed("ann", current => current.statements.remove(("toy", "ann")))
+}
+
+test "a find's history is only added to, in one's own name" {
+  expect is_allowed("rita", 1, current => current.events.put(("toy", "2"), ritas_post))
+  expect not is_allowed("hal", 5, current => current.events.put(("toy", "2"), ritas_post))
+  expect not is_allowed("rita", 1, current => current.events.remove(("toy", "1")))
 }

@@ -48,6 +48,7 @@ pub fn kind_column() -> data_table.Column {
 // Gives a badge's words and its tone.
 table stage_look(stage: Stage) -> (Str, Literal) {
   :unclaimed => ("On the shelf", "")
+  :claimed   => ("Needs a decision", "warning")
   :promised  => ("Awaiting pickup", "primary")
   :returned  => ("Returned", "success")
   :retired   => ("Retired", "")

@@ -1,0 +1,89 @@
+// Everything that a ranger needs to decide about one find.
+import server/backend { Staff, User }
+import ../share/details { Details }
+import ./access
+import ./account
+import ./agreement { Agreement }
+import ./family_claim { Claim, ClaimKey, Outcome, Standing }
+import ./finds { ListedFind }
+import ./history
+import ./matching { Clues }
+import ./state { State }
+import ./trip { Trip }
+
+pub data Claimant {
+  key family_id: Text,
+  name: Text,
+  email: Text,
+  sent_at: Moment,
+  outcome: Outcome,
+  agreement: Agreement,
+  trip: Trip,
+  clues: Clues?,  // This is none if the find has been edited, and no longer fits their trip.
+  other_claims: List<Outcome>,  // These are for the same lost item.
+}
+
+// What a decision rests on. It changes with each edit, decision, new claim and withdrawal.
+pub data Version { find_id: Text, event_count: Int, standings: List<Standing> }
+
+pub data Case {
+  find: ListedFind,
+  withheld: Details,
+  claimants: List<Claimant>,
+  history: List<history.Entry>,
+  version: Version,
+}
+
+export query one(staff: Staff, db: State, id: Text) -> Case {
+  Case {
+    find: finds.listed(db, staff, id, access.find(db, staff, id)),
+    withheld: access.withheld(db, staff, id),
+    claimants: claimants(db, staff, id),
+    history: history.newest_first(db, staff, id),
+    version: version(db, staff, id),
+  }
+}
+
+pub fn version(db: State, staff: Staff, find_id: Str) -> Version {
+  standings = access.claims_on(db, staff, find_id).map(((_, saved)) => saved.standing)
+  Version { find_id, event_count: db.events.count_under(find_id), standings }
+}
+
+// Those who are still in the running come first, and then those who agree best.
+pub fn claimants(db: State, staff: Staff, find_id: Str) -> List<Claimant> {
+  var all = List<Claimant>()
+  for (key, saved) in access.claims_on(db, staff, find_id) {
+    all.push(claimant(db, staff, key, saved))
+  }
+
+  all.sort_by(
+    it => (it.outcome is :declined | :withdrawn | :unavailable, -it.agreement.percent, it.sent_at)
+  )
+  all
+}
+
+fn claimant(db: State, staff: Staff, key: ClaimKey, saved: Claim) -> Claimant {
+  (find_id, family_id) = key
+  notice = access.find(db, staff, find_id).notice
+  said = access.statement(db, User.of_staff(staff), key) else panic("rangers may read every claim")
+  others = access.claims_for_report(db, saved.report_id).filter(((other, _)) => other != key)
+  Claimant {
+    family_id,
+    name: account.name_of(db, family_id),
+    email: said.email,
+    sent_at: saved.sent_at,
+    outcome: access.outcome_of(db, key, saved),
+    agreement: agreement.between(
+      access.withheld(db, staff, find_id),
+      said.answers,
+      notice.description,
+    ),
+    trip: trip.of(db, said.loss),
+    clues: if matching.could_be_theirs(said.loss, notice) {
+      matching.clues(said.loss, notice)
+    } else {
+      none
+    },
+    other_claims: others.map(((other_key, other)) => access.outcome_of(db, other_key, other)),
+  }
+}

@@ -1,0 +1,43 @@
+import calls { Edit }
+import server/scenarios
+import ./main { play }
+import ./park { lost_toy, open_park, toy_at }
+import ./reports
+import ./find
+
+with scenarios
+
+test "a ranger sees the best claim first, and a claimant can't look" {
+  play(() => {
+    park = open_park()
+    (bo, ann, id) = (park.family("bo"), park.family("ann"), park.post(toy_at(park.pine)))
+    bo.send_claim(id, answers: Details { color: "Purple" })
+    bo.send_claim(park.post(toy_at(park.pine)))
+    ann.send_claim(id)
+    listed = park.case(id).claimants
+    expect listed.map(it => "{it.email} {it.agreement.percent}")
+      == ["ann@example.com 100", "bo@example.com 16"]
+    expect listed[0].other_claims == [] and listed[1].other_claims == [:waiting]
+    expect ann.client.send(Server.cases.one(id)) fails e and e.kind is :forbidden
+  })
+}
+
+test "a claim keeps the trip that it was sent with, and is flagged if the find stops fitting" {
+  play(() => {
+    park = open_park()
+    (ann, toy) = (park.family("ann"), toy_at(park.pine))
+    id = park.post(toy)
+    ann.send_claim(id)
+    _ = ann.client.send(
+      Server.reports.update(ann.report_id, Edit.of(lost_toy(park.pine), lost_toy(park.lake)))
+    )
+    expect park.case(id).claimants[0].trip.stops[0].campground == "Pine Flat"
+    expect park.case(id).claimants[0].clues is not none
+
+    as_keys = finds.Posting { ..toy, notice: find.Notice { ..toy.notice, kind: :keys } }
+    expect park.rita.send(Server.finds.update(id, Edit.of(toy, as_keys))) fails e
+      and e.message.contains("can't change")
+    _ = park.rita.send(Server.finds.update(id, Edit.of(toy, toy_at(park.pine, day: 20))))
+    expect park.case(id).claimants[0].clues is none
+  })
+}

@@ -1,0 +1,7 @@
+// What rangers have done to a find, and when.
+
+pub type Ruling = approve | decline | reconsider | undo_approval | hand_over
+
+pub type Happening = posted | edited | retired | restored | ruled(Ruling, family_id: Text)
+
+pub data Event { at: Moment, ranger_id: Text, happening: Happening }
