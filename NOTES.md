@@ -38,3 +38,6 @@ So that those mean something:
 - A claim keeps the trip as it was when it was sent. It can be withdrawn until a ranger decides it, and sent again only with the same answers. Closing a report withdraws its undecided claims.
 - Agreement is a guide, and decides nothing. Each noted detail has an equal share of 100%, and a close answer earns half of its share. A neighboring shade, a partial answer or a list of guesses is only close. Words from the public description earn nothing.
 - A find's kind can't change once it has a claim. Rangers see each claimant's name and email address.
+- A decision is refused if the find or its claims have changed since the ranger's screen showed them.
+- Approving a claim ends that report's search, and shows other claimants "No longer available". Undoing it puts all of them back to waiting.
+- A find that's donated, thrown away or posted by mistake is retired, and can be put back.

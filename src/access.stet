@@ -44,9 +44,16 @@ pub fn own_reports(db: State, user: User) -> List<(Text, Report)> {
   db.reports.all_with_key(it => it.family, user.id).reversed().to_list()
 }
 
+// A search ends when the family closes its report, or a ranger approves one of its claims.
+pub fn is_looking(db: State, report_id: Str, saved: Report) -> Bool {
+  not saved.is_closed
+    and not claims_for_report(db, report_id)
+      .any(((key, sent)) => outcome_of(db, key, sent) is :approved | :collected)
+}
+
 // The finds that a report's short list is chosen from.
-pub fn candidates(db: State, saved: Report) -> List<Candidate> {
-  if saved.is_closed { return [] }
+pub fn candidates(db: State, report_id: Str, saved: Report) -> List<Candidate> {
+  if not is_looking(db, report_id, saved) { return [] }
   shelf = db.finds.all_with_key(it => it.shelf, saved.loss.kind.name).to_list()
   shelf
     .filter(((id, _)) => not saved.dismissed.has(id) and not db.claims.has((id, saved.family_id)))
@@ -55,11 +62,15 @@ pub fn candidates(db: State, saved: Report) -> List<Candidate> {
 
 // This doesn't ask that the find is in the top five, since a new one may have pushed it out while
 // the family was answering the questions.
-pub fn suggested_notice(db: State, saved: Report, find_id: Str) -> Notice {
+pub fn suggested_notice(db: State, report_id: Str, saved: Report, find_id: Str) -> Notice {
   claim if succeeds { result.found_on >= saved.loss.last_had }
 
   if saved.is_closed {
     fail calls.invalid("You've closed this report. Reopen it first.")
+  }
+
+  if not is_looking(db, report_id, saved) {
+    fail calls.invalid("Your item has already been found.")
   }
 
   no_fit = calls.not_found("That find doesn't fit your report.")
@@ -107,6 +118,14 @@ pub fn find(db: State, _staff: Staff, id: Str) -> Find {
 
 pub fn claims_on(db: State, _staff: Staff, find_id: Str) -> List<(ClaimKey, Claim)> {
   db.claims.all().under(find_id).to_list()
+}
+
+pub fn claim_to_decide(db: State, ranger_id: Str, key: ClaimKey) -> Claim {
+  if key.1 == ranger_id {
+    fail calls.forbidden("Another ranger has to decide your own claim.")
+  }
+
+  db.claims.get(key) else fail calls.not_found("That family hasn't claimed this find.")
 }
 
 pub fn withheld(db: State, staff: Staff, find_id: Str) -> Details {

@@ -44,7 +44,7 @@ export mutation send(
 ) {
   access.check_family(user)
   saved = access.own_report(db, user, report_id)
-  _ = access.suggested_notice(db, saved, find_id)
+  _ = access.suggested_notice(db, report_id, saved, find_id)
   if db.claims.has((find_id, user.id)) {
     fail calls.invalid("You've already claimed this find, and each family gets one try.")
   }
@@ -81,7 +81,8 @@ export mutation renew(user: User, edit db: State, find_id: Text) {
     fail calls.invalid("A ranger has already declined this claim.")
   }
 
-  _ = access.suggested_notice(db, access.own_report(db, user, saved.report_id), find_id)
+  lost = access.own_report(db, user, saved.report_id)
+  _ = access.suggested_notice(db, saved.report_id, lost, find_id)
   db.claims.put((find_id, user.id), Claim { ..saved, standing: :open })
 }
 

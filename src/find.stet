@@ -21,6 +21,25 @@ pub data Notice {
 // A retired find has been donated or thrown away, or was posted by mistake.
 pub type Status = held | promised(family_id: Text) | returned(family_id: Text) | retired
 
+pub fn may_follow(earlier: Status, later: Status) -> Bool {
+  // Once one family has taken it home, it can never go to another.
+  claim if result and earlier is :returned(_) { later == earlier }
+
+  // While it's promised to one family, it can't be promised or handed to another.
+  claim if result
+      and earlier is :promised(first)
+      and later is :promised(second) | :returned(second) {
+    first == second
+  }
+
+  match (earlier, later) {
+    (:held, :promised(_) | :retired) => true
+    (:promised(_) | :retired, :held) => true
+    (:promised(promised_to), :returned(handed_to)) => promised_to == handed_to
+    else => earlier == later
+  }
+}
+
 pub data Find { notice: Notice, status: Status = :held }
 
 // `shelf` has the finds that are still held, by the name of their kind.

@@ -1,4 +1,5 @@
 // The park that scenes are set in. They start on Monday, March 1, 2027.
+import calls { ExportCall, Seen }
 import test_tabs { BrowserTab }
 import time
 import server/scenarios { TestClient }
@@ -8,6 +9,8 @@ import ./campground { Campground }
 import ./campgrounds
 import ./cases { Case }
 import ./claims
+import ./decisions
+import ./event { Ruling }
 import ./family_claim { Outcome }
 import ./find { Description, Notice, Place }
 import ./finds { Posting }
@@ -85,3 +88,23 @@ pub fn Family.send_claim(self, find_id: Str, answers: Details = rabbit_details) 
 }
 
 pub fn Family.outcomes(self) -> List<Outcome> { @search().claimed.map(it => it.outcome) }
+
+// Posts a rabbit that Ann and Bo both claim, and returns them and its id. Ann's answers are right.
+pub fn Park.contested_find(self) -> (Family, Family, Text) {
+  (bo, ann, id) = (@family("bo"), @family("ann"), @post(toy_at(@pine)))
+  bo.send_claim(id, answers: Details { color: "Purple", brand: "Gund", wear: "One eye" })
+  ann.send_claim(id)
+  (ann, bo, id)
+}
+
+// Makes the call that a ranger who is looking at the find right now would send.
+pub fn Park.ruling(self, find_id: Str, name: Str, ruling: Ruling) -> ExportCall<()> {
+  shown = @case(find_id)
+  claimant =
+    shown.claimants.first_where(it => it.name == name) else panic("they haven't claimed it")
+  Server.decisions.decide(Seen.of(shown.version), claimant.family_id, ruling)
+}
+
+pub fn Park.decide(self, find_id: Str, name: Str, ruling: Ruling) {
+  @rita.send(@ruling(find_id, name, ruling))
+}

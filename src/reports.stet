@@ -45,7 +45,8 @@ export mutation reopen(user: User, edit db: State, id: Text) {
 }
 
 fn check_has_room(db: State, user: User) {
-  if access.own_reports(db, user).count(((_, saved)) => not saved.is_closed) >= max_open_reports {
+  open_count = access.own_reports(db, user).count(((id, saved)) => access.is_looking(db, id, saved))
+  if open_count >= max_open_reports {
     fail calls.invalid(
       "You're looking for {max_open_reports} things already. Close one of those reports first."
     )

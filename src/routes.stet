@@ -6,6 +6,7 @@ import ./account_mail
 import ./campgrounds
 import ./cases
 import ./claims
+import ./decisions
 import ./finds
 import ./people
 import ./reports
@@ -27,6 +28,7 @@ pub fn add(edit router: backend.Router) {
   campgrounds.add_routes(edit router)
   cases.add_routes(edit router)
   claims.add_routes(edit router)
+  decisions.add_routes(edit router)
   finds.add_routes(edit router)
   people.add_routes(edit router)
   reports.add_routes(edit router)

@@ -11,6 +11,7 @@ pub data Search {
   key id: Text,
   trip: Trip,
   is_closed: Bool,
+  is_looking: Bool,
   suggested: List<Suggestion>,
   dismissed_count: Int,
   claimed: List<OwnClaim>,
@@ -40,7 +41,8 @@ fn search_for(db: State, user: User, id: Str, saved: Report) -> Search {
     id,
     trip: trip.of(db, saved.loss),
     is_closed: saved.is_closed,
-    suggested: suggestions.for_report(db, saved),
+    is_looking: access.is_looking(db, id, saved),
+    suggested: suggestions.for_report(db, id, saved),
     dismissed_count: saved.dismissed.size,
     claimed: claims.for_report(db, user, id),
   }

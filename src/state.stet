@@ -78,6 +78,25 @@ pub State is saved_state.Stored {
     kept_rangers = tx.keeps_rule("only rangers change finds and withheld details", only_rangers)
     proved require kept_rangers
 
+    one_family = finds.all_changes(before.finds, (_, old_find, new_find) => {
+      new_find is some(changed) and find.may_follow(old_find?.status else :held, changed.status)
+    })
+
+    kept_one_family = tx.keeps_rule("each find goes to at most one claimant", one_family)
+    proved require kept_one_family
+
+    was_claimed = finds.all_changes(before.finds, (id, old_find, new_find) => {
+      some(:promised(to)) = new_find?.status else return true
+      old_find?.status == new_find?.status
+        or (to != tx.user_id and claims.get((id, to))?.standing == :open)
+    })
+
+    kept_promises = tx.keeps_rule(
+      "a find is only promised for an open claim that isn't the ranger's own",
+      was_claimed,
+    )
+    proved require kept_promises
+
     only_own_reports = reports.all_old_rows(before.reports, row => row.family_id == tx.user_id)
       and reports.all_new_values(before.reports, row => row.family_id, id => id == tx.user_id)
     kept_reports = tx.keeps_rule("only a family changes its own reports", only_own_reports)

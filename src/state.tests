@@ -16,12 +16,21 @@ fn anns_answers(answers: Details) -> Private<Statement> {
   Private("ann", Statement { answers, loss: lost_toy("pine"), email: "ann@example.com" })
 }
 
+fn set_status(edit current: State, status: find.Status) {
+  current.finds.put("toy", Find { notice: toy_at("pine").notice, status })
+}
+
 // Returns whether the rules let `user_id` make this edit.
-fn is_allowed(user_id: Str, role: Int = 0, make_edit: fn(edit State)) -> Bool {
+fn is_allowed(
+  user_id: Str,
+  role: Int = 0,
+  status: find.Status = :held,
+  make_edit: fn(edit State),
+) -> Bool {
   var before = State {}
   before.campgrounds.insert("pine", pine_flat)
   before.reports.insert("anns", report_by("ann"))
-  before.finds.insert("toy", Find { notice: toy_at("pine").notice })
+  before.finds.insert("toy", Find { notice: toy_at("pine").notice, status })
   set_claim(edit before, "ann", :open)
   set_claim(edit before, "cy", :declined)
   before.statements.insert(("toy", "ann"), anns_answers(rabbit_details))
@@ -87,4 +96,28 @@ test "a find's history is only added to, in one's own name" {
   expect is_allowed("rita", 1, current => current.events.put(("toy", "2"), ritas_post))
   expect not is_allowed("hal", 5, current => current.events.put(("toy", "2"), ritas_post))
   expect not is_allowed("rita", 1, current => current.events.remove(("toy", "1")))
+}
+
+test "each find goes to at most one claimant" {
+  expect is_allowed(
+    "rita",
+    1,
+    :promised("di"),
+    current => set_status(edit current, :returned("di")),
+  )
+  expect not is_allowed(
+    "rita",
+    1,
+    :promised("di"),
+    current => set_status(edit current, each(:promised("ann"), :returned("ann"))),
+  )
+  expect not is_allowed("rita", 1, :returned("di"), current => set_status(edit current, :held))
+  expect not is_allowed("rita", 1, current => set_status(edit current, :returned("ann")))
+  expect not is_allowed("rita", 1, current => current.finds.remove("toy"))
+}
+
+test "a find is only promised for an open claim that isn't the ranger's own" {
+  expect is_allowed("rita", 1, current => set_status(edit current, :promised("ann")))
+  expect not is_allowed("ann", 1, current => set_status(edit current, :promised("ann")))
+  expect not is_allowed("rita", 1, current => set_status(edit current, :promised(each("cy", "di"))))
 }

@@ -8,10 +8,10 @@ import ./state { State }
 
 pub data Suggestion { key find_id: Text, notice: Notice, campground: Text, clues: Clues }
 
-pub fn for_report(db: State, saved: Report) -> List<Suggestion> {
+pub fn for_report(db: State, report_id: Str, saved: Report) -> List<Suggestion> {
   claim every shown in result { shown.notice.found_on >= saved.loss.last_had }
 
-  best = matching.short_list(saved.loss, access.candidates(db, saved))
+  best = matching.short_list(saved.loss, access.candidates(db, report_id, saved))
   best.map(it => described(db, saved.loss, it.find_id, it.notice))
 }
 
@@ -22,14 +22,14 @@ fn described(db: State, loss: Loss, find_id: Str, notice: Notice) -> Suggestion 
 
 export query one(user: User, db: State, report_id: Text, find_id: Text) -> Suggestion {
   saved = access.own_report(db, user, report_id)
-  described(db, saved.loss, find_id, access.suggested_notice(db, saved, find_id))
+  described(db, saved.loss, find_id, access.suggested_notice(db, report_id, saved, find_id))
 }
 
 // The family says that a find isn't theirs, which makes room for the next likeliest.
 export mutation dismiss(user: User, edit db: State, report_id: Text, find_id: Text) {
   var saved = access.own_report(db, user, report_id)
   if saved.dismissed.has(find_id) { return }
-  _ = access.suggested_notice(db, saved, find_id)
+  _ = access.suggested_notice(db, report_id, saved, find_id)
   saved.dismissed.push(find_id)
   db.reports.put(report_id, saved)
 }

@@ -20,11 +20,11 @@ view ReportScreen(id: Text) at "/reports/{id}" in Shell {
     <div class="stack">
       if not @search.claimed.is_empty() { <h2>"Your claims"</h2> }
       for own in @search.claimed {
-        <OwnClaimCard own={own} may_renew={not @search.is_closed}/>
+        <OwnClaimCard own={own} may_renew={@search.is_looking}/>
       }
       if @search.is_closed {
         <p class="alert">"You've closed this report, so we're no longer looking."</p>
-      } else {
+      } else if @search.is_looking {
         <ShortList search={@search}/>
       }
     </div>
@@ -52,7 +52,7 @@ view ReportButtons(search: Search) {
   <div class="row">
     if search.is_closed {
       <button on.click={await Server.reports.reopen(search.id)}>"Reopen"</button>
-    } else {
+    } else if search.is_looking {
       <a class="button" href="/reports/{search.id}/edit">"Edit"</a>
       <button class="ghost" on.click={close()}>"Stop looking"</button>
     }

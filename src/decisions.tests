@@ -1,0 +1,121 @@
+import tasks
+import server/scenarios
+import ./claims
+import ./finds
+import ./main { play }
+import ./park { open_park, toy_at }
+import ./people
+
+with scenarios
+
+test "two rangers approve different families at once, and exactly one gets the find" {
+  play(() => {
+    park = open_park()
+    (ann, bo, id) = park.contested_find()
+    rangers = [copy park.rita, copy park.head]
+    approvals = [park.ruling(id, "ann", :approve), park.ruling(id, "bo", :approve)]
+    simulate(only: [], () => {
+      replies = tasks.map_index(2, i => rangers[i].post_call(approvals[i]))
+      expect replies.count(reply => reply.contains("already been promised")) == 1
+      expected: List<Outcome> = if replies[0].status() == 200 {
+        [:approved, :unavailable]
+      } else {
+        [:unavailable, :approved]
+      }
+
+      expect ann.outcomes() + bo.outcomes() == expected
+    })
+  })
+}
+
+test "an approval is made once, even if the server crashes or its disk fails" {
+  set_time_limit(120s)
+  play(() => {
+    park = open_park()
+    (ann, bo, id) = park.contested_find()
+    (same_call, approval) =
+      (park.rita.with_header("idempotency-key", "k1"), park.ruling(id, "ann", :approve))
+    _ = simulate(() => same_call.post_call(approval))
+    same_call.send(approval)
+    expect ann.outcomes() + bo.outcomes() == [:approved, :unavailable]
+    expect park.case(id).history.size == 2
+  })
+}
+
+test "an approval can be undone, but a handover can't" {
+  play(() => {
+    park = open_park()
+    (ann, bo, id) = park.contested_find()
+    expect park.decide(id, "ann", :hand_over) fails e and e.message.contains("waiting to be")
+    park.decide(id, "ann", :approve)
+    expect park.decide(id, "bo", :hand_over) fails e and e.message.contains("promised to ann")
+    park.decide(id, "ann", :undo_approval)
+    expect ann.outcomes() + bo.outcomes() == [:waiting, :waiting]
+
+    park.decide(id, "bo", :approve)
+    park.decide(id, "bo", :hand_over)
+    for ruling in Ruling.all {
+      for name in ["ann", "bo"] {
+        expect park.decide(id, name, ruling) fails e and e.message.contains("handed over to bo")
+      }
+    }
+
+    expect ann.outcomes() + bo.outcomes() == [:unavailable, :collected]
+  })
+}
+
+test "a promised find can't be claimed, withdrawn, edited or retired, and ends the search" {
+  play(() => {
+    park = open_park()
+    ((ann, _, id), cy, toy) = (park.contested_find(), park.family("cy"), toy_at(park.pine))
+    park.decide(id, "ann", :approve)
+    kite = park.post(toy_at(park.pine, description: "Kite"))
+    expect cy.suggested() == ["Kite"] and ann.suggested() == []
+    expect cy.send_claim(id) fails e and e.message.contains("no longer available")
+    expect ann.send_claim(kite) fails e and e.message.contains("already been found")
+    expect ann.client.send(Server.claims.withdraw(id)) fails e and e.message.contains("approved")
+    expect park.rita.send(Server.finds.update(id, calls.Edit.of(toy, toy))) fails e
+      and e.message.contains("can't be edited")
+    expect park.rita.send(
+      Server.decisions.set_retired(Seen.of(park.case(id).version), true)
+    ) fails e and e.message.contains("promised to ann")
+  })
+}
+
+test "a decision is refused if a claim has come or gone since the ranger looked" {
+  play(() => {
+    park = open_park()
+    (ann, _, id) = park.contested_find()
+    stale = park.ruling(id, "ann", :approve)
+    park.family("cy").send_claim(id)
+    expect park.rita.send(stale) fails e and e.code == "changed_elsewhere"
+    ann.client.send(Server.claims.withdraw(id))
+    expect park.decide(id, "ann", :approve) fails e and e.message.contains("withdrawn")
+  })
+}
+
+test "only a ranger can reopen a declined claim, and a late decline doesn't undo that" {
+  play(() => {
+    park = open_park()
+    (ann, _, id) = park.contested_find()
+    late = park.ruling(id, "ann", :decline)
+    park.decide(id, "ann", :decline)
+    expect ann.client.send(Server.claims.renew(id)) fails e and e.message.contains("declined")
+    expect ann.client.send(Server.claims.withdraw(id)) fails e and e.message.contains("declined")
+    park.decide(id, "ann", :reconsider)
+    expect park.head.send(late) fails e and e.code == "changed_elsewhere"
+    expect ann.outcomes() == [:waiting]
+  })
+}
+
+test "nobody approves their own claim, even after being made a ranger" {
+  play(() => {
+    park = open_park()
+    (ann, _, id) = park.contested_find()
+    approval = park.ruling(id, "ann", :approve)
+    expect ann.client.send(approval) fails e and e.kind is :forbidden
+    park.head.send(Server.people.set_role(park.case(id).claimants[0].family_id, :ranger))
+    expect ann.client.send(approval) fails e and e.message.contains("your own claim")
+    expect ann.send_claim(park.post(toy_at(park.pine))) fails e and e.kind is :forbidden
+  })
+}
