@@ -108,3 +108,25 @@ a.card:hover { border-color: var(--primary) }
 .facts dt { color: var(--muted-foreground); font-size: 0.85rem }
 .facts dd { margin: 0; overflow-wrap: anywhere }
 .facts dd + dt { margin-top: 0.6rem }
+
+.ring { position: relative; display: grid; flex: none; place-items: center; width: 3.25rem; height: 3.25rem; font-size: 0.8rem; font-weight: 700 }
+.ring svg { position: absolute; inset: 0; width: 100%; height: 100%; rotate: -90deg }
+.ring circle { fill: none; stroke: currentColor; stroke-width: 3.2 }
+.ring .track { stroke: var(--border) }
+
+.comparisons { margin: 0; padding: 0; border-top: 1px solid var(--border); list-style: none }
+.comparisons li {
+  display: grid;
+  grid-template-columns: 1fr 1fr 7.5rem;
+  align-items: center;
+  gap: 0.3rem 1rem;
+  margin: 0;
+  padding-block: 0.55rem;
+  border-bottom: 1px solid var(--border);
+  overflow-wrap: anywhere;
+}
+.comparisons small { display: block; color: var(--muted-foreground) }
+@media (width < 36rem) {
+  .comparisons li { grid-template-columns: 1fr 1fr; align-items: start }
+}
+.claimant .row:not(:has(*)) { display: none }

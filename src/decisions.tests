@@ -1,4 +1,5 @@
 import tasks
+import test_tabs { css }
 import server/scenarios
 import ./claims
 import ./finds
@@ -117,5 +118,73 @@ test "nobody approves their own claim, even after being made a ranger" {
     park.head.send(Server.people.set_role(park.case(id).claimants[0].family_id, :ranger))
     expect ann.client.send(approval) fails e and e.message.contains("your own claim")
     expect ann.send_claim(park.post(toy_at(park.pine))) fails e and e.kind is :forbidden
+  })
+}
+
+// ## Through the page
+
+test "a ranger compares two claims, approves one and hands the find over" with test_tabs {
+  play(() => {
+    park = open_park()
+    (ann, bo, id) = park.contested_find()
+    tab = park.rita.open_tab("/finds/{id}")
+    expect tab.texts(css(".claimant h2")) == ["ann", "bo"]
+    expect tab.texts(css(".ring")) == ["100%", "16%"]
+    expect tab.count(css("[aria-label='16% agreement'] [stroke-dasharray='16 100']")) == 1
+    expect tab.texts(css(".withheld dd")) == ["Lavender", "Jellycat", "Mia on the tag"]
+    expect tab.texts(css(".claimant + .claimant .comparisons li")) == [
+      "Color noted Lavender They say Purple Close",
+      "Brand noted Jellycat They say Gund Differs",
+      "Markings noted Mia on the tag They say — No answer",
+      "Wear noted — They say One eye Check the item",
+    ]
+
+    for button in [
+      "Decline: ann", "Reconsider: ann", "Approve: bo", "Undo approval: bo", "Approve: ann",
+    ] {
+      tab.click(button)
+    }
+
+    expect ann.open_report()
+      .is_visible("It's yours! Collect it at Pine Flat: Entrance kiosk, 8 am to 5 pm")
+    expect bo.open_report().texts(css(".outcome")) == ["No longer available"]
+    tab.click("Hand it over: ann")
+    tab.click("Yes, they have it")
+    expect tab.is_visible("Returned") and tab.count(css(".claimant button")) == 0
+    expect tab.texts(css(".history li > span")) == [
+      "rita handed it over to ann",
+      "rita approved the claim by ann",
+      "rita undid the approval for bo",
+      "rita approved the claim by bo",
+      "rita reopened the claim by ann",
+      "rita declined the claim by ann",
+      "rita posted it",
+    ]
+  })
+}
+
+test "the slower of two rangers is told who got the find" with test_tabs {
+  play(() => {
+    park = open_park()
+    (_, _, id) = park.contested_find()
+    (quick, slow) = (park.rita.open_tab("/finds/{id}"), park.head.open_tab("/finds/{id}"))
+    slow.set_network(:late_request(2s))
+    slow.click("Approve: bo")
+    quick.click("Approve: ann")
+    scenarios.wait(5s)
+    expect slow.is_visible("This find has already been promised to ann.")
+    expect slow.texts(css(".outcome")) == ["Ready to collect", "No longer available"]
+  })
+}
+
+test "a retired find isn't suggested until it's put back" with test_tabs {
+  play(() => {
+    park = open_park()
+    (ann, tab) = (park.family("ann"), park.rita.open_tab("/finds/{park.post(toy_at(park.pine))}"))
+    tab.click("Retire")
+    tab.click("Retire it")
+    expect ann.suggested() == []
+    tab.click("Put back on the shelf")
+    expect ann.suggested() == ["Stuffed rabbit"]
   })
 }

@@ -77,7 +77,8 @@ test "a ranger posts a find, is stopped from giving it away, and corrects it" wi
     tab.type("Public description", "Rain jacket")
     tab.click("Post this find")
 
-    tab.click("Rain jacket")
+    expect tab.is_visible("Found Mon, Mar 1, 2027 at Pine Flat, Showers")
+    tab.click("Edit")
     expect tab.value("Found on") == "2027-03-01" and tab.value("What color is it?") == "yellow"
     tab.type("Found on", "2027-02-27")
     tab.click("Save")

@@ -6,6 +6,7 @@ import ./account_screen
 import ./campgrounds_screen
 import ./claim_screen
 import ./find_forms
+import ./find_screen
 import ./finds_screen
 import ./home_screen
 import ./layout { Layout }

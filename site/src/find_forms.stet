@@ -22,8 +22,8 @@ view NewFind() at "/finds/new" in Shell {
     edits={edit @draft}
     key={1}
     on.submit={
-      _ = await Server.finds.post(form)
-      router.push("/finds")
+      id = await Server.finds.post(form)
+      router.push("/finds/{id}")
     }
   >
     <PostingFields draft={edit @draft} choices={@choices}/>
@@ -47,12 +47,12 @@ view EditFind(id: Text) at "/finds/{id}/edit" in Shell {
     key={id}
     on.submit={
       await Server.finds.update(id, form)
-      router.push("/finds")
+      router.push("/finds/{id}")
     }
   >
     <PostingFields draft={edit @draft} choices={@choices}/>
     <footer>
-      <button type="button" on.click={router.push("/finds")}>"Cancel"</button>
+      <button type="button" on.click={router.push("/finds/{id}")}>"Cancel"</button>
       <button class="primary">"Save"</button>
     </footer>
   </form>

@@ -29,7 +29,7 @@ view FindsScreen() at "/finds" in Shell {
   <DataTable table={@table} label="All finds" empty="Nothing has been posted yet.">
     view cell(listed, field) {
       match field {
-        "description" => <a class="row-link" href="/finds/{listed.id}/edit">{listed.description}</a>
+        "description" => <a class="row-link" href="/finds/{listed.id}">{listed.description}</a>
         "found_on" => "{locale.date(listed.found_on)}"
         "stage" => <StageBadge stage={listed.stage}/>
         else => "{@table.cell_text(listed, field)}"
