@@ -116,6 +116,13 @@ pub fn find(db: State, _staff: Staff, id: Str) -> Find {
   db.finds.get(id) else fail calls.not_found("There's no such find.")
 }
 
+// Gives each with its id, oldest first.
+pub fn all_finds(db: State, _staff: Staff) -> List<(Text, Find)> { db.finds.all().to_list() }
+
+pub fn still_missing(db: State, _staff: Staff) -> List<(Text, Report)> {
+  db.reports.all().to_list().filter(((id, saved)) => is_looking(db, id, saved))
+}
+
 pub fn claims_on(db: State, _staff: Staff, find_id: Str) -> List<(ClaimKey, Claim)> {
   db.claims.all().under(find_id).to_list()
 }

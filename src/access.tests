@@ -64,7 +64,7 @@ fn set_up_users(name: Str) -> Customer {
     people: [user],
     staff: [copy admin, copy clerk],  // They may see every user's data.
     staff_only: [
-      "/_calls/finds/* /_calls/cases/* /_calls/decisions/*",
+      "/_calls/finds/* /_calls/cases/* /_calls/desk/* /_calls/decisions/*",
       "/_calls/people/*",
       "/_calls/campgrounds/* except /_calls/campgrounds/list",
     ],

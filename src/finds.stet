@@ -29,7 +29,7 @@ pub data ListedFind {
 pub ListedFind is fields.Fields
 
 export query list(staff: Staff, db: State) -> List<ListedFind> {
-  db.finds.all().reversed().map(row => listed(db, staff, row.key(), row.value()))
+  access.all_finds(db, staff).reversed().map(((id, saved)) => listed(db, staff, id, saved))
 }
 
 pub fn listed(db: State, staff: Staff, id: Str, saved: Find) -> ListedFind {

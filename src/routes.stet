@@ -7,6 +7,7 @@ import ./campgrounds
 import ./cases
 import ./claims
 import ./decisions
+import ./desk
 import ./finds
 import ./people
 import ./reports
@@ -29,6 +30,7 @@ pub fn add(edit router: backend.Router) {
   cases.add_routes(edit router)
   claims.add_routes(edit router)
   decisions.add_routes(edit router)
+  desk.add_routes(edit router)
   finds.add_routes(edit router)
   people.add_routes(edit router)
   reports.add_routes(edit router)

@@ -10,6 +10,7 @@ import ./find_screen
 import ./finds_screen
 import ./home_screen
 import ./layout { Layout }
+import ./missing_screen
 import ./people_screen
 import ./report_forms
 import ./report_screen

@@ -4,6 +4,7 @@ import icons { Icon }
 import widgets/dialog
 import widgets/relative_time { RelativeTime }
 import ../../share/details { Details, Topic }
+import ../../share/places { place_text }
 import ../../src/cases { Claimant }
 import ../../src/decisions
 import ../../src/event { Ruling }
@@ -50,7 +51,7 @@ view FindScreen(id: Text) at "/finds/{id}" in Shell {
     <hgroup>
       <h1>{@found.description}</h1>
       <p>
-        "Found {parts.day_text(@found.found_on)} at {parts.place_text(@found.campground, @found.place)}"
+        "Found {parts.day_text(@found.found_on)} at {place_text(@found.campground, @found.place)}"
       </p>
     </hgroup>
     <StageBadge stage={@found.stage}/>

@@ -1,16 +1,19 @@
-// The first screen, which lists a family's reports.
+// The first screen, which has a family's reports or the rangers' desk.
 import icons { Icon }
+import ../../src/account
 import ../../src/family_claim { Outcome }
 import ../../src/searches { Search }
 import ./own_claim { OutcomeBadge }
 import ./parts { KindTile }
+import ./ranger_desk { RangerDesk }
 import ./shell { Shell }
 import ./welcome { HowItWorks }
 
 view Home() at "/" in Shell {
+  live me = await Server.account.me()
   live mine = await Server.searches.mine()
 
-  <FamilyHome mine={@mine}/>
+  if @me.role is :family { <FamilyHome mine={@mine}/> } else { <RangerDesk/> }
 }
 
 view FamilyHome(mine: List<Search>) {

@@ -28,8 +28,3 @@ pub view KindTile(kind: Kind) {
 pub fn day_text(day: time.Date) -> Text {
   "{locale.weekday_name(day.weekday(), short: true)}, {locale.date(day)}"
 }
-
-pub fn place_text(campground: Str, place: Str) -> Text {
-  if place.is_blank() { return campground }
-  if place.to_int() is none { "{campground}, {place}" } else { "{campground}, site {place}" }
-}

@@ -4,7 +4,6 @@ import icons { Icon }
 import router
 import widgets/dialog
 import widgets/menus
-import widgets/toasts
 import ../../src/account { Me }
 import ./layout { Layout }
 
@@ -21,7 +20,9 @@ pub view Shell(children: view()) in Layout {
         if @me.role is :family {
           <NavLink section="" icon={icons.backpack}>"Our items"</NavLink>
         } else {
+          <NavLink section="" icon={icons.inbox}>"Desk"</NavLink>
           <NavLink section="finds" icon={icons.archive}>"Finds"</NavLink>
+          <NavLink section="missing" icon={icons.binoculars}>"Missing"</NavLink>
           <NavLink section="campgrounds" icon={icons.trees}>"Campgrounds"</NavLink>
           <NavLink section="people" icon={icons.users}>"People"</NavLink>
         }
@@ -31,7 +32,6 @@ pub view Shell(children: view()) in Layout {
     <main class="flow">children()</main>
   </div>
   <dialog.ConfirmDialog/>
-  <toasts.ToastList/>
 }
 
 view NavLink(section: Str, icon: icons.Drawing, children: view()) {

@@ -1,5 +1,6 @@
 // The finds that could be a family's, each with the reasons why.
 import icons { Icon }
+import ../../share/places { place_text }
 import ../../src/find { Notice }
 import ../../src/matching { Clues }
 import ../../src/searches { Search }
@@ -60,7 +61,7 @@ pub view NoticeHeading(notice: Notice, campground: Str) {
     <div>
       <h3>{notice.description}</h3>
       <small class="muted">
-        "Found {parts.day_text(notice.found_on)} at {parts.place_text(campground, notice.place)}"
+        "Found {parts.day_text(notice.found_on)} at {place_text(campground, notice.place)}"
       </small>
     </div>
   </div>

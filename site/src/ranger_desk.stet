@@ -1,0 +1,63 @@
+// A ranger's first screen.
+import icons { Icon }
+import ../../share/places { place_text }
+import ../../src/desk { Chore }
+import ./claimant_card { AgreementRing }
+import ./parts { KindTile }
+
+pub view RangerDesk() {
+  live today = Server.desk.today()
+
+  <header>
+    <h1>"Ranger desk"</h1>
+    <a class="button primary" href="/finds/new"><Icon name={icons.plus}/>"Post a find"</a>
+  </header>
+  if @today is some(today) {
+    if not today.has_campgrounds {
+      <p class="alert warning">
+        <span>
+          "Nothing can be posted until a head ranger "
+          <a href="/campgrounds">"adds a campground"</a> "."
+        </span>
+      </p>
+    }
+    <dl class="stats">
+      <div><dt>"Finds on the shelf"</dt><dd>"{today.shelf_count}"</dd></div>
+      <div><dt>"Still missing"</dt><dd>"{today.missing_count}"</dd></div>
+      <div><dt>"Returned to families"</dt><dd>"{today.returned_count}"</dd></div>
+    </dl>
+    <div class="columns">
+      <ChoreList
+        heading="Claims to decide"
+        chores={today.to_decide}
+        empty="No claims are waiting."
+      />
+      <ChoreList
+        heading="Awaiting pickup"
+        chores={today.to_hand_over}
+        empty="Nothing is waiting to be collected."
+      />
+    </div>
+  }
+}
+
+view ChoreList(heading: Str, chores: List<Chore>, empty: Str) {
+  <section class="stack">
+    <h2>{heading}</h2>
+    if chores.is_empty() { <p class="empty">{empty}</p> }
+    for chore in chores key chore.find.id {
+      <a class="card lead chore" href="/finds/{chore.find.id}">
+        <KindTile kind={chore.find.kind}/>
+        <div>
+          <h3>{chore.find.description}</h3>
+          <p>
+            {chore.family}
+            if chore.rival_count > 0 { " and {chore.rival_count.with_noun("other", "others")}" }
+          </p>
+          <small class="muted">{place_text(chore.find.campground, chore.find.place)}</small>
+        </div>
+        <AgreementRing percent={chore.percent}/>
+      </a>
+    }
+  </section>
+}

@@ -1,0 +1,78 @@
+// What's waiting for the rangers: claims to decide, finds to hand over, and things to look out for.
+import fields
+import time
+import server/backend { Staff }
+import ../share/kinds { Kind }
+import ../share/places { place_text }
+import ./access
+import ./account
+import ./cases
+import ./finds { ListedFind }
+import ./state { State }
+import ./trip
+
+// `family` and `percent` are those of the claim that leads, or that was approved.
+pub data Chore { find: ListedFind, family: Text, percent: Int, rival_count: Int }
+
+pub data Desk {
+  to_decide: List<Chore>,
+  to_hand_over: List<Chore>,
+  shelf_count: Int,
+  missing_count: Int,
+  returned_count: Int,
+  has_campgrounds: Bool,
+}
+
+// Both lists have the find that was posted first at the top.
+export query today(staff: Staff, db: State) -> Desk {
+  all = access.all_finds(db, staff).map(((id, saved)) => finds.listed(db, staff, id, saved))
+  Desk {
+    to_decide: chores(db, staff, all.filter(it => it.stage is :claimed)),
+    to_hand_over: chores(db, staff, all.filter(it => it.stage is :promised)),
+    shelf_count: all.count(it => it.stage is :unclaimed | :claimed),
+    missing_count: access.still_missing(db, staff).size,
+    returned_count: all.count(it => it.stage is :returned),
+    has_campgrounds: db.campgrounds.size() > 0,
+  }
+}
+
+fn chores(db: State, staff: Staff, claimed: [ListedFind]) -> List<Chore> {
+  claimed.map(listed => {
+    running = cases.claimants(db, staff, listed.id).filter(it => it.outcome is :waiting | :approved)
+    leader = running.first() else panic("its stage says that it has a claim")
+    Chore {
+      find: listed,
+      family: leader.name,
+      percent: leader.agreement.percent,
+      rival_count: running.size - 1,
+    }
+  })
+}
+
+pub data MissingItem {
+  key id: Text,
+  title: Text,
+  kind: Kind,
+  places: Text,
+  last_had: time.Date,
+  family: Text,
+}
+
+pub MissingItem is fields.Fields
+
+export query missing(staff: Staff, db: State) -> List<MissingItem> {
+  access.still_missing(db, staff).map(((id, saved)) => {
+    trip.Trip { kind, title, last_had, stops } = trip.of(db, saved.loss)
+    spots = stops
+      .filter(stop => stop.left >= last_had)
+      .map(stop => place_text(stop.campground, stop.site))
+    MissingItem {
+      id,
+      title,
+      kind,
+      places: spots.join("; "),
+      last_had,
+      family: account.name_of(db, saved.family_id),
+    }
+  })
+}

@@ -1,0 +1,57 @@
+import test_tabs { css }
+import server/scenarios
+import ../share/details
+import ./account { joined, signed_in }
+import ./main { play }
+import ./park { lost_toy, open_park, stay_at, toy_at }
+import ./reports
+
+with scenarios
+
+test "a new desk says what to do first" with test_tabs {
+  play(() => {
+    tab = signed_in("admin").open_tab("/")
+    expect tab.texts(css(".stats dd")) == ["0", "0", "0"]
+      and tab.is_visible("No claims are waiting.")
+    tab.click("adds a campground")
+    expect tab.address() == "/campgrounds"
+  })
+}
+
+test "the desk counts and lists what's waiting" with test_tabs {
+  play(() => {
+    park = open_park()
+    (_, _, rabbit) = park.contested_find()
+    (cy, di) = (park.family("cy"), park.family("di"))
+    cy.send_claim(rabbit)
+    park.decide(rabbit, "cy", :decline)
+    (kite, ball) = (park.post(toy_at(park.pine, description: "Kite")), park.post(toy_at(park.pine)))
+    cy.send_claim(kite, answers: details.Details { color: "Lavender" })
+    park.decide(kite, "cy", :approve)
+    di.send_claim(ball)
+    park.decide(ball, "di", :approve)
+    park.decide(ball, "di", :hand_over)
+    for _ in 1..=2 { _ = park.post(toy_at(park.lake)) }
+
+    tab = park.rita.open_tab("/")
+    expect tab.texts(css(".stats dd")) == ["3", "2", "1"]
+    expect tab.texts(css("section h2, .chore h3, .chore p, .ring")) == [
+      "Claims to decide", "Stuffed rabbit", "ann and 1 other", "100%", "Awaiting pickup", "Kite",
+      "cy", "33%",
+    ]
+  })
+}
+
+test "rangers see where to look for what's still missing, and families don't" with test_tabs {
+  play(() => {
+    (park, ann) = (open_park(), joined("ann"))
+    var lost = lost_toy(park.pine)
+    ann.send(Server.reports.close(ann.send(Server.reports.add(lost))))
+    lost.stays.push(stay_at(park.lake, 24, 26))
+    _ = ann.send(Server.reports.add(lost))
+    expect park.rita.open_tab("/missing").texts(css("tbody tr > *"))
+      == ["Toy rabbit", "Toy or game", "Pine Flat, site 14", "Feb 27, 2027", "ann"]
+    expect ann.send(Server.desk.missing()) fails e and e.kind is :forbidden
+    expect ann.send(Server.desk.today()) fails e and e.kind is :forbidden
+  })
+}
