@@ -41,3 +41,4 @@ So that those mean something:
 - A decision is refused if the find or its claims have changed since the ranger's screen showed them.
 - Approving a claim ends that report's search, and shows other claimants "No longer available". Undoing it puts all of them back to waiting.
 - A find that's donated, thrown away or posted by mistake is retired, and can be put back.
+- A family is emailed when a new or corrected find joins its short list, when a ranger rules on its claim, and when a find that it claimed is retired or handed to someone else. Rangers can't add words of their own, which might give a detail away.

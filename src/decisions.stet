@@ -9,6 +9,7 @@ import ./event { Ruling }
 import ./family_claim { Claim, Outcome }
 import ./find { Find, Status }
 import ./history
+import ./news
 import ./state { State }
 
 // Where a claim has to stand for each ruling to be made.
@@ -42,6 +43,11 @@ export mutation decide(
   }
 
   history.record(edit db, edit tx, id, :ruled(ruling, family_id))
+  if ruling is :hand_over {
+    tell_the_unlucky(db, edit tx, staff, id)
+  } else {
+    news.tell(edit tx, saved.report_id, id)
+  }
 }
 
 fn why_not(db: State, status: Status, outcome: Outcome) -> Text {
@@ -71,4 +77,14 @@ export mutation set_retired(
   seen.check_unchanged(cases.version(db, staff, id))
   db.finds.put(id, Find { ..found, status: if is_retired { :retired } else { :held } })
   history.record(edit db, edit tx, id, if is_retired { :retired } else { :restored })
+  tell_the_unlucky(db, edit tx, staff, id)
+}
+
+// Mails each family whose claim was still open when the find left the shelf.
+fn tell_the_unlucky(db: State, edit tx: Tx, staff: Staff, find_id: Str) {
+  for (key, saved) in access.claims_on(db, staff, find_id) {
+    if access.outcome_of(db, key, saved) is :unavailable {
+      news.tell(edit tx, saved.report_id, find_id)
+    }
+  }
 }

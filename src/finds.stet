@@ -9,6 +9,7 @@ import ./access
 import ./dates
 import ./find { Find, Notice }
 import ./history
+import ./news
 import ./state { State }
 
 // All that a ranger enters about a find.
@@ -52,18 +53,13 @@ fn posting_of(db: State, staff: Staff, id: Str) -> Posting {
   Posting { notice: access.find(db, staff, id).notice, withheld: access.withheld(db, staff, id) }
 }
 
-export mutation post(
-  _staff: Staff,
-  now: Now,
-  edit db: State,
-  edit tx: Tx,
-  posted: Posting,
-) -> Text {
+export mutation post(staff: Staff, now: Now, edit db: State, edit tx: Tx, posted: Posting) -> Text {
   check_posting(db, posted, now)
   id = tx.new_id()
   db.finds.insert(id, Find { notice: posted.notice })
   db.withheld.insert(id, state.for_rangers(posted.withheld))
   history.record(edit db, edit tx, id, :posted)
+  for report_id in news.audience(db, staff, id) { news.tell(edit tx, report_id, id) }
   id
 }
 
@@ -88,9 +84,14 @@ export mutation update(
     )
   }
 
+  already_told = news.audience(db, staff, id)
   db.finds.put(id, Find { ..saved, notice: edited.notice })
   db.withheld.put(id, state.for_rangers(edited.withheld))
   history.record(edit db, edit tx, id, :edited)
+  for report_id in news.audience(db, staff, id) {
+    if not already_told.has(report_id) { news.tell(edit tx, report_id, id) }
+  }
+
   edited
 }
 

@@ -9,6 +9,7 @@ import ./claims
 import ./decisions
 import ./desk
 import ./finds
+import ./news
 import ./people
 import ./reports
 import ./reset
@@ -40,6 +41,7 @@ pub fn add(edit router: backend.Router) {
   backend.add_sign_out(edit router, database)
   router.background(() => account_mail.send_codes(database))
   router.background(() => account_mail.send_links(database))
+  router.background(() => news.send_queued())
 }
 
 // Says who sent each request.

@@ -13,6 +13,7 @@ pub view ShortList(search: Search) {
     <div class="empty">
       <Icon name={icons.binoculars}/>
       <p>"Nothing new fits your trip yet."</p>
+      <small>"Things often turn up days later. We'll email you if something does."</small>
     </div>
   }
   for suggestion in search.suggested {

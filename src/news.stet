@@ -1,0 +1,95 @@
+// Emails a family when a find joins its short list, or when its claim is decided. A thing that's
+// missed on Sunday is often not found until Tuesday, and nobody should have to keep checking.
+import error
+import json { Json }
+import smtp
+import server/backend { Staff, Tx }
+import server/jobs
+import server/mail
+import ./access
+import ./family_claim { Outcome }
+import ./mail_settings { Mailer }
+import ./matching
+import ./state { database, State }
+import ./suggestions
+
+// A job has only the ids, and its email says how things stand when it's sent.
+data News { report_id: Text, find_id: Text }
+
+News is Json { is_saved = true }
+
+data Outbox {}
+
+Outbox is jobs.Queue {
+  name = "news"
+  Value = News
+}
+
+pub fn tell(edit tx: Tx, report_id: Str, find_id: Str) {
+  Outbox {}.add(edit tx, find_id, News { report_id, find_id })
+}
+
+// Returns the ids of the reports that have this find on their short lists.
+pub fn audience(db: State, staff: Staff, find_id: Str) -> List<Text> {
+  notice = access.find(db, staff, find_id).notice
+  access.still_missing(db, staff)
+    .filter(((_, saved)) => matching.could_be_theirs(saved.loss, notice))
+    .filter(((id, saved)) => suggestions.for_report(db, id, saved).any(it => it.find_id == find_id))
+    .map(((id, _)) => copy id)
+}
+
+// Runs until the server stops. account_mail.stet logs what's wrong with the settings.
+pub fn send_queued() {
+  (mailer, site_url) = (mail_settings.mailer(), mail_settings.site_url()) catch _ { return }
+  Outbox {}.run_calls(database, :one_peer, job => send(mailer, site_url, job.value))
+}
+
+fn send(mailer: Mailer, site_url: Href, news: News) {
+  letter = write_letter(database.state(), news) else return
+  member = database.members().get(letter.family_id) else return
+  if member.disabled { return }
+  address =
+    smtp.Address.parse_international(member.name) else fail jobs.give_up(error.other("bad address"))
+  link: Href = "{site_url}/reports/{news.report_id}"
+  message = smtp.Mail {
+    sender: smtp.Mailbox { name: "Campground Lost and Found", address: mailer.sender },
+    to: [smtp.Mailbox { name: "", address }],
+    subject: "News about your lost item",
+    text: "{letter.text}\n\n{link}\n",
+  }
+
+  jobs.require_sent(mail.try_send_smtp(mailer.relay, "", message))
+}
+
+data Letter { family_id: Text, text: Text }
+
+// Returns none if there's no longer anything to say.
+fn write_letter(db: State, news: News) -> Letter? {
+  claim never uses access.withheld
+
+  saved = try db.reports.get(news.report_id)
+  notice = (try db.finds.get(news.find_id)).notice
+  campground = access.known_campground(db, notice.campground_id)
+  key = (copy news.find_id, copy saved.family_id)
+  opening: Text = if db.claims.get(key) is some(sent) {
+    try about_claim(access.outcome_of(db, key, sent), campground.pickup)
+  } else {
+    _ = access.suggested_notice(db, news.report_id, saved, news.find_id) catch _ { return none }
+    "Something has turned up that could be yours."
+  }
+
+  Letter {
+    family_id: saved.family_id,
+    text: "{opening}\n\n{notice.description}, found at {campground.name}",
+  }
+}
+
+fn about_claim(outcome: Outcome, pickup: Str) -> Text? {
+  match outcome {
+    :approved => "Your claim is approved! To collect it: {pickup}"
+    :declined => "A ranger doesn't think that this one is yours."
+    :waiting => "The rangers are taking another look at your claim."
+    :unavailable => "A find that you claimed is no longer available."
+    :collected | :withdrawn => none
+  }
+}
