@@ -15,6 +15,7 @@ import server/saved_state
 import ./access
 import ./people
 import ./routes
+import ./secrecy  // so that its proofs are part of every release
 import ./state { database }
 
 // Only these can look inside a private row, and each has a claim about whom it reads for.

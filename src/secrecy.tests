@@ -1,0 +1,46 @@
+// Each test plays a scene twice, changing only a secret, and fails if any route then sends an
+// outsider something different.
+import server/scenarios { anonymous }
+import server/two_worlds
+import ./claims
+import ./finds { Posting }
+import ./main { play }
+import ./park { open_park, rabbit_details, toy_at }
+
+with scenarios
+
+// Ann's answers are right in one world and wrong in the other, where different topics are noted.
+test "nothing that a family reads or does depends on the withheld details" {
+  set_time_limit(5m)
+  two_worlds.run(play, worlds => {
+    park = open_park()
+    (ann, bo, toy) = (park.family("ann"), park.family("bo"), toy_at(park.pine))
+    _ = park.post(toy)
+    other = Posting { ..toy, withheld: Details { wear: "A torn toy" } }
+    _ = worlds.secretly_either(
+      owner: park.rita,
+      outsiders: [copy ann.client, copy bo.client, anonymous()],
+      () => park.rita.post_call(Server.finds.post(toy)),
+      () => park.rita.post_call(Server.finds.post(other)),
+    )
+
+    ann.send_claim(ann.search().suggested[1].find_id)
+    bo.send_claim(bo.search().suggested[0].find_id)
+  })
+}
+
+test "a family can't tell that another has claimed a find, or what it answered" {
+  set_time_limit(5m)
+  two_worlds.run(play, worlds => {
+    park = open_park()
+    (ann, bo, id) = (park.family("ann"), park.family("bo"), park.post(toy_at(park.pine)))
+    claiming = Server.claims.send(ann.report_id, id, rabbit_details)
+    _ = worlds.secretly(
+      owner: ann.client,
+      outsiders: [copy bo.client],
+      () => ann.client.post_call(claiming),
+    )
+    expect bo.suggested() == ["Stuffed rabbit"]
+    bo.send_claim(id)
+  })
+}
