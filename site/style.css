@@ -14,6 +14,7 @@ fieldset[name=code] { display: contents }
 :root { --font-heading: "Iowan Old Style", Charter, Georgia, serif; --radius: 0.7rem }
 
 main:has(> .reading-width) { max-width: 50rem }
+.reading-width { max-width: none }
 
 /* An icon on a tinted square, which begins a row or a card. */
 .tile {
@@ -29,7 +30,7 @@ main:has(> .reading-width) { max-width: 50rem }
 .tile svg { width: 55%; height: 55% }
 
 h2:has(> svg) { display: flex; align-items: center; gap: 0.5rem }
-form .columns { --column-width: 9.5rem; --gap: 1rem }
+form .columns { --column-width: 12rem; --gap: 1rem }
 
 /* Whatever is withheld from families is on a manila card, like a sealed envelope. */
 .withheld {
@@ -130,3 +131,15 @@ a.card:hover { border-color: var(--primary) }
   .comparisons li { grid-template-columns: 1fr 1fr; align-items: start }
 }
 .claimant .row:not(:has(*)) { display: none }
+
+.lead p { margin-block: 0 }
+.card details { border: 0 }
+.own-claim .spread > button { margin-top: 0.5rem }
+
+.welcome { min-height: 100dvh; display: grid; grid-template-rows: 1fr auto }
+.welcome > .columns { align-self: center; align-items: center; width: 100%; max-width: 60rem; margin-inline: auto; padding: 2rem 1rem }
+.welcome hgroup h1 { font-size: clamp(2rem, 5vw, 2.75rem) }
+.skyline { display: block; width: 100%; height: 10rem; fill: var(--primary) }
+.skyline .far { opacity: 0.15 }
+.skyline .near { opacity: 0.35 }
+.skyline .tent { fill: #e39a3b }
