@@ -1,3 +1,4 @@
+import calls { Seen }
 import server/access_test { Customer }
 import server/scenarios { anonymous }
 import server/two_worlds
@@ -10,7 +11,10 @@ import ./people { invited }
 import ./campgrounds
 import ./finds
 import ./reports
+import ./cases
 import ./claims
+import ./decisions
+import ./event { Ruling }
 
 // This fails if a user can see or change what's another's, or use what's only for staff. It finds
 // each export by itself. What's meant to be shared is listed here.
@@ -21,7 +25,7 @@ test "each route keeps users apart" with scenarios {
     :shared("/_calls/reset/*"),
     :shared("/_calls/campgrounds/list"),
     :shared_input("/_calls/reports/*", "campground_id"),
-    :shared_input("/_calls/suggestions/* /_calls/claims/*", "find_id"),
+    :shared_input("/_calls/suggestions/* /_calls/claims/send", "find_id"),
   ])
 }
 
@@ -60,6 +64,15 @@ fn set_up_users(name: Str) -> Customer {
   report_id =
     user.send(Server.reports.add(report.Loss { ..lost_toy(camp), title: "Toy of {name}" }))
   user.send(Server.claims.send(report_id, claimed, Details { marking: "Says {name}" }))
+  for ruling in [Ruling.decline, Ruling.reconsider] {
+    shown = clerk.send(Server.cases.one(claimed))
+    clerk.send(
+      Server.decisions.decide(Seen.of(shown.version), shown.claimants[0].family_id, ruling)
+    )
+  }
+
+  user.send(Server.claims.withdraw(claimed))
+  user.send(Server.claims.renew(claimed))
   Customer {
     people: [user],
     staff: [copy admin, copy clerk],  // They may see every user's data.
