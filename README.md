@@ -11,7 +11,7 @@ NOTES.md has the rules. Start reading at src/state.stet (what's saved), src/acce
 ## What's proved
 `stet prove` shows these for every input.
 - No short list has an item that was found before the day on which that report says the family last had theirs.
-- The matching rule never rules out an item of the right kind that was dropped during a listed stay and found at that campground, and it fills the list up to five. Fetching the finds to match, and their order, are only tested.
+- The matching rule never rules out an item of the right kind that was dropped during a listed stay, no earlier than they say they last had it, and then found at that campground, and it fills the list up to five. Fetching the finds to match, and their order, are only tested.
 - Changing a find's withheld details changes nothing in a family's list of reports, short lists, claims or claim form. Saved details can only be read for a ranger. Replies to a family's other calls are only tested.
 - A find that's promised to one family can't be promised or handed to another until the approval is undone, and a handover is final. It's only promised for an open claim, and never by the claimant.
 - Only rangers change finds, only a family changes its reports, and nobody changes a claim's answers.
