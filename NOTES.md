@@ -1,16 +1,13 @@
 # Notes
 
 ## Open questions
-- **Is a find from the very day that a family last had their item "before"?** We only know days, not hours, so it's taken as not before, and is suggested.
-- **May an approval be taken back?** We say yes, until the find is handed over, since rangers make mistakes. The find is never promised to two families at once, and a handover is final.
-- **Does a ranger belong to one campground?** We say no. Every ranger works on every campground's finds.
-- **What stops one family from opening several accounts to guess again?** Only that each needs its own confirmed email address, and that rangers see all the claims on a find side by side.
+None.
 
 ## Rules that always hold
 Who may see and do what:
 - A **visitor** can only join or sign in. Whoever joins is a family.
 - A **family** reports what it lost, sees its own reports, short lists and claims, and claims finds from those lists. It sees nothing of another family's.
-- A **ranger** posts finds, sees withheld details, open reports and claims, and decides. A ranger knows the answers, so can't report a loss or claim a find.
+- A **ranger** posts finds, sees withheld details, open reports and claims, and decides, at every campground. A ranger knows the answers, so can't report a loss or claim a find.
 - A **head ranger** is a ranger who also keeps the list of campgrounds and gives out roles.
 
 From the brief:
@@ -27,18 +24,19 @@ So that those mean something:
 8. Only rangers change finds and withheld details, and only a family changes its own reports.
 
 ## Other rules that a user would notice
+- Each account needs its own confirmed email address, and that's the only bar to a family opening a second.
 - A find needs at least one withheld detail, and is refused if its public text spells out the whole of one.
 - A find can only be edited while it's on the shelf. Finds and campgrounds are never deleted.
 - A day is refused as "not yet come" only if it hasn't begun anywhere on Earth.
 - A report lists 1 to 12 stays. A stay may still be going on, but must have begun, and at least one must end on or after the day the item was last had.
 - A family can be looking for at most 20 things at once.
-- A find could be a family's if it's the same kind, and was found on or after the day they last had it, at a campground that they had reached by then and hadn't left before they last had it. There's no limit on how much later it was found.
+- A find could be a family's if it's the same kind, and was found on or after the day they last had it, at a campground that they had reached by then and hadn't left before they last had it. A find from that very day is suggested, and there's no limit on how much later it was found.
 - A short list has at most five finds. Each word that the family's title shares with the public description is a point, their own site is two, and ties go to the find made soonest after they left.
 - Every claimant is asked the same five questions for a kind of item, and has to answer at least one. Any find that fits the report can be claimed, even if it has just dropped out of the top five.
 - A claim keeps the trip as it was when it was sent. It can be withdrawn until a ranger decides it, and sent again only with the same answers. Closing a report withdraws its undecided claims.
 - Agreement is a guide, and decides nothing. Each noted detail has an equal share of 100%, and a close answer earns half of its share. A neighboring shade, a partial answer or a list of guesses is only close. Words from the public description earn nothing.
 - A find's kind can't change once it has a claim. Rangers see each claimant's name and email address.
 - A decision is refused if the find or its claims have changed since the ranger's screen showed them.
-- Approving a claim ends that report's search, and shows other claimants "No longer available". Undoing it puts all of them back to waiting.
+- Approving a claim ends that report's search, and shows other claimants "No longer available". An approval can be undone until the handover, which puts all of them back to waiting.
 - A find that's donated, thrown away or posted by mistake is retired, and can be put back.
 - A family is emailed when a new or corrected find joins its short list, when a ranger rules on its claim, and when a find that it claimed is retired or handed to someone else. Rangers can't add words of their own, which might give a detail away.
