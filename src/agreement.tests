@@ -39,3 +39,12 @@ test "the very same answers score 100, and no others score more" (
   expect 0 <= between(withheld, answers, "").percent <= 100
   expect between(withheld, withheld, "").percent == if withheld.is_blank() { 0 } else { 100 }
 }
+
+test "an answer that lacks one word is close, however long the detail is" {
+  expect compare("Mia written on the inside tag", "Leo written on the inside tag", "Thing")
+    is :close
+  expect compare("Mia written on the inside tag", "Mia on the inside tag", "Thing") is :close
+  expect compare("Left ear is torn at the seam", "Right ear is torn at the seam", "Thing") is :close
+  expect compare("Mia written on the inside tag", "The inside tag has MIA written on it", "Thing")
+    is :agrees
+}
