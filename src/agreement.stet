@@ -33,6 +33,7 @@ fn percent(verdicts: [Verdict]) -> Int {
 fn compare(noted: Str, answer: Str, description: Str) -> Verdict {
   // Nobody earns anything by leaving a question blank.
   claim if answer.is_blank() { result is :unanswered | :not_noted }
+  claim if answer == noted and not noted.is_blank() { result is :agrees }
 
   if noted.is_blank() { return :not_noted }
   if answer.is_blank() { return :unanswered }
@@ -47,6 +48,13 @@ fn compare(noted: Str, answer: Str, description: Str) -> Verdict {
 }
 
 fn compare_words(noted: [Text], said: [Text]) -> Verdict {
+  // Any one word may be the one that only the owner knows.
+  claim if result is :agrees {
+    every word in noted {
+      any other in said { likeness.is_same_word(word, other) }
+    }
+  }
+
   hits = noted.count(word => said.any(other => likeness.is_same_word(word, other)))
   extra = said.filter(word => not noted.any(other => likeness.is_same_word(word, other)))
   if hits == 0 {

@@ -48,3 +48,23 @@ test "an answer that lacks one word is close, however long the detail is" {
   expect compare("Mia written on the inside tag", "The inside tag has MIA written on it", "Thing")
     is :agrees
 }
+
+// Each of these words counts, and no two are alike.
+type Term = mia | leo | written | inside | tag | left | ear | torn | seam | hydro | flask | jellycat
+
+fn phrase(terms: [Term]) -> Text { terms.map(term => Text(term.name)).join(" on the ") }
+
+test "whichever word is left out or wrong, the rest are only close" (
+  before: List<Term>,
+  secret: Term,
+  after: List<Term>,
+) {
+  noted = before + [secret] + after
+  rest = noted.filter(term => term != secret)
+  expected: Verdict = if rest.is_empty() { :differs } else { :close }
+  for guess in ["it", "Zoe"] {
+    expect compare(phrase(noted), "{guess} {phrase(rest)}", "Thing") == expected
+  }
+
+  expect compare(phrase(noted), "{phrase(rest)} {secret.name}", "Thing") is :agrees
+}
