@@ -23,6 +23,11 @@ So that those mean something:
 7. A find is only handed over to the family that it was promised to, and that's final.
 8. Only rangers change finds and withheld details, and only a family changes its own reports.
 
+So that a wrong guess doesn't lead:
+
+9. An answer that lacks a word that counts in the noted detail never shows "Agrees".
+10. An answer that's the very same as the noted detail always agrees.
+
 ## Other rules that a user would notice
 - Each account needs its own confirmed email address, and that's the only bar to a family opening a second.
 - A find needs at least one withheld detail, and is refused if its public text spells out the whole of one.
@@ -34,7 +39,8 @@ So that those mean something:
 - A short list has at most five finds. Each word that the family's title shares with the public description is a point, their own site is two, and ties go to the find made soonest after they left.
 - Every claimant is asked the same five questions for a kind of item, and has to answer at least one. Any find that fits the report can be claimed, even if it has just dropped out of the top five.
 - A claim keeps the trip as it was when it was sent. It can be withdrawn until a ranger decides it, and sent again only with the same answers. Closing a report withdraws its undecided claims.
-- Agreement is a guide, and decides nothing. Each noted detail has an equal share of 100%, and a close answer earns half of its share. A neighboring shade, a partial answer or a list of guesses is only close. Words from the public description earn nothing.
+- Agreement is a guide, and decides nothing. Each noted detail has an equal share of 100%, and a close answer earns half of its share. Claims are scored when they're shown, so older ones follow today's rules.
+- Little words such as "the", and those of the public description, don't count and earn nothing. An answer with only some of the words that count is close, however long the detail is. So is a neighboring shade, a denial or a list of guesses.
 - A find's kind can't change once it has a claim. Rangers see each claimant's name and email address.
 - A decision is refused if the find or its claims have changed since the ranger's screen showed them.
 - Approving a claim ends that report's search, and shows other claimants "No longer available". An approval can be undone until the handover, which puts all of them back to waiting.

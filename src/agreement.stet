@@ -64,8 +64,7 @@ fn compare_words(noted: [Text], said: [Text]) -> Verdict {
   // Someone who lists every color, size or brand is sure to include the right one.
   is_hedging =
     extra.size > hits or extra.any(word => likeness.is_color(word) or word.to_int() is not none)
-  covers_most = 3 * hits > 2 * noted.size
-  if covers_most and not is_hedging and is_denial(noted) == is_denial(said) {
+  if hits == noted.size and not is_hedging and is_denial(noted) == is_denial(said) {
     :agrees
   } else {
     :close
