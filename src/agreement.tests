@@ -68,3 +68,9 @@ test "whichever word is left out or wrong, the rest are only close" (
 
   expect compare(phrase(noted), "{phrase(rest)} {secret.name}", "Thing") is :agrees
 }
+
+test "two guesses are at best close, unless the noted detail has an \"or\" too" {
+  expect compare("Nike", "Nike or Adidas", "Thing") is :close
+  expect compare("Nike", "Puma or Adidas", "Thing") is :differs
+  expect compare("Navy or black", "black or navy", "Thing") is :agrees
+}
