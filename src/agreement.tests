@@ -74,3 +74,21 @@ test "two guesses are at best close, unless the noted detail has an \"or\" too" 
   expect compare("Nike", "Puma or Adidas", "Thing") is :differs
   expect compare("Navy or black", "black or navy", "Thing") is :agrees
 }
+
+test "offering a second guess is close, wherever it's put and however much is right" (
+  before: List<Term>,
+  right: Term,
+  after: List<Term>,
+  guess: Term,
+) {
+  noted = phrase(before + [right] + after)
+  for link in [" or ", ", OR maybe ", "-or-", " and/or "] {
+    for choice in ["{right.name}{link}{guess.name}", "{guess.name}{link}{right.name}"] {
+      expect compare(noted, "{phrase(before)} {choice} {phrase(after)}", "Big or small") is :close
+    }
+  }
+
+  // The ranger may be the one who isn't sure.
+  expect compare("{noted} or {guess.name}", "{guess.name} or {noted}", "Thing") is :agrees
+  expect compare("{noted} for Dior", "Dior {noted}", "Thing") is :agrees
+}
