@@ -19,6 +19,9 @@ pub fn key_words(text: Str) -> List<Text> {
   found
 }
 
+// This finds little words too. `word` is expected in lower case.
+pub fn has_word(text: Str, word: Str) -> Bool { letters_and_digits(text).split(' ').list().has(word) }
+
 fn letters_and_digits(text: Str) -> Text {
   var kept = ""
   for char in text_search.fold(text).replace("’", "'").replace("'s", "").chars {

@@ -41,10 +41,13 @@ fn compare(noted: Str, answer: Str, description: Str) -> Verdict {
 
   // Anyone could have copied the words of the public description.
   public = words.key_words(description)
-  compare_words(
+  verdict = compare_words(
     words.key_words(noted).filter(word => not public.has(word)),
     words.key_words(answer).filter(word => not public.has(word)),
   )
+
+  offers_a_choice = words.has_word(answer, "or") and not words.has_word(noted, "or")
+  if verdict is :agrees and offers_a_choice { :close } else { verdict }
 }
 
 fn compare_words(noted: [Text], said: [Text]) -> Verdict {
