@@ -92,3 +92,20 @@ test "offering a second guess is close, wherever it's put and however much is ri
   expect compare("{noted} or {guess.name}", "{guess.name} or {noted}", "Thing") is :agrees
   expect compare("{noted} for Dior", "Dior {noted}", "Thing") is :agrees
 }
+
+test "words are the same whether they're run together or parted" {
+  expect compare("Hydroflask", "I think it's a Hydro Flask", "Thing") is :agrees
+  expect compare("The North Face", "Northface", "Thing") is :agrees
+  expect compare("REI", "R.E.I.", "Thing") is :agrees
+  expect compare("L.L.Bean", "LL Bean", "Thing") is :agrees
+}
+
+test "two numbers aren't run together" {
+  expect compare("1.5", "15", "Thing") is :differs
+  expect compare("Size 1.5", "Size 15", "Thing") is :close
+}
+
+test "words of the public description earn nothing when they're run together" {
+  expect compare("Moose on the water bottle", "waterbottle", "Water bottle") is :differs
+  expect compare("Moose on the water bottle", "A moose", "Water bottle") is :agrees
+}

@@ -1,4 +1,5 @@
 import calls { Edit }
+import test_tabs { css }
 import server/scenarios
 import ./main { play }
 import ./park { lost_toy, open_park, toy_at }
@@ -39,5 +40,26 @@ test "a claim keeps the trip that it was sent with, and is flagged if the find s
       and e.message.contains("can't change")
     _ = park.rita.send(Server.finds.update(id, Edit.of(toy, toy_at(park.pine, day: 20))))
     expect park.case(id).claimants[0].clues is none
+  })
+}
+
+test "a bottle's owner leads a family that guessed, and claimed first" with test_tabs {
+  play(() => {
+    park = open_park()
+    (bo, ann) = (park.family("bo"), park.family("ann"))
+    withheld = Details { brand: "Hydro Flask", marking: "Mia written on the inside lid" }
+    id = park.post(finds.Posting { ..toy_at(park.pine, description: "Water bottle"), withheld })
+    bo.send_claim(id, answers: Details {
+      brand: "Yeti or Hydro Flask",
+      marking: "Leo written on the inside lid",
+    })
+
+    ann.send_claim(id, answers: Details { ..withheld, brand: "Hydroflask" })
+
+    tab = park.rita.open_tab("/finds/{id}")
+    expect tab.texts(css(".ring, .claimant h2, .comparisons .status"))
+      == ["100%", "ann", "Agrees", "Agrees", "50%", "bo", "Close", "Close"]
+    tab.visit("/")
+    expect tab.texts(css(".chore p, .ring")) == ["ann and 1 other", "100%"]
   })
 }
