@@ -50,7 +50,21 @@ test "an answer that lacks one word is close, however long the detail is" {
 }
 
 // Each of these words counts, and no two are alike.
-type Term = mia | leo | written | inside | tag | left | ear | torn | seam | hydro | flask | jellycat
+type Term =
+  | mia
+  | leo
+  | written
+  | inside
+  | tag
+  | left
+  | ear
+  | torn
+  | seam
+  | hydro
+  | flask
+  | jellycat
+  | r
+  | s
 
 fn phrase(terms: [Term]) -> Text { terms.map(term => Text(term.name)).join(" on the ") }
 
@@ -108,4 +122,61 @@ test "two numbers aren't run together" {
 test "words of the public description earn nothing when they're run together" {
   expect compare("Moose on the water bottle", "waterbottle", "Water bottle") is :differs
   expect compare("Moose on the water bottle", "A moose", "Water bottle") is :agrees
+}
+
+table Gap       | text: Str {
+  nothing       | ""
+  space         | " "
+  dot           | "."
+  hyphen        | "-"
+  dot_and_space | ". "
+}
+
+// A word, and what comes after it in each of three texts.
+data Piece { term: Term, has_article: Bool, noted: Gap, answer: Gap, public: Gap }
+
+type Pieces = List<Piece> where 1 <= it.size <= 8
+
+fn spaced(pieces: [Piece], gap_of: fn(Piece) -> Gap) -> Text {
+  var text = ""
+  for piece in pieces {
+    gap = gap_of(piece).text
+    if piece.has_article { text.add("The{gap}") }
+    text.add("{piece.term.name}{gap}")
+  }
+
+  text
+}
+
+test "the same words agree, however each side spaces them" (pieces: Pieces) {
+  (noted, answer) = (spaced(pieces, it => it.noted), spaced(pieces, it => it.answer))
+  expect compare(noted, answer, "Thing") is :agrees
+  expect compare("Blue {noted}", "I think it's {answer} in dark blue", "Thing") is :agrees
+  expect compare(noted, "Yeti or {answer}", "Thing") is :close
+  expect compare(noted, "not {answer}", "Thing") is :close
+}
+
+test "no spacing makes up for a word that's left out" (pieces: Pieces) {
+  noted = spaced(pieces, _ => :space)
+  for missing in pieces {
+    answer = spaced(pieces.filter(it => it.term != missing.term), it => it.answer)
+    expect compare(noted, "It's {answer}", "Thing") is :close | :differs
+  }
+}
+
+test "the public description earns nothing and needn't be said, however it's spaced" (
+  pieces: Pieces,
+) {
+  (noted, public) = ("Moose, {spaced(pieces, it => it.noted)}", spaced(pieces, it => it.public))
+  expect compare(noted, spaced(pieces, it => it.answer), public) is :differs
+  expect compare(noted, "A moose", public) is :agrees
+}
+
+test "no two numbers are taken for one" (first: u8, second: u8, gap: Gap) {
+  if gap is :nothing { return }
+  (parted, joined) = ("{first}{gap.text}{second}", "{first}{second}")
+  expect compare(parted, joined, "Thing") is :differs
+  expect compare(joined, parted, "Thing") is :differs
+  expect compare("Size {parted} oz", "size{joined}oz", "Thing") is :differs
+  expect compare("Size {parted} oz", "size{parted}oz", "Thing") is :agrees
 }
