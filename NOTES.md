@@ -42,6 +42,8 @@ So that a wrong guess doesn't lead:
 - Agreement is a guide, and decides nothing. Each noted detail has an equal share of 100%, and a close answer earns half of its share. Claims are scored when they're shown, so older ones follow today's rules.
 - Little words such as "the", and those of the public description, don't count and earn nothing. An answer with only some of the words that count is close, however long the detail is. So is a neighboring shade, a denial or a list of guesses.
 - An answer is a list of guesses if it has the word "or" and the noted detail doesn't, if it adds a color or a number, or if it has more other words that count than right ones.
+- Words that one side runs together, and the other parts by spaces, dots or hyphens, are the same words. They have to be spelled exactly, but for a plural: a slip is only forgiven in a word that both sides space alike. Two numbers are never run together, and words of the public description earn nothing in any spacing or order.
+- Little words alone don't spell another word, so "in a" isn't "Ina". The exception is an answer that's the whole detail spaced another way, as "AT" is for "A.T.".
 - A find's kind can't change once it has a claim. Rangers see each claimant's name and email address.
 - A decision is refused if the find or its claims have changed since the ranger's screen showed them.
 - Approving a claim ends that report's search, and shows other claimants "No longer available". An approval can be undone until the handover, which puts all of them back to waiting.

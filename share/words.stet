@@ -11,7 +11,7 @@ const filler: List<Text> = [
 pub fn key_words(text: Str) -> List<Text> {
   var found = List<Text>()
   for word in letters_and_digits(text).split(' ') {
-    if word.is_empty() or filler.has(word) { continue }
+    if word.is_empty() or is_filler(word) { continue }
     stem = singular(word)
     if not found.has(stem) { found.push(stem) }
   }
@@ -19,8 +19,7 @@ pub fn key_words(text: Str) -> List<Text> {
   found
 }
 
-// This finds little words too. `word` is expected in lower case.
-pub fn has_word(text: Str, word: Str) -> Bool { letters_and_digits(text).split(' ').list().has(word) }
+pub fn is_filler(word: Str) -> Bool { filler.has(word) }
 
 fn letters_and_digits(text: Str) -> Text {
   var kept = ""
@@ -31,7 +30,7 @@ fn letters_and_digits(text: Str) -> Text {
   kept
 }
 
-fn singular(word: Str) -> Text {
+pub fn singular(word: Str) -> Text {
   if word.size <= 3 or word.ends_with("ss") { return word }
   word.strip_suffix("s") else word
 }

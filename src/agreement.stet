@@ -4,6 +4,7 @@ import unicode
 import ../share/details { Details, Topic }
 import ../share/words
 import ./likeness
+import ./spacing { Word }
 
 pub type Verdict = agrees | close | differs | unanswered | not_noted
 
@@ -39,16 +40,46 @@ fn compare(noted: Str, answer: Str, description: Str) -> Verdict {
   if answer.is_blank() { return :unanswered }
   if unicode.name_key(noted) == unicode.name_key(answer) { return :agrees }
 
-  // Anyone could have copied the words of the public description.
-  public = words.key_words(description)
-  verdict = compare_words(
-    words.key_words(noted).filter(word => not public.has(word)),
-    words.key_words(answer).filter(word => not public.has(word)),
-  )
-
-  offers_a_choice = words.has_word(answer, "or") and not words.has_word(noted, "or")
-  if verdict is :agrees and offers_a_choice { :close } else { verdict }
+  (noted_words, answer_words) = (spacing.split(noted), spacing.split(answer))
+  verdict = compare_in_any_spacing(noted_words, answer_words, spacing.split(description))
+  if verdict is :agrees and has_or(answer_words) and not has_or(noted_words) {
+    :close
+  } else {
+    verdict
+  }
 }
+
+fn has_or(said: [Word]) -> Bool { said.any(word => word.text == "or") }
+
+fn compare_in_any_spacing(noted: [Word], answer: [Word], description: [Word]) -> Verdict {
+  (public, copied) = (public_words(noted, description), public_words(answer, description))
+
+  // This is what lets initials agree where they spell a little word, as A.T. does.
+  if spacing.is_respaced(noted, answer) and not is_only_copied(answer, copied) { return :agrees }
+
+  // What the answer has in common with the noted detail is compared as the detail spaces it.
+  common = spacing.overlaps(noted, answer).filter(it => not is_only_copied(it.second, copied))
+  given = Set.of(common.flat_map(it => it.first))
+  used = Set.of(common.flat_map(it => it.second))
+  secret = noted.filter(word => not public.has(word))
+  said = secret.filter(word => given.has(word))
+    + answer.filter(word => not used.has(word) and not copied.has(word))
+  compare_words(key_words(secret), key_words(said))
+}
+
+// Anyone could have copied the words of the public description, and spaced them another way.
+fn public_words(said: [Word], description: [Word]) -> Set<Word> {
+  Set.of(
+    spacing.overlaps(said, description).flat_map(it => it.first)
+      + said.filter(word => word.is_made_of(description))
+  )
+}
+
+fn is_only_copied(said: [Word], copied: Set<Word>) -> Bool {
+  said.any(word => copied.has(word)) and said.all(word => copied.has(word) or word.is_little())
+}
+
+fn key_words(said: [Word]) -> List<Text> { words.key_words(said.map(word => word.text).join(" ")) }
 
 fn compare_words(noted: [Text], said: [Text]) -> Verdict {
   // Any one word may be the one that only the owner knows.

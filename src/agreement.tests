@@ -66,12 +66,15 @@ type Term =
   | r
   | s
 
+// Two of these are already longer than a detail may be.
+type Terms = List<Term> where it.size <= 20
+
 fn phrase(terms: [Term]) -> Text { terms.map(term => Text(term.name)).join(" on the ") }
 
 test "whichever word is left out or wrong, the rest are only close" (
-  before: List<Term>,
+  before: Terms,
   secret: Term,
-  after: List<Term>,
+  after: Terms,
 ) {
   noted = before + [secret] + after
   rest = noted.filter(term => term != secret)
@@ -90,9 +93,9 @@ test "two guesses are at best close, unless the noted detail has an \"or\" too" 
 }
 
 test "offering a second guess is close, wherever it's put and however much is right" (
-  before: List<Term>,
+  before: Terms,
   right: Term,
-  after: List<Term>,
+  after: Terms,
   guess: Term,
 ) {
   noted = phrase(before + [right] + after)
@@ -122,6 +125,45 @@ test "two numbers aren't run together" {
 test "words of the public description earn nothing when they're run together" {
   expect compare("Moose on the water bottle", "waterbottle", "Water bottle") is :differs
   expect compare("Moose on the water bottle", "A moose", "Water bottle") is :agrees
+  expect compare("Moose on the bottlecap", each("bottlecaps", "bottle cap"), "Cap of a bottle")
+    is :differs
+  expect compare("Moose on the bottlecap", "A moose", "Cap of a bottle") is :agrees
+  expect compare("Water stain on the water bottle", "stain on the waterbottle", "Waterbottle")
+    is :close
+}
+
+test "a word that's only partly public still counts" {
+  expect compare("Bottle cap", "a bottlecap", "Water bottle") is :agrees
+  expect compare("Bottlecap", "a bottle cap", "Water bottle") is :agrees
+  expect compare("Size 11", "size", "1 boot") is :close
+}
+
+test "plurals, accents and little words don't get in the way of running words together" {
+  expect compare("Hydro Flask", "two Hydroflasks", "Thing") is :agrees
+  expect compare("Hydroflask", "Hydro Flasks", "Thing") is :agrees
+  expect compare("Fjällräven", "It's a Fjall\u{2011}Raven", "Thing") is :agrees
+  expect compare(each("Lands' End", "Land’s End"), "by Landsend", "Thing") is :agrees
+  expect compare("Toys R Us", "from Toysrus", "Thing") is :agrees
+  expect compare("Thermarest", "It's a Therm-a-Rest", "Thing") is :agrees
+  expect compare("No name", "a noname", "Thing") is :agrees
+  expect compare("A.T. on the tag", "AT on the tag", "Thing") is :agrees
+  expect compare("A.I.", "AI", "Thing") is :agrees
+}
+
+test "running words together doesn't supply a word that wasn't said" {
+  expect compare("Size S", each("size", "size M"), "Thing") is :close
+  expect compare("Mia S on the tag", "Mia's on the tag", "Thing") is :close
+  expect compare("Mia Smith", "Myasmith", "Thing") is :differs
+  expect compare("Ina written in a heart", "Leo written in a heart", "Thing") is :close
+  expect compare("O.N. written on the lid", "Leo written on the lid", "Thing") is :close
+  expect compare("Hydroflask", each("Hydro", "Hydro, flask", "Hydro/Flask"), "Thing") is :differs
+  expect compare("★", "♥", "Thing") is :differs
+}
+
+test "a list of guesses is close in any spacing" {
+  expect compare("Hydroflask", "Yeti Stanley Hydro Flask", "Thing") is :close
+  expect compare("Size 8", "size8 9", "Thing") is :close
+  expect compare("Dark blue", "darkblue red", "Thing") is :close
 }
 
 table Gap       | text: Str {
