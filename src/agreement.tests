@@ -222,3 +222,10 @@ test "no two numbers are taken for one" (first: u8, second: u8, gap: Gap) {
   expect compare("Size {parted} oz", "size{joined}oz", "Thing") is :differs
   expect compare("Size {parted} oz", "size{parted}oz", "Thing") is :agrees
 }
+
+test "a word in quotation marks keeps its first letter" {
+  expect compare("Size 'S'", "Size M", "Thing") is :close
+  expect compare("‘Sam’ on the tag", "Sam on the tag", "Thing") is :agrees
+  expect compare("Sam on the tag", "The tag says 'Sam'", "Thing") is :agrees
+  expect compare("J.J.'s name", "name is JJ", "Thing") is :agrees
+}
