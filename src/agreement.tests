@@ -229,3 +229,16 @@ test "a word in quotation marks keeps its first letter" {
   expect compare("Sam on the tag", "The tag says 'Sam'", "Thing") is :agrees
   expect compare("J.J.'s name", "name is JJ", "Thing") is :agrees
 }
+
+test "quotation marks around a word never change a verdict" (word: Term, other: Term, rest: Terms) {
+  for (open, close) in [
+    (" '", "'"), (":'", "'"), (" ‘", "’"), (" ’", "’"), (" \"", "\""), (" (", ")"),
+  ] {
+    (quoted, bare) = ("{open}{word.name}{close}", " {word.name}")
+    (start, unquoted) = (phrase(rest), "{other.name} on {phrase(rest)}")
+    expect compare("{start}{quoted}", unquoted, "Thing")
+      == compare("{start}{bare}", unquoted, "Thing")
+    expect compare(unquoted, "{start}{quoted}", "Thing")
+      == compare(unquoted, "{start}{bare}", "Thing")
+  }
+}
