@@ -31,8 +31,8 @@ pub fn split(text: Str) -> List<Word> {
     }
 
     last = found.size - 1
-    if char == 's' and gap.ends_with("'") {
-      if last >= 0 { found[last].is_possessive = true }
+    if last >= 0 and char == 's' and (gap == "'" or gap == ".'") {
+      found[last].is_possessive = true
       gap.truncate(gap.size - 1)
     } else if last >= 0 and gap.is_empty() {
       found[last].text.push_char(char)
