@@ -1,6 +1,7 @@
 import calls { Edit }
 import test_tabs { css }
 import server/scenarios
+import ./desk
 import ./main { play }
 import ./park { lost_toy, open_park, toy_at }
 import ./reports
@@ -62,4 +63,19 @@ test "a bottle's owner leads a family that guessed, and claimed first" with test
     tab.visit("/")
     expect tab.texts(css(".chore p, .ring")) == ["ann and 1 other", "100%"]
   })
+}
+
+test "the longest details, in the shortest words, are scored on both screens" {
+  play(() => {
+    park = open_park()
+    (ann, toy) = (park.family("ann"), toy_at(park.pine, description: "b ".repeat(50)))
+    id = park.post(finds.Posting { ..toy, withheld: every_detail("b ".repeat(59) + "c.") })
+    ann.send_claim(id, answers: every_detail("c-" + "b.".repeat(59)))
+    expect park.case(id).claimants[0].agreement.percent == 100
+    expect park.rita.send(Server.desk.today()).to_decide.map(it => it.percent) == [100]
+  })
+}
+
+fn every_detail(text: Str) -> Details {
+  Details { color: text, brand: text, marking: text, wear: text, special: text }
 }

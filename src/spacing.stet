@@ -15,7 +15,9 @@ pub fn Word.is_made_of(self, parts: [Word]) -> Bool {
     if not ends.has(at) { continue }
     if at > 0 and @text[at - 1].is_digit() and @text[at].is_digit() { continue }
     for part in parts {
-      if @text.bytes[at..].starts_with(part.text) and not part.is_little() { ends.add(at + part.text.size) }
+      if @text.bytes[at..].starts_with(part.text) and not part.is_little() {
+        ends.add(at + part.text.size)
+      }
     }
   }
 
@@ -52,7 +54,8 @@ fn may_join(previous: Str, gap: Str, next: Char) -> Bool {
 
   // An apostrophe belongs to its word, as in Lands' End.
   marks = gap.replace("'", "")
-  not marks.is_empty() and marks.chars.all(mark => mark is '.' | '-' | '\u{2010}' | '\u{2011}' or "{mark}".is_blank())
+  not marks.is_empty()
+    and marks.chars.all(mark => mark is '.' | '-' | '\u{2010}' | '\u{2011}' or "{mark}".is_blank())
 }
 
 // Neighboring words of one text, and those of another that spell the same.
@@ -65,7 +68,10 @@ pub fn overlaps(first: [Word], second: [Word]) -> List<Overlap> {
       overlap = overlap_at_start(first[i..], second[j..]) else continue
 
       // Little words spell others by chance, and "in a" says nothing about Ina.
-      if overlap.first.all(it => it.is_little()) or overlap.second.all(it => it.is_little()) { continue }
+      if overlap.first.all(it => it.is_little()) or overlap.second.all(it => it.is_little()) {
+        continue
+      }
+
       found.push(overlap)
     }
   }
@@ -81,7 +87,9 @@ fn overlap_at_start(first: [Word], second: [Word]) -> Overlap? {
   var i = 1, j = 1
   loop {
     (left, right) = (run_together(first[..i], "s"), run_together(second[..j], "s"))
-    if left == right or is_plural(left, first[i - 1], right) or is_plural(right, second[j - 1], left) {
+    if left == right
+        or is_plural(left, first[i - 1], right)
+        or is_plural(right, second[j - 1], left) {
       found = Overlap { first: first[..i], second: second[..j] }
     }
 
@@ -95,7 +103,9 @@ fn overlap_at_start(first: [Word], second: [Word]) -> Overlap? {
   }
 }
 
-fn is_behind(letters: Str, other: Str) -> Bool { letters.size < other.size and other.starts_with(letters) }
+fn is_behind(letters: Str, other: Str) -> Bool {
+  letters.size < other.size and other.starts_with(letters)
+}
 
 // This goes by the last word alone, so that "size S" isn't the plural of "size".
 fn is_plural(letters: Str, last: Word, one: Str) -> Bool {
@@ -104,7 +114,8 @@ fn is_plural(letters: Str, last: Word, one: Str) -> Bool {
 
 // Returns whether two texts are the same from end to end, but for being parted in other places.
 pub fn is_respaced(first: [Word], second: [Word]) -> Bool {
-  first.map(it => it.text) != second.map(it => it.text) and run_together(first, "") == run_together(second, "")
+  first.map(it => it.text) != second.map(it => it.text)
+    and run_together(first, "") == run_together(second, "")
 }
 
 // A space is left between two words that may not be joined. `possessive` is put in place of an
