@@ -1,7 +1,8 @@
 # Notes
 
 ## Open questions
-None.
+- **Should a find be refused if its public text spells out a detail in another spacing?** Today "Hydro Flask bottle" may be posted with the brand "Hydroflask" withheld, and families can read the brand there. Only agreement allows for spacing, since nothing else was asked to.
+- **Should an apostrophe part words as a hyphen does?** We say no, so "Arcteryx" differs from "Arc'teryx".
 
 ## Rules that always hold
 Who may see and do what:

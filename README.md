@@ -8,6 +8,9 @@ Open http://127.0.0.1:8081 and sign in as that head ranger, to add campgrounds a
 
 NOTES.md has the rules. Start reading at src/state.stet (what's saved), src/access.stet (who sees what) and src/matching.stet (the short list). The page is in site/src/.
 
+## What agreement can't tell
+Agreement only compares words, so a ranger should read both texts before deciding. It doesn't know meanings: "medium" doesn't match "M", a true answer in fewer words is only Close, and guesses listed without "or" may still agree. Neighboring words can also spell another by chance, as "Rob in" does "Robin".
+
 ## What's proved
 `stet prove` shows these for every input.
 - No short list has an item that was found before the day on which that report says the family last had theirs.
@@ -15,11 +18,13 @@ NOTES.md has the rules. Start reading at src/state.stet (what's saved), src/acce
 - Changing a find's withheld details changes nothing in a family's list of reports, short lists, claims or claim form. Saved details can only be read for a ranger. Replies to a family's other calls are only tested.
 - A find that's promised to one family can't be promised or handed to another until the approval is undone, and a handover is final. It's only promised for an open claim, and never by the claimant.
 - Only rangers change finds, only a family changes its reports, and nobody changes a claim's answers.
+- An answer that's the very same as the noted detail agrees, and a blank one is never "Agrees" or "Close".
+- Comparing the words that count only gives "Agrees" if the answer has every one of the noted detail's, give or take a slip. Picking out those words, matching them across spacing, and judging what's a slip are only tested. So is the shortcut for an answer that's the whole detail in another case or spacing.
 
-The proofs take Stet's store and sign-in on trust. Nothing can stop a ranger from hinting at a detail in the public description, though one that spells out a whole detail is refused.
+The proofs take Stet's store and sign-in on trust. Nothing can stop a ranger from hinting at a detail in the public description, though one that spells out a whole detail, spaced the same way, is refused.
 
 ## What's only tested
-`stet test --scripts` covers the rest: the agreement score, the emails, what the screens show, keeping one family's data from another, two rangers deciding at once, stale screens, lost replies and crashes.
+`stet test --scripts` covers the rest: lists of guesses and the rest of the agreement score, the emails, what the screens show, keeping one family's data from another, two rangers deciding at once, stale screens, lost replies and crashes.
 
 ## Stet's parts
 The finds and the missing items are in extra/data_table, and the page uses the dialog, menus, relative_time, avatar and icons. A claim's answers are a plain list, since there are at most five in a fixed order, and so are the campgrounds and the starter's people. There are no toasts or tabs, as each save shows on a screen with its own address. There are no uploads, because a photo would give the withheld details away.
