@@ -2,9 +2,10 @@
 import calls
 import server/backend { Tx, User }
 import server/private_rows { Private }
+import server/store
 import ../share/details { Details }
 import ./access
-import ./family_claim { Claim, Outcome, Statement }
+import ./family_claim { Claim, ClaimIndexes, ClaimKey, Outcome, Statement }
 import ./find { Notice }
 import ./state { State }
 
@@ -88,10 +89,21 @@ export mutation renew(user: User, edit db: State, find_id: Text) {
 
 // Withdraws each of a report's claims that a ranger could still approve.
 pub fn withdraw_undecided(edit db: State, user: User, report_id: Str) {
-  for (key, _) in access.claims_for_report(db, report_id) {
-    saved = access.own_claim(db, user, key.0)
-    if access.outcome_of(db, (key.0, user.id), saved) is :waiting | :unavailable {
-      db.claims.put((key.0, user.id), Claim { ..saved, standing: :withdrawn })
+  outcomes = access.claims_for_report(db, report_id).map(((key, _)) => {
+    (copy key.0, access.outcome_of(db, (key.0, user.id), access.own_claim(db, user, key.0)))
+  })
+
+  undecided = outcomes.filter(((_, outcome)) => outcome is :waiting | :unavailable)
+  withdraw_each(edit db.claims, user, undecided.map(((find_id, _)) => copy find_id))
+}
+
+type ClaimTable = store.Table<ClaimKey, Claim, store.InMemory, ClaimIndexes>
+
+// The loop is given this table alone, so that secrecy.stet can tell that it reads no other.
+fn withdraw_each(edit sent: ClaimTable, user: User, find_ids: [Text]) {
+  for find_id in find_ids {
+    if sent.get((find_id, user.id)) is some(saved) and saved.standing is :open {
+      sent.put((find_id, user.id), Claim { ..saved, standing: :withdrawn })
     }
   }
 }

@@ -2,6 +2,7 @@
 // outsider something different.
 import server/scenarios { anonymous }
 import server/two_worlds
+import ./account { joined, signed_in }
 import ./claims
 import ./finds { Posting }
 import ./main { play }
@@ -42,5 +43,32 @@ test "a family can't tell that another has claimed a find, or what it answered" 
     )
     expect bo.suggested() == ["Stuffed rabbit"]
     bo.send_claim(id)
+  })
+}
+
+const proved_routes: List<Text> = [
+  "account/me", "campgrounds/list", "claims/renew", "claims/send", "claims/withdraw", "reports/add",
+  "reports/close", "reports/loss", "reports/reopen", "reports/update", "searches/mine",
+  "searches/one", "suggestions/dismiss", "suggestions/one", "suggestions/restore_dismissed",
+]
+
+// Stet's library answers these.
+const library_routes: List<Text> = [
+  "account/change_password", "account/join", "account/sign_in", "live", "reset/send_link",
+  "reset/set_password", "session", "sign_out",
+]
+
+// The proofs only cover the calls that they name. So give a new route a proof in secrecy.stet
+// before you list it.
+test "every call that a family may make has a proof of secrecy, or is the library's" {
+  play(() => {
+    _ = joined("ann")
+    var allowed = List<Text>()
+    for (_, path) in scenarios.served_routes() {
+      route = path.strip_prefix("/_calls/") else continue
+      if signed_in("ann").post(path, "").status() != 403 { allowed.push(route) }
+    }
+
+    expect allowed.sorted() == (proved_routes + library_routes).sorted()
   })
 }
