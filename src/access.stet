@@ -34,6 +34,8 @@ pub fn check_family(user: User) {
 
 pub fn own_report(db: State, user: User, id: Str) -> Report {
   claim if succeeds { result.family_id == user.id }
+  claim if succeeds { db.reports.row(id) is some(row) and identical(result, row) }
+  claim succeeds == (db.reports.row(id)?.family_id == user.id)
 
   if db.reports.get(id) is some(saved) and saved.family_id == user.id { return saved }
   fail calls.not_found("You have no such report.")
@@ -119,8 +121,10 @@ pub fn find(db: State, _staff: Staff, id: Str) -> Find {
 // Gives each with its id, oldest first.
 pub fn all_finds(db: State, _staff: Staff) -> List<(Text, Find)> { db.finds.all().to_list() }
 
-pub fn still_missing(db: State, _staff: Staff) -> List<(Text, Report)> {
-  db.reports.all().to_list().filter(((id, saved)) => is_looking(db, id, saved))
+pub fn all_reports(db: State, _staff: Staff) -> List<(Text, Report)> { db.reports.all().to_list() }
+
+pub fn still_missing(db: State, staff: Staff) -> List<(Text, Report)> {
+  all_reports(db, staff).filter(((id, saved)) => is_looking(db, id, saved))
 }
 
 pub fn claims_on(db: State, _staff: Staff, find_id: Str) -> List<(ClaimKey, Claim)> {

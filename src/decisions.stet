@@ -44,9 +44,9 @@ export mutation decide(
 
   history.record(edit db, edit tx, id, :ruled(ruling, family_id))
   if ruling is :hand_over {
-    tell_the_unlucky(db, edit tx, staff, id)
+    news.tell(edit tx, news.unlucky(db, staff, id), id)
   } else {
-    news.tell(edit tx, saved.report_id, id)
+    news.tell(edit tx, [saved.report_id], id)
   }
 }
 
@@ -77,14 +77,5 @@ export mutation set_retired(
   seen.check_unchanged(cases.version(db, staff, id))
   db.finds.put(id, Find { ..found, status: if is_retired { :retired } else { :held } })
   history.record(edit db, edit tx, id, if is_retired { :retired } else { :restored })
-  tell_the_unlucky(db, edit tx, staff, id)
-}
-
-// Mails each family whose claim was still open when the find left the shelf.
-fn tell_the_unlucky(db: State, edit tx: Tx, staff: Staff, find_id: Str) {
-  for (key, saved) in access.claims_on(db, staff, find_id) {
-    if access.outcome_of(db, key, saved) is :unavailable {
-      news.tell(edit tx, saved.report_id, find_id)
-    }
-  }
+  news.tell(edit tx, news.unlucky(db, staff, id), id)
 }

@@ -59,7 +59,7 @@ export mutation post(staff: Staff, now: Now, edit db: State, edit tx: Tx, posted
   db.finds.insert(id, Find { notice: posted.notice })
   db.withheld.insert(id, state.for_rangers(posted.withheld))
   history.record(edit db, edit tx, id, :posted)
-  for report_id in news.audience(db, staff, id) { news.tell(edit tx, report_id, id) }
+  news.tell(edit tx, news.audience(db, staff, id), id)
   id
 }
 
@@ -88,10 +88,7 @@ export mutation update(
   db.finds.put(id, Find { ..saved, notice: edited.notice })
   db.withheld.put(id, state.for_rangers(edited.withheld))
   history.record(edit db, edit tx, id, :edited)
-  for report_id in news.audience(db, staff, id) {
-    if not already_told.has(report_id) { news.tell(edit tx, report_id, id) }
-  }
-
+  news.tell(edit tx, news.audience(db, staff, id).filter(it => not already_told.has(it)), id)
   edited
 }
 

@@ -25,16 +25,25 @@ Outbox is jobs.Queue {
   Value = News
 }
 
-pub fn tell(edit tx: Tx, report_id: Str, find_id: Str) {
-  Outbox {}.add(edit tx, find_id, News { report_id, find_id })
+pub fn tell(edit tx: Tx, report_ids: [Text], find_id: Str) {
+  for report_id in report_ids { Outbox {}.add(edit tx, find_id, News { report_id, find_id }) }
 }
 
 // Returns the ids of the reports that have this find on their short lists.
 pub fn audience(db: State, staff: Staff, find_id: Str) -> List<Text> {
   notice = access.find(db, staff, find_id).notice
-  access.still_missing(db, staff)
+  access.all_reports(db, staff)
     .filter(((_, saved)) => matching.could_be_theirs(saved.loss, notice))
-    .filter(((id, saved)) => suggestions.for_report(db, id, saved).any(it => it.find_id == find_id))
+    .map(((id, saved)) => (copy id, suggestions.for_report(db, id, saved)))
+    .filter(((_, listed)) => listed.any(it => it.find_id == find_id))
+    .map(((id, _)) => copy id)
+}
+
+// Returns the ids of the reports whose claims were still open when this find left the shelf.
+pub fn unlucky(db: State, staff: Staff, find_id: Str) -> List<Text> {
+  access.claims_on(db, staff, find_id)
+    .map(((key, saved)) => (copy saved.report_id, access.outcome_of(db, key, saved)))
+    .filter(((_, outcome)) => outcome is :unavailable)
     .map(((id, _)) => copy id)
 }
 
@@ -44,37 +53,50 @@ pub fn send_queued() {
   Outbox {}.run_calls(database, :one_peer, job => send(mailer, site_url, job.value))
 }
 
+const subject = "News about your lost item"
+
 fn send(mailer: Mailer, site_url: Href, news: News) {
-  letter = write_letter(database.state(), news) else return
+  // Nothing is added to the letter but a link, so what's proved of letters is true of the mail.
+  claim before mail.try_send_smtp(_, _, sent) {
+    last write_letter returned some(written)
+      and sent.subject == subject
+      and sent.text == with_link(written, site_url, news.report_id)
+  }
+
+  letter = write_letter(database.state(), news.report_id, news.find_id) else return
   member = database.members().get(letter.family_id) else return
   if member.disabled { return }
   address =
     smtp.Address.parse_international(member.name) else fail jobs.give_up(error.other("bad address"))
-  link: Href = "{site_url}/reports/{news.report_id}"
   message = smtp.Mail {
     sender: smtp.Mailbox { name: "Campground Lost and Found", address: mailer.sender },
     to: [smtp.Mailbox { name: "", address }],
-    subject: "News about your lost item",
-    text: "{letter.text}\n\n{link}\n",
+    subject,
+    text: with_link(letter, site_url, news.report_id),
   }
 
   jobs.require_sent(mail.try_send_smtp(mailer.relay, "", message))
 }
 
-data Letter { family_id: Text, text: Text }
+pub data Letter { family_id: Text, text: Text }
+
+fn with_link(letter: Letter, site_url: Href, report_id: Str) -> Text {
+  link: Href = "{site_url}/reports/{report_id}"
+  "{letter.text}\n\n{link}\n"
+}
 
 // Returns none if there's no longer anything to say.
-fn write_letter(db: State, news: News) -> Letter? {
+pub fn write_letter(db: State, report_id: Text, find_id: Text) -> Letter? {
   claim never uses access.withheld
 
-  saved = try db.reports.get(news.report_id)
-  notice = (try db.finds.get(news.find_id)).notice
+  saved = try db.reports.get(report_id)
+  notice = (try db.finds.get(find_id)).notice
   campground = access.known_campground(db, notice.campground_id)
-  key = (copy news.find_id, copy saved.family_id)
+  key = (copy find_id, copy saved.family_id)
   opening: Text = if db.claims.get(key) is some(sent) {
     try about_claim(access.outcome_of(db, key, sent), campground.pickup)
   } else {
-    _ = access.suggested_notice(db, news.report_id, saved, news.find_id) catch _ { return none }
+    _ = access.suggested_notice(db, report_id, saved, find_id) catch _ { return none }
     "Something has turned up that could be yours."
   }
 

@@ -2,14 +2,19 @@
 // two worlds, where the second has any other withheld details at all. Nothing calls them.
 //
 // A test in secrecy.tests fails if a family is given a new call, so that it's added here.
-import calls { Edit }
-import server/backend { Now, Tx, User }
+import calls { Edit, Seen }
+import server/backend { Now, Staff, Tx, User }
 import server/private_rows { Private }
 import server/store
 import ../share/details { Details }
 import ./account
 import ./campgrounds
+import ./cases { Version }
 import ./claims
+import ./decisions
+import ./event { Ruling }
+import ./finds { Posting }
+import ./news
 import ./report { Loss }
 import ./reports
 import ./searches
@@ -39,24 +44,15 @@ fn Worlds.read_alike<T, E>(self, ask: fn(State) -> T fails E) -> ProofOnly<Bool>
   proof_only(identical(first, second))
 }
 
-// The two have to differ in nothing else afterward either, or a later call could tell them apart.
-// That includes the mail that's queued in `tx`.
-// allow(lost-edit): Neither world is saved.
-fn Worlds.write_alike<T, E>(
-  self,
-  tx: Tx,
-  ask: fn(edit State, edit Tx) -> T fails E,
-) -> ProofOnly<Bool> fails nothing {
-  var first_db = copy @db, second_db = with_secrets(@db, @other)
-  var first_tx = copy tx, second_tx = copy tx
-  first = reply(() => ask(edit first_db, edit first_tx))
-  second = reply(() => ask(edit second_db, edit second_tx))
-  expected_db = with_secrets(first_db, second_db.withheld)
-  proof_only(
-    identical(first, second)
-      and identical(first_tx, second_tx)
-      and identical(expected_db, second_db)
-  )
+// One world while a change is made in it. `tx` has the mail that's queued.
+pub data Run { db: State, tx: Tx }
+
+fn Run.twin(self, other: Secrets) -> Run { Run { db: with_secrets(@db, other), tx: copy @tx } }
+
+// If anything else differed after a change, a later call could tell the two worlds apart.
+fn differ_only_in_secrets(first: State, second: State) -> ProofOnly<Bool> {
+  expected = with_secrets(first, second.withheld)
+  proof_only(identical(expected, second))
 }
 
 // ## A family's calls
@@ -78,45 +74,213 @@ pub fn queries_are_alike(
   proof_only(me and places and loss and first_screen and search and claim_form)
 }
 
-pub type ReportCall = add(Loss) | update(Edit<Loss>) | close | reopen
+// Editing a report and closing one have proofs of their own, since one search can't do it all.
+pub type Change =
+  | report(Loss)
+  | reopen(report_id: Text)
+  | dismiss(report_id: Text, find_id: Text)
+  | restore_dismissed(report_id: Text)
+  | send_claim(report_id: Text, find_id: Text, answers: Details)
+  | withdraw(find_id: Text)
+  | renew(find_id: Text)
 
-pub fn reporting_is_alike(
-  worlds: Worlds,
-  user: User,
-  now: Now,
-  start: Tx,
-  id: Text,
-  call: ReportCall,
-) -> ProofOnly<Bool> fails nothing {
-  claim result
-
-  match call {
-    :add(lost) =>
-      worlds.write_alike(start, (db, tx) => reports.add(user, now, edit db, edit tx, lost))
-    :update(change) =>
-      worlds.write_alike(start, (db, _) => reports.update(user, now, edit db, id, change))
-    :close => worlds.write_alike(start, (db, _) => reports.close(user, edit db, id))
-    :reopen => worlds.write_alike(start, (db, _) => reports.reopen(user, edit db, id))
+// Returns the id of a new report.
+fn Run.make(edit self, user: User, now: Now, change: Change) -> Text? {
+  match change {
+    :report(lost) => return reports.add(user, now, edit @db, edit @tx, lost)
+    :reopen(id) => reports.reopen(user, edit @db, id)
+    :dismiss(id, find_id) => suggestions.dismiss(user, edit @db, id, find_id)
+    :restore_dismissed(id) => suggestions.restore_dismissed(user, edit @db, id)
+    :send_claim(id, find_id, answers) => claims.send(user, edit @db, edit @tx, id, find_id, answers)
+    :withdraw(find_id) => claims.withdraw(user, edit @db, find_id)
+    :renew(find_id) => claims.renew(user, edit @db, find_id)
   }
+
+  none
 }
 
-pub type FindCall = dismiss | restore_dismissed | send(Details) | withdraw | renew
-
-pub fn claiming_is_alike(
-  worlds: Worlds,
+// allow(lost-edit): Neither world is saved.
+pub fn changes_are_alike(
+  take first: Run,
+  other: Secrets,
   user: User,
-  start: Tx,
-  report_id: Text,
-  find_id: Text,
-  call: FindCall,
+  now: Now,
+  change: Change,
 ) -> ProofOnly<Bool> fails nothing {
   claim result
 
-  worlds.write_alike(start, (db, tx) => match call {
-    :dismiss => suggestions.dismiss(user, edit db, report_id, find_id)
-    :restore_dismissed => suggestions.restore_dismissed(user, edit db, report_id)
-    :send(answers) => claims.send(user, edit db, edit tx, report_id, find_id, answers)
-    :withdraw => claims.withdraw(user, edit db, find_id)
-    :renew => claims.renew(user, edit db, find_id)
-  })
+  var second = first.twin(other)
+  first_reply = reply(() => first.make(user, now, change))
+  second_reply = reply(() => second.make(user, now, change))
+  prove identical(first_reply, second_reply)
+  prove identical(first.db.reports, second.db.reports)
+  prove identical(first.db.claims, second.db.claims)
+  prove identical(first.db.statements, second.db.statements)
+  is_saved_alike = differ_only_in_secrets(first.db, second.db)
+  proof_only(
+    identical(first_reply, second_reply) and identical(first.tx, second.tx) and is_saved_alike
+  )
+}
+
+// allow(lost-edit): Neither world is saved.
+pub fn editing_is_alike(
+  take first: Run,
+  other: Secrets,
+  user: User,
+  now: Now,
+  id: Text,
+  edited: Edit<Loss>,
+) -> ProofOnly<Bool> fails nothing {
+  claim result
+
+  var second = first.twin(other)
+  first_reply = reply(() => reports.update(user, now, edit first.db, id, edited))
+  second_reply = reply(() => reports.update(user, now, edit second.db, id, edited))
+  prove identical(first_reply, second_reply)
+  prove identical(first.db.reports, second.db.reports)
+  prove identical(first.db.claims, second.db.claims)
+  prove identical(first.db.statements, second.db.statements)
+  is_saved_alike = differ_only_in_secrets(first.db, second.db)
+  proof_only(
+    identical(first_reply, second_reply) and identical(first.tx, second.tx) and is_saved_alike
+  )
+}
+
+// allow(lost-edit): Neither world is saved.
+pub fn closing_is_alike(take first: Run, other: Secrets, user: User, id: Text) -> ProofOnly<Bool>
+    fails nothing {
+  claim result
+
+  var second = first.twin(other)
+  first_reply = reply(() => reports.close(user, edit first.db, id))
+  second_reply = reply(() => reports.close(user, edit second.db, id))
+  prove identical(first_reply, second_reply)
+  prove identical(first.db.reports, second.db.reports)
+  prove identical(first.db.claims, second.db.claims)
+  prove identical(first.db.statements, second.db.statements)
+  is_saved_alike = differ_only_in_secrets(first.db, second.db)
+  proof_only(
+    identical(first_reply, second_reply) and identical(first.tx, second.tx) and is_saved_alike
+  )
+}
+
+// ## What rangers do
+// A ranger's reply may depend on the details, and a refusal saves nothing. So these only show that
+// a change that's accepted in both worlds carries no detail into another table.
+
+// allow(lost-edit): Neither world is saved.
+pub fn posting_is_alike(
+  take first: Run,
+  other: Secrets,
+  staff: Staff,
+  now: Now,
+  posted: Posting,
+  noted: Details,
+) -> ProofOnly<Bool> fails nothing {
+  claim result
+
+  var second = first.twin(other)
+  twin = Posting { ..posted, withheld: noted }
+  (first_id, second_id) = (
+    finds.post(staff, now, edit first.db, edit first.tx, posted),
+    finds.post(staff, now, edit second.db, edit second.tx, twin),
+  ) catch _ {
+    return proof_only(true)
+  }
+
+  prove first_id == second_id
+  prove identical(first.db.finds, second.db.finds)
+  prove identical(first.db.events, second.db.events)
+  differ_only_in_secrets(first.db, second.db)
+}
+
+// allow(lost-edit): Neither world is saved.
+pub fn correcting_is_alike(
+  take first: Run,
+  other: Secrets,
+  staff: Staff,
+  now: Now,
+  id: Text,
+  seen: (Posting, Posting),
+  edited: Posting,
+  noted: Details,
+) -> ProofOnly<Bool> fails nothing {
+  claim result
+
+  var second = first.twin(other)
+  twin = Posting { ..edited, withheld: noted }
+  {
+    _ = finds.update(staff, now, edit first.db, edit first.tx, id, Edit.of(seen.0, edited))
+    _ = finds.update(staff, now, edit second.db, edit second.tx, id, Edit.of(seen.1, twin))
+  } catch _ {
+    return proof_only(true)
+  }
+
+  prove identical(first.db.finds, second.db.finds)
+  prove identical(first.db.events, second.db.events)
+  differ_only_in_secrets(first.db, second.db)
+}
+
+// allow(lost-edit): Neither world is saved.
+pub fn deciding_is_alike(
+  take first: Run,
+  other: Secrets,
+  staff: Staff,
+  seen: Seen<Version>,
+  family_id: Text,
+  ruling: Ruling,
+) -> ProofOnly<Bool> fails nothing {
+  claim result
+
+  var second = first.twin(other)
+  {
+    decisions.decide(staff, edit first.db, edit first.tx, seen, family_id, ruling)
+    decisions.decide(staff, edit second.db, edit second.tx, seen, family_id, ruling)
+  } catch _ {
+    return proof_only(true)
+  }
+
+  prove identical(first.db.finds, second.db.finds)
+  prove identical(first.db.events, second.db.events)
+  differ_only_in_secrets(first.db, second.db)
+}
+
+// allow(lost-edit): Neither world is saved.
+pub fn retiring_is_alike(
+  take first: Run,
+  other: Secrets,
+  staff: Staff,
+  seen: Seen<Version>,
+  is_retired: Bool,
+) -> ProofOnly<Bool> fails nothing {
+  claim result
+
+  var second = first.twin(other)
+  {
+    decisions.set_retired(staff, edit first.db, edit first.tx, seen, is_retired)
+    decisions.set_retired(staff, edit second.db, edit second.tx, seen, is_retired)
+  } catch _ {
+    return proof_only(true)
+  }
+
+  prove identical(first.db.finds, second.db.finds)
+  prove identical(first.db.events, second.db.events)
+  differ_only_in_secrets(first.db, second.db)
+}
+
+// ## The mail
+
+// This covers whom a letter is for and what it says. A proof can't follow it through the queue.
+pub fn mail_is_alike(
+  worlds: Worlds,
+  staff: Staff,
+  report_id: Text,
+  find_id: Text,
+) -> ProofOnly<Bool> fails nothing {
+  claim result
+
+  audience = worlds.read_alike(db => news.audience(db, staff, find_id))
+  unlucky = worlds.read_alike(db => news.unlucky(db, staff, find_id))
+  letter = worlds.read_alike(db => news.write_letter(db, report_id, find_id))
+  proof_only(audience and unlucky and letter)
 }
