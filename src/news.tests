@@ -1,10 +1,28 @@
 import calls { Edit }
-import server/scenarios { checkpoint, last_as_reply, wait }
+import server/scenarios { Checkpoint, checkpoint, last_as_reply, wait }
 import ./finds
 import ./main { play }
-import ./park { open_park, toy_at }
+import ./park { Family, open_park, toy_at }
 
 with scenarios
+
+pub const turned_up = "Something has turned up that could be yours."
+pub const approved = "Your claim is approved! To collect it: Entrance kiosk, 8 am to 5 pm"
+pub const declined = "A ranger doesn't think that this one is yours."
+pub const reopened = "The rangers are taking another look at your claim."
+pub const gone = "A find that you claimed is no longer available."
+
+pub fn letters_to(name: Str, since: Checkpoint) -> List<Text> {
+  since.outgoing_calls("MAIL {name}@example.com").map(it => "{it.header("Subject")}\n{it.body}")
+}
+
+// Writes out the whole letter about the rabbit that goes with each opening.
+pub fn rabbit_letters(family: Family, openings: [Str]) -> List<Text> {
+  link: Text = "https://app.example/reports/{family.report_id}"
+  openings.map(opening => {
+    "News about your lost item\n{opening}\n\nStuffed rabbit, found at Pine Flat\n\n{link}\n"
+  })
+}
 
 // Returns the one email that `step` causes to be sent to someone, or "" if there's none.
 fn mail_to(name: Str, step: fn() fails calls.CallError) -> Text {

@@ -108,3 +108,7 @@ pub fn Park.ruling(self, find_id: Str, name: Str, ruling: Ruling) -> ExportCall<
 pub fn Park.decide(self, find_id: Str, name: Str, ruling: Ruling) {
   @rita.send(@ruling(find_id, name, ruling))
 }
+
+pub fn Park.set_retired(self, find_id: Str, is_retired: Bool) {
+  @rita.send(Server.decisions.set_retired(Seen.of(@case(find_id).version), is_retired))
+}

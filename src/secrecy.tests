@@ -1,11 +1,13 @@
 // Each test plays a scene twice, changing only a secret, and fails if any route then sends an
 // outsider something different.
-import server/scenarios { anonymous }
+import server/scenarios { anonymous, checkpoint, wait }
 import server/two_worlds
 import ./account { joined, signed_in }
 import ./claims
+import ./family_claim { Outcome }
 import ./finds { Posting }
 import ./main { play }
+import ./news { approved, declined, gone, letters_to, rabbit_letters, reopened, turned_up }
 import ./park { open_park, rabbit_details, toy_at }
 
 with scenarios
@@ -27,6 +29,56 @@ test "nothing that a family reads or does depends on the withheld details" {
 
     ann.send_claim(ann.search().suggested[1].find_id)
     bo.send_claim(bo.search().suggested[0].find_id)
+  })
+}
+
+// two_worlds doesn't compare mail, so each world has to send exactly the letters that are listed.
+test "nor do claims, decisions and mail, from posting a find to handing it over" {
+  set_time_limit(5m)
+  two_worlds.run(play, worlds => {
+    park = open_park()
+    (ann, bo, toy) = (park.family("ann"), park.family("bo"), toy_at(park.pine))
+    (other, since) = (Posting { ..toy, withheld: Details { wear: "A torn toy" } }, checkpoint())
+    _ = worlds.secretly_either(
+      owner: park.rita,
+      outsiders: [copy ann.client, copy bo.client],
+      () => park.rita.post_call(Server.finds.post(toy)),
+      () => park.rita.post_call(Server.finds.post(other)),
+    )
+
+    wait(1m)
+    id = copy ann.search().suggested[0].find_id
+    ann.send_claim(id, answers: toy.withheld)
+    bo.send_claim(id, answers: other.withheld)
+    bo.client.send(Server.claims.withdraw(id))
+    bo.client.send(Server.claims.renew(id))
+    for is_retired in [true, false] {
+      park.set_retired(id, is_retired)
+      wait(1m)
+    }
+
+    steps: List<(Text, Ruling, List<Outcome>)> = [
+      ("ann", :decline, [:declined, :waiting]),
+      ("ann", :reconsider, [:waiting, :waiting]),
+      ("bo", :approve, [:unavailable, :approved]),
+      ("bo", :undo_approval, [:waiting, :waiting]),
+      ("ann", :approve, [:approved, :unavailable]),
+      ("ann", :hand_over, [:collected, :unavailable]),
+    ]
+    for (name, ruling, outcomes) in steps {
+      park.decide(id, name, ruling)
+      wait(1m)
+      expect ann.outcomes() + bo.outcomes() == outcomes
+    }
+
+    expect letters_to("ann", since)
+      == rabbit_letters(ann, [turned_up, gone, declined, reopened, approved])
+    expect letters_to("bo", since)
+      == rabbit_letters(bo, [turned_up, gone, approved, reopened, gone])
+
+    // This leaves something to claim, for the calls that follow the scene.
+    bo.send_claim(park.post(toy))
+    _ = park.post(toy)
   })
 }
 
