@@ -29,8 +29,18 @@ pub fn tell(edit tx: Tx, report_ids: [Text], find_id: Str) {
   for report_id in report_ids { Outbox {}.add(edit tx, find_id, News { report_id, find_id }) }
 }
 
+spec fn is_found_since_last_had(db: State, report_id: Text, find_id: Str) -> Bool {
+  db.reports.row(report_id) is some(saved)
+    and db.finds.row(find_id) is some(found)
+    and found.notice.found_on >= saved.loss.last_had
+}
+
 // Returns the ids of the reports that have this find on their short lists.
 pub fn audience(db: State, staff: Staff, find_id: Str) -> List<Text> {
+  claim if succeeds {
+    every id in result { is_found_since_last_had(db, id, find_id) }
+  }
+
   notice = access.find(db, staff, find_id).notice
   access.all_reports(db, staff)
     .filter(((_, saved)) => matching.could_be_theirs(saved.loss, notice))
@@ -88,6 +98,13 @@ fn with_link(letter: Letter, site_url: Href, report_id: Str) -> Text {
 // Returns none if there's no longer anything to say.
 pub fn write_letter(db: State, report_id: Text, find_id: Text) -> Letter? {
   claim never uses access.withheld
+  claim if result is some(letter) { db.reports.row(report_id)?.family_id == letter.family_id }
+
+  // Either date may have been corrected since the job was queued. A family only hears of a find
+  // that's too early if it has already claimed it, and then isn't told that it could be theirs.
+  claim if result is some(letter) and not is_found_since_last_had(db, report_id, find_id) {
+    db.claims.row((find_id, letter.family_id)) is not none and about_claim returned some(_)
+  }
 
   saved = try db.reports.get(report_id)
   notice = (try db.finds.get(find_id)).notice

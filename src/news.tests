@@ -1,8 +1,10 @@
 import calls { Edit }
-import server/scenarios { Checkpoint, checkpoint, last_as_reply, wait }
+import server/scenarios { Checkpoint, checkpoint, last_as_reply, set_peer, wait }
 import ./finds
 import ./main { play }
-import ./park { Family, open_park, toy_at }
+import ./park { Family, feb, lost_toy, open_park, toy_at }
+import ./report { Loss }
+import ./reports
 
 with scenarios
 
@@ -64,3 +66,32 @@ test "families are mailed each decision about their claims" {
     expect mail_to("bo", () => park.decide(id, "ann", :hand_over)).contains("no longer available")
   })
 }
+
+test "a letter that's held up isn't sent if either date has made the find too early" {
+  correction = each(Correction.all)
+  play(() => {
+    park = open_park()
+    (ann, toy, lost) = (park.family("ann"), toy_at(park.pine, day: 27), lost_toy(park.pine))
+    set_peer("smtp", :down)
+    id = park.post(toy)
+    wait(1m)
+    match correction {
+      :nothing => {}
+      :found_earlier => {
+        _ = park.rita.send(Server.finds.update(id, Edit.of(toy, toy_at(park.pine, day: 26))))
+      }
+      :had_it_later => {
+        later = Edit.of(lost, Loss { ..lost, last_had: feb(28) })
+        _ = ann.client.send(Server.reports.update(ann.report_id, later))
+      }
+    }
+
+    since = checkpoint()
+    set_peer("smtp", :ok)
+    wait(1h)
+    expect letters_to("ann", since)
+      == if correction is :nothing { rabbit_letters(ann, [turned_up]) } else { [] }
+  })
+}
+
+type Correction = nothing | found_earlier | had_it_later
