@@ -48,13 +48,45 @@ pub fn own_reports(db: State, user: User) -> List<(Text, Report)> {
 
 // A search ends when the family closes its report, or a ranger approves one of its claims.
 pub fn is_looking(db: State, report_id: Str, saved: Report) -> Bool {
+  claim result == (not saved.is_closed and not is_given_a_find(db, report_id))
+
   not saved.is_closed
     and not claims_for_report(db, report_id)
       .any(((key, sent)) => outcome_of(db, key, sent) is :approved | :collected)
 }
 
+spec fn is_given_a_find(db: State, report_id: Str) -> Bool {
+  any key: ClaimKey {
+    db.claims.row(key) is some(sent)
+      and sent.report_id == report_id
+      and db.finds.row(key.0)?.status is some(:promised(to) | :returned(to))
+      and to == key.1
+  }
+}
+
+// It's on the shelf, the search is still on, and the family hasn't dealt with it already.
+pub spec fn is_on_offer(db: State, report_id: Str, saved: Report, find_id: Text) -> Bool {
+  db.finds.row(find_id)?.status == :held
+    and not saved.is_closed
+    and not is_given_a_find(db, report_id)
+    and not saved.dismissed.has(find_id)
+    and db.claims.row((find_id, saved.family_id)) is none
+}
+
 // The finds that a report's short list is chosen from.
 pub fn candidates(db: State, report_id: Str, saved: Report) -> List<Candidate> {
+  claim every it in result {
+    is_on_offer(db, report_id, saved, it.find_id) and db.finds.row(it.find_id)?.notice == it.notice
+  }
+
+  claim every find_id: Text {
+    if db.finds.row(find_id) is some(found)
+        and found.notice.kind == saved.loss.kind
+        and is_on_offer(db, report_id, saved, find_id) {
+      any it in result { it.find_id == find_id }
+    }
+  }
+
   if not is_looking(db, report_id, saved) { return [] }
   shelf = db.finds.all_with_key(it => it.shelf, saved.loss.kind.name).to_list()
   shelf

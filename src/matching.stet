@@ -27,10 +27,52 @@ pub fn short_list(loss: Loss, candidates: [Candidate]) -> List<Candidate> {
   // A find that could be theirs is left out only if the list is full.
   claim result.size == min(5, candidates.count(it => could_be_theirs(loss, it.notice)))
 
+  // The likeliest come first, and none is left out in favor of one that's less likely.
+  claim every i in 1..result.size {
+    not is_likelier(loss, result[i].notice, result[i - 1].notice)
+  }
+
+  claim every other in candidates {
+    if could_be_theirs(loss, other.notice) and not result.has(other) {
+      result.size == 5
+        and every listed in result { not is_likelier(loss, other.notice, listed.notice) }
+    }
+  }
+
   var possible = candidates.filter(it => could_be_theirs(loss, it.notice))
   possible.sort_by(it => clues(loss, it.notice).rank())
+  spec ranked = possible
+  prove every later in 0..ranked.size {
+    every earlier in 0..later {
+      not is_likelier(loss, ranked[later].notice, ranked[earlier].notice)
+    }
+  }
+
+  prove every other in candidates {
+    if could_be_theirs(loss, other.notice) { ranked.has(other) }
+  }
+
   possible.truncate(short_list_size)
+  prove every i in 0..ranked.size {
+    if i < 5 {
+      possible[i] == ranked[i] and possible.has(ranked[i])
+    } else {
+      every listed in possible { not is_likelier(loss, ranked[i].notice, listed.notice) }
+    }
+  }
+
   possible
+}
+
+// The order that NOTES.md gives.
+pub spec fn is_likelier(loss: Loss, notice: Notice, other: Notice) -> Bool {
+  (first, second) = (clues(loss, notice), clues(loss, other))
+  lead = points_for(first) - points_for(second)
+  lead > 0 or (lead == 0 and max(0, first.days_after_leaving) < second.days_after_leaving)
+}
+
+spec fn points_for(found: Clues) -> Int {
+  if found.is_at_their_site { found.shared_words + 2 } else { found.shared_words }
 }
 
 pub fn could_be_theirs(loss: Loss, notice: Notice) -> Bool {

@@ -22,6 +22,14 @@ export query mine(user: User, db: State) -> List<Search> {
     every shown in search.suggested { shown.notice.found_on >= search.trip.last_had }
   }
 
+  // It has each of the family's reports, and nobody else's.
+  claim succeeds and every search in result { is_theirs_and_complete(db, user, search) }
+  claim succeeds and every id: Text {
+    if db.reports.row(id)?.family_id == user.id {
+      any search in result { search.id == id }
+    }
+  }
+
   access.own_reports(db, user).map(((id, saved)) => search_for(db, user, id, saved))
 }
 
@@ -31,7 +39,16 @@ export query one(user: User, db: State, id: Text) -> Search {
       and every shown in result.suggested { shown.notice.found_on >= saved.loss.last_had }
   }
 
+  claim succeeds == (db.reports.row(id)?.family_id == user.id)
+  claim if succeeds { result.id == id and is_theirs_and_complete(db, user, result) }
+
   search_for(db, user, id, access.own_report(db, user, id))
+}
+
+spec fn is_theirs_and_complete(db: State, user: User, search: Search) -> Bool {
+  db.reports.row(search.id) is some(saved)
+    and saved.family_id == user.id
+    and suggestions.is_best_list(db, search.id, saved, search.suggested)
 }
 
 fn search_for(db: State, user: User, id: Str, saved: Report) -> Search {

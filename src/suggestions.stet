@@ -10,9 +10,35 @@ pub data Suggestion { key find_id: Text, notice: Notice, campground: Text, clues
 
 pub fn for_report(db: State, report_id: Str, saved: Report) -> List<Suggestion> {
   claim every shown in result { shown.notice.found_on >= saved.loss.last_had }
+  claim is_best_list(db, report_id, saved, result)
 
   best = matching.short_list(saved.loss, access.candidates(db, report_id, saved))
   best.map(it => described(db, saved.loss, it.find_id, it.notice))
+}
+
+// What a short list has to be, in terms of the saved rows.
+pub spec fn is_best_list(db: State, report_id: Str, saved: Report, shown: [Suggestion]) -> Bool {
+  is_from_the_shelf = every it in shown {
+    access.is_on_offer(db, report_id, saved, it.find_id)
+      and db.finds.row(it.find_id)?.notice == it.notice
+  }
+
+  is_in_order = every i in 1..shown.size {
+    not matching.is_likelier(saved.loss, shown[i].notice, shown[i - 1].notice)
+  }
+
+  misses_none = every find_id: Text {
+    if db.finds.row(find_id) is some(found)
+        and access.is_on_offer(db, report_id, saved, find_id)
+        and matching.could_be_theirs(saved.loss, found.notice) {
+      shown.any(it => it.find_id == find_id)
+        or (shown.size == 5 and every it in shown {
+          not matching.is_likelier(saved.loss, found.notice, it.notice)
+        })
+    }
+  }
+
+  shown.size <= 5 and is_from_the_shelf and is_in_order and misses_none
 }
 
 fn described(db: State, loss: Loss, find_id: Str, notice: Notice) -> Suggestion {
