@@ -32,6 +32,9 @@ pub fn may_follow(earlier: Status, later: Status) -> Bool {
     first == second
   }
 
+  // It's only handed over to the family that it was promised to.
+  claim if result and later is :returned(to) and earlier != later { earlier == :promised(to) }
+
   match (earlier, later) {
     (:held, :promised(_) | :retired) => true
     (:promised(_) | :retired, :held) => true

@@ -117,6 +117,40 @@ pub State is saved_state.Stored {
     )
     proved require kept_claims
 
+    only_families = reports.all_new_values(before.reports, row => row.family_id, _ => not is_ranger)
+      and claims.all_new_values(before.claims, row => row.report_id, _ => not is_ranger)
+    kept_families = tx.keeps_rule("a ranger can't report a loss or claim a find", only_families)
+    proved require kept_families
+
+    could_be_theirs = claims.all_changes(before.claims, (key, old_claim, new_claim) => {
+      sent = new_claim else return true
+      if old_claim?.report_id == sent.report_id { return true }
+      lost = reports.get(sent.report_id) else return false
+      found = finds.get(key.0) else return false
+      lost.family_id == key.1 and found.notice.found_on >= lost.loss.last_had
+    })
+
+    kept_fit = tx.keeps_rule(
+      "a claim is for one's own report, and a find that isn't too early for it",
+      could_be_theirs,
+    )
+    proved require kept_fit
+
+    approval_stands = claims.all_changes(before.claims, (key, old_claim, new_claim) => {
+      some(:promised(to) | :returned(to)) = finds.get(key.0)?.status else return true
+      to != key.1 or new_claim?.standing == :open or new_claim?.standing == old_claim?.standing
+    })
+
+    kept_approvals = tx.keeps_rule("an approved claim isn't withdrawn or declined", approval_stands)
+    proved require kept_approvals
+
+    answers_are_own = statements.all_changes(before.statements, (key, _, said) => {
+      said is none or (key.1 == tx.user_id and said?.owner == tx.user_id)
+    })
+
+    kept_owners = tx.keeps_rule("answers belong to the family that gave them", answers_are_own)
+    proved require kept_owners
+
     answers_are_fixed = statements.all_old_rows(before.statements, _ => false)
     kept_answers = tx.keeps_rule("nobody changes a claim's answers", answers_are_fixed)
     proved require kept_answers

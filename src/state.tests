@@ -1,7 +1,7 @@
 // These tests break each rule in `State.rules` on purpose. The mutations never do, so nothing else
 // would notice if a rule were weakened or removed.
 
-import ./park { lost_toy, rabbit_details, toy_at }
+import ./park { feb, lost_toy, march, rabbit_details, toy_at }
 
 const pine_flat = Campground { name: "Pine Flat", pickup: "The kiosk" }
 const ritas_post = Event { at: Moment.epoch(), ranger_id: "rita", happening: :posted }
@@ -9,7 +9,11 @@ const ritas_post = Event { at: Moment.epoch(), ranger_id: "rita", happening: :po
 fn report_by(family_id: Str) -> Report { Report { family_id, loss: lost_toy("pine") } }
 
 fn set_claim(edit current: State, family_id: Str, standing: family_claim.Standing) {
-  current.claims.put(("toy", family_id), Claim { report_id: "", sent_at: Moment.epoch(), standing })
+  current.claims.put(("toy", family_id), Claim {
+    report_id: "{family_id}s",
+    sent_at: Moment.epoch(),
+    standing,
+  })
 }
 
 fn anns_answers(answers: Details) -> Private<Statement> {
@@ -30,6 +34,7 @@ fn is_allowed(
   var before = State {}
   before.campgrounds.insert("pine", pine_flat)
   before.reports.insert("anns", report_by("ann"))
+  before.reports.insert("dis", report_by("di"))
   before.finds.insert("toy", Find { notice: toy_at("pine").notice, status })
   set_claim(edit before, "ann", :open)
   set_claim(edit before, "cy", :declined)
@@ -71,6 +76,7 @@ test "only a family changes its own reports" {
 
 test "only its family sends or withdraws a claim, and only a ranger declines one" {
   expect is_allowed("di", current => set_claim(edit current, "di", :open))
+  expect not is_allowed("bo", current => set_claim(edit current, "di", :open))
   expect not is_allowed("rita", 1, current => set_claim(edit current, "di", :open))
   expect is_allowed("ann", current => set_claim(edit current, "ann", :withdrawn))
   expect not is_allowed(
@@ -120,4 +126,41 @@ test "a find is only promised for an open claim that isn't the ranger's own" {
   expect is_allowed("rita", 1, current => set_status(edit current, :promised("ann")))
   expect not is_allowed("ann", 1, current => set_status(edit current, :promised("ann")))
   expect not is_allowed("rita", 1, current => set_status(edit current, :promised(each("cy", "di"))))
+}
+
+test "a ranger can't report a loss or claim a find" {
+  role = each(0, 1, 5)
+  expect is_allowed("di", role, current => current.reports.put("new", report_by("di")))
+    == (role == 0)
+  expect is_allowed("di", role, current => set_claim(edit current, "di", :open)) == (role == 0)
+}
+
+test "a claim is for one's own report, and a find that isn't too early for it" {
+  borrowed = Claim { report_id: each("anns", "missing"), sent_at: Moment.epoch() }
+  expect not is_allowed("di", current => current.claims.put(("toy", "di"), borrowed))
+  for (last_had, is_in_time) in [(feb(28), true), (march(1), false)] {
+    lost = Report { family_id: "di", loss: report.Loss { ..lost_toy("pine"), last_had } }
+    expect is_in_time == is_allowed("di", current => {
+      current.reports.put("dis", lost)
+      set_claim(edit current, "di", :open)
+    })
+  }
+}
+
+test "an approved claim isn't withdrawn or declined" {
+  status: find.Status = each(:promised("ann"), :returned("ann"))
+  expect not is_allowed("ann", 0, status, current => set_claim(edit current, "ann", :withdrawn))
+  expect not is_allowed("rita", 1, status, current => set_claim(edit current, "ann", :declined))
+  expect is_allowed(
+    "ann",
+    0,
+    :promised("di"),
+    current => set_claim(edit current, "ann", :withdrawn),
+  )
+}
+
+test "answers belong to the family that gave them" {
+  said = anns_answers(rabbit_details)
+  expect is_allowed("ann", current => current.statements.put(("kite", "ann"), said))
+  expect not is_allowed(each("ann", "di"), current => current.statements.put(("toy", "di"), said))
 }
