@@ -1,12 +1,13 @@
 import calls { Seen }
 import server/access_test { Customer }
-import server/scenarios { anonymous }
+import server/scenarios { TestClient, anonymous }
 import server/two_worlds
 import ../share/details { Details }
+import ../share/kinds { Kind }
 import ./account { joined, signed_in }
 import ./campground { Campground }
 import ./main { play }
-import ./park { lost_toy, toy_at }
+import ./park { lost_toy, open_park, toy_at }
 import ./people { invited }
 import ./campgrounds
 import ./finds
@@ -34,13 +35,17 @@ test "each route keeps users apart" with scenarios {
 test "only staff can tell what a member's email address is" with scenarios {
   set_time_limit(5m)
   two_worlds.run(play, worlds => {
-    (admin, (bo, _)) = (signed_in("admin"), invited("bo"))
+    park = open_park()
+    (admin, bo) = (copy park.head, park.family("bo"))
+    id = park.post(toy_at(park.pine))
     _ = worlds.secretly_either(
       owner: admin,
-      outsiders: [bo, anonymous()],
+      outsiders: [copy bo.client, anonymous()],
       () => admin.post_call(Server.people.invite("Ann", "ann@example.com", :family)),
       () => admin.post_call(Server.people.invite("Ann", "amy@example.com", :family)),
     )
+
+    bo.send_claim(id)
   })
 }
 
@@ -59,20 +64,29 @@ fn set_up_users(name: Str) -> Customer {
     (invited("clerk-{name}", :ranger), invited("left-{name}", :ranger))
   camp =
     admin.send(Server.campgrounds.add(Campground { name: "Camp {name.size}", pickup: "Kiosk" }))
-  _ = clerk.send(Server.finds.post(toy_at(camp)))
+  for kind in Kind.all {
+    var posted = toy_at(camp)
+    posted.notice.kind = kind
+    _ = clerk.send(Server.finds.post(posted))
+  }
+
   claimed = clerk.send(Server.finds.post(toy_at(camp)))
   report_id =
     user.send(Server.reports.add(report.Loss { ..lost_toy(camp), title: "Toy of {name}" }))
   user.send(Server.claims.send(report_id, claimed, Details { marking: "Says {name}" }))
-  for ruling in [Ruling.decline, Ruling.reconsider] {
-    shown = clerk.send(Server.cases.one(claimed))
-    clerk.send(
-      Server.decisions.decide(Seen.of(shown.version), shown.claimants[0].family_id, ruling)
-    )
-  }
-
   user.send(Server.claims.withdraw(claimed))
   user.send(Server.claims.renew(claimed))
+
+  // A handover ends the search, so it has a report of its own.
+  returned = clerk.send(Server.finds.post(toy_at(camp)))
+  second_report =
+    user.send(Server.reports.add(report.Loss { ..lost_toy(camp), title: "Kite of {name}" }))
+  user.send(Server.claims.send(second_report, returned, Details { wear: "Torn by {name}" }))
+
+  // These only work once, so they come last. The test still notes that it can't try them as one of
+  // the families, so decisions.tests has both families try every ruling.
+  rule_on(clerk, claimed, [:decline, :reconsider, :approve, :undo_approval])
+  rule_on(clerk, returned, [:approve, :hand_over])
   Customer {
     people: [user],
     staff: [copy admin, copy clerk],  // They may see every user's data.
@@ -81,7 +95,21 @@ fn set_up_users(name: Str) -> Customer {
       "/_calls/people/*",
       "/_calls/campgrounds/* except /_calls/campgrounds/list",
     ],
-    refused: [(signed_out, "/_calls/account/me"), (clerk, only_for_admins)],
+    refused: [
+      (signed_out, "/_calls/account/me"),
+      (clerk, only_for_admins),
+      (clerk, "/_calls/campgrounds/* except /_calls/campgrounds/list"),
+    ],
     leavers: [(leaver, admin.new_call(Server.people.set_disabled(leaver_id, true)))],
+  }
+}
+
+// Makes each ruling in turn on a find's only claim.
+fn rule_on(ranger: TestClient, find_id: Str, rulings: [Ruling]) {
+  for ruling in rulings {
+    shown = ranger.send(Server.cases.one(find_id))
+    ranger.send(
+      Server.decisions.decide(Seen.of(shown.version), shown.claimants[0].family_id, ruling)
+    )
   }
 }

@@ -121,6 +121,20 @@ test "nobody approves their own claim, even after being made a ranger" {
   })
 }
 
+test "a family or a visitor can make no ruling, even one that a ranger then makes" {
+  play(() => {
+    park = open_park()
+    (ann, bo, id) = park.contested_find()
+    for ruling in [Ruling.decline, :reconsider, :approve, :undo_approval, :approve, :hand_over] {
+      call = park.ruling(id, "ann", ruling)
+      expect ann.client.send(call) fails e and e.kind is :forbidden
+      expect bo.client.send(call) fails e and e.kind is :forbidden
+      expect scenarios.anonymous().send(call) fails e and e.kind is :signed_out
+      park.rita.send(call)
+    }
+  })
+}
+
 // ## Through the page
 
 test "a ranger compares two claims, approves one and hands the find over" with test_tabs {
