@@ -89,7 +89,12 @@ fn compare_words(noted: [Text], said: [Text]) -> Verdict {
     }
   }
 
-  hits = noted.count(word => said.any(other => likeness.is_same_word(word, other)))
+  // "Daniel" isn't a slip for "Daniela" if the detail has both.
+  hits = noted.count(word => said.any(other => {
+    likeness.is_spelled_alike(word, other)
+      or (not noted.has(other) and likeness.is_slip(word, other))
+  }))
+
   extra = said.filter(word => not noted.any(other => likeness.is_same_word(word, other)))
   if hits == 0 {
     return if likeness.share_a_color(noted, said) { :close } else { :differs }

@@ -242,3 +242,17 @@ test "quotation marks around a word never change a verdict" (word: Term, other: 
       == compare(unquoted, "{start}{bare}", "Thing")
   }
 }
+
+test "a short name has to be exact in any alphabet, and a long one may have a slip" {
+  expect compare("Маша on the tag", "Даша on the tag", "Thing") is :close
+  expect compare("李明", "李昊", "Thing") is :differs
+  expect compare("Александра", each("Алексадра", "Алексындра"), "Thing") is :agrees
+}
+
+test "one word of the detail isn't taken for a slip of another" {
+  noted = "Daniel and Daniela on the tag"
+  expect compare(noted, each("Daniel on the tag", "Daniela on the tag", "Dan-iel tag"), "Thing")
+    is :close
+  expect compare(noted, "Daniel and Daniella on the tag", "Thing") is :agrees
+  expect compare("Gray body, grey ears", "gray body and ears", "Thing") is :agrees
+}

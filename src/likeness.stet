@@ -1,15 +1,24 @@
 // When two words mean the same, or nearly. They're expected in lower case.
 
-// A long word may have one letter wrong, added or left out. Short ones and numbers have to be
-// exact, since Mia isn't Mya.
 pub fn is_same_word(first: Str, second: Str) -> Bool {
-  if first == second { return true }
-  if (first, second) is ("gray", "grey") | ("grey", "gray") { return true }
-  if min(first.size, second.size) < 6 or first.bytes.any(byte => byte.is_digit()) { return false }
-  is_one_slip_apart(first.bytes, second.bytes)
+  is_spelled_alike(first, second) or is_slip(first, second)
 }
 
-fn is_one_slip_apart(first: [u8], second: [u8]) -> Bool {
+pub fn is_spelled_alike(first: Str, second: Str) -> Bool {
+  first == second or (first, second) is ("gray", "grey") | ("grey", "gray")
+}
+
+// A long word may have one letter wrong, added or left out. Short ones and numbers have to be
+// exact, since Mia isn't Mya.
+pub fn is_slip(noted: Str, typed: Str) -> Bool {
+  if min(noted.char_count(), typed.char_count()) < 6 or noted.bytes.any(byte => byte.is_digit()) {
+    return false
+  }
+
+  is_one_slip_apart(noted.chars.list(), typed.chars.list())
+}
+
+fn is_one_slip_apart(first: [Char], second: [Char]) -> Bool {
   for at in 0..min(first.size, second.size) {
     if first[at] == second[at] { continue }
     return first[at + 1..] == second[at + 1..]
