@@ -60,3 +60,5 @@ expect Details { color: "Red" }.given_away_by("A kite, the one that's tattered",
 expect Details { marking: "Star on the kite" }.given_away_by("A kite", "") is none
 expect Details { brand: "Keen" }.given_away_by("Sandals", "In a Keen box") == :brand
 expect Details { special: "12" }.given_away_by("Sandals", "Site 12") is none
+expect Details { marking: "'Sam'" }.given_away_by("Bottle marked Sam", "") == :marking
+expect Details { marking: "Sam" }.given_away_by("Bottle marked 'Sam'", "") == :marking

@@ -9,9 +9,14 @@ const filler: List<Text> = [
 
 // Returns each word that carries meaning once, in the singular and without case or accents.
 pub fn key_words(text: Str) -> List<Text> {
+  chars = plain_chars(text)
+  stems(spans(chars).map(span => text_of(chars[span.start..span.end])))
+}
+
+pub fn stems(said: [Text]) -> List<Text> {
   var found = List<Text>()
-  for word in letters_and_digits(text).split(' ') {
-    if word.is_empty() or is_filler(word) { continue }
+  for word in said {
+    if is_filler(word) { continue }
     stem = singular(word)
     if not found.has(stem) { found.push(stem) }
   }
@@ -21,13 +26,39 @@ pub fn key_words(text: Str) -> List<Text> {
 
 pub fn is_filler(word: Str) -> Bool { filler.has(word) }
 
-fn letters_and_digits(text: Str) -> Text {
-  var kept = ""
-  for char in text_search.fold(text).replace("’", "'").replace("'s", "").chars {
-    kept.push_char(if unicode.is_letter(char) or char.is_digit() { char } else { ' ' })
+pub fn plain_chars(text: Str) -> List<Char> { text_search.fold(text).replace("’", "'").chars.list() }
+
+pub fn text_of(chars: [Char]) -> Text {
+  var text = ""
+  for char in chars { text.push_char(char) }
+  text
+}
+
+pub data Span { start: Size, end: Size }
+
+// Returns where each word is. The s of a possessive isn't one.
+pub fn spans(chars: [Char]) -> List<Span> {
+  var found = List<Span>(), start = 0
+  for end in 0..chars.size + 1 {
+    if is_in_word(chars, end) { continue }
+    if start < end and not is_possessive_s(chars, start) { found.push(Span { start, end }) }
+    start = end + 1
   }
 
-  kept
+  found
+}
+
+pub fn is_in_word(chars: [Char], at: Int) -> Bool { chars.get(at) is some(char) and is_word_char(char) }
+
+// Hindi and Thai write their vowels as marks. The invisible mark after an emoji doesn't count.
+pub fn is_word_char(char: Char) -> Bool {
+  unicode.is_letter(char) or char.is_digit() or (unicode.mark_category(char) is not none and not unicode.is_default_ignorable(char))
+}
+
+// As in "Mia's" and "J.J.'s", but not in "O'Shea" or "size 'S'".
+pub fn is_possessive_s(chars: [Char], at: Int) -> Bool {
+  chars.get(at) == 's' and chars.get(at - 1) == '\'' and not is_in_word(chars, at + 1)
+    and is_in_word(chars, if chars.get(at - 2) == '.' { at - 3 } else { at - 2 })
 }
 
 pub fn singular(word: Str) -> Text {
@@ -39,3 +70,4 @@ expect key_words("Zoë’s STICKERS, on the lid!") == ["zoe", "sticker", "lid"]
 expect key_words("blue/green, blue") == ["blue", "green"]
 expect key_words("size S, brass") == ["size", "s", "brass"]
 expect key_words(" … ") == []
+expect key_words("'Sam' O'Shea's size 'S'") == ["sam", "o", "shea", "size", "s"]

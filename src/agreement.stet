@@ -79,7 +79,7 @@ fn is_only_copied(said: [Word], copied: Set<Word>) -> Bool {
   said.any(word => copied.has(word)) and said.all(word => copied.has(word) or word.is_little())
 }
 
-fn key_words(said: [Word]) -> List<Text> { words.key_words(said.map(word => word.text).join(" ")) }
+fn key_words(said: [Word]) -> List<Text> { words.stems(said.map(word => word.text)) }
 
 fn compare_words(noted: [Text], said: [Text]) -> Verdict {
   // Any one word may be the one that only the owner knows.

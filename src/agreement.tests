@@ -256,3 +256,15 @@ test "one word of the detail isn't taken for a slip of another" {
   expect compare(noted, "Daniel and Daniella on the tag", "Thing") is :agrees
   expect compare("Gray body, grey ears", "gray body and ears", "Thing") is :agrees
 }
+
+test "an s after an apostrophe is only dropped if it ends the word" {
+  (noted, spaced, clipped) = each(("O'Shea", "O Shea", "Ohea"), ("O'Brien", "O Brien", "Orien"))
+  expect compare(noted, spaced, "Thing") is :agrees
+  expect compare(noted, clipped, "Thing") is :differs
+}
+
+test "a vowel that's written as a mark is part of its word, but an emoji's mark is no word" {
+  expect compare("मीरा", "मारी", "Thing") is :differs
+  expect compare("मीरा", "It says मीरा", "Thing") is :agrees
+  expect compare("Mia \u{2764}\u{fe0f}", "Mia", "Thing") is :agrees
+}

@@ -1,6 +1,4 @@
 // Finds the same words in two texts, where one may run together what the other keeps apart.
-import text_search
-import unicode
 import ../share/words
 
 // `text` has no case, accents or "'s". `at` tells it from the same word elsewhere in the text.
@@ -25,37 +23,26 @@ pub fn Word.is_made_of(self, parts: [Word]) -> Bool {
 }
 
 pub fn split(text: Str) -> List<Word> {
-  var found = List<Word>(), gap = ""
-  for char in text_search.fold(text).replace("’", "'").chars {
-    if not unicode.is_letter(char) and not char.is_digit() {
-      gap.push_char(char)
-      continue
+  chars = words.plain_chars(text)
+  spans = words.spans(chars)
+  List.filled_by(spans.size, at => {
+    words.Span { start, end } = spans[at]
+    Word {
+      at,
+      text: words.text_of(chars[start..end]),
+      may_join_previous: at > 0 and may_join(chars, spans[at - 1].end, start),
+      is_possessive: words.is_possessive_s(chars, end + if chars.get(end) == '.' { 2 } else { 1 }),
     }
-
-    last = found.size - 1
-    if last >= 0 and char == 's' and (gap == "'" or gap == ".'") {
-      found[last].is_possessive = true
-      gap.truncate(gap.size - 1)
-    } else if last >= 0 and gap.is_empty() {
-      found[last].text.push_char(char)
-      found[last].is_possessive = false
-    } else {
-      may_join_previous = last >= 0 and may_join(found[last].text, gap, char)
-      found.push(Word { at: found.size, text: "{char}", may_join_previous })
-      gap.clear()
-    }
-  }
-
-  found
+  })
 }
 
-fn may_join(previous: Str, gap: Str, next: Char) -> Bool {
-  if previous[previous.size - 1].is_digit() and next.is_digit() { return false }
+fn may_join(chars: [Char], previous_end: Int, start: Int) -> Bool {
+  if chars[previous_end - 1].is_digit() and chars[start].is_digit() { return false }
 
-  // An apostrophe belongs to its word, as in Lands' End.
-  marks = gap.replace("'", "")
+  // An apostrophe belongs to its word, as in Lands' End, and so does the s of Land's End.
+  marks = chars[previous_end..start].filter(char => char is not '\'' | 's')
   not marks.is_empty()
-    and marks.chars.all(mark => mark is '.' | '-' | '\u{2010}' | '\u{2011}' or "{mark}".is_blank())
+    and marks.all(mark => mark is '.' | '-' | '\u{2010}' | '\u{2011}' or "{mark}".is_blank())
 }
 
 // Neighboring words of one text, and those of another that spell the same.
