@@ -14,6 +14,11 @@ pub fn key_words(text: Str) -> List<Text> {
 }
 
 pub fn stems(said: [Text]) -> List<Text> {
+  claim every word in said { is_filler(word) or result.has(singular(word)) }
+  claim every stem in result {
+    any word in said { not is_filler(word) and stem == singular(word) }
+  }
+
   var found = List<Text>()
   for word in said {
     if is_filler(word) { continue }
@@ -26,7 +31,9 @@ pub fn stems(said: [Text]) -> List<Text> {
 
 pub fn is_filler(word: Str) -> Bool { filler.has(word) }
 
-pub fn plain_chars(text: Str) -> List<Char> { text_search.fold(text).replace("’", "'").chars.list() }
+pub fn plain_chars(text: Str) -> List<Char> {
+  text_search.fold(text).replace("’", "'").chars.list()
+}
 
 pub fn text_of(chars: [Char]) -> Text {
   var text = ""
@@ -36,10 +43,31 @@ pub fn text_of(chars: [Char]) -> Text {
 
 pub data Span { start: Size, end: Size }
 
-// Returns where each word is. The s of a possessive isn't one.
+// A word is a whole run of letters and digits, other than the s of a possessive.
+pub spec fn is_word(chars: [Char], span: Span) -> Bool {
+  span.start < span.end <= chars.size
+    and not is_in_word(chars, span.start - 1)
+    and not is_in_word(chars, span.end)
+    and not is_possessive_s(chars, span.start)
+    and every at in span.start..span.end { is_in_word(chars, at) }
+}
+
+// Returns where each word is.
 pub fn spans(chars: [Char]) -> List<Span> {
+  claim every span in result { is_word(chars, span) }
+  claim every span: Span {
+    if is_word(chars, span) { result.has(span) }
+  }
+
   var found = List<Span>(), start = 0
   for end in 0..chars.size + 1 {
+    invariant 0 <= start <= end and not is_in_word(chars, start - 1)
+    invariant every at in start..end { is_in_word(chars, at) }
+    invariant every span in found { is_word(chars, span) }
+    invariant every span: Span {
+      if is_word(chars, span) and span.end < end { found.has(span) }
+    }
+
     if is_in_word(chars, end) { continue }
     if start < end and not is_possessive_s(chars, start) { found.push(Span { start, end }) }
     start = end + 1
@@ -48,20 +76,28 @@ pub fn spans(chars: [Char]) -> List<Span> {
   found
 }
 
-pub fn is_in_word(chars: [Char], at: Int) -> Bool { chars.get(at) is some(char) and is_word_char(char) }
+pub fn is_in_word(chars: [Char], at: Int) -> Bool {
+  chars.get(at) is some(char) and is_word_char(char)
+}
 
 // Hindi and Thai write their vowels as marks. The invisible mark after an emoji doesn't count.
 pub fn is_word_char(char: Char) -> Bool {
-  unicode.is_letter(char) or char.is_digit() or (unicode.mark_category(char) is not none and not unicode.is_default_ignorable(char))
+  unicode.is_letter(char)
+    or char.is_digit()
+    or (unicode.mark_category(char) is not none and not unicode.is_default_ignorable(char))
 }
 
 // As in "Mia's" and "J.J.'s", but not in "O'Shea" or "size 'S'".
 pub fn is_possessive_s(chars: [Char], at: Int) -> Bool {
-  chars.get(at) == 's' and chars.get(at - 1) == '\'' and not is_in_word(chars, at + 1)
+  chars.get(at) == 's'
+    and chars.get(at - 1) == '\''
+    and not is_in_word(chars, at + 1)
     and is_in_word(chars, if chars.get(at - 2) == '.' { at - 3 } else { at - 2 })
 }
 
 pub fn singular(word: Str) -> Text {
+  claim result == word or (word.size > 3 and result + "s" == word)
+
   if word.size <= 3 or word.ends_with("ss") { return word }
   word.strip_suffix("s") else word
 }

@@ -35,12 +35,19 @@ fn compare(noted: Str, answer: Str, description: Str) -> Verdict {
   // Nobody earns anything by leaving a question blank.
   claim if answer.is_blank() { result is :unanswered | :not_noted }
   claim if answer == noted and not noted.is_blank() { result is :agrees }
+  claim if result is :agrees {
+    lacks_nothing(spacing.split(noted), spacing.split(answer), spacing.split(description))
+  }
 
   if noted.is_blank() { return :not_noted }
   if answer.is_blank() { return :unanswered }
-  if unicode.name_key(noted) == unicode.name_key(answer) { return :agrees }
 
+  // This lets a detail agree that has no word that counts, such as "★" or "A".
   (noted_words, answer_words) = (spacing.split(noted), spacing.split(answer))
+  if noted_words == answer_words and unicode.name_key(noted) == unicode.name_key(answer) {
+    return :agrees
+  }
+
   verdict = compare_in_any_spacing(noted_words, answer_words, spacing.split(description))
   if verdict is :agrees and has_or(answer_words) and not has_or(noted_words) {
     :close
@@ -49,9 +56,32 @@ fn compare(noted: Str, answer: Str, description: Str) -> Verdict {
   }
 }
 
+// Either the answer is the whole detail letter for letter, or it has each word that counts.
+spec fn lacks_nothing(noted: [Word], answer: [Word], description: [Word]) -> Bool {
+  spacing.letters_of(noted, "") == spacing.letters_of(answer, "") or every word in noted {
+    word.is_little() or is_public(word, noted, description) or is_answered(word, noted, answer)
+  }
+}
+
+spec fn is_public(word: Word, said: [Word], description: [Word]) -> Bool {
+  spacing.is_spelled_in(word, said, description) or word.is_made_of(description)
+}
+
+// A slip is only forgiven in a word that both sides space alike.
+spec fn is_answered(word: Word, noted: [Word], answer: [Word]) -> Bool {
+  stem = words.singular(word.text)
+  is_said = any other in answer { likeness.is_same_word(stem, words.singular(other.text)) }
+  is_said or any twin in noted {
+    likeness.is_spelled_alike(stem, words.singular(twin.text))
+      and spacing.is_spelled_in(twin, noted, answer)
+  }
+}
+
 fn has_or(said: [Word]) -> Bool { said.any(word => word.text == "or") }
 
 fn compare_in_any_spacing(noted: [Word], answer: [Word], description: [Word]) -> Verdict {
+  claim if result is :agrees { lacks_nothing(noted, answer, description) }
+
   (public, copied) = (public_words(noted, description), public_words(answer, description))
 
   // This is what lets initials agree where they spell a little word, as A.T. does.
@@ -64,11 +94,25 @@ fn compare_in_any_spacing(noted: [Word], answer: [Word], description: [Word]) ->
   secret = noted.filter(word => not public.has(word))
   said = secret.filter(word => given.has(word))
     + answer.filter(word => not used.has(word) and not copied.has(word))
-  compare_words(key_words(secret), key_words(said))
+  prove every word in given { spacing.is_spelled_in(word, noted, answer) }
+  prove every word in noted { secret.has(word) or is_public(word, noted, description) }
+  prove every word in said {
+    answer.has(word)
+      or (secret.has(word) and noted.has(word) and spacing.is_spelled_in(word, noted, answer))
+  }
+
+  verdict = compare_key_words(secret, said)
+  prove if verdict is :agrees {
+    every word in secret { word.is_little() or is_answered(word, noted, answer) }
+  }
+
+  verdict
 }
 
 // Anyone could have copied the words of the public description, and spaced them another way.
 fn public_words(said: [Word], description: [Word]) -> Set<Word> {
+  claim every word in result { is_public(word, said, description) }
+
   Set.of(
     spacing.overlaps(said, description).flat_map(it => it.first)
       + said.filter(word => word.is_made_of(description))
@@ -79,13 +123,39 @@ fn is_only_copied(said: [Word], copied: Set<Word>) -> Bool {
   said.any(word => copied.has(word)) and said.all(word => copied.has(word) or word.is_little())
 }
 
-fn key_words(said: [Word]) -> List<Text> { words.stems(said.map(word => word.text)) }
+fn compare_key_words(noted: [Word], said: [Word]) -> Verdict {
+  claim if result is :agrees {
+    every word in noted {
+      word.is_little() or any other in said { stands_for(other, word, noted) }
+    }
+  }
+
+  compare_words(key_words(noted), key_words(said))
+}
+
+spec fn stands_for(other: Word, word: Word, noted: [Word]) -> Bool {
+  (stem, other_stem) = (words.singular(word.text), words.singular(other.text))
+  likeness.is_spelled_alike(stem, other_stem)
+    or (likeness.is_same_word(stem, other_stem) and not noted.has(other))
+}
+
+fn key_words(said: [Word]) -> List<Text> {
+  claim every word in said { word.is_little() or result.has(words.singular(word.text)) }
+  claim every stem in result {
+    any word in said { not word.is_little() and stem == words.singular(word.text) }
+  }
+
+  words.stems(said.map(word => word.text))
+}
 
 fn compare_words(noted: [Text], said: [Text]) -> Verdict {
   // Any one word may be the one that only the owner knows.
   claim if result is :agrees {
     every word in noted {
-      any other in said { likeness.is_same_word(word, other) }
+      any other in said {
+        likeness.is_same_word(word, other)
+          and (likeness.is_spelled_alike(word, other) or not noted.has(other))
+      }
     }
   }
 

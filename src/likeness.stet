@@ -19,6 +19,13 @@ pub fn is_slip(noted: Str, typed: Str) -> Bool {
 }
 
 fn is_one_slip_apart(first: [Char], second: [Char]) -> Bool {
+  claim if result {
+    first == second
+      or any at in 0..first.size { first.without(at) == second }
+      or any at in 0..second.size { first == second.without(at) }
+      or any at in 0..min(first.size, second.size) { first.without(at) == second.without(at) }
+  }
+
   for at in 0..min(first.size, second.size) {
     if first[at] == second[at] { continue }
     return first[at + 1..] == second[at + 1..]

@@ -8,12 +8,21 @@ pub fn Word.is_little(self) -> Bool { words.is_filler(@text) }
 
 // Returns whether this word is some of `parts` run together, in any order. Little ones aren't used.
 pub fn Word.is_made_of(self, parts: [Word]) -> Bool {
+  claim if result { is_covered(@text, words.singular(@text).size, parts) }
+
   var ends = Set.of([0])
   for at in 0..@text.size {
+    invariant every end in ends { is_covered(@text, end, parts) }
+
     if not ends.has(at) { continue }
     if at > 0 and @text[at - 1].is_digit() and @text[at].is_digit() { continue }
     for part in parts {
+      invariant every end in ends { is_covered(@text, end, parts) }
+      invariant is_covered(@text, at, parts)
+
       if @text.bytes[at..].starts_with(part.text) and not part.is_little() {
+        prove every i in at..at + part.text.size { is_within(@text, i, at, part) }
+        prove is_covered(@text, at + part.text.size, parts)
         ends.add(at + part.text.size)
       }
     }
@@ -22,7 +31,36 @@ pub fn Word.is_made_of(self, parts: [Word]) -> Bool {
   ends.has(@text.size) or ends.has(words.singular(@text).size)
 }
 
+// Each letter before `end` is in a place where `text` spells out one of `parts`.
+spec fn is_covered(text: [u8], end: Int, parts: [Word]) -> Bool {
+  every at in 0..end {
+    any part in parts {
+      any start in 0..text.size { is_within(text, at, start, part) }
+    }
+  }
+}
+
+spec fn is_within(text: [u8], at: Int, start: Int, part: Word) -> Bool {
+  not part.is_little()
+    and start <= at < start + part.text.size
+    and appears_at(text, part.text, start)
+}
+
 pub fn split(text: Str) -> List<Word> {
+  // No word is lost, and none is made up.
+  spec plain = words.plain_chars(text)
+  claim every span: words.Span {
+    if words.is_word(plain, span) {
+      any word in result { word.text == words.text_of(plain[span.start..span.end]) }
+    }
+  }
+
+  claim every word in result {
+    any span: words.Span {
+      words.is_word(plain, span) and word.text == words.text_of(plain[span.start..span.end])
+    }
+  }
+
   chars = words.plain_chars(text)
   spans = words.spans(chars)
   List.filled_by(spans.size, at => {
@@ -48,7 +86,40 @@ fn may_join(chars: [Char], previous_end: Int, start: Int) -> Bool {
 // Neighboring words of one text, and those of another that spell the same.
 pub data Overlap { first: List<Word>, second: List<Word> }
 
+// `word` and some of its neighbors in `said` spell the same as some neighbors in `other`.
+pub spec fn is_spelled_in(word: Word, said: [Word], other: [Word]) -> Bool {
+  any overlap: Overlap { overlap.first.has(word) and is_between(overlap, said, other) }
+}
+
+pub spec fn is_between(overlap: Overlap, first: [Word], second: [Word]) -> Bool {
+  is_run_of(overlap.first, first)
+    and is_run_of(overlap.second, second)
+    and spell_alike(overlap.first, overlap.second)
+}
+
+spec fn is_run_of(run: [Word], said: [Word]) -> Bool {
+  any at in 0..said.size { run.is_prefix_of(said[at..]) }
+}
+
+// They have the same letters, but for a plural.
+spec fn spell_alike(first: [Word], second: [Word]) -> Bool {
+  (left, right) = (letters_of(first, "s"), letters_of(second, "s"))
+  left == right or left == right + "s" or left + "s" == right
+}
+
+// `possessive` stands for each "'s" inside the run.
+pub spec fn letters_of(run: [Word], possessive: Str) -> [u8] {
+  last = run.last() else return []
+  rest = run[..run.size - 1]
+  between = if rest.last()?.is_possessive == true { unspaced(possessive) } else { [] }
+  letters_of(rest, possessive) + between + unspaced(last.text)
+}
+
+spec fn unspaced(text: [u8]) -> [u8] { text.filter(byte => byte != ' ') }
+
 pub fn overlaps(first: [Word], second: [Word]) -> List<Overlap> {
+  claim every overlap in result { is_between(overlap, first, second) }
+
   var found = List<Overlap>()
   for i in 0..first.size {
     for j in 0..second.size {
@@ -68,11 +139,23 @@ pub fn overlaps(first: [Word], second: [Word]) -> List<Overlap> {
 
 // Adds a word to whichever side is behind, until the two are level or stop spelling the same.
 fn overlap_at_start(first: [Word], second: [Word]) -> Overlap? {
+  claim if result is some(it) {
+    it.first.is_prefix_of(first)
+      and it.second.is_prefix_of(second)
+      and spell_alike(it.first, it.second)
+  }
+
   if first[0].text[0] != second[0].text[0] { return none }
 
   var found: Overlap? = none
   var i = 1, j = 1
   loop {
+    invariant if found is some(it) {
+      it.first.is_prefix_of(first)
+        and it.second.is_prefix_of(second)
+        and spell_alike(it.first, it.second)
+    }
+
     (left, right) = (run_together(first[..i], "s"), run_together(second[..j], "s"))
     if left == right
         or is_plural(left, first[i - 1], right)
@@ -101,6 +184,8 @@ fn is_plural(letters: Str, last: Word, one: Str) -> Bool {
 
 // Returns whether two texts are the same from end to end, but for being parted in other places.
 pub fn is_respaced(first: [Word], second: [Word]) -> Bool {
+  claim if result { letters_of(first, "") == letters_of(second, "") }
+
   first.map(it => it.text) != second.map(it => it.text)
     and run_together(first, "") == run_together(second, "")
 }
@@ -108,8 +193,12 @@ pub fn is_respaced(first: [Word], second: [Word]) -> Bool {
 // A space is left between two words that may not be joined. `possessive` is put in place of an
 // "'s" inside the run, as "s" is in Landsend.
 fn run_together(run: [Word], possessive: Str) -> Text {
+  claim unspaced(result) == letters_of(run, possessive)
+
   var letters = ""
   for i, word in run {
+    invariant unspaced(letters) == letters_of(run[..i], possessive)
+
     if i > 0 and run[i - 1].is_possessive { letters.add(possessive) }
     if i > 0 and not word.may_join_previous { letters.add(" ") }
     letters.add(word.text)
