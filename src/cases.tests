@@ -2,6 +2,7 @@ import calls { Edit }
 import test_tabs { css }
 import server/scenarios
 import ./desk
+import ./event
 import ./main { play }
 import ./park { lost_toy, open_park, toy_at }
 import ./reports
@@ -78,4 +79,49 @@ test "the longest details, in the shortest words, are scored on both screens" {
 
 fn every_detail(text: Str) -> Details {
   Details { color: text, brand: text, marking: text, wear: text, special: text }
+}
+
+test "a ranger is warned once a family has been given another find for the same item"
+    with test_tabs {
+  play(() => {
+    park = open_park()
+    (ann, toy) = (park.family("ann"), toy_at(park.pine))
+    (shown, given, declined) = (park.post(toy), park.post(toy), park.post(toy))
+    for id in [shown, given, declined] { ann.send_claim(id) }
+    park.decide(declined, "ann", :decline)
+    tab = park.rita.open_tab("/finds/{shown}")
+    expect tab.texts(css(".claimant .badge.warning")) == ["Also claimed 2 other finds"]
+    expect tab.texts(css(".claimant .alert")) == []
+
+    warning = "They've already been given another find for this lost item."
+    for ruling in [event.Ruling.approve, :undo_approval, :approve, :hand_over] {
+      park.decide(given, "ann", ruling)
+      tab.reload()
+      expect tab.is_visible(warning) == (ruling is not :undo_approval)
+    }
+
+    // The find that they were given is no reason for a warning on its own screen.
+    tab.visit("/finds/{given}")
+    expect tab.texts(css(".outcome")) == ["Back home"] and not tab.is_visible(warning)
+  })
+}
+
+test "a claim's card says whose it is, and what speaks for and against it" with test_tabs {
+  play(() => {
+    park = open_park()
+    ((_, _, id), toy) = (park.contested_find(), toy_at(park.pine))
+    tab = park.rita.open_tab("/finds/{id}")
+    expect tab.texts(css(".withheld dt")) == ["Color", "Brand", "Markings"]
+    expect tab.texts(css(".claimant .lead small")).map(it => Text(it.cut(',').0))
+      == ["ann@example.com", "bo@example.com"]
+    expect tab.texts(css(".ring.success")) == ["100%"] and tab.texts(css(".ring.danger")) == ["16%"]
+    expect tab.texts(css(".status.success")) == ["Agrees", "Agrees", "Agrees"]
+    expect tab.texts(css(".claimant summary"))[0] == "Lost “Toy rabbit”, last had Sat, Feb 27, 2027"
+    expect tab.texts(css(".claimant button")) == ["Approve", "Decline", "Approve", "Decline"]
+    expect not tab.is_visible("Nobody has claimed it yet.") and tab.count(css(".badge.danger")) == 0
+
+    _ = park.rita.send(Server.finds.update(id, Edit.of(toy, toy_at(park.pine, day: 26))))
+    tab.reload()
+    expect tab.count(css(".badge.danger", text: "No longer fits their trip")) == 2
+  })
 }

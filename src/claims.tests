@@ -1,7 +1,7 @@
 import test_tabs { css }
 import server/scenarios
 import ./main { play }
-import ./park { lost_toy, open_park, toy_at }
+import ./park { Family, lost_toy, open_park, toy_at }
 import ./report { Loss }
 import ./reports
 
@@ -96,5 +96,49 @@ test "the first screen says how each search is going, with closed ones last" wit
     expect tab.texts(css(".card h2")) == ["Kite", "Toy rabbit", "Ball"]
     expect tab.texts(css(".card .badge"))
       == ["Still looking", "Awaiting a ranger", "2 possible finds", "Closed"]
+  })
+}
+
+// Gives a claim's badge, and whatever else its card says or offers.
+fn claim_card(family: Family) -> List<Text> {
+  family.open_report().texts(css(".outcome, .own-claim .alert, .own-claim button"))
+}
+
+test "only the approved family is told that it's theirs, and only until they collect it"
+    with test_tabs {
+  play(() => {
+    park = open_park()
+    (ann, bo, id) = park.contested_find()
+    park.decide(id, "bo", :decline)
+    expect claim_card(ann) == ["Awaiting a ranger", "Withdraw"] and claim_card(bo) == ["Declined"]
+    park.decide(id, "bo", :reconsider)
+    park.decide(id, "ann", :approve)
+    expect claim_card(ann)
+      == ["Ready to collect", "It's yours! Collect it at Pine Flat: Entrance kiosk, 8 am to 5 pm"]
+    expect claim_card(bo) == ["No longer available"]
+    park.decide(id, "ann", :hand_over)
+    expect claim_card(ann) == ["Back home"] and claim_card(bo) == ["No longer available"]
+  })
+}
+
+test "an approval is the news on the first screen, and ends the search on the report's"
+    with test_tabs {
+  play(() => {
+    park = open_park()
+    (ann, toy) = (park.family("ann"), toy_at(park.pine))
+    (waiting, withdrawn, theirs) = (park.post(toy), park.post(toy), park.post(toy))
+    for id in [waiting, withdrawn, theirs] { ann.send_claim(id) }
+    ann.client.send(Server.claims.withdraw(withdrawn))
+    park.decide(theirs, "ann", :approve)
+
+    tab = ann.client.open_tab("/")
+    expect tab.texts(css(".card small, .card p, .card .badge"))
+      == ["Last had Sat, Feb 27, 2027", "Pine Flat", "Ready to collect"]
+    tab.click(css(".card h2"))
+    expect tab.address() == "/reports/{ann.report_id}"
+    expect tab.texts(css("main h2, main button")) == ["Your claims", "Withdraw", "Your trip"]
+    park.decide(theirs, "ann", :hand_over)
+    tab.visit("/")
+    expect tab.texts(css(".card .badge")) == ["Back home"]
   })
 }

@@ -202,3 +202,23 @@ test "a retired find isn't suggested until it's put back" with test_tabs {
     expect ann.suggested() == ["Stuffed rabbit"]
   })
 }
+
+test "nothing is retired or handed over if the ranger cancels" with test_tabs {
+  play(() => {
+    park = open_park()
+    (ann, _, id) = park.contested_find()
+    tab = park.rita.open_tab("/finds/{id}")
+    tab.click("Retire")
+    tab.click("Cancel")
+    scenarios.wait(5s)
+    expect ann.outcomes() == [:waiting]
+
+    tab.click("Approve: ann")
+    expect not tab.is_visible("Retire") and not tab.is_visible("Edit")
+    tab.click("Hand it over: ann")
+    expect tab.is_visible("Hand it over to ann?")
+    tab.click("Cancel")
+    scenarios.wait(5s)
+    expect ann.outcomes() == [:approved]
+  })
+}

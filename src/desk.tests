@@ -3,7 +3,8 @@ import server/scenarios
 import ../share/details
 import ./account { joined, signed_in }
 import ./main { play }
-import ./park { lost_toy, open_park, stay_at, toy_at }
+import ./park { feb, lost_toy, open_park, stay_at, toy_at }
+import ./report { Loss }
 import ./reports
 
 with scenarios
@@ -15,6 +16,7 @@ test "a new desk says what to do first" with test_tabs {
       and tab.is_visible("No claims are waiting.")
     tab.click("adds a campground")
     expect tab.address() == "/campgrounds"
+    expect open_park().rita.open_tab("/").count(css(".alert")) == 0
   })
 }
 
@@ -39,6 +41,9 @@ test "the desk counts and lists what's waiting" with test_tabs {
       "Claims to decide", "Stuffed rabbit", "ann and 1 other", "100%", "Awaiting pickup", "Kite",
       "cy", "33%",
     ]
+    expect tab.texts(css(".chore small")) == ["Pine Flat, Site 14", "Pine Flat, Site 14"]
+    tab.click(css(".chore h3", text: "Kite"))
+    expect tab.address() == "/finds/{kite}"
   })
 }
 
@@ -53,5 +58,31 @@ test "rangers see where to look for what's still missing, and families don't" wi
       == ["Toy rabbit", "Toy or game", "Pine Flat, site 14", "Feb 27, 2027", "ann"]
     expect ann.send(Server.desk.missing()) fails e and e.kind is :forbidden
     expect ann.send(Server.desk.today()) fails e and e.kind is :forbidden
+  })
+}
+
+test "the things that went missing last are listed first" with test_tabs {
+  play(() => {
+    (park, ann) = (open_park(), joined("ann"))
+    for day in [27, 28, 26] {
+      _ = ann.send(Server.reports.add(Loss { ..lost_toy(park.pine), last_had: feb(day) }))
+    }
+
+    expect park.rita.open_tab("/missing").texts(css("tbody tr > :nth-child(4)"))
+      == ["Feb 28, 2027", "Feb 27, 2027", "Feb 26, 2027"]
+  })
+}
+
+test "each role is offered its own screens and buttons" with test_tabs {
+  play(() => {
+    (park, ann) = (open_park(), joined("ann"))
+    expect ann.open_tab("/").texts(css("nav a")) == ["Our items"]
+    for (ranger, is_head) in [(copy park.rita, false), (copy park.head, true)] {
+      tab = ranger.open_tab("/campgrounds")
+      expect tab.texts(css("nav a")) == ["Desk", "Finds", "Missing", "Campgrounds", "People"]
+      expect tab.is_visible("Edit Pine Flat") == is_head
+      tab.click("People")
+      expect tab.is_visible("Make ann@example.com a ranger") == is_head
+    }
   })
 }

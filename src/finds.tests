@@ -87,3 +87,53 @@ test "a ranger posts a find, is stopped from giving it away, and corrects it" wi
       == ["Rain jacket", "Clothing", "Pine Flat", "Showers", "Feb 27, 2027", "On the shelf"]
   })
 }
+
+test "each detail is saved under its own question, and none is kept on the device" with test_tabs {
+  play(() => {
+    tab = open_park().rita.open_tab("/finds/new")
+    tab.click("Keys")
+    entries = [
+      ("What color is it?", "Brass"),
+      ("What brand or make is it?", "Yale"),
+      ("Does it have a name, a sticker or a pattern?", "Stars"),
+      ("Is it worn, damaged or mended anywhere?", "Bent"),
+      ("What else is on the ring?", "A whistle"),
+    ]
+    for (question, answer) in entries { tab.type(question, answer) }
+    scenarios.wait(5s)
+    tab.reload()
+    tab.click("Keys")
+    for (question, _) in entries { expect tab.value(question) == "" }
+
+    tab.type("Public description", "Bunch of keys")
+    tab.type("Campground", "Pine Flat")
+    for (question, answer) in entries { tab.type(question, answer) }
+    tab.click("Post this find")
+    expect tab.texts(css(".withheld dl > *")) == [
+      "Color", "Brass", "Brand", "Yale", "Markings", "Stars", "Wear", "Bent", "Particulars",
+      "A whistle",
+    ]
+    expect tab.is_visible("Nobody has claimed it yet.")
+  })
+}
+
+test "the finds are listed latest first, each with how far it has got" with test_tabs {
+  play(() => {
+    park = open_park()
+    (ann, bo) = (park.family("ann"), park.family("bo"))
+    ball = park.post(toy_at(park.pine, description: "Ball", day: 27))
+    doll = park.post(toy_at(park.pine, description: "Doll"))
+    _ = park.post(toy_at(park.pine, description: "Kite", day: 25))
+    park.set_retired(park.post(toy_at(park.pine, description: "Drum", day: 26)), true)
+    ann.send_claim(ball)
+    bo.send_claim(doll)
+    park.decide(doll, "bo", :approve)
+    tab = park.rita.open_tab("/finds")
+    expect tab.texts(css("tbody a, tbody .badge")) == [
+      "Doll", "Awaiting pickup", "Ball", "Needs a decision", "Drum", "Retired", "Kite",
+      "On the shelf",
+    ]
+    tab.click("Ball")
+    expect tab.address() == "/finds/{ball}"
+  })
+}

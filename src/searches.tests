@@ -56,9 +56,15 @@ test "a new find appears by itself, and can be set aside and brought back" with 
     expect tab.count(css(".suggestion")) == 0 and tab.is_visible("Nothing new fits your trip yet.")
     _ = park.post(toy_at(park.pine))
     expect becomes_true(15s, () => tab.is_visible("Found on checkout day"))
+    expect not tab.is_visible("Nothing new fits your trip yet.")
+      and not tab.is_visible("Show again")
     tab.click("Not ours: Stuffed rabbit")
     expect tab.count(css(".suggestion")) == 0 and tab.has_text(css("main"), "set aside 1 find.")
     tab.click("Show again")
+    tab.click("Stop looking")
+    tab.click("Cancel")
+    scenarios.wait(5s)
+    expect tab.count(css(".suggestion")) == 1
     tab.click("Stop looking")
     tab.click("Close the report")
     expect tab.count(css(".suggestion")) == 0
@@ -69,5 +75,24 @@ test "a new find appears by itself, and can be set aside and brought back" with 
     tab.click("Keys")
     tab.click("Save")
     expect tab.is_visible("Nothing new fits your trip yet.")
+  })
+}
+
+test "a family removes a stay, and one that ends on the last-had day still counts" with test_tabs {
+  play(() => {
+    tab = joined("ann").open_tab("/reports/new")
+    expect tab.has_text(css(".alert"), "haven't listed their campgrounds yet")
+    _ = open_park()
+    tab.reload()
+    expect tab.count(css(".alert")) == 0 and not tab.is_visible("Remove stay 1")
+    tab.click("Keys")
+    tab.type("What is it?", "Car keys")
+    tab.type("When did you last have it?", "2027-02-24")
+    fill_stay(tab, 1, ["Pine Flat", "", "2027-02-21", "2027-02-24"])
+    tab.click("Add another stay")
+    fill_stay(tab, 2, ["Mirror Lake", "", "2027-02-24", "2027-02-26"])
+    tab.click("Remove stay 2")
+    tab.click("Look for it")
+    expect tab.texts(css(".trail li > *")) == ["Pine Flat", "Feb 21 to Feb 24"]
   })
 }
