@@ -10,6 +10,13 @@ pub fn record(edit db: State, edit tx: Tx, find_id: Str, happening: Happening) {
   db.events.insert((find_id, tx.new_id()), Event { at: tx.now, ranger_id: tx.user_id, happening })
 }
 
+pub fn has_ruling(db: State, find_id: Str, family_id: Str) -> Bool {
+  db.events.all()
+    .under(find_id)
+    .values()
+    .any(past => past.happening is :ruled(_, id) and id == family_id)
+}
+
 pub fn newest_first(db: State, _staff: Staff, find_id: Str) -> List<Entry> {
   db.events.all().under(find_id).reversed().values().map(past => Entry {
     at: past.at,

@@ -8,6 +8,7 @@ import server/jobs
 import server/mail
 import ./access
 import ./family_claim { Outcome }
+import ./history
 import ./mail_settings { Mailer }
 import ./matching
 import ./state { database, State }
@@ -111,8 +112,13 @@ pub fn write_letter(db: State, report_id: Text, find_id: Text) -> Letter? {
   campground = access.known_campground(db, notice.campground_id)
   key = (copy find_id, copy saved.family_id)
   opening: Text = if db.claims.get(key) is some(sent) {
-    try about_claim(access.outcome_of(db, key, sent), campground.pickup)
+    outcome = access.outcome_of(db, key, sent)
+
+    // They may have claimed it before the news of the find could be sent.
+    if outcome is :waiting and not history.has_ruling(db, find_id, saved.family_id) { return none }
+    try about_claim(outcome, campground.pickup)
   } else {
+    if saved.dismissed.has(find_id) { return none }
     _ = access.suggested_notice(db, report_id, saved, find_id) catch _ { return none }
     "Something has turned up that could be yours."
   }

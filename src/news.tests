@@ -5,6 +5,7 @@ import ./main { play }
 import ./park { Family, feb, lost_toy, open_park, toy_at }
 import ./report { Loss }
 import ./reports
+import ./suggestions
 
 with scenarios
 
@@ -67,16 +68,20 @@ test "families are mailed each decision about their claims" {
   })
 }
 
-test "a letter that's held up isn't sent if either date has made the find too early" {
-  correction = each(Correction.all)
+type Meanwhile = nothing | dismissed | claimed | found_earlier | had_it_later
+
+test "a letter that's held up isn't sent if the find can no longer be suggested" {
+  meanwhile = each(Meanwhile.all)
   play(() => {
     park = open_park()
     (ann, toy, lost) = (park.family("ann"), toy_at(park.pine, day: 27), lost_toy(park.pine))
     set_peer("smtp", :down)
     id = park.post(toy)
     wait(1m)
-    match correction {
+    match meanwhile {
       :nothing => {}
+      :dismissed => ann.client.send(Server.suggestions.dismiss(ann.report_id, id))
+      :claimed => ann.send_claim(id)
       :found_earlier => {
         _ = park.rita.send(Server.finds.update(id, Edit.of(toy, toy_at(park.pine, day: 26))))
       }
@@ -90,8 +95,6 @@ test "a letter that's held up isn't sent if either date has made the find too ea
     set_peer("smtp", :ok)
     wait(1h)
     expect letters_to("ann", since)
-      == if correction is :nothing { rabbit_letters(ann, [turned_up]) } else { [] }
+      == if meanwhile is :nothing { rabbit_letters(ann, [turned_up]) } else { [] }
   })
 }
-
-type Correction = nothing | found_earlier | had_it_later
