@@ -6,6 +6,7 @@ import ./finds
 import ./main { play }
 import ./park { open_park, toy_at }
 import ./people
+import ./reports
 
 with scenarios
 
@@ -25,6 +26,40 @@ test "two rangers approve different families at once, and exactly one gets the f
       }
 
       expect ann.outcomes() + bo.outcomes() == expected
+    })
+  })
+}
+
+type Rival = withdrawal | decline | retirement | undo
+
+// Each rival races an approval, apart from the undo, which races the handover.
+test "of a ruling and a call that would defeat it, exactly one goes through" {
+  set_time_limit(120s)
+  rival = each(Rival.all)
+  play(() => {
+    park = open_park()
+    (ann, id) = (park.family("ann"), park.post(toy_at(park.pine)))
+    ann.send_claim(id)
+    if rival is :undo { park.decide(id, "ann", :approve) }
+    (ruling, if_ruled) = if rival is :undo {
+      (Ruling.hand_over, Outcome.collected)
+    } else {
+      (Ruling.approve, Outcome.approved)
+    }
+
+    retiring = Server.decisions.set_retired(Seen.of(park.case(id).version), true)
+    (rival_call, if_defeated) = match rival {
+      :withdrawal => (ann.client.new_call(Server.claims.withdraw(id)), Outcome.withdrawn)
+      :decline => (park.head.new_call(park.ruling(id, "ann", :decline)), Outcome.declined)
+      :retirement => (park.head.new_call(retiring), Outcome.unavailable)
+      :undo => (park.head.new_call(park.ruling(id, "ann", :undo_approval)), Outcome.waiting)
+    }
+
+    racing = [park.rita.new_call(park.ruling(id, "ann", ruling)), rival_call]
+    simulate(only: [], () => {
+      worked = tasks.map_index(2, i => racing[i].send().status() == 200)
+      expect worked[0] != worked[1]
+      expect ann.outcomes() == [if worked[0] { if_ruled } else { if_defeated }]
     })
   })
 }
@@ -118,6 +153,9 @@ test "nobody approves their own claim, even after being made a ranger" {
     park.head.send(Server.people.set_role(park.case(id).claimants[0].family_id, :ranger))
     expect ann.client.send(approval) fails e and e.message.contains("your own claim")
     expect ann.send_claim(park.post(toy_at(park.pine))) fails e and e.kind is :forbidden
+    ann.client.send(Server.reports.close(ann.report_id))
+    expect ann.client.send(Server.reports.reopen(ann.report_id)) fails e and e.kind is :forbidden
+    expect ann.client.send(Server.claims.renew(id)) fails e and e.kind is :forbidden
   })
 }
 
