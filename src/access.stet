@@ -75,6 +75,7 @@ pub spec fn is_on_offer(db: State, report_id: Str, saved: Report, find_id: Text)
 
 // The finds that a report's short list is chosen from.
 pub fn candidates(db: State, report_id: Str, saved: Report) -> List<Candidate> {
+  claim matching.has_no_repeats(result)
   claim every it in result {
     is_on_offer(db, report_id, saved, it.find_id) and db.finds.row(it.find_id)?.notice == it.notice
   }

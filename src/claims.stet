@@ -7,6 +7,8 @@ import ../share/details { Details }
 import ./access
 import ./family_claim { Claim, ClaimIndexes, ClaimKey, Outcome, Statement }
 import ./find { Notice }
+import ./matching
+import ./roles { Role }
 import ./state { State }
 
 // A claim as its own family sees it, which says nothing of how well the answers agreed.
@@ -43,6 +45,16 @@ export mutation send(
   find_id: Text,
   answers: Details,
 ) {
+  // Refusing everyone would keep every rule, so this says that a proper claim is taken.
+  spec is_suggested = (old db).reports.row(report_id) is some(lost)
+    and (old db).finds.row(find_id) is some(found)
+    and lost.family_id == user.id
+    and access.is_on_offer(old db, report_id, lost, find_id)
+    and matching.could_be_theirs(lost.loss, found.notice)
+  claim if is_suggested and user.role == Role.family.rank() and not answers.is_blank() {
+    succeeds and db.claims.row((find_id, user.id))?.standing == :open
+  }
+
   access.check_family(user)
   saved = access.own_report(db, user, report_id)
   _ = access.suggested_notice(db, report_id, saved, find_id)

@@ -27,6 +27,9 @@ pub fn short_list(loss: Loss, candidates: [Candidate]) -> List<Candidate> {
   // A find that could be theirs is left out only if the list is full.
   claim result.size == min(5, candidates.count(it => could_be_theirs(loss, it.notice)))
 
+  claim every listed in result { could_be_theirs(loss, listed.notice) }
+  claim if has_no_repeats(candidates) { has_no_repeats(result) }
+
   // The likeliest come first, and none is left out in favor of one that's less likely.
   claim every i in 1..result.size {
     not is_likelier(loss, result[i].notice, result[i - 1].notice)
@@ -62,6 +65,12 @@ pub fn short_list(loss: Loss, candidates: [Candidate]) -> List<Candidate> {
   }
 
   possible
+}
+
+pub spec fn has_no_repeats(listed: [Candidate]) -> Bool {
+  every later in 0..listed.size {
+    every earlier in 0..later { listed[earlier].find_id != listed[later].find_id }
+  }
 }
 
 // The order that NOTES.md gives.

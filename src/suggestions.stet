@@ -21,6 +21,11 @@ pub spec fn is_best_list(db: State, report_id: Str, saved: Report, shown: [Sugge
   is_from_the_shelf = every it in shown {
     access.is_on_offer(db, report_id, saved, it.find_id)
       and db.finds.row(it.find_id)?.notice == it.notice
+      and matching.could_be_theirs(saved.loss, it.notice)
+  }
+
+  has_no_repeats = every later in 0..shown.size {
+    every earlier in 0..later { shown[earlier].find_id != shown[later].find_id }
   }
 
   is_in_order = every i in 1..shown.size {
@@ -38,7 +43,7 @@ pub spec fn is_best_list(db: State, report_id: Str, saved: Report, shown: [Sugge
     }
   }
 
-  shown.size <= 5 and is_from_the_shelf and is_in_order and misses_none
+  shown.size <= 5 and is_from_the_shelf and has_no_repeats and is_in_order and misses_none
 }
 
 fn described(db: State, loss: Loss, find_id: Str, notice: Notice) -> Suggestion {
@@ -47,6 +52,10 @@ fn described(db: State, loss: Loss, find_id: Str, notice: Notice) -> Suggestion 
 }
 
 export query one(user: User, db: State, report_id: Text, find_id: Text) -> Suggestion {
+  claim if succeeds {
+    db.reports.row(report_id) is some(lost) and result.notice.found_on >= lost.loss.last_had
+  }
+
   saved = access.own_report(db, user, report_id)
   described(db, saved.loss, find_id, access.suggested_notice(db, report_id, saved, find_id))
 }
