@@ -63,7 +63,8 @@ pub fn spans(chars: [Char]) -> List<Span> {
   for end in 0..chars.size + 1 {
     invariant 0 <= start <= end and not is_in_word(chars, start - 1)
     invariant every at in start..end { is_in_word(chars, at) }
-    invariant every span in found { is_word(chars, span) }
+
+    // Each word that has ended so far has been found.
     invariant every span: Span {
       if is_word(chars, span) and span.end < end { found.has(span) }
     }

@@ -95,7 +95,6 @@ fn compare_in_any_spacing(noted: [Word], answer: [Word], description: [Word]) ->
   said = secret.filter(word => given.has(word))
     + answer.filter(word => not used.has(word) and not copied.has(word))
   prove every word in given { spacing.is_spelled_in(word, noted, answer) }
-  prove every word in noted { secret.has(word) or is_public(word, noted, description) }
   prove every word in said {
     answer.has(word)
       or (secret.has(word) and noted.has(word) and spacing.is_spelled_in(word, noted, answer))

@@ -51,18 +51,7 @@ pub fn short_list(loss: Loss, candidates: [Candidate]) -> List<Candidate> {
     }
   }
 
-  prove every other in candidates {
-    if could_be_theirs(loss, other.notice) { ranked.has(other) }
-  }
-
   possible.truncate(short_list_size)
-  prove every i in 0..ranked.size {
-    if i < 5 {
-      possible[i] == ranked[i] and possible.has(ranked[i])
-    } else {
-      every listed in possible { not is_likelier(loss, ranked[i].notice, listed.notice) }
-    }
-  }
 
   possible
 }

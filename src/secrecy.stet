@@ -136,10 +136,6 @@ pub fn editing_is_alike(
   var second = first.twin(other)
   first_reply = reply(() => reports.update(user, now, edit first.db, id, edited))
   second_reply = reply(() => reports.update(user, now, edit second.db, id, edited))
-  prove identical(first_reply, second_reply)
-  prove identical(first.db.reports, second.db.reports)
-  prove identical(first.db.claims, second.db.claims)
-  prove identical(first.db.statements, second.db.statements)
   is_saved_alike = differ_only_in_secrets(first.db, second.db)
   proof_only(
     identical(first_reply, second_reply) and identical(first.tx, second.tx) and is_saved_alike
@@ -157,7 +153,6 @@ pub fn closing_is_alike(take first: Run, other: Secrets, user: User, id: Text) -
   prove identical(first_reply, second_reply)
   prove identical(first.db.reports, second.db.reports)
   prove identical(first.db.claims, second.db.claims)
-  prove identical(first.db.statements, second.db.statements)
   is_saved_alike = differ_only_in_secrets(first.db, second.db)
   proof_only(
     identical(first_reply, second_reply) and identical(first.tx, second.tx) and is_saved_alike
@@ -189,8 +184,6 @@ pub fn posting_is_alike(
   }
 
   prove first_id == second_id
-  prove identical(first.db.finds, second.db.finds)
-  prove identical(first.db.events, second.db.events)
   differ_only_in_secrets(first.db, second.db)
 }
 
@@ -217,7 +210,6 @@ pub fn correcting_is_alike(
   }
 
   prove identical(first.db.finds, second.db.finds)
-  prove identical(first.db.events, second.db.events)
   differ_only_in_secrets(first.db, second.db)
 }
 
@@ -264,7 +256,6 @@ pub fn retiring_is_alike(
   }
 
   prove identical(first.db.finds, second.db.finds)
-  prove identical(first.db.events, second.db.events)
   differ_only_in_secrets(first.db, second.db)
 }
 

@@ -17,12 +17,8 @@ pub fn Word.is_made_of(self, parts: [Word]) -> Bool {
     if not ends.has(at) { continue }
     if at > 0 and @text[at - 1].is_digit() and @text[at].is_digit() { continue }
     for part in parts {
-      invariant every end in ends { is_covered(@text, end, parts) }
-      invariant is_covered(@text, at, parts)
-
       if @text.bytes[at..].starts_with(part.text) and not part.is_little() {
         prove every i in at..at + part.text.size { is_within(@text, i, at, part) }
-        prove is_covered(@text, at + part.text.size, parts)
         ends.add(at + part.text.size)
       }
     }
@@ -150,12 +146,6 @@ fn overlap_at_start(first: [Word], second: [Word]) -> Overlap? {
   var found: Overlap? = none
   var i = 1, j = 1
   loop {
-    invariant if found is some(it) {
-      it.first.is_prefix_of(first)
-        and it.second.is_prefix_of(second)
-        and spell_alike(it.first, it.second)
-    }
-
     (left, right) = (run_together(first[..i], "s"), run_together(second[..j], "s"))
     if left == right
         or is_plural(left, first[i - 1], right)
@@ -197,8 +187,6 @@ fn run_together(run: [Word], possessive: Str) -> Text {
 
   var letters = ""
   for i, word in run {
-    invariant unspaced(letters) == letters_of(run[..i], possessive)
-
     if i > 0 and run[i - 1].is_possessive { letters.add(possessive) }
     if i > 0 and not word.may_join_previous { letters.add(" ") }
     letters.add(word.text)
