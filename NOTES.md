@@ -3,6 +3,7 @@
 ## Open questions
 - **Should a find be refused if its public text spells out a detail in another spacing?** Today "Hydro Flask bottle" may be posted with the brand "Hydroflask" withheld, and families can read the brand there. Only agreement allows for spacing, since nothing else was asked to.
 - **Should an apostrophe part words as a hyphen does?** We say no, so "Arcteryx" differs from "Arc'teryx".
+- **Should repeats, order, symbols and the letter A count in a detail?** Today they don't, so "Size 5" agrees with "Size 5.5", "5.1" with "1.5", "J.K." with "J.J.", "♥ on the tag" with "★ on the tag", and "Initial B" with "Initial A". Counting them would make some true answers only close.
 
 ## Rules that always hold
 Who may see and do what:
@@ -42,6 +43,7 @@ So that a wrong guess doesn't lead:
 - A claim keeps the trip as it was when it was sent. It can be withdrawn until a ranger decides it, and sent again only with the same answers. Closing a report withdraws its undecided claims.
 - Agreement is a guide, and decides nothing. Each noted detail has an equal share of 100%, and a close answer earns half of its share. Claims are scored when they're shown, so older ones follow today's rules.
 - Little words such as "the", and those of the public description, don't count and earn nothing. An answer with only some of the words that count is close, however long the detail is. So is a neighboring shade, a denial or a list of guesses.
+- A word of six letters or more, in any alphabet, may have one letter wrong, added or left out, unless the noted word has a digit. One word of the detail is never taken for a slip of another, so "Daniel" is only close to "Daniel and Daniela".
 - An answer is a list of guesses if it has the word "or" and the noted detail doesn't, if it adds a color or a number, or if it has more other words that count than right ones.
 - Words that one side runs together, and the other parts by spaces, dots or hyphens, are the same words. They have to be spelled exactly, but for a plural: a slip is only forgiven in a word that both sides space alike. Two numbers are never run together, and words of the public description earn nothing in any spacing or order.
 - Little words alone don't spell another word, so "in a" isn't "Ina". The exception is an answer that's the whole detail spaced another way, as "AT" is for "A.T.".
@@ -49,4 +51,4 @@ So that a wrong guess doesn't lead:
 - A decision is refused if the find or its claims have changed since the ranger's screen showed them.
 - Approving a claim ends that report's search, and shows other claimants "No longer available". An approval can be undone until the handover, which puts all of them back to waiting.
 - A find that's donated, thrown away or posted by mistake is retired, and can be put back.
-- A family is emailed when a new or corrected find joins its short list, when a ranger rules on its claim, and when a find that it claimed is retired or handed to someone else. Rangers can't add words of their own, which might give a detail away.
+- A family is emailed when a new or corrected find joins its short list, when a ranger rules on its claim, and when a find that it claimed is retired or handed to someone else. A letter that's held up says how things stand when it's sent, and a suggestion is dropped if the find no longer fits, or the family has since claimed it or set it aside. Rangers can't add words of their own, which might give a detail away.

@@ -9,22 +9,40 @@ Open http://127.0.0.1:8081 and sign in as that head ranger, to add campgrounds a
 NOTES.md has the rules. Start reading at src/state.stet (what's saved), src/access.stet (who sees what) and src/matching.stet (the short list). The page is in site/src/.
 
 ## What agreement can't tell
-Agreement only compares words, so a ranger should read both texts before deciding. It doesn't know meanings: "medium" doesn't match "M", a true answer in fewer words is only Close, and guesses listed without "or" may still agree. Neighboring words can also spell another by chance, as "Rob in" does "Robin".
+Agreement only compares words, so a ranger should read both texts before deciding. It doesn't know meanings: "medium" doesn't match "M", a true answer in fewer words is only Close, and guesses listed without "or" may still agree. Neighboring words can also spell another by chance, as "Rob in" does "Robin". It ignores symbols, the order of words and how often they come, so "Size 5" agrees with "Size 5.5".
 
 ## What's proved
 `stet prove` shows these for every input.
-- No short list has an item that was found before the day on which that report says the family last had theirs.
-- The matching rule never rules out an item of the right kind that was dropped during a listed stay, no earlier than they say they last had it, and then found at that campground, and it fills the list up to five. Fetching the finds to match, and their order, are only tested.
-- Changing a find's withheld details changes nothing in a family's list of reports, short lists, claims or claim form. Saved details can only be read for a ranger. Replies to a family's other calls are only tested.
-- A find that's promised to one family can't be promised or handed to another until the approval is undone, and a handover is final. It's only promised for an open claim, and never by the claimant.
-- Only rangers change finds, only a family changes its reports, and nobody changes a claim's answers.
-- An answer that's the very same as the noted detail agrees, and a blank one is never "Agrees" or "Close".
-- Comparing the words that count only gives "Agrees" if the answer has every one of the noted detail's, give or take a slip. Picking out those words, matching them across spacing, and judging what's a slip are only tested. So is the shortcut for an answer that's the whole detail in another case or spacing.
 
-The proofs take Stet's store and sign-in on trust. Nothing can stop a ranger from hinting at a detail in the public description, though one that spells out a whole detail, spaced the same way, is refused.
+**Suggestions**
+- No short list, claim form or letter suggests an item that was found before the day on which that report says the family last had theirs, and no new claim can be for one. A letter goes by the dates as they are when it's written. News of a claim that was already made is still sent.
+- The matching rule never rules out an item of the right kind that was dropped during a listed stay, no earlier than they say they last had it, and then found at that campground.
+- While a family is looking, every find on the shelf that matches is on its short list, unless the family has claimed it or set it aside, or five others are at least as likely. The likeliest come first. Working out the clues that they're ranked by (shared words, the same site and the days since leaving) is only tested.
+- A family's first screen has all of its reports, and nobody else's. Its first claim to a suggested find is accepted, if it answers a question.
+
+**Withheld details** (src/secrecy.stet)
+- Whatever the details are, a family gets the same reply or refusal from each of its 15 calls about reports, finds, claims, campgrounds and its own name, and the same things are saved. Joining, signing in and out, passwords and the signal that refreshes a screen aren't covered. A test checks that a family has no other calls.
+- Posting, correcting, retiring and deciding carry no detail into any other table.
+- The details make no difference to which families a find is news for, or to what a letter says, and the mail adds only a link to that. Queuing the letters is only tested.
+- Saved details can only be read for a ranger, and a claim's answers only for a ranger or the family that gave them.
+
+**Saved data** (`State.rules`, which is also checked on every change)
+- A find that's promised to one family can't be promised or handed to another until the approval is undone. It's only handed over once it's promised, and that's final.
+- It's only promised for an open claim, and never by the claimant. An approved claim can't be withdrawn or declined.
+- Only rangers change finds and their details, only a family changes its reports, and a ranger can't add a report or a claim. No claim is removed, and nobody changes its answers.
+
+**Agreement**
+- An answer that's the very same as the noted detail agrees, and a blank one is never "Agrees" or "Close".
+- An answer only gets "Agrees" if it has each word of the noted detail, other than little words and those that the public description spells, or if it's the whole detail letter for letter in another case or spacing. A word may be spaced another way, or differ by a plural or a slip of one letter.
+- That proof starts from the typed text, and shows that splitting it loses no word. It uses the code's own definitions of a letter, a possessive, a little word and a word that's long enough for a slip, so those are only tested. So is dropping case and accents.
+
+The proofs take Stet's store and sign-in on trust, say nothing of how long a reply takes, and don't cover the page. The rules about saved data cover each change, and not rows that an earlier release saved. Nothing can stop a ranger from hinting at a detail in the public description.
+
+## What's only checked as it runs
+Only a ranger can set someone else's name. A find is refused if its public text spells out a whole detail, spaced the same way. Both are tested too.
 
 ## What's only tested
-`stet test --scripts` covers the rest: lists of guesses and the rest of the agreement score, the emails, what the screens show, keeping one family's data from another, two rangers deciding at once, stale screens, lost replies and crashes.
+`stet test --scripts` covers the rest: lists of guesses and the rest of the agreement score, that each letter is queued and sent, what the screens show, the rest of keeping one family's data from another, who may call what, calls that race, stale screens, lost replies and crashes. One scene goes from a posting to a handover in two worlds that differ only in the withheld details, and expects the same replies and mail in both.
 
 ## Stet's parts
 The finds and the missing items are in extra/data_table, and the page uses the dialog, menus, relative_time, avatar and icons. A claim's answers are a plain list, since there are at most five in a fixed order, and so are the campgrounds and the starter's people. There are no toasts or tabs, as each save shows on a screen with its own address. There are no uploads, because a photo would give the withheld details away.
