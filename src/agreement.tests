@@ -268,3 +268,17 @@ test "a vowel that's written as a mark is part of its word, but an emoji's mark 
   expect compare("मीरा", "It says मीरा", "Thing") is :agrees
   expect compare("Mia \u{2764}\u{fe0f}", "Mia", "Thing") is :agrees
 }
+
+test "another number, initial or symbol in the noted one's place is only close" {
+  (noted, answer) = each(
+    ("Size 5.5", "Size 5"),
+    ("Size 5", "Size 5.5"),
+    ("Size 5½", "Size 5"),
+    ("1.5", "5.1"),
+    ("32 oz", "32oz 40oz 64oz"),
+    ("J.J.", "J.K."),
+    ("Initial A", "Initial B"),
+    ("★ on the tag", "♥ on the tag"),
+  )
+  expect compare(noted, answer, "Thing") is :close
+}
