@@ -282,3 +282,32 @@ test "another number, initial or symbol in the noted one's place is only close" 
   )
   expect compare(noted, answer, "Thing") is :close
 }
+
+// With so few, two numbers often have the same parts in another order or repeated.
+table Part   | text: Str {
+  one        | "1"
+  five       | "5"
+  fifteen    | "15"
+  and_a_half | "5½"
+}
+
+type Parts = List<Part> where 1 <= it.size <= 3
+
+test "a number agrees with itself, and with no other" (noted: Parts, guess: Parts, rest: Terms) {
+  for mark in [".", ",", "/"] {
+    detail = "{phrase(rest)} size {noted.map(part => Text(part.text)).join(mark)}"
+    for (parts, expected) in [(copy noted, true), (copy guess, guess == noted)] {
+      answer = "It's size {parts.map(part => Text(part.text)).join(mark)}, {phrase(rest)}"
+      expect (compare(detail, answer, "Thing") is :agrees) == expected
+    }
+  }
+}
+
+test "an initial or a symbol agrees with itself, and with no other" (before: Terms, after: Terms) {
+  (right, wrong) = each(("J.J.", "J.K."), ("A", "B"), ("I", "T"), ("Я.Я.", "Я.Ю."), ("★", "♥"))
+  (start, end) = ("Has {phrase(before)} initial ", ", {phrase(after)}")
+  expect compare("{start}{right}{end}", "It {start}{right}{end}", "Thing") is :agrees
+  for guess in [Text(wrong), "{right} {wrong}"] {
+    expect compare("{start}{right}{end}", "{start}{guess}{end}", "Thing") is :close
+  }
+}
