@@ -3,6 +3,7 @@
 import unicode
 import ../share/details { Details, Topic }
 import ../share/words
+import ./contradiction
 import ./likeness
 import ./spacing { Word }
 
@@ -49,11 +50,9 @@ fn compare(noted: Str, answer: Str, description: Str) -> Verdict {
   }
 
   verdict = compare_in_any_spacing(noted_words, answer_words, spacing.split(description))
-  if verdict is :agrees and has_or(answer_words) and not has_or(noted_words) {
-    :close
-  } else {
-    verdict
-  }
+  if verdict is not :agrees { return verdict }
+  is_hedging = has_or(answer_words) and not has_or(noted_words)
+  if is_hedging or contradiction.is_between(noted, answer, description) { :close } else { :agrees }
 }
 
 // Either the answer is the whole detail letter for letter, or it has each word that counts.

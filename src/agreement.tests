@@ -311,3 +311,18 @@ test "an initial or a symbol agrees with itself, and with no other" (before: Ter
     expect compare("{start}{right}{end}", "{start}{guess}{end}", "Thing") is :close
   }
 }
+
+test "a true answer may write its numbers and initials another way, or add the public ones" {
+  (noted, answer) = each(
+    ("555.123.4567", "555-123-4567"),
+    ("Size 5.5", "5,5 is the size."),
+    ("Size 5½", "size 5 ½"),
+    ("iPhone 12 128 GB", "128GB iPhone12"),
+    ("Size 8", "2 boots, size 8"),
+    ("2 boots, size 8", "size 8"),
+    ("REI size M", "R.E.I., a size M"),
+    ("Whistle in left pocket", "Size M, whistle in left pocket"),
+    ("Mia on the tag", "Mia on the tag ♥"),
+  )
+  expect compare(noted, answer, "2 boots") is :agrees
+}

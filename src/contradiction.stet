@@ -1,0 +1,64 @@
+// How an answer can have every word of a detail, and still say something else.
+import unicode
+import ../share/words
+import ./spacing { Word }
+
+// What's in the public description doesn't count here either.
+pub fn is_between(noted: Str, answer: Str, description: Str) -> Bool {
+  adds_a_number(answer, noted, description)
+    or adds_a_number(noted, answer, description)
+    or changes_a_symbol(noted, answer, description)
+    or changes_an_initial(spacing.split(noted), spacing.split(answer), spacing.split(description))
+}
+
+// Only the order of a number's parts matters, since 555.0123 is also written 555-0123.
+fn adds_a_number(text: Str, other: Str, description: Str) -> Bool {
+  (known, public) = (numbers(other).flatten(), numbers(description).flatten())
+  numbers(text).any(number => not has_run(known, number) and not has_run(public, number))
+}
+
+fn has_run(parts: [Text], run: [Text]) -> Bool {
+  for at in 0..parts.size {
+    if parts[at..].starts_with(run) { return true }
+  }
+
+  false
+}
+
+// Gives each number as its parts, of which 1.5, 3/4 and 5½ have two.
+fn numbers(text: Str) -> List<List<Text>> {
+  words.plain_chars(text)
+    .split_where(char => not (is_numeral(char) or char is '.' | ',' | '/'))
+    .map(run => parts_of(run))
+    .filter(parts => not parts.is_empty())
+}
+
+fn parts_of(number: [Char]) -> List<Text> {
+  number.chunks_by(char => char.is_digit())
+    .map(part => words.text_of(part.filter(is_numeral)))
+    .filter(part => not part.is_empty())
+}
+
+fn is_numeral(char: Char) -> Bool { char.is_digit() or unicode.category(char) is :other_number }
+
+// A symbol may be left out, since it's hard to type, but not swapped for another.
+fn changes_a_symbol(noted: Str, answer: Str, description: Str) -> Bool {
+  known = symbols(noted) + symbols(description)
+  not symbols(noted).is_empty() and symbols(answer).any(symbol => not known.has(symbol))
+}
+
+fn symbols(text: Str) -> List<Char> {
+  text.chars.list().filter(char => unicode.category(char) is :other_symbol)
+}
+
+// The noted initial may be a little word, as A is, or come twice, as in J.J.
+fn changes_an_initial(noted: [Word], answer: [Word], description: [Word]) -> Bool {
+  if not noted.any(is_one_letter) or spacing.is_respaced(noted, answer) { return false }
+  known = (spacing.overlaps(answer, noted) + spacing.overlaps(answer, description))
+    .flat_map(it => it.first)
+  answer.any(word => is_one_letter(word) and not word.is_little() and not known.has(word))
+}
+
+fn is_one_letter(word: Word) -> Bool {
+  word.text.chars.list() is [letter] and unicode.is_lower(letter)
+}
