@@ -326,3 +326,10 @@ test "a true answer may write its numbers and initials another way, or add the p
   )
   expect compare(noted, answer, "2 boots") is :agrees
 }
+
+test "a denial is close, however it's worded and whatever the description says" {
+  expect compare("Left ear torn", each("Left ear isn't torn", "Left ear never torn"), "Thing")
+    is :close
+  expect compare("Stickers", "No stickers", "Bottle with no lid") is :close
+  expect compare("No stickers", "Stickers", "Bottle with no lid") is :close
+}
