@@ -333,3 +333,30 @@ test "a denial is close, however it's worded and whatever the description says" 
   expect compare("Stickers", "No stickers", "Bottle with no lid") is :close
   expect compare("No stickers", "Stickers", "Bottle with no lid") is :close
 }
+
+table Denial | text: Str {
+  no         | "no"
+  not_       | "NOT"
+  none_of    | "none of"
+  never_     | "never"
+  without    | "without"
+  cannot     | "cannot"
+  is_not     | "isn't"
+  does_not   | "doesn’t"
+  hurried    | "doesnt"
+}
+
+test "a detail and its denial never agree, but two denials do" (
+  before: Terms,
+  denial: Denial,
+  denied: Term,
+  after: Terms,
+  is_public: Bool,
+) {
+  description: Text = if is_public { "Thing, {denial.text} lid" } else { "Thing" }
+  plain = "{phrase(before)} {denied.name} {phrase(after)}"
+  negative = "{phrase(before)} {denial.text} {denied.name} {phrase(after)}"
+  expect compare(plain, negative, description) is :close
+  expect compare(negative, plain, description) is :close
+  expect compare(negative, "I think {negative}", description) is :agrees
+}
