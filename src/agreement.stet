@@ -171,11 +171,5 @@ fn compare_words(noted: [Text], said: [Text]) -> Verdict {
   // Someone who lists every color, size or brand is sure to include the right one.
   is_hedging =
     extra.size > hits or extra.any(word => likeness.is_color(word) or word.to_int() is not none)
-  if hits == noted.size and not is_hedging and is_denial(noted) == is_denial(said) {
-    :agrees
-  } else {
-    :close
-  }
+  if hits == noted.size and not is_hedging { :agrees } else { :close }
 }
-
-fn is_denial(said: [Text]) -> Bool { said.any(word => word is "no" | "not" | "none" | "without") }

@@ -312,7 +312,7 @@ test "an initial or a symbol agrees with itself, and with no other" (before: Ter
   }
 }
 
-test "a true answer may write its numbers and initials another way, or add the public ones" {
+test "a true answer may write its numbers and initials another way, or add what's public" {
   (noted, answer) = each(
     ("555.123.4567", "555-123-4567"),
     ("Size 5.5", "5,5 is the size."),
@@ -323,8 +323,11 @@ test "a true answer may write its numbers and initials another way, or add the p
     ("REI size M", "R.E.I., a size M"),
     ("Whistle in left pocket", "Size M, whistle in left pocket"),
     ("Mia on the tag", "Mia on the tag ♥"),
+    ("Stickers", "Stickers, and no laces"),
+    ("Stickers, no laces", "Stickers"),
+    ("Dark green", "Dark green T-shirt"),
   )
-  expect compare(noted, answer, "2 boots") is :agrees
+  expect compare(noted, answer, "2 boots with no laces") is :agrees
 }
 
 test "a denial is close, however it's worded and whatever the description says" {

@@ -5,10 +5,14 @@ import ./spacing { Word }
 
 // What's in the public description doesn't count here either.
 pub fn is_between(noted: Str, answer: Str, description: Str) -> Bool {
+  (noted_words, answer_words) = (spacing.split(noted), spacing.split(answer))
+  public = spacing.split(description)
   adds_a_number(answer, noted, description)
     or adds_a_number(noted, answer, description)
     or changes_a_symbol(noted, answer, description)
-    or changes_an_initial(spacing.split(noted), spacing.split(answer), spacing.split(description))
+    or changes_an_initial(noted_words, answer_words, public)
+    or adds_a_denial(answer_words, noted_words, public)
+    or adds_a_denial(noted_words, answer_words, public)
 }
 
 // Only the order of a number's parts matters, since 555.0123 is also written 555-0123.
@@ -61,4 +65,31 @@ fn changes_an_initial(noted: [Word], answer: [Word], description: [Word]) -> Boo
 
 fn is_one_letter(word: Word) -> Bool {
   word.text.chars.list() is [letter] and unicode.is_lower(letter)
+}
+
+// The other side may have run it into another word, as in "noname".
+fn adds_a_denial(said: [Word], other: [Word], description: [Word]) -> Bool {
+  if not denials(other, description).is_empty() { return false }
+  known = spacing.overlaps(said, other).flat_map(it => it.first)
+  denials(said, description).any(word => not known.has(word))
+}
+
+// If the description says "no lid", then that's public, but "no stickers" isn't.
+fn denials(said: [Word], description: [Word]) -> List<Word> {
+  public = description.map(word => word.text)
+  said.filter(word => {
+    is_public = said.get(word.at + 1) is some(next) and has_run(public, [word.text, next.text])
+    is_denial(word, said) and not is_public
+  })
+}
+
+const denial_words: List<Text> = [
+  "no", "not", "none", "never", "without", "cannot", "isnt", "arent", "wasnt", "doesnt", "dont",
+  "didnt", "hasnt", "cant", "wont",
+]
+
+// An apostrophe parts "isn't" into two words.
+fn is_denial(word: Word, said: [Word]) -> Bool {
+  follows_n = said.get(word.at - 1)?.text.ends_with("n") == true
+  denial_words.has(word.text) or (word.text == "t" and follows_n and not word.may_join_previous)
 }
