@@ -363,3 +363,23 @@ test "a detail and its denial never agree, but two denials do" (
   expect compare(negative, plain, description) is :close
   expect compare(negative, "I think {negative}", description) is :agrees
 }
+
+test "a detail is given away by its words in any spacing, unless it has a secret one too" (
+  pieces: Pieces,
+) {
+  (noted, public) = (spaced(pieces, it => it.noted), spaced(pieces, it => it.public))
+  for (description, place) in [("Old {public} thing", ""), ("Thing", "Near {public}")] {
+    for (detail, is_given_away) in [(copy noted, true), ("Moose, {noted}", false)] {
+      checked = details.Detail.of(detail) else continue
+      withheld = Details { brand: checked }
+      expect (withheld.given_away_by(description, place) is not none) == is_given_away
+    }
+  }
+}
+
+test "so is one that agreement would take for the same as what's shown" {
+  (noted, shown) =
+    each(("Gray", "Grey"), ("★", "★"), ("REI", "R.E.I."), ("Bottlecap", "cap bottle"))
+  description = "Thing, {shown}"
+  expect Details { marking: noted }.given_away_by(description, "") == :marking
+}
