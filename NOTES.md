@@ -1,7 +1,6 @@
 # Notes
 
 ## Open questions
-- **Should a find be refused if its public text spells out a detail in another spacing?** Today "Hydro Flask bottle" may be posted with the brand "Hydroflask" withheld, and families can read the brand there. Only agreement allows for spacing, since nothing else was asked to.
 - **Should an apostrophe part words as a hyphen does?** We say no, so "Arcteryx" differs from "Arc'teryx".
 
 ## Rules that always hold
@@ -31,7 +30,7 @@ So that a wrong guess doesn't lead:
 
 ## Other rules that a user would notice
 - Each account needs its own confirmed email address, and that's the only bar to a family opening a second.
-- A find needs at least one withheld detail, and is refused if its public text spells out the whole of one.
+- A find needs at least one withheld detail, and is refused if its public text spells out the whole of one, in any spacing.
 - A find can only be edited while it's on the shelf. Finds and campgrounds are never deleted.
 - A day is refused as "not yet come" only if it hasn't begun anywhere on Earth.
 - A report lists 1 to 12 stays. A stay may still be going on, but must have begun, and at least one must end on or after the day the item was last had.

@@ -39,7 +39,7 @@ Agreement only compares words, so a ranger should read both texts before decidin
 The proofs take Stet's store and sign-in on trust, say nothing of how long a reply takes, and don't cover the page. The rules about saved data cover each change, and not rows that an earlier release saved. Nothing can stop a ranger from hinting at a detail in the public description.
 
 ## What's only checked as it runs
-Only a ranger can set someone else's name. A find is refused if its public text spells out a whole detail, spaced the same way. Both are tested too.
+Only a ranger can set someone else's name. A find is refused if its public text spells out a whole detail, in any spacing. Both are tested too.
 
 ## What's only tested
 `stet test --scripts` covers the rest: lists of guesses and the rest of the agreement score, that each letter is queued and sent, what the screens show, the rest of keeping one family's data from another, who may call what, calls that race, stale screens, lost replies and crashes. One scene goes from a posting to a handover in two worlds that differ only in the withheld details, and expects the same replies and mail in both.

@@ -117,6 +117,27 @@ fn public_words(said: [Word], description: [Word]) -> Set<Word> {
   )
 }
 
+// Returns a topic whose whole answer could be copied from the public text.
+pub fn given_away(withheld: Details, description: Str, place: Str) -> Topic? {
+  // It's only chance if a size 12 shoe is found at site 12.
+  shown =
+    spacing.split(description) + spacing.split(place).filter(word => word.text.to_int() is none)
+  shown_symbols = contradiction.symbols("{description}{place}")
+  Topic.all.first_where(topic => is_shown(withheld.about(topic), shown, shown_symbols))
+}
+
+fn is_shown(detail: Str, shown: [Word], shown_symbols: [Char]) -> Bool {
+  noted = spacing.split(detail)
+  if noted.all(word => word.is_little()) {
+    symbols = contradiction.symbols(detail)
+    return not symbols.is_empty() and symbols.all(symbol => shown_symbols.has(symbol))
+  }
+
+  (public, stems) = (public_words(noted, shown), key_words(shown))
+  key_words(noted.filter(word => not public.has(word)))
+    .all(secret => stems.any(stem => likeness.is_spelled_alike(secret, stem)))
+}
+
 fn is_only_copied(said: [Word], copied: Set<Word>) -> Bool {
   said.any(word => copied.has(word)) and said.all(word => copied.has(word) or word.is_little())
 }

@@ -364,6 +364,15 @@ test "a detail and its denial never agree, but two denials do" (
   expect compare(negative, "I think {negative}", description) is :agrees
 }
 
+expect given_away(Details { color: "Red" }, "A red kite", "") == :color
+expect given_away(Details { color: "Red" }, "A kite, the one that's tattered", "") is none
+expect given_away(Details { marking: "Star on the kite" }, "A kite", "") is none
+expect given_away(Details { brand: "Keen" }, "Sandals", "In a Keen box") == :brand
+expect given_away(Details { special: "12" }, "Sandals", "Site 12") is none
+expect given_away(Details { marking: "'Sam'" }, "Bottle marked Sam", "") == :marking
+expect given_away(Details { marking: "Sam" }, "Bottle marked 'Sam'", "") == :marking
+expect given_away(Details { marking: "A", wear: "-" }, "A T-shirt", "") is none
+
 test "a detail is given away by its words in any spacing, unless it has a secret one too" (
   pieces: Pieces,
 ) {
@@ -372,7 +381,7 @@ test "a detail is given away by its words in any spacing, unless it has a secret
     for (detail, is_given_away) in [(copy noted, true), ("Moose, {noted}", false)] {
       checked = details.Detail.of(detail) else continue
       withheld = Details { brand: checked }
-      expect (withheld.given_away_by(description, place) is not none) == is_given_away
+      expect (given_away(withheld, description, place) is not none) == is_given_away
     }
   }
 }
@@ -381,5 +390,5 @@ test "so is one that agreement would take for the same as what's shown" {
   (noted, shown) =
     each(("Gray", "Grey"), ("★", "★"), ("REI", "R.E.I."), ("Bottlecap", "cap bottle"))
   description = "Thing, {shown}"
-  expect Details { marking: noted }.given_away_by(description, "") == :marking
+  expect given_away(Details { marking: noted }, description, "") == :marking
 }

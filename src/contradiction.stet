@@ -51,7 +51,7 @@ fn changes_a_symbol(noted: Str, answer: Str, description: Str) -> Bool {
   not symbols(noted).is_empty() and symbols(answer).any(symbol => not known.has(symbol))
 }
 
-fn symbols(text: Str) -> List<Char> {
+pub fn symbols(text: Str) -> List<Char> {
   text.chars.list().filter(char => unicode.category(char) is :other_symbol)
 }
 

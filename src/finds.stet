@@ -6,6 +6,7 @@ import server/backend { Now, Staff, Tx }
 import ../share/details { Details }
 import ../share/kinds { Kind }
 import ./access
+import ./agreement
 import ./dates
 import ./find { Find, Notice }
 import ./history
@@ -100,7 +101,7 @@ fn check_posting(db: State, posted: Posting, now: Moment) {
     fail calls.invalid("Note at least one detail to withhold, so that claims can be tested.")
   }
 
-  if withheld.given_away_by(notice.description, notice.place) is some(topic) {
+  if agreement.given_away(withheld, notice.description, notice.place) is some(topic) {
     fail calls.invalid(
       "What families will see gives away the {topic.label.lower_ascii()}. Leave that out.",
       field: "notice.description",
