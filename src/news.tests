@@ -98,3 +98,14 @@ test "a letter that's held up isn't sent if the find can no longer be suggested"
       == if meanwhile is :nothing { rabbit_letters(ann, [turned_up]) } else { [] }
   })
 }
+
+test "a family that reports while its toy is promised to another is mailed when that's undone" {
+  play(() => {
+    park = open_park()
+    (bo, id) = (park.family("bo"), park.post(toy_at(park.pine)))
+    bo.send_claim(id)
+    park.decide(id, "bo", :approve)
+    expect park.family("ann").suggested() == []
+    expect mail_to("ann", () => park.decide(id, "bo", :undo_approval)).contains(turned_up)
+  })
+}
