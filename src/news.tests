@@ -1,8 +1,9 @@
 import calls { Edit }
 import server/scenarios { Checkpoint, checkpoint, last_as_reply, set_peer, wait }
+import ./event { Ruling }
 import ./finds
 import ./main { play }
-import ./park { Family, feb, lost_toy, open_park, toy_at }
+import ./park { Family, Park, feb, lost_toy, open_park, toy_at }
 import ./report { Loss }
 import ./reports
 import ./suggestions
@@ -107,5 +108,38 @@ test "a family that reports while its toy is promised to another is mailed when 
     park.decide(id, "bo", :approve)
     expect park.family("ann").suggested() == []
     expect mail_to("ann", () => park.decide(id, "bo", :undo_approval)).contains(turned_up)
+  })
+}
+
+type Step = rule(Ruling) | set_retired(Bool) | redate(is_too_early: Bool)
+
+// Bo is the one who claimed it.
+fn take_step(park: Park, id: Str, step: Step) {
+  match step {
+    :rule(ruling) => park.decide(id, "bo", ruling)
+    :set_retired(is_retired) => park.set_retired(id, is_retired)
+    :redate(is_too_early) => {
+      edited = toy_at(park.pine, day: if is_too_early { 26 } else { 28 })
+      _ = park.rita.send(
+        Server.finds.update(id, Edit.of(park.rita.send(Server.finds.posting(id)), edited))
+      )
+    }
+  }
+}
+
+test "whatever rangers do to a find, a family is mailed just when it joins their list" (
+  steps: List<Step>,
+) {
+  set_time_limit(120s)
+  play(() => {
+    park = open_park()
+    (ann, bo, id) = (park.family("ann"), park.family("bo"), park.post(toy_at(park.pine)))
+    bo.send_claim(id)
+    for step in steps.first_items(12) {
+      before = ann.suggested()
+      letter = mail_to("ann", () => take_step(park, id, step) catch e { expect e.kind is :invalid })
+      has_joined = before.is_empty() and not ann.suggested().is_empty()
+      expect letter.cut('\n').0 == if has_joined { turned_up } else { "" }
+    }
   })
 }
