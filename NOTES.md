@@ -51,4 +51,4 @@ So that a wrong guess doesn't lead:
 - A decision is refused if the find or its claims have changed since the ranger's screen showed them.
 - Approving a claim ends that report's search, and shows other claimants "No longer available". An approval can be undone until the handover, which puts all of them back to waiting.
 - A find that's donated, thrown away or posted by mistake is retired, and can be put back.
-- A family is emailed when a new or corrected find joins its short list, when a ranger rules on its claim, and when a find that it claimed is retired or handed to someone else. A letter that's held up says how things stand when it's sent, and a suggestion is dropped if the find no longer fits, or the family has since claimed it or set it aside. Rangers can't add words of their own, which might give a detail away.
+- A family is emailed when a find joins its short list by being posted, corrected or put back on the shelf, when a ranger rules on its claim, and when a find that it claimed is retired or handed to someone else. A letter that's held up says how things stand when it's sent, and a suggestion is dropped if the find no longer fits, or the family has since claimed it or set it aside. Rangers can't add words of their own, which might give a detail away.

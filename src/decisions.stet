@@ -48,6 +48,8 @@ export mutation decide(
   } else {
     news.tell(edit tx, [saved.report_id], id)
   }
+
+  if ruling is :undo_approval { news.tell(edit tx, news.audience(db, staff, id), id) }
 }
 
 fn why_not(db: State, status: Status, outcome: Outcome) -> Text {
@@ -77,5 +79,9 @@ export mutation set_retired(
   seen.check_unchanged(cases.version(db, staff, id))
   db.finds.put(id, Find { ..found, status: if is_retired { :retired } else { :held } })
   history.record(edit db, edit tx, id, if is_retired { :retired } else { :restored })
-  news.tell(edit tx, news.unlucky(db, staff, id), id)
+  if is_retired {
+    news.tell(edit tx, news.unlucky(db, staff, id), id)
+  } else if found.status is :retired {
+    news.tell(edit tx, news.audience(db, staff, id), id)
+  }
 }
