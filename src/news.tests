@@ -143,3 +143,20 @@ test "whatever rangers do to a find, a family is mailed just when it joins their
     }
   })
 }
+
+test "a letter about a claim leads to the report that the claim is on" {
+  play(() => {
+    park = open_park()
+    ann = park.family("ann")
+    other_report = ann.client.send(Server.reports.add(lost_toy(park.pine)))
+    set_peer("smtp", :down)
+    id = park.post(toy_at(park.pine))
+    ann.send_claim(id)
+    park.decide(id, "ann", :approve)
+    since = checkpoint()
+    set_peer("smtp", :ok)
+    wait(1h)
+    expect letters_to("ann", since).has(rabbit_letters(ann, [approved])[0])
+    expect letters_to("ann", since).filter(it => it.contains(other_report)) == []
+  })
+}
