@@ -117,9 +117,9 @@ pub fn write_letter(db: State, report_id: Text, find_id: Text) -> Letter? {
   campground = access.known_campground(db, notice.campground_id)
   key = (copy find_id, copy saved.family_id)
   opening: Text = if db.claims.get(key) is some(sent) {
+    // They may have claimed it, perhaps for another lost item, before the news of it could be sent.
+    if sent.report_id != report_id { return none }
     outcome = access.outcome_of(db, key, sent)
-
-    // They may have claimed it before the news of the find could be sent.
     if outcome is :waiting and not history.has_ruling(db, find_id, saved.family_id) { return none }
     try about_claim(outcome, campground.pickup)
   } else {
