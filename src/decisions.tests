@@ -30,6 +30,21 @@ test "two rangers approve different families at once, and exactly one gets the f
   })
 }
 
+test "two rangers give one lost item two finds at once, and the slower has to look again" {
+  play(() => {
+    park = open_park()
+    (ann, toy) = (park.family("ann"), toy_at(park.pine))
+    (ids, rangers) = ([park.post(toy), park.post(toy)], [copy park.rita, copy park.head])
+    for id in ids { ann.send_claim(id) }
+    approvals = ids.map(id => park.ruling(id, "ann", :approve))
+    simulate(only: [], () => {
+      replies = tasks.map_index(2, i => rangers[i].post_call(approvals[i]))
+      expect ann.outcomes().count(it => it is :approved) == 1
+      expect replies.count(reply => reply.contains("changed_elsewhere")) == 1
+    })
+  })
+}
+
 type Rival = withdrawal | decline | retirement | undo
 
 // Each rival races an approval, apart from the undo, which races the handover.
