@@ -1,6 +1,7 @@
 import calls { Edit }
 import test_tabs { css }
 import server/scenarios
+import ./claims
 import ./desk
 import ./event
 import ./main { play }
@@ -103,6 +104,51 @@ test "a ranger is warned once a family has been given another find for the same 
     // The find that they were given is no reason for a warning on its own screen.
     tab.visit("/finds/{given}")
     expect tab.texts(css(".outcome")) == ["Back home"] and not tab.is_visible(warning)
+  })
+}
+
+type Move = rule(event.Ruling) | withdraw | renew | set_retired(Bool)
+
+data Step { is_on_other_find: Bool, is_by_bo: Bool, move: Move }
+
+// A family's other claims only matter to a decision once one of them is approved.
+fn grounds(shown: Case, any_version: Version) -> Case {
+  var kept = Case { ..shown, version: any_version }
+  for edit it in kept.claimants {
+    is_warned = it.other_claims.any(other => other is :approved | :collected)
+    it.other_claims = if is_warned { [:approved] } else { [] }
+  }
+
+  kept
+}
+
+test "a screen goes stale just when something that it shows for a decision changes" (
+  steps: List<Step>,
+) {
+  set_time_limit(120s)
+  play(() => {
+    park = open_park()
+    ((ann, bo, watched), other) = (park.contested_find(), park.post(toy_at(park.pine)))
+    ann.send_claim(other)
+    bo.send_claim(other)
+    for step in steps.first_items(12) {
+      (before, id) = (park.case(watched), if step.is_on_other_find { other } else { watched })
+      (name, client) = if step.is_by_bo { ("bo", copy bo.client) } else { ("ann", copy ann.client) }
+      {
+        match step.move {
+          :rule(ruling) => park.decide(id, name, ruling)
+          :withdraw => client.send(Server.claims.withdraw(id))
+          :renew => client.send(Server.claims.renew(id))
+          :set_retired(is_retired) => park.set_retired(id, is_retired)
+        }
+      } catch e {
+        expect e.kind is :invalid
+      }
+
+      after = park.case(watched)
+      is_unchanged = grounds(after, after.version) == grounds(before, after.version)
+      expect (after.version == before.version) == is_unchanged
+    }
   })
 }
 
