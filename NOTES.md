@@ -48,7 +48,7 @@ So that a wrong guess doesn't lead:
 - Words that one side runs together, and the other parts by spaces, dots or hyphens, are the same words. They have to be spelled exactly, but for a plural: a slip is only forgiven in a word that both sides space alike. Two numbers are never run together, and words of the public description earn nothing in any spacing or order.
 - Little words alone don't spell another word, so "in a" isn't "Ina". The exception is an answer that's the whole detail spaced another way, as "AT" is for "A.T.".
 - A find's kind can't change once it has a claim. Rangers see each claimant's name and email address.
-- A decision is refused if the find or its claims have changed since the ranger's screen showed them.
+- A decision is refused if the find or its claims have changed since the ranger's screen showed them, or if one of its claimants has since been given another find for the same item. A ranger who has seen that warning may still approve.
 - Approving a claim ends that report's search, and shows other claimants "No longer available". An approval can be undone until the handover, which puts all of them back to waiting.
 - A find that's donated, thrown away or posted by mistake is retired, and can be put back.
 - A family is emailed when a find joins its short list by being posted, corrected or put back on the shelf, when a ranger rules on its claim, and when a find that it claimed is retired or handed to someone else. A letter that's held up says how things stand when it's sent, and a suggestion is dropped if the find no longer fits, or the family has since claimed it or set it aside. Rangers can't add words of their own, which might give a detail away.

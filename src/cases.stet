@@ -23,8 +23,10 @@ pub data Claimant {
   other_claims: List<Outcome>,  // These are for the same lost item.
 }
 
-// What a decision rests on. It changes with each edit, decision, new claim and withdrawal.
-pub data Version { find_id: Text, event_count: Int, standings: List<Standing> }
+// What a decision rests on. It changes with each edit, decision, new claim and withdrawal, and when
+// a claimant is given another find for the same lost item.
+pub data Version { find_id: Text, event_count: Int, claims: List<ClaimVersion> }
+pub data ClaimVersion { standing: Standing, is_given_another: Bool }
 
 pub data Case {
   find: ListedFind,
@@ -45,8 +47,18 @@ export query one(staff: Staff, db: State, id: Text) -> Case {
 }
 
 pub fn version(db: State, staff: Staff, find_id: Str) -> Version {
-  standings = access.claims_on(db, staff, find_id).map(((_, saved)) => saved.standing)
-  Version { find_id, event_count: db.events.count_under(find_id), standings }
+  claims = access.claims_on(db, staff, find_id).map(((key, saved)) => ClaimVersion {
+    standing: saved.standing,
+    is_given_another: other_claims(db, key, saved).any(it => it is :approved | :collected),
+  })
+
+  Version { find_id, event_count: db.events.count_under(find_id), claims }
+}
+
+fn other_claims(db: State, key: ClaimKey, saved: Claim) -> List<Outcome> {
+  access.claims_for_report(db, saved.report_id)
+    .filter(((other_key, _)) => other_key != key)
+    .map(((other_key, other)) => access.outcome_of(db, other_key, other))
 }
 
 // Those who are still in the running come first, and then those who agree best.
@@ -66,7 +78,6 @@ fn claimant(db: State, staff: Staff, key: ClaimKey, saved: Claim) -> Claimant {
   (find_id, family_id) = key
   notice = access.find(db, staff, find_id).notice
   said = access.statement(db, User.of_staff(staff), key) else panic("rangers may read every claim")
-  others = access.claims_for_report(db, saved.report_id).filter(((other, _)) => other != key)
   Claimant {
     family_id,
     name: account.name_of(db, family_id),
@@ -84,6 +95,6 @@ fn claimant(db: State, staff: Staff, key: ClaimKey, saved: Claim) -> Claimant {
     } else {
       none
     },
-    other_claims: others.map(((other_key, other)) => access.outcome_of(db, other_key, other)),
+    other_claims: other_claims(db, key, saved),
   }
 }
