@@ -41,7 +41,7 @@ So that a wrong guess doesn't lead:
 - A claim keeps the trip as it was when it was sent. It can be withdrawn until a ranger decides it, and sent again only with the same answers. Closing a report withdraws its undecided claims.
 - Agreement is a guide, and decides nothing. Each noted detail has an equal share of 100%, and a close answer earns half of its share. Claims are scored when they're shown, so older ones follow today's rules.
 - Little words such as "the", and those of the public description, don't count and earn nothing. An answer with only some of the words that count is close, however long the detail is. So is a neighboring shade, a denial or a list of guesses.
-- A denial is a word such as "no", "never" or "isn't" that only one side has. It counts even if the public description has it too, unless the same word follows it there.
+- A denial is a word such as "no", "never" or "isn't" that only one side has. It counts even if the public description has it too, unless it denies the same word there.
 - A word of six letters or more, in any alphabet, may have one letter wrong, added or left out, unless the noted word has a digit. One word of the detail is never taken for a slip of another, so "Daniel" is only close to "Daniel and Daniela".
 - An answer is a list of guesses if it has the word "or" and the noted detail doesn't, if it adds a color or a number, or if it has more other words that count than right ones.
 - A number has to be given whole, so 5 and 5.1 are only close to 1.5. If the noted detail has a one-letter word or a symbol, an answer that brings in another is only close too. A symbol or the letter A may still be left out.

@@ -335,6 +335,7 @@ test "a denial is close, however it's worded and whatever the description says" 
     is :close
   expect compare("Stickers", "No stickers", "Bottle with no lid") is :close
   expect compare("No stickers", "Stickers", "Bottle with no lid") is :close
+  expect compare("Stickers", "None of the stickers", "Tent with none of its pegs") is :close
 }
 
 table Denial | text: Str {

@@ -76,9 +76,10 @@ fn adds_a_denial(said: [Word], other: [Word], description: [Word]) -> Bool {
 
 // If the description says "no lid", then that's public, but "no stickers" isn't.
 fn denials(said: [Word], description: [Word]) -> List<Word> {
-  public = description.map(word => word.text)
+  public = description.filter(word => not word.is_little()).map(word => word.text)
   said.filter(word => {
-    is_public = said.get(word.at + 1) is some(next) and has_run(public, [word.text, next.text])
+    denied = said[word.at + 1..].first_where(next => not next.is_little())
+    is_public = denied is some(next) and has_run(public, [word.text, next.text])
     is_denial(word, said) and not is_public
   })
 }
