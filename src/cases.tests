@@ -1,11 +1,13 @@
 import calls { Edit }
 import test_tabs { css }
+import time
 import server/scenarios
+import ./account { joined }
 import ./claims
 import ./desk
 import ./event
 import ./main { play }
-import ./park { lost_toy, open_park, toy_at }
+import ./park { Family, lost_toy, open_park, toy_at }
 import ./reports
 import ./find
 
@@ -149,6 +151,20 @@ test "a screen goes stale just when something that it shows for a decision chang
       is_unchanged = grounds(after, after.version) == grounds(before, after.version)
       expect (after.version == before.version) == is_unchanged
     }
+  })
+}
+
+test "a stay that runs for years doesn't pass for a weekend" with test_tabs {
+  play(() => {
+    (park, client) = (open_park(), joined("ann"))
+    var lost = lost_toy(park.pine)
+    lost.stays[0].arrived = time.Date.of(2020, 2, 26) else panic("that's a date")
+    lost.stays[0].left = time.Date.of(2099, 2, 28) else panic("that's a date")
+    id = park.post(toy_at(park.pine))
+    Family { report_id: client.send(Server.reports.add(lost)), client }.send_claim(id)
+    tab = park.rita.open_tab("/finds/{id}")
+    tab.click(css(".claimant summary"))
+    expect tab.texts(css(".claimant .trail small")) == ["Feb 26, 2020 to Feb 28, 2099"]
   })
 }
 
