@@ -1,8 +1,11 @@
 import test_tabs { BrowserTab, css }
+import time
 import server/scenarios { becomes_true }
 import ./account { joined }
 import ./main { play }
-import ./park { open_park, toy_at }
+import ./park { lost_toy, open_park, toy_at }
+import ./report { Stay }
+import ./reports
 
 with scenarios
 
@@ -94,5 +97,30 @@ test "a family removes a stay, and one that ends on the last-had day still count
     tab.click("Remove stay 2")
     tab.click("Look for it")
     expect tab.texts(css(".trail li > *")) == ["Pine Flat", "Feb 21 to Feb 24"]
+  })
+}
+
+test "a stay's years are shown unless both are that of the last-had day" with test_tabs {
+  (arrived, left) = (each(2025, 2026, 2027), each(2026, 2027, 2028))
+  if left < arrived { return }
+  play(() => {
+    (park, ann) = (open_park(), joined("ann"))
+    var lost = lost_toy(park.lake)
+    lost.stays.push(Stay {
+      id: 0,
+      campground_id: park.pine,
+      arrived: time.Date.of(arrived, 1, 2) else panic("that's a date"),
+      left: time.Date.of(left, 1, 4) else panic("that's a date"),
+    })
+
+    tab = ann.open_tab("/reports/{ann.send(Server.reports.add(lost))}")
+    dates: Text = if arrived == 2027 and left == 2027 {
+      "Jan 2 to Jan 4"
+    } else {
+      "Jan 2, {arrived} to Jan 4, {left}"
+    }
+
+    note = if left < 2027 { ", before it went missing" } else { "" }
+    expect tab.texts(css(".trail small")) == ["{dates}{note}", "Feb 26 to Feb 28"]
   })
 }
