@@ -10,7 +10,11 @@ pub view TripLine(trip: Trip) {
       <li class.faded={is_ruled_out}>
         <strong>{place_text(stop.campground, stop.site)}</strong>
         <small>
-          "{locale.date(stop.arrived, :month_and_day)} to {locale.date(stop.left, :month_and_day)}"
+          if stop.arrived.year == trip.last_had.year and stop.left.year == trip.last_had.year {
+            "{locale.date(stop.arrived, :month_and_day)} to {locale.date(stop.left, :month_and_day)}"
+          } else {
+            "{locale.date(stop.arrived)} to {locale.date(stop.left)}"
+          }
           if is_ruled_out { ", before it went missing" }
         </small>
       </li>
