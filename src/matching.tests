@@ -65,3 +65,8 @@ test "days are counted from the later of two stays at one campground" {
 
 expect is_same_site("#14", "Site 14, under the table") and is_same_site("site a14", "A-14")
 expect not is_same_site("A-14", "B-14") and not is_same_site("", "Showers")
+
+test "loop A isn't loop B" {
+  expect not is_same_site("A 14", "B 14")
+  expect not is_same_site("Loop A, site 14", "Loop B, site 14")
+}
