@@ -120,7 +120,7 @@ test "a stay's years are shown unless both are that of the last-had day" with te
       "Jan 2, {arrived} to Jan 4, {left}"
     }
 
-    note = if left < 2027 { ", before it went missing" } else { "" }
+    note = if left < 2028 { ", before it went missing" } else { "" }
     expect tab.texts(css(".trail small")) == ["{dates}{note}", "Feb 26 to Feb 28"]
   })
 }
