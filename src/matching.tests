@@ -70,3 +70,15 @@ test "loop A isn't loop B" {
   expect not is_same_site("A 14", "B 14")
   expect not is_same_site("Loop A, site 14", "Loop B, site 14")
 }
+
+test "a site is its own, and not one with the same number in another loop" {
+  letter = "{Char(each(u8('A')..=u8('Z')))}"
+  for form in ["_ 14", "_14", "_-14", "Loop _ site 14", "Site 14, loop _", "14 _"] {
+    for theirs in [form.replace("_", letter), form.replace("_", letter).lower_ascii()] {
+      for other in ["A", "B", "I", "S", letter] {
+        place = "{form.replace("_", other)}, under a table"
+        expect is_same_site(theirs, place) == (other == letter)
+      }
+    }
+  }
+}
