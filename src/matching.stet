@@ -4,6 +4,7 @@ import time
 import ../share/words
 import ./find { Notice }
 import ./report { Loss, Stay }
+import ./spacing { Word }
 
 const short_list_size = 5
 
@@ -126,5 +127,18 @@ fn is_same_site(site: Str, place: Str) -> Bool {
 
 // Hyphens are dropped so that A-14 is the same site as A14.
 fn site_words(text: Str) -> List<Text> {
-  words.key_words(text.replace("-", "")).filter(word => word != "site" and word != "campsite")
+  said = spacing.split(text.replace("-", ""))
+  said
+    .filter(word => not word.is_little() or names_a_loop(word, said.get(word.at + 1)))
+    .map(word => words.singular(word.text))
+    .filter(word => not is_site(word))
 }
+
+// A is a little word in "under a table", but not in "A 14" or "loop A".
+fn names_a_loop(word: Word, next: read Word?) -> Bool {
+  if word.text.size > 1 { return false }
+  after = next else return true
+  not after.may_join_previous or is_site(after.text) or after.text.to_int() is not none
+}
+
+fn is_site(word: Str) -> Bool { word is "site" | "campsite" }
