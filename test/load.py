@@ -1,0 +1,108 @@
+#!/usr/bin/env python3
+"""Checks on the built server that one family can't make the rangers' work crawl.
+
+Anyone can join, a request is stopped after 10 s of work, and no other change is saved while a find
+is being posted. Times are only compared with each other, so that a slow machine passes too.
+"""
+import contextlib, http.client, json, os, re, subprocess, sys, tempfile, time, uuid
+
+PORT = int(os.environ["PORT"])
+PASSWORD = "a-password"
+
+
+class Client:
+    def __init__(self):
+        self.connection, self.cookie = http.client.HTTPConnection("127.0.0.1", PORT, timeout=60), ""
+
+    def call(self, route, **arguments):
+        self.connection.request("POST", f"/_calls/{route}", json.dumps(arguments), {
+            "content-type": "application/json",
+            "cookie": self.cookie,
+            "idempotency-key": str(uuid.uuid4()),
+        })
+        reply = self.connection.getresponse()
+        body = reply.read()
+        assert reply.status == 200, f"{route}: {reply.status} {body}"
+        self.cookie = reply.getheader("set-cookie", self.cookie).split(";")[0]
+        return json.loads(body)
+
+    # The quickest of several is the one that other programs disturbed least.
+    def seconds_for(self, route, **arguments):
+        times = []
+        for _ in range(5):
+            start = time.monotonic()
+            self.call(route, **arguments)
+            times.append(time.monotonic() - start)
+        return min(times)
+
+
+def wait_for(log, pattern):
+    for _ in range(600):
+        with open(log) as lines:
+            if found := re.search(pattern, lines.read()):
+                return found.group(1)
+        time.sleep(0.1)
+    sys.exit(f"the server never logged {pattern}")
+
+
+# Gives a head ranger and a family, on a new server.
+@contextlib.contextmanager
+def new_park():
+    with tempfile.TemporaryDirectory() as folder, open(f"{folder}/log", "w") as log:
+        settings = dict(os.environ, DATA=f"{folder}/data", SMTP="log")
+        settings.update(ADMIN_EMAIL="admin@example.com", ADMIN_PASSWORD=PASSWORD)
+        server = subprocess.Popen([os.environ["PROGRAM"]], env=settings, stdout=log, stderr=log)
+        try:
+            wait_for(log.name, "(listening)")
+            ranger, family = Client(), Client()
+            ranger.call("account/sign_in", email="admin@example.com", password=PASSWORD)
+            account = dict(name="Ann", email="ann@example.com", password=PASSWORD)
+            family.call("account/join", code=None, **account)
+            code = wait_for(log.name, r"mail: +(\w{4}-\w{4}-\w{4})\n")
+            family.call("account/join", code=code, **account)
+            yield ranger, family
+        finally:
+            server.terminate()
+            server.wait()
+
+
+# One family has all 20 reports. It claims half of the finds, and sets the rest aside.
+def measure(find_count, is_largest):
+    def text(usual, length):
+        return " ".join(chr(0x4E00 + i) for i in range(length // 2)) if is_largest else usual
+
+    topics = ["color", "brand", "marking", "wear", "special"]
+    with new_park() as (ranger, family):
+        camp = ranger.call("campgrounds/add", campground=dict(name="Pine Flat", pickup="Kiosk"))
+        notice = dict(kind="toy", description="Stuffed rabbit", place="Site 14")
+        notice.update(campground_id=camp, found_on="2020-02-28")
+        posted = dict(notice=notice, withheld={topic: "Mia on the tag" for topic in topics})
+        finds = [ranger.call("finds/post", posted=posted) for _ in range(find_count)]
+
+        stay = dict(campground_id=camp, site=text("14", 60), arrived="2020-02-26", left="2020-02-28")
+        stays = [dict(stay, id=i) for i in range(12 if is_largest else 1)]
+        lost = dict(kind="toy", title=text("Toy rabbit", 60), last_had="2020-02-27", stays=stays)
+        report = [family.call("reports/add", lost=lost) for _ in range(20)][0]
+        answers = {topic: text("Leo on the tag", 120) for topic in topics}
+        for find in finds[::2]:
+            family.call("claims/send", report_id=report, find_id=find, answers=answers)
+        for find in finds[1::2]:
+            family.call("suggestions/dismiss", report_id=report, find_id=find)
+
+        return {
+            "desk/today": ranger.seconds_for("desk/today"),
+            "finds/post": ranger.seconds_for("finds/post", posted=posted),
+        }
+
+
+def is_within(factor, route, before, after, change):
+    print(f"{route}: {before[route] * 1000:.0f} ms, and {after[route] * 1000:.0f} ms {change}")
+    return after[route] <= factor * before[route] + 0.02
+
+
+usual, largest, busy = measure(600, False), measure(600, True), measure(3000, False)
+results = [
+    is_within(10, "finds/post", usual, largest, "with the largest reports"),
+    is_within(12, "desk/today", usual, busy, "with five times the finds and claims"),
+]
+sys.exit(0 if all(results) else "one family can slow the rangers down")
