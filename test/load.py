@@ -1,5 +1,5 @@
 #!/usr/bin/env python3
-"""Checks on the built server that one family can't make the rangers' work crawl.
+"""Checks on the built server that one family can't make it crawl.
 
 Anyone can join, a request is stopped after 10 s of work, and no other change is saved while a find
 is being posted. Times are only compared with each other, so that a slow machine passes too.
@@ -89,20 +89,28 @@ def measure(find_count, is_largest):
         for find in finds[1::2]:
             family.call("suggestions/dismiss", report_id=report, find_id=find)
 
-        return {
-            "desk/today": ranger.seconds_for("desk/today"),
-            "finds/post": ranger.seconds_for("finds/post", posted=posted),
-        }
+        # These are the calls that go through more than a few rows.
+        calls = [
+            (ranger, "cases/one", dict(id=finds[0])),
+            (ranger, "desk/missing", {}),
+            (ranger, "desk/today", {}),
+            (ranger, "finds/list", {}),
+            (ranger, "finds/post", dict(posted=posted)),
+            (family, "searches/mine", {}),
+            (family, "searches/one", dict(id=report)),
+        ]
+        return {route: who.seconds_for(route, **arguments) for who, route, arguments in calls}
 
 
-def is_within(factor, route, before, after, change):
-    print(f"{route}: {before[route] * 1000:.0f} ms, and {after[route] * 1000:.0f} ms {change}")
-    return after[route] <= factor * before[route] + 0.02
+usual = measure(600, is_largest=False)
+is_slow = False
+for change, times in [
+    ("the largest reports", measure(600, is_largest=True)),
+    ("five times the finds and claims", measure(3000, is_largest=False)),
+]:
+    for route, seconds in times.items():
+        if seconds > 12 * usual[route] + 0.03:
+            print(f"{route} takes {usual[route]:.3f} s, but {seconds:.3f} s with {change}")
+            is_slow = True
 
-
-usual, largest, busy = measure(600, False), measure(600, True), measure(3000, False)
-results = [
-    is_within(10, "finds/post", usual, largest, "with the largest reports"),
-    is_within(12, "desk/today", usual, busy, "with five times the finds and claims"),
-]
-sys.exit(0 if all(results) else "one family can slow the rangers down")
+sys.exit(is_slow)
