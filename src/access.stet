@@ -90,8 +90,9 @@ pub fn candidates(db: State, report_id: Str, saved: Report) -> List<Candidate> {
 
   if not is_looking(db, report_id, saved) { return [] }
   shelf = db.finds.all_with_key(it => it.shelf, saved.loss.kind.name).to_list()
+  dismissed = Set.of(saved.dismissed)
   shelf
-    .filter(((id, _)) => not saved.dismissed.has(id) and not db.claims.has((id, saved.family_id)))
+    .filter(((id, _)) => not dismissed.has(id) and not db.claims.has((id, saved.family_id)))
     .map(((id, found)) => Candidate { find_id: id, notice: found.notice })
 }
 

@@ -44,7 +44,8 @@ pub fn short_list(loss: Loss, candidates: [Candidate]) -> List<Candidate> {
   }
 
   var possible = candidates.filter(it => could_be_theirs(loss, it.notice))
-  possible.sort_by(it => clues(loss, it.notice).rank())
+  wording = wording_of(loss)
+  possible.sort_by(it => clues_from(loss, wording, it.notice).rank())
   spec ranked = possible
   prove every later in 0..ranked.size {
     every earlier in 0..later {
@@ -101,13 +102,27 @@ pub proof fn true_owner_is_never_ruled_out(
   claim could_be_theirs(loss, notice)
 }
 
-pub fn clues(loss: Loss, notice: Notice) -> Clues {
-  stays = loss.stays.filter(stay => could_leave(stay, loss.last_had, notice))
-  last_left = stays.map(stay => stay.left).max() else loss.last_had
-  described = words.key_words(notice.description)
+// A report's words, which are picked out once and not for each find. `sites` has each stay's.
+data Wording { title: List<Text>, sites: List<List<Text>> }
+
+fn wording_of(loss: Loss) -> Wording {
+  Wording { title: words.key_words(loss.title), sites: loss.stays.map(it => site_words(it.site)) }
+}
+
+pub fn clues(loss: Loss, notice: Notice) -> Clues { clues_from(loss, wording_of(loss), notice) }
+
+fn clues_from(loss: Loss, wording: Wording, notice: Notice) -> Clues {
+  (described, found_at) = (words.key_words(notice.description), site_words(notice.place))
+  var last_left = loss.last_had, is_at_their_site = false
+  for i, stay in loss.stays {
+    if not could_leave(stay, loss.last_had, notice) { continue }
+    last_left = max(last_left, stay.left)
+    if is_same_site(wording.sites[i], found_at) { is_at_their_site = true }
+  }
+
   Clues {
-    is_at_their_site: stays.any(stay => is_same_site(stay.site, notice.place)),
-    shared_words: words.key_words(loss.title).count(word => described.has(word)),
+    is_at_their_site,
+    shared_words: wording.title.count(word => described.has(word)),
     days_after_leaving: Int(notice.found_on.day_number()) - last_left.day_number(),
   }
 }
@@ -119,9 +134,7 @@ fn Clues.rank(self) -> (Int, Int) {
 }
 
 // People write the same site as "14", "#14" and "Site 14, under the table".
-fn is_same_site(site: Str, place: Str) -> Bool {
-  theirs = site_words(site)
-  found_at = site_words(place)
+fn is_same_site(theirs: [Text], found_at: [Text]) -> Bool {
   not theirs.is_empty() and theirs.all(word => found_at.has(word))
 }
 

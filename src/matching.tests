@@ -63,12 +63,14 @@ test "days are counted from the later of two stays at one campground" {
   expect clues(loss, toy_at("pine", day: 10).notice).days_after_leaving == 7
 }
 
-expect is_same_site("#14", "Site 14, under the table") and is_same_site("site a14", "A-14")
-expect not is_same_site("A-14", "B-14") and not is_same_site("", "Showers")
+fn is_at_site(site: Str, place: Str) -> Bool { is_same_site(site_words(site), site_words(place)) }
+
+expect is_at_site("#14", "Site 14, under the table") and is_at_site("site a14", "A-14")
+expect not is_at_site("A-14", "B-14") and not is_at_site("", "Showers")
 
 test "loop A isn't loop B" {
-  expect not is_same_site("A 14", "B 14")
-  expect not is_same_site("Loop A, site 14", "Loop B, site 14")
+  expect not is_at_site("A 14", "B 14")
+  expect not is_at_site("Loop A, site 14", "Loop B, site 14")
 }
 
 test "a site is its own, and not one with the same number in another loop" {
@@ -77,8 +79,16 @@ test "a site is its own, and not one with the same number in another loop" {
     for theirs in [form.replace("_", letter), form.replace("_", letter).lower_ascii()] {
       for other in ["A", "B", "I", "S", letter] {
         place = "{form.replace("_", other)}, under a table"
-        expect is_same_site(theirs, place) == (other == letter)
+        expect is_at_site(theirs, place) == (other == letter)
       }
     }
   }
+}
+
+test "their site only counts at the campground where they had it" {
+  stays: List<Stay> = [stay_at("lake", 24, 27, site: "14"), stay_at("pine", 27, 28, site: "9")]
+  loss = Loss { ..lost_toy("pine"), stays }
+  expect clues(loss, toy_at("lake").notice).is_at_their_site
+  expect not clues(loss, toy_at("pine").notice).is_at_their_site
+  expect clues(loss, toy_at("pine", place: "Site 9").notice).is_at_their_site
 }
