@@ -4,7 +4,7 @@ import ../share/details { Details }
 import ./access
 import ./account
 import ./agreement { Agreement }
-import ./family_claim { Claim, ClaimKey, Outcome, Standing }
+import ./family_claim { Claim, ClaimKey, Outcome, Standing, Statement }
 import ./finds { ListedFind }
 import ./history
 import ./matching { Clues }
@@ -40,7 +40,7 @@ export query one(staff: Staff, db: State, id: Text) -> Case {
   Case {
     find: finds.listed(db, staff, id, access.find(db, staff, id)),
     withheld: access.withheld(db, staff, id),
-    claimants: claimants(db, staff, id),
+    claimants: ranking(db, staff, id).map(it => claimant(db, staff, id, it)),
     history: history.newest_first(db, staff, id),
     version: version(db, staff, id),
   }
@@ -61,34 +61,45 @@ fn other_claims(db: State, key: ClaimKey, saved: Claim) -> List<Outcome> {
     .map(((other_key, other)) => access.outcome_of(db, other_key, other))
 }
 
-// Those who are still in the running come first, and then those who agree best.
-pub fn claimants(db: State, staff: Staff, find_id: Str) -> List<Claimant> {
-  var all = List<Claimant>()
-  for (key, saved) in access.claims_on(db, staff, find_id) {
-    all.push(claimant(db, staff, key, saved))
-  }
+pub data Ranked { family_id: Text, saved: Claim, outcome: Outcome, agreement: Agreement }
+
+// Those who are still in the running come first, and then those who agree best. The desk calls this
+// for every find, so it mustn't look at any other's claims.
+pub fn ranking(db: State, staff: Staff, find_id: Str) -> List<Ranked> {
+  withheld = access.withheld(db, staff, find_id)
+  description = access.find(db, staff, find_id).notice.description
+  var all = access.claims_on(db, staff, find_id).map(((key, saved)) => Ranked {
+    family_id: key.1,
+    outcome: access.outcome_of(db, key, saved),
+    agreement: agreement.between(withheld, statement(db, staff, key).answers, description),
+    saved,
+  })
 
   all.sort_by(
-    it => (it.outcome is :declined | :withdrawn | :unavailable, -it.agreement.percent, it.sent_at)
+    it => (
+      it.outcome is :declined | :withdrawn | :unavailable,
+      -it.agreement.percent,
+      it.saved.sent_at,
+    )
   )
   all
 }
 
-fn claimant(db: State, staff: Staff, key: ClaimKey, saved: Claim) -> Claimant {
-  (find_id, family_id) = key
-  notice = access.find(db, staff, find_id).notice
-  said = access.statement(db, User.of_staff(staff), key) else panic("rangers may read every claim")
+fn statement(db: State, staff: Staff, key: ClaimKey) -> Statement {
+  access.statement(db, User.of_staff(staff), key) else panic("rangers may read every claim")
+}
+
+fn claimant(db: State, staff: Staff, find_id: Str, ranked: Ranked) -> Claimant {
+  Ranked { family_id, saved, outcome, agreement } = ranked
+  key = (Text(find_id), copy family_id)
+  (notice, said) = (access.find(db, staff, find_id).notice, statement(db, staff, key))
   Claimant {
     family_id,
     name: account.name_of(db, family_id),
     email: said.email,
     sent_at: saved.sent_at,
-    outcome: access.outcome_of(db, key, saved),
-    agreement: agreement.between(
-      access.withheld(db, staff, find_id),
-      said.answers,
-      notice.description,
-    ),
+    outcome,
+    agreement,
     trip: trip.of(db, said.loss),
     clues: if matching.could_be_theirs(said.loss, notice) {
       matching.clues(said.loss, notice)

@@ -38,7 +38,8 @@ fn numbers(text: Str) -> List<List<Text>> {
 }
 
 fn parts_of(number: [Char]) -> List<Text> {
-  number.chunks_by(char => char.is_digit())
+  number
+    .chunks_by(char => char.is_digit())
     .map(part => words.text_of(part.filter(is_numeral)))
     .filter(part => not part.is_empty())
 }
@@ -58,8 +59,9 @@ pub fn symbols(text: Str) -> List<Char> {
 // The noted initial may be a little word, as A is, or come twice, as in J.J.
 fn changes_an_initial(noted: [Word], answer: [Word], description: [Word]) -> Bool {
   if not noted.any(is_one_letter) or spacing.is_respaced(noted, answer) { return false }
-  known = (spacing.overlaps(answer, noted) + spacing.overlaps(answer, description))
-    .flat_map(it => it.first)
+  known = (spacing.overlaps(answer, noted) + spacing.overlaps(answer, description)).flat_map(
+    it => it.first
+  )
   answer.any(word => is_one_letter(word) and not word.is_little() and not known.has(word))
 }
 

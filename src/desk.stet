@@ -38,11 +38,11 @@ export query today(staff: Staff, db: State) -> Desk {
 
 fn chores(db: State, staff: Staff, claimed: [ListedFind]) -> List<Chore> {
   claimed.map(listed => {
-    running = cases.claimants(db, staff, listed.id).filter(it => it.outcome is :waiting | :approved)
+    running = cases.ranking(db, staff, listed.id).filter(it => it.outcome is :waiting | :approved)
     leader = running.first() else panic("its stage says that it has a claim")
     Chore {
       find: listed,
-      family: leader.name,
+      family: account.name_of(db, leader.family_id),
       percent: leader.agreement.percent,
       rival_count: running.size - 1,
     }
