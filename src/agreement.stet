@@ -15,6 +15,18 @@ pub data Comparison { key topic: Topic, noted: Text, answer: Text, verdict: Verd
 pub data Agreement { percent: Int, lines: List<Comparison> }
 
 pub fn between(withheld: Details, answers: Details, description: Str) -> Agreement {
+  // Each line has its own topic's two texts, and a verdict on those.
+  claim every line in result.lines {
+    line.noted == withheld.about(line.topic)
+      and line.answer == answers.about(line.topic)
+      and line.verdict == compare(line.noted, line.answer, description)
+  }
+
+  // No noted detail is left out.
+  claim every topic in Topic.all {
+    withheld.about(topic).is_blank() or any line in result.lines { line.topic == topic }
+  }
+
   var lines = List<Comparison>()
   for topic in Topic.all {
     (noted, answer) = (withheld.about(topic), answers.about(topic))
