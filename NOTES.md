@@ -1,6 +1,12 @@
 # Notes
 
 ## Open questions
+- **May a former ranger claim finds whose details they saw?** Today a ranger who is made a family can, even one that they posted, and nothing warns whoever decides. Disabling them avoids that. We could instead refuse their claims to finds from before the change.
+- **May a withdrawn claim move to another of the family's reports?** Today it can't. A family that lost two toys, withdraws a claim that it made under the wrong one and is then given that report's toy can never claim the other. Moving it with the same answers would still be one try.
+- **Should a closed report stop a ranger from reopening its declined claim?** Today it doesn't, so an owner who gave up still gets their item. But a find can then be promised to a family that has stopped looking.
+- **Should old reports expire, and a disabled family's stop counting?** Today only a family can close its reports, and a disabled one's claims can still be approved, though it's never told. Nor is there a limit on an account's claims or closed reports. Posting a find holds up other changes for about a second for each million pairs of an open report that it fits and a shelved find of its kind, and fails past ten seconds.
+- **Should a long name have to be exact?** Today "Daniela" agrees with "Daniel" as a slip. Only a list of names could tell that from a misspelled brand.
+- **Should the words of a find's spot earn nothing, like those of its description?** Today "Keen" is close to "Keen sticker", even if families are shown "In a Keen box".
 - **Should an apostrophe part words as a hyphen does?** We say no, so "Arcteryx" differs from "Arc'teryx".
 
 ## Rules that always hold
@@ -36,7 +42,7 @@ So that a wrong guess doesn't lead:
 - A report lists 1 to 12 stays. A stay may still be going on, but must have begun, and at least one must end on or after the day the item was last had.
 - A family can be looking for at most 20 things at once.
 - A find could be a family's if it's the same kind, and was found on or after the day they last had it, at a campground that they had reached by then and hadn't left before they last had it. A find from that very day is suggested, and there's no limit on how much later it was found.
-- A short list has at most five finds. Each word that the family's title shares with the public description is a point, their own site is two, and ties go to the find made soonest after they left.
+- A short list has at most five finds. Each word that the family's title shares with the public description is a point, their own site is two if its number and any letter match, and ties go to the find made soonest after they left.
 - Every claimant is asked the same five questions for a kind of item, and has to answer at least one. Any find that fits the report can be claimed, even if it has just dropped out of the top five.
 - A claim keeps the trip as it was when it was sent. It can be withdrawn until a ranger decides it, and sent again only with the same answers. Closing a report withdraws its undecided claims.
 - Agreement is a guide, and decides nothing. Each noted detail has an equal share of 100%, and a close answer earns half of its share. Claims are scored when they're shown, so older ones follow today's rules.

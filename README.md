@@ -9,13 +9,13 @@ Open http://127.0.0.1:8081 and sign in as that head ranger, to add campgrounds a
 NOTES.md has the rules. Start reading at src/state.stet (what's saved), src/access.stet (who sees what) and src/matching.stet (the short list). The page is in site/src/.
 
 ## What agreement can't tell
-Agreement only compares words, so a ranger should read both texts before deciding. It doesn't know meanings: "medium" doesn't match "M", a true answer in fewer words is only Close, and guesses listed without "or" may still agree. Neighboring words can also spell another by chance, as "Rob in" does "Robin". Outside a number, it ignores the order of words and how often they come, so "K.J." agrees with "J.K.".
+Agreement only compares words, so a ranger should read both texts before deciding. It doesn't know meanings: "medium" doesn't match "M", a true answer in fewer words is only Close, and guesses listed without "or" may still agree. Neighboring words can also spell another by chance, as "Rob in" does "Robin". Outside a number, it ignores the order of words and how often they come, so "K.J." agrees with "J.K.", and "Name, no sticker" with "No name, sticker".
 
 ## What's proved
 `stet prove` shows these for every input.
 
 **Suggestions**
-- No short list, claim form or letter suggests an item that was found before the day on which that report says the family last had theirs, and no new claim can be for one. A letter goes by the dates as they are when it's written. News of a claim that was already made is still sent.
+- No short list, claim form or letter suggests an item that was found before the day on which that report says the family last had theirs, and no new claim can be for one. A letter goes by the dates as they are when it's written. News of a claim that was already made is still sent, and only with a link to the report that has it.
 - The matching rule never rules out an item of the right kind that was dropped during a listed stay, no earlier than they say they last had it, and then found at that campground.
 - While a family is looking, every find on the shelf that matches is on its short list, unless the family has claimed it or set it aside, or five others are at least as likely. The likeliest come first. Working out the clues that they're ranked by (shared words, the same site and the days since leaving) is only tested.
 - A family's first screen has all of its reports, and nobody else's. Its first claim to a suggested find is accepted, if it answers a question.
@@ -23,7 +23,7 @@ Agreement only compares words, so a ranger should read both texts before decidin
 **Withheld details** (src/secrecy.stet)
 - Whatever the details are, a family gets the same reply or refusal from each of its 15 calls about reports, finds, claims, campgrounds and its own name, and the same things are saved. Joining, signing in and out, passwords and the signal that refreshes a screen aren't covered. A test checks that a family has no other calls.
 - Posting, correcting, retiring and deciding carry no detail into any other table.
-- The details make no difference to which families a find is news for, or to what a letter says, and the mail adds only a link to that. Queuing the letters is only tested.
+- The details make no difference to which families a find is news for, or to what a letter says, and the mail adds only a link to that. Queuing and addressing the letters is only tested.
 - Saved details can only be read for a ranger, and a claim's answers only for a ranger or the family that gave them.
 
 **Saved data** (`State.rules`, which is also checked on every change)
@@ -32,6 +32,7 @@ Agreement only compares words, so a ranger should read both texts before decidin
 - Only rangers change finds and their details, only a family changes its reports, and a ranger can't add a report or a claim. No claim is removed, and nobody changes its answers.
 
 **Agreement**
+- Each noted detail is compared with the answer to its own question. Fetching the right claim and find for that is only tested.
 - An answer that's the very same as the noted detail agrees, and a blank one is never "Agrees" or "Close".
 - An answer only gets "Agrees" if it has each word of the noted detail, other than little words and those that the public description spells, or if it's the whole detail letter for letter in another case or spacing. A word may be spaced another way, or differ by a plural or a slip of one letter.
 - That proof starts from the typed text, and shows that splitting it loses no word. It uses the code's own definitions of a letter, a possessive, a little word and a word that's long enough for a slip, so those are only tested. So is dropping case and accents.
@@ -42,7 +43,7 @@ The proofs take Stet's store and sign-in on trust, say nothing of how long a rep
 Only a ranger can set someone else's name. A find is refused if its public text spells out a whole detail, in any spacing. Both are tested too.
 
 ## What's only tested
-`stet test --scripts` covers the rest: lists of guesses and the rest of the agreement score, that each letter is queued and sent, what the screens show, the rest of keeping one family's data from another, who may call what, calls that race, stale screens, lost replies and crashes. One scene goes from a posting to a handover in two worlds that differ only in the withheld details, and expects the same replies and mail in both.
+`stet test --scripts` covers the rest: lists of guesses, denials, whole numbers, initials, symbols and the rest of the agreement score, that a proper ruling goes through, that each letter is queued and sent, what the screens show, the rest of keeping one family's data from another, who may call what, calls that race, stale screens, lost replies and crashes. One scene goes from a posting to a handover in two worlds that differ only in the withheld details, and expects the same replies and mail in both. test/load.py, which needs Python 3, checks that the largest reports and thousands of claims don't slow the built server out of proportion.
 
 ## Stet's parts
 The finds and the missing items are in extra/data_table, and the page uses the dialog, menus, relative_time, avatar and icons. A claim's answers are a plain list, since there are at most five in a fixed order, and so are the campgrounds and the starter's people. There are no toasts or tabs, as each save shows on a screen with its own address. There are no uploads, because a photo would give the withheld details away.
