@@ -278,6 +278,8 @@ test "another number, initial or symbol in the noted one's place is only close" 
     ("32 oz", "32oz 40oz 64oz"),
     ("J.J.", "J.K."),
     ("Initial A", "Initial B"),
+    ("A on the tag", "B on the tag"),
+    ("Big A scratched on the lid", "Big B scratched on the lid"),
     ("★ on the tag", "♥ on the tag"),
   )
   expect compare(noted, answer, "Thing") is :close
@@ -326,6 +328,8 @@ test "a true answer may write its numbers and initials another way, or add what'
     ("Stickers", "Stickers, and no laces"),
     ("Stickers, no laces", "Stickers"),
     ("Dark green", "Dark green T-shirt"),
+    ("A moose on the front", "T-shirt with a moose on the front"),
+    ("Moose with a red hat", "I'm sure it's a moose with a red hat"),
   )
   expect compare(noted, answer, "2 boots with no laces") is :agrees
 }

@@ -10,7 +10,7 @@ pub fn is_between(noted: Str, answer: Str, description: Str) -> Bool {
   adds_a_number(answer, noted, description)
     or adds_a_number(noted, answer, description)
     or changes_a_symbol(noted, answer, description)
-    or changes_an_initial(noted_words, answer_words, public)
+    or (has_an_initial(noted) and adds_an_initial(answer_words, noted_words, public))
     or adds_a_denial(answer_words, noted_words, public)
     or adds_a_denial(noted_words, answer_words, public)
 }
@@ -56,9 +56,21 @@ pub fn symbols(text: Str) -> List<Char> {
   text.chars.list().filter(char => unicode.category(char) is :other_symbol)
 }
 
-// The noted initial may be a little word, as A is, or come twice, as in J.J.
-fn changes_an_initial(noted: [Word], answer: [Word], description: [Word]) -> Bool {
-  if not noted.any(is_one_letter) or spacing.is_respaced(noted, answer) { return false }
+// A is an initial in "A on the tag" and "Big A scratched on it", but not in "A moose in a hat".
+fn has_an_initial(text: Str) -> Bool {
+  said = spacing.split(text)
+  text.contains(" A ") or said.any(word => {
+    is_article = word.text == "a"
+      and said.get(word.at + 1) is some(next)
+      and next.may_join_previous
+      and not next.is_little()
+    is_one_letter(word) and not is_article
+  })
+}
+
+// Having each noted word isn't enough, since an initial may be a little word, or come twice.
+fn adds_an_initial(answer: [Word], noted: [Word], description: [Word]) -> Bool {
+  if spacing.is_respaced(noted, answer) { return false }
   known = (spacing.overlaps(answer, noted) + spacing.overlaps(answer, description)).flat_map(
     it => it.first
   )
