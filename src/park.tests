@@ -69,11 +69,12 @@ pub fn lost_toy(campground_id: Str) -> Loss {
 
 pub data Family { client: TestClient, report_id: Text }
 
-// Has a family join, and report a toy that it lost at Pine Flat.
-pub fn Park.family(self, name: Str) -> Family {
-  client = joined(name)
-  Family { report_id: client.send(Server.reports.add(lost_toy(@pine))), client }
+pub fn Family.reporting(client: TestClient, lost: Loss) -> Family {
+  Family { report_id: client.send(Server.reports.add(lost)), client }
 }
+
+// Has a family join, and report a toy that it lost at Pine Flat.
+pub fn Park.family(self, name: Str) -> Family { Family.reporting(joined(name), lost_toy(@pine)) }
 
 pub fn Family.search(self) -> Search { @client.send(Server.searches.one(@report_id)) }
 

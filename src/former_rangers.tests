@@ -1,0 +1,76 @@
+// Someone who has been a ranger may have read the withheld details of any find from that time.
+import server/scenarios { checkpoint, kill, start, wait }
+import ../share/details { Details }
+import ./claims
+import ./finds { Posting }
+import ./main { play }
+import ./news { approved, letters_to, rabbit_letters, turned_up }
+import ./park { Family, Park, lost_toy, open_park, toy_at }
+import ./people { id_of }
+import ./report { Loss }
+import ./reports
+import ./roles { Role }
+import ./suggestions
+import ./find
+import ./account
+
+with scenarios
+
+fn Park.give_role(self, name: Str, role: Role) {
+  @head.send(Server.people.set_role(id_of(@head, name), role))
+}
+
+fn gadget(park: Park, description: find.Description) -> Posting {
+  var posted = toy_at(park.pine, description: description)
+  posted.notice.kind = :electronics
+  posted
+}
+
+test "a former ranger is only offered the finds that were posted since" {
+  play(() => {
+    park = open_park()
+    camera = park.post(gadget(park, "Camera"))
+    tablet = park.head.send(Server.finds.post(gadget(park, "Tablet")))
+    park.give_role("rita", :family)
+    now = Park { ..park, rita: park.head }
+    radio = now.post(gadget(park, "Radio"))
+
+    lost = Loss { ..lost_toy(park.pine), kind: :electronics, title: "Camera" }
+    (rita, ann) = (Family.reporting(park.rita, lost), Family.reporting(account.joined("ann"), lost))
+    expect rita.suggested() == ["Radio"] and ann.suggested() == ["Camera", "Tablet", "Radio"]
+    for id in [camera, tablet] {
+      expect rita.send_claim(id) fails e and e.message.contains("stopped being a ranger")
+      expect rita.client.send(Server.suggestions.one(rita.report_id, id)) fails e
+        and e.message.contains("stopped being a ranger")
+    }
+
+    rita.send_claim(radio)
+    since = checkpoint()
+    for is_retired in [true, false] { now.set_retired(tablet, is_retired) }
+    wait(1m)
+    expect letters_to("ann", since).map(it => it.contains("Tablet")) == [true]
+    expect letters_to("rita", since) == []
+
+    kill()
+    start([])
+    expect rita.send_claim(camera) fails e and e.message.contains("stopped being a ranger")
+  })
+}
+
+test "a claim that was sent before a spell as a ranger is like any other" {
+  play(() => {
+    park = open_park()
+    (di, id) = (park.family("di"), park.post(toy_at(park.pine)))
+    di.send_claim(id)
+    for role in [Role.ranger, :family] { park.give_role("di", role) }
+    expect di.outcomes() == [:waiting]
+    di.client.send(Server.claims.withdraw(id))
+    di.client.send(Server.claims.renew(id))
+    wait(1m)
+    since = checkpoint()
+    park.decide(id, "di", :approve)
+    wait(1m)
+    expect di.outcomes() == [:approved]
+      and letters_to("di", since) == rabbit_letters(di, [approved])
+  })
+}
