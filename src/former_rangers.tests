@@ -74,3 +74,45 @@ test "a claim that was sent before a spell as a ranger is like any other" {
       and letters_to("di", since) == rabbit_letters(di, [approved])
   })
 }
+
+type Step = give_role(Role) | post | set_clock_back | restart
+
+// This goes by what Di could really read, and not by when her role changed.
+test "a family is offered, mailed and may claim just the finds whose details it could never read" (
+  steps: List<Step>,
+) {
+  set_time_limit(120s)
+  play(() => {
+    park = open_park()
+    di = park.family("di")
+    var posted = List<Text>(), read_by_di = Set<Text>()
+    for step in [Step.post] + steps.first_items(12) + [Step.give_role(:family), :post] {
+      match step {
+        :give_role(role) => park.give_role("di", role)
+        :post => posted.push(park.post(toy_at(park.pine)))
+        :set_clock_back => scenarios.move_clock(-1h)
+        :restart => {
+          kill()
+          start([])
+        }
+      }
+
+      for id in posted {
+        if di.client.post_call(Server.finds.posting(id)).status() == 200 { read_by_di.add(id) }
+      }
+    }
+
+    unread = posted.filter(id => not read_by_di.has(id))
+    expect di.search().suggested.map(it => copy it.find_id) == unread.first_items(5)
+    wait(2h)
+    for id in posted {
+      since = checkpoint()
+      for is_retired in [true, false] { park.set_retired(id, is_retired) }
+      wait(1m)
+      expect letters_to("di", since)
+        == if unread.has(id) { rabbit_letters(di, [turned_up]) } else { [] }
+      claiming = Server.claims.send(di.report_id, id, Details { color: "Pink" })
+      expect di.client.post_call(claiming).status() == if unread.has(id) { 200 } else { 403 }
+    }
+  })
+}
