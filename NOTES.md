@@ -1,7 +1,6 @@
 # Notes
 
 ## Open questions
-- **May a former ranger claim finds whose details they saw?** Today a ranger who is made a family can, even one that they posted, and nothing warns whoever decides. Disabling them avoids that. We could instead refuse their claims to finds from before the change.
 - **May a withdrawn claim move to another of the family's reports?** Today it can't. A family that lost two toys, withdraws a claim that it made under the wrong one and is then given that report's toy can never claim the other. Moving it with the same answers would still be one try.
 - **Should a closed report stop a ranger from reopening its declined claim?** Today it doesn't, so an owner who gave up still gets their item. But a find can then be promised to a family that has stopped looking.
 - **Should old reports expire, and a disabled family's stop counting?** Today only a family can close its reports, and a disabled one's claims can still be approved, though it's never told. Nor is there a limit on an account's claims or closed reports. Posting a find holds up other changes for about a second for each million pairs of an open report that it fits and a shelved find of its kind, and fails past ten seconds.
@@ -28,11 +27,12 @@ So that those mean something:
 6. A find is only promised to a family whose claim is open, and no ranger approves their own claim.
 7. A find is only handed over to the family that it was promised to, and that's final.
 8. Only rangers change finds and withheld details, and only a family changes its own reports.
+9. Nobody gives answers for a find after they could have seen its withheld details.
 
 So that a wrong guess doesn't lead:
 
-9. An answer that lacks a word that counts in the noted detail never shows "Agrees".
-10. An answer that's the very same as the noted detail always agrees.
+10. An answer that lacks a word that counts in the noted detail never shows "Agrees".
+11. An answer that's the very same as the noted detail always agrees.
 
 ## Other rules that a user would notice
 - Each account needs its own confirmed email address, and that's the only bar to a family opening a second.
@@ -44,6 +44,7 @@ So that a wrong guess doesn't lead:
 - A find could be a family's if it's the same kind, and was found on or after the day they last had it, at a campground that they had reached by then and hadn't left before they last had it. A find from that very day is suggested, and there's no limit on how much later it was found.
 - A short list has at most five finds. Each word that the family's title shares with the public description is a point, their own site is two if its number and any letter match, and ties go to the find made soonest after they left.
 - Every claimant is asked the same five questions for a kind of item, and has to answer at least one. Any find that fits the report can be claimed, even if it has just dropped out of the top five.
+- A find that was posted before someone last stopped being a ranger is never suggested or mailed to them, and a new claim to it is refused with the reason. That goes by the role, even for an invited ranger who never signed in. Later finds are open to them, and a claim that they had already sent is like any other.
 - A claim keeps the trip as it was when it was sent. It can be withdrawn until a ranger decides it, and sent again only with the same answers. Closing a report withdraws its undecided claims.
 - Agreement is a guide, and decides nothing. Each noted detail has an equal share of 100%, and a close answer earns half of its share. Claims are scored when they're shown, so older ones follow today's rules.
 - Little words such as "the", and those of the public description, don't count and earn nothing. An answer with only some of the words that count is close, however long the detail is. So is a neighboring shade, a denial or a list of guesses.

@@ -8,6 +8,9 @@ Open http://127.0.0.1:8081 and sign in as that head ranger, to add campgrounds a
 
 NOTES.md has the rules. Start reading at src/state.stet (what's saved), src/access.stet (who sees what) and src/matching.stet (the short list). The page is in site/src/.
 
+## Former rangers
+A ranger who is made a family can't claim the finds that were posted until then. **That can't cover anyone who stopped being a ranger before this release,** since changes of role weren't recorded. To cover them, make them a ranger and then a family again, which closes every find so far to them.
+
 ## What agreement can't tell
 Agreement only compares words, so a ranger should read both texts before deciding. It doesn't know meanings: "medium" doesn't match "M", a true answer in fewer words is only Close, and guesses listed without "or" may still agree. Neighboring words can also spell another by chance, as "Rob in" does "Robin". Outside a number, it ignores the order of words and how often they come, so "K.J." agrees with "J.K.", and "Name, no sticker" with "No name, sticker".
 

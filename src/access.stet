@@ -64,13 +64,15 @@ spec fn is_given_a_find(db: State, report_id: Str) -> Bool {
   }
 }
 
-// It's on the shelf, the search is still on, and the family hasn't dealt with it already.
+// It's on the shelf, the search is still on, and the family hasn't dealt with it already, or been
+// able to read its details.
 pub spec fn is_on_offer(db: State, report_id: Str, saved: Report, find_id: Text) -> Bool {
   db.finds.row(find_id)?.status == :held
     and not saved.is_closed
     and not is_given_a_find(db, report_id)
     and not saved.dismissed.has(find_id)
     and db.claims.row((find_id, saved.family_id)) is none
+    and not db.was_ranger_since_posting(saved.family_id, find_id)
 }
 
 // The finds that a report's short list is chosen from.
@@ -93,12 +95,28 @@ pub fn candidates(db: State, report_id: Str, saved: Report) -> List<Candidate> {
   dismissed = Set.of(saved.dismissed)
   shelf
     .filter(((id, _)) => not dismissed.has(id) and not db.claims.has((id, saved.family_id)))
+    .filter(((id, _)) => not db.was_ranger_since_posting(saved.family_id, id))
     .map(((id, found)) => Candidate { find_id: id, notice: found.notice })
 }
 
 // This doesn't ask that the find is in the top five, since a new one may have pushed it out while
 // the family was answering the questions.
 pub fn suggested_notice(db: State, report_id: Str, saved: Report, find_id: Str) -> Notice {
+  claim if succeeds { result.found_on >= saved.loss.last_had }
+  claim if succeeds { not db.was_ranger_since_posting(saved.family_id, find_id) }
+
+  notice = fitting_notice(db, report_id, saved, find_id)
+  if db.was_ranger_since_posting(saved.family_id, find_id) {
+    fail calls.forbidden(
+      "This find was posted before you stopped being a ranger. You could have seen its withheld details, so you can't claim it."
+    )
+  }
+
+  notice
+}
+
+// This is enough for a claim whose answers have already been given.
+pub fn fitting_notice(db: State, report_id: Str, saved: Report, find_id: Str) -> Notice {
   claim if succeeds { result.found_on >= saved.loss.last_had }
 
   if saved.is_closed {

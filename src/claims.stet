@@ -95,7 +95,7 @@ export mutation renew(user: User, edit db: State, find_id: Text) {
   }
 
   lost = access.own_report(db, user, saved.report_id)
-  _ = access.suggested_notice(db, saved.report_id, lost, find_id)
+  _ = access.fitting_notice(db, saved.report_id, lost, find_id)
   db.claims.put((find_id, user.id), Claim { ..saved, standing: :open })
 }
 

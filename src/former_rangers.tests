@@ -8,7 +8,6 @@ import ./news { approved, letters_to, rabbit_letters, turned_up }
 import ./park { Family, Park, lost_toy, open_park, toy_at }
 import ./people { id_of }
 import ./report { Loss }
-import ./reports
 import ./roles { Role }
 import ./suggestions
 import ./find
@@ -72,6 +71,21 @@ test "a claim that was sent before a spell as a ranger is like any other" {
     wait(1m)
     expect di.outcomes() == [:approved]
       and letters_to("di", since) == rabbit_letters(di, [approved])
+  })
+}
+
+test "a suggestion that's held up isn't sent to someone who has since been a ranger" {
+  play(() => {
+    park = open_park()
+    (_, ann) = (park.family("di"), park.family("ann"))
+    scenarios.set_peer("smtp", :down)
+    _ = park.post(toy_at(park.pine))
+    for role in [Role.ranger, :family] { park.give_role("di", role) }
+    since = checkpoint()
+    scenarios.set_peer("smtp", :ok)
+    wait(1h)
+    expect letters_to("di", since) == []
+    expect letters_to("ann", since) == rabbit_letters(ann, [turned_up])
   })
 }
 

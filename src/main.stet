@@ -10,6 +10,7 @@ import server/compression
 import server/config
 import server/earlier_pages
 import server/http
+import server/members
 import server/private_rows
 import server/saved_state
 import ./access
@@ -20,6 +21,9 @@ import ./state { database }
 
 // Only these can look inside a private row, and each has a claim about whom it reads for.
 claim never uses private_rows.read_as except [access.statement, access.withheld]
+
+// Nobody stops being a ranger without a record of it.
+claim never uses members.set_role except [people.give_role]
 
 fn main() {
   system.private_file_modes()  // so that this machine's other users can't read what it saves

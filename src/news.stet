@@ -107,6 +107,11 @@ pub fn write_letter(db: State, report_id: Text, find_id: Text) -> Letter? {
     db.claims.row((find_id, letter.family_id)) is not none and about_claim returned some(_)
   }
 
+  // The same goes for a find whose details they could have seen as a ranger.
+  claim if result is some(letter) and db.was_ranger_since_posting(letter.family_id, find_id) {
+    db.claims.row((find_id, letter.family_id)) is not none and about_claim returned some(_)
+  }
+
   // The mail links to this report, so any claim that it speaks of has to be there.
   claim if result is some(letter) and db.claims.row((find_id, letter.family_id)) is some(sent) {
     sent.report_id == report_id

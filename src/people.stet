@@ -65,7 +65,7 @@ Invitation is backend.Change {
   fn save(self, staff: Staff, edit db: State, edit tx: Tx) {
     if @role is not :family { roles.check_head_ranger(staff.role) }
     member = password_reset.invite(edit tx, @email, members.as_staff(staff), database)
-    members.set_role(edit tx, member.id, @role.rank(), members.as_staff(staff), database)
+    give_role(edit db, edit tx, staff, member.id, @role)
     db.names.put(member.id, @name)
   }
 }
@@ -76,9 +76,16 @@ export mutation withdraw(staff: Staff, edit db: State, edit tx: Tx, id: Text) {
   db.names.remove(id)
 }
 
-export mutation set_role(staff: Staff, edit _db: State, edit tx: Tx, id: Text, role: Role) {
+export mutation set_role(staff: Staff, edit db: State, edit tx: Tx, id: Text, role: Role) {
   roles.check_head_ranger(staff.role)
+  give_role(edit db, edit tx, staff, id, role)
+}
+
+// Whoever stops being a ranger still knows the details of the finds so far, so that's recorded.
+pub fn give_role(edit db: State, edit tx: Tx, staff: Staff, id: Str, role: Role) {
+  was_ranger = tx.members.get(id) is some(member) and roles.is_ranger(member.role)
   members.set_role(edit tx, id, role.rank(), members.as_staff(staff), database)
+  if was_ranger and role is :family { db.former_rangers.put(id, tx.new_id()) }
 }
 
 // For someone who has left. They're signed out and can't sign in, and their rows stay.

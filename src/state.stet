@@ -28,9 +28,17 @@ pub type State {
   pub claims: store.Table<ClaimKey, Claim, store.InMemory, ClaimIndexes> = store.Table(),
   pub statements: store.Table<ClaimKey, Private<Statement>> = store.Table(),
   pub events: store.Table<(Text, Text), Event> = store.Table(),  // by find and id
+
+  // By user id, an id that was made when they last stopped being a ranger.
+  pub former_rangers: store.Table<Text, Text> = store.Table(),
 }
 
 pub State is store.Tables
+
+// Ids sort in the order that they were made, even if the clock is set back, which times don't.
+pub fn State.was_ranger_since_posting(self, user_id: Str, find_id: Str) -> Bool {
+  @former_rangers.get(user_id) is some(stopped) and find_id < stopped
+}
 
 // Withheld details belong to the rangers as a group. Only `access.withheld` can read them back.
 pub fn for_rangers(noted: Details) -> Private<Withheld> { Private("rangers", Withheld { noted }) }
@@ -56,7 +64,17 @@ pub State is saved_state.Stored {
   // nothing is saved. `stet prove` shows that no change can break one.
   fn rules(before: State, after: State, edit tx: saved_state.Tx) {
     // A new table won't compile until it's listed here.
-    State { names, campgrounds, finds, withheld, reports, claims, statements, events } = after
+    State {
+      names,
+      campgrounds,
+      finds,
+      withheld,
+      reports,
+      claims,
+      statements,
+      events,
+      former_rangers,
+    } = after
 
     only_own_name = names.all_changes(before.names, (member_id, _, _) => member_id == tx.user_id)
     tx.guard_rule(
@@ -121,6 +139,24 @@ pub State is saved_state.Stored {
       and claims.all_new_values(before.claims, row => row.report_id, _ => not is_ranger)
     kept_families = tx.keeps_rule("a ranger can't report a loss or claim a find", only_families)
     proved require kept_families
+
+    answers_are_unaided = statements.all_changes(before.statements, (key, old_said, _) => {
+      old_said is not none or not (is_ranger or after.was_ranger_since_posting(key.1, key.0))
+    })
+
+    kept_unaided = tx.keeps_rule(
+      "nobody gives answers for a find whose details they could have seen",
+      answers_are_unaided,
+    )
+    proved require kept_unaided
+
+    departures_stay = former_rangers.all_changes(before.former_rangers, (_, _, stopped) => {
+      stopped is not none and is_ranger
+    })
+
+    kept_departures =
+      tx.keeps_rule("only a ranger records who was one, and that's never removed", departures_stay)
+    proved require kept_departures
 
     could_be_theirs = claims.all_changes(before.claims, (key, old_claim, new_claim) => {
       sent = new_claim else return true

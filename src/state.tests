@@ -40,6 +40,7 @@ fn is_allowed(
   set_claim(edit before, "cy", :declined)
   before.statements.insert(("toy", "ann"), anns_answers(rabbit_details))
   before.events.insert(("toy", "1"), ritas_post)
+  before.former_rangers.insert("rex", "toy2")
   var after = copy before, tx = saved_state.fake_tx(user_id, Moment.epoch(), role)
   make_edit(edit after)
   saved_state.run_rules(before, after, edit tx)
@@ -163,4 +164,18 @@ test "answers belong to the family that gave them" {
   said = anns_answers(rabbit_details)
   expect is_allowed("ann", current => current.statements.put(("kite", "ann"), said))
   expect not is_allowed(each("ann", "di"), current => current.statements.put(("toy", "di"), said))
+}
+
+test "nobody gives answers for a find whose details they could have seen" {
+  said = Private("rex", Statement { answers: rabbit_details, loss: lost_toy("pine"), email: "" })
+  expect not is_allowed("rex", current => current.statements.put(("toy", "rex"), said))
+  role = each(0, 1)
+  expect is_allowed("rex", role, current => current.statements.put(("toy3", "rex"), said))
+    == (role == 0)
+}
+
+test "only a ranger records who was one, and that's never removed" {
+  expect is_allowed("hal", 5, current => current.former_rangers.put("rex", "toy4"))
+  expect not is_allowed("rex", current => current.former_rangers.put("rex", "kite"))
+  expect not is_allowed("hal", 5, current => current.former_rangers.remove("rex"))
 }
