@@ -1,7 +1,6 @@
 # Notes
 
 ## Open questions
-- **May a withdrawn claim move to another of the family's reports?** Today it can't. A family that lost two toys, withdraws a claim that it made under the wrong one and is then given that report's toy can never claim the other. Moving it with the same answers would still be one try.
 - **Should a closed report stop a ranger from reopening its declined claim?** Today it doesn't, so an owner who gave up still gets their item. But a find can then be promised to a family that has stopped looking.
 - **Should old reports expire, and a disabled family's stop counting?** Today only a family can close its reports, and a disabled one's claims can still be approved, though it's never told. Nor is there a limit on an account's claims or closed reports. Posting a find holds up other changes for about a second for each million pairs of an open report that it fits and a shelved find of its kind, and fails past ten seconds.
 - **Should a long name have to be exact?** Today "Daniela" agrees with "Daniel" as a slip. Only a list of names could tell that from a misspelled brand.
@@ -23,7 +22,7 @@ From the brief:
 
 So that those mean something:
 
-5. A family gets one try at each find, and nobody can change its answers afterward.
+5. A family has one set of answers for each find, whichever report has the claim, and nobody can change them afterward.
 6. A find is only promised to a family whose claim is open, and no ranger approves their own claim.
 7. A find is only handed over to the family that it was promised to, and that's final.
 8. Only rangers change finds and withheld details, and only a family changes its own reports.
@@ -45,7 +44,8 @@ So that a wrong guess doesn't lead:
 - A short list has at most five finds. Each word that the family's title shares with the public description is a point, their own site is two if its number and any letter match, and ties go to the find made soonest after they left.
 - Every claimant is asked the same five questions for a kind of item, and has to answer at least one. Any find that fits the report can be claimed, even if it has just dropped out of the top five.
 - A find that was posted before someone last stopped being a ranger is never suggested or mailed to them, and a new claim to it is refused with the reason. That goes by the role, even for an invited ranger who never signed in. Later finds are open to them, and a claim that they had already sent is like any other.
-- A claim keeps the trip as it was when it was sent. It can be withdrawn until a ranger decides it, and sent again only with the same answers. Closing a report withdraws its undecided claims.
+- A claim keeps the trip as it was when it was sent, or last moved. It can be withdrawn until a ranger decides it, and sent again only with the same answers. Closing a report withdraws its undecided claims.
+- A withdrawn claim can move, however it was withdrawn, and no other can. While the find is on the shelf, each of the family's other reports that's still looking and that the find fits offers to take it over, even one that had set the find aside. It's then waiting under that report alone, with its answers and the time that it was first sent, and letters link there.
 - Agreement is a guide, and decides nothing. Each noted detail has an equal share of 100%, and a close answer earns half of its share. Claims are scored when they're shown, so older ones follow today's rules.
 - Little words such as "the", and those of the public description, don't count and earn nothing. An answer with only some of the words that count is close, however long the detail is. So is a neighboring shade, a denial or a list of guesses.
 - A denial is a word such as "no", "never" or "isn't" that only one side has. It counts even if the public description has it too, unless it denies the same word there.

@@ -138,6 +138,41 @@ pub fn own_claim(db: State, user: User, find_id: Str) -> Claim {
   db.claims.get((find_id, user.id)) else fail calls.not_found("You haven't claimed that find.")
 }
 
+// The family withdrew its claim under another report, and this one is looking for such a find.
+pub spec fn may_take_over(db: State, report_id: Str, saved: Report, find_id: Text) -> Bool {
+  db.claims.row((find_id, saved.family_id)) is some(sent)
+    and sent.standing is :withdrawn
+    and sent.report_id != report_id
+    and not saved.is_closed
+    and not is_given_a_find(db, report_id)
+    and db.finds.row(find_id) is some(found)
+    and found.status is :held
+    and matching.could_be_theirs(saved.loss, found.notice)
+}
+
+// The finds whose claims a report could take over.
+pub fn movable(db: State, report_id: Str, saved: Report) -> List<Candidate> {
+  claim every it in result {
+    may_take_over(db, report_id, saved, it.find_id)
+      and db.finds.row(it.find_id)?.notice == it.notice
+  }
+
+  claim every find_id: Text {
+    if may_take_over(db, report_id, saved, find_id) {
+      any it in result { it.find_id == find_id }
+    }
+  }
+
+  if not is_looking(db, report_id, saved) { return [] }
+  db.claims
+    .all_with_key(it => it.withdrawn, saved.family_id)
+    .to_list()
+    .filter(((_, sent)) => sent.report_id != report_id)
+    .map(((key, _)) => (copy key.0, claimed_find(db, key)))
+    .filter(((_, it)) => it.status is :held and matching.could_be_theirs(saved.loss, it.notice))
+    .map(((id, found)) => Candidate { find_id: id, notice: found.notice })
+}
+
 // ## What a claim's family and the rangers both see
 
 // The caller has to have been given the report already.

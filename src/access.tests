@@ -83,6 +83,11 @@ fn set_up_users(name: Str) -> Customer {
     user.send(Server.reports.add(report.Loss { ..lost_toy(camp), title: "Kite of {name}" }))
   user.send(Server.claims.send(second_report, returned, Details { wear: "Torn by {name}" }))
 
+  // This leaves a withdrawn claim for the other report to offer.
+  withdrawn = clerk.send(Server.finds.post(toy_at(camp, description: "Doll for {name}")))
+  user.send(Server.claims.send(second_report, withdrawn, Details { wear: "Chewed by {name}" }))
+  user.send(Server.claims.withdraw(withdrawn))
+
   // These only work once, so they come last. The test still notes that it can't try them as one of
   // the families, so decisions.tests has both families try every ruling.
   rule_on(clerk, claimed, [:decline, :reconsider, :approve, :undo_approval])

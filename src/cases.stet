@@ -23,10 +23,10 @@ pub data Claimant {
   other_claims: List<Outcome>,  // These are for the same lost item.
 }
 
-// What a decision rests on. It changes with each edit, decision, new claim and withdrawal, and when
-// a claimant is given another find for the same lost item.
+// What a decision rests on. It changes with each edit, decision, new claim, withdrawal and move,
+// and when a claimant is given another find for the same lost item.
 pub data Version { find_id: Text, event_count: Int, claims: List<ClaimVersion> }
-pub data ClaimVersion { standing: Standing, is_given_another: Bool }
+pub data ClaimVersion { standing: Standing, move_count: Int, is_given_another: Bool }
 
 pub data Case {
   find: ListedFind,
@@ -49,6 +49,7 @@ export query one(staff: Staff, db: State, id: Text) -> Case {
 pub fn version(db: State, staff: Staff, find_id: Str) -> Version {
   claims = access.claims_on(db, staff, find_id).map(((key, saved)) => ClaimVersion {
     standing: saved.standing,
+    move_count: saved.move_count,
     is_given_another: other_claims(db, key, saved).any(it => it is :approved | :collected),
   })
 

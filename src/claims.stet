@@ -1,4 +1,4 @@
-// How a family claims a find, and takes the claim back.
+// How a family claims a find, takes the claim back, and moves it to another report.
 import calls
 import server/backend { Tx, User }
 import server/private_rows { Private }
@@ -34,6 +34,29 @@ pub fn for_report(db: State, user: User, report_id: Str) -> List<OwnClaim> {
         else panic("a report's claims are its family's"),
       outcome: family_claim.outcome(found.status, key.1, saved.standing),
     }
+  })
+}
+
+// A withdrawn claim, as a report that could take it over shows it.
+pub data MovableClaim { key find_id: Text, notice: Notice, campground: Text }
+
+export query movable(user: User, db: State, report_id: Text) -> List<MovableClaim> {
+  // It offers just the claims that `move` would take.
+  claim succeeds == (db.reports.row(report_id)?.family_id == user.id)
+  claim if succeeds and db.reports.row(report_id) is some(lost) {
+    every find_id: Text {
+      access.may_take_over(db, report_id, lost, find_id) == result.any(it => it.find_id == find_id)
+    }
+  }
+
+  claim if succeeds and db.reports.row(report_id) is some(lost) {
+    every shown in result { shown.notice.found_on >= lost.loss.last_had }
+  }
+
+  access.movable(db, report_id, access.own_report(db, user, report_id)).map(it => MovableClaim {
+    find_id: it.find_id,
+    notice: it.notice,
+    campground: access.known_campground(db, it.notice.campground_id).name,
   })
 }
 
@@ -97,6 +120,41 @@ export mutation renew(user: User, edit db: State, find_id: Text) {
   lost = access.own_report(db, user, saved.report_id)
   _ = access.fitting_notice(db, saved.report_id, lost, find_id)
   db.claims.put((find_id, user.id), Claim { ..saved, standing: :open })
+}
+
+// Puts a withdrawn claim back under another report, with that report's trip.
+export mutation move(user: User, edit db: State, report_id: Text, find_id: Text) {
+  spec is_offered = (old db).reports.row(report_id) is some(lost)
+    and lost.family_id == user.id
+    and access.may_take_over(old db, report_id, lost, find_id)
+  claim succeeds == (is_offered and not roles.is_ranger(user.role))
+  claim if succeeds {
+    db.claims.row((find_id, user.id)) is some(sent)
+      and sent.report_id == report_id
+      and sent.standing is :open
+  }
+
+  access.check_family(user)
+  (lost, saved) = (access.own_report(db, user, report_id), access.own_claim(db, user, find_id))
+  if saved.standing is not :withdrawn {
+    fail calls.invalid("Only a claim that you've withdrawn can move to another report.")
+  }
+
+  if saved.report_id == report_id {
+    fail calls.invalid("That claim is already under this report.")
+  }
+
+  _ = access.fitting_notice(db, report_id, lost, find_id)
+  key = (copy find_id, copy user.id)
+  said = access.statement(db, user, key) else panic("a claim's answers are its family's")
+  db.claims.put(key, Claim {
+    ..saved,
+    report_id,
+    standing: :open,
+    move_count: saved.move_count + 1,
+  })
+
+  db.statements.put(key, Private(user.id, Statement { ..said, loss: lost.loss }))
 }
 
 // Withdraws each of a report's claims that a ranger could still approve.

@@ -10,15 +10,21 @@ pub type ClaimKey = (Text, Text)
 
 pub type Standing = open | declined | withdrawn
 
-pub data Claim { report_id: Text, sent_at: Moment, standing: Standing = :open }
+// `move_count` lets a ranger's screen tell that the claim has come back with another trip.
+pub data Claim { report_id: Text, sent_at: Moment, standing: Standing = :open, move_count: Int = 0 }
 
-// What the family said when it claimed. Editing the report later doesn't change this.
+// What the family said when it claimed. Editing the report later doesn't change this, and moving
+// the claim to another report changes only `loss`.
 pub data Statement { answers: Details, loss: Loss, email: Text }
 
-pub data ClaimIndexes { report: store.Index<Text> }
+// `withdrawn` has the withdrawn claims, by their family's id.
+pub data ClaimIndexes { report: store.Index<Text>, withdrawn: store.Index<Text> }
 
 pub ClaimIndexes is store.Indexes<ClaimKey, Claim> {
-  fn add_keys(edit self, _key: ClaimKey, saved: Claim) { @report.add(saved.report_id) }
+  fn add_keys(edit self, key: ClaimKey, saved: Claim) {
+    @report.add(saved.report_id)
+    if saved.standing is :withdrawn { @withdrawn.add(key.1) }
+  }
 }
 
 pub type Outcome = waiting | approved | collected | declined | withdrawn | unavailable

@@ -12,6 +12,7 @@ import ./roles { Role }
 import ./suggestions
 import ./find
 import ./account
+import ./event
 
 with scenarios
 
@@ -63,14 +64,19 @@ test "a claim that was sent before a spell as a ranger is like any other" {
     di.send_claim(id)
     for role in [Role.ranger, :family] { park.give_role("di", role) }
     expect di.outcomes() == [:waiting]
+    for ruling in [event.Ruling.approve, :undo_approval] { park.decide(id, "di", ruling) }
     di.client.send(Server.claims.withdraw(id))
     di.client.send(Server.claims.renew(id))
+    di.client.send(Server.claims.withdraw(id))
+    moved = Family.reporting(di.client, lost_toy(park.pine))
+    expect moved.offers() == [id]
+    moved.move_claim(id)
     wait(1m)
     since = checkpoint()
     park.decide(id, "di", :approve)
     wait(1m)
-    expect di.outcomes() == [:approved]
-      and letters_to("di", since) == rabbit_letters(di, [approved])
+    expect moved.outcomes() == [:approved]
+      and letters_to("di", since) == rabbit_letters(moved, [approved])
   })
 }
 

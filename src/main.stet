@@ -19,8 +19,9 @@ import ./routes
 import ./secrecy  // so that its proofs are part of every release
 import ./state { database }
 
-// Only these can look inside a private row, and each has a claim about whom it reads for.
-claim never uses private_rows.read_as except [access.statement, access.withheld]
+// Only these can look inside a private row. The first two have claims about whom they read for, and
+// the rules send nothing.
+claim never uses private_rows.read_as except [access.statement, access.withheld, state.State.rules]
 
 // Nobody stops being a ranger without a record of it.
 claim never uses members.set_role except [people.give_role]

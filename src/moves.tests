@@ -1,4 +1,6 @@
 // How a withdrawn claim moves to another of its family's reports.
+import calls
+import tasks
 import test_tabs { css }
 import server/scenarios { checkpoint, wait }
 import ../share/details { Details }
@@ -9,6 +11,7 @@ import ./news { approved, letters_to, rabbit_letters }
 import ./park { Family, feb, lost_toy, open_park, stay_at, toy_at }
 import ./report { Loss }
 import ./reports
+import ./family_claim
 
 with scenarios
 
@@ -44,6 +47,70 @@ test "a claim that was withdrawn under the wrong report moves to the right one" 
     office.click("Approve: ann")
     wait(1m)
     expect letters_to("ann", since) == rabbit_letters(rabbit, [approved])
+  })
+}
+
+test "a claim that closing withdrew can move, but only to a report of theirs that the find fits" {
+  play(() => {
+    park = open_park()
+    (ed, bo, doll) = (park.family("ed"), park.family("bo"), park.post(toy_at(park.pine, day: 27)))
+    ed.send_claim(doll)
+    ed.client.send(Server.reports.close(ed.report_id))
+    in_time = Family.reporting(ed.client, Loss { ..lost_toy(park.pine), last_had: feb(26) })
+    too_late = Family.reporting(ed.client, Loss { ..lost_toy(park.pine), last_had: feb(28) })
+    expect in_time.offers() == [doll] and too_late.offers() + ed.offers() + bo.offers() == []
+    expect too_late.move_claim(doll) fails e and e.message.contains("doesn't fit")
+    expect ed.client.send(Server.claims.move(bo.report_id, doll)) fails e
+      and e.message.contains("no such report")
+    expect bo.move_claim(doll) fails e and e.message.contains("haven't claimed")
+    expect ed.move_claim(doll) fails e and e.message.contains("already under")
+
+    in_time.move_claim(doll)
+    ed.client.send(Server.reports.reopen(ed.report_id))
+    for outcome in [family_claim.Outcome.waiting, :declined] {
+      if outcome is :declined { park.decide(doll, "ed", :decline) }
+      expect in_time.outcomes() == [outcome] and ed.outcomes() == []
+      expect ed.offers() + in_time.offers() + too_late.offers() == []
+      expect ed.move_claim(doll) fails e and e.message.contains("you've withdrawn")
+    }
+  })
+}
+
+test "rangers see the trip as it was at the move, and can't decide from a screen with an older one" {
+  play(() => {
+    park = open_park()
+    (ann, id, lost) = (park.family("ann"), park.post(toy_at(park.pine)), lost_toy(park.pine))
+    other = Family.reporting(ann.client, lost)
+    ann.send_claim(id)
+    stale = park.ruling(id, "ann", :approve)
+    bunny = Loss { ..lost, title: "Bunny" }
+    _ = ann.client.send(Server.reports.update(ann.report_id, calls.Edit.of(lost, bunny)))
+    for search in [other, ann] {
+      ann.client.send(Server.claims.withdraw(id))
+      search.move_claim(id)
+      expect park.rita.send(stale) fails e and e.code == "changed_elsewhere"
+    }
+
+    _ = ann.client.send(Server.reports.update(ann.report_id, calls.Edit.of(bunny, lost)))
+    expect park.case(id).claimants.map(it => copy it.trip.title) == ["Bunny"]
+  })
+}
+
+test "two reports take a claim over at once, and exactly one gets it" {
+  play(() => {
+    park = open_park()
+    (ann, id) = (park.family("ann"), park.post(toy_at(park.pine)))
+    others = List.filled_by(2, _ => Family.reporting(ann.client, lost_toy(park.pine)))
+    ann.send_claim(id)
+    ann.client.send(Server.claims.withdraw(id))
+    simulate(only: [], () => {
+      worked = tasks.map_index(2, i => {
+        ann.client.post_call(Server.claims.move(others[i].report_id, id)).status() == 200
+      })
+
+      expect worked[0] != worked[1] and ann.outcomes() == []
+      expect others.map(it => it.outcomes() == [:waiting]) == worked
+    })
   })
 }
 
@@ -84,7 +151,7 @@ test "each report that's looking and fits offers a way back to a withdrawn claim
           :withdraw => ann.send(Server.claims.withdraw(id))
           :press(which) => {
             tab.visit("/reports/{searches[Int(which)].report_id}")
-            if tab.count(css(ways_back)) > 0 {
+            if tab.count(css(ways_back)) > 0 and park.case(id).find.stage is not :retired {
               tab.click(css(ways_back))
               holder = which
               expect park.case(id).claimants[0].outcome is :waiting
@@ -108,11 +175,15 @@ test "each report that's looking and fits offers a way back to a withdrawn claim
       shown = park.case(id)
       expect shown.claimants.map(it => "{it.trip.title} {it.agreement.lines[0].answer}")
         == ["{holder.name} gray"]
-      can_return = shown.claimants[0].outcome is :withdrawn and shown.find.stage is :unclaimed
+      (is_withdrawn, is_held) =
+        (shown.claimants[0].outcome is :withdrawn, shown.find.stage is :unclaimed)
       for which in Which.all {
         search = searches[Int(which)].search()
         expect search.claimed.any(it => it.find_id == id) == (which == holder)
         tab.visit("/reports/{search.id}")
+
+        // Its own report offers "Send again" even for a retired find, and is then told why not.
+        can_return = is_withdrawn and (is_held or which == holder)
         expect (tab.count(css(ways_back)) == 1)
           == (can_return and search.is_looking and which is not :too_late)
       }

@@ -88,6 +88,15 @@ pub fn Family.send_claim(self, find_id: Str, answers: Details = rabbit_details) 
   @client.send(Server.claims.send(@report_id, find_id, answers))
 }
 
+// Gives the ids of the finds whose claims this report offers to take over.
+pub fn Family.offers(self) -> List<Text> {
+  @client.send(Server.claims.movable(@report_id)).map(it => copy it.find_id)
+}
+
+pub fn Family.move_claim(self, find_id: Str) {
+  @client.send(Server.claims.move(@report_id, find_id))
+}
+
 pub fn Family.outcomes(self) -> List<Outcome> { @search().claimed.map(it => it.outcome) }
 
 // Posts a rabbit that Ann and Bo both claim, and returns them and its id. Ann's answers are right.

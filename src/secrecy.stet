@@ -71,7 +71,8 @@ pub fn queries_are_alike(
   first_screen = worlds.read_alike(db => searches.mine(user, db))
   search = worlds.read_alike(db => searches.one(user, db, report_id))
   claim_form = worlds.read_alike(db => suggestions.one(user, db, report_id, find_id))
-  proof_only(me and places and loss and first_screen and search and claim_form)
+  movable = worlds.read_alike(db => claims.movable(user, db, report_id))
+  proof_only(me and places and loss and first_screen and search and claim_form and movable)
 }
 
 // Editing a report and closing one have proofs of their own, since one search can't do it all.
@@ -83,6 +84,7 @@ pub type Change =
   | send_claim(report_id: Text, find_id: Text, answers: Details)
   | withdraw(find_id: Text)
   | renew(find_id: Text)
+  | move(report_id: Text, find_id: Text)
 
 // Returns the id of a new report.
 fn Run.make(edit self, user: User, now: Now, change: Change) -> Text? {
@@ -94,6 +96,7 @@ fn Run.make(edit self, user: User, now: Now, change: Change) -> Text? {
     :send_claim(id, find_id, answers) => claims.send(user, edit @db, edit @tx, id, find_id, answers)
     :withdraw(find_id) => claims.withdraw(user, edit @db, find_id)
     :renew(find_id) => claims.renew(user, edit @db, find_id)
+    :move(id, find_id) => claims.move(user, edit @db, id, find_id)
   }
 
   none

@@ -8,7 +8,7 @@ import ./family_claim { Outcome }
 import ./finds { Posting }
 import ./main { play }
 import ./news { approved, declined, gone, letters_to, rabbit_letters, reopened, turned_up }
-import ./park { open_park, rabbit_details, toy_at }
+import ./park { Family, lost_toy, open_park, rabbit_details, toy_at }
 
 with scenarios
 
@@ -95,13 +95,16 @@ test "a family can't tell that another has claimed a find, or what it answered" 
     )
     expect bo.suggested() == ["Stuffed rabbit"]
     bo.send_claim(id)
+    bo.client.send(Server.claims.withdraw(id))
+    Family.reporting(bo.client, lost_toy(park.pine)).move_claim(id)
   })
 }
 
 const proved_routes: List<Text> = [
-  "account/me", "campgrounds/list", "claims/renew", "claims/send", "claims/withdraw", "reports/add",
-  "reports/close", "reports/loss", "reports/reopen", "reports/update", "searches/mine",
-  "searches/one", "suggestions/dismiss", "suggestions/one", "suggestions/restore_dismissed",
+  "account/me", "campgrounds/list", "claims/movable", "claims/move", "claims/renew", "claims/send",
+  "claims/withdraw", "reports/add", "reports/close", "reports/loss", "reports/reopen",
+  "reports/update", "searches/mine", "searches/one", "suggestions/dismiss", "suggestions/one",
+  "suggestions/restore_dismissed",
 ]
 
 // Stet's library answers these.

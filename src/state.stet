@@ -9,7 +9,7 @@ import ./campground { Campground }
 import ./event { Event }
 import ./family_claim { Claim, ClaimIndexes, ClaimKey, Statement }
 import ./find { Find, FindIndexes }
-import ./report { Report, ReportIndexes }
+import ./report { Loss, Report, ReportIndexes }
 import ./roles { Role }
 
 // A form shows the message that follows each `where`.
@@ -42,6 +42,15 @@ pub fn State.was_ranger_since_posting(self, user_id: Str, find_id: Str) -> Bool 
 
 // Withheld details belong to the rangers as a group. Only `access.withheld` can read them back.
 pub fn for_rangers(noted: Details) -> Private<Withheld> { Private("rangers", Withheld { noted }) }
+
+fn differs_only_in_trip(
+  earlier: Private<Statement>,
+  later: Private<Statement>,
+  loss: Loss,
+) -> Bool {
+  reader = private_rows.read_as(earlier.owner)
+  earlier.read(reader) is some(said) and later.read(reader) == Statement { ..said, loss }
+}
 
 pub const database = saved_state.Database<State>.new()
 
@@ -172,6 +181,18 @@ pub State is saved_state.Stored {
     )
     proved require kept_fit
 
+    only_withdrawn_move = claims.all_changes(before.claims, (key, old_claim, new_claim) => {
+      (some(earlier), some(later)) = (old_claim, new_claim) else return true
+      earlier.report_id == later.report_id
+        or (earlier.standing is :withdrawn and finds.get(key.0)?.status == :held)
+    })
+
+    kept_places = tx.keeps_rule(
+      "a claim only moves if it's withdrawn, and the find is on the shelf",
+      only_withdrawn_move,
+    )
+    proved require kept_places
+
     approval_stands = claims.all_changes(before.claims, (key, old_claim, new_claim) => {
       some(:promised(to) | :returned(to)) = finds.get(key.0)?.status else return true
       to != key.1 or new_claim?.standing == :open or new_claim?.standing == old_claim?.standing
@@ -187,8 +208,18 @@ pub State is saved_state.Stored {
     kept_owners = tx.keeps_rule("answers belong to the family that gave them", answers_are_own)
     proved require kept_owners
 
-    answers_are_fixed = statements.all_old_rows(before.statements, _ => false)
-    kept_answers = tx.keeps_rule("nobody changes a claim's answers", answers_are_fixed)
+    answers_are_fixed = statements.all_changes(before.statements, (key, old_said, new_said) => {
+      earlier = old_said else return true
+      (some(later), some(moved)) = (new_said, claims.get(key)) else return false
+      lost = reports.get(moved.report_id) else return false
+      before.claims.get(key)?.report_id != moved.report_id
+        and differs_only_in_trip(earlier, later, lost.loss)
+    })
+
+    kept_answers = tx.keeps_rule(
+      "nobody changes a claim's answers, and its trip only changes when it moves",
+      answers_are_fixed,
+    )
     proved require kept_answers
 
     history_is_true = events.all_old_rows(before.events, _ => false)

@@ -29,6 +29,7 @@ fn is_allowed(
   user_id: Str,
   role: Int = 0,
   status: find.Status = :held,
+  standing: family_claim.Standing = :open,
   make_edit: fn(edit State),
 ) -> Bool {
   var before = State {}
@@ -36,8 +37,9 @@ fn is_allowed(
   before.reports.insert("anns", report_by("ann"))
   before.reports.insert("dis", report_by("di"))
   before.finds.insert("toy", Find { notice: toy_at("pine").notice, status })
-  set_claim(edit before, "ann", :open)
+  set_claim(edit before, "ann", standing)
   set_claim(edit before, "cy", :declined)
+  before.reports.insert("anns other", Report { family_id: "ann", loss: lost_toy("lake") })
   before.statements.insert(("toy", "ann"), anns_answers(rabbit_details))
   before.events.insert(("toy", "1"), ritas_post)
   before.former_rangers.insert("rex", "toy2")
@@ -97,6 +99,35 @@ test "nobody changes a claim's answers" {
     current => current.statements.put(("toy", "ann"), second_guess),
   )
   expect not is_allowed("ann", current => current.statements.remove(("toy", "ann")))
+}
+
+fn move_anns_claim(edit current: State, answers: Details = rabbit_details, place: Str = "lake") {
+  current.claims.put(("toy", "ann"), Claim { report_id: "anns other", sent_at: Moment.epoch() })
+  said = Statement { answers, loss: lost_toy(place), email: "ann@example.com" }
+  current.statements.put(("toy", "ann"), Private("ann", said))
+}
+
+test "a claim only moves if it's withdrawn, and the find is on the shelf" {
+  status: find.Status = each(:held, :retired, :promised("di"))
+  standing = each(family_claim.Standing.all)
+  expect is_allowed("ann", 0, status, standing, current => move_anns_claim(edit current))
+    == (status is :held and standing is :withdrawn)
+}
+
+test "a move keeps the answers, and only a move changes the trip, to that of the new report" {
+  expect not is_allowed("ann", standing: :withdrawn, current => {
+    move_anns_claim(edit current, answers: Details { color: "Pink" })
+  })
+
+  expect not is_allowed("ann", standing: :withdrawn, current => {
+    move_anns_claim(edit current, place: "elsewhere")
+  })
+
+  expect not is_allowed("ann", current => {
+    move_anns_claim(edit current)
+    set_claim(edit current, "ann", :open)
+    current.reports.put("anns", Report { family_id: "ann", loss: lost_toy("lake") })
+  })
 }
 
 test "a find's history is only added to, in one's own name" {

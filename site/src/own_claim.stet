@@ -1,6 +1,6 @@
 // A claim, as the family that sent it sees it.
 import ../../share/details { Topic }
-import ../../src/claims { OwnClaim }
+import ../../src/claims { MovableClaim, OwnClaim }
 import ../../src/family_claim { Outcome }
 import ./short_list { NoticeHeading }
 
@@ -48,6 +48,23 @@ pub view OwnClaimCard(own: OwnClaim, may_renew: Bool) {
           "Send again"
         </button>
       }
+    </div>
+  </article>
+}
+
+pub view MovableClaimCard(report_id: Text, movable: MovableClaim) {
+  <article class="card stack movable">
+    <NoticeHeading notice={movable.notice} campground={movable.campground}/>
+    <div class="spread">
+      <p class="muted">
+        "You claimed this under another report. That claim is withdrawn, and can move here with the same answers."
+      </p>
+      <button
+        aria-label="Move the claim here: {movable.notice.description}"
+        on.click={await Server.claims.move(report_id, movable.find_id)}
+      >
+        "Move the claim here"
+      </button>
     </div>
   </article>
 }

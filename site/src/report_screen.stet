@@ -1,8 +1,9 @@
 // One of a family's reports, and what has turned up for it.
 import widgets/dialog
+import ../../src/claims
 import ../../src/reports
 import ../../src/searches { Search }
-import ./own_claim { OwnClaimCard }
+import ./own_claim { MovableClaimCard, OwnClaimCard }
 import ./parts
 import ./shell { Shell }
 import ./short_list { ShortList }
@@ -10,6 +11,7 @@ import ./trip_line { TripLine }
 
 view ReportScreen(id: Text) at "/reports/{id}" in Shell {
   live search = await Server.searches.one(id)
+  live movable = await Server.claims.movable(id)
 
   <title>{@search.trip.title}</title>
   <hgroup>
@@ -22,6 +24,8 @@ view ReportScreen(id: Text) at "/reports/{id}" in Shell {
       for own in @search.claimed {
         <OwnClaimCard own={own} may_renew={@search.is_looking}/>
       }
+      if not @movable.is_empty() { <h2>"Did you mean to claim it for this report?"</h2> }
+      for offer in @movable { <MovableClaimCard report_id={id} movable={offer}/> }
       if @search.is_closed {
         <p class="alert">"You've closed this report, so we're no longer looking."</p>
       } else if @search.is_looking {
