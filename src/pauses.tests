@@ -2,7 +2,11 @@
 import test_tabs { css }
 import server/scenarios { checkpoint, wait }
 import ../share/details { Details }
+import ./account { signed_in }
+import ./claims
 import ./desk
+import ./event { Ruling }
+import ./family_claim { Standing }
 import ./finds { Posting }
 import ./main { play }
 import ./news { approved, letters_to, paused, rabbit_letters }
@@ -95,5 +99,110 @@ test "a disabled family's claim doesn't lead and can't be approved, until it's e
       == ["1", "2", "0", "cy and 1 other", "100%"]
     office.visit("/missing")
     expect office.texts(css("tbody tr > :last-child")).sorted() == ["cy", "flo"]
+  })
+}
+
+type Action = close | reopen | set_disabled(Bool) | withdraw | rule(Ruling)
+
+data Step { is_by_bo: Bool, action: Action }
+
+// One family, as the ticket describes it. Nobody hands the find over, so that the scene can go on.
+data Model {
+  name: Text,
+  standing: Standing = :open,
+  is_approved: Bool = false,
+  is_closed: Bool = false,
+  is_disabled: Bool = false,
+}
+
+fn Model.outcome(self, is_promised: Bool) -> Text {
+  if @is_approved { return "approved" }
+  if @standing is not :open { return @standing.name }
+  if is_promised { return "unavailable" }
+  if @is_closed or @is_disabled { "paused" } else { "waiting" }
+}
+
+// Returns whether the action should go through.
+fn Model.act(edit self, action: Action, is_promised: Bool) -> Bool {
+  match (action, @outcome(is_promised)[..]) {
+    (:set_disabled(is_disabled), _) => @is_disabled = is_disabled
+    (:close | :reopen | :withdraw, _) if @is_disabled => return false
+    (:close, outcome) => {
+      @is_closed = true
+      if outcome is "waiting" | "paused" | "unavailable" { @standing = :withdrawn }
+    }
+    (:reopen, _) => @is_closed = false
+    (:withdraw, "waiting" | "paused" | "unavailable" | "withdrawn") => @standing = :withdrawn
+    (:rule(:approve), "waiting") => @is_approved = true
+    (:rule(:decline), "waiting" | "paused") => @standing = :declined
+    (:rule(:reconsider), "declined") => @standing = :open
+    (:rule(:undo_approval), "approved") => @is_approved = false
+    else => return false
+  }
+
+  true
+}
+
+test "rulings, the desk and the lists follow a plain model of who would come" (
+  starts_closed: Bool,
+  steps: List<Step>,
+) {
+  set_time_limit(120s)
+  play(() => {
+    park = open_park()
+    (ann, bo, id) = park.contested_find()
+    var families = [ann, bo], models = [Model { name: "ann" }, Model { name: "bo" }]
+
+    // Few drawn scenes would get an open claim onto a closed report by themselves.
+    opening: List<Action> = if starts_closed {
+      [:rule(:decline), :close, :rule(:reconsider)]
+    } else {
+      []
+    }
+
+    for step in opening.map(action => Step { is_by_bo: false, action }) + steps.first_items(12) {
+      if step.action is :rule(:hand_over) { continue }
+      who = if step.is_by_bo { 1 } else { 0 }
+      (name, family) = (copy models[who].name, copy families[who])
+      (before, shown_before) = (copy models, park.case(id))
+      var is_done = true
+      {
+        match step.action {
+          :close => family.client.send(Server.reports.close(family.report_id))
+          :reopen => family.client.send(Server.reports.reopen(family.report_id))
+          :set_disabled(is_disabled) => park.set_disabled(name, is_disabled)
+          :withdraw => family.client.send(Server.claims.withdraw(id))
+          :rule(ruling) => park.decide(id, name, ruling)
+        }
+      } catch e {
+        expect e.kind is :invalid | :signed_out
+        is_done = false
+      }
+
+      expect is_done == models[who].act(step.action, before.any(it => it.is_approved))
+      if before[who].is_disabled and not models[who].is_disabled {
+        families[who].client = signed_in(name)
+      }
+
+      // Ann agrees best, so she's first among equals.
+      is_promised = models.any(it => it.is_approved)
+      lines = models.map(it => "{it.name} {it.outcome(is_promised)}")
+      running = lines.filter(it => it.ends_with("waiting") or it.ends_with("approved"))
+      on_hold = lines.filter(it => it.ends_with("paused"))
+      shown = park.case(id)
+      expect shown.claimants.map(it => "{it.name} {it.outcome.name}")
+        == running + on_hold + lines.filter(it => not (running + on_hold).has(it))
+      expect shown.version != shown_before.version or shown == shown_before
+
+      waiting = models.filter(it => it.outcome(is_promised) == "waiting")
+      missing = models.filter(it => not (it.is_closed or it.is_disabled or it.is_approved))
+      today = park.rita.send(Server.desk.today())
+      expect today.to_decide.map(it => (copy it.family, it.rival_count + 1))
+        == waiting.first_items(1).map(it => (copy it.name, Int(waiting.size)))
+      expect (park.rita.send(Server.finds.list())[0].stage is :claimed) == not waiting.is_empty()
+      expect today.missing_count == missing.size
+      expect park.rita.send(Server.desk.missing()).map(it => copy it.family).sorted()
+        == missing.map(it => copy it.name)
+    }
   })
 }

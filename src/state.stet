@@ -124,6 +124,19 @@ pub State is saved_state.Stored {
     )
     proved require kept_promises
 
+    will_be_collected = finds.all_changes(before.finds, (id, old_find, new_find) => {
+      some(:promised(to)) = new_find?.status else return true
+      if old_find?.status == new_find?.status { return true }
+      sent = claims.get((id, to)) else return false
+      reports.get(sent.report_id)?.is_closed == false and tx.members.get(to)?.disabled != true
+    })
+
+    kept_pauses = tx.keeps_rule(
+      "a claim is never approved while its report is closed or its account is disabled",
+      will_be_collected,
+    )
+    proved require kept_pauses
+
     only_own_reports = reports.all_old_rows(before.reports, row => row.family_id == tx.user_id)
       and reports.all_new_values(before.reports, row => row.family_id, id => id == tx.user_id)
     kept_reports = tx.keeps_rule("only a family changes its own reports", only_own_reports)
