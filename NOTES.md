@@ -1,8 +1,7 @@
 # Notes
 
 ## Open questions
-- **Should a closed report stop a ranger from reopening its declined claim?** Today it doesn't, so an owner who gave up still gets their item. But a find can then be promised to a family that has stopped looking.
-- **Should old reports expire, and a disabled family's stop counting?** Today only a family can close its reports, and a disabled one's claims can still be approved, though it's never told. Nor is there a limit on an account's claims or closed reports. Posting a find holds up other changes for about a second for each million pairs of an open report that it fits and a shelved find of its kind, and fails past ten seconds.
+- **Should old reports expire?** Today only a family can close its reports. Nor is there a limit on an account's claims or closed reports. Posting a find holds up other changes for about a second for each million pairs of an open report that it fits and a shelved find of its kind, and fails past ten seconds.
 - **Should a long name have to be exact?** Today "Daniela" agrees with "Daniel" as a slip. Only a list of names could tell that from a misspelled brand.
 - **Should the words of a find's spot earn nothing, like those of its description?** Today "Keen" is close to "Keen sticker", even if families are shown "In a Keen box".
 - **Should an apostrophe part words as a hyphen does?** We say no, so "Arcteryx" differs from "Arc'teryx".
@@ -27,11 +26,12 @@ So that those mean something:
 7. A find is only handed over to the family that it was promised to, and that's final.
 8. Only rangers change finds and withheld details, and only a family changes its own reports.
 9. Nobody gives answers for a find after they could have seen its withheld details.
+10. A claim is never approved while its report is closed or its account is disabled.
 
 So that a wrong guess doesn't lead:
 
-10. An answer that lacks a word that counts in the noted detail never shows "Agrees".
-11. An answer that's the very same as the noted detail always agrees.
+11. An answer that lacks a word that counts in the noted detail never shows "Agrees".
+12. An answer that's the very same as the noted detail always agrees.
 
 ## Other rules that a user would notice
 - Each account needs its own confirmed email address, and that's the only bar to a family opening a second.
@@ -55,7 +55,9 @@ So that a wrong guess doesn't lead:
 - Words that one side runs together, and the other parts by spaces, dots or hyphens, are the same words. They have to be spelled exactly, but for a plural: a slip is only forgiven in a word that both sides space alike. Two numbers are never run together, and words of the public description earn nothing in any spacing or order.
 - Little words alone don't spell another word, so "in a" isn't "Ina". The exception is an answer that's the whole detail spaced another way, as "AT" is for "A.T.".
 - A find's kind can't change once it has a claim. Rangers see each claimant's name and email address.
-- A decision is refused if the find or its claims have changed since the ranger's screen showed them, or if one of its claimants has since been given another find for the same item. A ranger who has seen that warning may still approve.
-- Approving a claim ends that report's search, and shows other claimants "No longer available". An approval can be undone until the handover, which puts all of them back to waiting.
+- A claim that would be waiting is paused while its report is closed or its account is disabled. Rangers see why, and it's listed after the waiting claims. It can be declined or withdrawn, but not approved, and the desk and the list of finds don't count it. A family with a closed report is told, on its screen and in any letter about the paused claim, to reopen the report if it wants the find. An approval that was already made stands, and can be handed over.
+- A disabled family's reports aren't listed or counted as missing.
+- A decision is refused if the find or its claims have changed since the ranger's screen showed them, as by a move or a pause, or if one of its claimants has since been given another find for the same item. A ranger who has seen that warning may still approve.
+- Approving a claim ends that report's search, and shows other claimants "No longer available". An approval can be undone until the handover, which puts all of them back to waiting or paused.
 - A find that's donated, thrown away or posted by mistake is retired, and can be put back.
 - A family is emailed when a find joins its short list by being posted, corrected or put back on the shelf, when a ranger rules on its claim, and when a find that it claimed is retired or handed to someone else. A letter that's held up says how things stand when it's sent, and a suggestion is dropped if the find no longer fits, or the family has since claimed it or set it aside. Rangers can't add words of their own, which might give a detail away.

@@ -2,10 +2,11 @@
 // test the user themselves.
 import calls
 import server/backend { Staff, User }
+import server/members { Members }
 import server/private_rows
 import ../share/details { Details }
 import ./campground { Campground }
-import ./family_claim { Claim, ClaimKey, Outcome, Statement }
+import ./family_claim { Absence, Claim, ClaimKey, Outcome, Statement }
 import ./find { Find, Notice }
 import ./matching { Candidate }
 import ./report { Report }
@@ -184,8 +185,15 @@ pub fn claimed_find(db: State, key: ClaimKey) -> Find {
   db.finds.get(key.0) else panic("a find is never removed")
 }
 
+// This takes the account to be enabled, as it is for anyone who can sign in or be mailed. For what
+// rangers may do with a claim, use `outcome_for_rangers`.
 pub fn outcome_of(db: State, key: ClaimKey, saved: Claim) -> Outcome {
-  family_claim.outcome(claimed_find(db, key).status, key.1, saved.standing)
+  family_claim.outcome(claimed_find(db, key).status, key.1, saved.standing, is_closed(db, saved))
+}
+
+// The report isn't copied, since it can be large and have thousands of claims.
+fn is_closed(db: State, saved: Claim) -> Bool {
+  db.reports.read(saved.report_id, it => it.is_closed) else panic("a report is never removed")
 }
 
 // A true owner's answers are as good as the withheld details, so no other family may read them.
@@ -210,8 +218,24 @@ pub fn all_finds(db: State, _staff: Staff) -> List<(Text, Find)> { db.finds.all(
 
 pub fn all_reports(db: State, _staff: Staff) -> List<(Text, Report)> { db.reports.all().to_list() }
 
-pub fn still_missing(db: State, staff: Staff) -> List<(Text, Report)> {
-  all_reports(db, staff).filter(((id, saved)) => is_looking(db, id, saved))
+pub fn still_missing(db: State, accounts: Members, staff: Staff) -> List<(Text, Report)> {
+  all_reports(db, staff).filter(((id, saved)) => {
+    not is_disabled(accounts, saved.family_id) and is_looking(db, id, saved)
+  })
+}
+
+fn is_disabled(accounts: Members, user_id: Str) -> Bool { accounts.get(user_id)?.disabled == true }
+
+pub fn absences(db: State, accounts: Members, key: ClaimKey, saved: Claim) -> List<Absence> {
+  var found = List<Absence>()
+  if is_closed(db, saved) { found.push(:report_closed) }
+  if is_disabled(accounts, key.1) { found.push(:account_disabled) }
+  found
+}
+
+pub fn outcome_for_rangers(db: State, accounts: Members, key: ClaimKey, saved: Claim) -> Outcome {
+  is_absent = not absences(db, accounts, key, saved).is_empty()
+  family_claim.outcome(claimed_find(db, key).status, key.1, saved.standing, is_absent)
 }
 
 pub fn claims_on(db: State, _staff: Staff, find_id: Str) -> List<(ClaimKey, Claim)> {

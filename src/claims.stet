@@ -32,7 +32,7 @@ pub fn for_report(db: State, user: User, report_id: Str) -> List<OwnClaim> {
       pickup: campground.pickup,
       answers: access.statement(db, user, key)?.answers
         else panic("a report's claims are its family's"),
-      outcome: family_claim.outcome(found.status, key.1, saved.standing),
+      outcome: access.outcome_of(db, key, saved),
     }
   })
 }
@@ -163,7 +163,7 @@ pub fn withdraw_undecided(edit db: State, user: User, report_id: Str) {
     (copy key.0, access.outcome_of(db, (key.0, user.id), access.own_claim(db, user, key.0)))
   })
 
-  undecided = outcomes.filter(((_, outcome)) => outcome is :waiting | :unavailable)
+  undecided = outcomes.filter(((_, outcome)) => outcome is :waiting | :paused | :unavailable)
   withdraw_each(edit db.claims, user, undecided.map(((find_id, _)) => copy find_id))
 }
 

@@ -6,17 +6,19 @@ import ./access
 import ./account
 import ./cases { Version }
 import ./event { Ruling }
-import ./family_claim { Claim, Outcome }
+import ./family_claim { Absence, Claim, Outcome }
 import ./find { Find, Status }
 import ./history
 import ./news
 import ./state { State }
 
 // Where a claim has to stand for each ruling to be made.
-table needed_for(ruling: Ruling) -> Outcome {
-  :approve or :decline         => :waiting
-  :reconsider                  => :declined
-  :undo_approval or :hand_over => :approved
+table may_rule(ruling: Ruling, outcome: Outcome) -> Bool {
+  :approve                     | :waiting            => true
+  :decline                     | :waiting or :paused => true
+  :reconsider                  | :declined           => true
+  :undo_approval or :hand_over | :approved           => true
+  _                            | _                   => false
 }
 
 export mutation decide(
@@ -30,9 +32,13 @@ export mutation decide(
   id = seen.value.find_id
   found = access.find(db, staff, id)
   saved = access.claim_to_decide(db, tx.user_id, (id, family_id))
-  outcome = family_claim.outcome(found.status, family_id, saved.standing)
-  if outcome != needed_for(ruling) { fail calls.invalid(why_not(db, found.status, outcome)) }
-  seen.check_unchanged(cases.version(db, staff, id))
+  outcome = access.outcome_for_rangers(db, tx.members, (id, family_id), saved)
+  if not may_rule(ruling, outcome) {
+    absences = access.absences(db, tx.members, (id, family_id), saved)
+    fail calls.invalid(why_not(db, found.status, outcome, absences))
+  }
+
+  seen.check_unchanged(cases.version(db, tx.members, staff, id))
 
   match ruling {
     :approve => db.finds.put(id, Find { ..found, status: :promised(family_id) })
@@ -52,13 +58,14 @@ export mutation decide(
   if ruling is :undo_approval { news.tell(edit tx, news.audience(db, staff, id), id) }
 }
 
-fn why_not(db: State, status: Status, outcome: Outcome) -> Text {
+fn why_not(db: State, status: Status, outcome: Outcome, absences: [Absence]) -> Text {
   match (status, outcome) {
     (:promised(to), _) => "This find has already been promised to {account.name_of(db, to)}."
     (:returned(to), _) => "This find has already been handed over to {account.name_of(db, to)}."
     (:retired, _) => "This find has been retired."
     (:held, :withdrawn) => "The family has withdrawn this claim."
     (:held, :declined) => "This claim has already been declined."
+    (:held, :paused) => "This claim is paused. {absences.map(it => Text(it.reason)).join(" ")}"
     (:held, _) => "This claim is waiting to be approved or declined."
   }
 }
@@ -73,10 +80,10 @@ export mutation set_retired(
   id = seen.value.find_id
   found = access.find(db, staff, id)
   if found.status is not :held | :retired {
-    fail calls.invalid(why_not(db, found.status, :unavailable))
+    fail calls.invalid(why_not(db, found.status, :unavailable, []))
   }
 
-  seen.check_unchanged(cases.version(db, staff, id))
+  seen.check_unchanged(cases.version(db, tx.members, staff, id))
   db.finds.put(id, Find { ..found, status: if is_retired { :retired } else { :held } })
   history.record(edit db, edit tx, id, if is_retired { :retired } else { :restored })
   if is_retired {

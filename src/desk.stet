@@ -2,13 +2,15 @@
 import fields
 import time
 import server/backend { Staff }
+import server/http
+import server/members { Members }
 import ../share/kinds { Kind }
 import ../share/places { place_text }
 import ./access
 import ./account
 import ./cases
 import ./finds { ListedFind }
-import ./state { State }
+import ./state { database, State }
 import ./trip
 
 // `family` and `percent` are those of the claim that leads, or that was approved.
@@ -23,22 +25,29 @@ pub data Desk {
   has_campgrounds: Bool,
 }
 
+export query today(request: http.Request, staff: Staff) -> Desk {
+  accounts = database.members()
+  database.read(request, db => desk_of(db, accounts, staff))
+}
+
 // Both lists have the find that was posted first at the top.
-export query today(staff: Staff, db: State) -> Desk {
-  all = access.all_finds(db, staff).map(((id, saved)) => finds.listed(db, staff, id, saved))
+fn desk_of(db: State, accounts: Members, staff: Staff) -> Desk {
+  all = access.all_finds(db, staff)
+    .map(((id, saved)) => finds.listed(db, accounts, staff, id, saved))
   Desk {
-    to_decide: chores(db, staff, all.filter(it => it.stage is :claimed)),
-    to_hand_over: chores(db, staff, all.filter(it => it.stage is :promised)),
+    to_decide: chores(db, accounts, staff, all.filter(it => it.stage is :claimed)),
+    to_hand_over: chores(db, accounts, staff, all.filter(it => it.stage is :promised)),
     shelf_count: all.count(it => it.stage is :unclaimed | :claimed),
-    missing_count: access.still_missing(db, staff).size,
+    missing_count: access.still_missing(db, accounts, staff).size,
     returned_count: all.count(it => it.stage is :returned),
     has_campgrounds: db.campgrounds.size() > 0,
   }
 }
 
-fn chores(db: State, staff: Staff, claimed: [ListedFind]) -> List<Chore> {
+fn chores(db: State, accounts: Members, staff: Staff, claimed: [ListedFind]) -> List<Chore> {
   claimed.map(listed => {
-    running = cases.ranking(db, staff, listed.id).filter(it => it.outcome is :waiting | :approved)
+    running =
+      cases.ranking(db, accounts, staff, listed.id).filter(it => it.outcome is :waiting | :approved)
     leader = running.first() else panic("its stage says that it has a claim")
     Chore {
       find: listed,
@@ -60,8 +69,13 @@ pub data MissingItem {
 
 pub MissingItem is fields.Fields
 
-export query missing(staff: Staff, db: State) -> List<MissingItem> {
-  access.still_missing(db, staff).map(((id, saved)) => {
+export query missing(request: http.Request, staff: Staff) -> List<MissingItem> {
+  accounts = database.members()
+  database.read(request, db => missing_items(db, accounts, staff))
+}
+
+fn missing_items(db: State, accounts: Members, staff: Staff) -> List<MissingItem> {
+  access.still_missing(db, accounts, staff).map(((id, saved)) => {
     trip.Trip { kind, title, last_had, stops } = trip.of(db, saved.loss)
     spots = stops
       .filter(stop => stop.left >= last_had)

@@ -27,17 +27,24 @@ pub ClaimIndexes is store.Indexes<ClaimKey, Claim> {
   }
 }
 
-pub type Outcome = waiting | approved | collected | declined | withdrawn | unavailable
+pub type Outcome = waiting | paused | approved | collected | declined | withdrawn | unavailable
 
-pub fn outcome(status: Status, family_id: Str, standing: Standing) -> Outcome {
-  claim (result is :waiting) == (status is :held and standing is :open)
+// Why a family wouldn't come for a find.
+pub table Absence  | reason: Str {
+  report_closed    | "The family has closed its report."
+  account_disabled | "The family's account is disabled."
+}
+
+pub fn outcome(status: Status, family_id: Str, standing: Standing, is_absent: Bool) -> Outcome {
+  claim (result is :waiting) == (status is :held and standing is :open and not is_absent)
+  claim (result is :paused) == (status is :held and standing is :open and is_absent)
 
   match (status, standing) {
     (:promised(to), _) if to == family_id => :approved
     (:returned(to), _) if to == family_id => :collected
     (_, :declined) => :declined
     (_, :withdrawn) => :withdrawn
-    (:held, :open) => :waiting
+    (:held, :open) => if is_absent { :paused } else { :waiting }
     else => :unavailable
   }
 }
@@ -45,10 +52,10 @@ pub fn outcome(status: Status, family_id: Str, standing: Standing) -> Outcome {
 // Two families are never both told that a find is theirs.
 pub proof fn only_one_is_told_yes(
   status: Status,
-  first: (Text, Standing),
-  second: (Text, Standing),
+  first: (Text, Standing, Bool),
+  second: (Text, Standing, Bool),
 ) {
-  require outcome(status, first.0, first.1) is :approved | :collected
-  require outcome(status, second.0, second.1) is :approved | :collected
+  require outcome(status, first.0, first.1, first.2) is :approved | :collected
+  require outcome(status, second.0, second.1, second.2) is :approved | :collected
   claim first.0 == second.0
 }

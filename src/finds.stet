@@ -3,6 +3,8 @@ import calls { Edit }
 import fields
 import time
 import server/backend { Now, Staff, Tx }
+import server/http
+import server/members { Members }
 import ../share/details { Details }
 import ../share/kinds { Kind }
 import ./access
@@ -11,7 +13,7 @@ import ./dates
 import ./find { Find, Notice }
 import ./history
 import ./news
-import ./state { State }
+import ./state { database, State }
 
 // All that a ranger enters about a find.
 pub data Posting { notice: Notice, withheld: Details }
@@ -30,14 +32,19 @@ pub data ListedFind {
 
 pub ListedFind is fields.Fields
 
-export query list(staff: Staff, db: State) -> List<ListedFind> {
-  access.all_finds(db, staff).reversed().map(((id, saved)) => listed(db, staff, id, saved))
+export query list(request: http.Request, staff: Staff) -> List<ListedFind> {
+  accounts = database.members()
+  database.read(request, db => {
+    access.all_finds(db, staff)
+      .reversed()
+      .map(((id, saved)) => listed(db, accounts, staff, id, saved))
+  })
 }
 
-pub fn listed(db: State, staff: Staff, id: Str, saved: Find) -> ListedFind {
+pub fn listed(db: State, accounts: Members, staff: Staff, id: Str, saved: Find) -> ListedFind {
   Notice { description, kind, campground_id, place, found_on } = saved.notice
   stage: Stage = match saved.status {
-    :held if access.claims_on(db, staff, id).any(((_, it)) => it.standing is :open) => :claimed
+    :held if has_waiting_claim(db, accounts, staff, id) => :claimed
     :held => :unclaimed
     :promised(_) => :promised
     :returned(_) => :returned
@@ -46,6 +53,11 @@ pub fn listed(db: State, staff: Staff, id: Str, saved: Find) -> ListedFind {
 
   campground = access.known_campground(db, campground_id).name
   ListedFind { id, description, kind, campground, place, found_on, stage }
+}
+
+fn has_waiting_claim(db: State, accounts: Members, staff: Staff, id: Str) -> Bool {
+  access.claims_on(db, staff, id)
+    .any(((key, saved)) => access.outcome_for_rangers(db, accounts, key, saved) is :waiting)
 }
 
 export query posting(staff: Staff, db: State, id: Text) -> Posting { posting_of(db, staff, id) }

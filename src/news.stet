@@ -144,6 +144,7 @@ fn about_claim(outcome: Outcome, pickup: Str) -> Text? {
     :approved => "Your claim is approved! To collect it: {pickup}"
     :declined => "A ranger doesn't think that this one is yours."
     :waiting => "The rangers are taking another look at your claim."
+    :paused => "The rangers are taking another look at your claim, but you've closed your report. Reopen it if you want this find."
     :unavailable => "A find that you claimed is no longer available."
     :collected | :withdrawn => none
   }

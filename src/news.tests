@@ -14,8 +14,7 @@ pub const turned_up = "Something has turned up that could be yours."
 pub const approved = "Your claim is approved! To collect it: Entrance kiosk, 8 am to 5 pm"
 pub const declined = "A ranger doesn't think that this one is yours."
 pub const reopened = "The rangers are taking another look at your claim."
-pub const paused =
-  "The rangers are taking another look at your claim, but you've closed your report. Reopen it if you want this find."
+pub const paused = "The rangers are taking another look at your claim, but you've closed your report. Reopen it if you want this find."
 pub const gone = "A find that you claimed is no longer available."
 
 pub fn letters_to(name: Str, since: Checkpoint) -> List<Text> {

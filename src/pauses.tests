@@ -1,4 +1,5 @@
 // A claim is paused while its report is closed or its account is disabled.
+import tasks
 import test_tabs { css }
 import server/scenarios { checkpoint, wait }
 import ../share/details { Details }
@@ -99,6 +100,52 @@ test "a disabled family's claim doesn't lead and can't be approved, until it's e
       == ["1", "2", "0", "cy and 1 other", "100%"]
     office.visit("/missing")
     expect office.texts(css("tbody tr > :last-child")).sorted() == ["cy", "flo"]
+  })
+}
+
+test "rangers see both reasons for a pause, and a disabled family's approval stands" {
+  play(() => {
+    park = open_park()
+    (ann, _, id) = park.contested_find()
+    park.decide(id, "ann", :approve)
+    ann.client.send(Server.reports.close(ann.report_id))
+    park.set_disabled("ann", true)
+    expect park.rita.send(Server.desk.today()).to_hand_over.map(it => copy it.family) == ["ann"]
+    expect park.case(id).claimants[0].paused_for == []
+    park.decide(id, "ann", :undo_approval)
+    expect park.case(id).claimants[1].paused_for == [:report_closed, :account_disabled]
+    park.decide(id, "bo", :approve)
+    park.set_disabled("bo", true)
+    park.decide(id, "bo", :hand_over)
+  })
+}
+
+test "an approval that races a closing or a disabling only goes through if it's first" {
+  is_closing = each(true, false)
+  play(() => {
+    park = open_park()
+    (ann, id) = (park.family("ann"), park.post(toy_at(park.pine)))
+    ann.send_claim(id)
+    racing = [
+      park.rita.new_call(park.ruling(id, "ann", :approve)),
+      if is_closing {
+        ann.client.new_call(Server.reports.close(ann.report_id))
+      } else {
+        park.head.new_call(Server.people.set_disabled(id_of(park.head, "ann"), true))
+      },
+    ]
+    simulate(only: [], () => {
+      replies = tasks.map_index(2, i => racing[i].send())
+      (if_late, reason) = if is_closing {
+        ("withdrawn", "withdrawn")
+      } else {
+        ("paused", "disabled")
+      }
+
+      is_first = replies[0].status() == 200
+      expect replies[1].status() == 200 and (is_first or replies[0].contains(reason))
+      expect park.case(id).claimants[0].outcome.name == if is_first { "approved" } else { if_late }
+    })
   })
 }
 

@@ -160,6 +160,23 @@ test "a find is only promised for an open claim that isn't the ranger's own" {
   expect not is_allowed("rita", 1, current => set_status(edit current, :promised(each("cy", "di"))))
 }
 
+test "a claim is never approved while its report is closed or its account is disabled" {
+  (is_closed, is_disabled) = (each(true, false), each(true, false))
+  var before = State {}, tx = saved_state.fake_tx("rita", Moment.epoch(), 1)
+  id = copy members.add_account(edit tx, "ann@example.com", members.no_password(), database).id
+  if is_disabled {
+    members.disable(edit tx, id, members.allowed_by_app(), database)
+  }
+
+  before.reports.insert("{id}s", Report { ..report_by(id), is_closed })
+  set_claim(edit before, id, :open)
+  set_status(edit before, :held)
+  var after = copy before
+  set_status(edit after, :promised(id))
+  saved_state.run_rules(before, after, edit tx)
+  expect (tx.broken_rule is none) == not (is_closed or is_disabled)
+}
+
 test "a ranger can't report a loss or claim a find" {
   role = each(0, 1, 5)
   expect is_allowed("di", role, current => current.reports.put("new", report_by("di")))

@@ -42,6 +42,7 @@ pub view ClaimantCard(claimant: Claimant, on.rule: Ruling) {
 fn buttons_for(outcome: Outcome) -> List<(Ruling, Text)> {
   match outcome {
     :waiting => [(:approve, "Approve"), (:decline, "Decline")]
+    :paused => [(:decline, "Decline")]
     :approved => [(:hand_over, "Hand it over"), (:undo_approval, "Undo approval")]
     :declined => [(:reconsider, "Reconsider")]
     :collected | :withdrawn | :unavailable => []
@@ -90,6 +91,7 @@ fn or_dash(text: Str) -> Text {
 view Circumstances(claimant: Claimant) {
   others = claimant.other_claims
 
+  for absence in claimant.paused_for { <p class="alert warning">{absence.reason}</p> }
   if others.any(it => it is :approved | :collected) {
     <p class="alert warning">"They've already been given another find for this lost item."</p>
   }

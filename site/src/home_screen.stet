@@ -43,7 +43,7 @@ view SearchCard(search: Search) {
   </a>
 }
 
-const best_news_first: List<Outcome> = [:approved, :collected, :waiting]
+const best_news_first: List<Outcome> = [:approved, :collected, :waiting, :paused]
 
 view Progress(search: Search) {
   news = best_news_first.first_where(outcome => search.claimed.any(it => it.outcome == outcome))

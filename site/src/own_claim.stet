@@ -7,6 +7,7 @@ import ./short_list { NoticeHeading }
 // Gives a badge's words and its tone.
 pub table outcome_look(outcome: Outcome) -> (Str, Literal) {
   :waiting     => ("Awaiting a ranger", "warning")
+  :paused      => ("Paused", "warning")
   :approved    => ("Ready to collect", "success")
   :collected   => ("Back home", "success")
   :declined    => ("Declined", "danger")
@@ -28,10 +29,14 @@ pub view OwnClaimCard(own: OwnClaim, may_renew: Bool) {
     </div>
     if own.outcome is :approved {
       <p class="alert success">"It's yours! Collect it at {own.campground}: {own.pickup}"</p>
+    } else if own.outcome is :paused {
+      <p class="alert warning">
+        "Rangers can't approve this claim. Reopen the report if you want this find."
+      </p>
     }
     <div class="spread">
       <Answers own={own}/>
-      if own.outcome is :waiting {
+      if own.outcome is :waiting | :paused {
         <button
           class="ghost small"
           aria-label="Withdraw: {own.notice.description}"
