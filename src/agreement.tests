@@ -334,6 +334,14 @@ test "a true answer may write its numbers and initials another way, or add what'
   expect compare(noted, answer, "2 boots with no laces") is :agrees
 }
 
+test "knowing the model costs nothing if the noted detail has no number" {
+  expect compare("Apple", "Apple iPhone 13", "Thing") is :agrees
+  expect compare("Hydro Flask", each("Hydro Flask 40oz", "Hydro Flask 40 oz"), "Thing") is :agrees
+  expect compare("Lego", "60283", "Thing") is :differs
+  expect compare("Size 5", each("Size 5 6", "Size 5.5"), "Thing") is :close
+  expect compare("32 oz", "32oz 40oz 64oz", "Thing") is :close
+}
+
 test "a denial is close, however it's worded and whatever the description says" {
   expect compare("Left ear torn", each("Left ear isn't torn", "Left ear never torn"), "Thing")
     is :close
