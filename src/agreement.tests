@@ -342,6 +342,45 @@ test "knowing the model costs nothing if the noted detail has no number" {
   expect compare("32 oz", "32oz 40oz 64oz", "Thing") is :close
 }
 
+table Model    | text: Str {
+  whole        | "13"
+  unit         | "40oz"
+  code         | "XR500b"
+  decimal      | "1.5L"
+  mixed        | "5½oz"
+  fraction     | "¾L"
+  other_script | "٤٠"
+}
+
+type Models = List<Model> where 1 <= it.size <= 4
+
+test "numbers never change the verdict on a detail that has none, and are guesses if it has one" (
+  noted: Terms,
+  before: Terms,
+  after: Terms,
+  models: Models,
+) {
+  (detail, numbers) = ("Blue {phrase(noted)}", models.map(it => Text(it.text)).join(" "))
+  for (start, end) in [
+    (phrase(before), phrase(after)),
+    (copy detail, phrase(after)),
+    (copy detail, Text("")),
+    (Text("navy"), Text("")),
+  ] {
+    expect compare(detail, "It's {start}, {numbers}, {end}", "Thing")
+      == compare(detail, "It's {start}, {end}", "Thing")
+  }
+
+  expect compare("{detail} 7", "{detail} 7 {numbers}", "Thing") is :close
+}
+
+// A digit after a long word is a slip, so these would be right guesses that cost nothing.
+test "digits don't hide a list of guesses" {
+  expect compare("Patagonia", "Columbia1 Patagonia1 Marmot1", "Thing") is :close
+  expect compare("Apple", each("Apple 13 or Samsung 22", "Apple 13 Nokia 3 Moto 8"), "Thing")
+    is :close
+}
+
 test "a denial is close, however it's worded and whatever the description says" {
   expect compare("Left ear torn", each("Left ear isn't torn", "Left ear never torn"), "Thing")
     is :close
