@@ -88,6 +88,8 @@ pub fn is_word_char(char: Char) -> Bool {
     or (unicode.mark_category(char) is not none and not unicode.is_default_ignorable(char))
 }
 
+pub fn is_numeral(char: Char) -> Bool { char.is_digit() or unicode.category(char) is :other_number }
+
 // As in "Mia's" and "J.J.'s", but not in "O'Shea" or "size 'S'".
 pub fn is_possessive_s(chars: [Char], at: Int) -> Bool {
   chars.get(at) == 's'

@@ -61,7 +61,9 @@ fn compare(noted: Str, answer: Str, description: Str) -> Verdict {
     return :agrees
   }
 
-  verdict = compare_in_any_spacing(noted_words, answer_words, spacing.split(description))
+  numbers_count = contradiction.has_a_number(noted)
+  verdict =
+    compare_in_any_spacing(noted_words, answer_words, spacing.split(description), numbers_count)
   if verdict is not :agrees { return verdict }
   is_hedging = has_or(answer_words) and not has_or(noted_words)
   if is_hedging or contradiction.is_between(noted, answer, description) { :close } else { :agrees }
@@ -90,7 +92,12 @@ spec fn is_answered(word: Word, noted: [Word], answer: [Word]) -> Bool {
 
 fn has_or(said: [Word]) -> Bool { said.any(word => word.text == "or") }
 
-fn compare_in_any_spacing(noted: [Word], answer: [Word], description: [Word]) -> Verdict {
+fn compare_in_any_spacing(
+  noted: [Word],
+  answer: [Word],
+  description: [Word],
+  numbers_count: Bool,
+) -> Verdict {
   claim if result is :agrees { lacks_nothing(noted, answer, description) }
 
   (public, copied) = (public_words(noted, description), public_words(answer, description))
@@ -111,7 +118,7 @@ fn compare_in_any_spacing(noted: [Word], answer: [Word], description: [Word]) ->
       or (secret.has(word) and noted.has(word) and spacing.is_spelled_in(word, noted, answer))
   }
 
-  verdict = compare_key_words(secret, said)
+  verdict = compare_key_words(secret, said, numbers_count)
   prove if verdict is :agrees {
     every word in secret { word.is_little() or is_answered(word, noted, answer) }
   }
@@ -154,14 +161,22 @@ fn is_only_copied(said: [Word], copied: Set<Word>) -> Bool {
   said.any(word => copied.has(word)) and said.all(word => copied.has(word) or word.is_little())
 }
 
-fn compare_key_words(noted: [Word], said: [Word]) -> Verdict {
+fn compare_key_words(noted: [Word], said: [Word], numbers_count: Bool) -> Verdict {
   claim if result is :agrees {
     every word in noted {
       word.is_little() or any other in said { stands_for(other, word, noted) }
     }
   }
 
-  compare_words(key_words(noted), key_words(said))
+  stems = key_words(noted)
+  verdict = compare_words(stems, key_words(said))
+  if numbers_count or verdict is not :close { return verdict }
+
+  // The owner may know a model or a size that the ranger didn't note. Such a word costs nothing
+  // only if it earns nothing, or "Columbia1 Patagonia1 Marmot1" would agree with any of them as a
+  // slip.
+  is_right = compare_words(stems, key_words(said.filter(word => not word.is_in_number))) is :agrees
+  if is_right { :agrees } else { :close }
 }
 
 spec fn stands_for(other: Word, word: Word, noted: [Word]) -> Bool {

@@ -7,13 +7,17 @@ import ./spacing { Word }
 pub fn is_between(noted: Str, answer: Str, description: Str) -> Bool {
   (noted_words, answer_words) = (spacing.split(noted), spacing.split(answer))
   public = spacing.split(description)
-  adds_a_number(answer, noted, description)
+  numbers_count = has_a_number(noted)
+  guesses = answer_words.filter(word => numbers_count or not word.is_in_number)
+  (numbers_count and adds_a_number(answer, noted, description))
     or adds_a_number(noted, answer, description)
     or changes_a_symbol(noted, answer, description)
-    or (has_an_initial(noted) and adds_an_initial(answer_words, noted_words, public))
+    or (has_an_initial(noted) and adds_an_initial(guesses, noted_words, public))
     or adds_a_denial(answer_words, noted_words, public)
     or adds_a_denial(noted_words, answer_words, public)
 }
+
+pub fn has_a_number(text: Str) -> Bool { words.plain_chars(text).any(words.is_numeral) }
 
 // Only the order of a number's parts matters, since 555.0123 is also written 555-0123.
 fn adds_a_number(text: Str, other: Str, description: Str) -> Bool {
@@ -32,7 +36,7 @@ fn has_run(parts: [Text], run: [Text]) -> Bool {
 // Gives each number as its parts, of which 1.5, 3/4 and 5½ have two.
 fn numbers(text: Str) -> List<List<Text>> {
   words.plain_chars(text)
-    .split_where(char => not (is_numeral(char) or char is '.' | ',' | '/'))
+    .split_where(char => not (words.is_numeral(char) or char is '.' | ',' | '/'))
     .map(run => parts_of(run))
     .filter(parts => not parts.is_empty())
 }
@@ -40,11 +44,9 @@ fn numbers(text: Str) -> List<List<Text>> {
 fn parts_of(number: [Char]) -> List<Text> {
   number
     .chunks_by(char => char.is_digit())
-    .map(part => words.text_of(part.filter(is_numeral)))
+    .map(part => words.text_of(part.filter(words.is_numeral)))
     .filter(part => not part.is_empty())
 }
-
-fn is_numeral(char: Char) -> Bool { char.is_digit() or unicode.category(char) is :other_number }
 
 // A symbol may be left out, since it's hard to type, but not swapped for another.
 fn changes_a_symbol(noted: Str, answer: Str, description: Str) -> Bool {

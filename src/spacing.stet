@@ -2,7 +2,13 @@
 import ../share/words
 
 // `text` has no case, accents or "'s". `at` tells it from the same word elsewhere in the text.
-pub data Word { at: Int, text: Text, may_join_previous: Bool, is_possessive: Bool = false }
+pub data Word {
+  at: Int,
+  text: Text,
+  may_join_previous: Bool,
+  is_possessive: Bool = false,
+  is_in_number: Bool = false,  // It's a number or is joined to one, as in 13, 40oz and the L of ½L.
+}
 
 pub fn Word.is_little(self) -> Bool { words.is_filler(@text) }
 
@@ -66,6 +72,7 @@ pub fn split(text: Str) -> List<Word> {
       text: words.text_of(chars[start..end]),
       may_join_previous: at > 0 and may_join(chars, spans[at - 1].end, start),
       is_possessive: words.is_possessive_s(chars, end + if chars.get(end) == '.' { 2 } else { 1 }),
+      is_in_number: chars[max(start - 1, 0)..min(end + 1, chars.size)].any(words.is_numeral),
     }
   })
 }
