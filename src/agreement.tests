@@ -263,6 +263,15 @@ test "an s after an apostrophe is only dropped if it ends the word" {
   expect compare(noted, clipped, "Thing") is :differs
 }
 
+test "an apostrophe inside a word parts it, and possessives and denials are still known" {
+  expect compare("Arc'teryx", "Arcteryx", "Thing") is :agrees
+  expect compare("Arcteryx", "Arc’teryx", "Thing") is :agrees
+  expect compare("O'Neill", each("Oneill", "O Neill"), "Thing") is :agrees
+  expect compare("O'Shea", "Ohea", "Thing") is :differs
+  expect compare("Levi's", "Levi", "Thing") is :agrees
+  expect compare("Ear is torn", "Ear isn't torn", "Thing") is :close
+}
+
 test "a vowel that's written as a mark is part of its word, but an emoji's mark is no word" {
   expect compare("मीरा", "मारी", "Thing") is :differs
   expect compare("मीरा", "It says मीरा", "Thing") is :agrees

@@ -28,6 +28,13 @@ test "a mistake is refused with its reason, in a new find or an edit" {
       (toy_at("nowhere"), "don't know that campground"),
       (toy_at(park.pine, description: "Lavender rabbit"), "gives away the color"),
       (toy_at(park.pine, description: "Jelly Cat rabbit"), "gives away the brand"),
+      (
+        Posting {
+          ..toy_at(park.pine, description: "Arcteryx jacket"),
+          withheld: Details { brand: "Arc'teryx" },
+        },
+        "gives away the brand",
+      ),
       (Posting { ..good, withheld: Details { color: " " } }, "at least one detail"),
       (Posting { ..good, notice: Notice { ..good.notice, found_on: march(2) } }, "hasn't come"),
     ]
