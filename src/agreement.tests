@@ -198,6 +198,36 @@ test "the same words agree, however each side spaces them" (pieces: Pieces) {
   expect compare(noted, "not {answer}", "Thing") is :close
 }
 
+// An s after an apostrophe is a possessive, so it's left apart.
+fn parted_by(mark: Str, pieces: [Piece], gap_of: fn(Piece) -> Gap) -> Text {
+  var text = "Arc"
+  for piece in pieces {
+    gap = if piece.term is :s { " " } else { gap_of(piece).text }
+    text.add("{gap.replace("-", mark)}{piece.term.name}")
+  }
+
+  text
+}
+
+test "an apostrophe inside a word does what a hyphen does, in scoring and in posting" (
+  pieces: Pieces,
+) {
+  results = ["-", "'", "’", "‘"].map(mark => {
+    noted = parted_by(mark, pieces, it => it.noted)
+    (answer, public) =
+      (parted_by(mark, pieces, it => it.answer), parted_by(mark, pieces, it => it.public))
+    withheld = Details { brand: noted }
+    (
+      [answer, "It's {answer}", parted_by(mark, pieces[1..], it => it.answer)].map(
+        it => (compare(noted, it, "Thing"), compare("Moose, {noted}", it, public))
+      ),
+      (given_away(withheld, public, ""), given_away(withheld, "Thing", public)),
+    )
+  })
+
+  expect results.all(it => it == results[0])
+}
+
 test "no spacing makes up for a word that's left out" (pieces: Pieces) {
   noted = spaced(pieces, _ => :space)
   for missing in pieces {
