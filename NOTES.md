@@ -4,7 +4,6 @@
 - **Should old reports expire?** Today only a family can close its reports. Nor is there a limit on an account's claims or closed reports. Posting a find holds up other changes for about a second for each million pairs of an open report that it fits and a shelved find of its kind, and fails past ten seconds.
 - **Should a long name have to be exact?** Today "Daniela" agrees with "Daniel" as a slip. Only a list of names could tell that from a misspelled brand.
 - **Should the words of a find's spot earn nothing, like those of its description?** Today "Keen" is close to "Keen sticker", even if families are shown "In a Keen box".
-- **Should an apostrophe part words as a hyphen does?** We say no, so "Arcteryx" differs from "Arc'teryx".
 
 ## Rules that always hold
 Who may see and do what:
@@ -54,6 +53,7 @@ So that a wrong guess doesn't lead:
 - If the noted detail has no number, then a number in the answer, with any letters joined to it, isn't a guess and isn't counted among the answer's other words. So "Apple iPhone 13" agrees with "Apple". An "or" between two numbers still makes a list of guesses, and so do digits that are tacked onto several names, one of which is right but for that slip.
 - A number has to be given whole, so 5 and 5.1 are only close to 1.5. If the noted detail has an initial or a symbol, an answer that brings in another is only close too. A symbol or the letter A may still be left out.
 - Words that one side runs together, and the other parts by spaces, dots or hyphens, are the same words. They have to be spelled exactly, but for a plural: a slip is only forgiven in a word that both sides space alike. Two numbers are never run together, and words of the public description earn nothing in any spacing or order.
+- An apostrophe inside a word, straight or curly, parts it as a hyphen does, both in scoring and in posting. But the s of a possessive is dropped, and "n't" is a denial.
 - Little words alone don't spell another word, so "in a" isn't "Ina". The exception is an answer that's the whole detail spaced another way, as "AT" is for "A.T.".
 - A find's kind can't change once it has a claim. Rangers see each claimant's name and email address.
 - A claim that would be waiting is paused while its report is closed or its account is disabled. Rangers see why, and it's listed after the waiting claims. It can be declined or withdrawn, but not approved, and the desk and the list of finds don't count it. A family with a closed report is told, on its screen and in any letter about the paused claim, to reopen the report if it wants the find. An approval that was already made stands, and can be handed over.

@@ -64,7 +64,7 @@ fn has_an_initial(text: Str) -> Bool {
   text.contains(" A ") or said.any(word => {
     is_article = word.text == "a"
       and said.get(word.at + 1) is some(next)
-      and next.may_join_previous
+      and next.may_join_previous()
       and not next.is_little()
     is_one_letter(word) and not is_article
   })
@@ -108,5 +108,5 @@ const denial_words: List<Text> = [
 // An apostrophe parts "isn't" into two words.
 fn is_denial(word: Word, said: [Word]) -> Bool {
   follows_n = said.get(word.at - 1)?.text.ends_with("n") == true
-  denial_words.has(word.text) or (word.text == "t" and follows_n and not word.may_join_previous)
+  denial_words.has(word.text) or (word.text == "t" and follows_n and word.parting is not :spacer)
 }

@@ -151,7 +151,7 @@ fn site_words(text: Str) -> List<Text> {
 fn names_a_loop(word: Word, next: read Word?) -> Bool {
   if word.text.size > 1 { return false }
   after = next else return true
-  not after.may_join_previous or is_site(after.text) or after.text.to_int() is not none
+  after.parting is not :spacer or is_site(after.text) or after.text.to_int() is not none
 }
 
 fn is_site(word: Str) -> Bool { word is "site" | "campsite" }

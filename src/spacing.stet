@@ -1,14 +1,19 @@
 // Finds the same words in two texts, where one may run together what the other keeps apart.
 import ../share/words
 
+// What comes between a word and the one before. A spacer is made of spaces, dots and hyphens.
+pub type Parting = spacer | apostrophe | other
+
 // `text` has no case, accents or "'s". `at` tells it from the same word elsewhere in the text.
 pub data Word {
   at: Int,
   text: Text,
-  may_join_previous: Bool,
+  parting: Parting,
   is_possessive: Bool = false,
   is_in_number: Bool = false,  // It's a number or is joined to one, as in 13, 40oz and the L of ½L.
 }
+
+pub fn Word.may_join_previous(self) -> Bool { @parting is not :other }
 
 pub fn Word.is_little(self) -> Bool { words.is_filler(@text) }
 
@@ -70,20 +75,22 @@ pub fn split(text: Str) -> List<Word> {
     Word {
       at,
       text: words.text_of(chars[start..end]),
-      may_join_previous: at > 0 and may_join(chars, spans[at - 1].end, start),
+      parting: if at > 0 { parting_of(chars, spans[at - 1].end, start) } else { :other },
       is_possessive: words.is_possessive_s(chars, end + if chars.get(end) == '.' { 2 } else { 1 }),
       is_in_number: chars[max(start - 1, 0)..min(end + 1, chars.size)].any(words.is_numeral),
     }
   })
 }
 
-fn may_join(chars: [Char], previous_end: Int, start: Int) -> Bool {
-  if chars[previous_end - 1].is_digit() and chars[start].is_digit() { return false }
+fn parting_of(chars: [Char], previous_end: Int, start: Int) -> Parting {
+  if chars[previous_end - 1].is_digit() and chars[start].is_digit() { return :other }
+  if chars[previous_end..start] is ['\''] { return :apostrophe }
 
-  // An apostrophe belongs to its word, as in Lands' End, and so does the s of Land's End.
+  // Any other apostrophe belongs to its word, as in Lands' End, and so does the s of Land's End.
   marks = chars[previous_end..start].filter(char => char is not '\'' | 's')
-  not marks.is_empty()
+  is_spacer = not marks.is_empty()
     and marks.all(mark => mark is '.' | '-' | '\u{2010}' | '\u{2011}' or "{mark}".is_blank())
+  if is_spacer { :spacer } else { :other }
 }
 
 // Neighboring words of one text, and those of another that spell the same.
@@ -160,9 +167,9 @@ fn overlap_at_start(first: [Word], second: [Word]) -> Overlap? {
       found = Overlap { first: first[..i], second: second[..j] }
     }
 
-    if is_behind(left, right) and first.get(i)?.may_join_previous == true {
+    if is_behind(left, right) and first.get(i)?.may_join_previous() == true {
       i += 1
-    } else if is_behind(right, left) and second.get(j)?.may_join_previous == true {
+    } else if is_behind(right, left) and second.get(j)?.may_join_previous() == true {
       j += 1
     } else {
       return found
@@ -195,7 +202,7 @@ fn run_together(run: [Word], possessive: Str) -> Text {
   var letters = ""
   for i, word in run {
     if i > 0 and run[i - 1].is_possessive { letters.add(possessive) }
-    if i > 0 and not word.may_join_previous { letters.add(" ") }
+    if i > 0 and not word.may_join_previous() { letters.add(" ") }
     letters.add(word.text)
   }
 
