@@ -95,8 +95,11 @@ pub fn candidates(db: State, report_id: Str, saved: Report) -> List<Candidate> {
   shelf = db.finds.all_with_key(it => it.shelf, saved.loss.kind.name).to_list()
   dismissed = Set.of(saved.dismissed)
   shelf
-    .filter(((id, _)) => not dismissed.has(id) and not db.claims.has((id, saved.family_id)))
-    .filter(((id, _)) => not db.was_ranger_since_posting(saved.family_id, id))
+    .filter(((id, _)) => {
+      not dismissed.has(id)
+        and not db.claims.has((id, saved.family_id))
+        and not db.was_ranger_since_posting(saved.family_id, id)
+    })
     .map(((id, found)) => Candidate { find_id: id, notice: found.notice })
 }
 
@@ -165,13 +168,38 @@ pub fn movable(db: State, report_id: Str, saved: Report) -> List<Candidate> {
   }
 
   if not is_looking(db, report_id, saved) { return [] }
-  db.claims
-    .all_with_key(it => it.withdrawn, saved.family_id)
-    .to_list()
-    .filter(((_, sent)) => sent.report_id != report_id)
-    .map(((key, _)) => (copy key.0, claimed_find(db, key)))
-    .filter(((_, it)) => it.status is :held and matching.could_be_theirs(saved.loss, it.notice))
-    .map(((id, found)) => Candidate { find_id: id, notice: found.notice })
+  withdrawn = db.claims.all_with_key(it => it.withdrawn, saved.family_id).to_list()
+  prove every (key, sent) in withdrawn {
+    key.1 == saved.family_id and sent.standing is :withdrawn and db.claims.row(key) == sent
+  }
+
+  prove every find_id: Text {
+    if may_take_over(db, report_id, saved, find_id) {
+      any (key, sent) in withdrawn { key.0 == find_id and sent.report_id != report_id }
+    }
+  }
+
+  var offers = List<Candidate>()
+  for done, (key, sent) in withdrawn {
+    invariant every it in offers {
+      may_take_over(db, report_id, saved, it.find_id)
+        and db.finds.row(it.find_id)?.notice == it.notice
+    }
+
+    invariant every i in 0..done {
+      if may_take_over(db, report_id, saved, withdrawn[i].0.0) {
+        any it in offers { it.find_id == withdrawn[i].0.0 }
+      }
+    }
+
+    Find { notice, status } = claimed_find(db, key)
+    if sent.report_id == report_id or status is not :held { continue }
+    if matching.could_be_theirs(saved.loss, notice) {
+      offers.push(Candidate { find_id: key.0, notice })
+    }
+  }
+
+  offers
 }
 
 // ## What a claim's family and the rangers both see

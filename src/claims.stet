@@ -157,14 +157,14 @@ export mutation move(user: User, edit db: State, report_id: Text, find_id: Text)
   db.statements.put(key, Private(user.id, Statement { ..said, loss: lost.loss }))
 }
 
-// Withdraws each of a report's claims that a ranger could still approve.
+// Withdraws each of a report's claims that a ranger hasn't approved or declined.
 pub fn withdraw_undecided(edit db: State, user: User, report_id: Str) {
-  outcomes = access.claims_for_report(db, report_id).map(((key, _)) => {
-    (copy key.0, access.outcome_of(db, (key.0, user.id), access.own_claim(db, user, key.0)))
+  unapproved = access.claims_for_report(db, report_id).filter(((key, _)) => {
+    some(:promised(to) | :returned(to)) = db.finds.get(key.0)?.status else return true
+    to != user.id
   })
 
-  undecided = outcomes.filter(((_, outcome)) => outcome is :waiting | :paused | :unavailable)
-  withdraw_each(edit db.claims, user, undecided.map(((find_id, _)) => copy find_id))
+  withdraw_each(edit db.claims, user, unapproved.map(((key, _)) => copy key.0))
 }
 
 type ClaimTable = store.Table<ClaimKey, Claim, store.InMemory, ClaimIndexes>
