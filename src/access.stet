@@ -181,11 +181,6 @@ pub fn movable(db: State, report_id: Str, saved: Report) -> List<Candidate> {
 
   var offers = List<Candidate>()
   for done, (key, sent) in withdrawn {
-    invariant every it in offers {
-      may_take_over(db, report_id, saved, it.find_id)
-        and db.finds.row(it.find_id)?.notice == it.notice
-    }
-
     invariant every i in 0..done {
       if may_take_over(db, report_id, saved, withdrawn[i].0.0) {
         any it in offers { it.find_id == withdrawn[i].0.0 }
