@@ -91,7 +91,9 @@ fn or_dash(text: Str) -> Text {
 view Circumstances(claimant: Claimant) {
   others = claimant.other_claims
 
-  for absence in claimant.paused_for { <p class="alert warning">{absence.reason}</p> }
+  if not claimant.paused_for.is_empty() {
+    <p class="alert warning">{claimant.paused_for.map(it => Text(it.reason)).join(" ")}</p>
+  }
   if others.any(it => it is :approved | :collected) {
     <p class="alert warning">"They've already been given another find for this lost item."</p>
   }
