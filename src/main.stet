@@ -20,8 +20,12 @@ import ./secrecy  // so that its proofs are part of every release
 import ./state { database }
 
 // Only these can look inside a private row. The first two have claims about whom they read for, and
-// the rules send nothing.
-claim never uses private_rows.read_as except [access.statement, access.withheld, state.State.rules]
+// the last only compares two versions of a claim's statement, for `State.rules`.
+claim never uses private_rows.read_as except [
+  access.statement,
+  access.withheld,
+  state.differs_only_in_trip,
+]
 
 // Nobody stops being a ranger without a record of it.
 claim never uses members.set_role except [people.give_role]
