@@ -82,7 +82,7 @@ def measure(find_count, is_largest):
         stay = dict(campground_id=camp, site=text("14", 60), arrived="2020-02-26", left="2020-02-28")
         stays = [dict(stay, id=i) for i in range(12 if is_largest else 1)]
         lost = dict(kind="toy", title=text("Toy rabbit", 60), last_had="2020-02-27", stays=stays)
-        report = [family.call("reports/add", lost=lost) for _ in range(20)][0]
+        report, other_report, *_ = [family.call("reports/add", lost=lost) for _ in range(20)]
         answers = {topic: text("Leo on the tag", 120) for topic in topics}
         for find in finds[::2]:
             family.call("claims/send", report_id=report, find_id=find, answers=answers)
@@ -99,7 +99,13 @@ def measure(find_count, is_largest):
             (family, "searches/mine", {}),
             (family, "searches/one", dict(id=report)),
         ]
-        return {route: who.seconds_for(route, **arguments) for who, route, arguments in calls}
+        times = {route: who.seconds_for(route, **arguments) for who, route, arguments in calls}
+
+        # Closing the report withdraws all of its claims, and the other reports then offer them.
+        family.call("reports/close", id=report)
+        assert len(family.call("claims/movable", report_id=other_report)) == find_count // 2
+        times["claims/movable"] = family.seconds_for("claims/movable", report_id=other_report)
+        return times
 
 
 usual = measure(600, is_largest=False)
