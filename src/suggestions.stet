@@ -56,6 +56,8 @@ export query one(user: User, db: State, report_id: Text, find_id: Text) -> Sugge
     db.reports.row(report_id) is some(lost) and result.notice.found_on >= lost.loss.last_had
   }
 
+  claim if succeeds { not db.was_ranger_since_posting(user.id, find_id) }
+
   saved = access.own_report(db, user, report_id)
   described(db, saved.loss, find_id, access.suggested_notice(db, report_id, saved, find_id))
 }
