@@ -1,9 +1,7 @@
 # Notes
 
 ## Open questions
-- **Should old reports expire?** Today only a family can close its reports. Nor is there a limit on an account's claims or closed reports. Posting a find holds up other changes for about a second for each million pairs of an open report that it fits and a shelved find of its kind, and fails past ten seconds.
-- **Should a long name have to be exact?** Today "Daniela" agrees with "Daniel" as a slip. Only a list of names could tell that from a misspelled brand.
-- **Should the words of a find's spot earn nothing, like those of its description?** Today "Keen" is close to "Keen sticker", even if families are shown "In a Keen box".
+- **Should an "or" between numbers cost anything?** Today "Apple iPhone 12 or 13" is only close to "Apple". Its numbers aren't guesses, but any "or" still makes a list of them.
 
 ## Rules that always hold
 Who may see and do what:
@@ -38,7 +36,7 @@ So that a wrong guess doesn't lead:
 - A find can only be edited while it's on the shelf. Finds and campgrounds are never deleted.
 - A day is refused as "not yet come" only if it hasn't begun anywhere on Earth.
 - A report lists 1 to 12 stays. A stay may still be going on, but must have begun, and at least one must end on or after the day the item was last had.
-- A family can be looking for at most 20 things at once.
+- A family can be looking for at most 20 things at once. Reports don't expire, and an account's claims and closed reports have no limit.
 - A find could be a family's if it's the same kind, and was found on or after the day they last had it, at a campground that they had reached by then and hadn't left before they last had it. A find from that very day is suggested, and there's no limit on how much later it was found.
 - A short list has at most five finds. Each word that the family's title shares with the public description is a point, their own site is two if its number and any letter match, and ties go to the find made soonest after they left.
 - Every claimant is asked the same five questions for a kind of item, and has to answer at least one. Any find that fits the report can be claimed, even if it has just dropped out of the top five.
@@ -47,10 +45,11 @@ So that a wrong guess doesn't lead:
 - A withdrawn claim can move, however it was withdrawn, and no other can. While the find is on the shelf, each of the family's other reports that's still looking and that the find fits offers to take it over, even one that had set the find aside. It's then waiting under that report alone, with its answers and the time that it was first sent, and letters link there.
 - Agreement is a guide, and decides nothing. Each noted detail has an equal share of 100%, and a close answer earns half of its share. Claims are scored when they're shown, so older ones follow today's rules.
 - Little words such as "the", and those of the public description, don't count and earn nothing. An answer with only some of the words that count is close, however long the detail is. So is a neighboring shade, a denial or a list of guesses.
+- The words of a find's spot count like any others, though families are shown them. So "Keen" is close to "Keen sticker" for a find "In a Keen box".
 - A denial is a word such as "no", "never" or "isn't" that only one side has. It counts even if the public description has it too, unless it denies the same word there.
-- A word of six letters or more, in any alphabet, may have one letter wrong, added or left out, unless the noted word has a digit. One word of the detail is never taken for a slip of another, so "Daniel" is only close to "Daniel and Daniela".
+- A word of six letters or more, in any alphabet, may have one letter wrong, added or left out, unless the noted word has a digit. That goes for a long name too, so "Daniela" agrees with "Daniel". But one word of the detail is never taken for a slip of another, so "Daniel" is only close to "Daniel and Daniela".
 - An answer is a list of guesses if it has the word "or" and the noted detail doesn't, if it adds a color or a number, or if it has more other words that count than right ones.
-- If the noted detail has no number, then a number in the answer, with any letters joined to it, isn't a guess and isn't counted among the answer's other words. So "Apple iPhone 13" agrees with "Apple". An "or" between two numbers still makes a list of guesses, and so do digits that are tacked onto several names, one of which is right but for that slip.
+- If the noted detail has no number, then a number in the answer, with any letters joined to it, isn't a guess and isn't counted among the answer's other words. So "Apple iPhone 13" agrees with "Apple". But a word that's needed to match the detail is a guess like any other, so "Columbia1 Patagonia1 Marmot1" is only close to "Patagonia".
 - A number has to be given whole, so 5 and 5.1 are only close to 1.5. If the noted detail has an initial or a symbol, an answer that brings in another is only close too. A symbol or the letter A may still be left out.
 - Words that one side runs together, and the other parts by spaces, dots or hyphens, are the same words. They have to be spelled exactly, but for a plural: a slip is only forgiven in a word that both sides space alike. Two numbers are never run together, and words of the public description earn nothing in any spacing or order.
 - An apostrophe inside a word, straight or curly, parts it as a hyphen does, both in scoring and in posting. But the s of a possessive is dropped, and "n't" is a denial.

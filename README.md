@@ -11,6 +11,9 @@ NOTES.md has the rules. Start reading at src/state.stet (what's saved), src/acce
 ## Former rangers
 A ranger who is made a family can't claim the finds that were posted until then. **That can't cover anyone who stopped being a ranger before this release,** since changes of role weren't recorded. To cover them, make them a ranger and then a family again, which closes every find so far to them.
 
+## When posting gets slow
+Posting a find holds up every other change while it works out whom to mail. That takes about 1.2 seconds for each million pairs of an open report that it fits and a shelved find of its kind, as with 200 reports and 5,000 finds. So it's noticeable from about half a million pairs, and at that rate it would pass a request's limit of ten seconds, and fail, at about eight million. Correcting a find does that work twice, and putting one back on the shelf does it once. Reports don't expire, and a disabled family's still cost time here, so retire old finds to keep it quick.
+
 ## What agreement can't tell
 Agreement only compares words, so a ranger should read both texts before deciding. It doesn't know meanings: "medium" doesn't match "M", a true answer in fewer words is only Close, and guesses listed without "or" may still agree. Neighboring words can also spell another by chance, as "Rob in" does "Robin". Outside a number, it ignores the order of words and how often they come, so "K.J." agrees with "J.K.", and "Name, no sticker" with "No name, sticker".
 
@@ -20,19 +23,23 @@ Agreement only compares words, so a ranger should read both texts before decidin
 **Suggestions**
 - No short list, claim form or letter suggests an item that was found before the day on which that report says the family last had theirs, and no new claim can be for one. A letter goes by the dates as they are when it's written. News of a claim that was already made is still sent, and only with a link to the report that has it.
 - The matching rule never rules out an item of the right kind that was dropped during a listed stay, no earlier than they say they last had it, and then found at that campground.
-- While a family is looking, every find on the shelf that matches is on its short list, unless the family has claimed it or set it aside, or five others are at least as likely. The likeliest come first. Working out the clues that they're ranked by (shared words, the same site and the days since leaving) is only tested.
+- While a family is looking, every find on the shelf that matches is on its short list, unless the family has claimed it or set it aside, it was posted before they last stopped being a ranger, or five others are at least as likely. The likeliest come first. Working out the clues that they're ranked by (shared words, the same site and the days since leaving) is only tested.
 - A family's first screen has all of its reports, and nobody else's. Its first claim to a suggested find is accepted, if it answers a question.
+- No short list, claim form or letter suggests a find that was posted before the recorded moment at which that person last stopped being a ranger. Recording that moment, and comparing a find with it, are only tested.
+- A report offers to take over just those of its family's claims that are withdrawn under another report, for finds on the shelf that match it, and only while it's looking. A family's move is accepted just when it's offered, and leaves the claim open under that report. That it brings the new trip along is only tested.
 
 **Withheld details** (src/secrecy.stet)
-- Whatever the details are, a family gets the same reply or refusal from each of its 15 calls about reports, finds, claims, campgrounds and its own name, and the same things are saved. Joining, signing in and out, passwords and the signal that refreshes a screen aren't covered. A test checks that a family has no other calls.
+- Whatever the details are, a family gets the same reply or refusal from each of its 17 calls about reports, finds, claims, campgrounds and its own name, and the same things are saved. Joining, signing in and out, passwords and the signal that refreshes a screen aren't covered. A test checks that a family has no other calls.
 - Posting, correcting, retiring and deciding carry no detail into any other table.
 - The details make no difference to which families a find is news for, or to what a letter says, and the mail adds only a link to that. Queuing and addressing the letters is only tested.
-- Saved details can only be read for a ranger, and a claim's answers only for a ranger or the family that gave them.
+- Saved details can only be read for a ranger, and a claim's answers only for a ranger or the family that gave them. The rule that a move keeps them also compares them, and sends nothing.
 
 **Saved data** (`State.rules`, which is also checked on every change)
 - A find that's promised to one family can't be promised or handed to another until the approval is undone. It's only handed over once it's promised, and that's final.
-- It's only promised for an open claim, and never by the claimant. An approved claim can't be withdrawn or declined.
+- It's only promised for an open claim whose report isn't closed and whose account isn't disabled, and never by the claimant. An approved claim can't be withdrawn or declined.
 - Only rangers change finds and their details, only a family changes its reports, and a ranger can't add a report or a claim. No claim is removed, and nobody changes its answers.
+- A claim only moves if it's withdrawn and the find is on the shelf. Its trip only changes at a move, and only to that of the new report.
+- No answers are saved for a ranger, or for a find that was posted before their recorded moment of stopping.
 
 **Agreement**
 - Each noted detail is compared with the answer to its own question. Fetching the right claim and find for that is only tested.
@@ -46,7 +53,7 @@ The proofs take Stet's store and sign-in on trust, say nothing of how long a rep
 Only a ranger can set someone else's name. A find is refused if its public text spells out a whole detail, in any spacing. Both are tested too.
 
 ## What's only tested
-`stet test --scripts` covers the rest: lists of guesses, denials, whole numbers, initials, symbols and the rest of the agreement score, that a proper ruling goes through, that each letter is queued and sent, what the screens show, the rest of keeping one family's data from another, who may call what, calls that race, stale screens, lost replies and crashes. One scene goes from a posting to a handover in two worlds that differ only in the withheld details, and expects the same replies and mail in both. test/load.py, which needs Python 3, checks that the largest reports and thousands of claims don't slow the built server out of proportion.
+`stet test --scripts` covers the rest: lists of guesses, denials, whole numbers, added numbers, apostrophes, initials, symbols and the rest of the agreement score, that a proper ruling goes through, that the desk and the lists leave out paused claims and disabled families, that each letter is queued and sent, what the screens show, the rest of keeping one family's data from another, who may call what, calls that race, stale screens, lost replies and crashes. One scene goes from a posting to a handover in two worlds that differ only in the withheld details, and expects the same replies and mail in both. test/load.py, which needs Python 3, checks that the largest reports and thousands of claims don't slow the built server out of proportion.
 
 ## Stet's parts
 The finds and the missing items are in extra/data_table, and the page uses the dialog, menus, relative_time, avatar and icons. A claim's answers are a plain list, since there are at most five in a fixed order, and so are the campgrounds and the starter's people. There are no toasts or tabs, as each save shows on a screen with its own address. There are no uploads, because a photo would give the withheld details away.
