@@ -15,6 +15,7 @@ test "a neighboring shade, or part of the detail, is close" {
 test "hedging or denying never agrees" {
   expect compare("Blue", "red or blue", "") is :close
   expect compare("Size 8", "size 7 or 8", "") is :close
+  expect compare("Apple", "Apple iPhone 12 or 13", "") is :close
   expect compare("Keen", "Nike Adidas Keen Teva", "") is :close
   expect compare("Stickers", "no stickers", "") is :close
 }

@@ -19,6 +19,7 @@ pub data OwnClaim {
   pickup: Text,
   answers: Details,
   outcome: Outcome,
+  is_on_shelf: Bool,
 }
 
 pub fn for_report(db: State, user: User, report_id: Str) -> List<OwnClaim> {
@@ -33,6 +34,7 @@ pub fn for_report(db: State, user: User, report_id: Str) -> List<OwnClaim> {
       answers: access.statement(db, user, key)?.answers
         else panic("a report's claims are its family's"),
       outcome: access.outcome_of(db, key, saved),
+      is_on_shelf: found.status is :held,
     }
   })
 }

@@ -4,6 +4,7 @@ import ./main { play }
 import ./park { Family, lost_toy, open_park, toy_at }
 import ./report { Loss }
 import ./reports
+import ./event
 
 with scenarios
 
@@ -118,6 +119,24 @@ test "only the approved family is told that it's theirs, and only until they col
     expect claim_card(bo) == ["No longer available"]
     park.decide(id, "ann", :hand_over)
     expect claim_card(ann) == ["Back home"] and claim_card(bo) == ["No longer available"]
+  })
+}
+
+test "a withdrawn claim only offers to be sent again while the find is on the shelf"
+    with test_tabs {
+  play(() => {
+    park = open_park()
+    (ann, bo, id) = park.contested_find()
+    bo.client.send(Server.claims.withdraw(id))
+    park.set_retired(id, true)
+    expect claim_card(bo) == ["Withdrawn"]
+    park.set_retired(id, false)
+    for ruling in [event.Ruling.approve, :undo_approval, :approve, :hand_over] {
+      park.decide(id, "ann", ruling)
+      expect claim_card(bo).has("Send again") == (ruling is :undo_approval)
+    }
+
+    expect ann.outcomes() == [:collected]
   })
 }
 

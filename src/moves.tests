@@ -151,7 +151,7 @@ test "each report that's looking and fits offers a way back to a withdrawn claim
           :withdraw => ann.send(Server.claims.withdraw(id))
           :press(which) => {
             tab.visit("/reports/{searches[Int(which)].report_id}")
-            if tab.count(css(ways_back)) > 0 and park.case(id).find.stage is not :retired {
+            if tab.count(css(ways_back)) > 0 {
               tab.click(css(ways_back))
               holder = which
               expect park.case(id).claimants[0].outcome is :waiting
@@ -181,11 +181,8 @@ test "each report that's looking and fits offers a way back to a withdrawn claim
         search = searches[Int(which)].search()
         expect search.claimed.any(it => it.find_id == id) == (which == holder)
         tab.visit("/reports/{search.id}")
-
-        // Its own report offers "Send again" even for a retired find, and is then told why not.
-        can_return = is_withdrawn and (is_held or which == holder)
         expect (tab.count(css(ways_back)) == 1)
-          == (can_return and search.is_looking and which is not :too_late)
+          == (is_withdrawn and is_held and search.is_looking and which is not :too_late)
       }
     }
   })

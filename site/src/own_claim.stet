@@ -44,7 +44,7 @@ pub view OwnClaimCard(own: OwnClaim, may_renew: Bool) {
         >
           "Withdraw"
         </button>
-      } else if own.outcome is :withdrawn and may_renew {
+      } else if own.outcome is :withdrawn and own.is_on_shelf and may_renew {
         <button
           class="small"
           aria-label="Send again: {own.notice.description}"
