@@ -35,6 +35,11 @@ pub fn plain_chars(text: Str) -> List<Char> {
   text_search.fold(text).replace("’", "'").chars.list()
 }
 
+// This also drops the kinds of space that pasting brings along, such as a no-break one.
+pub fn without_spaces(text: Str) -> Text {
+  text_of(text.chars.list().filter(char => not "{char}".is_blank()))
+}
+
 pub fn text_of(chars: [Char]) -> Text {
   var text = ""
   for char in chars { text.push_char(char) }

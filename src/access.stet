@@ -3,8 +3,9 @@
 import calls
 import server/backend { Staff, User }
 import server/members { Members }
-import server/private_rows
+import server/private_rows { Private }
 import ../share/details { Details }
+import ./approval { Approval, Code, Draw }
 import ./campground { Campground }
 import ./family_claim { Absence, Claim, ClaimKey, Outcome, Statement }
 import ./find { Find, Notice }
@@ -142,6 +143,17 @@ pub fn own_claim(db: State, user: User, find_id: Str) -> Claim {
   db.claims.get((find_id, user.id)) else fail calls.not_found("You haven't claimed that find.")
 }
 
+// This is none for any other family, and for an approval that has no code or has ended.
+pub fn own_code(db: State, family_id: Str, find_id: Str) -> Code? {
+  claim if result is not none {
+    db.finds.row(find_id)?.status == :promised(family_id)
+      and db.approvals.row(find_id)?.code.owner == family_id
+  }
+
+  if db.finds.get(find_id)?.status != :promised(family_id) { return none }
+  (try db.approvals.get(find_id)).code.read(private_rows.read_as(family_id))
+}
+
 // The family withdrew its claim under another report, and this one is looking for such a find.
 pub spec fn may_take_over(db: State, report_id: Str, saved: Report, find_id: Text) -> Bool {
   db.claims.row((find_id, saved.family_id)) is some(sent)
@@ -272,6 +284,30 @@ pub fn claim_to_decide(db: State, ranger_id: Str, key: ClaimKey) -> Claim {
 
   db.claims.get(key) else fail calls.not_found("That family hasn't claimed this find.")
 }
+
+// This is none unless the find is promised, and for an approval from before there were codes.
+pub fn present_approval(db: State, find_id: Str) -> Approval? {
+  if db.finds.get(find_id)?.status is not some(:promised(_)) { return none }
+  db.approvals.get(find_id)
+}
+
+// Rangers never see a code. They can only have one made, and ask whether a typed one is right.
+pub fn new_code(db: State, find_id: Str, family_id: Str, drawn: Draw) -> Private<Code> {
+  claim db.approvals.row(find_id) is none
+    or code_in(result) != db.approvals.row(find_id).map(it => code_in(it.code))
+
+  Private(family_id, drawn.code_after(db.approvals.get(find_id).map(it => code_in(it.code))))
+}
+
+pub fn is_right_code(approved: Approval, typed: Str) -> Bool {
+  code_in(approved.code).is_typed_as(typed)
+}
+
+fn code_in(stored: Private<Code>) -> Code {
+  stored.read(private_rows.read_as(stored.owner)) else panic("it's read as its owner")
+}
+
+pub fn may_skip_code(staff: Staff) -> Bool { roles.is_head_ranger(staff.role) }
 
 pub fn withheld(db: State, staff: Staff, find_id: Str) -> Details {
   claim if succeeds { staff.role > roles.Role.family.rank() }

@@ -7,7 +7,7 @@ import ../share/kinds { Kind }
 import ./account { joined, signed_in }
 import ./campground { Campground }
 import ./main { play }
-import ./park { lost_toy, open_park, toy_at }
+import ./park { code_shown, lost_toy, open_park, toy_at }
 import ./people { invited }
 import ./campgrounds
 import ./finds
@@ -77,11 +77,13 @@ fn set_up_users(name: Str) -> Customer {
   user.send(Server.claims.withdraw(claimed))
   user.send(Server.claims.renew(claimed))
 
-  // A handover ends the search, so it has a report of its own.
-  returned = clerk.send(Server.finds.post(toy_at(camp)))
+  // A handover ends the search, so each has a report of its own.
+  (returned, vouched_for) = (
+    claim_anew(user, clerk, camp, "Ball of {name}"),
+    claim_anew(user, clerk, camp, "Top of {name}"),
+  )
   second_report =
     user.send(Server.reports.add(report.Loss { ..lost_toy(camp), title: "Kite of {name}" }))
-  user.send(Server.claims.send(second_report, returned, Details { wear: "Torn by {name}" }))
 
   // This leaves a withdrawn claim for the other report to offer.
   withdrawn = clerk.send(Server.finds.post(toy_at(camp, description: "Doll for {name}")))
@@ -91,7 +93,11 @@ fn set_up_users(name: Str) -> Customer {
   // These only work once, so they come last. The test still notes that it can't try them as one of
   // the families, so decisions.tests has both families try every ruling.
   rule_on(clerk, claimed, [:decline, :reconsider, :approve, :undo_approval])
-  rule_on(clerk, returned, [:approve, :hand_over])
+  rule_on(admin, vouched_for, [:approve, :hand_over])
+  rule_on(clerk, returned, [:approve])
+  shown = clerk.send(Server.cases.one(returned))
+  (seen, family_id) = (Seen.of(shown.version), shown.claimants[0].family_id)
+  clerk.send(Server.decisions.hand_over(seen, family_id, code_shown(user, returned)))
   Customer {
     people: [user],
     staff: [copy admin, copy clerk],  // They may see every user's data.
@@ -107,6 +113,14 @@ fn set_up_users(name: Str) -> Customer {
     ],
     leavers: [(leaver, admin.new_call(Server.people.set_disabled(leaver_id, true)))],
   }
+}
+
+// Posts a find that the user then claims under a new report, and returns its id.
+fn claim_anew(user: TestClient, clerk: TestClient, camp: Str, title: report.Title) -> Text {
+  id = clerk.send(Server.finds.post(toy_at(camp)))
+  report_id = user.send(Server.reports.add(report.Loss { ..lost_toy(camp), title }))
+  user.send(Server.claims.send(report_id, id, Details { wear: "Torn {title}" }))
+  id
 }
 
 // Makes each ruling in turn on a find's only claim.

@@ -41,6 +41,8 @@ pub data Case {
   find: ListedFind,
   withheld: Details,
   claimants: List<Claimant>,
+  has_code: Bool,
+  may_skip_code: Bool,
   history: List<history.Entry>,
   version: Version,
 }
@@ -51,6 +53,8 @@ export query one(request: http.Request, staff: Staff, id: Text) -> Case {
     find: finds.listed(db, accounts, staff, id, access.find(db, staff, id)),
     withheld: access.withheld(db, staff, id),
     claimants: ranking(db, accounts, staff, id).map(it => claimant(db, accounts, staff, id, it)),
+    has_code: access.present_approval(db, id) is not none,
+    may_skip_code: access.may_skip_code(staff),
     history: history.newest_first(db, staff, id),
     version: version(db, accounts, staff, id),
   })

@@ -20,6 +20,7 @@ pub data OwnClaim {
   answers: Details,
   outcome: Outcome,
   is_on_shelf: Bool,
+  code: Text?,
 }
 
 pub fn for_report(db: State, user: User, report_id: Str) -> List<OwnClaim> {
@@ -35,6 +36,7 @@ pub fn for_report(db: State, user: User, report_id: Str) -> List<OwnClaim> {
         else panic("a report's claims are its family's"),
       outcome: access.outcome_of(db, key, saved),
       is_on_shelf: found.status is :held,
+      code: access.own_code(db, user.id, key.0).map(it => it.digits()),
     }
   })
 }

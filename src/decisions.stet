@@ -1,12 +1,13 @@
 // What rangers decide about claims and finds. Changes are saved one at a time, so of two rangers
 // who decide at once, the second is checked against what the first did.
 import calls { Seen }
-import server/backend { Staff, Tx }
+import server/backend { After, Staff, Tx }
 import ./access
 import ./account
+import ./approval { Approval, Draw }
 import ./cases { Version }
-import ./event { Ruling }
-import ./family_claim { Absence, Claim, Outcome }
+import ./event { Happening, Ruling }
+import ./family_claim { Absence, Claim, ClaimKey, Outcome }
 import ./find { Find, Status }
 import ./history
 import ./news
@@ -21,14 +22,89 @@ table may_rule(ruling: Ruling, outcome: Outcome) -> Bool {
   _                            | _                   => false
 }
 
+// A handover that's made this way is one without a code.
 export mutation decide(
+  _: Staff,
+  seen: Seen<Version>,
+  family_id: Text,
+  ruling: Ruling,
+) -> After<Decision, ()> {
+  After(Decision { seen, family_id, ruling, drawn: approval.draw() })
+}
+
+pub data Decision { seen: Seen<Version>, family_id: Text, ruling: Ruling, drawn: Draw }
+
+pub Decision is backend.Change {
+  fn save(self, staff: Staff, edit db: State, edit tx: Tx) { rule(staff, edit db, edit tx, self) }
+}
+
+pub fn rule(staff: Staff, edit db: State, edit tx: Tx, decision: Decision) {
+  Decision { seen, family_id, ruling, drawn } = decision
+  id = seen.value.find_id
+  (found, saved) = check_ruling(db, tx, staff, seen, family_id, ruling)
+  match ruling {
+    :approve => {
+      db.approvals.put(id, Approval { code: access.new_code(db, id, family_id, drawn) })
+      db.finds.put(id, Find { ..found, status: :promised(family_id) })
+    }
+    :undo_approval => db.finds.put(id, Find { ..found, status: :held })
+    :hand_over => {
+      happening = handover_without_code(db, staff, id, family_id)
+      return send_home(edit db, edit tx, staff, (id, family_id), happening)
+    }
+    :decline => db.claims.put((id, family_id), Claim { ..saved, standing: :declined })
+    :reconsider => db.claims.put((id, family_id), Claim { ..saved, standing: :open })
+  }
+
+  history.record(edit db, edit tx, id, :ruled(ruling, family_id))
+  news.tell(edit tx, [saved.report_id], id)
+  if ruling is :undo_approval { news.tell(edit tx, news.audience(db, staff, id), id) }
+}
+
+// Returns what the history is to say.
+fn handover_without_code(db: State, staff: Staff, find_id: Str, family_id: Str) -> Happening {
+  if access.present_approval(db, find_id) is none { return :ruled(:hand_over, family_id) }
+  if not access.may_skip_code(staff) {
+    fail calls.forbidden("Only a head ranger can hand it over without the pickup code.")
+  }
+
+  :handed_over_without_code(family_id)
+}
+
+export mutation hand_over(
   staff: Staff,
   edit db: State,
   edit tx: Tx,
   seen: Seen<Version>,
   family_id: Text,
-  ruling: Ruling,
+  code: Text,
 ) {
+  id = seen.value.find_id
+  _ = check_ruling(db, tx, staff, seen, family_id, :hand_over)
+  if access.present_approval(db, id) is some(approved)
+      and not access.is_right_code(approved, code) {
+    fail calls.invalid("That isn't the pickup code.", field: "code")
+  }
+
+  send_home(edit db, edit tx, staff, (id, family_id), :ruled(:hand_over, family_id))
+}
+
+fn send_home(edit db: State, edit tx: Tx, staff: Staff, key: ClaimKey, happening: Happening) {
+  (id, family_id) = key
+  db.finds.put(id, Find { ..access.find(db, staff, id), status: :returned(family_id) })
+  history.record(edit db, edit tx, id, happening)
+  news.tell(edit tx, news.unlucky(db, staff, id), id)
+}
+
+// Returns the find and the claim that the ruling is about.
+fn check_ruling(
+  db: State,
+  tx: Tx,
+  staff: Staff,
+  seen: Seen<Version>,
+  family_id: Text,
+  ruling: Ruling,
+) -> (Find, Claim) {
   id = seen.value.find_id
   found = access.find(db, staff, id)
   saved = access.claim_to_decide(db, tx.user_id, (id, family_id))
@@ -39,23 +115,7 @@ export mutation decide(
   }
 
   seen.check_unchanged(cases.version(db, tx.members, staff, id))
-
-  match ruling {
-    :approve => db.finds.put(id, Find { ..found, status: :promised(family_id) })
-    :undo_approval => db.finds.put(id, Find { ..found, status: :held })
-    :hand_over => db.finds.put(id, Find { ..found, status: :returned(family_id) })
-    :decline => db.claims.put((id, family_id), Claim { ..saved, standing: :declined })
-    :reconsider => db.claims.put((id, family_id), Claim { ..saved, standing: :open })
-  }
-
-  history.record(edit db, edit tx, id, :ruled(ruling, family_id))
-  if ruling is :hand_over {
-    news.tell(edit tx, news.unlucky(db, staff, id), id)
-  } else {
-    news.tell(edit tx, [saved.report_id], id)
-  }
-
-  if ruling is :undo_approval { news.tell(edit tx, news.audience(db, staff, id), id) }
+  (found, saved)
 }
 
 fn why_not(db: State, status: Status, outcome: Outcome, absences: [Absence]) -> Text {

@@ -4,7 +4,7 @@ import server/scenarios
 import ./claims
 import ./finds
 import ./main { play }
-import ./park { open_park, toy_at }
+import ./park { code_shown, open_park, toy_at }
 import ./people
 import ./reports
 
@@ -216,6 +216,7 @@ test "a ranger compares two claims, approves one and hands the find over" with t
       .is_visible("It's yours! Collect it at Pine Flat: Entrance kiosk, 8 am to 5 pm")
     expect bo.open_report().texts(css(".outcome")) == ["No longer available"]
     tab.click("Hand it over: ann")
+    tab.type("Pickup code", code_shown(ann.client, id))
     tab.click("Yes, they have it")
     expect tab.is_visible("Returned") and tab.count(css(".claimant button")) == 0
     expect tab.texts(css(".history li > span")) == [

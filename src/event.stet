@@ -2,6 +2,12 @@
 
 pub type Ruling = approve | decline | reconsider | undo_approval | hand_over
 
-pub type Happening = posted | edited | retired | restored | ruled(Ruling, family_id: Text)
+pub type Happening =
+  | posted
+  | edited
+  | retired
+  | restored
+  | ruled(Ruling, family_id: Text)
+  | handed_over_without_code(family_id: Text)
 
 pub data Event { at: Moment, ranger_id: Text, happening: Happening }

@@ -35,5 +35,6 @@ fn in_words(db: State, happening: Happening) -> Text {
     :ruled(:reconsider, id) => "reopened the claim by {account.name_of(db, id)}"
     :ruled(:undo_approval, id) => "undid the approval for {account.name_of(db, id)}"
     :ruled(:hand_over, id) => "handed it over to {account.name_of(db, id)}"
+    :handed_over_without_code(id) => "handed it over to {account.name_of(db, id)} without a code"
   }
 }

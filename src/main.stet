@@ -19,11 +19,15 @@ import ./routes
 import ./secrecy  // so that its proofs are part of every release
 import ./state { database }
 
-// Only these can look inside a private row. The first two have claims about whom they read for, and
-// the last only compares two versions of a claim's statement, for `State.rules`.
+// Only these can look inside a private row. The first group have claims about whom they read for,
+// and the second only compare what they read.
 claim never uses private_rows.read_as except [
+  access.own_code,
   access.statement,
   access.withheld,
+
+  access.is_right_code,
+  access.new_code,
   state.differs_only_in_trip,
 ]
 

@@ -7,7 +7,8 @@ import server/backend { Staff, Tx }
 import server/jobs
 import server/mail
 import ./access
-import ./family_claim { Outcome }
+import ./campground { Campground }
+import ./family_claim { ClaimKey, Outcome }
 import ./history
 import ./mail_settings { Mailer }
 import ./matching
@@ -126,7 +127,7 @@ pub fn write_letter(db: State, report_id: Text, find_id: Text) -> Letter? {
     if sent.report_id != report_id { return none }
     outcome = access.outcome_of(db, key, sent)
     if outcome is :waiting and not history.has_ruling(db, find_id, saved.family_id) { return none }
-    try about_claim(outcome, campground.pickup)
+    try about_claim(db, key, outcome, campground)
   } else {
     if saved.dismissed.has(find_id) { return none }
     _ = access.suggested_notice(db, report_id, saved, find_id) catch _ { return none }
@@ -139,13 +140,22 @@ pub fn write_letter(db: State, report_id: Text, find_id: Text) -> Letter? {
   }
 }
 
-fn about_claim(outcome: Outcome, pickup: Str) -> Text? {
+fn about_claim(db: State, key: ClaimKey, outcome: Outcome, campground: Campground) -> Text? {
   match outcome {
-    :approved => "Your claim is approved! To collect it: {pickup}"
+    :approved => "Your claim is approved! {how_to_get_it(db, key, campground)}"
     :declined => "A ranger doesn't think that this one is yours."
     :waiting => "The rangers are taking another look at your claim."
     :paused => "The rangers are taking another look at your claim, but you've closed your report. Reopen it if you want this find."
     :unavailable => "A find that you claimed is no longer available."
     :collected | :withdrawn => none
   }
+}
+
+fn how_to_get_it(db: State, key: ClaimKey, campground: Campground) -> Text {
+  var text = "To collect it: {campground.pickup}"
+  if access.own_code(db, key.1, key.0) is some(code) {
+    text.add("\n\nYour pickup code is {code.digits()}. Anyone who has it can collect for you.")
+  }
+
+  text
 }

@@ -11,15 +11,30 @@ import ./suggestions
 with scenarios
 
 pub const turned_up = "Something has turned up that could be yours."
-pub const approved = "Your claim is approved! To collect it: Entrance kiosk, 8 am to 5 pm"
+pub const approved = """
+  Your claim is approved! To collect it: Entrance kiosk, 8 am to 5 pm
+
+  Your pickup code is ######. Anyone who has it can collect for you.
+  """
 pub const declined = "A ranger doesn't think that this one is yours."
 pub const reopened = "The rangers are taking another look at your claim."
 pub const paused = "The rangers are taking another look at your claim, but you've closed your report. Reopen it if you want this find."
 pub const gone = "A find that you claimed is no longer available."
 
+// Pickup codes are random, so each is given as ######. codes_mailed_to has them.
 pub fn letters_to(name: Str, since: Checkpoint) -> List<Text> {
-  since.outgoing_calls("MAIL {name}@example.com").map(it => "{it.header("Subject")}\n{it.body}")
+  since.outgoing_calls("MAIL {name}@example.com").map(it => {
+    letter: Text = "{it.header("Subject")}\n{it.body}"
+    code = code_in(letter) else return letter
+    letter.replace("code is {code}", "code is ######")
+  })
 }
+
+pub fn codes_mailed_to(name: Str, since: Checkpoint) -> List<Text> {
+  since.outgoing_calls("MAIL {name}@example.com").filter_map(it => code_in(it.body))
+}
+
+fn code_in(letter: Str) -> Text? { Text((try letter.cut_text("code is ").1).first_bytes(6)) }
 
 // Writes out the whole letter about the rabbit that goes with each opening.
 pub fn rabbit_letters(family: Family, openings: [Str]) -> List<Text> {

@@ -7,7 +7,7 @@ import ../share/details { Details }
 import ./account { joined, signed_in }
 import ./campground { Campground }
 import ./campgrounds
-import ./cases { Case }
+import ./cases { Case, Claimant }
 import ./claims
 import ./decisions
 import ./event { Ruling }
@@ -107,12 +107,45 @@ pub fn Park.contested_find(self) -> (Family, Family, Text) {
   (ann, bo, id)
 }
 
-// Makes the call that a ranger who is looking at the find right now would send.
+// Gives the pickup code that someone's screens show for a find, or "".
+pub fn code_shown(client: TestClient, find_id: Str) -> Text {
+  claimed = client.send(Server.searches.mine()).flat_map(it => copy it.claimed)
+  claimed.first_where(it => it.find_id == find_id)?.code else ""
+}
+
+fn claimant_named(shown: Case, name: Str) -> Claimant {
+  shown.claimants.first_where(it => it.name == name) else panic("they haven't claimed it")
+}
+
+// Makes the call that a ranger who is looking at the find right now would send. For a handover, an
+// approved family gives its code.
 pub fn Park.ruling(self, find_id: Str, name: Str, ruling: Ruling) -> ExportCall<()> {
   shown = @case(find_id)
-  claimant =
-    shown.claimants.first_where(it => it.name == name) else panic("they haven't claimed it")
+  claimant = claimant_named(shown, name)
+  if ruling is :hand_over and claimant.outcome is :approved {
+    return @handover(find_id, name, code_shown(signed_in(name), find_id))
+  }
+
   Server.decisions.decide(Seen.of(shown.version), claimant.family_id, ruling)
+}
+
+// With none, this is a handover without a code.
+pub fn Park.handover(self, find_id: Str, name: Str, code: Text?) -> ExportCall<()> {
+  shown = @case(find_id)
+  (seen, family_id) = (Seen.of(shown.version), claimant_named(shown, name).family_id)
+  typed = code else return Server.decisions.decide(seen, family_id, :hand_over)
+  Server.decisions.hand_over(seen, family_id, typed)
+}
+
+pub fn Park.history(self, find_id: Str) -> List<Text> {
+  @case(find_id).history.map(it => copy it.text)
+}
+
+// As `contested_find`, once Rita has approved Ann.
+pub fn Park.promised_find(self) -> (Family, Family, Text) {
+  (ann, bo, id) = @contested_find()
+  @decide(id, "ann", :approve)
+  (ann, bo, id)
 }
 
 pub fn Park.decide(self, find_id: Str, name: Str, ruling: Ruling) {

@@ -115,8 +115,9 @@ test "rangers see both reasons for a pause, and a disabled family's approval sta
     park.decide(id, "ann", :undo_approval)
     expect park.case(id).claimants[1].paused_for == [:report_closed, :account_disabled]
     park.decide(id, "bo", :approve)
+    handover = park.ruling(id, "bo", :hand_over)
     park.set_disabled("bo", true)
-    park.decide(id, "bo", :hand_over)
+    park.rita.send(handover)
   })
 }
 

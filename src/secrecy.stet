@@ -11,8 +11,7 @@ import ./account
 import ./campgrounds
 import ./cases { Version }
 import ./claims
-import ./decisions
-import ./event { Ruling }
+import ./decisions { Decision }
 import ./finds { Posting }
 import ./news
 import ./report { Loss }
@@ -221,16 +220,14 @@ pub fn deciding_is_alike(
   take first: Run,
   other: Secrets,
   staff: Staff,
-  seen: Seen<Version>,
-  family_id: Text,
-  ruling: Ruling,
+  decision: Decision,
 ) -> ProofOnly<Bool> fails nothing {
   claim result
 
   var second = first.twin(other)
   {
-    decisions.decide(staff, edit first.db, edit first.tx, seen, family_id, ruling)
-    decisions.decide(staff, edit second.db, edit second.tx, seen, family_id, ruling)
+    decisions.rule(staff, edit first.db, edit first.tx, decision)
+    decisions.rule(staff, edit second.db, edit second.tx, decision)
   } catch _ {
     return proof_only(true)
   }

@@ -9,6 +9,7 @@ import ./finds { Posting }
 import ./main { play }
 import ./news { approved, declined, gone, letters_to, rabbit_letters, reopened, turned_up }
 import ./park { Family, lost_toy, open_park, rabbit_details, toy_at }
+import ./event
 
 with scenarios
 
@@ -57,7 +58,7 @@ test "nor do claims, decisions and mail, from posting a find to handing it over"
       wait(1m)
     }
 
-    steps: List<(Text, Ruling, List<Outcome>)> = [
+    steps: List<(Text, event.Ruling, List<Outcome>)> = [
       ("ann", :decline, [:declined, :waiting]),
       ("ann", :reconsider, [:waiting, :waiting]),
       ("bo", :approve, [:unavailable, :approved]),

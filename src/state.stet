@@ -5,6 +5,7 @@ import server/private_rows { Private }
 import server/saved_state
 import server/store
 import ../share/details { Details }
+import ./approval { Approval }
 import ./campground { Campground }
 import ./event { Event }
 import ./family_claim { Claim, ClaimIndexes, ClaimKey, Statement }
@@ -28,6 +29,7 @@ pub type State {
   pub claims: store.Table<ClaimKey, Claim, store.InMemory, ClaimIndexes> = store.Table(),
   pub statements: store.Table<ClaimKey, Private<Statement>> = store.Table(),
   pub events: store.Table<(Text, Text), Event> = store.Table(),  // by find and id
+  pub approvals: store.Table<Text, Approval> = store.Table(),    // by find
 
   // By user id, an id that was made when they last stopped being a ranger.
   pub former_rangers: store.Table<Text, Text> = store.Table(),
@@ -82,6 +84,7 @@ pub State is saved_state.Stored {
       claims,
       statements,
       events,
+      approvals,
       former_rangers,
     } = after
 
@@ -136,6 +139,23 @@ pub State is saved_state.Stored {
       will_be_collected,
     )
     proved require kept_pauses
+
+    has_own_terms = finds.all_changes(before.finds, (id, old_find, new_find) => {
+      some(:promised(to)) = new_find?.status else return true
+      old_find?.status == new_find?.status or approvals.get(id)?.code.owner == to
+    })
+
+    kept_terms = tx.keeps_rule("each approval gives its family a code", has_own_terms)
+    proved require kept_terms
+
+    terms_are_fixed = approvals.all_changes(before.approvals, (id, _, later) => {
+      later is not none
+        and before.finds.get(id)?.status == :held
+        and finds.get(id)?.status is some(:promised(_))
+    })
+
+    kept_fixed = tx.keeps_rule("only a new approval changes a code", terms_are_fixed)
+    proved require kept_fixed
 
     only_own_reports = reports.all_old_rows(before.reports, row => row.family_id == tx.user_id)
       and reports.all_new_values(before.reports, row => row.family_id, id => id == tx.user_id)

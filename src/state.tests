@@ -22,6 +22,11 @@ fn anns_answers(answers: Details) -> Private<Statement> {
 
 fn set_status(edit current: State, status: find.Status) {
   current.finds.put("toy", Find { notice: toy_at("pine").notice, status })
+  if status is :promised(to) { current.approvals.put("toy", approval_for(to)) }
+}
+
+fn approval_for(family_id: Str, number: u8 = 1) -> Approval {
+  Approval { code: Private(family_id, approval.Code { number }) }
 }
 
 // Returns whether the rules let `user_id` make this edit.
@@ -36,7 +41,7 @@ fn is_allowed(
   before.campgrounds.insert("pine", pine_flat)
   before.reports.insert("anns", report_by("ann"))
   before.reports.insert("dis", report_by("di"))
-  before.finds.insert("toy", Find { notice: toy_at("pine").notice, status })
+  set_status(edit before, status)
   set_claim(edit before, "ann", standing)
   set_claim(edit before, "cy", :declined)
   before.reports.insert("anns other", Report { family_id: "ann", loss: lost_toy("lake") })
@@ -175,6 +180,26 @@ test "a claim is never approved while its report is closed or its account is dis
   set_status(edit after, :promised(id))
   saved_state.run_rules(before, after, edit tx)
   expect (tx.broken_rule is none) == not (is_closed or is_disabled)
+}
+
+test "each approval gives its family a code" {
+  expect not is_allowed("rita", 1, current => {
+    set_status(edit current, :promised("ann"))
+    if each(true, false) {
+      current.approvals.remove("toy")
+    } else {
+      current.approvals.put("toy", approval_for("cy"))
+    }
+  })
+}
+
+test "only a new approval changes a code" {
+  status: find.Status = each(:held, :promised("ann"))
+  expect not is_allowed("hal", 5, status, current => {
+    current.approvals.put("toy", approval_for("ann", number: 2))
+  })
+
+  expect not is_allowed("hal", 5, :promised("ann"), current => current.approvals.remove("toy"))
 }
 
 test "a ranger can't report a loss or claim a find" {

@@ -11,6 +11,7 @@ import ../../src/event { Ruling }
 import ../../src/history { Entry }
 import ./claimant_card { ClaimantCard }
 import ./finds_screen { StageBadge }
+import ./layout { Field }
 import ./parts
 import ./shell { Shell }
 
@@ -18,9 +19,15 @@ view FindScreen(id: Text) at "/finds/{id}" in Shell {
   live case = await Server.cases.one(id)
   live found = @case.find
   live decision = calls.deciding_on(@case.version)
+  var at_kiosk: Claimant? = none
 
   action rule(claimant: Claimant, ruling: Ruling) {
     skip if running
+
+    if ruling is :hand_over and @case.has_code {
+      @at_kiosk = claimant
+      return
+    }
 
     if ruling is :hand_over
         and not await dialog.confirm(
@@ -76,6 +83,55 @@ view FindScreen(id: Text) at "/finds/{id}" in Shell {
       <HistoryCard entries={@case.history}/>
     </aside>
   </div>
+  if @at_kiosk is some(claimant) {
+    <HandoverDialog
+      name={claimant.name}
+      may_skip_code={@case.may_skip_code}
+      on.code={await Server.decisions.hand_over(@decision.seen, claimant.family_id, value)}
+      on.skip={await Server.decisions.decide(@decision.seen, claimant.family_id, :hand_over)}
+      on.close={@at_kiosk = none}
+    />
+  }
+}
+
+view HandoverDialog(name: Str, may_skip_code: Bool, on.code: Text, on.skip, on.close) {
+  fn hand_over(code: Text) {
+    await on.code(code)
+    await on.close()
+  }
+
+  <dialog.Dialog aria-label="Handover" on.close={on.close()}>
+    <h2>"Hand it over to {name}?"</h2>
+    <p>"Ask for the six-digit code that the family was sent. This can't be undone."</p>
+    <form on.submit={await hand_over(form)}>
+      <Field
+        label="Pickup code"
+        name="code"
+        inputmode="numeric"
+        autocomplete="off"
+        data-never-store=""
+        required
+      />
+      if may_skip_code {
+        <div>
+          <button
+            type="button"
+            class="link"
+            on.click={
+              await on.skip()
+              await on.close()
+            }
+          >
+            "Hand it over without a code"
+          </button>
+        </div>
+      }
+      <footer>
+        <button type="button" on.click={on.close()}>"Cancel"</button>
+        <button class="primary">"Yes, they have it"</button>
+      </footer>
+    </form>
+  </dialog.Dialog>
 }
 
 view WithheldCard(withheld: Details) {

@@ -29,6 +29,12 @@ pub view OwnClaimCard(own: OwnClaim, may_renew: Bool) {
     </div>
     if own.outcome is :approved {
       <p class="alert success">"It's yours! Collect it at {own.campground}: {own.pickup}"</p>
+      if own.code is some(code) {
+        <div class="pickup">
+          <dl class="facts"><dt>"Pickup code"</dt><dd class="code">{code}</dd></dl>
+          <small class="muted">"Anyone who has the code can collect for you."</small>
+        </div>
+      }
     } else if own.outcome is :paused {
       <p class="alert warning">
         "Rangers can't approve this claim. Reopen the report if you want this find."

@@ -1,0 +1,35 @@
+// What an approval gives a family: a code to collect the find with.
+import clock
+import server/private_rows { Private }
+import ../share/words
+
+pub const code_count = 1_000_000
+
+pub data Code { number: Int } where 0 <= number < code_count
+
+// A find's latest approval. It only counts while the find is promised, and is kept afterward so
+// that the next code can differ. The code's owner is the family. An approval from before there were
+// codes has no row.
+pub data Approval { code: Private<Code> }
+
+pub fn Code.digits(self) -> Text { @number.zero_pad(6) }
+
+pub fn Code.is_typed_as(self, typed: Str) -> Bool { words.without_spaces(typed) == @digits() }
+
+// A transaction can't draw random numbers, so two codes are drawn before it, in case the first
+// turns out to be the find's last one.
+pub data Draw { first: Code, spare: Code } where first.number != spare.number
+
+pub fn draw() -> Draw {
+  (first, other) = (clock.random_id(code_count), clock.random_id(code_count - 1))
+  Draw {
+    first: Code { number: first },
+    spare: Code { number: if other < first { other } else { other + 1 } },
+  }
+}
+
+pub fn Draw.code_after(self, last: Code?) -> Code {
+  claim last != result
+
+  if last == @first { @spare } else { @first }
+}
