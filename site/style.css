@@ -110,6 +110,7 @@ a.card:hover { border-color: var(--primary) }
 .facts dd { margin: 0; overflow-wrap: anywhere }
 .facts dd + dt { margin-top: 0.6rem }
 
+.pickup p { margin-block: 0.2rem 0 }
 .pickup .code { font-size: 1.75rem; font-weight: 700; font-variant-numeric: tabular-nums; letter-spacing: 0.15em }
 
 .ring { position: relative; display: grid; flex: none; place-items: center; width: 3.25rem; height: 3.25rem; font-size: 0.8rem; font-weight: 700 }

@@ -5,7 +5,7 @@ import server/backend { Staff, User }
 import server/members { Members }
 import server/private_rows { Private }
 import ../share/details { Details }
-import ./approval { Approval, Code, Draw }
+import ./approval { Approval, Code, Deadline, Draw, Slip }
 import ./campground { Campground }
 import ./family_claim { Absence, Claim, ClaimKey, Outcome, Statement }
 import ./find { Find, Notice }
@@ -144,14 +144,16 @@ pub fn own_claim(db: State, user: User, find_id: Str) -> Claim {
 }
 
 // This is none for any other family, and for an approval that has no code or has ended.
-pub fn own_code(db: State, family_id: Str, find_id: Str) -> Code? {
+pub fn own_slip(db: State, family_id: Str, find_id: Str) -> Slip? {
   claim if result is not none {
     db.finds.row(find_id)?.status == :promised(family_id)
       and db.approvals.row(find_id)?.code.owner == family_id
   }
 
+  approved = try present_approval(db, find_id)
   if db.finds.get(find_id)?.status != :promised(family_id) { return none }
-  (try db.approvals.get(find_id)).code.read(private_rows.read_as(family_id))
+  code = try approved.code.read(private_rows.read_as(family_id))
+  Slip { code: code.digits(), collect_by: approved.collect_by }
 }
 
 // The family withdrew its claim under another report, and this one is looking for such a find.
@@ -231,6 +233,12 @@ fn is_closed(db: State, saved: Claim) -> Bool {
   db.reports.read(saved.report_id, it => it.is_closed) else panic("a report is never removed")
 }
 
+// This is none unless the find is promised, and for an approval from before there were codes.
+pub fn present_approval(db: State, find_id: Str) -> Approval? {
+  if db.finds.get(find_id)?.status is not some(:promised(_)) { return none }
+  db.approvals.get(find_id)
+}
+
 // A true owner's answers are as good as the withheld details, so no other family may read them.
 pub fn statement(db: State, user: User, key: ClaimKey) -> Statement? {
   claim if result is not none {
@@ -285,10 +293,9 @@ pub fn claim_to_decide(db: State, ranger_id: Str, key: ClaimKey) -> Claim {
   db.claims.get(key) else fail calls.not_found("That family hasn't claimed this find.")
 }
 
-// This is none unless the find is promised, and for an approval from before there were codes.
-pub fn present_approval(db: State, find_id: Str) -> Approval? {
-  if db.finds.get(find_id)?.status is not some(:promised(_)) { return none }
-  db.approvals.get(find_id)
+pub fn deadline(db: State, find_id: Str, now: Moment) -> Deadline? {
+  day = (try present_approval(db, find_id)).collect_by
+  Deadline { day, is_overdue: approval.has_ended_everywhere(day, now) }
 }
 
 // Rangers never see a code. They can only have one made, and ask whether a typed one is right.

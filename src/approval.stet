@@ -1,5 +1,6 @@
-// What an approval gives a family: a code to collect the find with.
+// What an approval gives a family: a code to collect the find with, and a day to collect it by.
 import clock
+import time
 import server/private_rows { Private }
 import ../share/words
 
@@ -10,7 +11,22 @@ pub data Code { number: Int } where 0 <= number < code_count
 // A find's latest approval. It only counts while the find is promised, and is kept afterward so
 // that the next code can differ. The code's owner is the family. An approval from before there were
 // codes has no row.
-pub data Approval { code: Private<Code> }
+pub data Approval { code: Private<Code>, collect_by: time.Date }
+
+// An approval as its family sees it, and as rangers do.
+pub data Slip { code: Text, collect_by: time.Date }
+pub data Deadline { day: time.Date, is_overdue: Bool }
+
+const days_to_collect = 14
+
+pub fn deadline_after(approved_at: Moment) -> time.Date {
+  time.date(approved_at).plus_days(days_to_collect) else panic("the year 9999 is far off")
+}
+
+// The last time zone is 12 hours behind UTC.
+pub fn has_ended_everywhere(day: time.Date, now: Moment) -> Bool {
+  now >= day.start_of_day() + 24h + 12h
+}
 
 pub fn Code.digits(self) -> Text { @number.zero_pad(6) }
 

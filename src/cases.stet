@@ -1,11 +1,12 @@
 // Everything that a ranger needs to decide about one find.
-import server/backend { Staff, User }
+import server/backend { Now, Staff, User }
 import server/http
 import server/members { Members }
 import ../share/details { Details }
 import ./access
 import ./account
 import ./agreement { Agreement }
+import ./approval { Deadline }
 import ./family_claim { Absence, Claim, ClaimKey, Outcome, Standing, Statement }
 import ./finds { ListedFind }
 import ./history
@@ -41,19 +42,19 @@ pub data Case {
   find: ListedFind,
   withheld: Details,
   claimants: List<Claimant>,
-  has_code: Bool,
+  deadline: Deadline?,  // A find has a code just when it has a deadline.
   may_skip_code: Bool,
   history: List<history.Entry>,
   version: Version,
 }
 
-export query one(request: http.Request, staff: Staff, id: Text) -> Case {
+export query one(request: http.Request, staff: Staff, now: Now, id: Text) -> Case {
   accounts = database.members()
   database.read(request, db => Case {
     find: finds.listed(db, accounts, staff, id, access.find(db, staff, id)),
     withheld: access.withheld(db, staff, id),
     claimants: ranking(db, accounts, staff, id).map(it => claimant(db, accounts, staff, id, it)),
-    has_code: access.present_approval(db, id) is not none,
+    deadline: access.deadline(db, id, now),
     may_skip_code: access.may_skip_code(staff),
     history: history.newest_first(db, staff, id),
     version: version(db, accounts, staff, id),

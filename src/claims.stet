@@ -5,6 +5,7 @@ import server/private_rows { Private }
 import server/store
 import ../share/details { Details }
 import ./access
+import ./approval { Slip }
 import ./family_claim { Claim, ClaimIndexes, ClaimKey, Outcome, Statement }
 import ./find { Notice }
 import ./matching
@@ -20,7 +21,7 @@ pub data OwnClaim {
   answers: Details,
   outcome: Outcome,
   is_on_shelf: Bool,
-  code: Text?,
+  slip: Slip?,
 }
 
 pub fn for_report(db: State, user: User, report_id: Str) -> List<OwnClaim> {
@@ -36,7 +37,7 @@ pub fn for_report(db: State, user: User, report_id: Str) -> List<OwnClaim> {
         else panic("a report's claims are its family's"),
       outcome: access.outcome_of(db, key, saved),
       is_on_shelf: found.status is :held,
-      code: access.own_code(db, user.id, key.0).map(it => it.digits()),
+      slip: access.own_slip(db, user.id, key.0),
     }
   })
 }

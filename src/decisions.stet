@@ -44,7 +44,8 @@ pub fn rule(staff: Staff, edit db: State, edit tx: Tx, decision: Decision) {
   (found, saved) = check_ruling(db, tx, staff, seen, family_id, ruling)
   match ruling {
     :approve => {
-      db.approvals.put(id, Approval { code: access.new_code(db, id, family_id, drawn) })
+      code = access.new_code(db, id, family_id, drawn)
+      db.approvals.put(id, Approval { code, collect_by: approval.deadline_after(tx.now) })
       db.finds.put(id, Find { ..found, status: :promised(family_id) })
     }
     :undo_approval => db.finds.put(id, Find { ..found, status: :held })

@@ -1,20 +1,27 @@
 // What's waiting for the rangers: claims to decide, finds to hand over, and things to look out for.
 import fields
 import time
-import server/backend { Staff }
+import server/backend { Now, Staff }
 import server/http
 import server/members { Members }
 import ../share/kinds { Kind }
 import ../share/places { place_text }
 import ./access
 import ./account
+import ./approval { Deadline }
 import ./cases
 import ./finds { ListedFind }
 import ./state { database, State }
 import ./trip
 
 // `family` and `percent` are those of the claim that leads, or that was approved.
-pub data Chore { find: ListedFind, family: Text, percent: Int, rival_count: Int }
+pub data Chore {
+  find: ListedFind,
+  family: Text,
+  percent: Int,
+  rival_count: Int,
+  deadline: Deadline?,
+}
 
 pub data Desk {
   to_decide: List<Chore>,
@@ -25,18 +32,19 @@ pub data Desk {
   has_campgrounds: Bool,
 }
 
-export query today(request: http.Request, staff: Staff) -> Desk {
+export query today(request: http.Request, staff: Staff, now: Now) -> Desk {
   accounts = database.members()
-  database.read(request, db => desk_of(db, accounts, staff))
+  database.read(request, db => desk_of(db, accounts, staff, now))
 }
 
-// Both lists have the find that was posted first at the top.
-fn desk_of(db: State, accounts: Members, staff: Staff) -> Desk {
+// Other things being equal, each list has the find that was posted first at the top.
+fn desk_of(db: State, accounts: Members, staff: Staff, now: Moment) -> Desk {
   all = access.all_finds(db, staff)
     .map(((id, saved)) => finds.listed(db, accounts, staff, id, saved))
   Desk {
-    to_decide: chores(db, accounts, staff, all.filter(it => it.stage is :claimed)),
-    to_hand_over: chores(db, accounts, staff, all.filter(it => it.stage is :promised)),
+    to_decide: chores(db, accounts, staff, now, all.filter(it => it.stage is :claimed)),
+    to_hand_over: chores(db, accounts, staff, now, all.filter(it => it.stage is :promised))
+      .sorted_by(urgency),
     shelf_count: all.count(it => it.stage is :unclaimed | :claimed),
     missing_count: access.still_missing(db, accounts, staff).size,
     returned_count: all.count(it => it.stage is :returned),
@@ -44,7 +52,18 @@ fn desk_of(db: State, accounts: Members, staff: Staff) -> Desk {
   }
 }
 
-fn chores(db: State, accounts: Members, staff: Staff, claimed: [ListedFind]) -> List<Chore> {
+// An approval with no deadline is from before there were any, so it has waited longest.
+fn urgency(chore: Chore) -> Int {
+  Int(chore.deadline?.day.day_number() else return Int.min_value())
+}
+
+fn chores(
+  db: State,
+  accounts: Members,
+  staff: Staff,
+  now: Moment,
+  claimed: [ListedFind],
+) -> List<Chore> {
   claimed.map(listed => {
     running =
       cases.ranking(db, accounts, staff, listed.id).filter(it => it.outcome is :waiting | :approved)
@@ -54,6 +73,7 @@ fn chores(db: State, accounts: Members, staff: Staff, claimed: [ListedFind]) -> 
       family: account.name_of(db, leader.family_id),
       percent: leader.agreement.percent,
       rival_count: running.size - 1,
+      deadline: access.deadline(db, listed.id, now),
     }
   })
 }

@@ -41,7 +41,8 @@ test "the desk counts and lists what's waiting" with test_tabs {
       "Claims to decide", "Stuffed rabbit", "ann and 1 other", "100%", "Awaiting pickup", "Kite",
       "cy", "33%",
     ]
-    expect tab.texts(css(".chore small")) == ["Pine Flat, Site 14", "Pine Flat, Site 14"]
+    expect tab.texts(css(".chore small"))
+      == ["Pine Flat, Site 14", "Pine Flat, Site 14", "Collect by Mon, Mar 15, 2027"]
     tab.click(css(".chore h3", text: "Kite"))
     expect tab.address() == "/finds/{kite}"
   })

@@ -8,6 +8,7 @@ import server/jobs
 import server/mail
 import ./access
 import ./campground { Campground }
+import ./dates
 import ./family_claim { ClaimKey, Outcome }
 import ./history
 import ./mail_settings { Mailer }
@@ -153,8 +154,9 @@ fn about_claim(db: State, key: ClaimKey, outcome: Outcome, campground: Campgroun
 
 fn how_to_get_it(db: State, key: ClaimKey, campground: Campground) -> Text {
   var text = "To collect it: {campground.pickup}"
-  if access.own_code(db, key.1, key.0) is some(code) {
-    text.add("\n\nYour pickup code is {code.digits()}. Anyone who has it can collect for you.")
+  if access.own_slip(db, key.1, key.0) is some(slip) {
+    text.add("\n\nYour pickup code is {slip.code}. Anyone who has it can collect for you.")
+    text.add(" Please collect by {dates.in_words(slip.collect_by)}.")
   }
 
   text

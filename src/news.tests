@@ -14,7 +14,7 @@ pub const turned_up = "Something has turned up that could be yours."
 pub const approved = """
   Your claim is approved! To collect it: Entrance kiosk, 8 am to 5 pm
 
-  Your pickup code is ######. Anyone who has it can collect for you.
+  Your pickup code is ######. Anyone who has it can collect for you. Please collect by March 15, 2027.
   """
 pub const declined = "A ranger doesn't think that this one is yours."
 pub const reopened = "The rangers are taking another look at your claim."

@@ -1,6 +1,6 @@
 // The park that scenes are set in. They start on Monday, March 1, 2027.
 import calls { ExportCall, Seen }
-import test_tabs { BrowserTab }
+import test_tabs { BrowserTab, css }
 import time
 import server/scenarios { TestClient }
 import ../share/details { Details }
@@ -36,6 +36,11 @@ pub fn open_park() -> Park {
 
 pub fn feb(day: Int) -> time.Date { time.Date.of(2027, 2, day) else panic("not in February") }
 pub fn march(day: Int) -> time.Date { time.Date.of(2027, 3, day) else panic("not in March") }
+
+// Waits until a time in March, in UTC.
+pub fn wait_until(day: Int, time_of_day: Duration = 9h) {
+  scenarios.wait(march(day).start_of_day() + time_of_day - Clock.now())
+}
 
 pub const rabbit_details = Details {
   color: "Lavender",
@@ -84,6 +89,14 @@ pub fn Family.suggested(self) -> List<Text> {
 
 pub fn Family.open_report(self) -> BrowserTab { @client.open_tab("/reports/{@report_id}") }
 
+// The tab is closed, since a simulated one that's left open for days runs out of requests.
+pub fn Family.sees(self, selector: Str) -> List<Text> {
+  tab = @open_report()
+  texts = tab.texts(css(selector))
+  tab.close()
+  texts
+}
+
 pub fn Family.send_claim(self, find_id: Str, answers: Details = rabbit_details) {
   @client.send(Server.claims.send(@report_id, find_id, answers))
 }
@@ -110,11 +123,20 @@ pub fn Park.contested_find(self) -> (Family, Family, Text) {
 // Gives the pickup code that someone's screens show for a find, or "".
 pub fn code_shown(client: TestClient, find_id: Str) -> Text {
   claimed = client.send(Server.searches.mine()).flat_map(it => copy it.claimed)
-  claimed.first_where(it => it.find_id == find_id)?.code else ""
+  claimed.first_where(it => it.find_id == find_id)?.slip?.code else ""
 }
 
 fn claimant_named(shown: Case, name: Str) -> Claimant {
   shown.claimants.first_where(it => it.name == name) else panic("they haven't claimed it")
+}
+
+// Has a new family claim a new find and be approved, and returns the family and the find's id.
+pub fn Park.promise(self, name: Str, posted: Posting) -> (Family, Text) {
+  (family, id) =
+    (Family.reporting(joined(name), lost_toy(posted.notice.campground_id)), @post(posted))
+  family.send_claim(id)
+  @decide(id, name, :approve)
+  (family, id)
 }
 
 // Makes the call that a ranger who is looking at the find right now would send. For a handover, an

@@ -142,10 +142,13 @@ pub State is saved_state.Stored {
 
     has_own_terms = finds.all_changes(before.finds, (id, old_find, new_find) => {
       some(:promised(to)) = new_find?.status else return true
-      old_find?.status == new_find?.status or approvals.get(id)?.code.owner == to
+      if old_find?.status == new_find?.status { return true }
+      terms = approvals.get(id) else return false
+      terms.code.owner == to and terms.collect_by == approval.deadline_after(tx.now)
     })
 
-    kept_terms = tx.keeps_rule("each approval gives its family a code", has_own_terms)
+    kept_terms =
+      tx.keeps_rule("each approval gives its family a code and a deadline", has_own_terms)
     proved require kept_terms
 
     terms_are_fixed = approvals.all_changes(before.approvals, (id, _, later) => {
@@ -154,7 +157,7 @@ pub State is saved_state.Stored {
         and finds.get(id)?.status is some(:promised(_))
     })
 
-    kept_fixed = tx.keeps_rule("only a new approval changes a code", terms_are_fixed)
+    kept_fixed = tx.keeps_rule("only a new approval changes a code or a deadline", terms_are_fixed)
     proved require kept_fixed
 
     only_own_reports = reports.all_old_rows(before.reports, row => row.family_id == tx.user_id)

@@ -1,6 +1,7 @@
 // These tests break each rule in `State.rules` on purpose. The mutations never do, so nothing else
 // would notice if a rule were weakened or removed.
 
+import time
 import ./park { feb, lost_toy, march, rabbit_details, toy_at }
 
 const pine_flat = Campground { name: "Pine Flat", pickup: "The kiosk" }
@@ -26,7 +27,8 @@ fn set_status(edit current: State, status: find.Status) {
 }
 
 fn approval_for(family_id: Str, number: u8 = 1) -> Approval {
-  Approval { code: Private(family_id, approval.Code { number }) }
+  code = Private(family_id, approval.Code { number })
+  Approval { code, collect_by: time.date(Moment.epoch() + 14 * 24h) }
 }
 
 // Returns whether the rules let `user_id` make this edit.
@@ -182,23 +184,22 @@ test "a claim is never approved while its report is closed or its account is dis
   expect (tx.broken_rule is none) == not (is_closed or is_disabled)
 }
 
-test "each approval gives its family a code" {
+test "each approval gives its family a code and a deadline" {
   expect not is_allowed("rita", 1, current => {
     set_status(edit current, :promised("ann"))
-    if each(true, false) {
-      current.approvals.remove("toy")
-    } else {
-      current.approvals.put("toy", approval_for("cy"))
+    match each(0..3) {
+      0 => current.approvals.remove("toy")
+      1 => current.approvals.put("toy", approval_for("cy"))
+      else => current.approvals.put("toy", Approval { ..approval_for("ann"), collect_by: feb(1) })
     }
   })
 }
 
-test "only a new approval changes a code" {
+test "only a new approval changes a code or a deadline" {
   status: find.Status = each(:held, :promised("ann"))
-  expect not is_allowed("hal", 5, status, current => {
-    current.approvals.put("toy", approval_for("ann", number: 2))
-  })
-
+  changed =
+    each(approval_for("ann", number: 2), Approval { ..approval_for("ann"), collect_by: feb(1) })
+  expect not is_allowed("hal", 5, status, current => current.approvals.put("toy", changed))
   expect not is_allowed("hal", 5, :promised("ann"), current => current.approvals.remove("toy"))
 }
 

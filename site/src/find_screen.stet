@@ -12,7 +12,7 @@ import ../../src/history { Entry }
 import ./claimant_card { ClaimantCard }
 import ./finds_screen { StageBadge }
 import ./layout { Field }
-import ./parts
+import ./parts { DeadlineNote }
 import ./shell { Shell }
 
 view FindScreen(id: Text) at "/finds/{id}" in Shell {
@@ -24,7 +24,7 @@ view FindScreen(id: Text) at "/finds/{id}" in Shell {
   action rule(claimant: Claimant, ruling: Ruling) {
     skip if running
 
-    if ruling is :hand_over and @case.has_code {
+    if ruling is :hand_over and @case.deadline is not none {
       @at_kiosk = claimant
       return
     }
@@ -62,6 +62,7 @@ view FindScreen(id: Text) at "/finds/{id}" in Shell {
       </p>
     </hgroup>
     <StageBadge stage={@found.stage}/>
+    if @case.deadline is some(deadline) { <DeadlineNote deadline={deadline}/> }
     if @found.stage is :unclaimed | :claimed {
       <a class="button" href="/finds/{id}/edit">"Edit"</a>
       <button class="ghost" on.click={retire()}>"Retire"</button>

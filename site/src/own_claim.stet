@@ -1,7 +1,9 @@
 // A claim, as the family that sent it sees it.
 import ../../share/details { Topic }
+import ../../src/approval { Slip }
 import ../../src/claims { MovableClaim, OwnClaim }
 import ../../src/family_claim { Outcome }
+import ./parts
 import ./short_list { NoticeHeading }
 
 // Gives a badge's words and its tone.
@@ -29,12 +31,7 @@ pub view OwnClaimCard(own: OwnClaim, may_renew: Bool) {
     </div>
     if own.outcome is :approved {
       <p class="alert success">"It's yours! Collect it at {own.campground}: {own.pickup}"</p>
-      if own.code is some(code) {
-        <div class="pickup">
-          <dl class="facts"><dt>"Pickup code"</dt><dd class="code">{code}</dd></dl>
-          <small class="muted">"Anyone who has the code can collect for you."</small>
-        </div>
-      }
+      if own.slip is some(slip) { <PickupSlip slip={slip}/> }
     } else if own.outcome is :paused {
       <p class="alert warning">
         "Rangers can't approve this claim. Reopen the report if you want this find."
@@ -61,6 +58,14 @@ pub view OwnClaimCard(own: OwnClaim, may_renew: Bool) {
       }
     </div>
   </article>
+}
+
+view PickupSlip(slip: Slip) {
+  <div class="pickup">
+    <dl class="facts"><dt>"Pickup code"</dt><dd class="code">{slip.code}</dd></dl>
+    <p>"Anyone who has the code can collect for you."</p>
+    <p class="deadline">"Please collect by {parts.day_text(slip.collect_by)}."</p>
+  </div>
 }
 
 pub view MovableClaimCard(report_id: Text, movable: MovableClaim) {

@@ -3,6 +3,7 @@ import icons { Icon }
 import locale
 import time
 import ../../share/kinds { Kind }
+import ../../src/approval { Deadline }
 
 pub table kind_icon(kind: Kind) -> icons.Drawing {
   :clothing    => icons.shirt
@@ -22,6 +23,13 @@ pub table kind_icon(kind: Kind) -> icons.Drawing {
 
 pub view KindTile(kind: Kind) {
   <span class="tile"><Icon name={kind_icon(kind)}/></span>
+}
+
+pub view DeadlineNote(deadline: Deadline) {
+  <div class="row deadline">
+    <small>"Collect by {day_text(deadline.day)}"</small>
+    if deadline.is_overdue { <span class="badge danger">"Overdue"</span> }
+  </div>
 }
 
 // As in "Sun, Feb 28, 2027". People remember a trip by the days of the week.

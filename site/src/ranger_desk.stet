@@ -3,7 +3,7 @@ import icons { Icon }
 import ../../share/places { place_text }
 import ../../src/desk { Chore }
 import ./claimant_card { AgreementRing }
-import ./parts { KindTile }
+import ./parts { DeadlineNote, KindTile }
 
 pub view RangerDesk() {
   live today = Server.desk.today()
@@ -55,6 +55,7 @@ view ChoreList(heading: Str, chores: List<Chore>, empty: Str) {
             if chore.rival_count > 0 { " and {chore.rival_count.with_noun("other", "others")}" }
           </p>
           <small class="muted">{place_text(chore.find.campground, chore.find.place)}</small>
+          if chore.deadline is some(deadline) { <DeadlineNote deadline={deadline}/> }
         </div>
         <AgreementRing percent={chore.percent}/>
       </a>
