@@ -2,6 +2,7 @@
 import clock
 import time
 import server/private_rows { Private }
+import server/store
 import ../share/words
 
 pub const code_count = 1_000_000
@@ -11,7 +12,17 @@ pub data Code { number: Int } where 0 <= number < code_count
 // A find's latest approval. It only counts while the find is promised, and is kept afterward so
 // that the next code can differ. The code's owner is the family. An approval from before there were
 // codes has no row.
-pub data Approval { code: Private<Code>, collect_by: time.Date }
+pub data Approval { code: Private<Code>, collect_by: time.Date, is_reminder_past: Bool = false }
+
+pub data ApprovalIndexes { reminders: store.Due }
+
+// The reminder is at noon UTC, three days before the last day.
+pub ApprovalIndexes is store.Indexes<Text, Approval> {
+  fn add_keys(edit self, _find_id: Text, approved: Approval) {
+    if approved.is_reminder_past { return }
+    @reminders.add(approved.collect_by.start_of_day() - 3 * 24h + 12h)
+  }
+}
 
 // An approval as its family sees it, and as rangers do.
 pub data Slip { code: Text, collect_by: time.Date }

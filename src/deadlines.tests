@@ -1,8 +1,10 @@
 // The day that an approved family has to collect by, and what follows from it.
 import test_tabs { css }
-import server/scenarios
+import server/scenarios { checkpoint, kill, set_peer, start, wait }
 import ./main { play }
-import ./park { open_park, toy_at, wait_until }
+import ./news { codes_mailed_to, letters_to, rabbit_letters, reminder }
+import ./park { code_shown, open_park, toy_at, wait_until }
+import ./event
 
 with scenarios
 
@@ -22,9 +24,77 @@ test "the desk lists the earliest deadline first, and marks the overdue" with te
     desk = park.rita.open_tab("/")
     expect desk.texts(css(".chore h3, .deadline"))
       == ["Kite", "Collect by Tue, Mar 16, 2027", "Stuffed rabbit", "Collect by Fri, Mar 19, 2027"]
-    scenarios.wait(65s)
+    wait(65s)
     expect desk.texts(css(".chore h3, .deadline .badge")) == ["Kite", "Overdue", "Stuffed rabbit"]
     desk.click(css(".chore h3", text: "Kite"))
     expect desk.texts(css(".deadline > *")) == ["Collect by Tue, Mar 16, 2027", "Overdue"]
+  })
+}
+
+test "one reminder is mailed at noon three days before the deadline, across restarts" {
+  play(() => {
+    park = open_park()
+    (ann, _, id) = park.promised_find()
+    wait_until(10)
+    since = checkpoint()
+    kill()
+    start([])
+    wait_until(12, time_of_day: 11h + 59m + 50s)
+    expect letters_to("ann", since) == []
+    wait(30s)
+    expect letters_to("ann", since) == rabbit_letters(ann, [reminder])
+    kill()
+    start([])
+    wait_until(20)
+    expect codes_mailed_to("ann", since) == [code_shown(ann.client, id)]
+    expect letters_to("bo", since) == []
+  })
+}
+
+test "a reminder that falls due while the server is down goes once it's back" {
+  play(() => {
+    (ann, _, _) = open_park().promised_find()
+    wait_until(12)
+    since = checkpoint()
+    kill()
+    wait(5h)
+    start([])
+    wait(1m)
+    expect letters_to("ann", since) == rabbit_letters(ann, [reminder])
+  })
+}
+
+test "a new approval's reminder takes the place of the first one's" {
+  play(() => {
+    park = open_park()
+    (ann, _, id) = park.promised_find()
+    wait_until(5)
+    park.decide(id, "ann", :undo_approval)
+    park.decide(id, "ann", :approve)
+    wait(1m)
+    since = checkpoint()
+    wait_until(16, time_of_day: 11h + 59m)
+    expect letters_to("ann", since) == []
+    wait_until(25)
+    expect letters_to("ann", since)
+      == rabbit_letters(ann, [reminder.replace("March 15", "March 19")])
+  })
+}
+
+// In the second case the relay is down at noon, and the reminder is still queued at the ruling.
+test "no reminder is mailed for an approval that has ended" {
+  rulings: List<event.Ruling> = each([:hand_over], [:undo_approval], [:undo_approval, :approve])
+  ruled_at = each(11h, 13h)
+  play(() => {
+    park = open_park()
+    (_, _, id) = park.promised_find()
+    wait_until(12)
+    since = checkpoint()
+    set_peer("smtp", :down)
+    wait_until(12, time_of_day: ruled_at)
+    for ruling in rulings { park.decide(id, "ann", ruling) }
+    set_peer("smtp", :ok)
+    wait_until(14)
+    expect not letters_to("ann", since).any(it => it.contains("reminder"))
   })
 }

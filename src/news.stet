@@ -3,10 +3,12 @@
 import error
 import json { Json }
 import smtp
+import time
 import server/backend { Staff, Tx }
 import server/jobs
 import server/mail
 import ./access
+import ./approval { Approval }
 import ./campground { Campground }
 import ./dates
 import ./family_claim { ClaimKey, Outcome }
@@ -16,8 +18,9 @@ import ./matching
 import ./state { database, State }
 import ./suggestions
 
-// A job has only the ids, and its email says how things stand when it's sent.
-data News { report_id: Text, find_id: Text }
+// A job has only the ids, and its email says how things stand when it's sent. A reminder also has
+// its deadline, so that one that's held up isn't sent for a later approval.
+data News { report_id: Text, find_id: Text, reminder_of: time.Date? = none }
 
 News is Json { is_saved = true }
 
@@ -30,6 +33,24 @@ Outbox is jobs.Queue {
 
 pub fn tell(edit tx: Tx, report_ids: [Text], find_id: Str) {
   for report_id in report_ids { Outbox {}.add(edit tx, find_id, News { report_id, find_id }) }
+}
+
+// Runs until the server stops.
+pub fn queue_reminders() {
+  jobs.when_due(database, db => db.approvals.times(it => it.reminders), remind)
+}
+
+fn remind(edit db: State, edit tx: Tx, find_id: Str) {
+  approved = db.approvals.get(find_id) else panic("a row that's due is there")
+  db.approvals.put(find_id, Approval { ..approved, is_reminder_past: true })
+  if not is_to_be_collected_by(db, find_id, approved.collect_by) { return }
+  sent = db.claims.get((find_id, approved.code.owner)) else panic("it was promised for a claim")
+  reminder = News { report_id: sent.report_id, find_id, reminder_of: approved.collect_by }
+  Outbox {}.add(edit tx, find_id, reminder)
+}
+
+fn is_to_be_collected_by(db: State, find_id: Str, day: time.Date) -> Bool {
+  access.present_approval(db, find_id)?.collect_by == day
 }
 
 spec fn is_found_since_last_had(db: State, report_id: Text, find_id: Str) -> Bool {
@@ -76,7 +97,8 @@ fn send(mailer: Mailer, site_url: Href, news: News) {
       and sent.text == with_link(written, site_url, news.report_id)
   }
 
-  letter = write_letter(database.state(), news.report_id, news.find_id) else return
+  letter =
+    write_letter(database.state(), news.report_id, news.find_id, news.reminder_of) else return
   member = database.members().get(letter.family_id) else return
   if member.disabled { return }
   address =
@@ -99,7 +121,7 @@ fn with_link(letter: Letter, site_url: Href, report_id: Str) -> Text {
 }
 
 // Returns none if there's no longer anything to say.
-pub fn write_letter(db: State, report_id: Text, find_id: Text) -> Letter? {
+pub fn write_letter(db: State, report_id: Text, find_id: Text, reminder_of: time.Date?) -> Letter? {
   claim never uses access.withheld
   claim if result is some(letter) { db.reports.row(report_id)?.family_id == letter.family_id }
 
@@ -119,6 +141,7 @@ pub fn write_letter(db: State, report_id: Text, find_id: Text) -> Letter? {
     sent.report_id == report_id
   }
 
+  if reminder_of is some(day) and not is_to_be_collected_by(db, find_id, day) { return none }
   saved = try db.reports.get(report_id)
   notice = (try db.finds.get(find_id)).notice
   campground = access.known_campground(db, notice.campground_id)
@@ -128,7 +151,7 @@ pub fn write_letter(db: State, report_id: Text, find_id: Text) -> Letter? {
     if sent.report_id != report_id { return none }
     outcome = access.outcome_of(db, key, sent)
     if outcome is :waiting and not history.has_ruling(db, find_id, saved.family_id) { return none }
-    try about_claim(db, key, outcome, campground)
+    try about_claim(db, key, outcome, campground, is_reminder: reminder_of is not none)
   } else {
     if saved.dismissed.has(find_id) { return none }
     _ = access.suggested_notice(db, report_id, saved, find_id) catch _ { return none }
@@ -141,8 +164,16 @@ pub fn write_letter(db: State, report_id: Text, find_id: Text) -> Letter? {
   }
 }
 
-fn about_claim(db: State, key: ClaimKey, outcome: Outcome, campground: Campground) -> Text? {
+fn about_claim(
+  db: State,
+  key: ClaimKey,
+  outcome: Outcome,
+  campground: Campground,
+  is_reminder: Bool,
+) -> Text? {
   match outcome {
+    :approved if is_reminder =>
+      "This is a reminder that your find is waiting. {how_to_get_it(db, key, campground)}"
     :approved => "Your claim is approved! {how_to_get_it(db, key, campground)}"
     :declined => "A ranger doesn't think that this one is yours."
     :waiting => "The rangers are taking another look at your claim."

@@ -16,6 +16,10 @@ pub const approved = """
 
   Your pickup code is ######. Anyone who has it can collect for you. Please collect by March 15, 2027.
   """
+
+pub const reminder =
+  approved.replace("Your claim is approved!", "This is a reminder that your find is waiting.")
+
 pub const declined = "A ranger doesn't think that this one is yours."
 pub const reopened = "The rangers are taking another look at your claim."
 pub const paused = "The rangers are taking another look at your claim, but you've closed your report. Reopen it if you want this find."

@@ -42,6 +42,7 @@ pub fn add(edit router: backend.Router) {
   router.background(() => account_mail.send_codes(database))
   router.background(() => account_mail.send_links(database))
   router.background(() => news.send_queued())
+  router.background(() => news.queue_reminders())
 }
 
 // Says who sent each request.

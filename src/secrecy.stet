@@ -3,6 +3,7 @@
 //
 // A test in secrecy.tests fails if a family is given a new call, so that it's added here.
 import calls { Edit, Seen }
+import time
 import server/backend { Now, Staff, Tx, User }
 import server/private_rows { Private }
 import server/store
@@ -267,11 +268,12 @@ pub fn mail_is_alike(
   staff: Staff,
   report_id: Text,
   find_id: Text,
+  reminder_of: time.Date?,
 ) -> ProofOnly<Bool> fails nothing {
   claim result
 
   audience = worlds.read_alike(db => news.audience(db, staff, find_id))
   unlucky = worlds.read_alike(db => news.unlucky(db, staff, find_id))
-  letter = worlds.read_alike(db => news.write_letter(db, report_id, find_id))
+  letter = worlds.read_alike(db => news.write_letter(db, report_id, find_id, reminder_of))
   proof_only(audience and unlucky and letter)
 }

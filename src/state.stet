@@ -5,7 +5,7 @@ import server/private_rows { Private }
 import server/saved_state
 import server/store
 import ../share/details { Details }
-import ./approval { Approval }
+import ./approval { Approval, ApprovalIndexes }
 import ./campground { Campground }
 import ./event { Event }
 import ./family_claim { Claim, ClaimIndexes, ClaimKey, Statement }
@@ -29,7 +29,8 @@ pub type State {
   pub claims: store.Table<ClaimKey, Claim, store.InMemory, ClaimIndexes> = store.Table(),
   pub statements: store.Table<ClaimKey, Private<Statement>> = store.Table(),
   pub events: store.Table<(Text, Text), Event> = store.Table(),  // by find and id
-  pub approvals: store.Table<Text, Approval> = store.Table(),    // by find
+  // by find
+  pub approvals: store.Table<Text, Approval, store.InMemory, ApprovalIndexes> = store.Table(),
 
   // By user id, an id that was made when they last stopped being a ranger.
   pub former_rangers: store.Table<Text, Text> = store.Table(),
@@ -151,10 +152,10 @@ pub State is saved_state.Stored {
       tx.keeps_rule("each approval gives its family a code and a deadline", has_own_terms)
     proved require kept_terms
 
-    terms_are_fixed = approvals.all_changes(before.approvals, (id, _, later) => {
-      later is not none
-        and before.finds.get(id)?.status == :held
-        and finds.get(id)?.status is some(:promised(_))
+    terms_are_fixed = approvals.all_changes(before.approvals, (id, earlier, later) => {
+      terms = later else return false
+      (earlier?.code == terms.code and earlier?.collect_by == terms.collect_by)
+        or (before.finds.get(id)?.status == :held and finds.get(id)?.status is some(:promised(_)))
     })
 
     kept_fixed = tx.keeps_rule("only a new approval changes a code or a deadline", terms_are_fixed)
