@@ -87,9 +87,9 @@ fn other_claims(db: State, key: ClaimKey, saved: Claim) -> List<Outcome> {
 pub data Ranked { family_id: Text, saved: Claim, outcome: Outcome, agreement: Agreement }
 
 table place_of(outcome: Outcome) -> Int {
-  :waiting or :approved or :collected     => 0
-  :paused                                 => 1
-  :declined or :withdrawn or :unavailable => 2
+  :waiting or :approved or :collected => 0
+  :paused                             => 1
+  :declined or :not_collected or :withdrawn or :unavailable => 2
 }
 
 // Those who are still in the running come first, and then those who agree best. The desk calls this

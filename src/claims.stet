@@ -109,8 +109,19 @@ export mutation withdraw(user: User, edit db: State, find_id: Text) {
     :approved | :collected => fail calls.invalid(
       "A ranger has already approved this claim. If it isn't yours, tell the campground."
     )
+    else => check_not_turned_down(saved)
+  }
+
+  db.claims.put((find_id, user.id), Claim { ..saved, standing: :withdrawn })
+}
+
+fn check_not_turned_down(saved: Claim) {
+  match saved.standing {
     :declined => fail calls.invalid("A ranger has already declined this claim.")
-    else => db.claims.put((find_id, user.id), Claim { ..saved, standing: :withdrawn })
+    :not_collected => fail calls.invalid(
+      "This find wasn't collected in time. If you still want it, tell the campground."
+    )
+    :open | :withdrawn => {}
   }
 }
 
@@ -118,10 +129,7 @@ export mutation withdraw(user: User, edit db: State, find_id: Text) {
 export mutation renew(user: User, edit db: State, find_id: Text) {
   access.check_family(user)
   saved = access.own_claim(db, user, find_id)
-  if saved.standing is :declined {
-    fail calls.invalid("A ranger has already declined this claim.")
-  }
-
+  check_not_turned_down(saved)
   lost = access.own_report(db, user, saved.report_id)
   _ = access.fitting_notice(db, saved.report_id, lost, find_id)
   db.claims.put((find_id, user.id), Claim { ..saved, standing: :open })

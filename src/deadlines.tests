@@ -2,8 +2,10 @@
 import test_tabs { css }
 import server/scenarios { checkpoint, kill, set_peer, start, wait }
 import ./main { play }
-import ./news { codes_mailed_to, letters_to, rabbit_letters, reminder }
-import ./park { code_shown, open_park, toy_at, wait_until }
+import ./news { codes_mailed_to, letters_to, rabbit_letters, released, reminder, turned_up }
+import ./park { Family, code_shown, lost_toy, open_park, toy_at, wait_until }
+import ./claims
+import ./desk
 import ./event
 
 with scenarios
@@ -21,13 +23,13 @@ test "the desk lists the earliest deadline first, and marks the overdue" with te
     expect ann.sees(".deadline") == ["Please collect by Fri, Mar 19, 2027."]
 
     wait_until(17, time_of_day: 11h + 59m)
-    desk = park.rita.open_tab("/")
-    expect desk.texts(css(".chore h3, .deadline"))
+    tab = park.rita.open_tab("/")
+    expect tab.texts(css(".chore h3, .deadline"))
       == ["Kite", "Collect by Tue, Mar 16, 2027", "Stuffed rabbit", "Collect by Fri, Mar 19, 2027"]
     wait(65s)
-    expect desk.texts(css(".chore h3, .deadline .badge")) == ["Kite", "Overdue", "Stuffed rabbit"]
-    desk.click(css(".chore h3", text: "Kite"))
-    expect desk.texts(css(".deadline > *")) == ["Collect by Tue, Mar 16, 2027", "Overdue"]
+    expect tab.texts(css(".chore h3, .deadline .badge")) == ["Kite", "Overdue", "Stuffed rabbit"]
+    tab.click(css(".chore h3", text: "Kite"))
+    expect tab.texts(css(".deadline > *")) == ["Collect by Tue, Mar 16, 2027", "Overdue"]
   })
 }
 
@@ -96,5 +98,50 @@ test "no reminder is mailed for an approval that has ended" {
     set_peer("smtp", :ok)
     wait_until(14)
     expect not letters_to("ann", since).any(it => it.contains("reminder"))
+  })
+}
+
+test "an overdue find can be released, and its claim is then like a declined one" with test_tabs {
+  play(() => {
+    park = open_park()
+    (ann, bo, id) = park.promised_find()
+    (first_code, cy) = (code_shown(ann.client, id), park.family("cy"))
+    wait_until(16, time_of_day: 11h + 59m)
+    since = checkpoint()
+    expect park.decide(id, "ann", :release) fails e and e.message.contains("isn't overdue")
+    tab = park.rita.open_tab("/finds/{id}")
+    expect tab.texts(css(".claimant button")) == ["Hand it over", "Undo approval"]
+    wait_until(16, time_of_day: 12h + 5s)
+    expect park.decide(id, "bo", :release) fails e and e.message.contains("promised to ann")
+    tab.click("Release: ann")
+    expect tab.texts(css(".claimant h2, .claimant .outcome, .claimant button, .deadline"))
+      == ["bo", "Approve", "Decline", "ann", "Not collected", "Reconsider"]
+    expect park.history(id)[0] == "rita released it, since ann hadn't collected it"
+    tab.close()
+
+    wait(1m)
+    expect ann.sees(".outcome, .pickup, .own-claim button") == ["Not collected"]
+    expect letters_to("ann", since) == rabbit_letters(ann, [released])
+    expect letters_to("cy", since) == rabbit_letters(cy, [turned_up])
+    expect ann.search().is_looking and bo.outcomes() == [:waiting]
+    for call in [Server.claims.withdraw(id), Server.claims.renew(id)] {
+      expect ann.client.send(call) fails e and e.message.contains("wasn't collected")
+    }
+
+    other = Family.reporting(ann.client, lost_toy(park.pine))
+    expect other.offers() == []
+    expect other.move_claim(id) fails e and e.message.contains("you've withdrawn")
+    for call in [park.handover(id, "ann", first_code), park.ruling(id, "ann", :approve)] {
+      expect park.rita.send(call) fails e and e.message.contains("already been released")
+    }
+
+    expect park.rita.send(Server.desk.today()).to_decide.map(it => (copy it.family, it.rival_count))
+      == [("bo", 0)]
+
+    wait_until(20)
+    park.decide(id, "ann", :reconsider)
+    park.decide(id, "ann", :approve)
+    expect code_shown(ann.client, id) != first_code
+    expect ann.sees(".deadline") == ["Please collect by Sat, Apr 3, 2027."]
   })
 }

@@ -15,11 +15,11 @@ import ./state { State }
 
 // Where a claim has to stand for each ruling to be made.
 table may_rule(ruling: Ruling, outcome: Outcome) -> Bool {
-  :approve                     | :waiting            => true
-  :decline                     | :waiting or :paused => true
-  :reconsider                  | :declined           => true
-  :undo_approval or :hand_over | :approved           => true
-  _                            | _                   => false
+  :approve                                 | :waiting                    => true
+  :decline                                 | :waiting or :paused         => true
+  :reconsider                              | :declined or :not_collected => true
+  :undo_approval or :hand_over or :release | :approved                   => true
+  _                                        | _                           => false
 }
 
 // A handover that's made this way is one without a code.
@@ -49,6 +49,14 @@ pub fn rule(staff: Staff, edit db: State, edit tx: Tx, decision: Decision) {
       db.finds.put(id, Find { ..found, status: :promised(family_id) })
     }
     :undo_approval => db.finds.put(id, Find { ..found, status: :held })
+    :release => {
+      if access.deadline(db, id, tx.now)?.is_overdue != true {
+        fail calls.invalid("This find isn't overdue, so it can't be released.")
+      }
+
+      db.finds.put(id, Find { ..found, status: :held })
+      db.claims.put((id, family_id), Claim { ..saved, standing: :not_collected })
+    }
     :hand_over => {
       happening = handover_without_code(db, staff, id, family_id)
       return send_home(edit db, edit tx, staff, (id, family_id), happening)
@@ -59,7 +67,7 @@ pub fn rule(staff: Staff, edit db: State, edit tx: Tx, decision: Decision) {
 
   history.record(edit db, edit tx, id, :ruled(ruling, family_id))
   news.tell(edit tx, [saved.report_id], id)
-  if ruling is :undo_approval { news.tell(edit tx, news.audience(db, staff, id), id) }
+  if ruling is :undo_approval | :release { news.tell(edit tx, news.audience(db, staff, id), id) }
 }
 
 // Returns what the history is to say.
@@ -126,6 +134,7 @@ fn why_not(db: State, status: Status, outcome: Outcome, absences: [Absence]) -> 
     (:retired, _) => "This find has been retired."
     (:held, :withdrawn) => "The family has withdrawn this claim."
     (:held, :declined) => "This claim has already been declined."
+    (:held, :not_collected) => "This find has already been released, since it wasn't collected."
     (:held, :paused) => "This claim is paused. {absences.map(it => Text(it.reason)).join(" ")}"
     (:held, _) => "This claim is waiting to be approved or declined."
   }

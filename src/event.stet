@@ -1,6 +1,6 @@
 // What rangers have done to a find, and when.
 
-pub type Ruling = approve | decline | reconsider | undo_approval | hand_over
+pub type Ruling = approve | decline | reconsider | undo_approval | hand_over | release
 
 pub type Happening =
   | posted

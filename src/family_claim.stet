@@ -8,7 +8,9 @@ import ./report { Loss }
 // The key is the find's id and the family's, so a family can't have two claims on one find.
 pub type ClaimKey = (Text, Text)
 
-pub type Standing = open | declined | withdrawn
+// A claim is `not_collected` once its overdue find has been released, and is then like a declined
+// one.
+pub type Standing = open | declined | withdrawn | not_collected
 
 // `move_count` lets a ranger's screen tell that the claim has come back with another trip.
 pub data Claim { report_id: Text, sent_at: Moment, standing: Standing = :open, move_count: Int = 0 }
@@ -27,7 +29,15 @@ pub ClaimIndexes is store.Indexes<ClaimKey, Claim> {
   }
 }
 
-pub type Outcome = waiting | paused | approved | collected | declined | withdrawn | unavailable
+pub type Outcome =
+  | waiting
+  | paused
+  | approved
+  | collected
+  | declined
+  | not_collected
+  | withdrawn
+  | unavailable
 
 // Why a family wouldn't come for a find.
 pub table Absence  | reason: Str {
@@ -43,6 +53,7 @@ pub fn outcome(status: Status, family_id: Str, standing: Standing, is_absent: Bo
     (:promised(to), _) if to == family_id => :approved
     (:returned(to), _) if to == family_id => :collected
     (_, :declined) => :declined
+    (_, :not_collected) => :not_collected
     (_, :withdrawn) => :withdrawn
     (:held, :open) => if is_absent { :paused } else { :waiting }
     else => :unavailable

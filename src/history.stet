@@ -35,6 +35,7 @@ fn in_words(db: State, happening: Happening) -> Text {
     :ruled(:reconsider, id) => "reopened the claim by {account.name_of(db, id)}"
     :ruled(:undo_approval, id) => "undid the approval for {account.name_of(db, id)}"
     :ruled(:hand_over, id) => "handed it over to {account.name_of(db, id)}"
+    :ruled(:release, id) => "released it, since {account.name_of(db, id)} hadn't collected it"
     :handed_over_without_code(id) => "handed it over to {account.name_of(db, id)} without a code"
   }
 }

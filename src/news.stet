@@ -176,6 +176,7 @@ fn about_claim(
       "This is a reminder that your find is waiting. {how_to_get_it(db, key, campground)}"
     :approved => "Your claim is approved! {how_to_get_it(db, key, campground)}"
     :declined => "A ranger doesn't think that this one is yours."
+    :not_collected => "Your claim is now marked \"Not collected\", since the deadline has passed. The find may go to someone else. If you still want it, tell the campground."
     :waiting => "The rangers are taking another look at your claim."
     :paused => "The rangers are taking another look at your claim, but you've closed your report. Reopen it if you want this find."
     :unavailable => "A find that you claimed is no longer available."

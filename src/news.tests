@@ -21,6 +21,7 @@ pub const reminder =
   approved.replace("Your claim is approved!", "This is a reminder that your find is waiting.")
 
 pub const declined = "A ranger doesn't think that this one is yours."
+pub const released = "Your claim is now marked \"Not collected\", since the deadline has passed. The find may go to someone else. If you still want it, tell the campground."
 pub const reopened = "The rangers are taking another look at your claim."
 pub const paused = "The rangers are taking another look at your claim, but you've closed your report. Reopen it if you want this find."
 pub const gone = "A find that you claimed is no longer available."

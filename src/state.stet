@@ -170,7 +170,7 @@ pub State is saved_state.Stored {
       is_own = key.1 == tx.user_id
       match (old_claim?.standing, new_claim?.standing) {
         (_, none) => false
-        (some(:declined), _) | (_, some(:declined)) => is_ranger
+        (some(:declined | :not_collected), _) | (_, some(:declined | :not_collected)) => is_ranger
         else => is_own
       }
     })
@@ -180,6 +180,19 @@ pub State is saved_state.Stored {
       only_own_claims,
     )
     proved require kept_claims
+
+    was_overdue = claims.all_changes(before.claims, (key, old_claim, new_claim) => {
+      if new_claim?.standing != :not_collected or old_claim?.standing == :not_collected {
+        return true
+      }
+
+      terms = before.approvals.get(key.0) else return false
+      before.finds.get(key.0)?.status == :promised(key.1)
+        and approval.has_ended_everywhere(terms.collect_by, tx.now)
+    })
+
+    kept_deadlines = tx.keeps_rule("a find is never released unless it's overdue", was_overdue)
+    proved require kept_deadlines
 
     only_families = reports.all_new_values(before.reports, row => row.family_id, _ => not is_ranger)
       and claims.all_new_values(before.claims, row => row.report_id, _ => not is_ranger)

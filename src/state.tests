@@ -37,6 +37,7 @@ fn is_allowed(
   role: Int = 0,
   status: find.Status = :held,
   standing: family_claim.Standing = :open,
+  now: Moment = Moment.epoch(),
   make_edit: fn(edit State),
 ) -> Bool {
   var before = State {}
@@ -50,7 +51,7 @@ fn is_allowed(
   before.statements.insert(("toy", "ann"), anns_answers(rabbit_details))
   before.events.insert(("toy", "1"), ritas_post)
   before.former_rangers.insert("rex", "toy2")
-  var after = copy before, tx = saved_state.fake_tx(user_id, Moment.epoch(), role)
+  var after = copy before, tx = saved_state.fake_tx(user_id, now, role)
   make_edit(edit after)
   saved_state.run_rules(before, after, edit tx)
   tx.broken_rule is none  // It's an Error, whose text() is the rule's message, or else its name.
@@ -201,6 +202,32 @@ test "only a new approval changes a code or a deadline" {
     each(approval_for("ann", number: 2), Approval { ..approval_for("ann"), collect_by: feb(1) })
   expect not is_allowed("hal", 5, status, current => current.approvals.put("toy", changed))
   expect not is_allowed("hal", 5, :promised("ann"), current => current.approvals.remove("toy"))
+}
+
+fn release_anns_find(edit current: State) {
+  set_status(edit current, :held)
+  set_claim(edit current, "ann", :not_collected)
+}
+
+// It was approved on January 1, so the last day is the 15th.
+const noon_on_the_16th = Moment.epoch() + 15 * 24h + 12h
+
+test "a find is never released unless it's overdue" {
+  status: find.Status = each(:promised("ann"), :promised("di"), :held)
+  now = each(noon_on_the_16th, noon_on_the_16th - 1ms)
+  expect is_allowed("rita", 1, status, now: now, current => release_anns_find(edit current))
+    == (status == :promised("ann") and now == noon_on_the_16th)
+}
+
+test "only a ranger reopens a claim that wasn't collected" {
+  role = each(0, 1)
+  expect is_allowed(
+    if role == 0 { "ann" } else { "rita" },
+    role,
+    :held,
+    :not_collected,
+    current => { set_claim(edit current, "ann", :open) },
+  ) == (role == 1)
 }
 
 test "a ranger can't report a loss or claim a find" {

@@ -9,7 +9,7 @@ import ./parts
 import ./short_list { ClueBadges }
 import ./trip_line { TripLine }
 
-pub view ClaimantCard(claimant: Claimant, on.rule: Ruling) {
+pub view ClaimantCard(claimant: Claimant, is_overdue: Bool, on.rule: Ruling) {
   <article class="card stack claimant">
     <div class="lead">
       <AgreementRing percent={claimant.agreement.percent}/>
@@ -26,7 +26,7 @@ pub view ClaimantCard(claimant: Claimant, on.rule: Ruling) {
     </ul>
     <Circumstances claimant={claimant}/>
     <div class="row">
-      for (ruling, label) in buttons_for(claimant.outcome) key ruling {
+      for (ruling, label) in buttons_for(claimant.outcome, is_overdue) key ruling {
         <button
           class.primary={ruling is :approve | :hand_over}
           aria-label="{label}: {claimant.name}"
@@ -39,12 +39,13 @@ pub view ClaimantCard(claimant: Claimant, on.rule: Ruling) {
   </article>
 }
 
-fn buttons_for(outcome: Outcome) -> List<(Ruling, Text)> {
+fn buttons_for(outcome: Outcome, is_overdue: Bool) -> List<(Ruling, Text)> {
   match outcome {
     :waiting => [(:approve, "Approve"), (:decline, "Decline")]
     :paused => [(:decline, "Decline")]
+    :approved if is_overdue => buttons_for(:approved, false) + [(:release, "Release")]
     :approved => [(:hand_over, "Hand it over"), (:undo_approval, "Undo approval")]
-    :declined => [(:reconsider, "Reconsider")]
+    :declined | :not_collected => [(:reconsider, "Reconsider")]
     :collected | :withdrawn | :unavailable => []
   }
 }

@@ -76,7 +76,11 @@ view FindScreen(id: Text) at "/finds/{id}" in Shell {
     <div class="stack">
       if @case.claimants.is_empty() { <p class="empty">"Nobody has claimed it yet."</p> }
       for claimant in @case.claimants {
-        <ClaimantCard claimant={claimant} on.rule={rule(claimant, value)}/>
+        <ClaimantCard
+          claimant={claimant}
+          is_overdue={@case.deadline?.is_overdue == true}
+          on.rule={rule(claimant, value)}
+        />
       }
     </div>
     <aside class="stack">

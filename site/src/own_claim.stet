@@ -8,13 +8,14 @@ import ./short_list { NoticeHeading }
 
 // Gives a badge's words and its tone.
 pub table outcome_look(outcome: Outcome) -> (Str, Literal) {
-  :waiting     => ("Awaiting a ranger", "warning")
-  :paused      => ("Paused", "warning")
-  :approved    => ("Ready to collect", "success")
-  :collected   => ("Back home", "success")
-  :declined    => ("Declined", "danger")
-  :withdrawn   => ("Withdrawn", "")
-  :unavailable => ("No longer available", "")
+  :waiting       => ("Awaiting a ranger", "warning")
+  :paused        => ("Paused", "warning")
+  :approved      => ("Ready to collect", "success")
+  :collected     => ("Back home", "success")
+  :declined      => ("Declined", "danger")
+  :not_collected => ("Not collected", "danger")
+  :withdrawn     => ("Withdrawn", "")
+  :unavailable   => ("No longer available", "")
 }
 
 pub view OutcomeBadge(outcome: Outcome) {
