@@ -12,6 +12,7 @@ import ./find { Find, Notice }
 import ./matching { Candidate }
 import ./report { Report }
 import ./roles
+import ./shipment { Parcel }
 import ./state { State }
 
 // Everyone who is signed in may see every campground.
@@ -141,6 +142,22 @@ pub fn fitting_notice(db: State, report_id: Str, saved: Report, find_id: Str) ->
 
 pub fn own_claim(db: State, user: User, find_id: Str) -> Claim {
   db.claims.get((find_id, user.id)) else fail calls.not_found("You haven't claimed that find.")
+}
+
+pub fn promised_find(db: State, user: User, find_id: Str) -> Find {
+  _ = own_claim(db, user, find_id)
+  found = claimed_find(db, (find_id, user.id))
+  if found.status == :returned(user.id) { fail calls.invalid("This find has already left.") }
+  if found.status != :promised(user.id) { fail calls.invalid("Your claim isn't approved.") }
+  found
+}
+
+// This is none for any other family.
+pub fn own_parcel(db: State, family_id: Str, find_id: Str) -> Parcel? {
+  claim if result is not none { db.shipments.row(find_id)?.destination.owner == family_id }
+
+  asked = try db.shipments.get(find_id)
+  Parcel { address: (try asked.destination.read(private_rows.read_as(family_id))).address }
 }
 
 // This is none for any other family, and for an approval that has no code or has ended.
@@ -295,7 +312,10 @@ pub fn claim_to_decide(db: State, ranger_id: Str, key: ClaimKey) -> Claim {
 
 pub fn deadline(db: State, find_id: Str, now: Moment) -> Deadline? {
   day = (try present_approval(db, find_id)).collect_by
-  Deadline { day, is_overdue: approval.has_ended_everywhere(day, now) }
+  Deadline {
+    day,
+    is_overdue: approval.has_ended_everywhere(day, now) and not db.shipments.has(find_id),
+  }
 }
 
 // Rangers never see a code. They can only have one made, and ask whether a typed one is right.

@@ -1,4 +1,4 @@
-import calls { Seen }
+import calls { Edit, Seen }
 import server/access_test { Customer }
 import server/scenarios { TestClient, anonymous }
 import server/two_worlds
@@ -16,6 +16,7 @@ import ./cases
 import ./claims
 import ./decisions
 import ./event { Ruling }
+import ./shipping
 
 // This fails if a user can see or change what's another's, or use what's only for staff. It finds
 // each export by itself. What's meant to be shared is listed here.
@@ -62,8 +63,12 @@ fn set_up_users(name: Str) -> Customer {
   expect signed_out.post("/_calls/sign_out", "").status() == 204
   ((clerk, _), (leaver, leaver_id)) =
     (invited("clerk-{name}", :ranger), invited("left-{name}", :ranger))
-  camp =
-    admin.send(Server.campgrounds.add(Campground { name: "Camp {name.size}", pickup: "Kiosk" }))
+  camp = admin.send(Server.campgrounds.add(Campground {
+    name: "Camp {name.size}",
+    pickup: "Kiosk",
+    ships: true,
+  }))
+
   for kind in Kind.all {
     var posted = toy_at(camp)
     posted.notice.kind = kind
@@ -89,6 +94,21 @@ fn set_up_users(name: Str) -> Customer {
   withdrawn = clerk.send(Server.finds.post(toy_at(camp, description: "Doll for {name}")))
   user.send(Server.claims.send(second_report, withdrawn, Details { wear: "Chewed by {name}" }))
   user.send(Server.claims.withdraw(withdrawn))
+
+  // This leaves a request for shipping.
+  to_ship = claim_anew(user, clerk, camp, "Train of {name}")
+  rule_on(clerk, to_ship, [:approve])
+  user.send(Server.shipping.request(to_ship, "Tent of {name}"))
+  user.send(Server.shipping.cancel(to_ship))
+  user.send(Server.shipping.request(to_ship, "Hut of {name}"))
+  _ = user.send(Server.shipping.change_address(to_ship, Edit.of("Hut of {name}", "Home of {name}")))
+
+  // The clock is put back, so that nobody's session runs out.
+  forgotten = claim_anew(user, clerk, camp, "Drum of {name}")
+  rule_on(clerk, forgotten, [:approve])
+  scenarios.move_clock(16 * 24h)
+  rule_on(clerk, forgotten, [:release])
+  scenarios.move_clock(-16 * 24h)
 
   // These only work once, so they come last. The test still notes that it can't try them as one of
   // the families, so decisions.tests has both families try every ruling.

@@ -23,8 +23,9 @@ test "a head ranger adds campgrounds, and renames one" with test_tabs {
     tab.click("Save")
     expect tab.is_visible("There's already a campground with that name.")
     tab.type("Name", "Aspen Flat")
+    tab.click("Ships finds to families")
     tab.click("Save")
-    expect tab.texts(css("li strong")) == ["Aspen Flat", "Mirror Lake"]
+    expect tab.texts(css("li strong, li .badge")) == ["Aspen Flat", "Ships", "Mirror Lake"]
   })
 }
 

@@ -10,6 +10,7 @@ import ./family_claim { Claim, ClaimIndexes, ClaimKey, Outcome, Statement }
 import ./find { Notice }
 import ./matching
 import ./roles { Role }
+import ./shipment { Parcel }
 import ./state { State }
 
 // A claim as its own family sees it, which says nothing of how well the answers agreed.
@@ -18,10 +19,12 @@ pub data OwnClaim {
   notice: Notice,
   campground: Text,
   pickup: Text,
+  ships: Bool,
   answers: Details,
   outcome: Outcome,
   is_on_shelf: Bool,
   slip: Slip?,
+  parcel: Parcel?,
 }
 
 pub fn for_report(db: State, user: User, report_id: Str) -> List<OwnClaim> {
@@ -33,11 +36,13 @@ pub fn for_report(db: State, user: User, report_id: Str) -> List<OwnClaim> {
       notice: found.notice,
       campground: campground.name,
       pickup: campground.pickup,
+      ships: campground.ships,
       answers: access.statement(db, user, key)?.answers
         else panic("a report's claims are its family's"),
       outcome: access.outcome_of(db, key, saved),
       is_on_shelf: found.status is :held,
       slip: access.own_slip(db, user.id, key.0),
+      parcel: access.own_parcel(db, user.id, key.0),
     }
   })
 }

@@ -48,7 +48,10 @@ pub fn rule(staff: Staff, edit db: State, edit tx: Tx, decision: Decision) {
       db.approvals.put(id, Approval { code, collect_by: approval.deadline_after(tx.now) })
       db.finds.put(id, Find { ..found, status: :promised(family_id) })
     }
-    :undo_approval => db.finds.put(id, Find { ..found, status: :held })
+    :undo_approval => {
+      db.finds.put(id, Find { ..found, status: :held })
+      db.shipments.remove(id)
+    }
     :release => {
       if access.deadline(db, id, tx.now)?.is_overdue != true {
         fail calls.invalid("This find isn't overdue, so it can't be released.")
@@ -101,6 +104,7 @@ export mutation hand_over(
 fn send_home(edit db: State, edit tx: Tx, staff: Staff, key: ClaimKey, happening: Happening) {
   (id, family_id) = key
   db.finds.put(id, Find { ..access.find(db, staff, id), status: :returned(family_id) })
+  db.shipments.remove(id)
   history.record(edit db, edit tx, id, happening)
   news.tell(edit tx, news.unlucky(db, staff, id), id)
 }

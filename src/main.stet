@@ -22,6 +22,7 @@ import ./state { database }
 // Only these can look inside a private row. The first group have claims about whom they read for,
 // and the second only compare what they read.
 claim never uses private_rows.read_as except [
+  access.own_parcel,
   access.own_slip,
   access.statement,
   access.withheld,

@@ -50,7 +50,7 @@ fn remind(edit db: State, edit tx: Tx, find_id: Str) {
 }
 
 fn is_to_be_collected_by(db: State, find_id: Str, day: time.Date) -> Bool {
-  access.present_approval(db, find_id)?.collect_by == day
+  access.present_approval(db, find_id)?.collect_by == day and not db.shipments.has(find_id)
 }
 
 spec fn is_found_since_last_had(db: State, report_id: Text, find_id: Str) -> Bool {
@@ -189,6 +189,12 @@ fn how_to_get_it(db: State, key: ClaimKey, campground: Campground) -> Text {
   if access.own_slip(db, key.1, key.0) is some(slip) {
     text.add("\n\nYour pickup code is {slip.code}. Anyone who has it can collect for you.")
     text.add(" Please collect by {dates.in_words(slip.collect_by)}.")
+  }
+
+  if db.shipments.has(key.0) {
+    text.add("\n\nYou've asked for it to be shipped, so you don't have to come.")
+  } else if campground.ships {
+    text.add("\n\nOr follow the link below to have it shipped.")
   }
 
   text

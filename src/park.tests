@@ -1,5 +1,5 @@
 // The park that scenes are set in. They start on Monday, March 1, 2027.
-import calls { ExportCall, Seen }
+import calls { Edit, ExportCall, Seen }
 import test_tabs { BrowserTab, css }
 import time
 import server/scenarios { TestClient }
@@ -18,6 +18,8 @@ import ./people { invited }
 import ./report { Loss, Stay }
 import ./reports
 import ./searches { Search }
+import ./shipment { Address }
+import ./shipping
 
 // Rita is a ranger, and `pine` and `lake` are the ids of the two campgrounds.
 pub data Park { head: TestClient, rita: TestClient, pine: Text, lake: Text }
@@ -32,6 +34,19 @@ pub fn open_park() -> Park {
     lake: head.send(Server.campgrounds.add(lake)),
     head,
   }
+}
+
+// The same, but Pine Flat ships.
+pub fn shipping_park() -> Park {
+  park = open_park()
+  park.set_ships(park.pine, true)
+  park
+}
+
+pub fn Park.set_ships(self, id: Str, ships: Bool) {
+  listed = @head.send(Server.campgrounds.list()).first_where(it => it.id == id)
+  saved = listed?.campground else panic("there's no such campground")
+  _ = @head.send(Server.campgrounds.update(id, Edit.of(saved, Campground { ..saved, ships })))
 }
 
 pub fn feb(day: Int) -> time.Date { time.Date.of(2027, 2, day) else panic("not in February") }
@@ -108,6 +123,20 @@ pub fn Family.offers(self) -> List<Text> {
 
 pub fn Family.move_claim(self, find_id: Str) {
   @client.send(Server.claims.move(@report_id, find_id))
+}
+
+pub fn Family.ask_to_ship(self, find_id: Str, address: Address = "12 Elm St") {
+  @client.send(Server.shipping.request(find_id, address))
+}
+
+pub fn Family.change_address(self, find_id: Str, to: Address, from: Address = "12 Elm St") {
+  _ = @client.send(Server.shipping.change_address(find_id, Edit.of(from, to)))
+}
+
+pub fn Family.cancel_shipping(self, find_id: Str) { @client.send(Server.shipping.cancel(find_id)) }
+
+pub fn Family.addresses(self) -> List<Text> {
+  @search().claimed.filter_map(it => it.parcel.map(parcel => Text(parcel.address)))
 }
 
 pub fn Family.outcomes(self) -> List<Outcome> { @search().claimed.map(it => it.outcome) }

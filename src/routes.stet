@@ -14,6 +14,7 @@ import ./people
 import ./reports
 import ./reset
 import ./searches
+import ./shipping
 import ./state { database }
 import ./suggestions
 
@@ -37,6 +38,7 @@ pub fn add(edit router: backend.Router) {
   reports.add_routes(edit router)
   reset.add_routes(edit router)
   searches.add_routes(edit router)
+  shipping.add_routes(edit router)
   suggestions.add_routes(edit router)
   backend.add_sign_out(edit router, database)
   router.background(() => account_mail.send_codes(database))

@@ -18,6 +18,8 @@ import ./news
 import ./report { Loss }
 import ./reports
 import ./searches
+import ./shipment { Address }
+import ./shipping
 import ./state { State, Withheld }
 import ./suggestions
 
@@ -156,6 +158,39 @@ pub fn closing_is_alike(take first: Run, other: Secrets, user: User, id: Text) -
   prove identical(first_reply, second_reply)
   prove identical(first.db.reports, second.db.reports)
   prove identical(first.db.claims, second.db.claims)
+  is_saved_alike = differ_only_in_secrets(first.db, second.db)
+  proof_only(
+    identical(first_reply, second_reply) and identical(first.tx, second.tx) and is_saved_alike
+  )
+}
+
+pub type Postal = request(Address) | change_address(Edit<Address>) | cancel
+
+// Returns a changed address.
+fn Run.arrange(edit self, user: User, find_id: Text, postal: Postal) -> Address? {
+  match postal {
+    :request(address) => shipping.request(user, edit @db, edit @tx, find_id, address)
+    :change_address(edited) =>
+      return shipping.change_address(user, edit @db, edit @tx, find_id, edited)
+    :cancel => shipping.cancel(user, edit @db, find_id)
+  }
+
+  none
+}
+
+// allow(lost-edit): Neither world is saved.
+pub fn arranging_is_alike(
+  take first: Run,
+  other: Secrets,
+  user: User,
+  find_id: Text,
+  postal: Postal,
+) -> ProofOnly<Bool> fails nothing {
+  claim result
+
+  var second = first.twin(other)
+  first_reply = reply(() => first.arrange(user, find_id, postal))
+  second_reply = reply(() => second.arrange(user, find_id, postal))
   is_saved_alike = differ_only_in_secrets(first.db, second.db)
   proof_only(
     identical(first_reply, second_reply) and identical(first.tx, second.tx) and is_saved_alike

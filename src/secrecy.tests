@@ -104,8 +104,8 @@ test "a family can't tell that another has claimed a find, or what it answered" 
 const proved_routes: List<Text> = [
   "account/me", "campgrounds/list", "claims/movable", "claims/move", "claims/renew", "claims/send",
   "claims/withdraw", "reports/add", "reports/close", "reports/loss", "reports/reopen",
-  "reports/update", "searches/mine", "searches/one", "suggestions/dismiss", "suggestions/one",
-  "suggestions/restore_dismissed",
+  "reports/update", "searches/mine", "searches/one", "shipping/cancel", "shipping/change_address",
+  "shipping/request", "suggestions/dismiss", "suggestions/one", "suggestions/restore_dismissed",
 ]
 
 // Stet's library answers these.

@@ -12,6 +12,7 @@ import ./family_claim { Claim, ClaimIndexes, ClaimKey, Statement }
 import ./find { Find, FindIndexes }
 import ./report { Loss, Report, ReportIndexes }
 import ./roles { Role }
+import ./shipment { Shipment }
 
 // A form shows the message that follows each `where`.
 pub type UserName = Text
@@ -30,7 +31,10 @@ pub type State {
   pub statements: store.Table<ClaimKey, Private<Statement>> = store.Table(),
   pub events: store.Table<(Text, Text), Event> = store.Table(),  // by find and id
   // by find
+
+  // These two are by find.
   pub approvals: store.Table<Text, Approval, store.InMemory, ApprovalIndexes> = store.Table(),
+  pub shipments: store.Table<Text, Shipment> = store.Table(),
 
   // By user id, an id that was made when they last stopped being a ranger.
   pub former_rangers: store.Table<Text, Text> = store.Table(),
@@ -86,6 +90,7 @@ pub State is saved_state.Stored {
       statements,
       events,
       approvals,
+      shipments,
       former_rangers,
     } = after
 
@@ -161,6 +166,25 @@ pub State is saved_state.Stored {
     kept_fixed = tx.keeps_rule("only a new approval changes a code or a deadline", terms_are_fixed)
     proved require kept_fixed
 
+    address_is_theirs = shipments.all_changes(before.shipments, (id, _, later) => {
+      some(:promised(to)) = before.finds.get(id)?.status else return false
+      if finds.get(id)?.status != :promised(to) { return later is none }
+      to == tx.user_id and (later is none or later?.destination.owner == to)
+    })
+
+    kept_addresses = tx.keeps_rule(
+      "only the approved family gives, changes or cancels an address, and only until the find leaves",
+      address_is_theirs,
+    )
+    proved require kept_addresses
+
+    requests_end = finds.all_changes(before.finds, (id, old_find, new_find) => {
+      old_find?.status == new_find?.status or not shipments.has(id)
+    })
+
+    kept_requests = tx.keeps_rule("a request for shipping ends with its approval", requests_end)
+    proved require kept_requests
+
     only_own_reports = reports.all_old_rows(before.reports, row => row.family_id == tx.user_id)
       and reports.all_new_values(before.reports, row => row.family_id, id => id == tx.user_id)
     kept_reports = tx.keeps_rule("only a family changes its own reports", only_own_reports)
@@ -188,6 +212,7 @@ pub State is saved_state.Stored {
 
       terms = before.approvals.get(key.0) else return false
       before.finds.get(key.0)?.status == :promised(key.1)
+        and not before.shipments.has(key.0)
         and approval.has_ended_everywhere(terms.collect_by, tx.now)
     })
 

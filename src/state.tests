@@ -38,6 +38,7 @@ fn is_allowed(
   status: find.Status = :held,
   standing: family_claim.Standing = :open,
   now: Moment = Moment.epoch(),
+  request: Shipment? = none,
   make_edit: fn(edit State),
 ) -> Bool {
   var before = State {}
@@ -50,6 +51,7 @@ fn is_allowed(
   before.reports.insert("anns other", Report { family_id: "ann", loss: lost_toy("lake") })
   before.statements.insert(("toy", "ann"), anns_answers(rabbit_details))
   before.events.insert(("toy", "1"), ritas_post)
+  if request is some(asked) { before.shipments.insert("toy", asked) }
   before.former_rangers.insert("rex", "toy2")
   var after = copy before, tx = saved_state.fake_tx(user_id, now, role)
   make_edit(edit after)
@@ -204,7 +206,33 @@ test "only a new approval changes a code or a deadline" {
   expect not is_allowed("hal", 5, :promised("ann"), current => current.approvals.remove("toy"))
 }
 
+fn shipment_to(address: shipment.Address, family_id: Str = "ann") -> Shipment {
+  destination = Private(family_id, shipment.Destination { address })
+  Shipment { request_id: "1", revision: "1", destination }
+}
+
+test "only the approved family gives, changes or cancels an address" {
+  (user_id, role) = each(("ann", 0), ("cy", 0), ("hal", 5))
+  (status, elm): (find.Status, Shipment) = (:promised("ann"), shipment_to("Elm St"))
+  oak = shipment_to("Oak Ave", family_id: each("ann", "cy"))
+  expect is_allowed(user_id, role, status, request: each(none, some(elm)), current => {
+    current.shipments.put("toy", oak)
+  }) == (user_id == "ann" and oak.destination.owner == "ann")
+
+  expect is_allowed(user_id, role, status, request: elm, current => current.shipments.remove("toy"))
+    == (user_id == "ann")
+}
+
+test "there's no request without an approval" {
+  (status, elm): (find.Status, Shipment) = (each(:held, :returned("ann")), shipment_to("Elm St"))
+  expect not is_allowed("ann", 0, status, current => current.shipments.put("toy", elm))
+  expect not is_allowed("rita", 1, :promised("ann"), request: elm, current => {
+    set_status(edit current, :held)
+  })
+}
+
 fn release_anns_find(edit current: State) {
+  current.shipments.remove("toy")
   set_status(edit current, :held)
   set_claim(edit current, "ann", :not_collected)
 }
@@ -215,8 +243,15 @@ const noon_on_the_16th = Moment.epoch() + 15 * 24h + 12h
 test "a find is never released unless it's overdue" {
   status: find.Status = each(:promised("ann"), :promised("di"), :held)
   now = each(noon_on_the_16th, noon_on_the_16th - 1ms)
-  expect is_allowed("rita", 1, status, now: now, current => release_anns_find(edit current))
-    == (status == :promised("ann") and now == noon_on_the_16th)
+  request = each(none, some(shipment_to("Elm St")))
+  expect is_allowed(
+    "rita",
+    1,
+    status,
+    now: now,
+    request: request,
+    current => release_anns_find(edit current),
+  ) == (status == :promised("ann") and now == noon_on_the_16th and request is none)
 }
 
 test "only a ranger reopens a claim that wasn't collected" {

@@ -41,6 +41,7 @@ view CampgroundRow(listed: ListedCampground, may_edit: Bool) {
   <li>
     <span class="tile"><Icon name={icons.trees}/></span>
     <div><strong>{listed.campground.name}</strong><small>{listed.campground.pickup}</small></div>
+    if listed.campground.ships { <span class="badge">"Ships"</span> }
     if may_edit {
       <button aria-label="Edit {listed.campground.name}" on.click={@is_editing = true}>
         "Edit"
@@ -98,6 +99,7 @@ view CampgroundFields(edit draft: Draft<Campground>, on.cancel) {
       required
     ></textarea>
   </label>
+  <label><input type="checkbox" checked={edit @draft.ships}/> "Ships finds to families"</label>
   <footer>
     <button type="button" on.click={on.cancel()}>"Cancel"</button>
     <button class="primary">"Save"</button>

@@ -3,6 +3,7 @@ import ../../share/details { Topic }
 import ../../src/approval { Slip }
 import ../../src/claims { MovableClaim, OwnClaim }
 import ../../src/family_claim { Outcome }
+import ./own_parcel { ShippingChoices }
 import ./parts
 import ./short_list { NoticeHeading }
 
@@ -31,8 +32,17 @@ pub view OwnClaimCard(own: OwnClaim, may_renew: Bool) {
       <OutcomeBadge outcome={own.outcome}/>
     </div>
     if own.outcome is :approved {
-      <p class="alert success">"It's yours! Collect it at {own.campground}: {own.pickup}"</p>
-      if own.slip is some(slip) { <PickupSlip slip={slip}/> }
+      <p class="alert success">
+        if own.parcel is none {
+          "It's yours! Collect it at {own.campground}: {own.pickup}"
+        } else {
+          "It's yours! Until it's shipped, you can still collect it at {own.campground}: {own.pickup}"
+        }
+      </p>
+      if own.slip is some(slip) {
+        <PickupSlip slip={slip} has_parcel={own.parcel is not none}/>
+      }
+      <ShippingChoices own={own}/>
     } else if own.outcome is :paused {
       <p class="alert warning">
         "Rangers can't approve this claim. Reopen the report if you want this find."
@@ -61,11 +71,13 @@ pub view OwnClaimCard(own: OwnClaim, may_renew: Bool) {
   </article>
 }
 
-view PickupSlip(slip: Slip) {
+view PickupSlip(slip: Slip, has_parcel: Bool) {
+  opening = if has_parcel { "If you cancel shipping, please" } else { "Please" }
+
   <div class="pickup">
     <dl class="facts"><dt>"Pickup code"</dt><dd class="code">{slip.code}</dd></dl>
     <p>"Anyone who has the code can collect for you."</p>
-    <p class="deadline">"Please collect by {parts.day_text(slip.collect_by)}."</p>
+    <p class="deadline">"{opening} collect by {parts.day_text(slip.collect_by)}."</p>
   </div>
 }
 

@@ -4,6 +4,7 @@ import locale
 import time
 import ../../share/kinds { Kind }
 import ../../src/approval { Deadline }
+import ../../src/shipment { Parcel }
 
 pub table kind_icon(kind: Kind) -> icons.Drawing {
   :clothing    => icons.shirt
@@ -30,6 +31,10 @@ pub view DeadlineNote(deadline: Deadline) {
     <small>"Collect by {day_text(deadline.day)}"</small>
     if deadline.is_overdue { <span class="badge danger">"Overdue"</span> }
   </div>
+}
+
+pub view ParcelFacts(parcel: Parcel) {
+  <dl class="facts parcel"><dt>"Address"</dt><dd>{parcel.address}</dd></dl>
 }
 
 // As in "Sun, Feb 28, 2027". People remember a trip by the days of the week.
