@@ -78,7 +78,7 @@ So that a find gets home:
 - No campground ships until a head ranger says that it does, and turning that off only stops new requests. Where the find's campground ships, the approved family's screen and letter offer that. Postage is settled outside the app.
 - An address has up to 300 characters, and isn't blank. The family can change it or cancel until the find has left, and until then the code still works.
 - A find whose shipping is requested is under "To ship" and not "Awaiting pickup", earliest request first. A changed address keeps its place, and a request that's cancelled and made again goes to the end.
-- A tracking number is optional. With its spaces dropped, it has up to 40 letters (A to Z, in either case) and digits, and at least half are digits.
+- A tracking number is optional. With its spaces dropped, it has up to 40 letters (A to Z, in either case) and digits, and at least half are digits. Since the family sees it, it's refused if it spells out a whole withheld detail, either itself or by its runs of three or more letters, as "Lavender12345678" does.
 - Shipping counts as a handover everywhere. The family is mailed, and sees "Shipped" with the address and any number, as do rangers. Shipping and releasing go into the history.
 - An undo, a release or a handover in person ends the code, the deadline and any request, whose address is no longer shown.
 - An approval from before there were codes has no code or deadline, so it's never overdue. It's listed first, and any ranger hands it over without a code. Its family may ask for shipping.

@@ -157,7 +157,8 @@ pub fn own_parcel(db: State, family_id: Str, find_id: Str) -> Parcel? {
   claim if result is not none { db.shipments.row(find_id)?.destination.owner == family_id }
 
   asked = try db.shipments.get(find_id)
-  Parcel { address: (try asked.destination.read(private_rows.read_as(family_id))).address }
+  destination = try asked.destination.read(private_rows.read_as(family_id))
+  Parcel { address: destination.address, tracking: asked.tracking }
 }
 
 // This is none for any other family, and for an approval that has no code or has ended.
@@ -316,6 +317,13 @@ pub fn deadline(db: State, find_id: Str, now: Moment) -> Deadline? {
     day,
     is_overdue: approval.has_ended_everywhere(day, now) and not db.shipments.has(find_id),
   }
+}
+
+pub fn parcel(db: State, staff: Staff, find_id: Str) -> Parcel? {
+  claim if result is not none { staff.role > roles.Role.family.rank() }
+
+  if not roles.is_ranger(staff.role) { return none }
+  own_parcel(db, (try db.shipments.get(find_id)).destination.owner, find_id)
 }
 
 // Rangers never see a code. They can only have one made, and ask whether a typed one is right.

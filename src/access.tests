@@ -114,6 +114,11 @@ fn set_up_users(name: Str) -> Customer {
   // the families, so decisions.tests has both families try every ruling.
   rule_on(clerk, claimed, [:decline, :reconsider, :approve, :undo_approval])
   rule_on(admin, vouched_for, [:approve, :hand_over])
+  shipped = claim_anew(user, clerk, camp, "Boat of {name}")
+  rule_on(clerk, shipped, [:approve])
+  user.send(Server.shipping.request(shipped, "Cabin of {name}"))
+  packed = clerk.send(Server.cases.one(shipped))
+  clerk.send(Server.decisions.ship(Seen.of(packed.version), packed.claimants[0].family_id, "1Z99"))
   rule_on(clerk, returned, [:approve])
   shown = clerk.send(Server.cases.one(returned))
   (seen, family_id) = (Seen.of(shown.version), shown.claimants[0].family_id)

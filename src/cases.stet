@@ -11,6 +11,7 @@ import ./family_claim { Absence, Claim, ClaimKey, Outcome, Standing, Statement }
 import ./finds { ListedFind }
 import ./history
 import ./matching { Clues }
+import ./shipment { Parcel }
 import ./state { database, State }
 import ./trip { Trip }
 
@@ -28,8 +29,9 @@ pub data Claimant {
 }
 
 // What a decision rests on. It changes with each edit, decision, new claim, withdrawal, move and
-// pause, and when a claimant is given another find for the same lost item.
-pub data Version { find_id: Text, event_count: Int, claims: List<ClaimVersion> }
+// pause, with each change to a request for shipping, and when a claimant is given another find for
+// the same lost item.
+pub data Version { find_id: Text, event_count: Int, claims: List<ClaimVersion>, request: Text? }
 
 pub data ClaimVersion {
   standing: Standing,
@@ -44,6 +46,7 @@ pub data Case {
   claimants: List<Claimant>,
   deadline: Deadline?,  // A find has a code just when it has a deadline.
   may_skip_code: Bool,
+  parcel: Parcel?,
   history: List<history.Entry>,
   version: Version,
 }
@@ -56,6 +59,7 @@ export query one(request: http.Request, staff: Staff, now: Now, id: Text) -> Cas
     claimants: ranking(db, accounts, staff, id).map(it => claimant(db, accounts, staff, id, it)),
     deadline: access.deadline(db, id, now),
     may_skip_code: access.may_skip_code(staff),
+    parcel: access.parcel(db, staff, id),
     history: history.newest_first(db, staff, id),
     version: version(db, accounts, staff, id),
   })
@@ -69,7 +73,12 @@ pub fn version(db: State, accounts: Members, staff: Staff, find_id: Str) -> Vers
     is_given_another: other_claims(db, key, saved).any(it => it is :approved | :collected),
   })
 
-  Version { find_id, event_count: db.events.count_under(find_id), claims }
+  Version {
+    find_id,
+    event_count: db.events.count_under(find_id),
+    claims,
+    request: db.shipments.get(find_id)?.revision,
+  }
 }
 
 // This is empty unless the claim is paused.

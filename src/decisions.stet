@@ -4,6 +4,7 @@ import calls { Seen }
 import server/backend { After, Staff, Tx }
 import ./access
 import ./account
+import ./agreement
 import ./approval { Approval, Draw }
 import ./cases { Version }
 import ./event { Happening, Ruling }
@@ -11,6 +12,7 @@ import ./family_claim { Absence, Claim, ClaimKey, Outcome }
 import ./find { Find, Status }
 import ./history
 import ./news
+import ./shipment { Shipment }
 import ./state { State }
 
 // Where a claim has to stand for each ruling to be made.
@@ -101,10 +103,45 @@ export mutation hand_over(
   send_home(edit db, edit tx, staff, (id, family_id), :ruled(:hand_over, family_id))
 }
 
+// `tracking` may be blank.
+export mutation ship(
+  staff: Staff,
+  edit db: State,
+  edit tx: Tx,
+  seen: Seen<Version>,
+  family_id: Text,
+  tracking: Text,
+) {
+  id = seen.value.find_id
+  (_, saved) = check_ruling(db, tx, staff, seen, family_id, :hand_over)
+  asked = db.shipments.get(id) else fail calls.invalid("The family hasn't asked for shipping.")
+  db.shipments.put(id, Shipment { ..asked, tracking: checked_tracking(db, staff, id, tracking) })
+  send_home(edit db, edit tx, staff, (id, family_id), :shipped(family_id))
+  news.tell(edit tx, [saved.report_id], id)
+}
+
+fn checked_tracking(db: State, staff: Staff, find_id: Str, typed: Str) -> Text? {
+  if typed.is_blank() { return none }
+  number = shipment.tracking_number(typed) else fail calls.invalid(
+    "Enter up to 40 letters and digits, at least half of them digits.",
+    field: "tracking",
+  )
+
+  withheld = access.withheld(db, staff, find_id)
+  if agreement.given_away(withheld, shipment.readable_parts(number), "") is not none {
+    fail calls.invalid(
+      "The family will see this, and it gives away a withheld detail.",
+      field: "tracking",
+    )
+  }
+
+  number
+}
+
 fn send_home(edit db: State, edit tx: Tx, staff: Staff, key: ClaimKey, happening: Happening) {
   (id, family_id) = key
   db.finds.put(id, Find { ..access.find(db, staff, id), status: :returned(family_id) })
-  db.shipments.remove(id)
+  if happening is not :shipped(_) { db.shipments.remove(id) }
   history.record(edit db, edit tx, id, happening)
   news.tell(edit tx, news.unlucky(db, staff, id), id)
 }

@@ -1,4 +1,5 @@
-// What's waiting for the rangers: claims to decide, finds to hand over, and things to look out for.
+// What's waiting for the rangers: claims to decide, finds to hand over or ship, and things to look
+// out for.
 import fields
 import time
 import server/backend { Now, Staff }
@@ -26,6 +27,7 @@ pub data Chore {
 pub data Desk {
   to_decide: List<Chore>,
   to_hand_over: List<Chore>,
+  to_ship: List<Chore>,
   shelf_count: Int,
   missing_count: Int,
   returned_count: Int,
@@ -45,6 +47,8 @@ fn desk_of(db: State, accounts: Members, staff: Staff, now: Moment) -> Desk {
     to_decide: chores(db, accounts, staff, now, all.filter(it => it.stage is :claimed)),
     to_hand_over: chores(db, accounts, staff, now, all.filter(it => it.stage is :promised))
       .sorted_by(urgency),
+    to_ship: chores(db, accounts, staff, now, all.filter(it => it.stage is :to_ship))
+      .sorted_by(chore => place_in_line(db, chore)),
     shelf_count: all.count(it => it.stage is :unclaimed | :claimed),
     missing_count: access.still_missing(db, accounts, staff).size,
     returned_count: all.count(it => it.stage is :returned),
@@ -55,6 +59,10 @@ fn desk_of(db: State, accounts: Members, staff: Staff, now: Moment) -> Desk {
 // An approval with no deadline is from before there were any, so it has waited longest.
 fn urgency(chore: Chore) -> Int {
   Int(chore.deadline?.day.day_number() else return Int.min_value())
+}
+
+fn place_in_line(db: State, chore: Chore) -> Text {
+  db.shipments.get(chore.find.id)?.request_id else panic("its stage says that it has a request")
 }
 
 fn chores(

@@ -39,7 +39,7 @@ test "the desk counts and lists what's waiting" with test_tabs {
     expect tab.texts(css(".stats dd")) == ["3", "2", "1"]
     expect tab.texts(css("section h2, .chore h3, .chore p, .ring")) == [
       "Claims to decide", "Stuffed rabbit", "ann and 1 other", "100%", "Awaiting pickup", "Kite",
-      "cy", "33%",
+      "cy", "33%", "To ship",
     ]
     expect tab.texts(css(".chore small"))
       == ["Pine Flat, Site 14", "Pine Flat, Site 14", "Collect by Mon, Mar 15, 2027"]

@@ -9,5 +9,6 @@ pub type Happening =
   | restored
   | ruled(Ruling, family_id: Text)
   | handed_over_without_code(family_id: Text)
+  | shipped(family_id: Text)
 
 pub data Event { at: Moment, ranger_id: Text, happening: Happening }

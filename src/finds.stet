@@ -18,7 +18,7 @@ import ./state { database, State }
 // All that a ranger enters about a find.
 pub data Posting { notice: Notice, withheld: Details }
 
-pub type Stage = unclaimed | claimed | promised | returned | retired
+pub type Stage = unclaimed | claimed | promised | to_ship | returned | retired
 
 pub data ListedFind {
   key id: Text,
@@ -46,6 +46,7 @@ pub fn listed(db: State, accounts: Members, staff: Staff, id: Str, saved: Find) 
   stage: Stage = match saved.status {
     :held if has_waiting_claim(db, accounts, staff, id) => :claimed
     :held => :unclaimed
+    :promised(_) if db.shipments.has(id) => :to_ship
     :promised(_) => :promised
     :returned(_) => :returned
     :retired => :retired

@@ -37,5 +37,6 @@ fn in_words(db: State, happening: Happening) -> Text {
     :ruled(:hand_over, id) => "handed it over to {account.name_of(db, id)}"
     :ruled(:release, id) => "released it, since {account.name_of(db, id)} hadn't collected it"
     :handed_over_without_code(id) => "handed it over to {account.name_of(db, id)} without a code"
+    :shipped(id) => "shipped it to {account.name_of(db, id)}"
   }
 }

@@ -15,6 +15,7 @@ import ./family_claim { ClaimKey, Outcome }
 import ./history
 import ./mail_settings { Mailer }
 import ./matching
+import ./shipment { Parcel }
 import ./state { database, State }
 import ./suggestions
 
@@ -180,8 +181,15 @@ fn about_claim(
     :waiting => "The rangers are taking another look at your claim."
     :paused => "The rangers are taking another look at your claim, but you've closed your report. Reopen it if you want this find."
     :unavailable => "A find that you claimed is no longer available."
-    :collected | :withdrawn => none
+    :collected => about_parcel(try access.own_parcel(db, key.1, key.0))
+    :withdrawn => none
   }
+}
+
+fn about_parcel(parcel: Parcel) -> Text {
+  opening: Text = "Your find has been shipped to:\n{parcel.address}"
+  number = parcel.tracking else return opening
+  "{opening}\n\nIts tracking number is {number}."
 }
 
 fn how_to_get_it(db: State, key: ClaimKey, campground: Campground) -> Text {

@@ -188,6 +188,11 @@ pub fn Park.handover(self, find_id: Str, name: Str, code: Text?) -> ExportCall<(
   Server.decisions.hand_over(seen, family_id, typed)
 }
 
+pub fn Park.shipping(self, find_id: Str, name: Str, tracking: Str = "") -> ExportCall<()> {
+  shown = @case(find_id)
+  Server.decisions.ship(Seen.of(shown.version), claimant_named(shown, name).family_id, tracking)
+}
+
 pub fn Park.history(self, find_id: Str) -> List<Text> {
   @case(find_id).history.map(it => copy it.text)
 }

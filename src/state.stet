@@ -166,10 +166,13 @@ pub State is saved_state.Stored {
     kept_fixed = tx.keeps_rule("only a new approval changes a code or a deadline", terms_are_fixed)
     proved require kept_fixed
 
-    address_is_theirs = shipments.all_changes(before.shipments, (id, _, later) => {
+    address_is_theirs = shipments.all_changes(before.shipments, (id, earlier, later) => {
       some(:promised(to)) = before.finds.get(id)?.status else return false
-      if finds.get(id)?.status != :promised(to) { return later is none }
-      to == tx.user_id and (later is none or later?.destination.owner == to)
+      match finds.get(id)?.status {
+        some(:promised(_)) => to == tx.user_id and (later is none or later?.destination.owner == to)
+        some(:returned(_)) => later is none or later?.destination == earlier?.destination
+        else => later is none
+      }
     })
 
     kept_addresses = tx.keeps_rule(
@@ -179,10 +182,13 @@ pub State is saved_state.Stored {
     proved require kept_addresses
 
     requests_end = finds.all_changes(before.finds, (id, old_find, new_find) => {
-      old_find?.status == new_find?.status or not shipments.has(id)
+      old_find?.status == new_find?.status
+        or new_find?.status is some(:returned(_))
+        or not shipments.has(id)
     })
 
-    kept_requests = tx.keeps_rule("a request for shipping ends with its approval", requests_end)
+    kept_requests =
+      tx.keeps_rule("a request for shipping ends with an undo or a release", requests_end)
     proved require kept_requests
 
     only_own_reports = reports.all_old_rows(before.reports, row => row.family_id == tx.user_id)

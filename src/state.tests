@@ -223,6 +223,19 @@ test "only the approved family gives, changes or cancels an address" {
     == (user_id == "ann")
 }
 
+test "a find is only shipped to the address that the family last gave" {
+  request = each(none, some(shipment_to("Elm St")), some(shipment_to("Oak Ave")))
+  shipped = Shipment { ..shipment_to("Elm St"), tracking: "1Z99" }
+  expect is_allowed("rita", 1, :promised("ann"), request: request, current => {
+    set_status(edit current, :returned("ann"))
+    current.shipments.put("toy", shipped)
+  }) == (request == shipment_to("Elm St"))
+
+  expect not is_allowed("ann", 0, :returned("ann"), request: shipped, current => {
+    current.shipments.remove("toy")
+  })
+}
+
 test "there's no request without an approval" {
   (status, elm): (find.Status, Shipment) = (each(:held, :returned("ann")), shipment_to("Elm St"))
   expect not is_allowed("ann", 0, status, current => current.shipments.put("toy", elm))

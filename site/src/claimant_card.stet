@@ -9,7 +9,7 @@ import ./parts
 import ./short_list { ClueBadges }
 import ./trip_line { TripLine }
 
-pub view ClaimantCard(claimant: Claimant, is_overdue: Bool, on.rule: Ruling) {
+pub view ClaimantCard(claimant: Claimant, is_overdue: Bool, has_parcel: Bool, on.rule: Ruling) {
   <article class="card stack claimant">
     <div class="lead">
       <AgreementRing percent={claimant.agreement.percent}/>
@@ -19,7 +19,9 @@ pub view ClaimantCard(claimant: Claimant, is_overdue: Bool, on.rule: Ruling) {
           "{claimant.email}, claimed " <RelativeTime at={claimant.sent_at} is_past={true}/>
         </small>
       </div>
-      if claimant.outcome is not :waiting { <OutcomeBadge outcome={claimant.outcome}/> }
+      if claimant.outcome is not :waiting {
+        <OutcomeBadge outcome={claimant.outcome} has_parcel={has_parcel}/>
+      }
     </div>
     <ul class="comparisons">
       for line in claimant.agreement.lines { <ComparisonRow line={line}/> }
@@ -28,7 +30,7 @@ pub view ClaimantCard(claimant: Claimant, is_overdue: Bool, on.rule: Ruling) {
     <div class="row">
       for (ruling, label) in buttons_for(claimant.outcome, is_overdue) key ruling {
         <button
-          class.primary={ruling is :approve | :hand_over}
+          class.primary={ruling is :approve | :hand_over and not has_parcel}
           aria-label="{label}: {claimant.name}"
           on.click={on.rule(ruling)}
         >

@@ -12,7 +12,7 @@ import ../../src/history { Entry }
 import ./claimant_card { ClaimantCard }
 import ./finds_screen { StageBadge }
 import ./layout { Field }
-import ./parts { DeadlineNote }
+import ./parts { DeadlineNote, ParcelFacts }
 import ./shell { Shell }
 
 view FindScreen(id: Text) at "/finds/{id}" in Shell {
@@ -41,6 +41,17 @@ view FindScreen(id: Text) at "/finds/{id}" in Shell {
     await Server.decisions.decide(@decision.seen, claimant.family_id, ruling)
   }
 
+  fn ship(tracking: Text?) {
+    claimant = @case.claimants.first_where(it => it.outcome is :approved) else return
+    if await dialog.confirm(
+      "Mark it shipped to {claimant.name}?",
+      detail: "This can't be undone.",
+      accept: "Yes, it's shipped",
+    ) {
+      await Server.decisions.ship(@decision.seen, claimant.family_id, tracking else "")
+    }
+  }
+
   action retire() {
     skip if running
 
@@ -62,7 +73,9 @@ view FindScreen(id: Text) at "/finds/{id}" in Shell {
       </p>
     </hgroup>
     <StageBadge stage={@found.stage}/>
-    if @case.deadline is some(deadline) { <DeadlineNote deadline={deadline}/> }
+    if @found.stage is :promised and @case.deadline is some(deadline) {
+      <DeadlineNote deadline={deadline}/>
+    }
     if @found.stage is :unclaimed | :claimed {
       <a class="button" href="/finds/{id}/edit">"Edit"</a>
       <button class="ghost" on.click={retire()}>"Retire"</button>
@@ -74,11 +87,24 @@ view FindScreen(id: Text) at "/finds/{id}" in Shell {
   </header>
   <div class="with-aside">
     <div class="stack">
+      if @case.parcel is some(parcel) {
+        <div class="card stack shipping">
+          <h2><Icon name={icons.package}/>"Shipping"</h2>
+          <ParcelFacts parcel={parcel}/>
+          if @found.stage is :to_ship {
+            <form on.submit={await ship(form)}>
+              <Field label="Tracking number, if any" name="tracking" autocomplete="off"/>
+              <footer><button class="primary">"Mark it shipped"</button></footer>
+            </form>
+          }
+        </div>
+      }
       if @case.claimants.is_empty() { <p class="empty">"Nobody has claimed it yet."</p> }
       for claimant in @case.claimants {
         <ClaimantCard
           claimant={claimant}
           is_overdue={@case.deadline?.is_overdue == true}
+          has_parcel={@case.parcel is not none}
           on.rule={rule(claimant, value)}
         />
       }

@@ -50,6 +50,7 @@ table stage_look(stage: Stage) -> (Str, Literal) {
   :unclaimed => ("On the shelf", "")
   :claimed   => ("Needs a decision", "warning")
   :promised  => ("Awaiting pickup", "primary")
+  :to_ship   => ("To ship", "primary")
   :returned  => ("Returned", "success")
   :retired   => ("Retired", "")
 }

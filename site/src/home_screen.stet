@@ -46,9 +46,13 @@ view SearchCard(search: Search) {
 const best_news_first: List<Outcome> = [:approved, :collected, :waiting, :paused]
 
 view Progress(search: Search) {
-  news = best_news_first.first_where(outcome => search.claimed.any(it => it.outcome == outcome))
+  news = best_news_first
+    .filter_map(outcome => search.claimed.first_where(it => it.outcome == outcome))
+    .first()
 
-  if news is some(outcome) { <OutcomeBadge outcome={outcome}/> }
+  if news is some(own) {
+    <OutcomeBadge outcome={own.outcome} has_parcel={own.parcel is not none}/>
+  }
   if not search.suggested.is_empty() {
     <span class="badge primary">
       {search.suggested.size.with_noun("possible find", "possible finds")}

@@ -4,7 +4,7 @@ import ../../src/approval { Slip }
 import ../../src/claims { MovableClaim, OwnClaim }
 import ../../src/family_claim { Outcome }
 import ./own_parcel { ShippingChoices }
-import ./parts
+import ./parts { ParcelFacts }
 import ./short_list { NoticeHeading }
 
 // Gives a badge's words and its tone.
@@ -19,8 +19,12 @@ pub table outcome_look(outcome: Outcome) -> (Str, Literal) {
   :unavailable   => ("No longer available", "")
 }
 
-pub view OutcomeBadge(outcome: Outcome) {
-  (words, tone) = outcome_look(outcome)
+pub view OutcomeBadge(outcome: Outcome, has_parcel: Bool) {
+  (words, tone): (Str, Literal) = match outcome {
+    :approved if has_parcel => ("To be shipped", "success")
+    :collected if has_parcel => ("Shipped", "success")
+    else => outcome_look(outcome)
+  }
 
   <span class="badge outcome {tone}">{words}</span>
 }
@@ -29,7 +33,7 @@ pub view OwnClaimCard(own: OwnClaim, may_renew: Bool) {
   <article class="card stack own-claim">
     <div class="spread">
       <NoticeHeading notice={own.notice} campground={own.campground}/>
-      <OutcomeBadge outcome={own.outcome}/>
+      <OutcomeBadge outcome={own.outcome} has_parcel={own.parcel is not none}/>
     </div>
     if own.outcome is :approved {
       <p class="alert success">
@@ -43,6 +47,8 @@ pub view OwnClaimCard(own: OwnClaim, may_renew: Bool) {
         <PickupSlip slip={slip} has_parcel={own.parcel is not none}/>
       }
       <ShippingChoices own={own}/>
+    } else if own.parcel is some(parcel) {
+      <ParcelFacts parcel={parcel}/>
     } else if own.outcome is :paused {
       <p class="alert warning">
         "Rangers can't approve this claim. Reopen the report if you want this find."

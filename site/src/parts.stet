@@ -34,7 +34,14 @@ pub view DeadlineNote(deadline: Deadline) {
 }
 
 pub view ParcelFacts(parcel: Parcel) {
-  <dl class="facts parcel"><dt>"Address"</dt><dd>{parcel.address}</dd></dl>
+  <dl class="facts parcel">
+    <dt>"Address"</dt>
+    <dd>{parcel.address}</dd>
+    if parcel.tracking is some(number) {
+      <dt>"Tracking number"</dt>
+      <dd>{number}</dd>
+    }
+  </dl>
 }
 
 // As in "Sun, Feb 28, 2027". People remember a trip by the days of the week.

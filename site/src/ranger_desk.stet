@@ -37,6 +37,11 @@ pub view RangerDesk() {
         chores={today.to_hand_over}
         empty="Nothing is waiting to be collected."
       />
+      <ChoreList
+        heading="To ship"
+        chores={today.to_ship}
+        empty="Nothing is waiting to be shipped."
+      />
     </div>
   }
 }
@@ -55,7 +60,9 @@ view ChoreList(heading: Str, chores: List<Chore>, empty: Str) {
             if chore.rival_count > 0 { " and {chore.rival_count.with_noun("other", "others")}" }
           </p>
           <small class="muted">{place_text(chore.find.campground, chore.find.place)}</small>
-          if chore.deadline is some(deadline) { <DeadlineNote deadline={deadline}/> }
+          if chore.find.stage is :promised and chore.deadline is some(deadline) {
+            <DeadlineNote deadline={deadline}/>
+          }
         </div>
         <AgreementRing percent={chore.percent}/>
       </a>
