@@ -4,7 +4,7 @@ import server/scenarios
 import ./claims
 import ./finds
 import ./main { play }
-import ./park { code_shown, open_park, toy_at }
+import ./park { code_shown, open_park, shipping_park, toy_at, wait_until }
 import ./people
 import ./reports
 
@@ -185,6 +185,20 @@ test "a family or a visitor can make no ruling, even one that a ranger then make
       expect scenarios.anonymous().send(call) fails e and e.kind is :signed_out
       park.rita.send(call)
     }
+  })
+}
+
+test "nor can either release a find or mark it shipped" {
+  is_shipping = each(true, false)
+  play(() => {
+    park = shipping_park()
+    (ann, bo, id) = park.promised_find()
+    if is_shipping { ann.ask_to_ship(id) } else { wait_until(17) }
+    call = if is_shipping { park.shipping(id, "ann") } else { park.ruling(id, "ann", :release) }
+    expect ann.client.send(call) fails e and e.kind is :forbidden
+    expect bo.client.send(call) fails e and e.kind is :forbidden
+    expect scenarios.anonymous().send(call) fails e and e.kind is :signed_out
+    park.rita.send(call)
   })
 }
 

@@ -8,7 +8,7 @@ import ./family_claim { Outcome }
 import ./finds { Posting }
 import ./main { play }
 import ./news { approved, declined, gone, letters_to, rabbit_letters, reopened, turned_up }
-import ./park { Family, lost_toy, open_park, rabbit_details, toy_at }
+import ./park { Family, lost_toy, open_park, rabbit_details, shipping_park, toy_at }
 import ./event
 
 with scenarios
@@ -77,9 +77,36 @@ test "nor do claims, decisions and mail, from posting a find to handing it over"
     expect letters_to("bo", since)
       == rabbit_letters(bo, [turned_up, gone, approved, reopened, gone])
 
+    // Ann has a second find shipped.
+    park.set_ships(park.pine, true)
+    (again, kite) = (Family.reporting(ann.client, lost_toy(park.pine)), park.post(toy))
+    again.send_claim(kite)
+    park.decide(kite, "ann", :approve)
+    again.ask_to_ship(kite)
+    again.change_address(kite, "9 Oak Ave")
+    expect bo.client.send(park.shipping(kite, "ann")) fails e and e.kind is :forbidden
+    park.rita.send(park.shipping(kite, "ann"))
+
     // This leaves something to claim, for the calls that follow the scene.
     bo.send_claim(park.post(toy))
     _ = park.post(toy)
+  })
+}
+
+test "a family can't tell where another has a find shipped, or that it has asked" {
+  set_time_limit(5m)
+  two_worlds.run(play, worlds => {
+    park = shipping_park()
+    (ann, bo, id) = park.promised_find()
+    _ = worlds.secretly(
+      owner: ann.client,
+      outsiders: [copy bo.client],
+      () => ann.client.post_call(Server.shipping.request(id, "12 Elm St")),
+    )
+
+    expect bo.ask_to_ship(id) fails e and e.kind is :invalid
+    expect bo.change_address(id, "9 Oak Ave") fails e and e.kind is :invalid
+    expect bo.cancel_shipping(id) fails e and e.kind is :invalid
   })
 }
 
