@@ -31,12 +31,20 @@ pub data Deadline { day: time.Date, is_overdue: Bool }
 const days_to_collect = 14
 
 pub fn deadline_after(approved_at: Moment) -> time.Date {
+  claim result.day_number() == time.date(approved_at).day_number() + 14
+
   time.date(approved_at).plus_days(days_to_collect) else panic("the year 9999 is far off")
 }
 
 // The last time zone is 12 hours behind UTC.
 pub fn has_ended_everywhere(day: time.Date, now: Moment) -> Bool {
   now >= day.start_of_day() + 24h + 12h
+}
+
+// Whenever it was approved, and wherever it lives, a family has two whole weeks.
+pub proof fn nobody_is_rushed(approved_at: Moment, now: Moment) {
+  require has_ended_everywhere(deadline_after(approved_at), now)
+  claim now.ms() - approved_at.ms() > 14 * 24 * 60 * 60 * 1000
 }
 
 pub fn Code.digits(self) -> Text { @number.zero_pad(6) }

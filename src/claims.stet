@@ -28,6 +28,9 @@ pub data OwnClaim {
 }
 
 pub fn for_report(db: State, user: User, report_id: Str) -> List<OwnClaim> {
+  claim before access.own_slip(_, family_id, _) { family_id == user.id }
+  claim before access.own_parcel(_, family_id, _) { family_id == user.id }
+
   access.claims_for_report(db, report_id).map(((key, saved)) => {
     found = access.claimed_find(db, key)
     campground = access.known_campground(db, found.notice.campground_id)

@@ -12,6 +12,7 @@ import ./family_claim { Absence, Claim, ClaimKey, Outcome }
 import ./find { Find, Status }
 import ./history
 import ./news
+import ./roles { Role }
 import ./shipment { Shipment }
 import ./state { State }
 
@@ -41,6 +42,19 @@ pub Decision is backend.Change {
 }
 
 pub fn rule(staff: Staff, edit db: State, edit tx: Tx, decision: Decision) {
+  // If a find that has a code leaves by a ruling, that's on a head ranger's recorded word.
+  spec find_id = decision.seen.value.find_id
+  claim if succeeds
+      and db.finds.row(find_id)?.status != (old db).finds.row(find_id)?.status
+      and db.finds.row(find_id)?.status is some(:returned(to))
+      and (old db).approvals.row(find_id) is not none {
+    staff.role >= Role.head_ranger.rank() and any event_id: Text {
+      db.events.row((find_id, event_id)) is some(noted)
+        and noted.ranger_id == tx.user_id
+        and noted.happening == :handed_over_without_code(to)
+    }
+  }
+
   Decision { seen, family_id, ruling, drawn } = decision
   id = seen.value.find_id
   (found, saved) = check_ruling(db, tx, staff, seen, family_id, ruling)
@@ -93,6 +107,14 @@ export mutation hand_over(
   family_id: Text,
   code: Text,
 ) {
+  claim if succeeds {
+    (old db).finds.row(seen.value.find_id)?.status == :promised(family_id)
+  }
+
+  claim if succeeds and (old db).approvals.row(seen.value.find_id) is some(latest) {
+    access.is_right_code(latest, code)
+  }
+
   id = seen.value.find_id
   _ = check_ruling(db, tx, staff, seen, family_id, :hand_over)
   if access.present_approval(db, id) is some(approved)
@@ -112,6 +134,14 @@ export mutation ship(
   family_id: Text,
   tracking: Text,
 ) {
+  // It goes where the family last asked, which is the request that the ranger's screen showed.
+  claim if succeeds {
+    (old db).finds.row(seen.value.find_id)?.status == :promised(family_id)
+      and (old db).shipments.row(seen.value.find_id) is some(last)
+      and seen.value.request == last.revision
+      and db.shipments.row(seen.value.find_id)?.destination == last.destination
+  }
+
   id = seen.value.find_id
   (_, saved) = check_ruling(db, tx, staff, seen, family_id, :hand_over)
   asked = db.shipments.get(id) else fail calls.invalid("The family hasn't asked for shipping.")

@@ -14,9 +14,13 @@ import server/members
 import server/private_rows
 import server/saved_state
 import ./access
+import ./claims
+import ./decisions
+import ./news
 import ./people
 import ./routes
 import ./secrecy  // so that its proofs are part of every release
+import ./shipping
 import ./state { database }
 
 // Only these can look inside a private row. The first group have claims about whom they read for,
@@ -31,6 +35,21 @@ claim never uses private_rows.read_as except [
   access.new_code,
   state.differs_only_in_trip,
 ]
+
+// A code only goes to a family's screens and letters, and an address also to rangers. Each function
+// that's listed has a claim about whom it reads for.
+claim never uses access.own_slip except [claims.for_report, news.write_letter]
+
+claim never uses access.own_parcel except [
+  access.parcel,
+  claims.for_report,
+  news.write_letter,
+  shipping.change_address,
+]
+
+// A letter is only written to be mailed, and a code is only tried at a handover.
+claim never uses news.write_letter except [news.send]
+claim never uses access.is_right_code except [decisions.hand_over]
 
 // Nobody stops being a ranger without a record of it.
 claim never uses members.set_role except [people.give_role]

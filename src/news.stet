@@ -126,6 +126,10 @@ pub fn write_letter(db: State, report_id: Text, find_id: Text, reminder_of: time
   claim never uses access.withheld
   claim if result is some(letter) { db.reports.row(report_id)?.family_id == letter.family_id }
 
+  // Any code or address in it is that family's.
+  claim before access.own_slip(_, id, _) { db.reports.row(report_id)?.family_id == id }
+  claim before access.own_parcel(_, id, _) { db.reports.row(report_id)?.family_id == id }
+
   // Either date may have been corrected since the job was queued. A family only hears of a find
   // that's too early if it has already claimed it, and then isn't told that it could be theirs.
   claim if result is some(letter) and not is_found_since_last_had(db, report_id, find_id) {

@@ -191,6 +191,8 @@ pub fn arranging_is_alike(
   var second = first.twin(other)
   first_reply = reply(() => first.arrange(user, find_id, postal))
   second_reply = reply(() => second.arrange(user, find_id, postal))
+  prove identical(first_reply, second_reply)
+  prove identical(first.db.shipments, second.db.shipments)
   is_saved_alike = differ_only_in_secrets(first.db, second.db)
   proof_only(
     identical(first_reply, second_reply) and identical(first.tx, second.tx) and is_saved_alike
@@ -270,6 +272,38 @@ pub fn deciding_is_alike(
 
   prove identical(first.db.finds, second.db.finds)
   prove identical(first.db.events, second.db.events)
+  differ_only_in_secrets(first.db, second.db)
+}
+
+// The find is shipped with `typed` as its tracking number, or else handed over on that code.
+// allow(lost-edit): Neither world is saved.
+pub fn leaving_is_alike(
+  take first: Run,
+  other: Secrets,
+  staff: Staff,
+  seen: Seen<Version>,
+  family_id: Text,
+  typed: Text,
+  is_shipped: Bool,
+) -> ProofOnly<Bool> fails nothing {
+  claim result
+
+  var second = first.twin(other)
+  {
+    if is_shipped {
+      decisions.ship(staff, edit first.db, edit first.tx, seen, family_id, typed)
+      decisions.ship(staff, edit second.db, edit second.tx, seen, family_id, typed)
+    } else {
+      decisions.hand_over(staff, edit first.db, edit first.tx, seen, family_id, typed)
+      decisions.hand_over(staff, edit second.db, edit second.tx, seen, family_id, typed)
+    }
+  } catch _ {
+    return proof_only(true)
+  }
+
+  prove identical(first.db.finds, second.db.finds)
+  prove identical(first.db.events, second.db.events)
+  prove identical(first.db.shipments, second.db.shipments)
   differ_only_in_secrets(first.db, second.db)
 }
 

@@ -182,9 +182,8 @@ pub State is saved_state.Stored {
     proved require kept_addresses
 
     requests_end = finds.all_changes(before.finds, (id, old_find, new_find) => {
-      old_find?.status == new_find?.status
-        or new_find?.status is some(:returned(_))
-        or not shipments.has(id)
+      some(:promised(_)) = old_find?.status else return true
+      new_find?.status is some(:promised(_) | :returned(_)) or not shipments.has(id)
     })
 
     kept_requests =
