@@ -110,6 +110,7 @@ a.card:hover { border-color: var(--primary) }
 .facts dd { margin: 0; overflow-wrap: anywhere }
 .facts dd + dt { margin-top: 0.6rem }
 
+.own-claim > .alert { margin-block: 0 }
 .parcel dd { white-space: pre-line }
 .pickup p { margin-block: 0.2rem 0 }
 .pickup .code { font-size: 1.75rem; font-weight: 700; font-variant-numeric: tabular-nums; letter-spacing: 0.15em }

@@ -74,6 +74,11 @@ test "a family asks, and can change or cancel even once the campground has stopp
     expect bo.cancel_shipping(id) fails e and e.message.contains("isn't approved")
     expect bo.change_address(id, "1 Fir Rd") fails e and e.message.contains("isn't approved")
 
+    tab.click("Cancel shipping")
+    expect tab.texts(css(shipping_part)) == ["Have it shipped"] and tab.count(css("dialog")) == 0
+    ann.ask_to_ship(id)
+    tab.reload()
+
     park.set_ships(park.pine, false)
     tab.click("Change the address")
     tab.type("Name and address", "9 Oak Ave")
@@ -235,15 +240,18 @@ test "a ranger ships a find to the address on their screen, and that's final" wi
   })
 }
 
-test "an address that changes while a ranger confirms stops the shipping" with test_tabs {
+// The screen has either caught up by the time that they press, or not.
+test "an address that changes before a ranger has confirmed stops the shipping" with test_tabs {
+  (is_confirming, delay) = (each(true, false), each(0s, 5s))
   play(() => {
     park = shipping_park()
     (ann, _, id) = park.promised_find()
     ann.ask_to_ship(id)
     tab = park.rita.open_tab("/finds/{id}")
-    tab.click("Mark it shipped")
+    if is_confirming { tab.click("Mark it shipped") }
     ann.change_address(id, "9 Oak Ave")
-    wait(each(0s, 5s))
+    wait(delay)
+    if not is_confirming { tab.click("Mark it shipped") }
     tab.click("Yes, it's shipped")
     expect ann.outcomes() == [:approved] and tab.texts(css(".parcel dd")) == ["9 Oak Ave"]
 

@@ -26,6 +26,11 @@ class Client:
         self.cookie = reply.getheader("set-cookie", self.cookie).split(";")[0]
         return json.loads(body)
 
+    def decide(self, route, find, **arguments):
+        case = self.call("cases/one", id=find)
+        family_id = case["claimants"][0]["family_id"]
+        self.call(f"decisions/{route}", seen=case["version"], family_id=family_id, **arguments)
+
     # The quickest of several is the one that other programs disturbed least.
     def seconds_for(self, route, **arguments):
         times = []
@@ -73,7 +78,7 @@ def measure(find_count, is_largest):
 
     topics = ["color", "brand", "marking", "wear", "special"]
     with new_park() as (ranger, family):
-        camp = ranger.call("campgrounds/add", campground=dict(name="Pine Flat", pickup="Kiosk"))
+        camp = ranger.call("campgrounds/add", campground=dict(name="Pine Flat", pickup="Kiosk", ships=True))
         notice = dict(kind="toy", description="Stuffed rabbit", place="Site 14")
         notice.update(campground_id=camp, found_on="2020-02-28")
         posted = dict(notice=notice, withheld={topic: "Mia on the tag" for topic in topics})
@@ -105,6 +110,22 @@ def measure(find_count, is_largest):
         family.call("reports/close", id=report)
         assert len(family.call("claims/movable", report_id=other_report)) == find_count // 2
         times["claims/movable"] = family.seconds_for("claims/movable", report_id=other_report)
+
+        # The claims are sent again and approved, and half of those finds are to be shipped.
+        family.call("reports/reopen", id=report)
+        for find in finds[::2]:
+            family.call("claims/renew", find_id=find)
+        for find in finds[::2]:
+            ranger.decide("decide", find, ruling="approve")
+        for find in finds[::4]:
+            family.call("shipping/request", find_id=find, address=text("12 Elm St", 300))
+        for who, route, arguments in calls:
+            times[f"{route} with approvals"] = who.seconds_for(route, **arguments)
+
+        codes = {it["find_id"]: it["slip"]["code"] for it in family.call("searches/one", id=report)["claimed"]}
+        padding = " " * (100_000 if is_largest else 1)
+        ranger.decide("hand_over", finds[2], code=codes[finds[2]] + padding)
+        ranger.decide("ship", finds[0], tracking="1Z" * 20 + padding)
         return times
 
 
