@@ -1,18 +1,18 @@
 # Campground Lost and Found
 
-A family says what it lost, when it last had it and where it stayed. It gets a short list of finds that its trip could have left, and claims one by answering questions. Rangers post finds with a few details withheld, see how well each claim agrees, and decide. Families hear the news by email.
+A family says what it lost, when it last had it and where it stayed. It gets a short list of finds that its trip could have left, and claims one by answering questions. Rangers post finds with a few details withheld, see how well each claim agrees, and decide. An approved family gets a pickup code and two weeks to collect, or has the find shipped if its campground does that. Families hear the news by email.
 
     ADMIN_EMAIL=you@example.com ADMIN_PASSWORD=a-password stet run --watch
 
-Open http://127.0.0.1:8081 and sign in as that head ranger, to add campgrounds and invite rangers. Anyone who joins is a family. Head rangers can demote or disable each other. `stet run` prints the mail that it would send, and needs Node 22.15 or later.
+Open http://127.0.0.1:8081 and sign in as that head ranger, to add campgrounds, say which of them ship, and invite rangers. Anyone who joins is a family. Head rangers can demote or disable each other. `stet run` prints the mail that it would send, and needs Node 22.15 or later.
 
 NOTES.md has the rules. Start reading at src/state.stet (what's saved), src/access.stet (who sees what) and src/matching.stet (the short list). The page is in site/src/.
 
 ## Former rangers
-A ranger who is made a family can't claim the finds that were posted until then. **That can't cover anyone who stopped being a ranger before this release,** since changes of role weren't recorded. To cover them, make them a ranger and then a family again, which closes every find so far to them.
+A ranger who is made a family can't claim the finds that were posted until then. **That can't cover anyone who stopped being a ranger before the release that added this,** since changes of role weren't recorded. To cover them, make them a ranger and then a family again, which closes every find so far to them.
 
 ## When posting gets slow
-Posting a find holds up every other change while it works out whom to mail. That takes about 1.2 seconds for each million pairs of an open report that it fits and a shelved find of its kind, as with 200 reports and 5,000 finds. So it's noticeable from about half a million pairs, and at that rate it would pass a request's limit of ten seconds, and fail, at about eight million. Correcting a find does that work twice, and putting one back on the shelf does it once. Reports don't expire, and a disabled family's still cost time here, so retire old finds to keep it quick.
+Posting a find holds up every other change while it works out whom to mail. That takes about 1.2 seconds for each million pairs of an open report that it fits and a shelved find of its kind, as with 200 reports and 5,000 finds. So it's noticeable from about half a million pairs, and at that rate it would pass a request's limit of ten seconds, and fail, at about eight million. Correcting a find does that work twice, and putting one back on the shelf, as by an undo or a release, does it once. Reports don't expire, and a disabled family's still cost time here, so retire old finds to keep it quick.
 
 ## What agreement can't tell
 Agreement only compares words, so a ranger should read both texts before deciding. It doesn't know meanings: "medium" doesn't match "M", a true answer in fewer words is only Close, and guesses listed without "or" may still agree. Neighboring words can also spell another by chance, as "Rob in" does "Robin". Outside a number, it ignores the order of words and how often they come, so "K.J." agrees with "J.K.", and "Name, no sticker" with "No name, sticker".
@@ -29,8 +29,8 @@ Agreement only compares words, so a ranger should read both texts before decidin
 - A report offers to take over just those of its family's claims that are withdrawn under another report, for finds on the shelf that match it, and only while it's looking. A family's move is accepted just when it's offered, and leaves the claim open under that report. That it brings the new trip along is only tested.
 
 **Withheld details** (src/secrecy.stet)
-- Whatever the details are, a family gets the same reply or refusal from each of its 17 calls about reports, finds, claims, campgrounds and its own name, and the same things are saved. Joining, signing in and out, passwords and the signal that refreshes a screen aren't covered. A test checks that a family has no other calls.
-- Posting, correcting, retiring and deciding carry no detail into any other table.
+- Whatever the details are, a family gets the same reply or refusal from each of its 20 calls about reports, finds, claims, shipping, campgrounds and its own name, and the same things are saved. Joining, signing in and out, passwords and the signal that refreshes a screen aren't covered. A test checks that a family has no other calls.
+- Posting, correcting, retiring, deciding, handing over and shipping carry no detail into any other table.
 - The details make no difference to which families a find is news for, or to what a letter says, and the mail adds only a link to that. Queuing and addressing the letters is only tested.
 - Saved details can only be read for a ranger, and a claim's answers only for a ranger or the family that gave them. The rule that a move keeps them also compares them, and sends nothing.
 
@@ -41,19 +41,26 @@ Agreement only compares words, so a ranger should read both texts before decidin
 - A claim only moves if it's withdrawn and the find is on the shelf. Its trip only changes at a move, and only to that of the new report.
 - No answers are saved for a ranger, or for a find that was posted before their recorded moment of stopping.
 
+**Getting it home**
+- Three calls let a find leave, and each only while it's promised to that family. A handover on a code needs the code of the find's latest approval, if it has one. Without the code it needs a head ranger, and the history says so. Shipping needs the family's request to be the one that the ranger's screen showed, and leaves its address as it was. Comparing what's typed with the code is only tested, and so is that every change to a request makes a screen stale.
+- Each approval has a code for its family, and a deadline of the 14th day after, in UTC. Only a new approval changes either, and a new code differs from the find's last one. That codes are random is only tested.
+- Only the approved family gives, changes or cancels an address, and only until the find leaves. An undo or a release removes the request. A request is accepted just when the claim is approved, the campground ships and there's none already, and the address that's saved is the one that was given.
+- A claim only becomes "Not collected" if the find was promised to it, no shipping was requested, and its last day has ended everywhere. That's always more than 14 whole days after the approval. The hour at which a day has ended everywhere is only tested.
+- A code can only be read out for its own family's screens and letters, and only while the find is promised to that family. An address can only be read out for that family or a ranger. That a letter is addressed to the family that it was written for is only tested.
+
 **Agreement**
 - Each noted detail is compared with the answer to its own question. Fetching the right claim and find for that is only tested.
 - An answer that's the very same as the noted detail agrees, and a blank one is never "Agrees" or "Close".
 - An answer only gets "Agrees" if it has each word of the noted detail, other than little words and those that the public description spells, or if it's the whole detail letter for letter in another case or spacing. A word may be spaced another way, or differ by a plural or a slip of one letter.
 - That proof starts from the typed text, and shows that splitting it loses no word. It uses the code's own definitions of a letter, a possessive, a little word and a word that's long enough for a slip, so those are only tested. So is dropping case and accents.
 
-The proofs take Stet's store and sign-in on trust, say nothing of how long a reply takes, and don't cover the page. The rules about saved data cover each change, and not rows that an earlier release saved. Nothing can stop a ranger from hinting at a detail in the public description.
+The proofs take Stet's store and sign-in on trust, say nothing of how long a reply takes, and don't cover the page. The rules about saved data cover each change, and not rows that an earlier release saved. Nothing can stop a ranger from hinting at a detail in the public description or a tracking number.
 
 ## What's only checked as it runs
-Only a ranger can set someone else's name. A find is refused if its public text spells out a whole detail, in any spacing. Both are tested too.
+Only a ranger can set someone else's name. A find is refused if its public text spells out a whole detail, in any spacing, and so is a tracking number that does. These are tested too.
 
 ## What's only tested
-`stet test --scripts` covers the rest: lists of guesses, denials, whole numbers, added numbers, apostrophes, initials, symbols and the rest of the agreement score, that a proper ruling goes through, that the desk and the lists leave out paused claims and disabled families, that each letter is queued and sent, what the screens show, the rest of keeping one family's data from another, who may call what, calls that race, stale screens, lost replies and crashes. One scene goes from a posting to a handover in two worlds that differ only in the withheld details, and expects the same replies and mail in both. test/load.py, which needs Python 3, checks that the largest reports and thousands of claims don't slow the built server out of proportion.
+`stet test --scripts` covers the rest: lists of guesses, denials, whole numbers, added numbers, apostrophes, initials, symbols and the rest of the agreement score, that a proper ruling goes through, that the desk and the lists leave out paused claims and disabled families, that each letter and reminder is queued and sent, the order of the desk's lists and which finds it marks overdue, the form of a tracking number, that a handover in person ends a request, what the screens show, the rest of keeping one family's data from another, who may call what, calls that race, stale screens, lost replies and crashes. A plain model checks drawn sequences of approvals, handovers, shipping, releases and passing time. Approvals from before there were codes are tested on data that the earlier release saved, in src/before_codes/. One scene goes from a posting to a handover in two worlds that differ only in the withheld details, and expects the same replies and mail in both. test/load.py, which needs Python 3, checks that the largest reports and thousands of claims and approvals don't slow the built server out of proportion.
 
 ## Stet's parts
 The finds and the missing items are in extra/data_table, and the page uses the dialog, menus, relative_time, avatar and icons. A claim's answers are a plain list, since there are at most five in a fixed order, and so are the campgrounds and the starter's people. There are no toasts or tabs, as each save shows on a screen with its own address. There are no uploads, because a photo would give the withheld details away.
