@@ -328,14 +328,15 @@ pub fn parcel(db: State, staff: Staff, find_id: Str) -> Parcel? {
 
 // Rangers never see a code. They can only have one made, and ask whether a typed one is right.
 pub fn new_code(db: State, find_id: Str, family_id: Str, drawn: Draw) -> Private<Code> {
-  claim db.approvals.row(find_id) is none
-    or code_in(result) != db.approvals.row(find_id).map(it => code_in(it.code))
-
   Private(family_id, drawn.code_after(db.approvals.get(find_id).map(it => code_in(it.code))))
 }
 
 pub fn is_right_code(approved: Approval, typed: Str) -> Bool {
   code_in(approved.code).is_typed_as(typed)
+}
+
+pub spec fn have_same_code(first: Approval, second: Approval) -> Bool {
+  code_in(first.code) == code_in(second.code)
 }
 
 fn code_in(stored: Private<Code>) -> Code {

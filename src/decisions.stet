@@ -55,6 +55,12 @@ pub fn rule(staff: Staff, edit db: State, edit tx: Tx, decision: Decision) {
     }
   }
 
+  claim if succeeds
+      and decision.ruling is :approve
+      and (old db).approvals.row(find_id) is some(last) {
+    db.approvals.row(find_id) is some(latest) and not access.have_same_code(last, latest)
+  }
+
   Decision { seen, family_id, ruling, drawn } = decision
   id = seen.value.find_id
   (found, saved) = check_ruling(db, tx, staff, seen, family_id, ruling)

@@ -47,8 +47,9 @@ claim never uses access.own_parcel except [
   shipping.change_address,
 ]
 
-// A letter is only written to be mailed, and a code is only tried at a handover.
+// A letter is only written to be mailed, and a code is only compared at an approval or a handover.
 claim never uses news.write_letter except [news.send]
+claim never uses access.new_code except [decisions.rule]
 claim never uses access.is_right_code except [decisions.hand_over]
 
 // Nobody stops being a ranger without a record of it.

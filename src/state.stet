@@ -30,7 +30,6 @@ pub type State {
   pub claims: store.Table<ClaimKey, Claim, store.InMemory, ClaimIndexes> = store.Table(),
   pub statements: store.Table<ClaimKey, Private<Statement>> = store.Table(),
   pub events: store.Table<(Text, Text), Event> = store.Table(),  // by find and id
-  // by find
 
   // These two are by find.
   pub approvals: store.Table<Text, Approval, store.InMemory, ApprovalIndexes> = store.Table(),
