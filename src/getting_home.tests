@@ -50,7 +50,8 @@ test "of releasing an overdue find and asking to ship it, exactly one goes throu
   play(() => {
     park = shipping_park()
     (ann, _, id) = park.promised_find()
-    wait_until(17)
+    scenarios.move_clock(16 * 24h)  // Waiting that long would leave time for only a few orders.
+    wait(1m)
     racing = [
       park.rita.new_call(park.ruling(id, "ann", :release)),
       ann.client.new_call(Server.shipping.request(id, "12 Elm St")),
