@@ -119,6 +119,9 @@ pub fn changes_are_alike(
   second_reply = reply(() => second.make(user, now, change))
   prove identical(first_reply, second_reply)
   prove identical(first.db.reports, second.db.reports)
+  prove if change is :send_claim(_, _, _) { identical(first.db.claims, second.db.claims) }
+  prove if change is :move(_, _) { identical(first.db.claims, second.db.claims) }
+  prove if change is :renew(_) { identical(first.db.claims, second.db.claims) }
   prove identical(first.db.claims, second.db.claims)
   prove identical(first.db.statements, second.db.statements)
   is_saved_alike = differ_only_in_secrets(first.db, second.db)
