@@ -1,7 +1,7 @@
 # Notes
 
 ## Open questions
-- **Should wrong pickup codes be limited?** Today a wrong one changes nothing, so it isn't counted or recorded, and a ranger with a script could try them all.
+None.
 
 ## Rules that always hold
 Who may see and do what:
@@ -35,6 +35,11 @@ So that a find gets home:
 13. A find leaves only once, and only under its present approval: on its code if it has one, on a head ranger's recorded word, or to the address that the family last gave.
 14. A code is only shown to its family, and an address only to that family and rangers.
 15. A find is never released unless it's overdue.
+
+So that a ranger can look someone up:
+
+16. A find that's awaiting pickup or to be shipped is always found by its present code.
+17. A search changes nothing: the entries that it leaves keep their order, and the desk's three counts still cover everything.
 
 ## Other rules that a user would notice
 - Each account needs its own confirmed email address, and that's the only bar to a family opening a second.
@@ -70,7 +75,7 @@ So that a find gets home:
 
 ### Getting it home
 - Each approval draws a random six-digit code, different from that find's last one. The family gets it on its screen and in the approval letter, and may pass it to a friend. Someone who is made a ranger still sees their own, and can't hand that find over, ship it or release it.
-- To hand a find over, a ranger types the code, in any spacing. A wrong one is refused and changes nothing, even from a head ranger. A head ranger may hand over without a code, and the history says so.
+- To hand a find over, a ranger types the code, in any spacing. A wrong one is refused and changes nothing, even from a head ranger. Wrong ones aren't limited or recorded. A head ranger may hand over without a code, and the history says so.
 - The family is told to collect by the 14th day after the day of approval, in UTC. The find is overdue from noon UTC on the day after that, when the last day has ended everywhere on Earth, except while shipping is requested. Cancelling a request doesn't move the deadline. An overdue family can still collect or ask for shipping.
 - One reminder is mailed at noon UTC three days before the last day, if the find is then awaiting pickup. If the server is down at noon, it goes once the server is back. One that's held up is dropped if that approval has since ended, or shipping is now requested.
 - "Awaiting pickup" gives each deadline, earliest first, and marks the overdue. Of two with the same deadline, the find that was posted first leads.
@@ -82,3 +87,12 @@ So that a find gets home:
 - Shipping counts as a handover everywhere. The family is mailed, and sees "Shipped" with the address and any number, as do rangers. Shipping and releasing go into the history.
 - An undo, a release or a handover in person ends the code, the deadline and any request, whose address is no longer shown.
 - An approval from before there were codes has no code or deadline, so it's never overdue. It's listed first, and any ranger hands it over without a code. Its family may ask for shipping.
+
+### Searching the desk
+- Any ranger can type up to 100 characters in the desk's search box, and its three lists narrow as they type. A blank box lists everything, and otherwise a list with no match says "Nothing matches." The lists keep up with changes meanwhile.
+- Each word that's typed has to begin a word of the entry's family name, description, campground or spot, or be its code, in any order and whatever the case or accents. Addresses and other claimants' names aren't searched.
+- A spot is searched as the entry shows it, so "site 14" finds one that was posted as "14". Little words such as "the" count like any others.
+- Punctuation and symbols part words as a space does, and the s of a possessive is dropped. A search that isn't blank but has no letter or digit matches nothing.
+- A code only matches once all six digits are typed, in any spacing, alone or among other words. If its start were enough, a ranger could work it out a digit at a time, against rule 14.
+- A code that has ended finds nothing, and two finds with the same code are both listed.
+- A search may have a code in it, so it's kept out of the page's address and isn't stored on the device.
