@@ -8,9 +8,12 @@ const filler: List<Text> = [
 ]
 
 // Returns each word that carries meaning once, in the singular and without case or accents.
-pub fn key_words(text: Str) -> List<Text> {
+pub fn key_words(text: Str) -> List<Text> { stems(plain_words(text)) }
+
+// Returns every word in order, without case or accents.
+pub fn plain_words(text: Str) -> List<Text> {
   chars = plain_chars(text)
-  stems(spans(chars).map(span => text_of(chars[span.start..span.end])))
+  spans(chars).map(span => text_of(chars[span.start..span.end]))
 }
 
 pub fn stems(said: [Text]) -> List<Text> {

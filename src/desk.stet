@@ -12,6 +12,7 @@ import ./account
 import ./approval { Deadline }
 import ./cases
 import ./finds { ListedFind }
+import ./lookup { Lookup, Typed }
 import ./state { database, State }
 import ./trip
 
@@ -32,11 +33,29 @@ pub data Desk {
   missing_count: Int,
   returned_count: Int,
   has_campgrounds: Bool,
+  is_narrowed: Bool = false,  // by a search
 }
 
-export query today(request: http.Request, staff: Staff, now: Now) -> Desk {
+export query today(request: http.Request, staff: Staff, now: Now, search: Typed = "") -> Desk {
   accounts = database.members()
-  database.read(request, db => desk_of(db, accounts, staff, now))
+  database.read(request, db => narrowed(desk_of(db, accounts, staff, now), search))
+}
+
+fn narrowed(take whole: Desk, search: Str) -> Desk {
+  if search.is_blank() { return whole }
+  wanted = Lookup(search)
+  Desk {
+    ..whole,
+    to_decide: whole.to_decide.filter(it => is_match(it, wanted)),
+    to_hand_over: whole.to_hand_over.filter(it => is_match(it, wanted)),
+    to_ship: whole.to_ship.filter(it => is_match(it, wanted)),
+    is_narrowed: true,
+  }
+}
+
+fn is_match(chore: Chore, wanted: Lookup) -> Bool {
+  spot = place_text(chore.find.campground, chore.find.place)
+  wanted.matches("{chore.family} {chore.find.description} {spot}")
 }
 
 // Other things being equal, each list has the find that was posted first at the top.

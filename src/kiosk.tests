@@ -1,0 +1,89 @@
+// How a ranger looks someone up on the desk.
+import server/scenarios
+import ../share/details { Details }
+import ./account { joined_as }
+import ./desk
+import ./lookup { Typed }
+import ./main { play }
+import ./park { Family, Park, lost_toy, shipping_park, toy_at, wait_until }
+import ./finds
+
+with scenarios
+
+const stuffed = "Stuffed rabbit"
+const kite = "Kite"
+const train = "Wooden train"
+const rubber = "Rubber rabbit"
+
+data Claimed { family: Family, id: Text }
+data Kiosk { park: Park, ann: Claimed, jose: Claimed, di: Claimed }
+
+fn claimed_by(park: Park, login: Str, name: Str, posted: finds.Posting) -> Claimed {
+  family = Family.reporting(joined_as(login, name), lost_toy(posted.notice.campground_id))
+  id = park.post(posted)
+  family.send_claim(id)
+  Claimed { family, id }
+}
+
+// The ticket's four finds. The kite is posted first, so that the order of posting isn't the desk's.
+fn open_kiosk() -> Kiosk {
+  park = shipping_park()
+  jose =
+    claimed_by(park, "jose", "José Ortiz", toy_at(park.lake, description: kite, place: "Beach"))
+  ann = claimed_by(park, "ann", "Ann Lee", toy_at(park.pine, description: stuffed))
+  di = claimed_by(park, "di", "Di Lee", toy_at(park.pine, description: train, place: "Playground"))
+  _ = claimed_by(park, "cy", "Cy Adams", toy_at(park.lake, description: rubber, place: "Dock"))
+  Family.reporting(joined_as("bo", "Bo Chen"), lost_toy(park.pine)).send_claim(ann.id)
+  park.decide(ann.id, "Ann Lee", :approve)
+  wait_until(2)
+  park.decide(jose.id, "José Ortiz", :approve)
+  wait_until(3)
+  park.decide(di.id, "Di Lee", :approve)
+  di.family.ask_to_ship(di.id)
+  Kiosk { park, ann, jose, di }
+}
+
+// Gives what a search leaves of the three lists, one after another.
+fn left_by(park: Park, search: Str) -> List<Text> {
+  today = park.rita.send(Server.desk.today(search: Typed.of(search) else panic("it's too long")))
+  (today.to_decide + today.to_hand_over + today.to_ship).map(it => copy it.find.description)
+}
+
+test "each word has to begin one of the name, the description, the campground or the spot" {
+  play(() => {
+    park = open_kiosk().park
+    expect left_by(park, "") == [rubber, stuffed, kite, train]
+    expect left_by(park, "LEE") == [stuffed, train]
+    expect left_by(park, "lee rab") == [stuffed] and left_by(park, "rab lee") == [stuffed]
+    expect left_by(park, "jose") == [kite]
+    expect left_by(park, "mirror") == [rubber, kite]
+    expect left_by(park, "play") == [train]
+    for search in ["abbit", "chen", "elm", "lee kite", "?"] { expect left_by(park, search) == [] }
+
+    // Nor are the withheld details, the answers or an email address searched.
+    for search in ["lavender", "example"] { expect left_by(park, search) == [] }
+  })
+}
+
+test "a search goes by the name and the spot as the entry shows them" {
+  play(() => {
+    park = shipping_park()
+    (bo, ann, id) =
+      (park.family("bo"), park.family("ann"), park.post(toy_at(park.pine, place: "14")))
+    bo.send_claim(id, answers: Details { color: "Purple" })
+    ann.send_claim(id)
+    expect left_by(park, "ann site 14") == [stuffed] and left_by(park, "bo") == []
+    park.decide(id, "ann", :decline)
+    expect left_by(park, "bo") == [stuffed] and left_by(park, "ann") == []
+  })
+}
+
+test "only a ranger can search, and for up to 100 characters" {
+  play(() => {
+    Kiosk { park, ann, .. } = open_kiosk()
+    expect ann.family.client.send(Server.desk.today(search: "lee")) fails e and e.kind is :forbidden
+    expect left_by(park, "JOSÉ ".repeat(20)) == [kite]
+    too_long = park.rita.post("/_calls/desk/today", "\{\"search\":\"{"a".repeat(101)}\"}")
+    expect too_long.status() == 400 and too_long.contains("100 characters")
+  })
+}
