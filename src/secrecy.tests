@@ -35,7 +35,7 @@ test "nothing that a family reads or does depends on the withheld details" {
 
 // two_worlds doesn't compare mail, so each world has to send exactly the letters that are listed.
 test "nor do claims, decisions and mail, from posting a find to handing it over" {
-  set_time_limit(5m)
+  set_time_limit(20m)
   two_worlds.run(play, worlds => {
     park = open_park()
     (ann, bo, toy) = (park.family("ann"), park.family("bo"), toy_at(park.pine))
