@@ -137,6 +137,9 @@ a.card:hover { border-color: var(--primary) }
 }
 .claimant .row:not(:has(*)) { display: none }
 
+/* The desk's lists fade if they're still those of an earlier search, but not at each keystroke. */
+.columns[aria-busy=true] { opacity: 0.4; transition: opacity 0.2s 0.4s }
+
 .lead p { margin-block: 0 }
 .card details { border: 0 }
 .own-claim .spread > button { margin-top: 0.5rem }

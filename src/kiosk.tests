@@ -1,5 +1,6 @@
 // How a ranger looks someone up on the desk.
-import server/scenarios
+import test_tabs { BrowserTab, css }
+import server/scenarios { becomes_true }
 import ../share/details { Details }
 import ./account { joined_as }
 import ./desk
@@ -85,5 +86,72 @@ test "only a ranger can search, and for up to 100 characters" {
     expect left_by(park, "JOSÉ ".repeat(20)) == [kite]
     too_long = park.rita.post("/_calls/desk/today", "\{\"search\":\"{"a".repeat(101)}\"}")
     expect too_long.status() == 400 and too_long.contains("100 characters")
+  })
+}
+
+// ## The search box
+
+const box = css("input[type=search]")
+const no_match = "Nothing matches."
+
+// Gives what's under each of the three headings.
+fn lists(tab: BrowserTab) -> List<List<Text>> {
+  List.filled_by(3, i => tab.texts(css(".columns > :nth-child({i + 1}) :is(h3, .empty)")))
+}
+
+test "the lists narrow as a ranger types, and the counts stay" with test_tabs {
+  play(() => {
+    tab = open_kiosk().park.rita.open_tab("/")
+    everything: List<List<Text>> = [[rubber], [stuffed, kite], [train]]
+    tab.type(box, "   ")
+    expect lists(tab) == everything and tab.texts(css(".stats dd")) == ["1", "2", "0"]
+    tab.type(box, "rab")
+    expect lists(tab) == [[rubber], [stuffed], [no_match]]
+    expect tab.texts(css(".stats dd")) == ["1", "2", "0"] and tab.is_focused(box)
+    for search in ["abbit", "chen", "elm", "lee kite"] {
+      tab.type(box, search)
+      expect lists(tab) == [[no_match], [no_match], [no_match]]
+    }
+
+    tab.type(box, "")
+    expect lists(tab) == everything and tab.attribute(box, "maxlength") == "100"
+  })
+}
+
+test "an empty list only says that nothing matches during a search" with test_tabs {
+  play(() => {
+    tab = shipping_park().rita.open_tab("/")
+    tab.type(box, "lee")
+    expect lists(tab) == [[no_match], [no_match], [no_match]]
+    tab.type(box, " ")
+    expect lists(tab) == [
+      ["No claims are waiting."],
+      ["Nothing is waiting to be collected."],
+      ["Nothing is waiting to be shipped."],
+    ]
+  })
+}
+
+test "the lists keep up with changes during a search" with test_tabs {
+  play(() => {
+    Kiosk { park, di, .. } = open_kiosk()
+    tab = park.rita.open_tab("/")
+    tab.type(box, "lee")
+    expect lists(tab) == [[no_match], [stuffed], [train]]
+    di.family.cancel_shipping(di.id)
+    expect becomes_true(3s, () => lists(tab) == [[no_match], [stuffed, train], [no_match]])
+    expect tab.value(box) == "lee"
+  })
+}
+
+test "the lists are marked as out of date until a search is answered" with test_tabs {
+  play(() => {
+    (tab, stale) = (open_kiosk().park.rita.open_tab("/"), css(".columns[aria-busy=true]"))
+    tab.set_network(:offline)
+    tab.type(box, "kite")
+    expect tab.count(stale) == 1 and lists(tab) == [[rubber], [stuffed, kite], [train]]
+    tab.set_network(:ok)
+    expect becomes_true(10s, () => lists(tab) == [[no_match], [kite], [no_match]])
+    expect tab.count(stale) == 0 and tab.value(box) == "kite"
   })
 }
