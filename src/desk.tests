@@ -87,3 +87,13 @@ test "each role is offered its own screens and buttons" with test_tabs {
     }
   })
 }
+
+test "the first link in the bar leads back to the first screen" with test_tabs {
+  play(() => {
+    for (client, link) in [(open_park().rita, "Desk"), (joined("ann"), "Our items")] {
+      tab = client.open_tab("/account")
+      tab.click(link)
+      expect tab.address() == "/" and tab.texts(css("nav [aria-current]")) == [link]
+    }
+  })
+}

@@ -35,7 +35,11 @@ pub view Shell(children: view()) in Layout {
 }
 
 view NavLink(section: Str, icon: icons.Drawing, children: view()) {
-  <a href="/{section}" aria-current={if (router.segments().first() else "") == section { "page" }}>
+  // A hole in an address can't be empty.
+  <a
+    href={if section == "" { "/" } else { "/{section}" }}
+    aria-current={if (router.segments().first() else "") == section { "page" }}
+  >
     <Icon name={icon}/>
     children()
   </a>
