@@ -335,6 +335,11 @@ pub fn is_right_code(approved: Approval, typed: Str) -> Bool {
   code_in(approved.code).is_typed_as(typed)
 }
 
+// A code that has ended is no longer the find's.
+pub fn is_present_code(db: State, find_id: Str, typed: Str) -> Bool {
+  present_approval(db, find_id) is some(approved) and is_right_code(approved, typed)
+}
+
 pub spec fn have_same_code(first: Approval, second: Approval) -> Bool {
   code_in(first.code) == code_in(second.code)
 }

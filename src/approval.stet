@@ -5,6 +5,7 @@ import server/private_rows { Private }
 import server/store
 import ../share/words
 
+pub const code_length = 6
 pub const code_count = 1_000_000
 
 pub data Code { number: Int } where 0 <= number < code_count
@@ -47,7 +48,7 @@ pub proof fn nobody_is_rushed(approved_at: Moment, now: Moment) {
   claim now.ms() - approved_at.ms() > 14 * 24 * 60 * 60 * 1000
 }
 
-pub fn Code.digits(self) -> Text { @number.zero_pad(6) }
+pub fn Code.digits(self) -> Text { @number.zero_pad(code_length) }
 
 pub fn Code.is_typed_as(self, typed: Str) -> Bool { words.without_spaces(typed) == @digits() }
 

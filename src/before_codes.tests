@@ -54,6 +54,10 @@ test "an old approval has no code or deadline, is listed first, and is handed ov
     tab = park.rita.open_tab("/")
     expect tab.texts(css(".chore h3, .deadline > *"))
       == ["Stuffed rabbit", "Train", "Collect by Mon, Mar 15, 2027", "Overdue"]
+    tab.type(css("input[type=search]"), "ann")
+    expect tab.texts(css(".chore h3")) == ["Stuffed rabbit"]
+    tab.type(css("input[type=search]"), "000000")
+    expect tab.count(css(".chore")) == 0
     tab.visit("/finds/{id}")
     tab.click("Hand it over: ann")
     tab.click("Yes, they have it")

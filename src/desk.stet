@@ -38,24 +38,25 @@ pub data Desk {
 
 export query today(request: http.Request, staff: Staff, now: Now, search: Typed = "") -> Desk {
   accounts = database.members()
-  database.read(request, db => narrowed(desk_of(db, accounts, staff, now), search))
+  database.read(request, db => narrowed(db, desk_of(db, accounts, staff, now), search))
 }
 
-fn narrowed(take whole: Desk, search: Str) -> Desk {
+fn narrowed(db: State, take whole: Desk, search: Str) -> Desk {
   if search.is_blank() { return whole }
   wanted = Lookup(search)
   Desk {
     ..whole,
-    to_decide: whole.to_decide.filter(it => is_match(it, wanted)),
-    to_hand_over: whole.to_hand_over.filter(it => is_match(it, wanted)),
-    to_ship: whole.to_ship.filter(it => is_match(it, wanted)),
+    to_decide: whole.to_decide.filter(it => is_match(db, it, wanted)),
+    to_hand_over: whole.to_hand_over.filter(it => is_match(db, it, wanted)),
+    to_ship: whole.to_ship.filter(it => is_match(db, it, wanted)),
     is_narrowed: true,
   }
 }
 
-fn is_match(chore: Chore, wanted: Lookup) -> Bool {
+fn is_match(db: State, chore: Chore, wanted: Lookup) -> Bool {
   spot = place_text(chore.find.campground, chore.find.place)
-  wanted.matches("{chore.family} {chore.find.description} {spot}")
+  shown = "{chore.family} {chore.find.description} {spot}"
+  wanted.matches(shown, typed => access.is_present_code(db, chore.find.id, typed))
 }
 
 // Other things being equal, each list has the find that was posted first at the top.

@@ -1,4 +1,5 @@
 import test_tabs { css }
+import server/private_rows { Private }
 import server/scenarios
 import ../share/details
 import ./account { joined, signed_in }
@@ -6,6 +7,7 @@ import ./main { play }
 import ./park { feb, lost_toy, open_park, stay_at, toy_at }
 import ./report { Loss }
 import ./reports
+import ./find
 
 with scenarios
 
@@ -96,4 +98,38 @@ test "the first link in the bar leads back to the first screen" with test_tabs {
       expect tab.address() == "/" and tab.texts(css("nav [aria-current]")) == [link]
     }
   })
+}
+
+// Codes are random, so a scene can't give two finds the same one.
+test "finds that have the same code are all listed" {
+  var db = State {}, all = List<Chore>()
+  for (id, number) in [("a", 4_207), ("b", 4_208), ("c", 4_207), ("d", 4_207)] {
+    code = Private("ann", approval.Code { number })
+    db.finds.put(id, find.Find { notice: toy_at("pine").notice, status: :promised("ann") })
+    db.approvals.put(id, approval.Approval { code, collect_by: feb(28) })
+    listed = ListedFind {
+      id,
+      description: "Kite",
+      kind: :toy,
+      campground: "Pine Flat",
+      place: "",
+      found_on: feb(1),
+      stage: :promised,
+    }
+
+    all.push(Chore { find: listed, family: "Ann", percent: 0, rival_count: 0, deadline: none })
+  }
+
+  whole = Desk {
+    to_decide: [],
+    to_hand_over: all[..3],
+    to_ship: all[3..],
+    shelf_count: 0,
+    missing_count: 0,
+    returned_count: 0,
+    has_campgrounds: true,
+  }
+
+  left = narrowed(db, whole, "004207")
+  expect left.to_hand_over == [all[0], all[2]] and left.to_ship == [all[3]]
 }

@@ -1,12 +1,12 @@
 // How a ranger looks someone up on the desk.
 import test_tabs { BrowserTab, css }
-import server/scenarios { becomes_true }
+import server/scenarios { becomes_true, checkpoint, kill, start }
 import ../share/details { Details }
 import ./account { joined_as }
 import ./desk
 import ./lookup { Typed }
 import ./main { play }
-import ./park { Family, Park, lost_toy, shipping_park, toy_at, wait_until }
+import ./park { Family, Park, code_shown, lost_toy, shipping_park, toy_at, wait_until }
 import ./finds
 
 with scenarios
@@ -25,6 +25,8 @@ fn claimed_by(park: Park, login: Str, name: Str, posted: finds.Posting) -> Claim
   family.send_claim(id)
   Claimed { family, id }
 }
+
+fn Claimed.code(self) -> Text { code_shown(@family.client, @id) }
 
 // The ticket's four finds. The kite is posted first, so that the order of posting isn't the desk's.
 fn open_kiosk() -> Kiosk {
@@ -89,6 +91,38 @@ test "only a ranger can search, and for up to 100 characters" {
   })
 }
 
+// ## Codes
+
+test "a whole code leaves its find, and no reply or log gives one away" {
+  play(() => {
+    Kiosk { park, ann, jose, di } = open_kiosk()
+    (code, since) = (ann.code(), checkpoint())
+    codes: List<Text> = [code, jose.code(), di.code(), "987654"]
+    expect Set.of(codes).size == 4
+    expect codes.map(it => left_by(park, it)) == [[stuffed], [kite], [train], []]
+    spaced = "{code[..3]} {code[3..]}"
+    expect left_by(park, spaced) == [stuffed] and left_by(park, "lee {spaced} 14") == [stuffed]
+    expect left_by(park, "{code} kite") == [] and left_by(park, code[..5]) == []
+    reply = park.rita.post_call(Server.desk.today(search: "lee"))
+    expect not codes.any(it => reply.contains(it)) and since.places_reached(code) == []
+  })
+}
+
+test "a code ends with its approval, and the next one is found after a restart too" {
+  play(() => {
+    Kiosk { park, jose, .. } = open_kiosk()
+    first = jose.code()
+    park.decide(jose.id, "José Ortiz", :undo_approval)
+    expect left_by(park, "kite") == [kite] and left_by(park, first) == []
+    park.decide(jose.id, "José Ortiz", :approve)
+    second = jose.code()
+    expect left_by(park, first) == [] and left_by(park, second) == [kite]
+    kill()
+    start([])
+    expect left_by(park, first) == [] and left_by(park, second) == [kite]
+  })
+}
+
 // ## The search box
 
 const box = css("input[type=search]")
@@ -115,6 +149,28 @@ test "the lists narrow as a ranger types, and the counts stay" with test_tabs {
 
     tab.type(box, "")
     expect lists(tab) == everything and tab.attribute(box, "maxlength") == "100"
+  })
+}
+
+test "a ranger finds a code's entry, and hands the find over on that code" with test_tabs {
+  play(() => {
+    Kiosk { park, ann, .. } = open_kiosk()
+    (tab, code) = (park.rita.open_tab("/"), ann.code())
+    tab.type(box, code)
+    expect lists(tab) == [[no_match], [stuffed], [no_match]] and tab.address() == "/"
+    tab.click(css(".chore"))
+    expect tab.address() == "/finds/{ann.id}"
+    tab.click("Hand it over: Ann Lee")
+    tab.type("Pickup code", code)
+    tab.click("Yes, they have it")
+    expect ann.family.outcomes() == [:collected]
+    tab.click("Desk")
+    tab.type(box, code)
+    expect lists(tab) == [[no_match], [no_match], [no_match]]
+
+    // It wasn't stored on the device.
+    tab.reload()
+    expect tab.value(box) == "" and not tab.screen().contains(code)
   })
 }
 

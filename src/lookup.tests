@@ -1,4 +1,9 @@
-fn is_match(typed: Str, shown: Str) -> Bool { Lookup(typed).matches(shown) }
+import ./approval { Code }
+
+// The entry's code is 004207.
+fn is_match(typed: Str, shown: Str) -> Bool {
+  Lookup(typed).matches(shown, it => Code { number: 4_207 }.is_typed_as(it))
+}
 
 test is_match {
   "rab", "Stuffed rabbit"                => true
@@ -23,4 +28,34 @@ test is_match {
   "s", "Mia’s hat"                       => false
   "salt & pep", "Salt & pepper"          => true
   ".*", "Stuffed rabbit"                 => false
+}
+
+const entry = "Ann Lee Stuffed rabbit Pine Flat, Site 14"
+
+test "a whole code matches in any spacing, alone or among other words" {
+  gaps = each(0..32)
+  space = each(" ", "\u{a0} ", "\u{200b}")
+  spaced =
+    List.filled_by(6, at => "{"004207"[at..at + 1]}{space.repeat((gaps >> at) & 1)}").join("")
+  for typed in [spaced, "lee {spaced}", " {spaced} rab", "1 {spaced} 14", "{spaced}, {spaced}"] {
+    expect is_match(typed, entry)
+  }
+
+  for typed in ["kite {spaced}", "{spaced} 7", "0 {spaced}", "{spaced}0", "lee{spaced}"] {
+    expect not is_match(typed, entry)
+  }
+}
+
+test "nothing less than the whole code matches" {
+  for start in 0..6 {
+    for end in start + 1..=6 {
+      part = "004207"[start..end]
+      expect is_match(part, entry) == (part.size == 6)
+      expect is_match("lee {part}", entry) == (part.size == 6)
+    }
+  }
+
+  for typed in ["207 004", "004 lee 207", "004208", "004207 004208"] {
+    expect not is_match(typed, entry)
+  }
 }

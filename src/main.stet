@@ -16,6 +16,7 @@ import server/saved_state
 import ./access
 import ./claims
 import ./decisions
+import ./desk
 import ./news
 import ./people
 import ./routes
@@ -47,10 +48,12 @@ claim never uses access.own_parcel except [
   shipping.change_address,
 ]
 
-// A letter is only written to be mailed, and a code is only compared at an approval or a handover.
+// A letter is only written to be mailed, and a code is only compared at an approval, at a handover
+// or in a search of the desk.
 claim never uses news.write_letter except [news.send]
 claim never uses access.new_code except [decisions.rule]
-claim never uses access.is_right_code except [decisions.hand_over]
+claim never uses access.is_right_code except [access.is_present_code, decisions.hand_over]
+claim never uses access.is_present_code except [desk.today]
 
 // Nobody stops being a ranger without a record of it.
 claim never uses members.set_role except [people.give_role]
