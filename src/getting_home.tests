@@ -187,7 +187,7 @@ fn take_action(park: Park, id: Str, name: Str, family: Family, action: Action, c
 // Few drawn scenes would get near the deadline by themselves, so each begins some days in.
 type Day = Int where 1 <= it <= 17
 
-test "handovers, shipping, releases and reminders follow a plain model" (
+test "handovers, shipping, releases, reminders and searches by code follow a plain model" (
   first_day: Day,
   steps: List<Step>,
 ) {
@@ -229,6 +229,12 @@ test "handovers, shipping, releases and reminders follow a plain model" (
       expect today.to_ship.is_empty() == (model.address is none or model.has_left)
       expect (today.returned_count == 1) == model.has_left
       expect park.case(id).parcel?.address == model.address
+      for code in codes[max(1, codes.size - 2)..] {
+        left = park.rita.send(Server.desk.today(search: code))
+        is_present = code == codes.last() and model.holder != "" and not model.has_left
+        expect left.to_hand_over + left.to_ship + left.to_decide
+          == if is_present { today.to_hand_over + today.to_ship } else { [] }
+      }
     }
   })
 }

@@ -59,3 +59,48 @@ test "nothing less than the whole code matches" {
     expect not is_match(typed, entry)
   }
 }
+
+// ## A plain model
+
+// What's typed or shown, and the same without case or accents. Pieces of the code can also be
+// words.
+table Piece | text: Str | plain: Str {
+  jo        | "Jo"      | "jo"
+  jose      | "JOSÉ"    | "jose"
+  ose       | "öse"     | "ose"
+  zero      | "0"       | "0"
+  start     | "004"     | "004"
+  middle    | "420"     | "420"
+  end       | "207"     | "207"
+  seven     | "7"       | "7"
+  the_code  | "004207"  | "004207"
+  long_code | "0042070" | "0042070"
+}
+
+type Pieces = List<Piece> where it.size <= 6
+
+fn is_in_a_code(typed: [Piece], at: Int) -> Bool {
+  for start in 0..=at {
+    for end in at + 1..=typed.size {
+      if typed[start..end].map(it => it.plain).join("") == "004207" { return true }
+    }
+  }
+
+  false
+}
+
+test "a search follows a plain model" (first: Piece, rest: Pieces, shown: Pieces) {
+  typed = [first] + rest
+  var is_expected = true
+  for at, piece in typed {
+    begins_a_word = shown.any(it => it.plain.starts_with(piece.plain))
+    if not begins_a_word and not is_in_a_code(typed, at) { is_expected = false }
+  }
+
+  expect is_match(typed.map(it => it.text).join(" "), shown.map(it => it.text).join("-"))
+    == is_expected
+}
+
+test "any text with a word in it finds itself" (text: Text) {
+  expect is_match(text, "Ann {text} Pine Flat") == not words.plain_words(text).is_empty()
+}

@@ -123,6 +123,13 @@ def measure(find_count, is_largest):
             times[f"{route} with approvals"] = who.seconds_for(route, **arguments)
 
         codes = {it["find_id"]: it["slip"]["code"] for it in family.call("searches/one", id=report)["claimed"]}
+
+        # Every word of the longest search has to be tried on every entry.
+        search = " ".join("r" * 47) + " " + codes[finds[2]] if is_largest else codes[finds[2]]
+        left = ranger.call("desk/today", search=search)["to_hand_over"]
+        assert finds[2] in [it["find"]["id"] for it in left]
+        times["desk/today with a search"] = ranger.seconds_for("desk/today", search=search)
+
         padding = " " * (100_000 if is_largest else 1)
         ranger.decide("hand_over", finds[2], code=codes[finds[2]] + padding)
         ranger.decide("ship", finds[0], tracking="1Z" * 20 + padding)
