@@ -5,6 +5,7 @@ import server/backend { Staff, User }
 import server/members { Members }
 import server/private_rows { Private }
 import ../share/details { Details }
+import ../share/words
 import ./approval { Approval, Code, Deadline, Draw, Slip }
 import ./campground { Campground }
 import ./family_claim { Absence, Claim, ClaimKey, Outcome, Statement }
@@ -337,6 +338,11 @@ pub fn is_right_code(approved: Approval, typed: Str) -> Bool {
 
 // A code that has ended is no longer the find's.
 pub fn is_present_code(db: State, find_id: Str, typed: Str) -> Bool {
+  claim result
+    == (db.finds.row(find_id)?.status is some(:promised(_))
+      and db.approvals.row(find_id) is some(latest)
+      and code_in(latest.code).digits() == words.without_spaces(typed))
+
   present_approval(db, find_id) is some(approved) and is_right_code(approved, typed)
 }
 

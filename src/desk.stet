@@ -7,6 +7,7 @@ import server/http
 import server/members { Members }
 import ../share/kinds { Kind }
 import ../share/places { place_text }
+import ../share/words
 import ./access
 import ./account
 import ./approval { Deadline }
@@ -38,10 +39,37 @@ pub data Desk {
 
 export query today(request: http.Request, staff: Staff, now: Now, search: Typed = "") -> Desk {
   accounts = database.members()
-  database.read(request, db => narrowed(db, desk_of(db, accounts, staff, now), search))
+  database.read(request, db => searched(db, accounts, staff, now, search))
+}
+
+fn searched(db: State, accounts: Members, staff: Staff, now: Moment, search: Str) -> Desk {
+  // A find is listed if the search is the code that its family is shown, in any spacing.
+  claim every find_id: Text {
+    every family_id: Text {
+      if succeeds
+          and access.own_slip(db, family_id, find_id)?.code == words.without_spaces(search) {
+        is_on_its_way(result, find_id)
+      }
+    }
+  }
+
+  narrowed(db, desk_of(db, accounts, staff, now), search)
 }
 
 fn narrowed(db: State, take whole: Desk, search: Str) -> Desk {
+  claim keeps_order(result.to_decide, whole.to_decide)
+    and keeps_order(result.to_hand_over, whole.to_hand_over)
+    and keeps_order(result.to_ship, whole.to_ship)
+  claim result.shelf_count == whole.shelf_count
+    and result.missing_count == whole.missing_count
+    and result.returned_count == whole.returned_count
+  claim if search.is_blank() { result == whole }
+  claim every find_id: Text {
+    if is_on_its_way(whole, find_id) and access.is_present_code(db, find_id, search) {
+      is_on_its_way(result, find_id)
+    }
+  }
+
   if search.is_blank() { return whole }
   wanted = Lookup(search)
   Desk {
@@ -53,6 +81,14 @@ fn narrowed(db: State, take whole: Desk, search: Str) -> Desk {
   }
 }
 
+spec fn keeps_order(left: [Chore], all: [Chore]) -> Bool { left == all.filter(it => left.has(it)) }
+
+// It's under "Awaiting pickup" or "To ship".
+spec fn is_on_its_way(shown: Desk, find_id: Text) -> Bool {
+  (any it in shown.to_hand_over { it.find.id == find_id })
+    or (any it in shown.to_ship { it.find.id == find_id })
+}
+
 fn is_match(db: State, chore: Chore, wanted: Lookup) -> Bool {
   spot = place_text(chore.find.campground, chore.find.place)
   shown = "{chore.family} {chore.find.description} {spot}"
@@ -61,8 +97,20 @@ fn is_match(db: State, chore: Chore, wanted: Lookup) -> Bool {
 
 // Other things being equal, each list has the find that was posted first at the top.
 fn desk_of(db: State, accounts: Members, staff: Staff, now: Moment) -> Desk {
+  claim every find_id: Text {
+    if succeeds and db.finds.row(find_id)?.status is some(:promised(_)) {
+      is_on_its_way(result, find_id)
+    }
+  }
+
   all = access.all_finds(db, staff)
     .map(((id, saved)) => finds.listed(db, accounts, staff, id, saved))
+  prove every find_id: Text {
+    if db.finds.row(find_id)?.status is some(:promised(_)) {
+      any it in all { it.id == find_id and it.stage is :promised | :to_ship }
+    }
+  }
+
   Desk {
     to_decide: chores(db, accounts, staff, now, all.filter(it => it.stage is :claimed)),
     to_hand_over: chores(db, accounts, staff, now, all.filter(it => it.stage is :promised))
@@ -92,6 +140,12 @@ fn chores(
   now: Moment,
   claimed: [ListedFind],
 ) -> List<Chore> {
+  claim if succeeds {
+    every listed in claimed {
+      any it in result { it.find.id == listed.id }
+    }
+  }
+
   claimed.map(listed => {
     running =
       cases.ranking(db, accounts, staff, listed.id).filter(it => it.outcome is :waiting | :approved)

@@ -66,7 +66,11 @@ pub view RangerDesk() {
 view ChoreList(heading: Str, chores: List<Chore>, empty: Str, is_narrowed: Bool) {
   <section class="stack">
     <h2>{heading}</h2>
-    if chores.is_empty() { <p class="empty">if is_narrowed { "Nothing matches." } else { {empty} }</p> }
+    if chores.is_empty() {
+      <p class="empty">
+        if is_narrowed { "Nothing matches." } else { {empty} }
+      </p>
+    }
     for chore in chores key chore.find.id {
       <a class="card lead chore" href="/finds/{chore.find.id}">
         <KindTile kind={chore.find.kind}/>
