@@ -1,6 +1,6 @@
 # Campground Lost and Found
 
-A family says what it lost, when it last had it and where it stayed. It gets a short list of finds that its trip could have left, and claims one by answering questions. Rangers post finds with a few details withheld, see how well each claim agrees, and decide. An approved family gets a pickup code and two weeks to collect, or has the find shipped if its campground does that. Families hear the news by email.
+A family says what it lost, when it last had it and where it stayed. It gets a short list of finds that its trip could have left, and claims one by answering questions. Rangers post finds with a few details withheld, see how well each claim agrees, and decide. An approved family gets a pickup code and two weeks to collect, or has the find shipped if its campground does that. Families hear the news by email. At the kiosk, a ranger looks someone up on the desk by name, find, place or code.
 
     ADMIN_EMAIL=you@example.com ADMIN_PASSWORD=a-password stet run --watch
 
@@ -10,6 +10,9 @@ NOTES.md has the rules. Start reading at src/state.stet (what's saved), src/acce
 
 ## Former rangers
 A ranger who is made a family can't claim the finds that were posted until then. **That can't cover anyone who stopped being a ranger before the release that added this,** since changes of role weren't recorded. To cover them, make them a ranger and then a family again, which closes every find so far to them.
+
+## What a pickup code doesn't stop
+**Wrong codes at a handover aren't limited or recorded,** since a ranger already has the find in hand. So a code checks the person who comes to collect, but a ranger with a script could try them all. The same goes for the desk's search, which tries a code against every entry at once. It only matches a whole code, so that one can't be worked out a digit at a time.
 
 ## When posting gets slow
 Posting a find holds up every other change while it works out whom to mail. That takes about 1.2 seconds for each million pairs of an open report that it fits and a shelved find of its kind, as with 200 reports and 5,000 finds. So it's noticeable from about half a million pairs, and at that rate it would pass a request's limit of ten seconds, and fail, at about eight million. Correcting a find does that work twice, and putting one back on the shelf, as by an undo or a release, does it once. Reports don't expire, and a disabled family's still cost time here, so retire old finds to keep it quick.
@@ -48,6 +51,11 @@ Agreement only compares words, so a ranger should read both texts before decidin
 - A claim only becomes "Not collected" if the find was promised to it, no shipping was requested, and its last day has ended everywhere. That's always more than 14 whole days after the approval. The hour at which a day has ended everywhere is only tested.
 - A code can only be read out for its own family's screens and letters, and only while the find is promised to that family. An address can only be read out for that family or a ranger. That a letter is addressed to the family that it was written for is only tested.
 
+**Searching the desk**
+- A find that's awaiting pickup or to be shipped is under one of those two headings whenever the search is the code that its family is shown, in any spacing. Dropping the spaces is only tested.
+- The entries that a search leaves are unchanged and in the same order, and the three counts are the same. A blank search leaves everything.
+- A search can only ask whether some text is the whole of a find's code, and the answer is no unless the find is still promised. Matching words, picking a code out from among them, and leaving out the entries that don't match are only tested.
+
 **Agreement**
 - Each noted detail is compared with the answer to its own question. Fetching the right claim and find for that is only tested.
 - An answer that's the very same as the noted detail agrees, and a blank one is never "Agrees" or "Close".
@@ -60,10 +68,10 @@ The proofs take Stet's store and sign-in on trust, say nothing of how long a rep
 Only a ranger can set someone else's name. A find is refused if its public text spells out a whole detail, in any spacing, and so is a tracking number that does. These are tested too.
 
 ## What's only tested
-`stet test --scripts` covers the rest: lists of guesses, denials, whole numbers, added numbers, apostrophes, initials, symbols and the rest of the agreement score, that a proper ruling goes through, that the desk and the lists leave out paused claims and disabled families, that each letter and reminder is queued and sent, the order of the desk's lists and which finds it marks overdue, the form of a tracking number, that a handover in person ends a request, what the screens show, the rest of keeping one family's data from another, who may call what, calls that race, stale screens, lost replies and crashes. A plain model checks drawn sequences of approvals, handovers, shipping, releases and passing time. Approvals from before there were codes are tested on data that the earlier release saved, in src/before_codes/. One scene goes from a posting to a handover in two worlds that differ only in the withheld details, and expects the same replies and mail in both. test/load.py, which needs Python 3, checks that the largest reports and thousands of claims and approvals don't slow the built server out of proportion.
+`stet test --scripts` covers the rest: lists of guesses, denials, whole numbers, added numbers, apostrophes, initials, symbols and the rest of the agreement score, that a proper ruling goes through, that the desk and the lists leave out paused claims and disabled families, that each letter and reminder is queued and sent, the order of the desk's lists and which finds it marks overdue, the form of a tracking number, that a handover in person ends a request, what the screens show, the rest of keeping one family's data from another, who may call what, calls that race, stale screens, lost replies and crashes. A plain model checks drawn sequences of approvals, handovers, shipping, releases and passing time, and what a search by code finds after each. Another checks searches of several words. Approvals from before there were codes are tested on data that the earlier release saved, in src/before_codes/. One scene goes from a posting to a handover in two worlds that differ only in the withheld details, and expects the same replies and mail in both. test/load.py, which needs Python 3, checks that the largest reports, the longest search and thousands of claims and approvals don't slow the built server out of proportion.
 
 ## Stet's parts
-The finds and the missing items are in extra/data_table, and the page uses the dialog, menus, relative_time, avatar and icons. A claim's answers are a plain list, since there are at most five in a fixed order, and so are the campgrounds and the starter's people. There are no toasts or tabs, as each save shows on a screen with its own address. There are no uploads, because a photo would give the withheld details away.
+The finds and the missing items are in extra/data_table, and the page uses the dialog, menus, relative_time, avatar and icons. A claim's answers are a plain list, since there are at most five in a fixed order, and so are the campgrounds and the starter's people. The desk's search is a plain field: a combobox picks one option from a list of its own, and data_table's box searches rows that the page has, which can't include codes. There are no toasts or tabs, as each save shows on a screen with its own address. There are no uploads, because a photo would give the withheld details away.
 
 ## Putting it online
 Stet's pages are experimental, and `stet doc KNOWN.pages` lists their known bugs.
