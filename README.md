@@ -15,57 +15,62 @@ A ranger who is made a family can't claim the finds that were posted until then.
 **Wrong codes at a handover aren't limited or recorded,** since a ranger already has the find in hand. So a code checks the person who comes to collect, but a ranger with a script could try them all. The same goes for the desk's search, which tries a code against every entry at once. It only matches a whole code, so that one can't be worked out a digit at a time.
 
 ## When posting gets slow
-Posting a find holds up every other change while it works out whom to mail. That takes about 1.2 seconds for each million pairs of an open report that it fits and a shelved find of its kind, as with 200 reports and 5,000 finds. So it's noticeable from about half a million pairs, and at that rate it would pass a request's limit of ten seconds, and fail, at about eight million. Correcting a find does that work twice, and putting one back on the shelf, as by an undo or a release, does it once. Reports don't expire, and a disabled family's still cost time here, so retire old finds to keep it quick.
+Posting a find holds up every other change while it works out whom to mail. That takes 1 to 3 seconds for each million pairs of an open report that it fits and a shelved find of its kind, as with 200 reports and 5,000 finds. So it's noticeable from about half a million pairs, and from about three million it can pass a request's limit of ten seconds, and fail. Correcting a find does that work twice, and putting one back on the shelf, as by an undo or a release, does it once. Reports don't expire, and a disabled family's still cost time here, so retire old finds to keep it quick.
 
 ## What agreement can't tell
 Agreement only compares words, so a ranger should read both texts before deciding. It doesn't know meanings: "medium" doesn't match "M", a true answer in fewer words is only Close, and guesses listed without "or" may still agree. Neighboring words can also spell another by chance, as "Rob in" does "Robin". Outside a number, it ignores the order of words and how often they come, so "K.J." agrees with "J.K.", and "Name, no sticker" with "No name, sticker".
 
 ## What's proved
-`stet prove` shows these for every input.
+`stet prove` shows these for every input. They're about the server, and what the page draws is only tested.
 
 **Suggestions**
-- No short list, claim form or letter suggests an item that was found before the day on which that report says the family last had theirs, and no new claim can be for one. A letter goes by the dates as they are when it's written. News of a claim that was already made is still sent, and only with a link to the report that has it.
+- No short list, claim form or letter suggests an item that was found before the report's "last had" day, and no new claim can be for one. A letter goes by the dates as they are when it's written. If a date is corrected after a family has claimed, a letter may still give news of that claim.
+- A letter about a claim links to the report that has it.
 - The matching rule never rules out an item of the right kind that was dropped during a listed stay, no earlier than they say they last had it, and then found at that campground.
 - While a family is looking, every find on the shelf that matches is on its short list, unless the family has claimed it or set it aside, it was posted before they last stopped being a ranger, or five others are at least as likely. The likeliest come first. Working out the clues that they're ranked by (shared words, the same site and the days since leaving) is only tested.
 - A family's first screen has all of its reports, and nobody else's. Its first claim to a suggested find is accepted, if it answers a question.
-- No short list, claim form or letter suggests a find that was posted before the recorded moment at which that person last stopped being a ranger. Recording that moment, and comparing a find with it, are only tested.
-- A report offers to take over just those of its family's claims that are withdrawn under another report, for finds on the shelf that match it, and only while it's looking. A family's move is accepted just when it's offered, and leaves the claim open under that report. That it brings the new trip along is only tested.
+- A former ranger is never suggested a find that was posted before they last stopped being one. Recording when they stopped, and comparing a find with that, are only tested.
+- A family is offered a move of its claim to another of its reports just when the claim is withdrawn, the find is on the shelf and matches that report, and that report is still looking. The move is accepted just when it's offered, and leaves the claim open there. That it brings the new trip along is only tested.
 
 **Withheld details** (src/secrecy.stet)
 - Whatever the details are, a family gets the same reply or refusal from each of its 20 calls about reports, finds, claims, shipping, campgrounds and its own name, and the same things are saved. Joining, signing in and out, passwords and the signal that refreshes a screen aren't covered. A test checks that a family has no other calls.
 - Posting, correcting, retiring, deciding, handing over and shipping carry no detail into any other table.
 - The details make no difference to which families a find is news for, or to what a letter says, and the mail adds only a link to that. Queuing and addressing the letters is only tested.
-- Saved details can only be read for a ranger, and a claim's answers only for a ranger or the family that gave them. The rule that a move keeps them also compares them, and sends nothing.
+- Saved details can only be read for a ranger, and a claim's answers only for a ranger or the family that gave them.
 
 **Saved data** (`State.rules`, which is also checked on every change)
-- A find that's promised to one family can't be promised or handed to another until the approval is undone. It's only handed over once it's promised, and that's final.
+- A find that's promised to one family can't be promised or handed to another until the approval is undone or the find is released. It's only handed over once it's promised, and that's final.
 - It's only promised for an open claim whose report isn't closed and whose account isn't disabled, and never by the claimant. An approved claim can't be withdrawn or declined.
-- Only rangers change finds and their details, only a family changes its reports, and a ranger can't add a report or a claim. No claim is removed, and nobody changes its answers.
+- Only rangers change finds and their details, a report is only changed by its own family, and a ranger can't add a report or a claim. No claim is removed, and nobody changes its answers.
 - A claim only moves if it's withdrawn and the find is on the shelf. Its trip only changes at a move, and only to that of the new report.
-- No answers are saved for a ranger, or for a find that was posted before their recorded moment of stopping.
+- A ranger can't give answers, and nor can a former ranger for a find that was posted before they stopped.
 
 **Getting it home**
-- Three calls let a find leave, and each only while it's promised to that family. A handover on a code needs the code of the find's latest approval, if it has one. Without the code it needs a head ranger, and the history says so. Shipping needs the family's request to be the one that the ranger's screen showed, and leaves its address as it was. Comparing what's typed with the code is only tested, and so is that every change to a request makes a screen stale.
+- A find only leaves for the family that it's promised to. Each of these three ways has its own proof, but none shows that they're the only ways.
+  - A handover on a code needs the code of the find's latest approval, if it has one. Comparing what's typed with the code is only tested.
+  - A handover without that code needs a head ranger, and the history says so.
+  - Shipping needs the family's request to be the one that the ranger's screen showed, and leaves its address as it was. That every change of address counts as a different request is only tested.
 - Each approval has a code for its family, and a deadline of the 14th day after, in UTC. Only a new approval changes either, and a new code differs from the find's last one. That codes are random is only tested.
-- Only the approved family gives, changes or cancels an address, and only until the find leaves. An undo or a release removes the request. A request is accepted just when the claim is approved, the campground ships and there's none already, and the address that's saved is the one that was given.
+- Only the approved family gives, changes or cancels an address, and only until the find leaves. An undo or a release removes the request. A request is accepted just when the claim is approved, the campground ships and there's none already, and it saves the address that was given. That a later change or cancellation takes effect is only tested.
 - A claim only becomes "Not collected" if the find was promised to it, no shipping was requested, and its last day has ended everywhere. That's always more than 14 whole days after the approval. The hour at which a day has ended everywhere is only tested.
-- A code can only be read out for its own family's screens and letters, and only while the find is promised to that family. An address can only be read out for that family or a ranger. That a letter is addressed to the family that it was written for is only tested.
+- A saved code is only shown on its own family's screens and in its letters, and only while the find is promised to that family. A ranger can still guess it, as "What a pickup code doesn't stop" says. A saved address is only shown to that family or a ranger. That a letter is addressed to the family that it was written for is only tested.
 
 **Searching the desk**
-- A find that's awaiting pickup or to be shipped is under one of those two headings whenever the search is the code that its family is shown, in any spacing. Dropping the spaces is only tested.
+- Searching for the code that a family is shown, in any spacing, always lists its find under "Awaiting pickup" or "To ship". Dropping the spaces is only tested.
 - The entries that a search leaves are unchanged and in the same order, and the three counts are the same. A blank search leaves everything.
-- A search can only ask whether some text is the whole of a find's code, and the answer is no unless the find is still promised. Matching words, picking a code out from among them, and leaving out the entries that don't match are only tested.
+- A code that has ended never counts as a find's code. The rest of matching is only tested: that part of a code matches nothing, that words match by their starts, that a code works among other words, and that the other entries are left out.
 
 **Agreement**
 - Each noted detail is compared with the answer to its own question. Fetching the right claim and find for that is only tested.
 - An answer that's the very same as the noted detail agrees, and a blank one is never "Agrees" or "Close".
 - An answer only gets "Agrees" if it has each word of the noted detail, other than little words and those that the public description spells, or if it's the whole detail letter for letter in another case or spacing. A word may be spaced another way, or differ by a plural or a slip of one letter.
-- That proof starts from the typed text, and shows that splitting it loses no word. It uses the code's own definitions of a letter, a possessive, a little word and a word that's long enough for a slip, so those are only tested. So is dropping case and accents.
+- Splitting the typed text loses no word. What counts as a letter, a possessive, a little word or a word that's long enough for a slip is only tested, and so is dropping case and accents.
+- Having every word doesn't make an answer right. Marking it down for what it adds, such as a guess, a denial or another number or symbol, is only tested, and so is the percentage.
 
-The proofs take Stet's store and sign-in on trust, say nothing of how long a reply takes, and don't cover the page. The rules about saved data cover each change, and not rows that an earlier release saved. Nothing can stop a ranger from hinting at a detail in the public description or a tracking number.
+The proofs take Stet's store and sign-in on trust, and say nothing of how long a reply takes. The rules about saved data cover each change, and not rows that an earlier release saved. Nothing can stop a ranger from hinting at a detail in the public description, the spot or a tracking number.
 
 ## What's only checked as it runs
-Only a ranger can set someone else's name. A find is refused if its public text spells out a whole detail, in any spacing, and so is a tracking number that does. These are tested too.
+Only a ranger can set someone else's name. A find is refused if its public text spells out a whole detail, in any spacing, and so is a tracking number that does. These are tested too. The check on a find misses a number in the spot, and a detail inside a longer word, as "iPhone" is in "iPhone13".
 
 ## What's only tested
 `stet test --scripts` covers the rest: lists of guesses, denials, whole numbers, added numbers, apostrophes, initials, symbols and the rest of the agreement score, that a proper ruling goes through, that the desk and the lists leave out paused claims and disabled families, that each letter and reminder is queued and sent, the order of the desk's lists and which finds it marks overdue, the form of a tracking number, that a handover in person ends a request, what the screens show, the rest of keeping one family's data from another, who may call what, calls that race, stale screens, lost replies and crashes. A plain model checks drawn sequences of approvals, handovers, shipping, releases and passing time, and what a search by code finds after each. Another checks searches of several words. Approvals from before there were codes are tested on data that the earlier release saved, in src/before_codes/. One scene goes from a posting to a handover in two worlds that differ only in the withheld details, and expects the same replies and mail in both. test/load.py, which needs Python 3, checks that the largest reports, the longest search and thousands of claims and approvals don't slow the built server out of proportion.
