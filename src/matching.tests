@@ -1,3 +1,4 @@
+import ./find { Place }
 import ./park { feb, lost_toy, stay_at, toy_at }
 
 // They went from Mirror Lake to Pine Flat on the 24th.
@@ -63,7 +64,26 @@ test "days are counted from the later of two stays at one campground" {
   expect clues(loss, toy_at("pine", day: 10).notice).days_after_leaving == 7
 }
 
-fn is_at_site(site: Str, place: Str) -> Bool { is_same_site(site_words(site), site_words(place)) }
+fn is_at_site(site: Place, place: Place) -> Bool {
+  loss = Loss { ..lost_toy("pine"), stays: [stay_at("pine", 26, 28, site: site)] }
+  clues(loss, toy_at("pine", place: place).notice).is_at_their_site
+}
+
+test "a site is recognized when the ranger writes it another way" {
+  expect is_at_site("A14", "A 14") and is_at_site("A 14", "a-14")
+  expect is_at_site("B14", "Loop B, site 14") and is_at_site("Loop B site 14", "B 14")
+  expect is_at_site("14", each("Site-14", "B14", "Under the table at site 14"))
+  expect is_at_site(each("No. 14", "Space 14", "14, by the lake"), "Site 14")
+  expect is_at_site("B14", "14") and is_at_site("Cedar cabin", "Cedar cabin, porch")
+}
+
+test "a spot that only mentions their number isn't their site" {
+  expect not is_at_site("2", "Site 14, 2 feet from the table")
+  expect not is_at_site("14", each("Beach, 14 m from dock", "Site 140"))
+  expect not is_at_site("3", "Restroom 3") and not is_at_site("A14", "B 14")
+  expect not is_at_site("Loop 1 site 4", each("Loop 4 site 1", "Loop 2 site 4"))
+  expect not is_at_site("", "")
+}
 
 expect is_at_site("#14", "Site 14, under the table") and is_at_site("site a14", "A-14")
 expect not is_at_site("A-14", "B-14") and not is_at_site("", "Showers")

@@ -1,10 +1,14 @@
 import calls { Edit }
+import test_tabs
+import time
 import server/scenarios { Checkpoint, checkpoint, last_as_reply, set_peer, wait }
+import ./account { joined }
 import ./event { Ruling }
-import ./finds
+import ./find { Notice }
+import ./finds { Posting }
 import ./main { play }
 import ./park { Family, Park, feb, lost_toy, open_park, toy_at }
-import ./report { Loss }
+import ./report { Loss, Stay }
 import ./reports
 import ./suggestions
 
@@ -58,6 +62,35 @@ fn mail_to(name: Str, step: fn() fails calls.CallError) -> Text {
   sent = since.outgoing_calls("MAIL {name}@example.com")
   expect sent.size <= 1
   if sent.is_empty() { "" } else { copy last_as_reply(sent).body }
+}
+
+fn december(day: Int) -> time.Date { time.Date.of(2026, 12, day) else panic("not in December") }
+
+fn found_in_december(toy: Posting, day: Int) -> Posting {
+  Posting { ..toy, notice: Notice { ..toy.notice, found_on: december(day) } }
+}
+
+test "a find at their own site leads a full short list and is mailed, though it's spaced another way"
+    with test_tabs {
+  play(() => {
+    park = open_park()
+    stay = Stay {
+      id: 1,
+      campground_id: park.pine,
+      site: "B 14",
+      arrived: december(26),
+      left: december(28),
+    }
+
+    lost = Loss { kind: :toy, title: "Bunny", last_had: december(26), stays: [stay] }
+    ann = Family.reporting(joined("ann"), lost)
+    ball = found_in_december(toy_at(park.pine, description: "Ball", place: "Beach"), 28)
+    for _ in 1..=5 { _ = park.post(ball) }
+    rabbit = found_in_december(toy_at(park.pine, place: "B14"), 29)
+    expect mail_to("ann", () => { _ = park.post(rabbit) }).contains("Stuffed rabbit")
+    expect ann.sees(".suggestion h3, .suggestion .success")
+      == ["Stuffed rabbit", "Same site", "Ball", "Ball", "Ball", "Ball"]
+  })
 }
 
 test "a family is mailed once about a find, and only when it comes to fit" {
