@@ -105,6 +105,106 @@ test "a site is its own, and not one with the same number in another loop" {
   }
 }
 
+// There are few of each, so that two sites often share one. A loop's number may be a site's too.
+table Number | text: Str {
+  one        | "1"
+  four       | "4"
+  fourteen   | "14"
+  hundreds   | "140"
+}
+
+table Loop | text: Str {
+  a        | "A"
+  b        | "B"
+  i        | "I"
+  one      | "1"
+  four     | "4"
+}
+
+table Marker | text: Str {
+  nothing    | ""
+  site       | "Site"
+  campsite   | "Campsite"
+  space      | "Space"
+  no         | "No."
+  hash       | "#"
+  both       | "Site #"
+}
+
+type Position = first | before_number | last
+type Gap = nothing | space | hyphen | wide
+
+data Spelling {
+  number: Number,
+  in_loop: Loop?,
+  marker: Marker,
+  position: Position,
+  says_loop: Bool,
+  has_comma: Bool,
+  gap: Gap,
+  is_shouted: Bool,
+  has_more: Bool,
+}
+
+fn spelled(way: Spelling) -> Place {
+  var parts: List<Text> = [way.marker.text, way.number.text]
+  if way.in_loop is some(it) {
+    named: Text = if way.says_loop or it is :one | :four { "Loop {it.text}" } else { it.text }
+    comma = if way.has_comma { "," } else { "" }
+    match way.position {
+      :first => parts.insert(0, "{named}{comma}")
+      :before_number => parts.insert(1, named)
+      :last => parts[1].add("{comma} {named}")
+    }
+  }
+
+  var text = ""
+  for part in parts.join(" ").words() {
+    // Run together, two numbers would be another, and a lone letter would begin a word.
+    is_needed = (text.bytes.last()?.is_digit() == true and part[0].is_digit())
+      or (text.size == 1 and not text[0].is_digit() and part.size > 2)
+    if not text.is_empty() {
+      text.add(match way.gap {
+        :nothing if not is_needed => ""
+        :nothing | :space => " "
+        :hyphen => "-"
+        :wide => " \u{2013} "
+      })
+    }
+
+    text.add(part)
+  }
+
+  if way.has_more {
+    text = "{if way.marker is :nothing { "" } else { "Table 4 at " }}{text}, 1 m from a tree"
+  }
+
+  Place.of(if way.is_shouted { text.upper_ascii() } else { text }) else panic("that's too long")
+}
+
+test "however each is spelled, two sites are the same just if their numbers and any loops match" (
+  theirs: Spelling,
+  found: Spelling,
+) {
+  for place in [copy found, Spelling { ..found, number: theirs.number }] {
+    loops_match = theirs.in_loop is none or place.in_loop is none or theirs.in_loop == place.in_loop
+    (site, spot) = (spelled(theirs), spelled(place))
+    expect (site, spot, is_at_site(site, spot))
+      == (site, spot, theirs.number == place.number and loops_match)
+  }
+}
+
+test "a number elsewhere in a spot is never taken for a site" (theirs: Spelling) {
+  for form in [
+    "Restroom _", "Beach, _ m from dock", "Opposite _", "By the piano. _ steps", "Loop _",
+    "Near the site, _ m up", "Sites _ and 7", "Site 7, _ feet away", "Loop _ site 7",
+    "Loop #_, site 7", "Table #_ at site 7", "_.5 miles up the trail", "Site _½",
+  ] {
+    spot = Place.of(form.replace("_", theirs.number.text)) else panic("that's too long")
+    expect (spot, is_at_site(spelled(theirs), spot)) == (spot, false)
+  }
+}
+
 test "their site only counts at the campground where they had it" {
   stays: List<Stay> = [stay_at("lake", 24, 27, site: "14"), stay_at("pine", 27, 28, site: "9")]
   loss = Loss { ..lost_toy("pine"), stays }
