@@ -41,6 +41,10 @@ So that a ranger can look someone up:
 16. A find that's awaiting pickup or to be shipped is always found by its present code.
 17. A search changes nothing: the entries that it leaves keep their order, and the desk's three counts still cover everything.
 
+So that an owner isn't missed:
+
+18. A site is recognized in any spelling that README.md gives, and never taken for one with another number or another loop.
+
 ## Other rules that a user would notice
 - Each account needs its own confirmed email address, and that's the only bar to a family opening a second.
 - A find needs at least one withheld detail, and is refused if its public text spells out the whole of one, in any spacing.
@@ -49,7 +53,7 @@ So that a ranger can look someone up:
 - A report lists 1 to 12 stays. A stay may still be going on, but must have begun, and at least one must end on or after the day the item was last had.
 - A family can be looking for at most 20 things at once. Reports don't expire, and an account's claims and closed reports have no limit.
 - A find could be a family's if it's the same kind, and was found on or after the day they last had it, at a campground that they had reached by then and hadn't left before they last had it. A find from that very day is suggested, and there's no limit on how much later it was found.
-- A short list has at most five finds. Each word that the family's title shares with the public description is a point, their own site is two if its number and any letter match, and ties go to the find made soonest after they left.
+- A short list has at most five finds. Each word that the family's title shares with the public description is a point, their own site is two, and ties go to the find made soonest after they left.
 - Every claimant is asked the same five questions for a kind of item, and has to answer at least one. Any find that fits the report can be claimed, even if it has just dropped out of the top five.
 - A find that was posted before someone last stopped being a ranger is never suggested or mailed to them, and a new claim to it is refused with the reason. That goes by the role, even for an invited ranger who never signed in. Later finds are open to them, and a claim that they had already sent is like any other.
 - A claim keeps the trip as it was when it was sent, or last moved. It can be withdrawn until a ranger decides it, and sent again only with the same answers, which is only offered while the find is on the shelf. Closing a report withdraws its undecided claims.

@@ -17,6 +17,15 @@ A ranger who is made a family can't claim the finds that were posted until then.
 ## When posting gets slow
 Posting a find holds up every other change while it works out whom to mail. That takes 1 to 3 seconds for each million pairs of an open report that it fits and a shelved find of its kind, as with 200 reports and 5,000 finds. So it's noticeable from about half a million pairs, and from about three million it can pass a request's limit of ten seconds, and fail. Correcting a find does that work twice, and putting one back on the shelf, as by an undo or a release, does it once. Reports don't expire, and a disabled family's still cost time here, so retire old finds to keep it quick.
 
+## How a site is read
+A text's site is the number after "site", "campsite", "space", "no." or "#", or else the number that the text begins with. If there are several, the first after one of the three words wins, and then the first after a sign. A loop may come just before or after: a single letter, or "loop" and its letter or number. Case, spacing, hyphens and leading zeros don't matter. Two sites are the same if their numbers match, and their loops too where both give one. If the family's text has no such number, as with "Cedar cabin", the spot has to have each of its words.
+
+No rule can read every spot:
+- **It misses** the site in "Behind 14", "No 14", "Site number 14", "Sites 14 and 15" and "Site fourteen", and after a comma or a full stop, as in "Site, 14". A family at "3" is never at "Cabin 3".
+- **It sees a site** in "14 m from dock", "2nd shower" and "Locker #14". It reads only one, so "2-14" is site 2, and "Between site 14 and site 15" is site 14.
+- **It misses the loop** in "Site 14 in loop B" and "Oak loop, site 14". Each is then the same as site 14 in any loop.
+- **It sees a loop** in "Site 14 a few steps from the tap". A comma before "a" or "I" prevents that.
+
 ## What agreement can't tell
 Agreement only compares words, so a ranger should read both texts before deciding. It doesn't know meanings: "medium" doesn't match "M", a true answer in fewer words is only Close, and guesses listed without "or" may still agree. Neighboring words can also spell another by chance, as "Rob in" does "Robin". Outside a number, it ignores the order of words and how often they come, so "K.J." agrees with "J.K.", and "Name, no sticker" with "No name, sticker".
 

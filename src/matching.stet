@@ -4,6 +4,7 @@ import time
 import ../share/words
 import ./find { Notice }
 import ./report { Loss, Stay }
+import ./sites { Site }
 import ./spacing { Word }
 
 const short_list_size = 5
@@ -102,22 +103,35 @@ pub proof fn true_owner_is_never_ruled_out(
   claim could_be_theirs(loss, notice)
 }
 
-// A report's words, which are picked out once and not for each find. `sites` has each stay's.
-data Wording { title: List<Text>, sites: List<List<Text>> }
+// A report's words, which are picked out once and not for each find. `pitches` has each stay's.
+data Wording { title: List<Text>, pitches: List<Pitch> }
+
+// Where a family stayed. One that has no site's number, such as "Cedar cabin", goes by its words.
+type Pitch = numbered(Site) | named(List<Text>)
 
 fn wording_of(loss: Loss) -> Wording {
-  Wording { title: words.key_words(loss.title), sites: loss.stays.map(it => site_words(it.site)) }
+  Wording { title: words.key_words(loss.title), pitches: loss.stays.map(it => pitch_of(it.site)) }
+}
+
+fn pitch_of(text: Str) -> Pitch {
+  if sites.named_in(text) is some(site) { :numbered(site) } else { :named(site_words(text)) }
 }
 
 pub fn clues(loss: Loss, notice: Notice) -> Clues { clues_from(loss, wording_of(loss), notice) }
 
 fn clues_from(loss: Loss, wording: Wording, notice: Notice) -> Clues {
-  (described, found_at) = (words.key_words(notice.description), site_words(notice.place))
+  described = words.key_words(notice.description)
+
+  // This runs for every pair of a report and a find, so the spot is only read in the ways needed.
+  has_number = wording.pitches.any(it => it is :numbered(_))
+  has_name = wording.pitches.any(it => it is :named(_))
+  found_site = if has_number { sites.named_in(notice.place) } else { none }
+  found_words: List<Text> = if has_name { site_words(notice.place) } else { [] }
   var last_left = loss.last_had, is_at_their_site = false
   for i, stay in loss.stays {
     if not could_leave(stay, loss.last_had, notice) { continue }
     last_left = max(last_left, stay.left)
-    if is_same_site(wording.sites[i], found_at) { is_at_their_site = true }
+    if is_same_site(wording.pitches[i], found_site, found_words) { is_at_their_site = true }
   }
 
   Clues {
@@ -133,12 +147,14 @@ fn Clues.rank(self) -> (Int, Int) {
   (-points, max(0, @days_after_leaving))
 }
 
-// People write the same site as "14", "#14" and "Site 14, under the table".
-fn is_same_site(theirs: [Text], found_at: [Text]) -> Bool {
-  not theirs.is_empty() and theirs.all(word => found_at.has(word))
+fn is_same_site(theirs: Pitch, found_site: Site?, found_words: [Text]) -> Bool {
+  match theirs {
+    :numbered(site) => found_site is some(found) and site.is_same_as(found)
+    :named(said) => not said.is_empty() and said.all(word => found_words.has(word))
+  }
 }
 
-// Hyphens are dropped so that A-14 is the same site as A14.
+// Hyphens are dropped so that "Yurt A-2" is the same as "Yurt A2".
 fn site_words(text: Str) -> List<Text> {
   said = spacing.split(text.replace("-", ""))
   said
@@ -147,7 +163,7 @@ fn site_words(text: Str) -> List<Text> {
     .filter(word => not is_site(word))
 }
 
-// A is a little word in "under a table", but not in "A 14" or "loop A".
+// A is a little word in "under a table", but not in "Cabin A 2" or "loop A".
 fn names_a_loop(word: Word, next: read Word?) -> Bool {
   if word.text.size > 1 { return false }
   after = next else return true

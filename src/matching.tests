@@ -205,10 +205,56 @@ test "a number elsewhere in a spot is never taken for a site" (theirs: Spelling)
   }
 }
 
+test "a loop is read beside its site, and a stray letter isn't taken for one" {
+  in_loop_b: Place = each(
+    "B loop, site 14",
+    "Site 14, B loop",
+    "Loop B, site 14A",
+    "Near a site 14, loop B",
+    "B-014",
+    "Site: (B14)",
+    "Site B #14",
+    "Ｂ１４",
+  )
+  expect is_at_site("B14", in_loop_b) and not is_at_site("A14", in_loop_b)
+  in_no_loop: Place =
+    each("Site 14, a few steps from the tap", "14, I think", "Mia's site 14", "Site 14's table")
+  expect is_at_site("B14", in_no_loop)
+}
+
+test "the limits are as README.md gives them" {
+  expect not is_at_site(
+    "14",
+    each("Behind 14", "No 14", "Site number 14", "Sites 14 and 15", "Site, 14", "2-14"),
+  )
+
+  expect is_at_site("14", each("14 m from dock", "Locker #14", "Between site 14 and site 15"))
+  expect is_at_site("2", each("2nd shower", "2-14"))
+  expect is_at_site("A14", each("Site 14 in loop B", "Oak loop, site 14"))
+  expect not is_at_site("B14", "Site 14 a few steps from the tap")
+}
+
+test "a family's text that has no site's number is compared by its words" {
+  expect is_at_site("Cabin 3", "Porch of cabin 3") and is_at_site("Yurt A-2", "yurt A2")
+  expect not is_at_site("Cabin 3", each("Cabin 4", "Site 3"))
+  expect is_at_site("Loop A", "Loop A, site 14") and not is_at_site("Loop A", "Loop B, site 14")
+}
+
+test "any text is the same site as itself, unless it has no word that counts" (text: Place) {
+  expect is_at_site(text, text) or site_words(text).is_empty()
+}
+
 test "their site only counts at the campground where they had it" {
   stays: List<Stay> = [stay_at("lake", 24, 27, site: "14"), stay_at("pine", 27, 28, site: "9")]
   loss = Loss { ..lost_toy("pine"), stays }
   expect clues(loss, toy_at("lake").notice).is_at_their_site
   expect not clues(loss, toy_at("pine").notice).is_at_their_site
   expect clues(loss, toy_at("pine", place: "Site 9").notice).is_at_their_site
+}
+
+test "a trip may have both a numbered site and a named one" {
+  stays: List<Stay> = [stay_at("pine", 24, 27, site: "Yurt"), stay_at("pine", 27, 28, site: "9")]
+  (place, is_theirs): (Place, Bool) = each(("By the yurt", true), ("#9", true), ("Tap 9", false))
+  loss = Loss { ..lost_toy("pine"), stays }
+  expect clues(loss, toy_at("pine", place: place).notice).is_at_their_site == is_theirs
 }

@@ -1,0 +1,164 @@
+// Reads the site in what someone typed, such as "B14" or "Loop B, site 14". README.md has the rule.
+import unicode
+import ../share/words
+
+// Neither part has capitals or leading zeros.
+pub data Site { number: Text, loop_name: Text? }
+
+pub fn Site.is_same_as(self, other: Site) -> Bool {
+  @number == other.number
+    and (@loop_name is none or other.loop_name is none or @loop_name == other.loop_name)
+}
+
+pub fn named_in(text: Str) -> Site? {
+  said = tokens(text)
+
+  // The words come first, since "Table #3 at site 14" is at site 14.
+  after_marker(said, is_site_word) else after_marker(said, is_number_sign) else site_at(said, none)
+}
+
+fn is_site_word(text: Str) -> Bool { text is "site" | "campsite" | "space" }
+fn is_number_sign(text: Str) -> Bool { text is "no." | "#" }
+
+fn after_marker(said: [Token], is_marker: fn(Str) -> Bool) -> Site? {
+  for at, token in said {
+    if not is_marker(token.text) { continue }
+
+    // The 14 in "By the site, 14 m from the dock" has nothing to do with the marker.
+    rest = said[at + 1..]
+    number_at = loop_at_start(rest)?.size else 0
+    if rest.size <= number_at or rest[..number_at + 1].any(it => it.follows_pause) { continue }
+    if site_at(rest, loop_at_end(said[..at])) is some(site) { return site }
+  }
+
+  none
+}
+
+// Reads the site that `said` begins with. `earlier` is the loop that came before its marker.
+fn site_at(said: [Token], earlier: Loop?) -> Site? {
+  before = loop_at_start(said)
+  number_at = before?.size else 0
+  number = try said.get(number_at)
+  if not number.is_number() { return none }
+
+  // A letter may be something else, so it gives way to a loop that's called one.
+  rest = said[number_at + 1..]
+  after = if starts_a_remark(rest) { none } else { loop_at_start(rest) }
+  chosen = [before, earlier, after].filter_map(it => copy it).min_by(it => -it.size)
+  Site { number: number.text, loop_name: chosen?.name }
+}
+
+// As in "14, a few steps from the table" and "14, I think".
+fn starts_a_remark(said: [Token]) -> Bool {
+  said is [first, second, ..]
+    and first.follows_pause
+    and words.is_filler(first.text)
+    and not second.follows_pause
+    and second.text != "loop"
+}
+
+// `size` is how many tokens it takes up: two with the word "loop", or one for a letter alone.
+data Loop { name: Text, size: Size }
+
+fn loop_at_start(said: [Token]) -> Loop? {
+  if said is [first, second, ..] and not second.follows_pause {
+    if first.text == "loop" and (second.is_letter() or second.is_number()) {
+      return Loop { name: second.text, size: 2 }
+    }
+
+    if first.is_letter() and second.text == "loop" { return Loop { name: first.text, size: 2 } }
+  }
+
+  if said is [letter, ..] and letter.is_letter() {
+    Loop { name: letter.text, size: 1 }
+  } else {
+    none
+  }
+}
+
+fn loop_at_end(said: [Token]) -> Loop? {
+  for size in reverse 1..=min(2, said.size) {
+    if loop_at_start(said[said.size - size..]) is some(found) and found.size == size {
+      return found
+    }
+  }
+
+  none
+}
+
+// A word, a number or a "#". A pause is a mark such as a comma, but not a hyphen or a colon.
+data Token { text: Text, follows_pause: Bool }
+
+fn Token.is_number(self) -> Bool { @text[0].is_digit() }
+fn Token.is_letter(self) -> Bool { @text.chars.list() is [letter] and unicode.is_lower(letter) }
+
+fn tokens(text: Str) -> List<Token> {
+  chars = words.plain_chars(text)
+  var found = List<Token>(), start = 0, follows_pause = false
+  while start < chars.size {
+    (first, end) = (chars[start], end_of_run(chars, start))
+    if first is ',' | '.' | ';' | '/' | ')' | '!' | '?' {
+      follows_pause = true
+    } else if (first == '#' or words.is_word_char(first))
+        and not words.is_possessive_s(chars, start) {
+      for part in parts_of(words.text_of(chars[start..end])) {
+        // A sign adds nothing to "site" or "loop", and "Loop #2" is no site.
+        is_spare = is_number_sign(part)
+          and not follows_pause
+          and found.last() is some(last)
+          and keywords.has(last.text)
+        if not is_spare { found.push(Token { text: part, follows_pause }) }
+        follows_pause = false
+      }
+    }
+
+    start = end
+  }
+
+  found
+}
+
+// Letters are parted from digits. A number is kept whole, as 1.5 and 5½ are, and so is "no.".
+fn end_of_run(chars: [Char], start: Size) -> Size {
+  var end = start + 1
+  if chars[start].is_digit() {
+    while chars.get(end) is some(char)
+        and (words.is_numeral(char) or (char == '.' and chars.get(end + 1)?.is_digit() == true)) {
+      end += 1
+    }
+  } else if words.is_word_char(chars[start]) {
+    while words.is_in_word(chars, end) and not chars[end].is_digit() { end += 1 }
+    if chars[start..min(end + 1, chars.size)].ends_with(['n', 'o', '.']) { end += 1 }
+  }
+
+  end
+}
+
+const keywords: List<Text> = ["loop", "site", "campsite", "space", "no."]
+
+// Parts keywords that were run together, each with any letter after it, as in "LoopBsite14". Any
+// other word is left whole, and so is a plural, since "Sites 14 and 15" aren't in loop S.
+fn parts_of(run: Str) -> List<Text> {
+  var rest = run
+  if run[0].is_digit() {
+    while rest.strip_prefix("0") is some(shorter) and shorter.bytes.first()?.is_digit() == true {
+      rest = shorter
+    }
+
+    return [rest]
+  }
+
+  var parts = List<Text>()
+  while keywords.first_where(it => rest.starts_with(it)) is some(keyword) {
+    parts.push(keyword)
+    rest = rest[keyword.size..]
+    if rest.is_empty() { return parts }
+    if run.ends_with("s") or rest[0] is not 'a'..='z' { break }
+    if keywords.any(it => rest.starts_with(it)) { continue }
+    parts.push(rest[..1])
+    rest = rest[1..]
+    if rest.is_empty() { return parts }
+  }
+
+  [run]
+}
