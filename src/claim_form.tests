@@ -1,7 +1,7 @@
 // A family has one try at a find, so its claim form asks before it sends anything.
 import test_tabs { BrowserTab, css }
 import server/scenarios
-import ../share/details { Details }
+import ../share/details { Details, Topic }
 import ./finds { Posting }
 import ./main { play }
 import ./park { Park, open_park, rabbit_details, toy_at }
@@ -49,5 +49,47 @@ test "Enter doesn't spend a family's try, and what it's asked doesn't depend on 
     tab.click("Yes, send it")
     expect answers_seen_by_rangers(park, id) == [["Lavender", "Jellycat"]]
     expect tab.texts(css(".outcome")) == ["Awaiting a ranger"]
+  })
+}
+
+type Typing = nothing | spaces | answer
+type Sending = button | enter_in(Topic)
+type Retreat = go_back | escape
+
+test "however the form is filled in and sent, it counts the answers, and going back keeps them" (
+  typing: [Typing; 5],
+  sending: Sending,
+  retreat: Retreat,
+) with test_tabs {
+  play(() => {
+    park = open_park()
+    (id, tab) = open_form(park, rabbit_details)
+    labels = Topic.all.map(topic => topic.question(:toy))
+    typed: List<Text> = List.filled_by(5, i => match typing[i] {
+      :nothing => ""
+      :spaces => "  "
+      :answer => "Answer {i}"
+    })
+
+    for i, label in labels { tab.type(label, typed[i]) }
+    match sending {
+      :button => tab.click("Send our claim")
+      :enter_in(topic) => tab.press_in(topic.question(:toy), "enter")
+    }
+
+    answered = typing.count(it => it is :answer)
+    if answered == 0 {
+      expect question(tab) == []
+      expect tab.is_visible("Answer at least one question, so that rangers can tell it's yours.")
+    } else {
+      expect question(tab) == question_about(answered)
+      match retreat {
+        :go_back => tab.click("Go back")
+        :escape => tab.press("escape")
+      }
+    }
+
+    expect question(tab) == [] and answers_seen_by_rangers(park, id) == []
+    expect labels.map(label => tab.value(label)) == typed
   })
 }

@@ -2,6 +2,8 @@
 // import that file here.
 import calls { CallError }
 import site
+import widgets/dialog
+import ../../src/claims
 import ./account_screen
 import ./campgrounds_screen
 import ./claim_screen
@@ -16,6 +18,9 @@ import ./report_forms
 import ./report_screen
 import ./reset_screens
 import ./welcome { Welcome }
+
+// A family has one try at each find, so no screen sends a claim without asking first.
+claim before Server.claims.send(_, _, _) { dialog.confirm returned true }
 
 const config = site.Config {}
 
