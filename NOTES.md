@@ -44,6 +44,7 @@ So that a ranger can look someone up:
 So that an owner isn't missed:
 
 18. A site is recognized in any spelling that README.md gives, and never taken for one with another number or another loop.
+19. The claim form sends nothing until the family has confirmed.
 
 ## Other rules that a user would notice
 - Each account needs its own confirmed email address, and that's the only bar to a family opening a second.
@@ -55,6 +56,7 @@ So that an owner isn't missed:
 - A find could be a family's if it's the same kind, and was found on or after the day they last had it, at a campground that they had reached by then and hadn't left before they last had it. A find from that very day is suggested, and there's no limit on how much later it was found.
 - A short list has at most five finds. Each word that the family's title shares with the public description is a point, their own site is two, and ties go to the find made soonest after they left.
 - Every claimant is asked the same five questions for a kind of item, and has to answer at least one. Any find that fits the report can be claimed, even if it has just dropped out of the top five.
+- However the claim form is sent, it asks first, saying how many of the five questions are answered and that answers can't be changed. "Go back", Escape or a second Enter sends nothing, and keeps what was typed. The browser's Back sends nothing either, but leaves the form. A form with no answers is refused without asking.
 - A find that was posted before someone last stopped being a ranger is never suggested or mailed to them, and a new claim to it is refused with the reason. That goes by the role, even for an invited ranger who never signed in. Later finds are open to them, and a claim that they had already sent is like any other.
 - A claim keeps the trip as it was when it was sent, or last moved. It can be withdrawn until a ranger decides it, and sent again only with the same answers, which is only offered while the find is on the shelf. Closing a report withdraws its undecided claims.
 - A withdrawn claim can move, however it was withdrawn, and no other can. While the find is on the shelf, each of the family's other reports that's still looking and that the find fits offers to take it over, even one that had set the find aside. It's then waiting under that report alone, with its answers and the time that it was first sent, and letters link there.

@@ -30,7 +30,7 @@ No rule can read every spot:
 Agreement only compares words, so a ranger should read both texts before deciding. It doesn't know meanings: "medium" doesn't match "M", a true answer in fewer words is only Close, and guesses listed without "or" may still agree. Neighboring words can also spell another by chance, as "Rob in" does "Robin". Outside a number, it ignores the order of words and how often they come, so "K.J." agrees with "J.K.", and "Name, no sticker" with "No name, sticker".
 
 ## What's proved
-`stet prove` shows these for every input. They're about the server, and what the page draws is only tested.
+`stet prove` shows these for every input. All but one are about the server, and what the page draws is only tested.
 
 **Suggestions**
 - No short list, claim form or letter suggests an item that was found before the report's "last had" day, and no new claim can be for one. A letter goes by the dates as they are when it's written. If a date is corrected after a family has claimed, a letter may still give news of that claim.
@@ -40,6 +40,9 @@ Agreement only compares words, so a ranger should read both texts before decidin
 - A family's first screen has all of its reports, and nobody else's. Its first claim to a suggested find is accepted, if it answers a question.
 - A former ranger is never suggested a find that was posted before they last stopped being one. Recording when they stopped, and comparing a find with that, are only tested.
 - A family is offered a move of its claim to another of its reports just when the claim is withdrawn, the find is on the shelf and matches that report, and that report is still looking. The move is accepted just when it's offered, and leaves the claim open there. That it brings the new trip along is only tested.
+
+**The claim form** (site/src/app.stet)
+- No screen sends a claim unless it has just asked a question and been told yes. What the question says, and that going back keeps the answers, are only tested. This proof relies on Stet's experimental model of a page.
 
 **Withheld details** (src/secrecy.stet)
 - Whatever the details are, a family gets the same reply or refusal from each of its 20 calls about reports, finds, claims, shipping, campgrounds and its own name, and the same things are saved. Joining, signing in and out, passwords and the signal that refreshes a screen aren't covered. A test checks that a family has no other calls.

@@ -42,3 +42,5 @@ pub fn Details.about(self, topic: Topic) -> Text {
 }
 
 pub fn Details.is_blank(self) -> Bool { Topic.all.all(topic => @about(topic).is_blank()) }
+
+pub const needs_an_answer = "Answer at least one question, so that rangers can tell it's yours."

@@ -54,7 +54,7 @@ test "Enter doesn't spend a family's try, and what it's asked doesn't depend on 
 
 type Typing = nothing | spaces | answer
 type Sending = button | enter_in(Topic)
-type Retreat = go_back | escape
+type Retreat = go_back | escape | enter_again
 
 test "however the form is filled in and sent, it counts the answers, and going back keeps them" (
   typing: [Typing; 5],
@@ -86,6 +86,7 @@ test "however the form is filled in and sent, it counts the answers, and going b
       match retreat {
         :go_back => tab.click("Go back")
         :escape => tab.press("escape")
+        :enter_again => tab.press("enter")
       }
     }
 

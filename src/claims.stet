@@ -98,9 +98,7 @@ export mutation send(
     fail calls.invalid("You've already claimed this find, and each family gets one try.")
   }
 
-  if answers.is_blank() {
-    fail calls.invalid("Answer at least one question, so that rangers can tell it's yours.")
-  }
+  if answers.is_blank() { fail calls.invalid(details.needs_an_answer) }
 
   email = tx.members.get(user.id)?.name else panic("the caller has an account")
   db.claims.insert((find_id, user.id), Claim { report_id, sent_at: tx.now })

@@ -70,8 +70,9 @@ test "a family claims a find once, even if the reply is lost" with test_tabs {
     expect tab.is_visible("Answer at least one question, so that rangers can tell it's yours.")
     tab.type("What color is it?", "Purple")
     tab.type("What is it wearing, or what goes with it?", "A scarf")
-    tab.set_network(each(:ok, :lost_reply(1)))
     tab.click("Send our claim")
+    tab.set_network(each(:ok, :lost_reply(1)))
+    tab.click("Yes, send it")
     scenarios.wait(45s)
     expect tab.texts(css(".outcome")) == ["Awaiting a ranger"]
     tab.click("Your answers")
