@@ -280,12 +280,39 @@ test "a short name has to be exact in any alphabet, and a long one may have a sl
   expect compare("Александра", each("Алексадра", "Алексындра"), "Thing") is :agrees
 }
 
+test "a slip is forgiven in a word of six letters, even if it ends in s or the answer has five" {
+  expect compare("Thomas", each("Thommas", "Tomas"), "Thing") is :agrees
+  (noted, answer) =
+    each(("Charles", "Charls"), ("Reebok", "Rebok"), ("Disney", "Disny"), ("Yellow", "Yelow"))
+  expect compare(noted, answer, "Thing") is :agrees
+}
+
+test "no slip is forgiven in a shorter word or a number, and two never are" {
+  (noted, answer) = each(
+    ("Sarah", "Sara"),
+    ("Maria", "Marian"),
+    ("Boots", "Books"),
+    ("Marcus", "Markos"),
+    ("Marcus", "Marco"),
+    ("5551234", "5551235"),
+  )
+  expect compare(noted, answer, "Thing") is :differs
+  expect compare("Daniel and Daniela", "Daniel", "Thing") is :close
+}
+
 test "one word of the detail isn't taken for a slip of another" {
   noted = "Daniel and Daniela on the tag"
   expect compare(noted, each("Daniel on the tag", "Daniela on the tag", "Dan-iel tag"), "Thing")
     is :close
   expect compare(noted, "Daniel and Daniella on the tag", "Thing") is :agrees
   expect compare("Gray body, grey ears", "gray body and ears", "Thing") is :agrees
+}
+
+test "one word of an answer isn't taken for a slip of two" {
+  expect compare("Daniela and Daniele", "Daniel", "Thing") is :close
+  expect compare("Joanna and Joanne", "Joann", "Thing") is :close
+  expect compare("Joanna and Joanne", each("Joana and Joane", "Joanna and Joann"), "Thing")
+    is :agrees
 }
 
 test "an s after an apostrophe is only dropped if it ends the word" {

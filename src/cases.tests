@@ -10,6 +10,7 @@ import ./main { play }
 import ./park { Family, lost_toy, open_park, toy_at }
 import ./reports
 import ./find
+import ./report
 
 with scenarios
 
@@ -64,6 +65,29 @@ test "a bottle's owner leads a family that guessed, and claimed first" with test
     tab = park.rita.open_tab("/finds/{id}")
     expect tab.texts(css(".ring, .claimant h2, .comparisons .status"))
       == ["100%", "ann", "Agrees", "Agrees", "50%", "bo", "Close", "Close"]
+    tab.visit("/")
+    expect tab.texts(css(".chore p, .ring")) == ["ann and 1 other", "100%"]
+  })
+}
+
+test "an owner who slips by a letter leads a stranger who knows the brand" with test_tabs {
+  play(() => {
+    park = open_park()
+    lost = report.Loss { ..lost_toy(park.pine), kind: :clothing, title: "Hoodie" }
+    (ann, bo) = (Family.reporting(joined("ann"), lost), Family.reporting(joined("bo"), lost))
+    id = park.post(finds.Posting {
+      notice: find.Notice {
+        ..toy_at(park.pine).notice,
+        kind: :clothing,
+        description: "Child's hoodie",
+      },
+      withheld: Details { color: "Navy", brand: "Adidas", marking: "Marcus" },
+    })
+
+    bo.send_claim(id, answers: Details { color: "Blue", brand: "Adidas", marking: "Leo" })
+    ann.send_claim(id, answers: Details { color: "Navy", brand: "Addidas", marking: "Markus" })
+    tab = park.rita.open_tab("/finds/{id}")
+    expect tab.texts(css(".ring, .claimant h2")) == ["100%", "ann", "50%", "bo"]
     tab.visit("/")
     expect tab.texts(css(".chore p, .ring")) == ["ann and 1 other", "100%"]
   })
