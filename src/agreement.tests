@@ -300,6 +300,63 @@ test "no slip is forgiven in a shorter word or a number, and two never are" {
   expect compare("Daniel and Daniela", "Daniel", "Thing") is :close
 }
 
+// These spell no little word, and often end in an s, which may be taken for a plural.
+table Letter | text: Str {
+  b          | "b"
+  e          | "e"
+  s          | "s"
+  ya         | "я"
+}
+
+type Spelled = List<Letter> where 3 <= it.size <= 9
+
+fn text_of(letters: [Letter]) -> Text { letters.map(it => Text(it.text)).join("") }
+
+// Gives every word that has one letter wrong, added or left out.
+fn slips_of(word: [Letter]) -> List<Text> {
+  var slips = List<Text>()
+  for at in 0..=word.size {
+    (start, end) = (text_of(word[..at]), text_of(word[min(at + 1, word.size)..]))
+    slips.push("{start}{end}")
+    for letter in ["s", "z"] {
+      slips.extend(["{start}{letter}{end}", "{start}{letter}{text_of(word[at..])}"])
+    }
+  }
+
+  slips.filter(it => it != text_of(word))
+}
+
+test "any one slip is forgiven just if the noted word has six letters or more" (word: Spelled) {
+  noted = text_of(word)
+  for typed in slips_of(word) {
+    may_be_plural = typed == "{noted}s" or noted == "{typed}s"
+    if word.size < 6 and may_be_plural { continue }
+    expected: Verdict = if word.size >= 6 { :agrees } else { :differs }
+    expect (typed, compare(noted, typed, "Thing")) == (typed, expected)
+    if word.size >= 6 {
+      expect (typed, compare("Blue {noted}", "{typed}, dark blue", "Thing")) == (typed, :agrees)
+    } else {
+      expect (typed, compare(noted, "{noted} {typed} Zoe", "Thing")) == (typed, :close)
+    }
+  }
+}
+
+test "two wrong letters are never forgiven" (word: Spelled) {
+  for second in 0..word.size {
+    for first in 0..second {
+      parts = [word[..first], word[first + 1..second], word[second + 1..]]
+      expect compare(text_of(word), parts.map(it => text_of(it)).join("z"), "Thing") is :differs
+    }
+  }
+}
+
+test "two noted words need two in the answer, however alike they are" (word: Spelled) {
+  (first, second) = ("{text_of(word)}k", "{text_of(word)}m")
+  for typed in [text_of(word), "{text_of(word)}z", copy first] {
+    expect compare("{first} and {second}", typed, "Thing") is :close | :differs
+  }
+}
+
 test "one word of the detail isn't taken for a slip of another" {
   noted = "Daniel and Daniela on the tag"
   expect compare(noted, each("Daniel on the tag", "Daniela on the tag", "Dan-iel tag"), "Thing")
