@@ -64,7 +64,7 @@ So that an owner isn't missed:
 - Little words such as "the", and those of the public description, don't count and earn nothing. An answer with only some of the words that count is close, however long the detail is. So is a neighboring shade, a denial or a list of guesses.
 - The words of a find's spot count like any others, though families are shown them. So "Keen" is close to "Keen sticker" for a find "In a Keen box".
 - A denial is a word such as "no", "never" or "isn't" that only one side has. It counts even if the public description has it too, unless it denies the same word there.
-- A word of six letters or more, in any alphabet, may have one letter wrong, added or left out, unless the noted word has a digit. That goes for a long name too, so "Daniela" agrees with "Daniel". But one word of the detail is never taken for a slip of another, so "Daniel" is only close to "Daniel and Daniela".
+- A noted word of six letters or more, in any alphabet and counting any final s, may have one letter wrong, added or left out, even if that leaves the answer with five. A shorter one may not, and nor may one that has a digit. That goes for a long name too, so "Daniela" agrees with "Daniel". But one word of the detail is never taken for a slip of another, and one word of an answer never for a slip of two, so "Daniel" is only close to "Daniel and Daniela" or "Daniela and Daniele".
 - An answer is a list of guesses if it has the word "or" and the noted detail doesn't, if it adds a color or a number, or if it has more other words that count than right ones. An "or" between numbers is no different, so "Apple iPhone 12 or 13" is only close to "Apple".
 - If the noted detail has no number, then a number in the answer, with any letters joined to it, isn't a guess and isn't counted among the answer's other words. So "Apple iPhone 13" agrees with "Apple". But a word that's needed to match the detail is a guess like any other, so "Columbia1 Patagonia1 Marmot1" is only close to "Patagonia".
 - A number has to be given whole, so 5 and 5.1 are only close to 1.5. If the noted detail has an initial or a symbol, an answer that brings in another is only close too. A symbol or the letter A may still be left out.

@@ -106,7 +106,7 @@ pub fn is_possessive_s(chars: [Char], at: Int) -> Bool {
     and is_in_word(chars, if chars.get(at - 2) == '.' { at - 3 } else { at - 2 })
 }
 
-pub fn singular(word: Str) -> Text {
+pub fn singular(word: Str) -> Str {
   claim result == word or (word.size > 3 and result + "s" == word)
 
   if word.size <= 3 or word.ends_with("ss") { return word }

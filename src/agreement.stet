@@ -83,7 +83,7 @@ spec fn is_public(word: Word, said: [Word], description: [Word]) -> Bool {
 // A slip is only forgiven in a word that both sides space alike.
 spec fn is_answered(word: Word, noted: [Word], answer: [Word]) -> Bool {
   stem = words.singular(word.text)
-  is_said = any other in answer { likeness.is_same_word(stem, words.singular(other.text)) }
+  is_said = any other in answer { likeness.is_same_word(word.text, other.text) }
   is_said or any twin in noted {
     likeness.is_spelled_alike(stem, words.singular(twin.text))
       and spacing.is_spelled_in(twin, noted, answer)
@@ -168,21 +168,23 @@ fn compare_key_words(noted: [Word], said: [Word], numbers_count: Bool) -> Verdic
     }
   }
 
-  stems = key_words(noted)
-  verdict = compare_words(stems, key_words(said))
+  (wanted, given) = (noted.filter(it => not it.is_little()), said.filter(it => not it.is_little()))
+  verdict = compare_words(wanted, given)
   if numbers_count or verdict is not :close { return verdict }
 
   // The owner may know a model or a size that the ranger didn't note. Such a word costs nothing
   // only if it earns nothing, or "Columbia1 Patagonia1 Marmot1" would agree with any of them as a
   // slip.
-  is_right = compare_words(stems, key_words(said.filter(word => not word.is_in_number))) is :agrees
+  is_right = compare_words(wanted, given.filter(word => not word.is_in_number)) is :agrees
   if is_right { :agrees } else { :close }
 }
 
 spec fn stands_for(other: Word, word: Word, noted: [Word]) -> Bool {
-  (stem, other_stem) = (words.singular(word.text), words.singular(other.text))
-  likeness.is_spelled_alike(stem, other_stem)
-    or (likeness.is_same_word(stem, other_stem) and not noted.has(other))
+  is_alike(word, other) or (likeness.is_slip(word.text, other.text) and not noted.has(other))
+}
+
+fn is_alike(word: Word, other: Word) -> Bool {
+  likeness.is_spelled_alike(words.singular(word.text), words.singular(other.text))
 }
 
 fn key_words(said: [Word]) -> List<Text> {
@@ -194,30 +196,43 @@ fn key_words(said: [Word]) -> List<Text> {
   words.stems(said.map(word => word.text))
 }
 
-fn compare_words(noted: [Text], said: [Text]) -> Verdict {
+// Neither side has any little words.
+fn compare_words(noted: [Word], said: [Word]) -> Verdict {
   // Any one word may be the one that only the owner knows.
   claim if result is :agrees {
     every word in noted {
-      any other in said {
-        likeness.is_same_word(word, other)
-          and (likeness.is_spelled_alike(word, other) or not noted.has(other))
-      }
+      any other in said { stands_for(other, word, noted) }
     }
   }
 
   // "Daniel" isn't a slip for "Daniela" if the detail has both.
-  hits = noted.count(word => said.any(other => {
-    likeness.is_spelled_alike(word, other)
-      or (not noted.has(other) and likeness.is_slip(word, other))
-  }))
+  unsaid = noted.filter(word => not said.any(other => is_alike(word, other)))
+  others = said.filter(other => not noted.any(word => is_alike(word, other)))
+  slipped = unsaid.filter(word => others.any(other => likeness.is_slip(word.text, other.text)))
+  prove every other in others { said.has(other) and not noted.has(other) }
+  prove every word in slipped {
+    any other in said { stands_for(other, word, noted) }
+  }
 
-  extra = said.filter(word => not noted.any(other => likeness.is_same_word(word, other)))
+  prove every word in noted {
+    unsaid.has(word) or any other in said { stands_for(other, word, noted) }
+  }
+
+  // Nor is it a slip for both of "Daniela and Daniele".
+  slips = others.filter(other => slipped.any(word => likeness.is_slip(word.text, other.text)))
+  stems = key_words(noted)
+  hits = stems.size - key_words(unsaid).size + min(key_words(slipped).size, key_words(slips).size)
   if hits == 0 {
-    return if likeness.share_a_color(noted, said) { :close } else { :differs }
+    return if likeness.share_a_color(stems, key_words(said)) { :close } else { :differs }
   }
 
   // Someone who lists every color, size or brand is sure to include the right one.
+  extra = key_words(others.filter(other => {
+    other.is_in_number or not noted.any(word => likeness.is_slip(word.text, other.text))
+  }))
+
   is_hedging =
     extra.size > hits or extra.any(word => likeness.is_color(word) or word.to_int() is not none)
-  if hits == noted.size and not is_hedging { :agrees } else { :close }
+  is_whole = unsaid.all(word => slipped.has(word)) and hits == stems.size
+  if is_whole and not is_hedging { :agrees } else { :close }
 }

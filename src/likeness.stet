@@ -1,20 +1,23 @@
 // When two words mean the same, or nearly. They're expected in lower case.
+import ../share/words
 
-pub fn is_same_word(first: Str, second: Str) -> Bool {
-  is_spelled_alike(first, second) or is_slip(first, second)
+pub fn is_same_word(noted: Str, typed: Str) -> Bool {
+  is_spelled_alike(words.singular(noted), words.singular(typed)) or is_slip(noted, typed)
 }
 
 pub fn is_spelled_alike(first: Str, second: Str) -> Bool {
   first == second or (first, second) is ("gray", "grey") | ("grey", "gray")
 }
 
+// Both words are as they were written, since the s of Thomas is a letter like any other.
+pub fn is_slip(noted: Str, typed: Str) -> Bool {
+  is_forgiven(noted, typed) or is_forgiven(words.singular(noted), words.singular(typed))
+}
+
 // A long word may have one letter wrong, added or left out. Short ones and numbers have to be
 // exact, since Mia isn't Mya.
-pub fn is_slip(noted: Str, typed: Str) -> Bool {
-  if min(noted.char_count(), typed.char_count()) < 6 or noted.bytes.any(byte => byte.is_digit()) {
-    return false
-  }
-
+fn is_forgiven(noted: Str, typed: Str) -> Bool {
+  if noted.char_count() < 6 or noted.bytes.any(byte => byte.is_digit()) { return false }
   is_one_slip_apart(noted.chars.list(), typed.chars.list())
 }
 
@@ -66,3 +69,4 @@ expect is_same_word(
 
 expect not is_same_word("patagonia", each("petegonia", "patagon"))
 expect not is_same_word("mia", "mya") and not is_same_word("5551234", "5551235")
+expect is_same_word("stickers", "stiker") and is_same_word("sticker", "stikers")

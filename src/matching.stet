@@ -159,7 +159,7 @@ fn site_words(text: Str) -> List<Text> {
   said = spacing.split(text.replace("-", ""))
   said
     .filter(word => not word.is_little() or names_a_loop(word, said.get(word.at + 1)))
-    .map(word => words.singular(word.text))
+    .map(word => Text(words.singular(word.text)))
     .filter(word => not is_site(word))
 }
 
