@@ -1,8 +1,10 @@
 import test_tabs { css }
 import server/scenarios { kill, start }
+import ../share/details { Detail }
 import ./account { joined }
+import ./find { Description, Place }
 import ./main { play }
-import ./park { march, open_park, toy_at }
+import ./park { Park, march, open_park, toy_at }
 
 with scenarios
 
@@ -43,6 +45,43 @@ test "a mistake is refused with its reason, in a new find or an edit" {
       expect park.rita.send(Server.finds.update(id, Edit.of(good, bad))) fails e
         and e.message.contains(reason)
     }
+  })
+}
+
+fn marked(park: Park, marking: Detail, description: Description, place: Place) -> Posting {
+  Posting {
+    ..toy_at(park.pine, description: description, place: place),
+    withheld: Details { marking },
+  }
+}
+
+// Expects it to be refused both as a new find and as a correction, and to change nothing.
+fn expect_given_away(park: Park, bad: Posting) {
+  good = Posting {
+    ..toy_at(park.pine, description: "Thing", place: "Locker room"),
+    withheld: bad.withheld,
+  }
+
+  id = park.post(good)
+  listed = park.rita.send(Server.finds.list())
+  expect park.post(bad) fails e and e.message.contains("gives away the markings")
+  expect park.rita.send(Server.finds.update(id, Edit.of(good, bad))) fails e
+    and e.message.contains("gives away the markings")
+  expect park.rita.send(Server.finds.posting(id)) == good
+  expect park.rita.send(Server.finds.list()) == listed
+}
+
+test "a withheld number can't be in the spot, unless it's just the site's number" {
+  play(() => {
+    park = open_park()
+    expect_given_away(park, marked(park, "555 0123", "Keys", "Under a note saying 555 0123"))
+    expect_given_away(park, marked(park, "555 0123", "Keys", "555 0123"))
+    expect_given_away(park, marked(park, "4417", "Keys", "Locker key 4417"))
+    expect_given_away(park, marked(park, "4417", "Keys", "Site 12, locker 4417"))
+    expect_given_away(park, marked(park, "4417", "Keys", "Locker 4417"))
+    _ = park.post(marked(park, "12", "Keys", "Site 12"))
+    _ = park.post(marked(park, "12", "Keys", "12"))
+    _ = park.post(marked(park, "4417", "Keys", "Locker room"))
   })
 }
 
