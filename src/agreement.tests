@@ -568,3 +568,37 @@ test "so is one that agreement would take for the same as what's shown" {
   description = "Thing, {shown}"
   expect given_away(Details { marking: noted }, description, "") == :marking
 }
+
+table Mark | text: Str {
+  twelve   | "12"
+  long     | "4417"
+  name     | "Mia"
+  price    | "$12"
+  article  | "A"
+}
+
+type Marks = List<Mark> where 1 <= it.size <= 3
+
+fn marks_text(marks: [Mark]) -> details.Detail {
+  details.Detail.of(marks.map(it => Text(it.text)).join(" ")) else panic("that's too long")
+}
+
+test "a spot gives away just what a description would, but for its site's number alone" (
+  noted: Marks,
+  shown: Marks,
+) {
+  withheld = Details { marking: marks_text(noted) }
+  for (start, is_at_site_12) in [
+    ("Site 12,", true), ("12,", true), ("Loop 4417 #12,", true), ("B-12,", true),
+    ("Beach,", false), ("Locker 12,", false), ("Loop 12 site 7,", false),
+  ] {
+    text = "{start} note saying {marks_text(shown)}"
+    in_description = given_away(withheld, text, "Dock")
+    is_let_off = is_at_site_12 and noted == [:twelve]
+    expect (text, given_away(withheld, "Thing", text))
+      == (text, if is_let_off { none } else { in_description })
+
+    // Being at that site is no reason to have its number in the description.
+    if noted == [:twelve] { expect given_away(withheld, "Thing 12", text) == :marking }
+  }
+}
