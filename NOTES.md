@@ -46,9 +46,13 @@ So that an owner isn't missed:
 18. A site is recognized in any spelling that README.md gives, and never taken for one with another number or another loop.
 19. The claim form sends nothing until the family has confirmed.
 
+So that a detail can't be copied:
+
+20. No find is posted or corrected whose description or spot spells out a whole withheld detail, in any spacing. The spot may have a detail that's nothing but the number of its site, and README.md gives the check's limits.
+
 ## Other rules that a user would notice
 - Each account needs its own confirmed email address, and that's the only bar to a family opening a second.
-- A find needs at least one withheld detail, and is refused if its public text spells out the whole of one, in any spacing.
+- A find needs at least one withheld detail. Its description and spot are read together, so it's refused if they spell one out between them. "12" or "#12" may be withheld at site 12, but not "$12", and the description may not have it. A find that's already posted stays as it is, but a correction has to pass today's check.
 - A find can only be edited while it's on the shelf. Finds and campgrounds are never deleted.
 - A day is refused as "not yet come" only if it hasn't begun anywhere on Earth.
 - A report lists 1 to 12 stays. A stay may still be going on, but must have begun, and at least one must end on or after the day the item was last had.

@@ -5,6 +5,7 @@ import ../share/details { Details, Topic }
 import ../share/words
 import ./contradiction
 import ./likeness
+import ./sites
 import ./spacing { Word }
 
 pub type Verdict = agrees | close | differs | unanswered | not_noted
@@ -138,17 +139,20 @@ fn public_words(said: [Word], description: [Word]) -> Set<Word> {
 
 // Returns a topic whose whole answer could be copied from the public text.
 pub fn given_away(withheld: Details, description: Str, place: Str) -> Topic? {
-  // It's only chance if a size 12 shoe is found at site 12.
-  shown =
-    spacing.split(description) + spacing.split(place).filter(word => word.text.to_int() is none)
-  shown_symbols = contradiction.symbols("{description}{place}")
-  Topic.all.first_where(topic => is_shown(withheld.about(topic), shown, shown_symbols))
+  site = sites.named_in(place)
+  Topic.all.first_where(topic => {
+    // It's only chance if a size 12 shoe is found at site 12.
+    detail = withheld.about(topic)
+    is_shown(detail, description, if site?.is_numbered(detail) == true { "" } else { place })
+  })
 }
 
-fn is_shown(detail: Str, shown: [Word], shown_symbols: [Char]) -> Bool {
+fn is_shown(detail: Str, description: Str, place: Str) -> Bool {
+  shown = spacing.split(description) + spacing.split(place)
   noted = spacing.split(detail)
   if noted.all(word => word.is_little()) {
-    symbols = contradiction.symbols(detail)
+    (symbols, shown_symbols) =
+      (contradiction.symbols(detail), contradiction.symbols("{description}{place}"))
     return not symbols.is_empty() and symbols.all(symbol => shown_symbols.has(symbol))
   }
 

@@ -545,6 +545,8 @@ expect given_away(Details { color: "Red" }, "A kite, the one that's tattered", "
 expect given_away(Details { marking: "Star on the kite" }, "A kite", "") is none
 expect given_away(Details { brand: "Keen" }, "Sandals", "In a Keen box") == :brand
 expect given_away(Details { special: "12" }, "Sandals", "Site 12") is none
+expect given_away(Details { special: each(" 12 ", "#12", "012") }, "Sandals", "B-012") is none
+expect given_away(Details { special: each("Size 12", "B12") }, "Odd size", "B 12") == :special
 expect given_away(Details { marking: "'Sam'" }, "Bottle marked Sam", "") == :marking
 expect given_away(Details { marking: "Sam" }, "Bottle marked 'Sam'", "") == :marking
 expect given_away(Details { marking: "A", wear: "-" }, "A T-shirt", "") is none

@@ -1,4 +1,5 @@
 // Reads the site in what someone typed, such as "B14" or "Loop B, site 14". README.md has the rule.
+import text_search
 import unicode
 import ../share/words
 
@@ -8,6 +9,12 @@ pub data Site { number: Text, loop_name: Text? }
 pub fn Site.is_same_as(self, other: Site) -> Bool {
   @number == other.number
     and (@loop_name is none or other.loop_name is none or @loop_name == other.loop_name)
+}
+
+// Returns whether `text` is this site's number and nothing else, as "12" and "#12" are for B12.
+pub fn Site.is_numbered(self, text: Str) -> Bool {
+  bare = unicode.trim_where(text, char => char is '#' | '.' or "{char}".is_blank())
+  without_leading_zeros(text_search.fold(bare)) == @number
 }
 
 pub fn named_in(text: Str) -> Site? {
@@ -139,16 +146,9 @@ const keywords: List<Text> = ["loop", "site", "campsite", "space", "no."]
 // Parts keywords that were run together, each with any letter after it, as in "LoopBsite14". Any
 // other word is left whole, and so is a plural, since "Sites 14 and 15" aren't in loop S.
 fn parts_of(run: Str) -> List<Text> {
-  var rest = run
-  if run[0].is_digit() {
-    while rest.strip_prefix("0") is some(shorter) and shorter.bytes.first()?.is_digit() == true {
-      rest = shorter
-    }
+  if run[0].is_digit() { return [without_leading_zeros(run)] }
 
-    return [rest]
-  }
-
-  var parts = List<Text>()
+  var parts = List<Text>(), rest = run
   while keywords.first_where(it => rest.starts_with(it)) is some(keyword) {
     parts.push(keyword)
     rest = rest[keyword.size..]
@@ -161,4 +161,10 @@ fn parts_of(run: Str) -> List<Text> {
   }
 
   [run]
+}
+
+fn without_leading_zeros(number: Str) -> Str {
+  var rest = number
+  while rest.size > 1 and rest[0] == '0' and rest[1].is_digit() { rest = rest[1..] }
+  rest
 }
