@@ -405,6 +405,8 @@ test "another number, initial or symbol in the noted one's place is only close" 
     ("A on the tag", "B on the tag"),
     ("Big A scratched on the lid", "Big B scratched on the lid"),
     ("★ on the tag", "♥ on the tag"),
+    ("$20 bill", "£20 bill"),
+    ("∞ charm", "+ charm"),
   )
   expect compare(noted, answer, "Thing") is :close
 }
@@ -549,7 +551,8 @@ expect given_away(Details { special: each(" 12 ", "#12", "012") }, "Sandals", "B
 expect given_away(Details { special: each("Size 12", "B12") }, "Odd size", "B 12") == :special
 expect given_away(Details { marking: "'Sam'" }, "Bottle marked Sam", "") == :marking
 expect given_away(Details { marking: "Sam" }, "Bottle marked 'Sam'", "") == :marking
-expect given_away(Details { marking: "A", wear: "-" }, "A T-shirt", "") is none
+expect given_away(Details { marking: "A" }, "A T-shirt", "") == :marking
+expect given_away(Details { wear: "-" }, "A T-shirt", "") is none
 
 test "a detail is given away by its words in any spacing, unless it has a secret one too" (
   pieces: Pieces,

@@ -85,6 +85,21 @@ test "a withheld number can't be in the spot, unless it's just the site's number
   })
 }
 
+test "a withheld symbol or little word can't be in the description, but punctuation may" {
+  play(() => {
+    park = open_park()
+    expect_given_away(park, marked(park, "∞", "Necklace with ∞ charm", "Beach"))
+    expect_given_away(park, marked(park, "$", "Hat with a $ on it", "Beach"))
+    expect_given_away(park, marked(park, "A", "Letter A necklace", "Beach"))
+    expect_given_away(park, marked(park, "A", "A T-shirt", "Beach"))
+    expect_given_away(park, marked(park, "On", "On running shoes", "Beach"))
+    _ = park.post(marked(park, "∞", "Necklace with a charm", "Beach"))
+    _ = park.post(marked(park, "A", "Necklace", "Beach"))
+    _ = park.post(marked(park, "On", "Running shoes", "Beach"))
+    _ = park.post(marked(park, "-", "T-shirt", "Beach"))
+  })
+}
+
 test "one ranger's edit doesn't undo another's" {
   play(() => {
     park = open_park()
