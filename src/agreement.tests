@@ -432,7 +432,15 @@ test "a number agrees with itself, and with no other" (noted: Parts, guess: Part
 }
 
 test "an initial or a symbol agrees with itself, and with no other" (before: Terms, after: Terms) {
-  (right, wrong) = each(("J.J.", "J.K."), ("A", "B"), ("I", "T"), ("Я.Я.", "Я.Ю."), ("★", "♥"))
+  (right, wrong) = each(
+    ("J.J.", "J.K."),
+    ("A", "B"),
+    ("I", "T"),
+    ("Я.Я.", "Я.Ю."),
+    ("★", "♥"),
+    ("$", "€"),
+    ("∞", "+"),
+  )
   (start, end) = ("Has {phrase(before)} initial ", ", {phrase(after)}")
   expect compare("{start}{right}{end}", "It {start}{right}{end}", "Thing") is :agrees
   for guess in [Text(wrong), "{right} {wrong}"] {
@@ -606,4 +614,58 @@ test "a spot gives away just what a description would, but for its site's number
     // Being at that site is no reason to have its number in the description.
     if noted == [:twelve] { expect given_away(withheld, "Thing 12", text) == :marking }
   }
+}
+
+test "any letter, number or symbol gives itself away, and no punctuation does" (drawn: Char) {
+  for char in [drawn] + "$€£¢+−=<~|∞×♥©°🐻½Ⅻ-.,'#&*/…".chars.list() {
+    group = unicode.category(char).label
+    (withheld, text) = (Details { marking: "{char}" }, "Thing marked {char} here")
+    refusals = [given_away(withheld, text, ""), given_away(withheld, "Thing", text)]
+    if group.starts_with("P") {
+      expect (char, refusals.all(it => it is none)) == (char, true)
+    } else if group is "Lu" | "Ll" | "Nd" | "Nl" | "No" | "Sc" | "Sm" | "So" {
+      expect (char, refusals.all(it => it == :marking)) == (char, true)
+    }
+  }
+}
+
+table Sign | text: Str | is_symbol: Bool {
+  a        | "A"       | false
+  on       | "On"      | false
+  the      | "the"     | false
+  heart    | "♥"       | true
+  infinity | "∞"       | true
+  dollar   | "$"       | true
+}
+
+type Signs = List<Sign> where it.size <= 4
+
+fn signs_text(signs: [Sign], gap: Str) -> details.Detail {
+  details.Detail.of(signs.map(it => Text(it.text)).join(gap)) else panic("that's too long")
+}
+
+test "symbols and little words are given away by all of them, or by all of the symbols" (
+  noted: Signs,
+  described: Signs,
+  in_spot: Signs,
+) {
+  withheld = Details { marking: signs_text(noted, " - ") }
+  telling = if noted.any(it => it.is_symbol) {
+    noted.filter(it => it.is_symbol)
+  } else {
+    copy noted
+  }
+
+  for shown in [copy described, described + noted] {
+    refusal =
+      given_away(withheld, "Thing, {signs_text(shown, ", ")}", "Dock {signs_text(in_spot, " ")}")
+    is_all_shown = not noted.is_empty() and telling.all(it => shown.has(it) or in_spot.has(it))
+    expect (refusal is not none) == is_all_shown
+  }
+}
+
+test "little words are given away in any spacing, but not inside a longer word" {
+  (noted, shown) = each(("On", "O.N."), ("A.I.", "AI"), ("AT", "A-T"), ("$", "＄"))
+  expect given_away(Details { marking: noted }, "Thing, {shown}", "") == :marking
+  expect given_away(Details { marking: each("On", "A") }, "Onion bag", "Station") is none
 }
