@@ -1,7 +1,7 @@
 # Notes
 
 ## Open questions
-None.
+- Should "A ♥" be allowed with "Necklace with ♥ charm"? The ticket refuses a detail of symbols and little words if the public text has all of them, and here it has no "A". It was refused before and still is, as "An ∞" now is with "∞ charm", since a family could copy the symbol and guess the article.
 
 ## Rules that always hold
 Who may see and do what:
@@ -53,6 +53,8 @@ So that a detail can't be copied:
 ## Other rules that a user would notice
 - Each account needs its own confirmed email address, and that's the only bar to a family opening a second.
 - A find needs at least one withheld detail. Its description and spot are read together, so it's refused if they spell one out between them. "12" or "#12" may be withheld at site 12, but not "$12", and the description may not have it. A find that's already posted stays as it is, but a correction has to pass today's check.
+- A detail that has only symbols and little words is refused if the description and spot have all of them, even an "A" that may be an article. If it has symbols, they're enough, so "A ♥" is refused with "Necklace with ♥ charm".
+- Currency and mathematical signs are symbols like any other, in scoring too, so "£20 bill" is only close to "$20 bill". Punctuation isn't, and that includes - # % & * and @.
 - A find can only be edited while it's on the shelf. Finds and campgrounds are never deleted.
 - A day is refused as "not yet come" only if it hasn't begun anywhere on Earth.
 - A report lists 1 to 12 stays. A stay may still be going on, but must have begun, and at least one must end on or after the day the item was last had.
@@ -74,7 +76,7 @@ So that a detail can't be copied:
 - A number has to be given whole, so 5 and 5.1 are only close to 1.5. If the noted detail has an initial or a symbol, an answer that brings in another is only close too. A symbol or the letter A may still be left out.
 - Words that one side runs together, and the other parts by spaces, dots or hyphens, are the same words. They have to be spelled exactly, but for a plural: a slip is only forgiven in a word that both sides space alike. Two numbers are never run together, and words of the public description earn nothing in any spacing or order.
 - An apostrophe inside a word, straight or curly, parts it as a hyphen does, both in scoring and in posting. But the s of a possessive is dropped, and "n't" is a denial.
-- Little words alone don't spell another word, so "in a" isn't "Ina". The exception is an answer that's the whole detail spaced another way, as "AT" is for "A.T.".
+- Little words alone don't spell another word, so "in a" isn't "Ina". The exceptions are an answer that's the whole detail spaced another way, as "AT" is for "A.T.", and public text that does the same to a detail of little words, as "O.N." does to "On".
 - A find's kind can't change once it has a claim. Rangers see each claimant's name and email address.
 - A claim that would be waiting is paused while its report is closed or its account is disabled. Rangers see why, and it's listed after the waiting claims. It can be declined or withdrawn, but not approved, and the desk and the list of finds don't count it. A family with a closed report is told, on its screen and in any letter about the paused claim, to reopen the report if it wants the find. An approval that was already made stands, with its code, its deadline and any request for shipping.
 - A disabled family's reports aren't listed or counted as missing.

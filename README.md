@@ -82,7 +82,7 @@ Agreement only compares words, so a ranger should read both texts before decidin
 The proofs take Stet's store and sign-in on trust, and say nothing of how long a reply takes. The rules about saved data cover each change, and not rows that an earlier release saved. Nothing can stop a ranger from hinting at a detail in the public description, the spot or a tracking number.
 
 ## What's only checked as it runs
-Only a ranger can set someone else's name. A find is refused if its public text spells out a whole detail, in any spacing, and so is a tracking number that does. These are tested too. The check on a find misses a detail inside a longer word, as "iPhone" is in "iPhone13". It lets the spot have a detail that's nothing but its site's number, so "4417" gets through in "Key #4417" or "4417 on a note", which are read as site 4417.
+Only a ranger can set someone else's name. A find is refused if its public text spells out a whole detail, in any spacing, and so is a tracking number that does. These are tested too. The check on a find misses a detail inside a longer word, as "iPhone" is in "iPhone13", one that's only punctuation, such as "#" or "&", and one that little words spell by chance, as "at" does "A.T.". It lets the spot have a detail that's nothing but its site's number, so "4417" gets through in "Key #4417" or "4417 on a note", which are read as site 4417.
 
 ## What's only tested
 `stet test --scripts` covers the rest: lists of guesses, denials, whole numbers, added numbers, apostrophes, initials, symbols and the rest of the agreement score, that a proper ruling goes through, that the desk and the lists leave out paused claims and disabled families, that each letter and reminder is queued and sent, the order of the desk's lists and which finds it marks overdue, the form of a tracking number, that a handover in person ends a request, what the screens show, the rest of keeping one family's data from another, who may call what, calls that race, stale screens, lost replies and crashes. A plain model checks drawn sequences of approvals, handovers, shipping, releases and passing time, and what a search by code finds after each. Another checks searches of several words. Approvals from before there were codes are tested on data that the earlier release saved, in src/before_codes/. One scene goes from a posting to a handover in two worlds that differ only in the withheld details, and expects the same replies and mail in both. test/load.py, which needs Python 3, checks that the largest reports, the longest search and thousands of claims and approvals don't slow the built server out of proportion.

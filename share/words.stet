@@ -38,6 +38,11 @@ pub fn plain_chars(text: Str) -> List<Char> {
   text_search.fold(text).replace("’", "'").chars.list()
 }
 
+// Picks them as they were typed, since a minus sign is a hyphen once it's made plain.
+pub fn plain_chars_where(text: Str, is_wanted: fn(Char) -> Bool) -> List<Text> {
+  text.chars.list().filter(char => is_wanted(char)).map(char => text_search.fold("{char}"))
+}
+
 // This also drops the kinds of space that pasting brings along, such as a no-break one.
 pub fn without_spaces(text: Str) -> Text {
   text_of(text.chars.list().filter(char => not "{char}".is_blank()))
@@ -97,6 +102,11 @@ pub fn is_word_char(char: Char) -> Bool {
 }
 
 pub fn is_numeral(char: Char) -> Bool { char.is_digit() or unicode.category(char) is :other_number }
+
+// Unicode lists ^ with the accents, and # % & * @ as punctuation.
+pub fn is_symbol(char: Char) -> Bool {
+  char == '^' or unicode.category(char) is :other_symbol | :currency_symbol | :math_symbol
+}
 
 // As in "Mia's" and "J.J.'s", but not in "O'Shea" or "size 'S'".
 pub fn is_possessive_s(chars: [Char], at: Int) -> Bool {

@@ -151,14 +151,25 @@ fn is_shown(detail: Str, description: Str, place: Str) -> Bool {
   shown = spacing.split(description) + spacing.split(place)
   noted = spacing.split(detail)
   if noted.all(word => word.is_little()) {
-    (symbols, shown_symbols) =
-      (contradiction.symbols(detail), contradiction.symbols("{description}{place}"))
-    return not symbols.is_empty() and symbols.all(symbol => shown_symbols.has(symbol))
+    // The ♥ is all that there is to know of "A ♥ on it".
+    (signs, shown_signs) = (signs_in(detail), signs_in("{description} {place}"))
+    if not signs.is_empty() { return signs.all(sign => shown_signs.has(sign)) }
+    return not noted.is_empty()
+      and (noted.all(word => shown.any(it => it.text == word.text))
+        or spacing.has_respaced(shown, noted))
   }
 
   (public, stems) = (public_words(noted, shown), key_words(shown))
   key_words(noted.filter(word => not public.has(word)))
     .all(secret => stems.any(stem => likeness.is_spelled_alike(secret, stem)))
+}
+
+// Numerals such as ½ and Ⅻ are in no word, so they're looked for as symbols are.
+fn signs_in(text: Str) -> List<Text> {
+  words.plain_chars_where(text, char => {
+    words.is_symbol(char)
+      or unicode.category(char) is :decimal_number | :letter_number | :other_number
+  })
 }
 
 fn is_only_copied(said: [Word], copied: Set<Word>) -> Bool {

@@ -617,7 +617,7 @@ test "a spot gives away just what a description would, but for its site's number
 }
 
 test "any letter, number or symbol gives itself away, and no punctuation does" (drawn: Char) {
-  for char in [drawn] + "$€£¢+−=<~|∞×♥©°🐻½Ⅻ-.,'#&*/…".chars.list() {
+  for char in [drawn] + "$€£¢+−=<~|∞×♥©°🐻½Ⅻ௧-.,'#&*/…".chars.list() {
     group = unicode.category(char).label
     (withheld, text) = (Details { marking: "{char}" }, "Thing marked {char} here")
     refusals = [given_away(withheld, text, ""), given_away(withheld, "Thing", text)]

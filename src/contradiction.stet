@@ -54,9 +54,7 @@ fn changes_a_symbol(noted: Str, answer: Str, description: Str) -> Bool {
   not symbols(noted).is_empty() and symbols(answer).any(symbol => not known.has(symbol))
 }
 
-pub fn symbols(text: Str) -> List<Char> {
-  text.chars.list().filter(char => unicode.category(char) is :other_symbol)
-}
+fn symbols(text: Str) -> List<Text> { words.plain_chars_where(text, words.is_symbol) }
 
 // A is an initial in "A on the tag" and "Big A scratched on it", but not in "A moose in a hat".
 fn has_an_initial(text: Str) -> Bool {

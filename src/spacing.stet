@@ -194,6 +194,19 @@ pub fn is_respaced(first: [Word], second: [Word]) -> Bool {
     and run_together(first, "") == run_together(second, "")
 }
 
+// Returns whether some neighbors in `said` are the whole of `other`, parted in other places.
+pub fn has_respaced(said: [Word], other: [Word]) -> Bool {
+  letters = run_together(other, "")
+  for start in 0..said.size {
+    for end in start + 1..=said.size {
+      if not letters.starts_with(run_together(said[start..end], "")) { break }
+      if is_respaced(said[start..end], other) { return true }
+    }
+  }
+
+  false
+}
+
 // A space is left between two words that may not be joined. `possessive` is put in place of an
 // "'s" inside the run, as "s" is in Landsend.
 fn run_together(run: [Word], possessive: Str) -> Text {
