@@ -11,7 +11,9 @@ pub fn is_spelled_alike(first: Str, second: Str) -> Bool {
 
 // Both words are as they were written, since the s of Thomas is a letter like any other.
 pub fn is_slip(noted: Str, typed: Str) -> Bool {
-  is_forgiven(noted, typed) or is_forgiven(words.singular(noted), words.singular(typed))
+  if is_forgiven(noted, typed) { return true }
+  (stem, typed_stem) = (words.singular(noted), words.singular(typed))
+  (stem != noted or typed_stem != typed) and is_forgiven(stem, typed_stem)
 }
 
 // A long word may have one letter wrong, added or left out. Short ones and numbers have to be
