@@ -195,7 +195,9 @@ fn compare_key_words(noted: [Word], said: [Word], numbers_count: Bool) -> Verdic
 }
 
 spec fn stands_for(other: Word, word: Word, noted: [Word]) -> Bool {
-  is_alike(word, other) or (likeness.is_slip(word.text, other.text) and not noted.has(other))
+  (stem, other_stem) = (words.singular(word.text), words.singular(other.text))
+  likeness.is_spelled_alike(stem, other_stem)
+    or (likeness.is_slip(word.text, other.text) and not noted.has(other))
 }
 
 fn is_alike(word: Word, other: Word) -> Bool {
@@ -216,7 +218,10 @@ fn compare_words(noted: [Word], said: [Word]) -> Verdict {
   // Any one word may be the one that only the owner knows.
   claim if result is :agrees {
     every word in noted {
-      any other in said { stands_for(other, word, noted) }
+      any other in said {
+        stands_for(other, word, noted)
+          and (is_alike(word, other) or every it in noted { not is_alike(it, other) })
+      }
     }
   }
 
@@ -226,11 +231,14 @@ fn compare_words(noted: [Word], said: [Word]) -> Verdict {
   slipped = unsaid.filter(word => others.any(other => likeness.is_slip(word.text, other.text)))
   prove every other in others { said.has(other) and not noted.has(other) }
   prove every word in slipped {
-    any other in said { stands_for(other, word, noted) }
+    any other in said {
+      stands_for(other, word, noted) and every it in noted { not is_alike(it, other) }
+    }
   }
 
   prove every word in noted {
-    unsaid.has(word) or any other in said { stands_for(other, word, noted) }
+    unsaid.has(word)
+      or any other in said { stands_for(other, word, noted) and is_alike(word, other) }
   }
 
   // Nor is it a slip for both of "Daniela and Daniele".
