@@ -77,15 +77,16 @@ Agreement only compares words, so a ranger should read both texts before decidin
 - An answer that's the very same as the noted detail agrees, and a blank one is never "Agrees" or "Close".
 - An answer only gets "Agrees" if it has each word of the noted detail, other than little words and those that the public description spells, or if it's the whole detail letter for letter in another case or spacing. A word may be spaced another way, or differ by a plural or a slip of one letter.
 - Splitting the typed text loses no word. What counts as a letter, a possessive, a little word or a word that's long enough for a slip is only tested, and so is dropping case and accents.
+- That one word of an answer doesn't stand for two of the detail's is only tested.
 - Having every word doesn't make an answer right. Marking it down for what it adds, such as a guess, a denial or another number or symbol, is only tested, and so is the percentage.
 
 The proofs take Stet's store and sign-in on trust, and say nothing of how long a reply takes. The rules about saved data cover each change, and not rows that an earlier release saved. Nothing can stop a ranger from hinting at a detail in the public description, the spot or a tracking number.
 
 ## What's only checked as it runs
-Only a ranger can set someone else's name. A find is refused if its public text spells out a whole detail, in any spacing, and so is a tracking number that does. These are tested too. The check on a find misses a detail inside a longer word, as "iPhone" is in "iPhone13", one that's only punctuation, such as "#" or "&", and one that little words spell by chance, as "at" does "A.T.". It lets the spot have a detail that's nothing but its site's number, so "4417" gets through in "Key #4417" or "4417 on a note", which are read as site 4417.
+Only a ranger can set someone else's name. A find is refused if its description or spot spells out a whole detail, in any spacing, even one that's only a number, a symbol or a little word. So is a tracking number that does. These are tested too. The check on a find misses a detail inside a longer word, as "iPhone" is in "iPhone13", one that's only punctuation, such as "#" or "&", and one that little words spell by chance, as "at" does "A.T.". It lets the spot have a detail that's nothing but its site's number, so "4417" gets through in "Key #4417" or "4417 on a note", which are read as site 4417.
 
 ## What's only tested
-`stet test --scripts` covers the rest: lists of guesses, denials, whole numbers, added numbers, apostrophes, initials, symbols and the rest of the agreement score, that a proper ruling goes through, that the desk and the lists leave out paused claims and disabled families, that each letter and reminder is queued and sent, the order of the desk's lists and which finds it marks overdue, the form of a tracking number, that a handover in person ends a request, what the screens show, the rest of keeping one family's data from another, who may call what, calls that race, stale screens, lost replies and crashes. A plain model checks drawn sequences of approvals, handovers, shipping, releases and passing time, and what a search by code finds after each. Another checks searches of several words. Approvals from before there were codes are tested on data that the earlier release saved, in src/before_codes/. One scene goes from a posting to a handover in two worlds that differ only in the withheld details, and expects the same replies and mail in both. test/load.py, which needs Python 3, checks that the largest reports, the longest search and thousands of claims and approvals don't slow the built server out of proportion.
+`stet test --scripts` covers the rest: reading a site and its loop, that each slip of one letter is forgiven, lists of guesses, denials, whole numbers, added numbers, apostrophes, initials, symbols and the rest of the agreement score, that a proper ruling goes through, that the desk and the lists leave out paused claims and disabled families, that each letter and reminder is queued and sent, the order of the desk's lists and which finds it marks overdue, the form of a tracking number, that a handover in person ends a request, what the screens show, the rest of keeping one family's data from another, who may call what, calls that race, stale screens, lost replies and crashes. A plain model checks drawn sequences of approvals, handovers, shipping, releases and passing time, and what a search by code finds after each. Another checks searches of several words. Approvals from before there were codes are tested on data that the earlier release saved, in src/before_codes/. One scene goes from a posting to a handover in two worlds that differ only in the withheld details, and expects the same replies and mail in both. test/load.py, which needs Python 3, checks that the largest reports, the longest search and thousands of claims and approvals don't slow the built server out of proportion.
 
 ## Stet's parts
 The finds and the missing items are in extra/data_table, and the page uses the dialog, menus, relative_time, avatar and icons. A claim's answers are a plain list, since there are at most five in a fixed order, and so are the campgrounds and the starter's people. The desk's search is a plain field: a combobox picks one option from a list of its own, and data_table's box searches rows that the page has, which can't include codes. There are no toasts or tabs, as each save shows on a screen with its own address. There are no uploads, because a photo would give the withheld details away.
