@@ -42,7 +42,7 @@ Agreement only compares words, so a ranger should read both texts before decidin
 - A family is offered a move of its claim to another of its reports just when the claim is withdrawn, the find is on the shelf and matches that report, and that report is still looking. The move is accepted just when it's offered, and leaves the claim open there. That it brings the new trip along is only tested.
 
 **The claim form** (site/src/app.stet)
-- No screen sends a claim unless it has just asked a question and been told yes. What the question says, and that going back keeps the answers, are only tested. This proof relies on Stet's experimental model of a page.
+- No screen sends a family's answers unless it has first asked and been told yes. Sending a withdrawn claim again, or moving it, takes no new answers and doesn't ask. What the question says, and that going back keeps the answers, are only tested. This proof relies on Stet's experimental model of a page.
 
 **Withheld details** (src/secrecy.stet)
 - Whatever the details are, a family gets the same reply or refusal from each of its 20 calls about reports, finds, claims, shipping, campgrounds and its own name, and the same things are saved. Joining, signing in and out, passwords and the signal that refreshes a screen aren't covered. A test checks that a family has no other calls.
