@@ -1,8 +1,5 @@
 # Notes
 
-## Open questions
-- Should "A ♥" be allowed with "Necklace with ♥ charm"? The ticket refuses a detail of symbols and little words if the public text has all of them, and here it has no "A". It was refused before and still is, as "An ∞" now is with "∞ charm", since a family could copy the symbol and guess the article.
-
 ## Rules that always hold
 Who may see and do what:
 - A **visitor** can only join or sign in. Whoever joins is a family.
