@@ -7,7 +7,7 @@ import ../share/kinds { Kind }
 import ./account { joined, signed_in }
 import ./campground { Campground }
 import ./main { play }
-import ./park { code_shown, lost_toy, open_park, toy_at }
+import ./park { Family, code_shown, lost_toy, open_park, toy_at }
 import ./people { invited }
 import ./campgrounds
 import ./finds
@@ -76,24 +76,22 @@ fn set_up_users(name: Str) -> Customer {
   }
 
   claimed = clerk.send(Server.finds.post(toy_at(camp)))
-  report_id =
-    user.send(Server.reports.add(report.Loss { ..lost_toy(camp), title: "Toy of {name}" }))
-  user.send(Server.claims.send(report_id, claimed, Details { marking: "Says {name}" }))
-  user.send(Server.claims.withdraw(claimed))
-  user.send(Server.claims.renew(claimed))
+  first = Family.reporting(user, report.Loss { ..lost_toy(camp), title: "Toy of {name}" })
+  first.send_claim(claimed, answers: Details { marking: "Says {name}" })
+  first.withdraw_claim(claimed)
+  first.renew_claim(claimed)
 
   // A handover ends the search, so each has a report of its own.
   (returned, vouched_for) = (
     claim_anew(user, clerk, camp, "Ball of {name}"),
     claim_anew(user, clerk, camp, "Top of {name}"),
   )
-  second_report =
-    user.send(Server.reports.add(report.Loss { ..lost_toy(camp), title: "Kite of {name}" }))
+  second = Family.reporting(user, report.Loss { ..lost_toy(camp), title: "Kite of {name}" })
 
   // This leaves a withdrawn claim for the other report to offer.
   withdrawn = clerk.send(Server.finds.post(toy_at(camp, description: "Doll for {name}")))
-  user.send(Server.claims.send(second_report, withdrawn, Details { wear: "Chewed by {name}" }))
-  user.send(Server.claims.withdraw(withdrawn))
+  second.send_claim(withdrawn, answers: Details { wear: "Chewed by {name}" })
+  second.withdraw_claim(withdrawn)
 
   // This leaves a request for shipping.
   to_ship = claim_anew(user, clerk, camp, "Train of {name}")

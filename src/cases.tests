@@ -3,7 +3,6 @@ import test_tabs { css }
 import time
 import server/scenarios
 import ./account { joined }
-import ./claims
 import ./desk
 import ./event
 import ./main { play }
@@ -159,12 +158,12 @@ test "a screen goes stale just when something that it shows for a decision chang
     bo.send_claim(other)
     for step in steps.first_items(12) {
       (before, id) = (park.case(watched), if step.is_on_other_find { other } else { watched })
-      (name, client) = if step.is_by_bo { ("bo", copy bo.client) } else { ("ann", copy ann.client) }
+      (name, family) = if step.is_by_bo { ("bo", copy bo) } else { ("ann", copy ann) }
       {
         match step.move {
           :rule(ruling) => park.decide(id, name, ruling)
-          :withdraw => client.send(Server.claims.withdraw(id))
-          :renew => client.send(Server.claims.renew(id))
+          :withdraw => family.withdraw_claim(id)
+          :renew => family.renew_claim(id)
           :set_retired(is_retired) => park.set_retired(id, is_retired)
         }
       } catch e {

@@ -11,7 +11,7 @@ with scenarios
 // Posts a rabbit, and returns its id and Ann's claim form for it.
 fn open_form(park: Park, withheld: Details) -> (Text, BrowserTab) {
   id = park.post(Posting { ..toy_at(park.pine), withheld })
-  tab = park.family("ann").open_report()
+  tab = park.family("ann").report_tab()
   tab.click("Claim: Stuffed rabbit")
   (id, tab)
 }

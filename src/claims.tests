@@ -15,7 +15,7 @@ test "a claimed find leaves that family's short list, but not another's" {
     ann.send_claim(id)
     expect ann.outcomes() == [:waiting] and ann.suggested() == []
     expect bo.outcomes() == [] and bo.suggested() == ["Stuffed rabbit"]
-    expect bo.client.send(Server.claims.withdraw(id)) fails e and e.kind is :not_found
+    expect bo.withdraw_claim(id) fails e and e.kind is :not_found
   })
 }
 
@@ -24,12 +24,12 @@ test "a family gets one try, even if it withdraws or makes another report" {
     park = open_park()
     (ann, id) = (park.family("ann"), park.post(toy_at(park.pine)))
     ann.send_claim(id, answers: Details { color: "Brown" })
-    ann.client.send(Server.claims.withdraw(id))
+    ann.withdraw_claim(id)
     expect ann.send_claim(id) fails e and e.message.contains("one try")
     second = ann.client.send(Server.reports.add(lost_toy(park.pine)))
     expect ann.client.send(Server.claims.send(second, id, Details { color: "Pink" })) fails e
       and e.message.contains("one try")
-    ann.client.send(Server.claims.renew(id))
+    ann.renew_claim(id)
     expect ann.outcomes() == [:waiting] and ann.search().claimed[0].answers.color == "Brown"
   })
 }
@@ -53,10 +53,9 @@ test "closing a report withdraws its claims" {
     park = open_park()
     (ann, id) = (park.family("ann"), park.post(toy_at(park.pine)))
     ann.send_claim(id)
-    ann.client.send(Server.reports.close(ann.report_id))
+    ann.close_report()
     expect ann.outcomes() == [:withdrawn]
-    expect ann.client.send(Server.claims.renew(id)) fails e
-      and e.message.contains("Reopen it first")
+    expect ann.renew_claim(id) fails e and e.message.contains("Reopen it first")
   })
 }
 
@@ -64,7 +63,7 @@ test "a family claims a find once, even if the reply is lost" with test_tabs {
   play(() => {
     park = open_park()
     _ = park.post(toy_at(park.pine))
-    tab = park.family("ann").open_report()
+    tab = park.family("ann").report_tab()
     tab.click("Claim: Stuffed rabbit")
     tab.click("Send our claim")
     expect tab.is_visible("Answer at least one question, so that rangers can tell it's yours.")
@@ -103,7 +102,7 @@ test "the first screen says how each search is going, with closed ones last" wit
 
 // Gives a claim's badge, and whatever else its card says or offers.
 fn claim_card(family: Family) -> List<Text> {
-  family.open_report().texts(css(".outcome, .own-claim .alert, .own-claim button"))
+  family.report_tab().texts(css(".outcome, .own-claim .alert, .own-claim button"))
 }
 
 test "only the approved family is told that it's theirs, and only until they collect it"
@@ -128,7 +127,7 @@ test "a withdrawn claim only offers to be sent again while the find is on the sh
   play(() => {
     park = open_park()
     (ann, bo, id) = park.contested_find()
-    bo.client.send(Server.claims.withdraw(id))
+    bo.withdraw_claim(id)
     park.set_retired(id, true)
     expect claim_card(bo) == ["Withdrawn"]
     park.set_retired(id, false)
@@ -148,7 +147,7 @@ test "an approval is the news on the first screen, and ends the search on the re
     (ann, toy) = (park.family("ann"), toy_at(park.pine))
     (waiting, withdrawn, theirs) = (park.post(toy), park.post(toy), park.post(toy))
     for id in [waiting, withdrawn, theirs] { ann.send_claim(id) }
-    ann.client.send(Server.claims.withdraw(withdrawn))
+    ann.withdraw_claim(withdrawn)
     park.decide(theirs, "ann", :approve)
 
     tab = ann.client.open_tab("/")

@@ -6,7 +6,6 @@ import ./finds
 import ./main { play }
 import ./news { approved, codes_mailed_to, gone, letters_to, rabbit_letters }
 import ./park { code_shown, open_park }
-import ./people { id_of }
 import ./searches
 import ./cases
 
@@ -24,7 +23,7 @@ test "only the family gets the code, and a ranger needs it to hand the find over
     since = checkpoint()
     approving = park.rita.post_call(park.ruling(id, "ann", :approve))
     wait(1m)
-    code = copy ann.open_report().texts(css(".pickup .code"))[0]
+    code = copy ann.report_tab().texts(css(".pickup .code"))[0]
     expect code.size == 6 and code.bytes.all(it => it.is_digit())
     expect codes_mailed_to("ann", since) == [code]
     expect letters_to("ann", since) == rabbit_letters(ann, [approved])
@@ -87,7 +86,7 @@ test "a code doesn't get another family the find, or let its own hand the find t
     code = code_shown(ann.client, id)
     expect park.rita.send(park.handover(id, "bo", code)) fails e
       and e.message.contains("promised to ann")
-    park.head.send(Server.people.set_role(id_of(park.head, "ann"), :head_ranger))
+    park.give_role("ann", :head_ranger)
     for given in [some(code), none] {
       expect ann.client.send(park.handover(id, "ann", given)) fails e
         and e.message.contains("your own claim")

@@ -4,7 +4,6 @@ import server/scenarios { checkpoint, kill, set_peer, start, wait }
 import ./main { play }
 import ./news { codes_mailed_to, letters_to, rabbit_letters, released, reminder, turned_up }
 import ./park { Family, code_shown, lost_toy, open_park, toy_at, wait_until }
-import ./claims
 import ./desk
 import ./event
 
@@ -124,9 +123,8 @@ test "an overdue find can be released, and its claim is then like a declined one
     expect letters_to("ann", since) == rabbit_letters(ann, [released])
     expect letters_to("cy", since) == rabbit_letters(cy, [turned_up])
     expect ann.search().is_looking and bo.outcomes() == [:waiting]
-    for call in [Server.claims.withdraw(id), Server.claims.renew(id)] {
-      expect ann.client.send(call) fails e and e.message.contains("wasn't collected")
-    }
+    expect ann.withdraw_claim(id) fails e and e.message.contains("wasn't collected")
+    expect ann.renew_claim(id) fails e and e.message.contains("wasn't collected")
 
     other = Family.reporting(ann.client, lost_toy(park.pine))
     expect other.offers() == []

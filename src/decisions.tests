@@ -5,8 +5,6 @@ import ./claims
 import ./finds
 import ./main { play }
 import ./park { code_shown, open_park, shipping_park, toy_at, wait_until }
-import ./people
-import ./reports
 
 with scenarios
 
@@ -124,7 +122,7 @@ test "a promised find can't be claimed, withdrawn, edited or retired, and ends t
     expect cy.suggested() == ["Kite"] and ann.suggested() == []
     expect cy.send_claim(id) fails e and e.message.contains("no longer available")
     expect ann.send_claim(kite) fails e and e.message.contains("already been found")
-    expect ann.client.send(Server.claims.withdraw(id)) fails e and e.message.contains("approved")
+    expect ann.withdraw_claim(id) fails e and e.message.contains("approved")
     expect park.rita.send(Server.finds.update(id, calls.Edit.of(toy, toy))) fails e
       and e.message.contains("can't be edited")
     expect park.rita.send(
@@ -140,7 +138,7 @@ test "a decision is refused if a claim has come or gone since the ranger looked"
     stale = park.ruling(id, "ann", :approve)
     park.family("cy").send_claim(id)
     expect park.rita.send(stale) fails e and e.code == "changed_elsewhere"
-    ann.client.send(Server.claims.withdraw(id))
+    ann.withdraw_claim(id)
     expect park.decide(id, "ann", :approve) fails e and e.message.contains("withdrawn")
   })
 }
@@ -151,8 +149,8 @@ test "only a ranger can reopen a declined claim, and a late decline doesn't undo
     (ann, _, id) = park.contested_find()
     late = park.ruling(id, "ann", :decline)
     park.decide(id, "ann", :decline)
-    expect ann.client.send(Server.claims.renew(id)) fails e and e.message.contains("declined")
-    expect ann.client.send(Server.claims.withdraw(id)) fails e and e.message.contains("declined")
+    expect ann.renew_claim(id) fails e and e.message.contains("declined")
+    expect ann.withdraw_claim(id) fails e and e.message.contains("declined")
     park.decide(id, "ann", :reconsider)
     expect park.head.send(late) fails e and e.code == "changed_elsewhere"
     expect ann.outcomes() == [:waiting]
@@ -165,12 +163,12 @@ test "nobody approves their own claim, even after being made a ranger" {
     (ann, _, id) = park.contested_find()
     approval = park.ruling(id, "ann", :approve)
     expect ann.client.send(approval) fails e and e.kind is :forbidden
-    park.head.send(Server.people.set_role(park.case(id).claimants[0].family_id, :ranger))
+    park.give_role("ann", :ranger)
     expect ann.client.send(approval) fails e and e.message.contains("your own claim")
     expect ann.send_claim(park.post(toy_at(park.pine))) fails e and e.kind is :forbidden
-    ann.client.send(Server.reports.close(ann.report_id))
-    expect ann.client.send(Server.reports.reopen(ann.report_id)) fails e and e.kind is :forbidden
-    expect ann.client.send(Server.claims.renew(id)) fails e and e.kind is :forbidden
+    ann.close_report()
+    expect ann.reopen_report() fails e and e.kind is :forbidden
+    expect ann.renew_claim(id) fails e and e.kind is :forbidden
   })
 }
 
@@ -226,9 +224,9 @@ test "a ranger compares two claims, approves one and hands the find over" with t
       tab.click(button)
     }
 
-    expect ann.open_report()
+    expect ann.report_tab()
       .is_visible("It's yours! Collect it at Pine Flat: Entrance kiosk, 8 am to 5 pm")
-    expect bo.open_report().texts(css(".outcome")) == ["No longer available"]
+    expect bo.report_tab().texts(css(".outcome")) == ["No longer available"]
     tab.click("Hand it over: ann")
     tab.type("Pickup code", code_shown(ann.client, id))
     tab.click("Yes, they have it")

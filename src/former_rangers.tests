@@ -6,7 +6,6 @@ import ./finds { Posting }
 import ./main { play }
 import ./news { approved, letters_to, rabbit_letters, turned_up }
 import ./park { Family, Park, lost_toy, open_park, toy_at }
-import ./people { id_of }
 import ./report { Loss }
 import ./roles { Role }
 import ./suggestions
@@ -15,10 +14,6 @@ import ./account
 import ./event
 
 with scenarios
-
-fn Park.give_role(self, name: Str, role: Role) {
-  @head.send(Server.people.set_role(id_of(@head, name), role))
-}
 
 fn gadget(park: Park, description: find.Description) -> Posting {
   var posted = toy_at(park.pine, description: description)
@@ -65,9 +60,9 @@ test "a claim that was sent before a spell as a ranger is like any other" {
     for role in [Role.ranger, :family] { park.give_role("di", role) }
     expect di.outcomes() == [:waiting]
     for ruling in [event.Ruling.approve, :undo_approval] { park.decide(id, "di", ruling) }
-    di.client.send(Server.claims.withdraw(id))
-    di.client.send(Server.claims.renew(id))
-    di.client.send(Server.claims.withdraw(id))
+    di.withdraw_claim(id)
+    di.renew_claim(id)
+    di.withdraw_claim(id)
     moved = Family.reporting(di.client, lost_toy(park.pine))
     expect moved.offers() == [id]
     moved.move_claim(id)

@@ -24,16 +24,16 @@ test "a claim that was withdrawn under the wrong report moves to the right one" 
     id = park.post(toy_at(park.pine))
     teddy = park.post(toy_at(park.pine, description: "Stuffed bear"))
     bear.send_claim(id, answers: Details { color: "gray" })
-    ann.send(Server.claims.withdraw(id))
+    bear.withdraw_claim(id)
     bear.send_claim(teddy)
     park.decide(teddy, "ann", :approve)
 
-    tab = rabbit.open_report()
+    tab = rabbit.report_tab()
     expect tab.texts(css(".movable h3")) == ["Stuffed rabbit"]
     tab.click("Move the claim here: Stuffed rabbit")
     expect tab.texts(css(".movable, .own-claim h3, .outcome"))
       == ["Stuffed rabbit", "Awaiting a ranger"]
-    expect bear.open_report().texts(css(".own-claim h3")) == ["Stuffed bear"]
+    expect bear.report_tab().texts(css(".own-claim h3")) == ["Stuffed bear"]
 
     office = park.rita.open_tab("/finds/{id}")
     expect office.texts(css(".claimant h2")) == ["ann"]
@@ -55,7 +55,7 @@ test "a claim that closing withdrew can move, but only to a report of theirs tha
     park = open_park()
     (ed, bo, doll) = (park.family("ed"), park.family("bo"), park.post(toy_at(park.pine, day: 27)))
     ed.send_claim(doll)
-    ed.client.send(Server.reports.close(ed.report_id))
+    ed.close_report()
     in_time = Family.reporting(ed.client, Loss { ..lost_toy(park.pine), last_had: feb(26) })
     too_late = Family.reporting(ed.client, Loss { ..lost_toy(park.pine), last_had: feb(28) })
     expect in_time.offers() == [doll] and too_late.offers() + ed.offers() + bo.offers() == []
@@ -66,7 +66,7 @@ test "a claim that closing withdrew can move, but only to a report of theirs tha
     expect ed.move_claim(doll) fails e and e.message.contains("already under")
 
     in_time.move_claim(doll)
-    ed.client.send(Server.reports.reopen(ed.report_id))
+    ed.reopen_report()
     for outcome in [family_claim.Outcome.waiting, :declined] {
       if outcome is :declined { park.decide(doll, "ed", :decline) }
       expect in_time.outcomes() == [outcome] and ed.outcomes() == []
@@ -86,7 +86,7 @@ test "rangers see the trip as it was at the move, and can't decide from a screen
     bunny = Loss { ..lost, title: "Bunny" }
     _ = ann.client.send(Server.reports.update(ann.report_id, calls.Edit.of(lost, bunny)))
     for search in [other, ann] {
-      ann.client.send(Server.claims.withdraw(id))
+      ann.withdraw_claim(id)
       search.move_claim(id)
       expect park.rita.send(stale) fails e and e.code == "changed_elsewhere"
     }
@@ -102,7 +102,7 @@ test "two reports take a claim over at once, and exactly one gets it" {
     (ann, id) = (park.family("ann"), park.post(toy_at(park.pine)))
     others = List.filled_by(2, _ => Family.reporting(ann.client, lost_toy(park.pine)))
     ann.send_claim(id)
-    ann.client.send(Server.claims.withdraw(id))
+    ann.withdraw_claim(id)
     simulate(only: [], () => {
       worked = tasks.map_index(2, i => {
         ann.client.post_call(Server.claims.move(others[i].report_id, id)).status() == 200
@@ -148,7 +148,7 @@ test "each report that's looking and fits offers a way back to a withdrawn claim
     for step in steps.first_items(8) + [Step.withdraw] {
       {
         match step {
-          :withdraw => ann.send(Server.claims.withdraw(id))
+          :withdraw => searches[Int(holder)].withdraw_claim(id)
           :press(which) => {
             tab.visit("/reports/{searches[Int(which)].report_id}")
             if tab.count(css(ways_back)) > 0 {
@@ -157,8 +157,8 @@ test "each report that's looking and fits offers a way back to a withdrawn claim
               expect park.case(id).claimants[0].outcome is :waiting
             }
           }
-          :close(which) => ann.send(Server.reports.close(searches[Int(which)].report_id))
-          :reopen(which) => ann.send(Server.reports.reopen(searches[Int(which)].report_id))
+          :close(which) => searches[Int(which)].close_report()
+          :reopen(which) => searches[Int(which)].reopen_report()
           :give_another(which) => {
             other = park.post(toy_at(park.pine))
             searches[Int(which)].send_claim(other)

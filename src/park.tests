@@ -14,9 +14,10 @@ import ./event { Ruling }
 import ./family_claim { Outcome }
 import ./find { Description, Notice, Place }
 import ./finds { Posting }
-import ./people { invited }
+import ./people { id_of, invited }
 import ./report { Loss, Stay }
 import ./reports
+import ./roles { Role }
 import ./searches { Search }
 import ./shipment { Address }
 import ./shipping
@@ -47,6 +48,14 @@ pub fn Park.set_ships(self, id: Str, ships: Bool) {
   listed = @head.send(Server.campgrounds.list()).first_where(it => it.id == id)
   saved = listed?.campground else panic("there's no such campground")
   _ = @head.send(Server.campgrounds.update(id, Edit.of(saved, Campground { ..saved, ships })))
+}
+
+pub fn Park.give_role(self, name: Str, role: Role) {
+  @head.send(Server.people.set_role(id_of(@head, name), role))
+}
+
+pub fn Park.set_disabled(self, name: Str, is_disabled: Bool) {
+  @rita.send(Server.people.set_disabled(id_of(@rita, name), is_disabled))
 }
 
 pub fn feb(day: Int) -> time.Date { time.Date.of(2027, 2, day) else panic("not in February") }
@@ -102,11 +111,15 @@ pub fn Family.suggested(self) -> List<Text> {
   @search().suggested.map(it => Text(it.notice.description))
 }
 
-pub fn Family.open_report(self) -> BrowserTab { @client.open_tab("/reports/{@report_id}") }
+pub fn Family.close_report(self) { @client.send(Server.reports.close(@report_id)) }
+
+pub fn Family.reopen_report(self) { @client.send(Server.reports.reopen(@report_id)) }
+
+pub fn Family.report_tab(self) -> BrowserTab { @client.open_tab("/reports/{@report_id}") }
 
 // The tab is closed, since a simulated one that's left open for days runs out of requests.
 pub fn Family.sees(self, selector: Str) -> List<Text> {
-  tab = @open_report()
+  tab = @report_tab()
   texts = tab.texts(css(selector))
   tab.close()
   texts
@@ -115,6 +128,10 @@ pub fn Family.sees(self, selector: Str) -> List<Text> {
 pub fn Family.send_claim(self, find_id: Str, answers: Details = rabbit_details) {
   @client.send(Server.claims.send(@report_id, find_id, answers))
 }
+
+pub fn Family.withdraw_claim(self, find_id: Str) { @client.send(Server.claims.withdraw(find_id)) }
+
+pub fn Family.renew_claim(self, find_id: Str) { @client.send(Server.claims.renew(find_id)) }
 
 // Gives the ids of the finds whose claims this report offers to take over.
 pub fn Family.offers(self) -> List<Text> {

@@ -4,7 +4,6 @@ import test_tabs { css }
 import server/scenarios { checkpoint, wait }
 import ../share/details { Details }
 import ./account { signed_in }
-import ./claims
 import ./desk
 import ./event { Ruling }
 import ./family_claim { Standing }
@@ -17,10 +16,6 @@ import ./reports
 
 with scenarios
 
-fn Park.set_disabled(self, name: Str, is_disabled: Bool) {
-  @rita.send(Server.people.set_disabled(id_of(@rita, name), is_disabled))
-}
-
 const claim_card = ".outcome, .own-claim .alert, .own-claim button"
 const claimant_cards = ".claimant h2, .claimant .outcome, .claimant .alert, .claimant button"
 
@@ -31,7 +26,7 @@ test "a claim that's reconsidered on a closed report waits for the family to reo
     (bo, id) = (park.family("bo"), park.post(toy_at(park.pine)))
     bo.send_claim(id)
     park.decide(id, "bo", :decline)
-    bo.client.send(Server.reports.close(bo.report_id))
+    bo.close_report()
     wait(1m)
     since = checkpoint()
     park.decide(id, "bo", :reconsider)
@@ -57,7 +52,7 @@ test "a claim that's reconsidered on a closed report waits for the family to reo
     tab.click("Reopen")
     expect tab.texts(css(claim_card)) == ["Awaiting a ranger", "Withdraw"]
     park.decide(id, "bo", :approve)
-    bo.client.send(Server.reports.close(bo.report_id))
+    bo.close_report()
     expect bo.outcomes() == [:approved]
     wait(1m)
     park.decide(id, "bo", :undo_approval)
@@ -108,7 +103,7 @@ test "rangers see both reasons for a pause, and a disabled family's approval sta
     park = open_park()
     (ann, _, id) = park.contested_find()
     park.decide(id, "ann", :approve)
-    ann.client.send(Server.reports.close(ann.report_id))
+    ann.close_report()
     park.set_disabled("ann", true)
     expect park.rita.send(Server.desk.today()).to_hand_over.map(it => copy it.family) == ["ann"]
     expect park.case(id).claimants[0].paused_for == []
@@ -216,10 +211,10 @@ test "rulings, the desk and the lists follow a plain model of who would come" (
       var is_done = true
       {
         match step.action {
-          :close => family.client.send(Server.reports.close(family.report_id))
-          :reopen => family.client.send(Server.reports.reopen(family.report_id))
+          :close => family.close_report()
+          :reopen => family.reopen_report()
           :set_disabled(is_disabled) => park.set_disabled(name, is_disabled)
-          :withdraw => family.client.send(Server.claims.withdraw(id))
+          :withdraw => family.withdraw_claim(id)
           :rule(ruling) => park.decide(id, name, ruling)
         }
       } catch e {

@@ -55,7 +55,7 @@ test "a family enters a trip with three stops, and sees what it could have left"
 test "a new find appears by itself, and can be set aside and brought back" with test_tabs {
   play(() => {
     park = open_park()
-    tab = park.family("ann").open_report()
+    tab = park.family("ann").report_tab()
     expect tab.count(css(".suggestion")) == 0 and tab.is_visible("Nothing new fits your trip yet.")
     _ = park.post(toy_at(park.pine))
     expect becomes_true(15s, () => tab.is_visible("Found on checkout day"))

@@ -51,8 +51,8 @@ test "nor do claims, decisions and mail, from posting a find to handing it over"
     id = copy ann.search().suggested[0].find_id
     ann.send_claim(id, answers: toy.withheld)
     bo.send_claim(id, answers: other.withheld)
-    bo.client.send(Server.claims.withdraw(id))
-    bo.client.send(Server.claims.renew(id))
+    bo.withdraw_claim(id)
+    bo.renew_claim(id)
     for is_retired in [true, false] {
       park.set_retired(id, is_retired)
       wait(1m)
@@ -123,7 +123,7 @@ test "a family can't tell that another has claimed a find, or what it answered" 
     )
     expect bo.suggested() == ["Stuffed rabbit"]
     bo.send_claim(id)
-    bo.client.send(Server.claims.withdraw(id))
+    bo.withdraw_claim(id)
     Family.reporting(bo.client, lost_toy(park.pine)).move_claim(id)
   })
 }

@@ -6,8 +6,6 @@ import ./account { signed_in }
 import ./main { play }
 import ./news { approved, gone, letters_to, rabbit_letters, reminder }
 import ./park { Family, code_shown, shipping_park, toy_at, wait_until }
-import ./people { id_of }
-import ./reports
 import ./desk
 import ./event
 import ./finds
@@ -60,7 +58,7 @@ test "a family asks, and can change or cancel even once the campground has stopp
   play(() => {
     park = shipping_park()
     (ann, bo, id) = park.promised_find()
-    tab = ann.open_report()
+    tab = ann.report_tab()
     tab.click("Have it shipped")
     tab.type("Name and address", "12 Elm St, Reno NV 89501")
     tab.click("Ask for shipping")
@@ -132,11 +130,8 @@ test "an undo or a handover ends a request, but closing the report or disabling 
     (ann, _, id) = park.promised_find()
     ann.ask_to_ship(id)
     before = ann.search().claimed
-    ann.client.send(Server.reports.close(ann.report_id))
-    for is_disabled in [true, false] {
-      park.rita.send(Server.people.set_disabled(id_of(park.rita, "ann"), is_disabled))
-    }
-
+    ann.close_report()
+    for is_disabled in [true, false] { park.set_disabled("ann", is_disabled) }
     back = Family { ..ann, client: signed_in("ann") }
     expect back.search().claimed == before
     park.decide(id, "ann", ruling)

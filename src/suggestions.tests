@@ -35,7 +35,7 @@ test "the list follows a correction to either date, and is empty while the repor
     })))
 
     expect ann.suggested() == ["Stuffed rabbit"]
-    ann.client.send(Server.reports.close(ann.report_id))
+    ann.close_report()
     expect ann.suggested() == []
   })
 }
