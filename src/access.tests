@@ -7,13 +7,10 @@ import ../share/kinds { Kind }
 import ./account { joined, signed_in }
 import ./campground { Campground }
 import ./main { play }
-import ./park { Family, code_shown, lost_toy, open_park, toy_at }
+import ./park { Family, Park, code_shown, lost_toy, open_park, toy_at }
 import ./people { invited }
 import ./campgrounds
-import ./finds
-import ./reports
 import ./cases
-import ./claims
 import ./decisions
 import ./event { Ruling }
 import ./shipping
@@ -69,32 +66,34 @@ fn set_up_users(name: Str) -> Customer {
     ships: true,
   }))
 
+  (park, toy) = (Park { head: admin, rita: clerk, pine: camp, lake: camp }, toy_at(camp))
   for kind in Kind.all {
     var posted = toy_at(camp)
     posted.notice.kind = kind
-    _ = clerk.send(Server.finds.post(posted))
+    _ = park.post(posted)
   }
 
-  claimed = clerk.send(Server.finds.post(toy_at(camp)))
+  claimed = park.post(toy)
   first = Family.reporting(user, report.Loss { ..lost_toy(camp), title: "Toy of {name}" })
   first.send_claim(claimed, answers: Details { marking: "Says {name}" })
   first.withdraw_claim(claimed)
   first.renew_claim(claimed)
 
   // A handover ends the search, so each has a report of its own.
+  torn = Details { wear: "Torn by {name}" }
   (returned, vouched_for) = (
-    claim_anew(user, clerk, camp, "Ball of {name}"),
-    claim_anew(user, clerk, camp, "Top of {name}"),
+    park.claimed_find(user, toy, title: "Ball of {name}", answers: torn).id,
+    park.claimed_find(user, toy, title: "Top of {name}", answers: torn).id,
   )
   second = Family.reporting(user, report.Loss { ..lost_toy(camp), title: "Kite of {name}" })
 
   // This leaves a withdrawn claim for the other report to offer.
-  withdrawn = clerk.send(Server.finds.post(toy_at(camp, description: "Doll for {name}")))
+  withdrawn = park.post(toy_at(camp, description: "Doll for {name}"))
   second.send_claim(withdrawn, answers: Details { wear: "Chewed by {name}" })
   second.withdraw_claim(withdrawn)
 
   // This leaves a request for shipping.
-  to_ship = claim_anew(user, clerk, camp, "Train of {name}")
+  to_ship = park.claimed_find(user, toy, title: "Train of {name}", answers: torn).id
   rule_on(clerk, to_ship, [:approve])
   user.send(Server.shipping.request(to_ship, "Tent of {name}"))
   user.send(Server.shipping.cancel(to_ship))
@@ -102,7 +101,7 @@ fn set_up_users(name: Str) -> Customer {
   _ = user.send(Server.shipping.change_address(to_ship, Edit.of("Hut of {name}", "Home of {name}")))
 
   // The clock is put back, so that nobody's session runs out.
-  forgotten = claim_anew(user, clerk, camp, "Drum of {name}")
+  forgotten = park.claimed_find(user, toy, title: "Drum of {name}", answers: torn).id
   rule_on(clerk, forgotten, [:approve])
   scenarios.move_clock(16 * 24h)
   rule_on(clerk, forgotten, [:release])
@@ -112,7 +111,7 @@ fn set_up_users(name: Str) -> Customer {
   // the families, so decisions.tests has both families try every ruling.
   rule_on(clerk, claimed, [:decline, :reconsider, :approve, :undo_approval])
   rule_on(admin, vouched_for, [:approve, :hand_over])
-  shipped = claim_anew(user, clerk, camp, "Boat of {name}")
+  shipped = park.claimed_find(user, toy, title: "Boat of {name}", answers: torn).id
   rule_on(clerk, shipped, [:approve])
   user.send(Server.shipping.request(shipped, "Cabin of {name}"))
   packed = clerk.send(Server.cases.one(shipped))
@@ -136,14 +135,6 @@ fn set_up_users(name: Str) -> Customer {
     ],
     leavers: [(leaver, admin.new_call(Server.people.set_disabled(leaver_id, true)))],
   }
-}
-
-// Posts a find that the user then claims under a new report, and returns its id.
-fn claim_anew(user: TestClient, clerk: TestClient, camp: Str, title: report.Title) -> Text {
-  id = clerk.send(Server.finds.post(toy_at(camp)))
-  report_id = user.send(Server.reports.add(report.Loss { ..lost_toy(camp), title }))
-  user.send(Server.claims.send(report_id, id, Details { wear: "Torn {title}" }))
-  id
 }
 
 // Makes each ruling in turn on a find's only claim.

@@ -575,7 +575,7 @@ test "a detail is given away by its words in any spacing, unless it has a secret
   }
 }
 
-test "so is one that agreement would take for the same as what's shown" {
+test "a detail is given away by anything that agreement would take for the same" {
   (noted, shown) =
     each(("Gray", "Grey"), ("★", "★"), ("REI", "R.E.I."), ("Bottlecap", "cap bottle"))
   description = "Thing, {shown}"

@@ -1,7 +1,7 @@
 import test_tabs { css }
 import server/scenarios
 import ./main { play }
-import ./park { Family, lost_toy, open_park, toy_at }
+import ./park { claim_card, lost_toy, open_park, toy_at }
 import ./report { Loss }
 import ./reports
 import ./event
@@ -100,25 +100,21 @@ test "the first screen says how each search is going, with closed ones last" wit
   })
 }
 
-// Gives a claim's badge, and whatever else its card says or offers.
-fn claim_card(family: Family) -> List<Text> {
-  family.report_tab().texts(css(".outcome, .own-claim .alert, .own-claim button"))
-}
-
 test "only the approved family is told that it's theirs, and only until they collect it"
     with test_tabs {
   play(() => {
     park = open_park()
     (ann, bo, id) = park.contested_find()
     park.decide(id, "bo", :decline)
-    expect claim_card(ann) == ["Awaiting a ranger", "Withdraw"] and claim_card(bo) == ["Declined"]
+    expect ann.sees(claim_card) == ["Awaiting a ranger", "Withdraw"]
+      and bo.sees(claim_card) == ["Declined"]
     park.decide(id, "bo", :reconsider)
     park.decide(id, "ann", :approve)
-    expect claim_card(ann)
+    expect ann.sees(claim_card)
       == ["Ready to collect", "It's yours! Collect it at Pine Flat: Entrance kiosk, 8 am to 5 pm"]
-    expect claim_card(bo) == ["No longer available"]
+    expect bo.sees(claim_card) == ["No longer available"]
     park.decide(id, "ann", :hand_over)
-    expect claim_card(ann) == ["Back home"] and claim_card(bo) == ["No longer available"]
+    expect ann.sees(claim_card) == ["Back home"] and bo.sees(claim_card) == ["No longer available"]
   })
 }
 
@@ -129,11 +125,11 @@ test "a withdrawn claim only offers to be sent again while the find is on the sh
     (ann, bo, id) = park.contested_find()
     bo.withdraw_claim(id)
     park.set_retired(id, true)
-    expect claim_card(bo) == ["Withdrawn"]
+    expect bo.sees(claim_card) == ["Withdrawn"]
     park.set_retired(id, false)
     for ruling in [event.Ruling.approve, :undo_approval, :approve, :hand_over] {
       park.decide(id, "ann", ruling)
-      expect claim_card(bo).has("Send again") == (ruling is :undo_approval)
+      expect bo.sees(claim_card).has("Send again") == (ruling is :undo_approval)
     }
 
     expect ann.outcomes() == [:collected]

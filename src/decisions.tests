@@ -186,7 +186,7 @@ test "a family or a visitor can make no ruling, even one that a ranger then make
   })
 }
 
-test "nor can either release a find or mark it shipped" {
+test "a family or a visitor can't release a find or mark it shipped" {
   is_shipping = each(true, false)
   play(() => {
     park = shipping_park()

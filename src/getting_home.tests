@@ -103,7 +103,7 @@ type Action =
 
 data Step { is_by_bo: Bool, action: Action }
 
-// The rabbit, as the ticket describes it. Times are in hours since March began, and are whole.
+// The rabbit, as NOTES.md describes it. Times are in hours since March began, and are whole.
 data Model {
   hour: Int = 9,
   ships: Bool = true,

@@ -6,8 +6,7 @@ import ./account { joined_as }
 import ./desk
 import ./lookup { Typed }
 import ./main { play }
-import ./park { Family, Park, code_shown, lost_toy, shipping_park, toy_at, wait_until }
-import ./finds
+import ./park { Claimed, Family, Park, code_shown, lost_toy, shipping_park, toy_at, wait_until }
 
 with scenarios
 
@@ -16,26 +15,27 @@ const kite = "Kite"
 const train = "Wooden train"
 const rubber = "Rubber rabbit"
 
-data Claimed { family: Family, id: Text }
 data Kiosk { park: Park, ann: Claimed, jose: Claimed, di: Claimed }
-
-fn claimed_by(park: Park, login: Str, name: Str, posted: finds.Posting) -> Claimed {
-  family = Family.reporting(joined_as(login, name), lost_toy(posted.notice.campground_id))
-  id = park.post(posted)
-  family.send_claim(id)
-  Claimed { family, id }
-}
 
 fn Claimed.code(self) -> Text { code_shown(@family.client, @id) }
 
-// The ticket's four finds. The kite is posted first, so that the order of posting isn't the desk's.
+// Cy's claim is still to be decided, Ann's and José's finds await pickup, and Di's is to be
+// shipped. The kite is posted first, so that the order of posting isn't the desk's.
 fn open_kiosk() -> Kiosk {
   park = shipping_park()
-  jose =
-    claimed_by(park, "jose", "José Ortiz", toy_at(park.lake, description: kite, place: "Beach"))
-  ann = claimed_by(park, "ann", "Ann Lee", toy_at(park.pine, description: stuffed))
-  di = claimed_by(park, "di", "Di Lee", toy_at(park.pine, description: train, place: "Playground"))
-  _ = claimed_by(park, "cy", "Cy Adams", toy_at(park.lake, description: rubber, place: "Dock"))
+  jose = park.claimed_find(
+    joined_as("jose", "José Ortiz"),
+    toy_at(park.lake, description: kite, place: "Beach"),
+  )
+  ann = park.claimed_find(joined_as("ann", "Ann Lee"), toy_at(park.pine, description: stuffed))
+  di = park.claimed_find(
+    joined_as("di", "Di Lee"),
+    toy_at(park.pine, description: train, place: "Playground"),
+  )
+  _ = park.claimed_find(
+    joined_as("cy", "Cy Adams"),
+    toy_at(park.lake, description: rubber, place: "Dock"),
+  )
   Family.reporting(joined_as("bo", "Bo Chen"), lost_toy(park.pine)).send_claim(ann.id)
   park.decide(ann.id, "Ann Lee", :approve)
   wait_until(2)

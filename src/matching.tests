@@ -21,7 +21,7 @@ test "a find from the day that they last had it could be theirs, but not one fro
   expect not could_be_theirs(lost_toy("pine"), toy_at("pine", day: 26).notice)
 }
 
-test "it has to be the same kind of thing, at a campground of theirs" {
+test "a find has to be the same kind of thing, at a campground of theirs" {
   expect not could_be_theirs(lost_toy("pine"), toy_at("lake").notice)
   expect not could_be_theirs(Loss { ..lost_toy("pine"), kind: :keys }, toy_at("pine").notice)
 }

@@ -1,7 +1,7 @@
 import calls { Edit }
 import test_tabs
 import time
-import server/scenarios { Checkpoint, checkpoint, last_as_reply, set_peer, wait }
+import server/scenarios { Checkpoint, checkpoint, set_peer, wait }
 import ./account { joined }
 import ./event { Ruling }
 import ./find { Notice }
@@ -39,6 +39,15 @@ pub fn letters_to(name: Str, since: Checkpoint) -> List<Text> {
   })
 }
 
+// Gives the letters that `step` alone causes to be sent to someone.
+fn letters_caused(name: Str, step: fn() fails calls.CallError) -> List<Text> {
+  wait(1m)
+  since = checkpoint()
+  step()
+  wait(1m)
+  letters_to(name, since)
+}
+
 pub fn codes_mailed_to(name: Str, since: Checkpoint) -> List<Text> {
   since.outgoing_calls("MAIL {name}@example.com").filter_map(it => code_in(it.body))
 }
@@ -51,17 +60,6 @@ pub fn rabbit_letters(family: Family, openings: [Str]) -> List<Text> {
   openings.map(opening => {
     "News about your lost item\n{opening}\n\nStuffed rabbit, found at Pine Flat\n\n{link}\n"
   })
-}
-
-// Returns the one email that `step` causes to be sent to someone, or "" if there's none.
-fn mail_to(name: Str, step: fn() fails calls.CallError) -> Text {
-  wait(1m)
-  since = checkpoint()
-  step()
-  wait(1m)
-  sent = since.outgoing_calls("MAIL {name}@example.com")
-  expect sent.size <= 1
-  if sent.is_empty() { "" } else { copy last_as_reply(sent).body }
 }
 
 fn december(day: Int) -> time.Date { time.Date.of(2026, 12, day) else panic("not in December") }
@@ -87,7 +85,8 @@ test "a find at their own site leads a full short list and is mailed, though it'
     ball = found_in_december(toy_at(park.pine, description: "Ball", place: "Beach"), 28)
     for _ in 1..=5 { _ = park.post(ball) }
     rabbit = found_in_december(toy_at(park.pine, place: "B14"), 29)
-    expect mail_to("ann", () => { _ = park.post(rabbit) }).contains("Stuffed rabbit")
+    expect letters_caused("ann", () => { _ = park.post(rabbit) })
+      == rabbit_letters(ann, [turned_up])
     expect ann.sees(".suggestion h3, .suggestion .success")
       == ["Stuffed rabbit", "Same site", "Ball", "Ball", "Ball", "Ball"]
   })
@@ -97,29 +96,31 @@ test "a family is mailed once about a find, and only when it comes to fit" {
   play(() => {
     park = open_park()
     (ann, early, fitting) = (park.family("ann"), toy_at(park.pine, day: 26), toy_at(park.pine))
-    expect mail_to("ann", () => { _ = park.post(early) }) == ""
-    expect mail_to("ann", () => { _ = park.post(fitting) })
-        .lines()
-        .filter(it => not it.is_blank())
-        .join("|")
-      == "Something has turned up that could be yours.|Stuffed rabbit, found at Pine Flat|https://app.example/reports/{ann.report_id}"
+    expect letters_caused("ann", () => { _ = park.post(early) }) == []
+    expect letters_caused("ann", () => { _ = park.post(fitting) })
+      == rabbit_letters(ann, [turned_up])
 
     id = park.post(early)
     redated = Server.finds.update(id, Edit.of(early, fitting))
-    expect mail_to("ann", () => { _ = park.rita.send(redated) }).contains("could be yours")
+    expect letters_caused("ann", () => { _ = park.rita.send(redated) })
+      == rabbit_letters(ann, [turned_up])
     reworded = Server.finds.update(id, Edit.of(fitting, toy_at(park.pine, description: "Bunny")))
-    expect mail_to("ann", () => { _ = park.rita.send(reworded) }) == ""
+    expect letters_caused("ann", () => { _ = park.rita.send(reworded) }) == []
   })
 }
 
 test "families are mailed each decision about their claims" {
   play(() => {
     park = open_park()
-    (_, _, id) = park.contested_find()
-    expect mail_to("bo", () => park.decide(id, "bo", :decline)).contains("doesn't think")
-    expect mail_to("bo", () => park.decide(id, "bo", :reconsider)).contains("another look")
-    expect mail_to("ann", () => park.decide(id, "ann", :approve)).contains("Entrance kiosk")
-    expect mail_to("bo", () => park.decide(id, "ann", :hand_over)).contains("no longer available")
+    (ann, bo, id) = park.contested_find()
+    expect letters_caused("bo", () => park.decide(id, "bo", :decline))
+      == rabbit_letters(bo, [declined])
+    expect letters_caused("bo", () => park.decide(id, "bo", :reconsider))
+      == rabbit_letters(bo, [reopened])
+    expect letters_caused("ann", () => park.decide(id, "ann", :approve))
+      == rabbit_letters(ann, [approved])
+    expect letters_caused("bo", () => park.decide(id, "ann", :hand_over))
+      == rabbit_letters(bo, [gone])
   })
 }
 
@@ -160,8 +161,10 @@ test "a family that reports while its toy is promised to another is mailed when 
     (bo, id) = (park.family("bo"), park.post(toy_at(park.pine)))
     bo.send_claim(id)
     park.decide(id, "bo", :approve)
-    expect park.family("ann").suggested() == []
-    expect mail_to("ann", () => park.decide(id, "bo", :undo_approval)).contains(turned_up)
+    ann = park.family("ann")
+    expect ann.suggested() == []
+    expect letters_caused("ann", () => park.decide(id, "bo", :undo_approval))
+      == rabbit_letters(ann, [turned_up])
   })
 }
 
@@ -191,9 +194,10 @@ test "whatever rangers do to a find, a family is mailed just when it joins their
     bo.send_claim(id)
     for step in steps.first_items(12) {
       before = ann.suggested()
-      letter = mail_to("ann", () => take_step(park, id, step) catch e { expect e.kind is :invalid })
+      letters =
+        letters_caused("ann", () => take_step(park, id, step) catch e { expect e.kind is :invalid })
       has_joined = before.is_empty() and not ann.suggested().is_empty()
-      expect letter.cut('\n').0 == if has_joined { turned_up } else { "" }
+      expect letters == if has_joined { rabbit_letters(ann, [turned_up]) } else { [] }
     }
   })
 }

@@ -15,7 +15,7 @@ import ./family_claim { Outcome }
 import ./find { Description, Notice, Place }
 import ./finds { Posting }
 import ./people { id_of, invited }
-import ./report { Loss, Stay }
+import ./report { Loss, Stay, Title }
 import ./reports
 import ./roles { Role }
 import ./searches { Search }
@@ -117,6 +117,9 @@ pub fn Family.reopen_report(self) { @client.send(Server.reports.reopen(@report_i
 
 pub fn Family.report_tab(self) -> BrowserTab { @client.open_tab("/reports/{@report_id}") }
 
+// Selects a claim's badge on its family's screen, and whatever else its card says or offers.
+pub const claim_card = ".outcome, .own-claim .alert, .own-claim button"
+
 // The tab is closed, since a simulated one that's left open for days runs out of requests.
 pub fn Family.sees(self, selector: Str) -> List<Text> {
   tab = @report_tab()
@@ -158,6 +161,23 @@ pub fn Family.addresses(self) -> List<Text> {
 
 pub fn Family.outcomes(self) -> List<Outcome> { @search().claimed.map(it => it.outcome) }
 
+// A find's id, and the family that claimed it.
+pub data Claimed { family: Family, id: Text }
+
+// Posts a find, which `client` claims under a new report.
+pub fn Park.claimed_find(
+  self,
+  client: TestClient,
+  posted: Posting,
+  title: Title = "Toy rabbit",
+  answers: Details = rabbit_details,
+) -> Claimed {
+  family = Family.reporting(client, Loss { ..lost_toy(posted.notice.campground_id), title })
+  id = @post(posted)
+  family.send_claim(id, answers: answers)
+  Claimed { family, id }
+}
+
 // Posts a rabbit that Ann and Bo both claim, and returns them and its id. Ann's answers are right.
 pub fn Park.contested_find(self) -> (Family, Family, Text) {
   (bo, ann, id) = (@family("bo"), @family("ann"), @post(toy_at(@pine)))
@@ -176,11 +196,9 @@ fn claimant_named(shown: Case, name: Str) -> Claimant {
   shown.claimants.first_where(it => it.name == name) else panic("they haven't claimed it")
 }
 
-// Has a new family claim a new find and be approved, and returns the family and the find's id.
+// As `claimed_find`, for a new family that Rita then approves.
 pub fn Park.promise(self, name: Str, posted: Posting) -> (Family, Text) {
-  (family, id) =
-    (Family.reporting(joined(name), lost_toy(posted.notice.campground_id)), @post(posted))
-  family.send_claim(id)
+  Claimed { family, id } = @claimed_find(joined(name), posted)
   @decide(id, name, :approve)
   (family, id)
 }

@@ -10,13 +10,12 @@ import ./family_claim { Standing }
 import ./finds { Posting }
 import ./main { play }
 import ./news { approved, letters_to, paused, rabbit_letters }
-import ./park { Park, open_park, toy_at }
+import ./park { claim_card, open_park, toy_at }
 import ./people { id_of }
 import ./reports
 
 with scenarios
 
-const claim_card = ".outcome, .own-claim .alert, .own-claim button"
 const claimant_cards = ".claimant h2, .claimant .outcome, .claimant .alert, .claimant button"
 
 test "a claim that's reconsidered on a closed report waits for the family to reopen it"
@@ -149,7 +148,7 @@ type Action = close | reopen | set_disabled(Bool) | withdraw | rule(Ruling)
 
 data Step { is_by_bo: Bool, action: Action }
 
-// One family, as the ticket describes it. Nobody hands the find over, so that the scene can go on.
+// One family, as NOTES.md describes it. Nobody hands the find over, so that the scene can go on.
 data Model {
   name: Text,
   standing: Standing = :open,

@@ -34,7 +34,7 @@ test "nothing that a family reads or does depends on the withheld details" {
 }
 
 // two_worlds doesn't compare mail, so each world has to send exactly the letters that are listed.
-test "nor do claims, decisions and mail, from posting a find to handing it over" {
+test "no claim, decision or letter depends on the withheld details, from a posting to a handover" {
   set_time_limit(20m)
   two_worlds.run(play, worlds => {
     park = open_park()
