@@ -28,6 +28,25 @@ test "a ranger sees the best claim first, and a claimant can't look" {
   })
 }
 
+test "of two equal claims the first that was sent leads, even once it's withdrawn and sent again"
+    with test_tabs {
+  play(() => {
+    park = open_park()
+    (ann, bo, id) = (park.family("ann"), park.family("bo"), park.post(toy_at(park.pine)))
+    for family in [copy bo, copy ann] {
+      family.send_claim(id)
+      scenarios.wait(1m)
+    }
+
+    expect park.case(id).claimants.map(it => copy it.name) == ["bo", "ann"]
+    bo.withdraw_claim(id)
+    expect park.case(id).claimants.map(it => copy it.name) == ["ann", "bo"]
+    bo.renew_claim(id)
+    expect park.case(id).claimants.map(it => copy it.name) == ["bo", "ann"]
+    expect park.rita.open_tab("/").texts(css(".chore p")) == ["bo and 1 other"]
+  })
+}
+
 test "a claim keeps the trip that it was sent with, and is flagged if the find stops fitting" {
   play(() => {
     park = open_park()

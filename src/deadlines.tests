@@ -1,6 +1,7 @@
 // The day that an approved family has to collect by, and what follows from it.
 import test_tabs { css }
 import server/scenarios { checkpoint, kill, set_peer, start, wait }
+import ./account { joined }
 import ./main { play }
 import ./news { codes_mailed_to, letters_to, rabbit_letters, released, reminder, turned_up }
 import ./park { Family, code_shown, lost_toy, open_park, toy_at, wait_until }
@@ -29,6 +30,18 @@ test "the desk lists the earliest deadline first, and marks the overdue" with te
     expect tab.texts(css(".chore h3, .deadline .badge")) == ["Kite", "Overdue", "Stuffed rabbit"]
     tab.click(css(".chore h3", text: "Kite"))
     expect tab.texts(css(".deadline > *")) == ["Collect by Tue, Mar 16, 2027", "Overdue"]
+  })
+}
+
+test "of two finds with the same deadline, the one that was posted first leads" with test_tabs {
+  play(() => {
+    park = open_park()
+    kite = park.claimed_find(joined("ann"), toy_at(park.pine, description: "Kite"))
+    _ = park.promise("bo", toy_at(park.pine, description: "Train"))
+    wait(5h)
+    park.decide(kite.id, "ann", :approve)
+    expect park.rita.open_tab("/").texts(css("section h2, .chore h3"))
+      == ["Claims to decide", "Awaiting pickup", "Kite", "Train", "To ship"]
   })
 }
 

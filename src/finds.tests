@@ -4,7 +4,7 @@ import ../share/details { Detail }
 import ./account { joined }
 import ./find { Description, Place }
 import ./main { play }
-import ./park { Park, march, open_park, toy_at }
+import ./park { Park, march, open_park, toy_at, wait_until }
 
 with scenarios
 
@@ -48,6 +48,19 @@ test "a mistake is refused with its reason, in a new find or an edit" {
   })
 }
 
+test "a day has come once it has begun anywhere, which is at 10:00 UTC on the day before" {
+  play(() => {
+    park = open_park()
+    var second = toy_at(park.pine), third = toy_at(park.pine)
+    (second.notice.found_on, third.notice.found_on) = (march(2), march(3))
+    wait_until(1, time_of_day: 9h + 59m)
+    expect park.post(second) fails e and e.message == "That day hasn't come yet."
+    wait_until(1, time_of_day: 10h)
+    _ = park.post(second)
+    expect park.post(third) fails e and e.message == "That day hasn't come yet."
+  })
+}
+
 fn marked(park: Park, marking: Detail, description: Description, place: Place) -> Posting {
   Posting {
     ..toy_at(park.pine, description: description, place: place),
@@ -69,6 +82,15 @@ fn expect_given_away(park: Park, bad: Posting) {
     and e.message.contains("gives away the markings")
   expect park.rita.send(Server.finds.posting(id)) == good
   expect park.rita.send(Server.finds.list()) == listed
+}
+
+test "the description and the spot can't spell out a detail between them" {
+  play(() => {
+    park = open_park()
+    expect_given_away(park, marked(park, "Mia Smith", "Bottle marked Mia", "Smith cabin"))
+    _ = park.post(marked(park, "Mia Smith", "Bottle marked Mia", "Beach"))
+    _ = park.post(marked(park, "Mia Smith", "Bottle", "Smith cabin"))
+  })
 }
 
 test "a withheld number can't be in the spot, unless it's just the site's number" {
@@ -93,6 +115,7 @@ test "a withheld symbol or little word can't be in the description, but punctuat
     expect_given_away(park, marked(park, "A", "Letter A necklace", "Beach"))
     expect_given_away(park, marked(park, "A", "A T-shirt", "Beach"))
     expect_given_away(park, marked(park, "On", "On running shoes", "Beach"))
+    expect_given_away(park, marked(park, "A ♥", "Necklace with ♥ charm", "Beach"))
     _ = park.post(marked(park, "∞", "Necklace with a charm", "Beach"))
     _ = park.post(marked(park, "A", "Necklace", "Beach"))
     _ = park.post(marked(park, "On", "Running shoes", "Beach"))

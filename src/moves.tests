@@ -11,6 +11,7 @@ import ./news { approved, letters_to, rabbit_letters }
 import ./park { Family, feb, lost_toy, open_park, stay_at, toy_at }
 import ./report { Loss }
 import ./reports
+import ./suggestions
 import ./family_claim
 
 with scenarios
@@ -73,6 +74,21 @@ test "a claim that closing withdrew can move, but only to a report of theirs tha
       expect ed.offers() + in_time.offers() + too_late.offers() == []
       expect ed.move_claim(doll) fails e and e.message.contains("you've withdrawn")
     }
+  })
+}
+
+test "a report that had set the find aside still offers to take its claim over" {
+  play(() => {
+    (park, ann) = (open_park(), joined("ann"))
+    bear = Family.reporting(ann, Loss { ..lost_toy(park.pine), title: "Bear" })
+    bunny = Family.reporting(ann, Loss { ..lost_toy(park.pine), title: "Bunny" })
+    id = park.post(toy_at(park.pine))
+    ann.send(Server.suggestions.dismiss(bunny.report_id, id))
+    bear.send_claim(id)
+    bear.withdraw_claim(id)
+    expect bunny.offers() == [id]
+    bunny.move_claim(id)
+    expect bunny.outcomes() == [:waiting] and bear.outcomes() == []
   })
 }
 

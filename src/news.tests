@@ -2,7 +2,7 @@ import calls { Edit }
 import test_tabs
 import time
 import server/scenarios { Checkpoint, checkpoint, set_peer, wait }
-import ./account { joined }
+import ./account { joined, signed_in }
 import ./event { Ruling }
 import ./find { Notice }
 import ./finds { Posting }
@@ -121,6 +121,22 @@ test "families are mailed each decision about their claims" {
       == rabbit_letters(ann, [approved])
     expect letters_caused("bo", () => park.decide(id, "ann", :hand_over))
       == rabbit_letters(bo, [gone])
+  })
+}
+
+test "a disabled family isn't mailed about a find, even later, but has it on its short list" {
+  play(() => {
+    park = open_park()
+    (ed, since) = (park.family("ed"), checkpoint())
+    park.set_disabled("ed", true)
+    _ = park.post(toy_at(park.pine, description: "Drum"))
+    wait(1m)
+    park.set_disabled("ed", false)
+    wait(1h)
+    expect letters_to("ed", since) == []
+    expect Family { ..ed, client: signed_in("ed") }.suggested() == ["Drum"]
+    expect letters_caused("ed", () => { _ = park.post(toy_at(park.pine)) })
+      == rabbit_letters(ed, [turned_up])
   })
 }
 

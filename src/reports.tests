@@ -1,7 +1,7 @@
 import server/scenarios
 import ./account { joined }
 import ./main { play }
-import ./park { feb, lost_toy, march, open_park, stay_at }
+import ./park { feb, lost_toy, march, open_park, stay_at, toy_at }
 
 with scenarios
 
@@ -59,5 +59,18 @@ test "a family can look for twenty things at once" {
     _ = ann.send(adding)
     expect ann.send(Server.reports.reopen(first)) fails e
       and e.message.contains("20 things already")
+  })
+}
+
+test "a report counts toward the twenty while its claim is waiting, but not once that's approved" {
+  play(() => {
+    (park, cy) = (open_park(), joined("cy"))
+    (id, adding) =
+      (park.claimed_find(cy, toy_at(park.pine)).id, Server.reports.add(lost_toy(park.pine)))
+    for _ in 2..=20 { _ = cy.send(adding) }
+    expect cy.send(adding) fails e and e.message.contains("20 things already")
+    park.decide(id, "cy", :approve)
+    _ = cy.send(adding)
+    expect cy.send(adding) fails e and e.message.contains("20 things already")
   })
 }

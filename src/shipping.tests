@@ -235,6 +235,24 @@ test "a ranger ships a find to the address on their screen, and that's final" wi
   })
 }
 
+test "a family that's made a ranger keeps its code, and needs another ranger to ship its find" {
+  play(() => {
+    park = shipping_park()
+    (di, id) = park.promise("di", toy_at(park.pine))
+    di.ask_to_ship(id)
+    code = code_shown(di.client, id)
+    park.give_role("di", :ranger)
+    expect code.size == 6 and code_shown(di.client, id) == code
+    for call in [park.shipping(id, "di"), park.ruling(id, "di", :undo_approval)] {
+      expect di.client.send(call) fails e
+        and e.message == "Another ranger has to decide your own claim."
+    }
+
+    park.head.send(park.shipping(id, "di"))
+    expect park.history(id)[0] == "Head ranger shipped it to di"
+  })
+}
+
 // The screen has either caught up by the time that they press, or not.
 test "an address that changes before a ranger has confirmed stops the shipping" with test_tabs {
   (is_confirming, delay) = (each(true, false), each(0s, 5s))
