@@ -2,12 +2,13 @@
 import text_search
 import unicode
 
-const filler: List<Text> = [
+// These carry no meaning of their own.
+const little_words: List<Text> = [
   "a", "an", "and", "are", "at", "by", "for", "has", "her", "his", "i", "in", "is", "it", "its",
   "maybe", "my", "of", "on", "or", "our", "the", "think", "to", "was", "with",
 ]
 
-// Returns each word that carries meaning once, in the singular and without case or accents.
+// Returns each word but the little ones once, in the singular and without case or accents.
 pub fn key_words(text: Str) -> List<Text> { stems(plain_words(text)) }
 
 // Returns every word in order, without case or accents.
@@ -17,14 +18,14 @@ pub fn plain_words(text: Str) -> List<Text> {
 }
 
 pub fn stems(said: [Text]) -> List<Text> {
-  claim every word in said { is_filler(word) or result.has(singular(word)) }
+  claim every word in said { is_little(word) or result.has(singular(word)) }
   claim every stem in result {
-    any word in said { not is_filler(word) and stem == singular(word) }
+    any word in said { not is_little(word) and stem == singular(word) }
   }
 
   var found = List<Text>()
   for word in said {
-    if is_filler(word) { continue }
+    if is_little(word) { continue }
     stem = singular(word)
     if not found.has(stem) { found.push(stem) }
   }
@@ -32,7 +33,7 @@ pub fn stems(said: [Text]) -> List<Text> {
   found
 }
 
-pub fn is_filler(word: Str) -> Bool { filler.has(word) }
+pub fn is_little(word: Str) -> Bool { little_words.has(word) }
 
 pub fn plain_chars(text: Str) -> List<Char> {
   text_search.fold(text).replace("’", "'").chars.list()

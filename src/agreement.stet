@@ -6,7 +6,7 @@ import ../share/words
 import ./contradiction
 import ./likeness
 import ./sites
-import ./spacing { Word }
+import ./spacing { Word, stems_of }
 
 pub type Verdict = agrees | close | differs | unanswered | not_noted
 
@@ -67,7 +67,11 @@ fn compare(noted: Str, answer: Str, description: Str) -> Verdict {
     compare_in_any_spacing(noted_words, answer_words, spacing.split(description), numbers_count)
   if verdict is not :agrees { return verdict }
   is_hedging = has_or(answer_words) and not has_or(noted_words)
-  if is_hedging or contradiction.is_between(noted, answer, description) { :close } else { :agrees }
+  if is_hedging or contradiction.says_otherwise(noted, answer, description) {
+    :close
+  } else {
+    :agrees
+  }
 }
 
 // Either the answer is the whole detail letter for letter, or it has each word that counts.
@@ -84,11 +88,16 @@ spec fn is_public(word: Word, said: [Word], description: [Word]) -> Bool {
 // A slip is only forgiven in a word that both sides space alike.
 spec fn is_answered(word: Word, noted: [Word], answer: [Word]) -> Bool {
   stem = words.singular(word.text)
-  is_said = any other in answer { likeness.is_same_word(word.text, other.text) }
+  is_said = any other in answer { is_same_word(word.text, other.text) }
   is_said or any twin in noted {
     likeness.is_spelled_alike(stem, words.singular(twin.text))
       and spacing.is_spelled_in(twin, noted, answer)
   }
+}
+
+spec fn is_same_word(noted: Str, typed: Str) -> Bool {
+  likeness.is_spelled_alike(words.singular(noted), words.singular(typed))
+    or likeness.is_slip(noted, typed)
 }
 
 fn has_or(said: [Word]) -> Bool { said.any(word => word.text == "or") }
@@ -152,20 +161,20 @@ fn is_shown(detail: Str, description: Str, place: Str) -> Bool {
   noted = spacing.split(detail)
   if noted.all(word => word.is_little()) {
     // The ♥ is all that there is to know of "A ♥ on it".
-    (signs, shown_signs) = (signs_in(detail), signs_in("{description} {place}"))
-    if not signs.is_empty() { return signs.all(sign => shown_signs.has(sign)) }
+    (telling, seen) = (symbols_and_numerals(detail), symbols_and_numerals("{description} {place}"))
+    if not telling.is_empty() { return telling.all(it => seen.has(it)) }
     return not noted.is_empty()
       and (noted.all(word => shown.any(it => it.text == word.text))
         or spacing.has_respaced(shown, noted))
   }
 
-  (public, stems) = (public_words(noted, shown), key_words(shown))
-  key_words(noted.filter(word => not public.has(word)))
+  (public, stems) = (public_words(noted, shown), stems_of(shown))
+  stems_of(noted.filter(word => not public.has(word)))
     .all(secret => stems.any(stem => likeness.is_spelled_alike(secret, stem)))
 }
 
 // Numerals such as ½ and Ⅻ are in no word, so they're looked for as symbols are.
-fn signs_in(text: Str) -> List<Text> {
+fn symbols_and_numerals(text: Str) -> List<Text> {
   words.plain_chars_where(text, char => {
     words.is_symbol(char)
       or unicode.category(char) is :decimal_number | :letter_number | :other_number
@@ -204,15 +213,6 @@ fn is_alike(word: Word, other: Word) -> Bool {
   likeness.is_spelled_alike(words.singular(word.text), words.singular(other.text))
 }
 
-fn key_words(said: [Word]) -> List<Text> {
-  claim every word in said { word.is_little() or result.has(words.singular(word.text)) }
-  claim every stem in result {
-    any word in said { not word.is_little() and stem == words.singular(word.text) }
-  }
-
-  words.stems(said.map(word => word.text))
-}
-
 // Neither side has any little words.
 fn compare_words(noted: [Word], said: [Word]) -> Verdict {
   // Any one word may be the one that only the owner knows.
@@ -243,14 +243,14 @@ fn compare_words(noted: [Word], said: [Word]) -> Verdict {
 
   // Nor is it a slip for both of "Daniela and Daniele".
   slips = others.filter(other => slipped.any(word => likeness.is_slip(word.text, other.text)))
-  stems = key_words(noted)
-  hits = stems.size - key_words(unsaid).size + min(key_words(slipped).size, key_words(slips).size)
+  stems = stems_of(noted)
+  hits = stems.size - stems_of(unsaid).size + min(stems_of(slipped).size, stems_of(slips).size)
   if hits == 0 {
-    return if likeness.share_a_color(stems, key_words(said)) { :close } else { :differs }
+    return if likeness.share_a_color(stems, stems_of(said)) { :close } else { :differs }
   }
 
   // Someone who lists every color, size or brand is sure to include the right one.
-  extra = key_words(others.filter(other => {
+  extra = stems_of(others.filter(other => {
     other.is_in_number or not noted.any(word => likeness.is_slip(word.text, other.text))
   }))
 

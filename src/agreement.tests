@@ -287,13 +287,23 @@ test "a slip is forgiven in a word of six letters, even if it ends in s or the a
   expect compare(noted, answer, "Thing") is :agrees
 }
 
+test "a slip may be a letter that's wrong, added or left out, and may go with a plural" {
+  typed = each("patagonia", "pategonia", "patagona", "pattagonia", "patagoni")
+  expect compare("Patagonia", typed, "Thing") is :agrees
+  expect compare("Stickers", "stiker", "Thing") is :agrees
+  expect compare("Sticker", "stikers", "Thing") is :agrees
+}
+
 test "no slip is forgiven in a shorter word or a number, and two never are" {
   (noted, answer) = each(
+    ("Mia", "Mya"),
     ("Sarah", "Sara"),
     ("Maria", "Marian"),
     ("Boots", "Books"),
     ("Marcus", "Markos"),
     ("Marcus", "Marco"),
+    ("Patagonia", "Petegonia"),
+    ("Patagonia", "Patagon"),
     ("5551234", "5551235"),
   )
   expect compare(noted, answer, "Thing") is :differs
@@ -629,27 +639,28 @@ test "any letter, number or symbol gives itself away, and no punctuation does" (
   }
 }
 
-table Sign | text: Str | is_symbol: Bool {
-  a        | "A"       | false
-  on       | "On"      | false
-  the      | "the"     | false
-  heart    | "♥"       | true
-  infinity | "∞"       | true
-  dollar   | "$"       | true
+// A little word or a symbol.
+table Scrap | text: Str | is_symbol: Bool {
+  a         | "A"       | false
+  on        | "On"      | false
+  the       | "the"     | false
+  heart     | "♥"       | true
+  infinity  | "∞"       | true
+  dollar    | "$"       | true
 }
 
-type Signs = List<Sign> where it.size <= 4
+type Scraps = List<Scrap> where it.size <= 4
 
-fn signs_text(signs: [Sign], gap: Str) -> details.Detail {
-  details.Detail.of(signs.map(it => Text(it.text)).join(gap)) else panic("that's too long")
+fn scraps_text(scraps: [Scrap], gap: Str) -> details.Detail {
+  details.Detail.of(scraps.map(it => Text(it.text)).join(gap)) else panic("that's too long")
 }
 
 test "symbols and little words are given away by all of them, or by all of the symbols" (
-  noted: Signs,
-  described: Signs,
-  in_spot: Signs,
+  noted: Scraps,
+  described: Scraps,
+  in_spot: Scraps,
 ) {
-  withheld = Details { marking: signs_text(noted, " - ") }
+  withheld = Details { marking: scraps_text(noted, " - ") }
   telling = if noted.any(it => it.is_symbol) {
     noted.filter(it => it.is_symbol)
   } else {
@@ -658,7 +669,7 @@ test "symbols and little words are given away by all of them, or by all of the s
 
   for shown in [copy described, described + noted] {
     refusal =
-      given_away(withheld, "Thing, {signs_text(shown, ", ")}", "Dock {signs_text(in_spot, " ")}")
+      given_away(withheld, "Thing, {scraps_text(shown, ", ")}", "Dock {scraps_text(in_spot, " ")}")
     is_all_shown = not noted.is_empty() and telling.all(it => shown.has(it) or in_spot.has(it))
     expect (refusal is not none) == is_all_shown
   }

@@ -4,7 +4,7 @@ import ../share/words
 import ./spacing { Word }
 
 // What's in the public description doesn't count here either.
-pub fn is_between(noted: Str, answer: Str, description: Str) -> Bool {
+pub fn says_otherwise(noted: Str, answer: Str, description: Str) -> Bool {
   (noted_words, answer_words) = (spacing.split(noted), spacing.split(answer))
   public = spacing.split(description)
   numbers_count = has_a_number(noted)
@@ -37,11 +37,11 @@ fn has_run(parts: [Text], run: [Text]) -> Bool {
 fn numbers(text: Str) -> List<List<Text>> {
   words.plain_chars(text)
     .split_where(char => not (words.is_numeral(char) or char is '.' | ',' | '/'))
-    .map(run => parts_of(run))
+    .map(run => number_parts(run))
     .filter(parts => not parts.is_empty())
 }
 
-fn parts_of(number: [Char]) -> List<Text> {
+fn number_parts(number: [Char]) -> List<Text> {
   number
     .chunks_by(char => char.is_digit())
     .map(part => words.text_of(part.filter(words.is_numeral)))

@@ -1,10 +1,6 @@
 // When two words mean the same, or nearly. They're expected in lower case.
 import ../share/words
 
-pub fn is_same_word(noted: Str, typed: Str) -> Bool {
-  is_spelled_alike(words.singular(noted), words.singular(typed)) or is_slip(noted, typed)
-}
-
 pub fn is_spelled_alike(first: Str, second: Str) -> Bool {
   first == second or (first, second) is ("gray", "grey") | ("grey", "gray")
 }
@@ -63,12 +59,3 @@ table basic_color(word: Str) -> Color? {
   "white" or "cream" or "ivory"                => :white
   else                                         => none
 }
-
-expect is_same_word(
-  "patagonia",
-  each("patagonia", "pategonia", "patagona", "pattagonia", "patagoni"),
-)
-
-expect not is_same_word("patagonia", each("petegonia", "patagon"))
-expect not is_same_word("mia", "mya") and not is_same_word("5551234", "5551235")
-expect is_same_word("stickers", "stiker") and is_same_word("sticker", "stikers")

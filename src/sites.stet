@@ -21,11 +21,11 @@ pub fn named_in(text: Str) -> Site? {
   said = tokens(text)
 
   // The words come first, since "Table #3 at site 14" is at site 14.
-  after_marker(said, is_site_word) else after_marker(said, is_number_sign) else site_at(said, none)
+  after_marker(said, is_site_word) else after_marker(said, is_number_prefix) else site_at(said, none)
 }
 
 fn is_site_word(text: Str) -> Bool { text is "site" | "campsite" | "space" }
-fn is_number_sign(text: Str) -> Bool { text is "no." | "#" }
+fn is_number_prefix(text: Str) -> Bool { text is "no." | "#" }
 
 fn after_marker(said: [Token], is_marker: fn(Str) -> Bool) -> Site? {
   for at, token in said {
@@ -59,7 +59,7 @@ fn site_at(said: [Token], earlier: Loop?) -> Site? {
 fn starts_a_remark(said: [Token]) -> Bool {
   said is [first, second, ..]
     and first.follows_pause
-    and words.is_filler(first.text)
+    and words.is_little(first.text)
     and not second.follows_pause
     and second.text != "loop"
 }
@@ -108,9 +108,9 @@ fn tokens(text: Str) -> List<Token> {
       follows_pause = true
     } else if (first == '#' or words.is_word_char(first))
         and not words.is_possessive_s(chars, start) {
-      for part in parts_of(words.text_of(chars[start..end])) {
-        // A sign adds nothing to "site" or "loop", and "Loop #2" is no site.
-        is_spare = is_number_sign(part)
+      for part in split_keywords(words.text_of(chars[start..end])) {
+        // "#" and "no." add nothing to "site" or "loop", and "Loop #2" is no site.
+        is_spare = is_number_prefix(part)
           and not follows_pause
           and found.last() is some(last)
           and keywords.has(last.text)
@@ -145,7 +145,7 @@ const keywords: List<Text> = ["loop", "site", "campsite", "space", "no."]
 
 // Parts keywords that were run together, each with any letter after it, as in "LoopBsite14". Any
 // other word is left whole, and so is a plural, since "Sites 14 and 15" aren't in loop S.
-fn parts_of(run: Str) -> List<Text> {
+fn split_keywords(run: Str) -> List<Text> {
   if run[0].is_digit() { return [without_leading_zeros(run)] }
 
   var parts = List<Text>(), rest = run

@@ -15,7 +15,7 @@ pub data Word {
 
 pub fn Word.may_join_previous(self) -> Bool { @parting is not :other }
 
-pub fn Word.is_little(self) -> Bool { words.is_filler(@text) }
+pub fn Word.is_little(self) -> Bool { words.is_little(@text) }
 
 // Returns whether this word is some of `parts` run together, in any order. Little ones aren't used.
 pub fn Word.is_made_of(self, parts: [Word]) -> Bool {
@@ -82,6 +82,16 @@ pub fn split(text: Str) -> List<Word> {
   })
 }
 
+// Returns the singular of each word once, and leaves the little ones out.
+pub fn stems_of(said: [Word]) -> List<Text> {
+  claim every word in said { word.is_little() or result.has(words.singular(word.text)) }
+  claim every stem in result {
+    any word in said { not word.is_little() and stem == words.singular(word.text) }
+  }
+
+  words.stems(said.map(word => word.text))
+}
+
 fn parting_of(chars: [Char], previous_end: Int, start: Int) -> Parting {
   if chars[previous_end - 1].is_digit() and chars[start].is_digit() { return :other }
   if chars[previous_end..start] is ['\''] { return :apostrophe }
@@ -98,10 +108,10 @@ pub data Overlap { first: List<Word>, second: List<Word> }
 
 // `word` and some of its neighbors in `said` spell the same as some neighbors in `other`.
 pub spec fn is_spelled_in(word: Word, said: [Word], other: [Word]) -> Bool {
-  any overlap: Overlap { overlap.first.has(word) and is_between(overlap, said, other) }
+  any overlap: Overlap { overlap.first.has(word) and is_overlap_of(overlap, said, other) }
 }
 
-pub spec fn is_between(overlap: Overlap, first: [Word], second: [Word]) -> Bool {
+pub spec fn is_overlap_of(overlap: Overlap, first: [Word], second: [Word]) -> Bool {
   is_run_of(overlap.first, first)
     and is_run_of(overlap.second, second)
     and spell_alike(overlap.first, overlap.second)
@@ -128,7 +138,7 @@ pub spec fn letters_of(run: [Word], possessive: Str) -> [u8] {
 spec fn unspaced(text: [u8]) -> [u8] { text.filter(byte => byte != ' ') }
 
 pub fn overlaps(first: [Word], second: [Word]) -> List<Overlap> {
-  claim every overlap in result { is_between(overlap, first, second) }
+  claim every overlap in result { is_overlap_of(overlap, first, second) }
 
   var found = List<Overlap>()
   for i in 0..first.size {
