@@ -5,7 +5,6 @@ import ../share/details { Details, Topic }
 import ../share/words
 import ./contradiction
 import ./likeness
-import ./sites
 import ./spacing { Word, stems_of }
 
 pub type Verdict = agrees | close | differs | unanswered | not_noted
@@ -77,12 +76,10 @@ fn compare(noted: Str, answer: Str, description: Str) -> Verdict {
 // Either the answer is the whole detail letter for letter, or it has each word that counts.
 spec fn lacks_nothing(noted: [Word], answer: [Word], description: [Word]) -> Bool {
   spacing.letters_of(noted, "") == spacing.letters_of(answer, "") or every word in noted {
-    word.is_little() or is_public(word, noted, description) or is_answered(word, noted, answer)
+    word.is_little()
+      or spacing.is_public(word, noted, description)
+      or is_answered(word, noted, answer)
   }
-}
-
-spec fn is_public(word: Word, said: [Word], description: [Word]) -> Bool {
-  spacing.is_spelled_in(word, said, description) or word.is_made_of(description)
 }
 
 // A slip is only forgiven in a word that both sides space alike.
@@ -110,7 +107,8 @@ fn compare_in_any_spacing(
 ) -> Verdict {
   claim if result is :agrees { lacks_nothing(noted, answer, description) }
 
-  (public, copied) = (public_words(noted, description), public_words(answer, description))
+  (public, copied) =
+    (spacing.public_words(noted, description), spacing.public_words(answer, description))
 
   // This is what lets initials agree where they spell a little word, as A.T. does.
   if spacing.is_respaced(noted, answer) and not is_only_copied(answer, copied) { return :agrees }
@@ -134,51 +132,6 @@ fn compare_in_any_spacing(
   }
 
   verdict
-}
-
-// Anyone could have copied the words of the public description, and spaced them another way.
-fn public_words(said: [Word], description: [Word]) -> Set<Word> {
-  claim every word in result { is_public(word, said, description) }
-
-  Set.of(
-    spacing.overlaps(said, description).flat_map(it => it.first)
-      + said.filter(word => word.is_made_of(description))
-  )
-}
-
-// Returns a topic whose whole answer could be copied from the public text.
-pub fn given_away(withheld: Details, description: Str, place: Str) -> Topic? {
-  site = sites.named_in(place)
-  Topic.all.first_where(topic => {
-    // It's only chance if a size 12 shoe is found at site 12.
-    detail = withheld.about(topic)
-    is_shown(detail, description, if site?.is_numbered(detail) == true { "" } else { place })
-  })
-}
-
-fn is_shown(detail: Str, description: Str, place: Str) -> Bool {
-  shown = spacing.split(description) + spacing.split(place)
-  noted = spacing.split(detail)
-  if noted.all(word => word.is_little()) {
-    // The ♥ is all that there is to know of "A ♥ on it".
-    (telling, seen) = (symbols_and_numerals(detail), symbols_and_numerals("{description} {place}"))
-    if not telling.is_empty() { return telling.all(it => seen.has(it)) }
-    return not noted.is_empty()
-      and (noted.all(word => shown.any(it => it.text == word.text))
-        or spacing.has_respaced(shown, noted))
-  }
-
-  (public, stems) = (public_words(noted, shown), stems_of(shown))
-  stems_of(noted.filter(word => not public.has(word)))
-    .all(secret => stems.any(stem => likeness.is_spelled_alike(secret, stem)))
-}
-
-// Numerals such as ½ and Ⅻ are in no word, so they're looked for as symbols are.
-fn symbols_and_numerals(text: Str) -> List<Text> {
-  words.plain_chars_where(text, char => {
-    words.is_symbol(char)
-      or unicode.category(char) is :decimal_number | :letter_number | :other_number
-  })
 }
 
 fn is_only_copied(said: [Word], copied: Set<Word>) -> Bool {

@@ -4,12 +4,12 @@ import calls { Seen }
 import server/backend { After, Staff, Tx }
 import ./access
 import ./account
-import ./agreement
 import ./approval { Approval, Draw }
 import ./cases { Version }
 import ./event { Happening, Ruling }
 import ./family_claim { Absence, Claim, ClaimKey, Outcome }
 import ./find { Find, Status }
+import ./giveaway
 import ./history
 import ./news
 import ./roles { Role }
@@ -164,7 +164,7 @@ fn checked_tracking(db: State, staff: Staff, find_id: Str, typed: Str) -> Text? 
   )
 
   withheld = access.withheld(db, staff, find_id)
-  if agreement.given_away(withheld, shipment.readable_parts(number), "") is not none {
+  if giveaway.given_away(withheld, shipment.readable_parts(number), "") is not none {
     fail calls.invalid(
       "The family will see this, and it gives away a withheld detail.",
       field: "tracking",

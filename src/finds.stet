@@ -8,9 +8,9 @@ import server/members { Members }
 import ../share/details { Details }
 import ../share/kinds { Kind }
 import ./access
-import ./agreement
 import ./dates
 import ./find { Find, Notice }
+import ./giveaway
 import ./history
 import ./news
 import ./state { database, State }
@@ -114,7 +114,7 @@ fn check_posting(db: State, posted: Posting, now: Moment) {
     fail calls.invalid("Note at least one detail to withhold, so that claims can be tested.")
   }
 
-  if agreement.given_away(withheld, notice.description, notice.place) is some(topic) {
+  if giveaway.given_away(withheld, notice.description, notice.place) is some(topic) {
     fail calls.invalid(
       "What families will see gives away the {topic.label.lower_ascii()}. Leave that out.",
       field: "notice.description",

@@ -108,7 +108,9 @@ pub data Overlap { first: List<Word>, second: List<Word> }
 
 // `word` and some of its neighbors in `said` spell the same as some neighbors in `other`.
 pub spec fn is_spelled_in(word: Word, said: [Word], other: [Word]) -> Bool {
-  any overlap: Overlap { overlap.first.has(word) and is_overlap_of(overlap, said, other) }
+  any overlap: Overlap {
+    overlap.first.has(word) and is_overlap_of(overlap, said, other)
+  }
 }
 
 pub spec fn is_overlap_of(overlap: Overlap, first: [Word], second: [Word]) -> Bool {
@@ -194,6 +196,20 @@ fn is_behind(letters: Str, other: Str) -> Bool {
 // This goes by the last word alone, so that "size S" isn't the plural of "size".
 fn is_plural(letters: Str, last: Word, one: Str) -> Bool {
   letters.strip_suffix("s") == one and words.singular(last.text) != last.text
+}
+
+// Anyone could have copied the words of the public description, and spaced them another way.
+pub fn public_words(said: [Word], description: [Word]) -> Set<Word> {
+  claim every word in result { is_public(word, said, description) }
+
+  Set.of(
+    overlaps(said, description).flat_map(it => it.first)
+      + said.filter(word => word.is_made_of(description))
+  )
+}
+
+pub spec fn is_public(word: Word, said: [Word], description: [Word]) -> Bool {
+  is_spelled_in(word, said, description) or word.is_made_of(description)
 }
 
 // Returns whether two texts are the same from end to end, but for being parted in other places.
