@@ -104,6 +104,8 @@ pub fn is_word_char(char: Char) -> Bool {
 
 pub fn is_numeral(char: Char) -> Bool { char.is_digit() or unicode.category(char) is :other_number }
 
+pub fn has_a_number(text: Str) -> Bool { plain_chars(text).any(is_numeral) }
+
 // Unicode lists ^ with the accents, and # % & * @ as punctuation.
 pub fn is_symbol(char: Char) -> Bool {
   char == '^' or unicode.category(char) is :other_symbol | :currency_symbol | :math_symbol

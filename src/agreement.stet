@@ -1,11 +1,14 @@
 // How well a family's answers agree with a find's withheld details. This only compares words, so
 // rangers are shown both texts beside it, and the decision is theirs.
+//
+// An answer agrees if it has each word that counts (tally.stet), didn't get them by guessing
+// (guessing.stet), and doesn't say something else with them (contradiction.stet).
 import unicode
 import ../share/details { Details, Topic }
-import ../share/words
 import ./contradiction
-import ./likeness
-import ./spacing { Word, stems_of }
+import ./guessing
+import ./spacing
+import ./tally
 
 pub type Verdict = agrees | close | differs | unanswered | not_noted
 
@@ -49,7 +52,7 @@ fn compare(noted: Str, answer: Str, description: Str) -> Verdict {
   claim if answer.is_blank() { result is :unanswered | :not_noted }
   claim if answer == noted and not noted.is_blank() { result is :agrees }
   claim if result is :agrees {
-    lacks_nothing(spacing.split(noted), spacing.split(answer), spacing.split(description))
+    tally.lacks_nothing(spacing.split(noted), spacing.split(answer), spacing.split(description))
   }
 
   if noted.is_blank() { return :not_noted }
@@ -61,154 +64,12 @@ fn compare(noted: Str, answer: Str, description: Str) -> Verdict {
     return :agrees
   }
 
-  numbers_count = contradiction.has_a_number(noted)
-  verdict =
-    compare_in_any_spacing(noted_words, answer_words, spacing.split(description), numbers_count)
-  if verdict is not :agrees { return verdict }
-  is_hedging = has_or(answer_words) and not has_or(noted_words)
-  if is_hedging or contradiction.says_otherwise(noted, answer, description) {
-    :close
-  } else {
-    :agrees
-  }
-}
-
-// Either the answer is the whole detail letter for letter, or it has each word that counts.
-spec fn lacks_nothing(noted: [Word], answer: [Word], description: [Word]) -> Bool {
-  spacing.letters_of(noted, "") == spacing.letters_of(answer, "") or every word in noted {
-    word.is_little()
-      or spacing.is_public(word, noted, description)
-      or is_answered(word, noted, answer)
-  }
-}
-
-// A slip is only forgiven in a word that both sides space alike.
-spec fn is_answered(word: Word, noted: [Word], answer: [Word]) -> Bool {
-  stem = words.singular(word.text)
-  is_said = any other in answer { is_same_word(word.text, other.text) }
-  is_said or any twin in noted {
-    likeness.is_spelled_alike(stem, words.singular(twin.text))
-      and spacing.is_spelled_in(twin, noted, answer)
-  }
-}
-
-spec fn is_same_word(noted: Str, typed: Str) -> Bool {
-  likeness.is_spelled_alike(words.singular(noted), words.singular(typed))
-    or likeness.is_slip(noted, typed)
-}
-
-fn has_or(said: [Word]) -> Bool { said.any(word => word.text == "or") }
-
-fn compare_in_any_spacing(
-  noted: [Word],
-  answer: [Word],
-  description: [Word],
-  numbers_count: Bool,
-) -> Verdict {
-  claim if result is :agrees { lacks_nothing(noted, answer, description) }
-
-  (public, copied) =
-    (spacing.public_words(noted, description), spacing.public_words(answer, description))
-
-  // This is what lets initials agree where they spell a little word, as A.T. does.
-  if spacing.is_respaced(noted, answer) and not is_only_copied(answer, copied) { return :agrees }
-
-  // What the answer has in common with the noted detail is compared as the detail spaces it.
-  common = spacing.overlaps(noted, answer).filter(it => not is_only_copied(it.second, copied))
-  given = Set.of(common.flat_map(it => it.first))
-  used = Set.of(common.flat_map(it => it.second))
-  secret = noted.filter(word => not public.has(word))
-  said = secret.filter(word => given.has(word))
-    + answer.filter(word => not used.has(word) and not copied.has(word))
-  prove every word in given { spacing.is_spelled_in(word, noted, answer) }
-  prove every word in said {
-    answer.has(word)
-      or (secret.has(word) and noted.has(word) and spacing.is_spelled_in(word, noted, answer))
+  found = tally.of(noted_words, answer_words, spacing.split(description))
+  if found.right_count == 0 {
+    return if found.shares_a_color() { :close } else { :differs }
   }
 
-  verdict = compare_key_words(secret, said, numbers_count)
-  prove if verdict is :agrees {
-    every word in secret { word.is_little() or is_answered(word, noted, answer) }
-  }
-
-  verdict
-}
-
-fn is_only_copied(said: [Word], copied: Set<Word>) -> Bool {
-  said.any(word => copied.has(word)) and said.all(word => copied.has(word) or word.is_little())
-}
-
-fn compare_key_words(noted: [Word], said: [Word], numbers_count: Bool) -> Verdict {
-  claim if result is :agrees {
-    every word in noted {
-      word.is_little() or any other in said { stands_for(other, word, noted) }
-    }
-  }
-
-  (wanted, given) = (noted.filter(it => not it.is_little()), said.filter(it => not it.is_little()))
-  verdict = compare_words(wanted, given)
-  if numbers_count or verdict is not :close { return verdict }
-
-  // The owner may know a model or a size that the ranger didn't note. Such a word costs nothing
-  // only if it earns nothing, or "Columbia1 Patagonia1 Marmot1" would agree with any of them as a
-  // slip.
-  is_right = compare_words(wanted, given.filter(word => not word.is_in_number)) is :agrees
+  is_right = guessing.is_known_outright(noted, noted_words, answer_words, found)
+    and not contradiction.says_otherwise(noted, answer, description)
   if is_right { :agrees } else { :close }
-}
-
-spec fn stands_for(other: Word, word: Word, noted: [Word]) -> Bool {
-  (stem, other_stem) = (words.singular(word.text), words.singular(other.text))
-  likeness.is_spelled_alike(stem, other_stem)
-    or (likeness.is_slip(word.text, other.text) and not noted.has(other))
-}
-
-fn is_alike(word: Word, other: Word) -> Bool {
-  likeness.is_spelled_alike(words.singular(word.text), words.singular(other.text))
-}
-
-// Neither side has any little words.
-fn compare_words(noted: [Word], said: [Word]) -> Verdict {
-  // Any one word may be the one that only the owner knows.
-  claim if result is :agrees {
-    every word in noted {
-      any other in said {
-        stands_for(other, word, noted)
-          and (is_alike(word, other) or every it in noted { not is_alike(it, other) })
-      }
-    }
-  }
-
-  // "Daniel" isn't a slip for "Daniela" if the detail has both.
-  unsaid = noted.filter(word => not said.any(other => is_alike(word, other)))
-  others = said.filter(other => not noted.any(word => is_alike(word, other)))
-  slipped = unsaid.filter(word => others.any(other => likeness.is_slip(word.text, other.text)))
-  prove every other in others { said.has(other) and not noted.has(other) }
-  prove every word in slipped {
-    any other in said {
-      stands_for(other, word, noted) and every it in noted { not is_alike(it, other) }
-    }
-  }
-
-  prove every word in noted {
-    unsaid.has(word)
-      or any other in said { stands_for(other, word, noted) and is_alike(word, other) }
-  }
-
-  // Nor is it a slip for both of "Daniela and Daniele".
-  slips = others.filter(other => slipped.any(word => likeness.is_slip(word.text, other.text)))
-  stems = stems_of(noted)
-  hits = stems.size - stems_of(unsaid).size + min(stems_of(slipped).size, stems_of(slips).size)
-  if hits == 0 {
-    return if likeness.share_a_color(stems, stems_of(said)) { :close } else { :differs }
-  }
-
-  // Someone who lists every color, size or brand is sure to include the right one.
-  extra = stems_of(others.filter(other => {
-    other.is_in_number or not noted.any(word => likeness.is_slip(word.text, other.text))
-  }))
-
-  is_hedging =
-    extra.size > hits or extra.any(word => likeness.is_color(word) or word.to_int() is not none)
-  is_whole = unsaid.all(word => slipped.has(word)) and hits == stems.size
-  if is_whole and not is_hedging { :agrees } else { :close }
 }

@@ -7,7 +7,7 @@ import ./spacing { Word }
 pub fn says_otherwise(noted: Str, answer: Str, description: Str) -> Bool {
   (noted_words, answer_words) = (spacing.split(noted), spacing.split(answer))
   public = spacing.split(description)
-  numbers_count = has_a_number(noted)
+  numbers_count = words.has_a_number(noted)
   guesses = answer_words.filter(word => numbers_count or not word.is_in_number)
   (numbers_count and adds_a_number(answer, noted, description))
     or adds_a_number(noted, answer, description)
@@ -16,8 +16,6 @@ pub fn says_otherwise(noted: Str, answer: Str, description: Str) -> Bool {
     or adds_a_denial(answer_words, noted_words, public)
     or adds_a_denial(noted_words, answer_words, public)
 }
-
-pub fn has_a_number(text: Str) -> Bool { words.plain_chars(text).any(words.is_numeral) }
 
 // Only the order of a number's parts matters, since 555.0123 is also written 555-0123.
 fn adds_a_number(text: Str, other: Str, description: Str) -> Bool {

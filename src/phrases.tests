@@ -22,7 +22,7 @@ pub type Terms = List<Term> where it.size <= 20
 
 pub fn phrase(terms: [Term]) -> Text { terms.map(term => Text(term.name)).join(" on the ") }
 
-pub table Gap       | text: Str {
+pub table Gap   | text: Str {
   nothing       | ""
   space         | " "
   dot           | "."

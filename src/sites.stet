@@ -21,7 +21,9 @@ pub fn named_in(text: Str) -> Site? {
   said = tokens(text)
 
   // The words come first, since "Table #3 at site 14" is at site 14.
-  after_marker(said, is_site_word) else after_marker(said, is_number_prefix) else site_at(said, none)
+  after_marker(said, is_site_word)
+    else after_marker(said, is_number_prefix)
+    else site_at(said, none)
 }
 
 fn is_site_word(text: Str) -> Bool { text is "site" | "campsite" | "space" }
