@@ -1,6 +1,8 @@
 import ./giveaway { given_away }
 import ./phrases { Gap, Piece, Pieces, Term, Terms, phrase, spaced }
 
+// ## Verdicts and the percentage
+
 test "another way of saying the same thing agrees" {
   expect compare("Blue", "It's dark blue", "") is :agrees
   expect compare("Gray", "grey", "") is :agrees
@@ -13,18 +15,6 @@ test "a neighboring shade, or part of the detail, is close" {
   expect compare("Navy", "blue", "") is :close
   expect compare("Left ear torn", "right ear torn", "") is :close
   expect compare("Navy", "red", "") is :differs
-}
-
-test "hedging or denying never agrees" {
-  expect compare("Blue", "red or blue", "") is :close
-  expect compare("Size 8", "size 7 or 8", "") is :close
-  expect compare("Apple", "Apple iPhone 12 or 13", "") is :close
-  expect compare("Keen", "Nike Adidas Keen Teva", "") is :close
-  expect compare("Stickers", "no stickers", "") is :close
-}
-
-test "words that are copied from the public description earn nothing" {
-  expect compare("Moose on the bottle", "bottle", "Water bottle") is :differs
 }
 
 test "only the details that were noted count toward the percentage" {
@@ -43,6 +33,8 @@ test "the very same answers score 100, and no others score more" (
   expect 0 <= between(withheld, answers, "").percent <= 100
   expect between(withheld, withheld, "").percent == if withheld.is_blank() { 0 } else { 100 }
 }
+
+// ## Words that are left out
 
 test "an answer that lacks one word is close, however long the detail is" {
   expect compare("Mia written on the inside tag", "Leo written on the inside tag", "Thing")
@@ -68,40 +60,10 @@ test "whichever word is left out or wrong, the rest are only close" (
   expect compare(phrase(noted), "{phrase(rest)} {secret.name}", "Thing") is :agrees
 }
 
-test "two guesses are at best close, unless the noted detail has an \"or\" too" {
-  expect compare("Nike", "Nike or Adidas", "Thing") is :close
-  expect compare("Nike", "Puma or Adidas", "Thing") is :differs
-  expect compare("Navy or black", "black or navy", "Thing") is :agrees
-}
+// ## The public description
 
-test "offering a second guess is close, wherever it's put and however much is right" (
-  before: Terms,
-  right: Term,
-  after: Terms,
-  guess: Term,
-) {
-  noted = phrase(before + [right] + after)
-  for link in [" or ", ", OR maybe ", "-or-", " and/or "] {
-    for choice in ["{right.name}{link}{guess.name}", "{guess.name}{link}{right.name}"] {
-      expect compare(noted, "{phrase(before)} {choice} {phrase(after)}", "Big or small") is :close
-    }
-  }
-
-  // The ranger may be the one who isn't sure.
-  expect compare("{noted} or {guess.name}", "{guess.name} or {noted}", "Thing") is :agrees
-  expect compare("{noted} for Dior", "Dior {noted}", "Thing") is :agrees
-}
-
-test "words are the same whether they're run together or parted" {
-  expect compare("Hydroflask", "I think it's a Hydro Flask", "Thing") is :agrees
-  expect compare("The North Face", "Northface", "Thing") is :agrees
-  expect compare("REI", "R.E.I.", "Thing") is :agrees
-  expect compare("L.L.Bean", "LL Bean", "Thing") is :agrees
-}
-
-test "two numbers aren't run together" {
-  expect compare("1.5", "15", "Thing") is :differs
-  expect compare("Size 1.5", "Size 15", "Thing") is :close
+test "words that are copied from the public description earn nothing" {
+  expect compare("Moose on the bottle", "bottle", "Water bottle") is :differs
 }
 
 test "words of the public description earn nothing when they're run together" {
@@ -118,6 +80,23 @@ test "a word that's only partly public still counts" {
   expect compare("Bottle cap", "a bottlecap", "Water bottle") is :agrees
   expect compare("Bottlecap", "a bottle cap", "Water bottle") is :agrees
   expect compare("Size 11", "size", "1 boot") is :close
+}
+
+test "the public description earns nothing and needn't be said, however it's spaced" (
+  pieces: Pieces,
+) {
+  (noted, public) = ("Moose, {spaced(pieces, it => it.noted)}", spaced(pieces, it => it.public))
+  expect compare(noted, spaced(pieces, it => it.answer), public) is :differs
+  expect compare(noted, "A moose", public) is :agrees
+}
+
+// ## Spacing
+
+test "words are the same whether they're run together or parted" {
+  expect compare("Hydroflask", "I think it's a Hydro Flask", "Thing") is :agrees
+  expect compare("The North Face", "Northface", "Thing") is :agrees
+  expect compare("REI", "R.E.I.", "Thing") is :agrees
+  expect compare("L.L.Bean", "LL Bean", "Thing") is :agrees
 }
 
 test "plurals, accents and little words don't get in the way of running words together" {
@@ -142,18 +121,37 @@ test "running words together doesn't supply a word that wasn't said" {
   expect compare("★", "♥", "Thing") is :differs
 }
 
-test "a list of guesses is close in any spacing" {
-  expect compare("Hydroflask", "Yeti Stanley Hydro Flask", "Thing") is :close
-  expect compare("Size 8", "size8 9", "Thing") is :close
-  expect compare("Dark blue", "darkblue red", "Thing") is :close
-}
-
 test "the same words agree, however each side spaces them" (pieces: Pieces) {
   (noted, answer) = (spaced(pieces, it => it.noted), spaced(pieces, it => it.answer))
   expect compare(noted, answer, "Thing") is :agrees
   expect compare("Blue {noted}", "I think it's {answer} in dark blue", "Thing") is :agrees
   expect compare(noted, "Yeti or {answer}", "Thing") is :close
   expect compare(noted, "not {answer}", "Thing") is :close
+}
+
+test "no spacing makes up for a word that's left out" (pieces: Pieces) {
+  noted = spaced(pieces, _ => :space)
+  for missing in pieces {
+    answer = spaced(pieces.filter(it => it.term != missing.term), it => it.answer)
+    expect compare(noted, "It's {answer}", "Thing") is :close | :differs
+  }
+}
+
+// ## Apostrophes and other marks
+
+test "an apostrophe inside a word parts it, and possessives and denials are still known" {
+  expect compare("Arc'teryx", "Arcteryx", "Thing") is :agrees
+  expect compare("Arcteryx", "Arc’teryx", "Thing") is :agrees
+  expect compare("O'Neill", each("Oneill", "O Neill"), "Thing") is :agrees
+  expect compare("O'Shea", "Ohea", "Thing") is :differs
+  expect compare("Levi's", "Levi", "Thing") is :agrees
+  expect compare("Ear is torn", "Ear isn't torn", "Thing") is :close
+}
+
+test "an s after an apostrophe is only dropped if it ends the word" {
+  (noted, spaced, clipped) = each(("O'Shea", "O Shea", "Ohea"), ("O'Brien", "O Brien", "Orien"))
+  expect compare(noted, spaced, "Thing") is :agrees
+  expect compare(noted, clipped, "Thing") is :differs
 }
 
 // An s after an apostrophe is a possessive, so it's left apart.
@@ -186,31 +184,6 @@ test "an apostrophe inside a word does what a hyphen does, in scoring and in pos
   expect results.all(it => it == results[0])
 }
 
-test "no spacing makes up for a word that's left out" (pieces: Pieces) {
-  noted = spaced(pieces, _ => :space)
-  for missing in pieces {
-    answer = spaced(pieces.filter(it => it.term != missing.term), it => it.answer)
-    expect compare(noted, "It's {answer}", "Thing") is :close | :differs
-  }
-}
-
-test "the public description earns nothing and needn't be said, however it's spaced" (
-  pieces: Pieces,
-) {
-  (noted, public) = ("Moose, {spaced(pieces, it => it.noted)}", spaced(pieces, it => it.public))
-  expect compare(noted, spaced(pieces, it => it.answer), public) is :differs
-  expect compare(noted, "A moose", public) is :agrees
-}
-
-test "no two numbers are taken for one" (first: u8, second: u8, gap: Gap) {
-  if gap is :nothing { return }
-  (parted, joined) = ("{first}{gap.text}{second}", "{first}{second}")
-  expect compare(parted, joined, "Thing") is :differs
-  expect compare(joined, parted, "Thing") is :differs
-  expect compare("Size {parted} oz", "size{joined}oz", "Thing") is :differs
-  expect compare("Size {parted} oz", "size{parted}oz", "Thing") is :agrees
-}
-
 test "a word in quotation marks keeps its first letter" {
   expect compare("Size 'S'", "Size M", "Thing") is :close
   expect compare("‘Sam’ on the tag", "Sam on the tag", "Thing") is :agrees
@@ -231,10 +204,19 @@ test "quotation marks around a word never change a verdict" (word: Term, other: 
   }
 }
 
-test "a short name has to be exact in any alphabet, and a long one may have a slip" {
-  expect compare("Маша on the tag", "Даша on the tag", "Thing") is :close
-  expect compare("李明", "李昊", "Thing") is :differs
-  expect compare("Александра", each("Алексадра", "Алексындра"), "Thing") is :agrees
+test "a vowel that's written as a mark is part of its word, but an emoji's mark is no word" {
+  expect compare("मीरा", "मारी", "Thing") is :differs
+  expect compare("मीरा", "It says मीरा", "Thing") is :agrees
+  expect compare("Mia \u{2764}\u{fe0f}", "Mia", "Thing") is :agrees
+}
+
+// ## Slips
+
+test "a slip may be a letter that's wrong, added or left out, and may go with a plural" {
+  typed = each("patagonia", "pategonia", "patagona", "pattagonia", "patagoni")
+  expect compare("Patagonia", typed, "Thing") is :agrees
+  expect compare("Stickers", "stiker", "Thing") is :agrees
+  expect compare("Sticker", "stikers", "Thing") is :agrees
 }
 
 test "a slip is forgiven in a word of six letters, even if it ends in s or the answer has five" {
@@ -242,13 +224,6 @@ test "a slip is forgiven in a word of six letters, even if it ends in s or the a
   (noted, answer) =
     each(("Charles", "Charls"), ("Reebok", "Rebok"), ("Disney", "Disny"), ("Yellow", "Yelow"))
   expect compare(noted, answer, "Thing") is :agrees
-}
-
-test "a slip may be a letter that's wrong, added or left out, and may go with a plural" {
-  typed = each("patagonia", "pategonia", "patagona", "pattagonia", "patagoni")
-  expect compare("Patagonia", typed, "Thing") is :agrees
-  expect compare("Stickers", "stiker", "Thing") is :agrees
-  expect compare("Sticker", "stikers", "Thing") is :agrees
 }
 
 test "no slip is forgiven in a shorter word or a number, and two never are" {
@@ -265,6 +240,12 @@ test "no slip is forgiven in a shorter word or a number, and two never are" {
   )
   expect compare(noted, answer, "Thing") is :differs
   expect compare("Daniel and Daniela", "Daniel", "Thing") is :close
+}
+
+test "a short name has to be exact in any alphabet, and a long one may have a slip" {
+  expect compare("Маша on the tag", "Даша on the tag", "Thing") is :close
+  expect compare("李明", "李昊", "Thing") is :differs
+  expect compare("Александра", each("Алексадра", "Алексындра"), "Thing") is :agrees
 }
 
 // These spell no little word, and often end in an s, which may be taken for a plural.
@@ -317,13 +298,6 @@ test "two wrong letters are never forgiven" (word: Spelled) {
   }
 }
 
-test "two noted words need two in the answer, however alike they are" (word: Spelled) {
-  (first, second) = ("{text_of(word)}k", "{text_of(word)}m")
-  for typed in [text_of(word), "{text_of(word)}z", copy first] {
-    expect compare("{first} and {second}", typed, "Thing") is :close | :differs
-  }
-}
-
 test "one word of the detail isn't taken for a slip of another" {
   noted = "Daniel and Daniela on the tag"
   expect compare(noted, each("Daniel on the tag", "Daniela on the tag", "Dan-iel tag"), "Thing")
@@ -339,25 +313,74 @@ test "one word of an answer isn't taken for a slip of two" {
     is :agrees
 }
 
-test "an s after an apostrophe is only dropped if it ends the word" {
-  (noted, spaced, clipped) = each(("O'Shea", "O Shea", "Ohea"), ("O'Brien", "O Brien", "Orien"))
-  expect compare(noted, spaced, "Thing") is :agrees
-  expect compare(noted, clipped, "Thing") is :differs
+test "two noted words need two in the answer, however alike they are" (word: Spelled) {
+  (first, second) = ("{text_of(word)}k", "{text_of(word)}m")
+  for typed in [text_of(word), "{text_of(word)}z", copy first] {
+    expect compare("{first} and {second}", typed, "Thing") is :close | :differs
+  }
 }
 
-test "an apostrophe inside a word parts it, and possessives and denials are still known" {
-  expect compare("Arc'teryx", "Arcteryx", "Thing") is :agrees
-  expect compare("Arcteryx", "Arc’teryx", "Thing") is :agrees
-  expect compare("O'Neill", each("Oneill", "O Neill"), "Thing") is :agrees
-  expect compare("O'Shea", "Ohea", "Thing") is :differs
-  expect compare("Levi's", "Levi", "Thing") is :agrees
-  expect compare("Ear is torn", "Ear isn't torn", "Thing") is :close
+// ## Guesses
+
+test "hedging or denying never agrees" {
+  expect compare("Blue", "red or blue", "") is :close
+  expect compare("Size 8", "size 7 or 8", "") is :close
+  expect compare("Apple", "Apple iPhone 12 or 13", "") is :close
+  expect compare("Keen", "Nike Adidas Keen Teva", "") is :close
+  expect compare("Stickers", "no stickers", "") is :close
 }
 
-test "a vowel that's written as a mark is part of its word, but an emoji's mark is no word" {
-  expect compare("मीरा", "मारी", "Thing") is :differs
-  expect compare("मीरा", "It says मीरा", "Thing") is :agrees
-  expect compare("Mia \u{2764}\u{fe0f}", "Mia", "Thing") is :agrees
+test "two guesses are at best close, unless the noted detail has an \"or\" too" {
+  expect compare("Nike", "Nike or Adidas", "Thing") is :close
+  expect compare("Nike", "Puma or Adidas", "Thing") is :differs
+  expect compare("Navy or black", "black or navy", "Thing") is :agrees
+}
+
+test "offering a second guess is close, wherever it's put and however much is right" (
+  before: Terms,
+  right: Term,
+  after: Terms,
+  guess: Term,
+) {
+  noted = phrase(before + [right] + after)
+  for link in [" or ", ", OR maybe ", "-or-", " and/or "] {
+    for choice in ["{right.name}{link}{guess.name}", "{guess.name}{link}{right.name}"] {
+      expect compare(noted, "{phrase(before)} {choice} {phrase(after)}", "Big or small") is :close
+    }
+  }
+
+  // The ranger may be the one who isn't sure.
+  expect compare("{noted} or {guess.name}", "{guess.name} or {noted}", "Thing") is :agrees
+  expect compare("{noted} for Dior", "Dior {noted}", "Thing") is :agrees
+}
+
+test "a list of guesses is close in any spacing" {
+  expect compare("Hydroflask", "Yeti Stanley Hydro Flask", "Thing") is :close
+  expect compare("Size 8", "size8 9", "Thing") is :close
+  expect compare("Dark blue", "darkblue red", "Thing") is :close
+}
+
+// A digit after a long word is a slip, so these would be right guesses that cost nothing.
+test "digits don't hide a list of guesses" {
+  expect compare("Patagonia", "Columbia1 Patagonia1 Marmot1", "Thing") is :close
+  expect compare("Apple", each("Apple 13 or Samsung 22", "Apple 13 Nokia 3 Moto 8"), "Thing")
+    is :close
+}
+
+// ## Numbers, initials and symbols
+
+test "two numbers aren't run together" {
+  expect compare("1.5", "15", "Thing") is :differs
+  expect compare("Size 1.5", "Size 15", "Thing") is :close
+}
+
+test "no two numbers are taken for one" (first: u8, second: u8, gap: Gap) {
+  if gap is :nothing { return }
+  (parted, joined) = ("{first}{gap.text}{second}", "{first}{second}")
+  expect compare(parted, joined, "Thing") is :differs
+  expect compare(joined, parted, "Thing") is :differs
+  expect compare("Size {parted} oz", "size{joined}oz", "Thing") is :differs
+  expect compare("Size {parted} oz", "size{parted}oz", "Thing") is :agrees
 }
 
 test "another number, initial or symbol in the noted one's place is only close" {
@@ -475,12 +498,7 @@ test "numbers never change the verdict on a detail that has none, and are guesse
   expect compare("{detail} 7", "{detail} 7 {numbers}", "Thing") is :close
 }
 
-// A digit after a long word is a slip, so these would be right guesses that cost nothing.
-test "digits don't hide a list of guesses" {
-  expect compare("Patagonia", "Columbia1 Patagonia1 Marmot1", "Thing") is :close
-  expect compare("Apple", each("Apple 13 or Samsung 22", "Apple 13 Nokia 3 Moto 8"), "Thing")
-    is :close
-}
+// ## Denials
 
 test "a denial is close, however it's worded and whatever the description says" {
   expect compare("Left ear torn", each("Left ear isn't torn", "Left ear never torn"), "Thing")
