@@ -8,7 +8,7 @@ import ./spacing { stems_of }
 
 // Returns a topic whose whole answer could be copied from the public text.
 pub fn given_away(withheld: Details, description: Str, place: Str) -> Topic? {
-  site = sites.named_in(place)
+  site = sites.site_in(place)
   Topic.all.first_where(topic => {
     // It's only chance if a size 12 shoe is found at site 12.
     detail = withheld.about(topic)

@@ -4,8 +4,7 @@ import time
 import ../share/words
 import ./find { Notice }
 import ./report { Loss, Stay }
-import ./sites { Site }
-import ./spacing { Word }
+import ./sites { Pitch, Spot }
 
 const short_list_size = 5
 
@@ -106,32 +105,20 @@ pub proof fn true_owner_is_never_ruled_out(
 // A report's words, which are picked out once and not for each find. `pitches` has each stay's.
 data Wording { title: List<Text>, pitches: List<Pitch> }
 
-// Where a family stayed. One that has no site's number, such as "Cedar cabin", goes by its words.
-type Pitch = numbered(Site) | named(List<Text>)
-
 fn wording_of(loss: Loss) -> Wording {
-  Wording { title: words.key_words(loss.title), pitches: loss.stays.map(it => pitch_of(it.site)) }
-}
-
-fn pitch_of(text: Str) -> Pitch {
-  if sites.named_in(text) is some(site) { :numbered(site) } else { :named(site_words(text)) }
+  Wording { title: words.key_words(loss.title), pitches: loss.stays.map(it => Pitch.of(it.site)) }
 }
 
 pub fn clues(loss: Loss, notice: Notice) -> Clues { clues_from(loss, wording_of(loss), notice) }
 
 fn clues_from(loss: Loss, wording: Wording, notice: Notice) -> Clues {
   described = words.key_words(notice.description)
-
-  // This runs for every pair of a report and a find, so the spot is only read in the ways needed.
-  has_number = wording.pitches.any(it => it is :numbered(_))
-  has_name = wording.pitches.any(it => it is :named(_))
-  found_site = if has_number { sites.named_in(notice.place) } else { none }
-  found_words: List<Text> = if has_name { site_words(notice.place) } else { [] }
+  spot = Spot.of(notice.place, wording.pitches)
   var last_left = loss.last_had, is_at_their_site = false
   for i, stay in loss.stays {
     if not could_leave(stay, loss.last_had, notice) { continue }
     last_left = max(last_left, stay.left)
-    if is_same_site(wording.pitches[i], found_site, found_words) { is_at_their_site = true }
+    if spot.is_at(wording.pitches[i]) { is_at_their_site = true }
   }
 
   Clues {
@@ -146,28 +133,3 @@ fn Clues.rank(self) -> (Int, Int) {
   points = @shared_words + if @is_at_their_site { 2 } else { 0 }
   (-points, max(0, @days_after_leaving))
 }
-
-fn is_same_site(theirs: Pitch, found_site: Site?, found_words: [Text]) -> Bool {
-  match theirs {
-    :numbered(site) => found_site is some(found) and site.is_same_as(found)
-    :named(said) => not said.is_empty() and said.all(word => found_words.has(word))
-  }
-}
-
-// Hyphens are dropped so that "Yurt A-2" is the same as "Yurt A2".
-fn site_words(text: Str) -> List<Text> {
-  said = spacing.split(text.replace("-", ""))
-  said
-    .filter(word => not word.is_little() or names_a_loop(word, said.get(word.at + 1)))
-    .map(word => Text(words.singular(word.text)))
-    .filter(word => not is_site(word))
-}
-
-// A is a little word in "under a table", but not in "Cabin A 2" or "loop A".
-fn names_a_loop(word: Word, next: read Word?) -> Bool {
-  if word.text.size > 1 { return false }
-  after = next else return true
-  after.parting is not :spacer or is_site(after.text) or after.text.to_int() is not none
-}
-
-fn is_site(word: Str) -> Bool { word is "site" | "campsite" }

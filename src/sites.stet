@@ -1,12 +1,62 @@
-// Reads the site in what someone typed, such as "B14" or "Loop B, site 14". README.md has the rule.
+// Whether a find's spot is the site where a family stayed. A site is read from what someone typed,
+// such as "B14" or "Loop B, site 14". README.md has the rule.
 import text_search
 import unicode
 import ../share/words
+import ./spacing { Word }
+
+// Where a family stayed. One that has no site's number, such as "Cedar cabin", goes by its words.
+pub type Pitch = numbered(Site) | named(List<Text>)
+
+pub fn Pitch.of(text: Str) -> Pitch {
+  if site_in(text) is some(site) { :numbered(site) } else { :named(name_words(text)) }
+}
+
+// Where something was found.
+pub type Spot { site: Site?, name: List<Text> }
+
+// This runs for every pair of a report and a find, so it only reads what `pitches` will ask for.
+pub fn Spot.of(text: Str, pitches: [Pitch]) -> Spot {
+  Spot {
+    site: if pitches.any(it => it is :numbered(_)) { site_in(text) } else { none },
+    name: if pitches.any(it => it is :named(_)) { name_words(text) } else { [] },
+  }
+}
+
+// `theirs` has to be one of the pitches that the spot was read for.
+pub fn Spot.is_at(self, theirs: Pitch) -> Bool {
+  match theirs {
+    :numbered(site) => @site is some(found) and site.is_same_as(found)
+    :named(said) => not said.is_empty() and said.all(word => @name.has(word))
+  }
+}
+
+// ## Sites that have a name
+
+// Hyphens are dropped so that "Yurt A-2" is the same as "Yurt A2".
+fn name_words(text: Str) -> List<Text> {
+  said = spacing.split(text.replace("-", ""))
+  said
+    .filter(word => not word.is_little() or names_a_loop(word, said.get(word.at + 1)))
+    .map(word => Text(words.singular(word.text)))
+    .filter(word => not always_means_site(word))
+}
+
+// A is a little word in "under a table", but not in "Cabin A 2" or "loop A".
+fn names_a_loop(word: Word, next: read Word?) -> Bool {
+  if word.text.size > 1 { return false }
+  after = next else return true
+  after.parting is not :spacer or always_means_site(after.text) or after.text.to_int() is not none
+}
+
+fn always_means_site(word: Str) -> Bool { word is "site" | "campsite" }
+
+// ## Sites that have a number
 
 // Neither part has capitals or leading zeros.
 pub data Site { number: Text, loop_name: Text? }
 
-pub fn Site.is_same_as(self, other: Site) -> Bool {
+fn Site.is_same_as(self, other: Site) -> Bool {
   @number == other.number
     and (@loop_name is none or other.loop_name is none or @loop_name == other.loop_name)
 }
@@ -17,16 +67,19 @@ pub fn Site.is_numbered(self, text: Str) -> Bool {
   without_leading_zeros(text_search.fold(bare)) == @number
 }
 
-pub fn named_in(text: Str) -> Site? {
+pub fn site_in(text: Str) -> Site? {
   said = tokens(text)
 
   // The words come first, since "Table #3 at site 14" is at site 14.
-  after_marker(said, is_site_word)
+  after_marker(said, means_site_before_number)
     else after_marker(said, is_number_prefix)
     else site_at(said, none)
 }
 
-fn is_site_word(text: Str) -> Bool { text is "site" | "campsite" | "space" }
+// "Space" only means a site when a number follows. In a name such as "Open space", it's a word like
+// any other.
+fn means_site_before_number(word: Str) -> Bool { always_means_site(word) or word == "space" }
+
 fn is_number_prefix(text: Str) -> Bool { text is "no." | "#" }
 
 fn after_marker(said: [Token], is_marker: fn(Str) -> Bool) -> Site? {
@@ -35,7 +88,7 @@ fn after_marker(said: [Token], is_marker: fn(Str) -> Bool) -> Site? {
 
     // The 14 in "By the site, 14 m from the dock" has nothing to do with the marker.
     rest = said[at + 1..]
-    number_at = loop_at_start(rest)?.size else 0
+    number_at = loop_at_start(rest)?.token_count() else 0
     if rest.size <= number_at or rest[..number_at + 1].any(it => it.follows_pause) { continue }
     if site_at(rest, loop_at_end(said[..at])) is some(site) { return site }
   }
@@ -46,14 +99,15 @@ fn after_marker(said: [Token], is_marker: fn(Str) -> Bool) -> Site? {
 // Reads the site that `said` begins with. `earlier` is the loop that came before its marker.
 fn site_at(said: [Token], earlier: Loop?) -> Site? {
   before = loop_at_start(said)
-  number_at = before?.size else 0
+  number_at = before?.token_count() else 0
   number = try said.get(number_at)
   if not number.is_number() { return none }
 
   // A letter may be something else, so it gives way to a loop that's called one.
   rest = said[number_at + 1..]
   after = if starts_a_remark(rest) { none } else { loop_at_start(rest) }
-  chosen = [before, earlier, after].filter_map(it => copy it).min_by(it => -it.size)
+  loops = [before, earlier, after].filter_map(it => copy it)
+  chosen = loops.first_where(it => it.says_loop) else loops.first()
   Site { number: number.text, loop_name: chosen?.name }
 }
 
@@ -66,20 +120,26 @@ fn starts_a_remark(said: [Token]) -> Bool {
     and second.text != "loop"
 }
 
-// `size` is how many tokens it takes up: two with the word "loop", or one for a letter alone.
-data Loop { name: Text, size: Size }
+// It's either written with the word "loop", or as a letter alone.
+data Loop { name: Text, says_loop: Bool }
+
+fn Loop.token_count(self) -> Size {
+  if @says_loop { 2 } else { 1 }
+}
 
 fn loop_at_start(said: [Token]) -> Loop? {
   if said is [first, second, ..] and not second.follows_pause {
     if first.text == "loop" and (second.is_letter() or second.is_number()) {
-      return Loop { name: second.text, size: 2 }
+      return Loop { name: second.text, says_loop: true }
     }
 
-    if first.is_letter() and second.text == "loop" { return Loop { name: first.text, size: 2 } }
+    if first.is_letter() and second.text == "loop" {
+      return Loop { name: first.text, says_loop: true }
+    }
   }
 
   if said is [letter, ..] and letter.is_letter() {
-    Loop { name: letter.text, size: 1 }
+    Loop { name: letter.text, says_loop: false }
   } else {
     none
   }
@@ -87,13 +147,15 @@ fn loop_at_start(said: [Token]) -> Loop? {
 
 fn loop_at_end(said: [Token]) -> Loop? {
   for size in reverse 1..=min(2, said.size) {
-    if loop_at_start(said[said.size - size..]) is some(found) and found.size == size {
+    if loop_at_start(said[said.size - size..]) is some(found) and found.token_count() == size {
       return found
     }
   }
 
   none
 }
+
+// ## Splitting the text
 
 // A word, a number or a "#". A pause is a mark such as a comma, but not a hyphen or a colon.
 data Token { text: Text, follows_pause: Bool }
