@@ -1,19 +1,19 @@
 // What rangers decide about claims and finds. Changes are saved one at a time, so of two rangers
 // who decide at once, the second is checked against what the first did.
+// departures.stet has the ways that a find leaves.
 import calls { Seen }
 import server/backend { After, Staff, Tx }
 import ./access
 import ./account
 import ./approval { Approval, Draw }
 import ./cases { Version }
-import ./event { Happening, Ruling }
+import ./departures
+import ./event { Ruling }
 import ./family_claim { Absence, Claim, ClaimKey, Outcome }
 import ./find { Find, Status }
-import ./giveaway
 import ./history
 import ./news
 import ./roles { Role }
-import ./shipment { Shipment }
 import ./state { State }
 
 // Where a claim has to stand for each ruling to be made.
@@ -25,7 +25,6 @@ table may_rule(ruling: Ruling, outcome: Outcome) -> Bool {
   _                                        | _                           => false
 }
 
-// A handover that's made this way is one without a code.
 export mutation decide(
   _: Staff,
   seen: Seen<Version>,
@@ -62,47 +61,59 @@ pub fn rule(staff: Staff, edit db: State, edit tx: Tx, decision: Decision) {
   }
 
   Decision { seen, family_id, ruling, drawn } = decision
-  id = seen.value.find_id
-  (found, saved) = check_ruling(db, tx, staff, seen, family_id, ruling)
+  matter = check_claim(db, tx, staff, seen, family_id, outcome => may_rule(ruling, outcome))
   match ruling {
-    :approve => {
-      code = access.new_code(db, id, family_id, drawn)
-      db.approvals.put(id, Approval { code, collect_by: approval.deadline_after(tx.now) })
-      db.finds.put(id, Find { ..found, status: :promised(family_id) })
-    }
-    :undo_approval => {
-      db.finds.put(id, Find { ..found, status: :held })
-      db.shipments.remove(id)
-    }
-    :release => {
-      if access.deadline(db, id, tx.now)?.is_overdue != true {
-        fail calls.invalid("This find isn't overdue, so it can't be released.")
-      }
-
-      db.finds.put(id, Find { ..found, status: :held })
-      db.claims.put((id, family_id), Claim { ..saved, standing: :not_collected })
-    }
-    :hand_over => {
-      happening = handover_without_code(db, staff, id, family_id)
-      return send_home(edit db, edit tx, staff, (id, family_id), happening)
-    }
-    :decline => db.claims.put((id, family_id), Claim { ..saved, standing: :declined })
-    :reconsider => db.claims.put((id, family_id), Claim { ..saved, standing: :open })
+    :approve => approve(edit db, edit tx, matter, drawn)
+    :decline => decline(edit db, edit tx, matter)
+    :reconsider => reconsider(edit db, edit tx, matter)
+    :undo_approval => undo_approval(edit db, edit tx, staff, matter)
+    :release => release(edit db, edit tx, staff, matter)
+    :hand_over => departures.without_code(edit db, edit tx, staff, matter.key())
   }
-
-  history.record(edit db, edit tx, id, :ruled(ruling, family_id))
-  news.tell(edit tx, [saved.report_id], id)
-  if ruling is :undo_approval | :release { news.tell(edit tx, news.audience(db, staff, id), id) }
 }
 
-// Returns what the history is to say.
-fn handover_without_code(db: State, staff: Staff, find_id: Str, family_id: Str) -> Happening {
-  if access.present_approval(db, find_id) is none { return :ruled(:hand_over, family_id) }
-  if not access.may_skip_code(staff) {
-    fail calls.forbidden("Only a head ranger can hand it over without the pickup code.")
+fn approve(edit db: State, edit tx: Tx, matter: Matter, drawn: Draw) {
+  (id, family_id) = matter.key()
+  code = access.new_code(db, id, family_id, drawn)
+  db.approvals.put(id, Approval { code, collect_by: approval.deadline_after(tx.now) })
+  db.finds.put(id, Find { ..matter.found, status: :promised(family_id) })
+  announce(edit db, edit tx, matter, :approve)
+}
+
+fn decline(edit db: State, edit tx: Tx, matter: Matter) {
+  db.claims.put(matter.key(), Claim { ..matter.saved, standing: :declined })
+  announce(edit db, edit tx, matter, :decline)
+}
+
+fn reconsider(edit db: State, edit tx: Tx, matter: Matter) {
+  db.claims.put(matter.key(), Claim { ..matter.saved, standing: :open })
+  announce(edit db, edit tx, matter, :reconsider)
+}
+
+fn undo_approval(edit db: State, edit tx: Tx, staff: Staff, matter: Matter) {
+  id = matter.find_id
+  db.finds.put(id, Find { ..matter.found, status: :held })
+  db.shipments.remove(id)
+  announce(edit db, edit tx, matter, :undo_approval)
+  news.tell(edit tx, news.audience(db, staff, id), id)
+}
+
+fn release(edit db: State, edit tx: Tx, staff: Staff, matter: Matter) {
+  id = matter.find_id
+  if access.deadline(db, id, tx.now)?.is_overdue != true {
+    fail calls.invalid("This find isn't overdue, so it can't be released.")
   }
 
-  :handed_over_without_code(family_id)
+  db.finds.put(id, Find { ..matter.found, status: :held })
+  db.claims.put(matter.key(), Claim { ..matter.saved, standing: :not_collected })
+  announce(edit db, edit tx, matter, :release)
+  news.tell(edit tx, news.audience(db, staff, id), id)
+}
+
+// Puts a ruling in the history, and mails it to the family.
+fn announce(edit db: State, edit tx: Tx, matter: Matter, ruling: Ruling) {
+  history.record(edit db, edit tx, matter.find_id, :ruled(ruling, matter.family_id))
+  news.tell(edit tx, [matter.saved.report_id], matter.find_id)
 }
 
 export mutation hand_over(
@@ -121,14 +132,8 @@ export mutation hand_over(
     access.is_right_code(latest, code)
   }
 
-  id = seen.value.find_id
-  _ = check_ruling(db, tx, staff, seen, family_id, :hand_over)
-  if access.present_approval(db, id) is some(approved)
-      and not access.is_right_code(approved, code) {
-    fail calls.invalid("That isn't the pickup code.", field: "code")
-  }
-
-  send_home(edit db, edit tx, staff, (id, family_id), :ruled(:hand_over, family_id))
+  matter = check_claim(db, tx, staff, seen, family_id, outcome => outcome is :approved)
+  departures.on_code(edit db, edit tx, staff, matter.key(), code)
 }
 
 // `tracking` may be blank.
@@ -148,60 +153,37 @@ export mutation ship(
       and db.shipments.row(seen.value.find_id)?.destination == last.destination
   }
 
-  id = seen.value.find_id
-  (_, saved) = check_ruling(db, tx, staff, seen, family_id, :hand_over)
-  asked = db.shipments.get(id) else fail calls.invalid("The family hasn't asked for shipping.")
-  db.shipments.put(id, Shipment { ..asked, tracking: checked_tracking(db, staff, id, tracking) })
-  send_home(edit db, edit tx, staff, (id, family_id), :shipped(family_id))
-  news.tell(edit tx, [saved.report_id], id)
+  matter = check_claim(db, tx, staff, seen, family_id, outcome => outcome is :approved)
+  departures.by_shipping(edit db, edit tx, staff, matter.key(), tracking)
+  news.tell(edit tx, [matter.saved.report_id], matter.find_id)
 }
 
-fn checked_tracking(db: State, staff: Staff, find_id: Str, typed: Str) -> Text? {
-  if typed.is_blank() { return none }
-  number = shipment.tracking_number(typed) else fail calls.invalid(
-    "Enter up to 40 letters and digits, at least half of them digits.",
-    field: "tracking",
-  )
+// The find and the claim that a ranger is deciding about.
+data Matter { find_id: Text, family_id: Text, found: Find, saved: Claim }
 
-  withheld = access.withheld(db, staff, find_id)
-  if giveaway.given_away(withheld, shipment.readable_parts(number), "") is not none {
-    fail calls.invalid(
-      "The family will see this, and it gives away a withheld detail.",
-      field: "tracking",
-    )
-  }
+fn Matter.key(self) -> ClaimKey { (@find_id, @family_id) }
 
-  number
-}
-
-fn send_home(edit db: State, edit tx: Tx, staff: Staff, key: ClaimKey, happening: Happening) {
-  (id, family_id) = key
-  db.finds.put(id, Find { ..access.find(db, staff, id), status: :returned(family_id) })
-  if happening is not :shipped(_) { db.shipments.remove(id) }
-  history.record(edit db, edit tx, id, happening)
-  news.tell(edit tx, news.unlucky(db, staff, id), id)
-}
-
-// Returns the find and the claim that the ruling is about.
-fn check_ruling(
+// Refuses a decision on the ranger's own claim, on one that isn't ready for it, or from a screen
+// that's out of date.
+fn check_claim(
   db: State,
   tx: Tx,
   staff: Staff,
   seen: Seen<Version>,
   family_id: Text,
-  ruling: Ruling,
-) -> (Find, Claim) {
+  is_ready: fn(Outcome) -> Bool,
+) -> Matter {
   id = seen.value.find_id
   found = access.find(db, staff, id)
   saved = access.claim_to_decide(db, tx.user_id, (id, family_id))
   outcome = access.outcome_for_rangers(db, tx.members, (id, family_id), saved)
-  if not may_rule(ruling, outcome) {
+  if not is_ready(outcome) {
     absences = access.absences(db, tx.members, (id, family_id), saved)
     fail calls.invalid(why_not(db, found.status, outcome, absences))
   }
 
   seen.check_unchanged(cases.version(db, tx.members, staff, id))
-  (found, saved)
+  Matter { find_id: id, family_id, found, saved }
 }
 
 fn why_not(db: State, status: Status, outcome: Outcome, absences: [Absence]) -> Text {

@@ -16,6 +16,7 @@ import server/saved_state
 import ./access
 import ./claims
 import ./decisions
+import ./departures
 import ./desk
 import ./news
 import ./people
@@ -54,6 +55,11 @@ claim never uses news.write_letter except [news.send]
 claim never uses access.new_code except [decisions.rule]
 claim never uses access.is_right_code except [access.is_present_code, decisions.hand_over]
 claim never uses access.is_present_code except [desk.today]
+
+// A find only leaves by the calls that check its claim first.
+claim never uses departures.on_code except [decisions.hand_over]
+claim never uses departures.without_code except [decisions.rule]
+claim never uses departures.by_shipping except [decisions.ship]
 
 // Nobody stops being a ranger without a record of it.
 claim never uses members.set_role except [people.give_role]
