@@ -21,6 +21,7 @@ import ./desk
 import ./news
 import ./people
 import ./routes
+import ./rules
 import ./secrecy  // so that its proofs are part of every release
 import ./shipping
 import ./state { database }
@@ -35,7 +36,7 @@ claim never uses private_rows.read_as except [
 
   access.is_right_code,
   access.new_code,
-  state.differs_only_in_trip,
+  rules.differs_only_in_trip,
 ]
 
 // A code only goes to a family's screens and letters, and an address also to rangers. Each function
