@@ -1,100 +1,126 @@
 # Campground Lost and Found
 
-A family says what it lost, when it last had it and where it stayed. It gets a short list of finds that its trip could have left, and claims one by answering questions. Rangers post finds with a few details withheld, see how well each claim agrees, and decide. An approved family gets a pickup code and two weeks to collect, or has the find shipped if its campground does that. Families hear the news by email. At the kiosk, a ranger looks someone up on the desk by name, find, place or code.
+This web app gets things that were left at a campground back to the families who lost them.
+
+A family says what it lost, when it last had it and where it stayed. Rangers post what they find, and withhold a few details, such as a color or a name on the tag. The family gets a short list of finds that its trip could have left, and claims one by answering questions. A ranger sees how well the answers agree, and decides. An approved family gets a pickup code and two weeks to collect, or has the find shipped if its campground does that. Families hear the news by email.
+
+## Try it
+You need Stet, and Node 22.15 or later. Run this in the project's folder:
 
     ADMIN_EMAIL=you@example.com ADMIN_PASSWORD=a-password stet run --watch
 
-Open http://127.0.0.1:8081 and sign in as that head ranger, to add campgrounds, say which of them ship, and invite rangers. Anyone who joins is a family. Head rangers can demote or disable each other. `stet run` prints the mail that it would send, and needs Node 22.15 or later.
+Wait until it prints `Open http://127.0.0.1:8081`. Keep the terminal in view, since mail is printed there and isn't sent. You'll play a head ranger and a family, so open that address in an ordinary window for the ranger, and in a private window for the family.
 
-NOTES.md has the rules. Start reading at src/state.stet (what's saved), src/access.stet (who sees what) and src/matching.stet (the short list). The page is in site/src/.
+1. **The ranger adds a campground.** Sign in as `you@example.com` with `a-password`, and you'll see an empty "Ranger desk". Choose "Campgrounds", and then "Add a campground". Type `Pine Flat` as its name and `Entrance kiosk` as where to collect, and choose "Save".
+2. **The family joins.** Choose "Create an account", type `ann@example.com`, `Ann` and `a-password`, and choose "Join". The joining code appears in the terminal, as below, though yours will differ. Type it under "Code", and choose "Join" again.
 
-## Former rangers
-A ranger who is made a family can't claim the finds that were posted until then. **That can't cover anyone who stopped being a ranger before the release that added this,** since changes of role weren't recorded. To cover them, make them a ranger and then a family again, which closes every find so far to them.
+       mail: not sent, to "ann@example.com": "Your code to join"
+       mail:   feqs-wgsy-qxx7
 
-## What a pickup code doesn't stop
-**Wrong codes at a handover aren't limited or recorded,** since a ranger already has the find in hand. So a code checks the person who comes to collect, but a ranger with a script could try them all. The same goes for the desk's search, which tries a code against every entry at once. It only matches a whole code, so that one can't be worked out a digit at a time.
+3. **The family reports a loss.** Choose "Report a lost item" and "Toy or game", and say that it's a `Toy rabbit`. Pick Pine Flat, type `14` as the site, give today for all three dates, and choose "Look for it". The screen says "Nothing new fits your trip yet."
+4. **The ranger posts a find.** Choose "Desk", "Post a find" and "Toy or game". Describe it as `Stuffed rabbit`, pick Pine Flat, and type `Site 14` as the spot. Under "Withheld details", give `Lavender` as the color and `Jellycat` as the brand, and choose "Post this find". The rabbit appears on the family's screen, marked "Same site", without its color or brand.
+5. **The family claims it.** Choose "Claim", and answer `Purple` and `Jellycat`. Choose "Send our claim", and then "Yes, send it". The family sees "Awaiting a ranger". The ranger sees Ann's claim at 75%, with "Close" for the color and "Agrees" for the brand.
+6. **The ranger approves.** Choose "Approve". The family sees "Ready to collect", a six-digit pickup code and the day to collect by. The code is also in the letter that the terminal prints, but on none of the ranger's screens.
+7. **The ranger hands it over.** Choose "Hand it over", type the pickup code, and choose "Yes, they have it". The ranger sees "Returned", and the family sees "Back home".
 
-## When posting gets slow
-Posting a find holds up every other change while it works out whom to mail. That takes 1 to 3 seconds for each million pairs of an open report that it fits and a shelved find of its kind, as with 200 reports and 5,000 finds. So it's noticeable from about half a million pairs, and from about three million it can pass a request's limit of ten seconds, and fail. Correcting a find does that work twice, and putting one back on the shelf, as by an undo or a release, does it once. Reports don't expire, and a disabled family's still cost time here, so retire old finds to keep it quick.
+Ctrl-C stops the server. Everything is saved in the folder data/, so delete that to start empty again.
 
-## How a site is read
-A text's site is the number after "site", "campsite", "space", "no." or "#", or else the number that the text begins with. If there are several, the first after one of the three words wins, and then the first after a sign. A loop may come just before or after: a single letter, or "loop" and its letter or number. Case, spacing, hyphens and leading zeros don't matter. Two sites are the same if their numbers match, and their loops too where both give one. If the family's text has no such number, as with "Cedar cabin", the spot has to have each of its words.
+Anyone who joins is a family. Under "People", a head ranger invites rangers and changes roles. Head rangers can also demote or disable each other.
 
-No rule can read every spot:
-- **It misses** the site in "Behind 14", "No 14", "Site number 14", "Sites 14 and 15" and "Site fourteen", and after a comma or a full stop, as in "Site, 14". A family at "3" is never at "Cabin 3".
-- **It sees a site** in "14 m from dock", "2nd shower" and "Locker #14". It reads only one, so "2-14" is site 2, and "Between site 14 and site 15" is site 14.
-- **It misses the loop** in "Site 14 in loop B" and "Oak loop, site 14". Each is then the same as site 14 in any loop.
-- **It sees a loop** in "Site 14 a few steps from the tap". A comma before "a" or "I" prevents that.
+## Reading the code
+SPEC.md is the owner's brief, and NOTES.md has the rules. The server is in src/, and the page is in site/src/. These files are the places to start.
 
-## What agreement can't tell
-Agreement only compares words, so a ranger should read both texts before deciding. It doesn't know meanings: "medium" doesn't match "M", a true answer in fewer words is only Close, and guesses listed without "or" may still agree. Neighboring words can also spell another by chance, as "Rob in" does "Robin". Outside a number, it ignores the order of words and how often they come, so "K.J." agrees with "J.K.", and "Name, no sticker" with "No name, sticker".
+| File in src/ | What it decides |
+|-|-|
+| state.stet, rules.stet | What's saved, and how it may change |
+| access.stet | Who sees what |
+| matching.stet, sites.stet | What's on a short list, and what counts as the same site |
+| agreement.stet | How well a claim's answers agree |
+| giveaway.stet | Whether public text spells out a withheld detail |
+| decisions.stet, departures.stet | What rangers decide, and the ways that a find leaves |
+| park.tests | The helpers that the tests' scenes share |
+
+The lists of finds and missing items are Stet's data_table. A claim's five answers, the campgrounds and the people are short, so they're plain lists. The desk's search is a plain field, since a combobox or a table's own search only knows what the page has, and that can't include codes. There are no toasts or tabs, as each save shows on a screen with its own address. There are no uploads, because a photo would give the withheld details away.
 
 ## What's proved
-`stet prove` shows these for every input. All but one are about the server, and what the page draws is only tested.
+`stet prove` shows these for every input.
 
-**Suggestions**
-- No short list, claim form or letter suggests an item that was found before the report's "last had" day, and no new claim can be for one. A letter goes by the dates as they are when it's written. If a date is corrected after a family has claimed, a letter may still give news of that claim.
-- A letter about a claim links to the report that has it.
-- The matching rule never rules out an item of the right kind that was dropped during a listed stay, no earlier than they say they last had it, and then found at that campground.
-- While a family is looking, every find on the shelf that matches is on its short list, unless the family has claimed it or set it aside, it was posted before they last stopped being a ranger, or five others are at least as likely. The likeliest come first. Working out the clues that they're ranked by (shared words, the same site and the days since leaving) is only tested.
-- A family's first screen has all of its reports, and nobody else's. Its first claim to a suggested find is accepted, if it answers a question.
-- A former ranger is never suggested a find that was posted before they last stopped being one. Recording when they stopped, and comparing a find with that, are only tested.
-- A family is offered a move of its claim to another of its reports just when the claim is withdrawn, the find is on the shelf and matches that report, and that report is still looking. The move is accepted just when it's offered, and leaves the claim open there. That it brings the new trip along is only tested.
+- **Nothing too early is suggested.** No short list, claim form or letter suggests an item that was found before the family last had theirs, and no new claim can be for one.
+- **A family's own item isn't ruled out.** An item of the right kind fits a report if it was dropped during a listed stay, no earlier than they last had it, and found at that campground. While they're looking, a find on the shelf that fits is on their short list, unless they've claimed it or set it aside, could have seen it as a ranger, or five others are at least as likely. Working out the clues that rank them is only tested.
+- **Withheld details make no difference to a family.** Whatever they are, a family gets the same replies from each of the 20 calls that it can make, and the same letters are written for it. Joining, signing in and out, passwords and the signal that refreshes a screen aren't covered.
+- **Each find goes to at most one claimant.** It's only promised for an open claim that isn't paused or the ranger's own. It only leaves for that family, and that's final.
+- **A handover and shipping are checked.** If an approval has a code, a handover needs that code or a head ranger's recorded word. Shipping needs the request that the ranger's screen showed. Comparing what's typed with the code is only tested, and no proof shows that these are the only ways.
+- **No family is rushed.** A claim only becomes "Not collected" once its last day has ended, which is more than 14 whole days after the approval.
+- **People only change what's theirs.** Only rangers change finds. A report or a shipping address is only given or changed by its own family, and nobody changes a claim's answers. A ranger can't report a loss or give answers.
+- **Private things are only read for the right people.** Withheld details are read for rangers, answers and addresses for their family or a ranger, and a pickup code is only shown to its family.
+- **A code finds its entry on the desk.** Searching for the code that a family is shown always lists its find. After any search, the entries that are left keep their order, and the three counts stay the same.
+- **A missing word doesn't agree.** An answer only gets "Agrees" if it has each word of the detail that counts, in some spacing, or a plural or a slip of it. The very same answer always agrees, and a blank one never does. Which words count, which may have a slip, and whether one slip stands for two words are only tested.
+- **No screen sends a family's answers without asking first.** This is the only proof about the page, and it relies on Stet's experimental model of one.
 
-**The claim form** (site/src/app.stet)
-- No screen sends a family's answers unless it has first asked and been told yes. Sending a withdrawn claim again, or moving it, takes no new answers and doesn't ask. What the question says, and that going back keeps the answers, are only tested. This proof relies on Stet's experimental model of a page.
-
-**Withheld details** (src/secrecy.stet)
-- Whatever the details are, a family gets the same reply or refusal from each of its 20 calls about reports, finds, claims, shipping, campgrounds and its own name, and the same things are saved. Joining, signing in and out, passwords and the signal that refreshes a screen aren't covered. A test checks that a family has no other calls.
-- Posting, correcting, retiring, deciding, handing over and shipping carry no detail into any other table.
-- The details make no difference to which families a find is news for, or to what a letter says, and the mail adds only a link to that. Queuing and addressing the letters is only tested.
-- Saved details can only be read for a ranger, and a claim's answers only for a ranger or the family that gave them.
-
-**Saved data** (`State.rules`, which is also checked on every change)
-- A find that's promised to one family can't be promised or handed to another until the approval is undone or the find is released. It's only handed over once it's promised, and that's final.
-- It's only promised for an open claim whose report isn't closed and whose account isn't disabled, and never by the claimant. An approved claim can't be withdrawn or declined.
-- Only rangers change finds and their details, a report is only changed by its own family, and a ranger can't add a report or a claim. No claim is removed, and nobody changes its answers.
-- A claim only moves if it's withdrawn and the find is on the shelf. Its trip only changes at a move, and only to that of the new report.
-- A ranger can't give answers, and nor can a former ranger for a find that was posted before they stopped.
-
-**Getting it home**
-- A find only leaves for the family that it's promised to. Each of these three ways has its own proof, but none shows that they're the only ways.
-  - A handover on a code needs the code of the find's latest approval, if it has one. Comparing what's typed with the code is only tested.
-  - A handover without that code needs a head ranger, and the history says so.
-  - Shipping needs the family's request to be the one that the ranger's screen showed, and leaves its address as it was. That every change of address counts as a different request is only tested.
-- Each approval has a code for its family, and a deadline of the 14th day after, in UTC. Only a new approval changes either, and a new code differs from the find's last one. That codes are random is only tested.
-- Only the approved family gives, changes or cancels an address, and only until the find leaves. An undo or a release removes the request. A request is accepted just when the claim is approved, the campground ships and there's none already, and it saves the address that was given. That a later change or cancellation takes effect is only tested.
-- A claim only becomes "Not collected" if the find was promised to it, no shipping was requested, and its last day has ended everywhere. That's always more than 14 whole days after the approval. The hour at which a day has ended everywhere is only tested.
-- A saved code is only shown on its own family's screens and in its letters, and only while the find is promised to that family. A ranger can still guess it, as "What a pickup code doesn't stop" says. A saved address is only shown to that family or a ranger. That a letter is addressed to the family that it was written for is only tested.
-
-**Searching the desk**
-- Searching for the code that a family is shown, in any spacing, always lists its find under "Awaiting pickup" or "To ship". Dropping the spaces is only tested.
-- The entries that a search leaves are unchanged and in the same order, and the three counts are the same. A blank search leaves everything.
-- A code that has ended never counts as a find's code. The rest of matching is only tested: that part of a code matches nothing, that words match by their starts, that a code works among other words, and that the other entries are left out.
-
-**Agreement**
-- Each noted detail is compared with the answer to its own question. Fetching the right claim and find for that is only tested.
-- An answer that's the very same as the noted detail agrees, and a blank one is never "Agrees" or "Close".
-- An answer only gets "Agrees" if it has each word of the noted detail, other than little words and those that the public description spells, or if it's the whole detail letter for letter in another case or spacing. A word may be spaced another way, or differ by a plural or a slip of one letter.
-- Splitting the typed text loses no word. What counts as a letter, a possessive, a little word or a word that's long enough for a slip is only tested, and so is dropping case and accents.
-- That one word of an answer doesn't stand for two of the detail's is only tested.
-- Having every word doesn't make an answer right. Marking it down for what it adds, such as a guess, a denial or another number or symbol, is only tested, and so is the percentage.
-
-The proofs take Stet's store and sign-in on trust, and say nothing of how long a reply takes. The rules about saved data cover each change, and not rows that an earlier release saved. Nothing can stop a ranger from hinting at a detail in the public description, the spot or a tracking number.
-
-## What's only checked as it runs
-Only a ranger can set someone else's name. A find is refused if its description or spot spells out a whole detail, in any spacing, even one that's only a number, a symbol or a little word. So is a tracking number that does. These are tested too. The check on a find misses a detail inside a longer word, as "iPhone" is in "iPhone13", one that's only punctuation, such as "#" or "&", and one that little words spell by chance, as "at" does "A.T.". It lets the spot have a detail that's nothing but its site's number, so "4417" gets through in "Key #4417" or "4417 on a note", which are read as site 4417.
+The proofs take Stet's store and sign-in on trust, and say nothing of how long a reply takes. Those about saved data cover each change, and not rows that an earlier release saved.
 
 ## What's only tested
-`stet test --scripts` covers the rest: reading a site and its loop, that each slip of one letter is forgiven, lists of guesses, denials, whole numbers, added numbers, apostrophes, initials, symbols and the rest of the agreement score, that a proper ruling goes through, that the desk and the lists leave out paused claims and disabled families, that each letter and reminder is queued and sent, the order of the desk's lists and which finds it marks overdue, the form of a tracking number, that a handover in person ends a request, what the screens show, the rest of keeping one family's data from another, who may call what, calls that race, stale screens, lost replies and crashes. A plain model checks drawn sequences of approvals, handovers, shipping, releases and passing time, and what a search by code finds after each. Another checks searches of several words. Approvals from before there were codes are tested on data that the earlier release saved, in src/before_codes/. One scene goes from a posting to a handover in two worlds that differ only in the withheld details, and expects the same replies and mail in both. test/load.py, which needs Python 3, checks that the largest reports, the longest search and thousands of claims and approvals don't slow the built server out of proportion.
+`stet test --scripts` covers the rest, and needs Python 3 and Chromium for its two scripts.
 
-## Stet's parts
-The finds and the missing items are in extra/data_table, and the page uses the dialog, menus, relative_time, avatar and icons. A claim's answers are a plain list, since there are at most five in a fixed order, and so are the campgrounds and the starter's people. The desk's search is a plain field: a combobox picks one option from a list of its own, and data_table's box searches rows that the page has, which can't include codes. There are no toasts or tabs, as each save shows on a screen with its own address. There are no uploads, because a photo would give the withheld details away.
+- It tests the rules about text: reading a site, marking an answer down for a guess or a denial, the percentage, searching by words, and refusing public text that spells out a detail.
+- It tests what each screen shows, who may call what, and that each letter is queued and sent to the right family.
+- It tests that a change of role is recorded, which is what keeps a former ranger from the finds that they could have seen.
+- It tests calls that race, stale screens, lost replies and crashes, and compares drawn sequences of rulings, shipping and passing time with plain models.
+- It opens data that an earlier release saved, and checks that the largest reports and thousands of claims don't slow the built server out of proportion.
+
+## Known limits
+
+### Reading a site
+- It misses the site in "Behind 14", "No 14", "Site number 14", "Sites 14 and 15", "Site fourteen" and "Site, 14". A family at "3" is never at "Cabin 3".
+- It sees a site in "14 m from dock", "2nd shower" and "Locker #14". It reads only one, so "2-14" is site 2, and "Between site 14 and site 15" is site 14.
+- It misses the loop in "Site 14 in loop B" and "Oak loop, site 14", so each is the same as site 14 in any loop. It sees a loop A in "Site 14 a few steps from the tap", unless a comma comes before the "a".
+- A loop of two letters isn't read, so "RV 14" isn't the same site as "RV-14".
+
+### Agreement
+Agreement only compares words, so a ranger should read both texts before deciding.
+- It doesn't know meanings. "Medium" differs from "M", and "Extra large" agrees with "Large".
+- Guesses without an "or" may agree, as "Nike/Adidas" does with "Nike".
+- It ignores the order of words and how often they come, so "White with red stripes" agrees with "Red with white stripes", "K.J." with "J.K.", and "0123-555" with "555-0123".
+- It ignores punctuation, so "-2.50" agrees with "+2.50", and "@ on the lid" with "# on the lid".
+- It takes a final s for a plural, and knows no other. "Luca" agrees with "Lucas", but "Foxes" differs from "Fox".
+- It misses a name that's also a little word, so "Leo on the tag" agrees with "An on the tag".
+- Words can match by chance. "Rob in" agrees with "Robin", and "Daniel Markus Marcos" with "Daniela Daniele Marcus".
+- A true answer in fewer words is only close. One that adds words to a lone symbol or little word differs, as "♥ on the lid" does from "♥".
+
+### Keeping details withheld
+- Nothing stops a ranger from hinting at a detail in the description, the spot or a tracking number.
+- The check on that text misses a detail inside a longer word ("iPhone" in "iPhone13"), in another plural ("Butterfly" in "butterflies"), made of punctuation ("#"), or spelled by a little word ("A.T." in "at"). A spot such as "Key #4417" is read as site 4417, so it may show a withheld "4417".
+- A former ranger can claim a find that they saw, if it's retired and posted again after they stopped.
+- Anyone who stopped being a ranger before changes of role were recorded can claim any find. To close the finds so far to them, make them a ranger and then a family again.
+
+### Deciding and handing over
+- Wrong pickup codes aren't limited or recorded, at a handover or in the desk's search. A ranger with a script could find one, and the history would show an ordinary handover.
+- A claimant who is made a ranger can edit that find's withheld details and decline the other claims. The history names them, but doesn't say what was edited.
+- Rangers aren't told if a family corrects its report so that a claimed find no longer fits, and can still approve the claim. If the family withdraws it, "Send again" is offered and then refused.
+- The warnings that a family has claimed or been given another find only cover one report, so a second report of the same item hides them.
+- Two buttons act at one click. "Undo approval" erases a request for shipping, and no letter says so. "Make a ranger" closes every find so far to that family for good, even if it's made a family again.
+- The desk's search needs a name's punctuation, so "obrien" doesn't find O'Brien.
+
+### What a family isn't told
+- It isn't mailed when a find moves up into its short list because others have left, or when a retired find that it had claimed is put back.
+- A letter is dropped if the mail relay is down for over three days, and the deadline runs on.
+- Its screen doesn't say that a find is overdue, and still says "Ready to collect".
+- A family that's made a ranger is still mailed suggestions that it can't claim, and can only reach its reports by a letter's link.
+- On a phone, a long web address in a campground's pickup text runs off the screen.
+
+### Running it
+- Two campgrounds can look the same, as "Pine Flat" does with one space or two. A family that picks one is never offered the other's finds.
+- Posting a find holds up every other change while it works out whom to mail. That takes 1 to 3 seconds for each million pairs of an open report that it fits and a shelved find of its kind, as with 200 reports and 5,000 finds. From about three million pairs it can pass the limit of ten seconds, and fail. Correcting a find takes twice as long, and putting one back on the shelf takes as long. Reports don't expire, and a disabled family's still cost time, so retire old finds to keep it quick.
 
 ## Putting it online
-Stet's pages are experimental, and `stet doc KNOWN.pages` lists their known bugs.
+Stet's pages are experimental. For a hosting service, run these two commands:
 
-For a hosting service, run `stet release --verify --target x86_64-linux-gnu` and then `stet deploy docker`, which adds a Dockerfile and out/backup. Ship everything in out/, and give it these settings. `stet doc DEPLOY BACKUPS` has the rest.
+    stet release --verify --target x86_64-linux-gnu
+    stet deploy docker
+
+Both need Stet, and Node 22.15 or later to build the page. `--verify` needs Stet's extra tools, which are a separate download whose name ends in `-extra-tools.tar.xz`. Without them, the release is built but says that it's not verified. `stet deploy docker` needs Stet's helper `stet-service-files` beside `stet`, and stops if your copy lacks it. It adds a Dockerfile and out/backup, and whoever builds the image needs Docker.
+
+Ship everything in out/, and give it these settings.
 - HOST=0.0.0.0 serves other machines, and PORT is 8080 by default. HOSTS lists the names that people call it by, separated by commas, such as notes.example.com or a router's nas.lan or nas.fritz.box. The server refuses any other, apart from an address or a local name such as localhost.
 - STET_BEHIND_PROXY=https says that a proxy in front of it handles TLS. With no proxy, as on a local network, set it to `none`. Passwords and cookies then travel unencrypted.
 - DATA is the folder that it saves in, which has to be on a disk that lasts. After the first start, set DATA_THERE=1, so that it won't start empty if that disk is missing. Back it up with `out/backup --from FOLDER --to NEW_FOLDER`, and never with cp.
