@@ -1,5 +1,5 @@
 // Whether a find's spot is the site where a family stayed. A site is read from what someone typed,
-// such as "B14" or "Loop B, site 14". README.md has the rule.
+// such as "B14" or "Loop B, site 14". NOTES.md has the rule, and README.md its limits.
 import text_search
 import unicode
 import ../share/words
