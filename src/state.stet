@@ -10,7 +10,7 @@ import ./campground { Campground }
 import ./event { Event }
 import ./family_claim { Claim, ClaimIndexes, ClaimKey, Statement }
 import ./find { Find, FindIndexes }
-import ./report { Loss, Report, ReportIndexes }
+import ./report { Report, ReportIndexes }
 import ./roles { Role }
 import ./rules
 import ./shipment { Shipment }
